@@ -1,0 +1,77 @@
+// Matching penalties: those of one kind that both teams take at the same stoppage.
+import ./league { Matching }
+import ./penalty { Effect, Kind, Side, Term }
+
+// Sets the effect of each term that was called at one stoppage.
+pub fn apply(edit terms: List<Term>, rule: Matching, is_five_on_five: Bool) {
+  if rule == :both_serve { return }
+  if rule == :four_on_four and is_five_on_five and is_one_minor_each(terms) {
+    for edit term in terms {
+      if term.kind == :minor { term.effect = :four_on_four }
+    }
+  } else {
+    cancel_pairs(edit terms, :major)
+    cancel_pairs(edit terms, :minor)
+  }
+}
+
+fn is_one_minor_each(terms: [Term]) -> Bool {
+  Side.all.all(side => standing(terms, side, :minor) == 1 and standing(terms, side, :major) == 0)
+}
+
+// Whether this is one of a team's terms of this kind, and hasn't been matched.
+fn stands(term: Term, side: Side, kind: Kind) -> Bool {
+  term.side == side and term.kind == kind and term.effect == :short_handed
+}
+
+fn standing(terms: [Term], side: Side, kind: Kind) -> Int {
+  terms.count(term => stands(term, side, kind))
+}
+
+fn cancel_pairs(edit terms: List<Term>, kind: Kind) {
+  // Each team is left short only for those that it took more of than the other.
+  claim every side: Side {
+    standing(terms, side, kind) == max(0, surplus(old terms, side, kind))
+  }
+
+  loop {
+    invariant surplus(terms, :home, kind) == surplus(old terms, :home, kind)
+
+    home = best_to_cancel(terms, :home, kind) else return
+    visitor = best_to_cancel(terms, :visitor, kind) else return
+    terms[home].effect = :cancelled
+    terms[visitor].effect = :cancelled
+  }
+}
+
+spec fn surplus(terms: [Term], side: Side, kind: Kind) -> Int {
+  standing(terms, side, kind) - standing(terms, side.other(), kind)
+}
+
+fn best_to_cancel(terms: [Term], side: Side, kind: Kind) -> Size? {
+  claim (result is none) == (standing(terms, side, kind) == 0)
+  claim if result is some(found) { found < terms.size and stands(terms[found], side, kind) }
+
+  var best: Size? = none
+  for index, term in terms {
+    if not stands(term, side, kind) { continue }
+    if best is some(found) and reluctance(terms, terms[found]) <= reluctance(terms, term) {
+      continue
+    }
+
+    best = index
+  }
+
+  best
+}
+
+// Referees cancel so as to leave a team as few players short as they can, and then so that no
+// teammate has to join the box. So the first to go are those that clear a player altogether.
+fn reluctance(terms: [Term], term: Term) -> (Bool, Bool, Bool, Int) {
+  own = terms.filter(it => it.side == term.side and it.player == term.player)
+  unmatched = own.filter(it => it.costs_a_skater())
+  stays_short_anyway = unmatched.any(it => it.kind != term.kind)
+  is_untouched = own.all(it => it.effect != :cancelled)
+  left_to_match = standing(terms, term.side.other(), term.kind)
+  (stays_short_anyway, is_untouched, unmatched.size != left_to_match, unmatched.size)
+}

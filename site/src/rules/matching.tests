@@ -1,0 +1,43 @@
+import ./league { League }
+import ./penalty { Call }
+import ./samples { home, visitor }
+
+// The player of each term that still costs a skater.
+fn left_short(calls: [Call], rule: Matching = :cancel, is_five_on_five: Bool = true) -> List<Int> {
+  var terms = calls.flat_map(call => call.terms(0, League {}))
+  apply(edit terms, rule, is_five_on_five)
+  terms.filter(term => term.costs_a_skater()).map(term => Int(term.player))
+}
+
+test "equal penalties cancel in pairs, and the extra one stands" {
+  expect left_short([home(4), visitor(20)]) == []
+  expect left_short([home(4, :major), visitor(20, :major)]) == []
+  expect left_short([home(4), home(7), visitor(20)]) == [7]
+  expect left_short([home(4), visitor(20, :double_minor)]) == [20]
+}
+
+test "penalties of different kinds, or to one team, don't match" {
+  expect left_short([home(4, :major), visitor(20)]) == [4, 20]
+  expect left_short([home(4, :misconduct), visitor(20)]) == [20]
+  expect left_short([home(4), home(7)]) == [4, 7]
+}
+
+test "cancelling leaves a team one player short where it could have been two" {
+  expect left_short([home(4, :double_minor), home(7), visitor(20)]) == [4, 4]
+  expect left_short([home(4, :major), home(4), home(7), visitor(20)]) == [4, 4]
+}
+
+test "cancelling avoids sending a teammate to the box" {
+  expect left_short([home(7), home(4, :double_minor), visitor(20, :double_minor)]) == [7]
+}
+
+test "a league can play one minor each at 4 on 4, but only from full strength" {
+  expect left_short([home(4), visitor(20)], :four_on_four) == [4, 20]
+  expect left_short([home(4), visitor(20)], :four_on_four, is_five_on_five: false) == []
+  expect left_short([home(4), home(7), visitor(20)], :four_on_four) == [7]
+  expect left_short([home(4), home(7, :major), visitor(20)], :four_on_four) == [7]
+}
+
+test "a league can turn cancelling off" {
+  expect left_short([home(4, :major), visitor(20, :major)], :both_serve) == [4, 20]
+}

@@ -1,0 +1,92 @@
+// A referee's calls, and the terms in the box that they turn into.
+import ./league { League, Length }
+
+pub type Side = home | visitor
+
+pub fn Side.other(self) -> Side {
+  if self == :home { :visitor } else { :home }
+}
+
+// The number on a sweater.
+pub type Number = Int where 0 <= it <= 99, "Use a sweater number from 0 to 99."
+
+pub table Sanction | label: Str {
+  minor            | "Minor"
+  double_minor     | "Double minor"
+  bench_minor      | "Bench minor"
+  major            | "Major"
+  misconduct       | "Misconduct"
+  game_misconduct  | "Game misconduct"
+}
+
+// For a bench minor, `player` is whoever serves it.
+pub data Call {
+  side: Side,
+  player: Number,
+  sanction: Sanction,
+  infraction: Text = "",
+  served_by: Number? = none,
+}
+
+pub type Kind = minor | major | misconduct
+
+// A game misconduct sends the player to the dressing room, so it has no time in the box.
+pub table kinds_of(sanction: Sanction) -> List<Kind> {
+  :minor or :bench_minor => [:minor]
+  :double_minor          => [:minor, :minor]
+  :major                 => [:major]
+  :misconduct            => [:misconduct]
+  :game_misconduct       => []
+}
+
+pub fn Kind.length(self, league: League) -> Length {
+  match self {
+    :minor => league.minor
+    :major => league.major
+    :misconduct => league.misconduct
+  }
+}
+
+pub fn Sanction.length(self, league: League) -> Int {
+  kinds_of(self).sum(kind => Int(kind.length(league)))
+}
+
+// What a term does to its team's strength.
+pub type Effect =
+  | short_handed
+  | four_on_four  // It costs a skater, but it's matched, so no goal ends it.
+  | cancelled
+  | personal  // A misconduct costs the team nothing.
+
+// Times here are seconds of play since the opening faceoff.
+pub type Stage =
+  | waiting
+  | running(start: Int)
+  | served(start: Int, end: Int)
+  | ended_by_goal(start: Int, end: Int)
+
+// One stretch of penalty time. A double minor is two of them, so that a goal ends only one.
+pub data Term {
+  call_id: Int,
+  side: Side,
+  player: Number,
+  sitter: Number,
+  kind: Kind,
+  length: Length,
+  effect: Effect,
+  stage: Stage = :waiting,
+}
+
+pub fn Call.terms(self, call_id: Int, league: League) -> List<Term> {
+  kinds_of(@sanction).map(kind => Term {
+    call_id,
+    side: @side,
+    player: @player,
+    sitter: @served_by else @player,
+    kind,
+    length: kind.length(league),
+    effect: if kind == :misconduct { :personal } else { :short_handed },
+  })
+}
+
+pub fn Term.costs_a_skater(self) -> Bool { @effect is :short_handed | :four_on_four }
