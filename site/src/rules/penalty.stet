@@ -90,3 +90,29 @@ pub fn Call.terms(self, call_id: Int, league: League) -> List<Term> {
 }
 
 pub fn Term.costs_a_skater(self) -> Bool { @effect is :short_handed | :four_on_four }
+
+pub fn Term.is_running(self) -> Bool { @stage is :running(_) }
+
+pub fn Term.is_over(self) -> Bool { @end() is not none }
+
+pub fn Term.start(self) -> Int? {
+  match @stage {
+    :waiting => none
+    :running(start) | :served(start, _) | :ended_by_goal(start, _) => start
+  }
+}
+
+pub fn Term.end(self) -> Int? {
+  match @stage {
+    :waiting | :running(_) => none
+    :served(_, end) | :ended_by_goal(_, end) => end
+  }
+}
+
+pub fn Term.time_left(self, now: Int) -> Int {
+  match @stage {
+    :waiting => @length
+    :running(start) => start + @length - now
+    :served(_, _) | :ended_by_goal(_, _) => 0
+  }
+}

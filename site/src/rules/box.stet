@@ -1,0 +1,124 @@
+// The penalty clocks of both teams: which run, which wait, and how many skaters that leaves.
+import ./league { League, Skaters, fewest_skaters, most_skaters }
+import ./matching
+import ./penalty { Side, Term }
+
+const clocks_per_team = 2
+
+// `now` is in seconds of play, so it stands still at a stoppage. Terms stay in the list when
+// they're over, in the order that they have their turns.
+pub type PenaltyBox {
+  league: League,
+  full_strength: Skaters = most_skaters,
+  pub readonly now: Int = 0,
+  pub readonly terms: List<Term> = [],
+}
+  claim every term in @terms { is_timed_fairly(term, @now) }
+  claim respects_turns(@terms, @league)
+
+// A penalty lasts for exactly its length in playing time. Only a minor is ever cut short.
+spec fn is_timed_fairly(term: Term, now: Int) -> Bool {
+  match term.stage {
+    :waiting => true
+    :running(start) => start <= now < start + term.length
+    :served(start, end) => end == start + term.length and end <= now
+    :ended_by_goal(start, end) => term.kind == :minor and start <= end < start + term.length
+  }
+}
+
+spec fn respects_turns(terms: [Term], league: League) -> Bool {
+  not league.third_waits
+    or (clocks_in_use(terms, :home) <= 2 and clocks_in_use(terms, :visitor) <= 2)
+}
+
+pub fn PenaltyBox.new(league: League) -> PenaltyBox { PenaltyBox { league } }
+
+fn clocks_in_use(terms: [Term], side: Side) -> Size {
+  terms.count(term => term.side == side and term.costs_a_skater() and term.is_running())
+}
+
+pub fn PenaltyBox.skaters(self, side: Side) -> Skaters {
+  // The type allows only 3 to 5, so this says that there always is such an answer.
+  claim never panics
+
+  max(fewest_skaters, @full_strength - clocks_in_use(@terms, side))
+}
+
+// Plays on until `time`, or until a penalty runs out if that comes first.
+pub fn PenaltyBox.play_toward(edit self, time: Int) {
+  require time >= @now
+  claim old @now <= @now <= time
+
+  var until = time
+  for term in @terms {
+    if term.stage is :running(start) { until = min(until, start + term.length) }
+  }
+
+  @now = until
+  @terms = @terms.map(term => run_down(term, until))
+  start_those_due(edit @terms, @league, until)
+}
+
+fn run_down(term: Term, now: Int) -> Term {
+  match term.stage {
+    :running(start) if start + term.length == now => Term { ..term, stage: :served(start, now) }
+    else => term
+  }
+}
+
+// Takes the terms that were called at a stoppage, if any, and sets the teams up for the faceoff.
+// `skaters` is how many a side has in this period when nobody is penalized.
+pub fn PenaltyBox.stop_play(edit self, take called: List<Term>, skaters: Skaters) {
+  claim @now == old @now
+
+  is_five_on_five =
+    skaters == most_skaters and Side.all.all(side => clocks_in_use(@terms, side) == 0)
+  matching.apply(edit called, @league.matching, is_five_on_five)
+  @terms.append(in_serving_order(called).map(term => Term { ..term, stage: :waiting }))
+  start_those_due(edit @terms, @league, @now)
+
+  // In 3 on 3 overtime a team has no skater to lose, so the other team adds one.
+  most_short = max(clocks_in_use(@terms, :home), clocks_in_use(@terms, :visitor))
+  @full_strength = min(most_skaters, max(skaters, fewest_skaters + most_short))
+}
+
+// Players who have only minors go first. One player's terms stay together, with the major first.
+fn in_serving_order(called: [Term]) -> List<Term> {
+  called.sorted_by(
+    term => (
+      called.any(it => is_same_player(it, term) and it.kind == :major and it.costs_a_skater()),
+      called.find_where(it => is_same_player(it, term)) else 0,
+      term.kind != :major,
+    )
+  )
+}
+
+fn is_same_player(a: Term, b: Term) -> Bool { a.side == b.side and a.player == b.player }
+
+fn start_those_due(edit terms: List<Term>, league: League, now: Int) {
+  proved require respects_turns(terms, league)
+  proved require every term in terms { is_timed_fairly(term, now) }
+  claim respects_turns(terms, league)
+  claim every term in terms { is_timed_fairly(term, now) }
+
+  for index in 0..terms.size {
+    if terms[index].stage != :waiting or waits_for_own_penalty(terms, index) { continue }
+    is_full = league.third_waits and clocks_in_use(terms, terms[index].side) >= clocks_per_team
+    if is_full and terms[index].costs_a_skater() { continue }
+    terms[index].stage = :running(now)
+  }
+}
+
+// Nobody serves two penalties at once, and those that cost the team a skater come first.
+pub fn waits_for_own_penalty(terms: [Term], index: Size) -> Bool {
+  term = terms[index]
+  for other_index, other in terms {
+    is_own =
+      other.side == term.side and (other.player == term.player or other.sitter == term.sitter)
+    is_alike = other.costs_a_skater() == term.costs_a_skater()
+    goes_first = if is_alike { other_index < index } else { other.costs_a_skater() }
+    if is_own and goes_first and not other.is_over() { return true }
+  }
+
+  false
+}
