@@ -122,3 +122,64 @@ pub fn waits_for_own_penalty(terms: [Term], index: Size) -> Bool {
 
   false
 }
+
+pub data Goal { side: Side, is_penalty_shot: Bool = false }
+
+// What a goal did to the other team's penalties, or why it did nothing.
+pub type Relief = ended(index: Size) | not_short_handed | no_minor | penalty_shot | rule_is_off
+
+// A goal is also a stoppage, so `stop_play` comes next, and starts any term that was waiting.
+pub fn PenaltyBox.score(edit self, goal: Goal) -> Relief {
+  spec was = old self
+  spec scored_on = goal.side.other()
+  claim @now == was.now and @terms.size == was.terms.size
+
+  // At most one term changes. It's a running minor of the team that was scored on.
+  claim every index, term in was.terms {
+    if result == :ended(index) {
+      term.kind == :minor
+        and term.side == scored_on
+        and term.is_running()
+        and @terms[index].end() == @now
+    } else {
+      @terms[index] == term
+    }
+  }
+
+  claim (result is :ended(_))
+    == (@league.goal_ends_minor
+      and not goal.is_penalty_shot
+      and was.skaters(scored_on) < was.skaters(goal.side)
+      and was.terms.any(term => can_end_early(term, scored_on)))
+
+  // Scoring never costs a team a skater, and never gives the other team more than one back.
+  claim @skaters(goal.side) >= was.skaters(goal.side)
+  claim @skaters(scored_on) <= was.skaters(scored_on) + 1
+
+  side = goal.side.other()
+  if @skaters(side) >= @skaters(goal.side) { return :not_short_handed }
+  if goal.is_penalty_shot { return :penalty_shot }
+  if not @league.goal_ends_minor { return :rule_is_off }
+  index = @minor_with_least_left(side) else return :no_minor
+  :running(start) = @terms[index].stage else panic("only a running minor is chosen")
+  @terms[index].stage = :ended_by_goal(start, @now)
+  :ended(index)
+}
+
+fn can_end_early(term: Term, side: Side) -> Bool {
+  term.side == side and term.kind == :minor and term.effect == :short_handed and term.is_running()
+}
+
+fn PenaltyBox.minor_with_least_left(self, side: Side) -> Size? {
+  claim (result is none) == not @terms.any(term => can_end_early(term, side))
+  claim if result is some(found) { found < @terms.size and can_end_early(@terms[found], side) }
+
+  var best: Size? = none
+  for index, term in @terms {
+    if not can_end_early(term, side) { continue }
+    if best is some(found) and @terms[found].time_left(@now) <= term.time_left(@now) { continue }
+    best = index
+  }
+
+  best
+}

@@ -81,3 +81,59 @@ test "a penalty at 3 on 3 adds a skater, until the first whistle after it" {
   box.call([], skaters: 3)
   expect box.strength() == "3 on 3"
 }
+
+fn PenaltyBox.visitors_score_at(edit self, time: Int, is_penalty_shot: Bool = false) -> Relief {
+  @play_until(time)
+  relief = @score(Goal { side: :visitor, is_penalty_shot })
+  @call([])
+  relief
+}
+
+test "a goal ends the minor with the least left, and the waiting one starts" {
+  var box = box_with([home(4, :double_minor)])
+  box.play_until(60)
+  box.call([home(7), home(9)])
+  expect box.visitors_score_at(130) == :ended(2)
+  expect box.stages() == [:served(0, 120), :running(120), :ended_by_goal(60, 130), :running(130)]
+}
+
+test "a goal passes over a major that has less left than the minor" {
+  var box = box_with([home(4, :major)])
+  expect box.visitors_score_at(280) == :no_minor
+  box.call([home(7)])
+  expect box.visitors_score_at(290) == :ended(1)
+  expect box.strength() == "4 on 5"
+}
+
+test "a goal ends only the running half of a double minor" {
+  var box = box_with([home(4, :double_minor)])
+  expect box.visitors_score_at(45) == :ended(0)
+  expect box.stages() == [:ended_by_goal(0, 45), :running(45)]
+}
+
+test "a minor that waits behind its player's major outlasts a goal" {
+  var box = box_with([home(4), home(4, :major)])
+  expect box.visitors_score_at(45) == :no_minor
+}
+
+test "a goal at even strength, or by the short-handed team, ends nothing" {
+  var box = box_with([visitor(20)])
+  expect box.visitors_score_at(10) == :not_short_handed
+  box.call([home(4)])
+  expect box.visitors_score_at(20) == :not_short_handed
+}
+
+test "a goal leaves a 4 on 4 minor alone, and ends the later one" {
+  var box = box_with([home(4), visitor(20)], League { matching: :four_on_four })
+  box.play_until(30)
+  box.call([home(7)])
+  expect box.visitors_score_at(60) == :ended(2)
+  expect box.strength() == "4 on 4"
+}
+
+test "a penalty shot ends nothing, and nor does a goal where the league says so" {
+  var box = box_with([home(4)])
+  expect box.visitors_score_at(10, is_penalty_shot: true) == :penalty_shot
+  box = box_with([home(4)], League { goal_ends_minor: false })
+  expect box.visitors_score_at(10) == :rule_is_off
+}
