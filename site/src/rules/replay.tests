@@ -1,0 +1,84 @@
+import ./samples { home, visitor }
+
+fn Replay.whistle(edit self, at: Int, calls: [Call] = []) {
+  var stoppage = Stoppage { at }
+  for index, call in calls { stoppage.calls.push((at * 10 + index, call)) }
+  @stop_at(stoppage)
+}
+
+fn after_calls(calls: [Call]) -> Replay {
+  var replay = Replay(League {})
+  replay.whistle(0, calls)
+  replay
+}
+
+fn Replay.exits(self) -> List<Text> {
+  @door.exits.map(exit => match exit.seat.sitter {
+    :player(number) => "{number} at {exit.at}"
+    :teammate_of(number) => "for {number} at {exit.at}"
+  })
+}
+
+fn three_stacked() -> Replay {
+  var replay = after_calls([home(4)])
+  replay.whistle(30, [home(7)])
+  replay.whistle(60, [home(9)])
+  replay
+}
+
+test "with three in the box, each goes on only when the next one's time is up" {
+  expect three_stacked().forecast().exits() == ["4 at 150", "7 at 240"]
+}
+
+test "a whistle frees the first of three, and the others then leave on time" {
+  var replay = three_stacked()
+  replay.whistle(119)
+  replay.whistle(125)
+  expect replay.forecast().exits() == ["4 at 125", "7 at 150", "9 at 240"]
+}
+
+test "matching penalties and misconducts end at the first whistle after their time" {
+  var replay = after_calls([home(4), visitor(20), home(7, :misconduct)])
+  expect replay.forecast().exits() == []
+  replay.whistle(140)
+  replay.whistle(610)
+  expect replay.exits() == ["4 at 140", "20 at 140", "7 at 610"]
+}
+
+test "a player with a matching penalty doesn't take a teammate's place on the ice" {
+  var replay = after_calls([home(4), visitor(20)])
+  replay.whistle(10, [home(7)])
+  expect replay.forecast().exits() == ["7 at 130"]
+}
+
+test "a teammate serves for a player who also has a misconduct, or was ejected" {
+  expect after_calls([home(4), home(4, :misconduct)]).forecast().exits() == ["for 4 at 120"]
+  ejected = after_calls([home(4, :major), home(4, :game_misconduct)])
+  expect ejected.door.seats.map(seat => seat.sitter) == [:teammate_of(4)]
+}
+
+test "nobody sits for two fighters who are both ejected" {
+  replay = after_calls([
+    home(4, :major), home(4, :game_misconduct), visitor(20, :major), visitor(20, :game_misconduct),
+  ])
+  expect replay.door.seats.is_empty()
+}
+
+test "a named teammate serves only the half of a double minor that wasn't cancelled" {
+  var replay = after_calls([Call { ..home(4, :double_minor), served_by: 15 }, visitor(20)])
+  replay.whistle(250)
+  expect replay.exits() == ["15 at 120", "4 at 250", "20 at 250"]
+}
+
+test "a teammate stays to finish a minor after the player's misconduct is over" {
+  var replay = after_calls([home(4, :misconduct)])
+  replay.whistle(590, [home(4)])
+  replay.whistle(610)
+  expect replay.forecast().exits() == ["4 at 610", "for 4 at 710"]
+}
+
+test "a goal doesn't end a penalty that's called at the same stoppage" {
+  var replay = Replay(League {})
+  replay.stop_at(Stoppage { at: 5, calls: [(1, home(4))], goals: [(2, Goal { side: :visitor })] })
+  expect replay.forecast().exits() == ["4 at 125"]
+}
