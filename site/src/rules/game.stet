@@ -1,0 +1,105 @@
+// A game is its clock, and a log of what the timekeeper tapped. All the rest is worked out afresh.
+import ./box { Goal }
+import ./clock { GameClock, Instant, Seconds }
+import ./league { League, Length, most_skaters }
+import ./penalty { Call, Side }
+import ./periods { Period, Reading, Schedule, regulation_periods }
+import ./replay { Replay, Stoppage }
+
+pub type Event = whistle | goal(Goal) | penalty(Call)
+pub data Entry { key id: Int, time: Reading, event: Event }
+
+pub type Game {
+  pub readonly league: League,
+  pub readonly entries: List<Entry> = [],
+  period_lengths: List<Length>,
+  clock: GameClock,
+  next_id: Int = 1,
+}
+  claim @period_lengths.size >= 1
+
+pub fn Game.new(league: League = League {}) -> Game {
+  Game { league, period_lengths: [league.period], clock: GameClock(league.period) }
+}
+
+pub fn Game.schedule(self) -> Schedule { Schedule { begun: @period_lengths, league: @league } }
+
+pub fn Game.period(self) -> Period { @period_lengths.size }
+
+pub fn Game.period_length(self) -> Length { @period_lengths[@period() - 1] }
+
+pub fn Game.reading(self, now: Instant) -> Reading {
+  Reading { period: @period(), left: @clock.shows(now) }
+}
+
+pub fn Game.is_running(self, now: Instant) -> Bool { @clock.is_running(now) }
+
+pub fn Game.score(self, side: Side) -> Int {
+  @entries.count(entry => entry.event is :goal(goal) and goal.side == side)
+}
+
+pub fn Game.start_clock(edit self, now: Instant) { @clock.start(now) }
+
+pub fn Game.whistle(edit self, now: Instant) {
+  claim every later: Instant { @reading(later) == (old self).reading(now) }
+
+  @clock.stop(now)
+  time = @reading(now)
+  if not @entries.any(entry => entry.time == time and entry.event == :whistle) {
+    _ = @record(time, :whistle)
+  }
+}
+
+// Returns the new entry's id.
+pub fn Game.record(edit self, time: Reading, event: Event) -> Int {
+  id = @next_id
+  @entries.push(Entry { id, time, event })
+  @next_id += 1
+  id
+}
+
+pub fn Game.begin_next_period(edit self, now: Instant) {
+  if @clock.shows(now) > 0 { return }
+  length = @schedule().length(@period() + 1)
+  @period_lengths.push(length)
+  @clock = GameClock(length)
+}
+
+// The box as it stands when the clock shows `reading`. The time of day has no part in this, which
+// is why penalties run only while the game clock does.
+pub fn Game.replay(self, reading: Reading) -> Replay {
+  elapsed = @schedule().elapsed(reading)
+  var replay = Replay(@league)
+  for stoppage in @stoppages() {
+    if stoppage.at <= elapsed { replay.stop_at(stoppage) }
+  }
+
+  replay.play_until(elapsed)
+  replay
+}
+
+// Entries with the same time share a stoppage, and the end of each period is one too.
+fn Game.stoppages(self) -> List<Stoppage> {
+  schedule = @schedule()
+  var found = Map<Int, Stoppage>()
+  for period in 1..=@period() {
+    found[schedule.end(period)] = @bare_stoppage(schedule.end(period))
+  }
+
+  for entry in @entries {
+    at = schedule.elapsed(entry.time)
+    edit stoppage = found.get_or_insert(at, @bare_stoppage(at))
+    match entry.event {
+      :whistle => {}
+      :goal(goal) => stoppage.goals.push((entry.id, goal))
+      :penalty(call) => stoppage.calls.push((entry.id, call))
+    }
+  }
+
+  found.values().sorted_by(stoppage => stoppage.at)
+}
+
+fn Game.bare_stoppage(self, at: Int) -> Stoppage {
+  is_overtime = @period() > regulation_periods and at >= @schedule().end(regulation_periods)
+  Stoppage { at, skaters: if is_overtime { @league.overtime_skaters } else { most_skaters } }
+}

@@ -1,0 +1,60 @@
+import ./samples { home, visitor }
+
+fn at(period: Period, left: Str) -> Reading {
+  Reading { period, left: clock.parse(left) else panic("that's a time") }
+}
+
+// When each term will end, or did.
+fn Game.ends(self, now: Instant) -> List<Text> {
+  terms = @replay(@reading(now)).forecast().box.terms
+  terms.filter_map(term => term.end()).map(end => @schedule().ending_at(end).text())
+}
+
+fn Game.strength(self, now: Instant) -> Text {
+  strength = @replay(@reading(now)).strength()
+  "{strength.home} on {strength.visitor}"
+}
+
+fn Game.play_out_period(edit self) {
+  @start_clock(0)
+  @begin_next_period(3_600_000)
+}
+
+test "a long stoppage takes nothing off a penalty" {
+  var game = Game()
+  _ = game.record(at(1, "20:00"), :penalty(home(4)))
+  game.start_clock(0)
+  game.whistle(119_000)
+  expect game.strength(900_000) == "4 on 5"
+  game.start_clock(900_000)
+  expect game.strength(901_000) == "5 on 5"
+}
+
+test "an entry that's made late takes its place by its time" {
+  var game = Game()
+  game.start_clock(0)
+  _ = game.record(at(1, "18:30"), :goal(Goal { side: :visitor }))
+  _ = game.record(at(1, "19:00"), :penalty(home(4)))
+  expect game.ends(100_000) == ["1st 18:30"]
+}
+
+test "the next period can't begin until this one is over" {
+  var game = Game()
+  game.begin_next_period(0)
+  expect game.period() == 1
+}
+
+test "the end of a period frees those who were waiting for a whistle" {
+  var game = Game()
+  for call in [home(4), visitor(20)] { _ = game.record(at(1, "20:00"), :penalty(call)) }
+  expect game.replay(at(1, "0:01")).door.seats.size == 2
+  expect game.replay(at(1, "0:00")).door.seats.size == 0
+}
+
+test "a power play carries into overtime as 4 on 3" {
+  var game = Game()
+  for _ in 0..3 { game.play_out_period() }
+  expect game.strength(0) == "3 on 3"
+  _ = game.record(at(3, "0:30"), :penalty(visitor(20)))
+  expect game.strength(0) == "4 on 3" and game.ends(0) == ["OT 3:30"]
+}
