@@ -58,6 +58,34 @@ pub fn Game.record(edit self, time: Reading, event: Event) -> Int {
   id
 }
 
+// Sets the clock to `left`. Entries that would then be in the future are brought back to it.
+//
+// When a stopped clock is put ahead, either play went on without it, or it was behind when the
+// whistle went. In the second case, pass `moves_stoppage`, and that whistle's entries move too.
+pub fn Game.correct_clock(edit self, left: Seconds, moves_stoppage: Bool, now: Instant) {
+  require left <= @period_length()
+  spec was = old self
+  claim @reading(now) == Reading { period: was.period(), left }
+  claim every entry in @entries { not entry.time.is_after(@reading(now)) }
+
+  // No goal or penalty is lost, and those from before both times stay where they were.
+  claim @entries.size >= was.entries.size
+  claim every index, entry in was.entries {
+    is_history = was.reading(now).is_after(entry.time) and @reading(now).is_after(entry.time)
+    @entries[index].event == entry.event and (not is_history or @entries[index] == entry)
+  }
+
+  (from, to) = (@reading(now), Reading { period: @period(), left })
+  is_stopped = not @is_running(now)
+  for edit entry in @entries {
+    follows = is_stopped and moves_stoppage and entry.time == from
+    if follows or entry.time.is_after(to) { entry.time = to }
+  }
+
+  @clock.set(left, now)
+  if is_stopped { @whistle(now) }
+}
+
 pub fn Game.begin_next_period(edit self, now: Instant) {
   if @clock.shows(now) > 0 { return }
   length = @schedule().length(@period() + 1)

@@ -58,3 +58,43 @@ test "a power play carries into overtime as 4 on 3" {
   _ = game.record(at(3, "0:30"), :penalty(visitor(20)))
   expect game.strength(0) == "4 on 3" and game.ends(0) == ["OT 3:30"]
 }
+
+// Home's 4 is called at 20:00, and then 7 and 9 at 19:30, where the clock stands.
+fn stacked_game() -> Game {
+  var game = Game()
+  _ = game.record(at(1, "20:00"), :penalty(home(4)))
+  game.start_clock(0)
+  game.whistle(30_000)
+  for call in [home(7), home(9)] { _ = game.record(at(1, "19:30"), :penalty(call)) }
+  game
+}
+
+test "a stoppage's penalties move with a correction, and keep their full time" {
+  var game = stacked_game()
+  game.correct_clock(19 * 60 + 20, true, 40_000)
+  expect game.ends(40_000) == ["1st 18:00", "1st 17:20", "1st 16:00"]
+}
+
+test "play that the clock missed counts against every penalty" {
+  var game = stacked_game()
+  game.correct_clock(17 * 60, false, 40_000)
+  expect game.ends(40_000) == ["1st 18:00", "1st 17:30", "1st 16:00"]
+  expect game.strength(40_000) == "4 on 5"
+
+  // The clock is stopped, so nobody is still waiting for a whistle.
+  expect game.replay(game.reading(40_000)).door.seats.size == 1
+}
+
+test "putting time back on brings later entries with it" {
+  var game = stacked_game()
+  game.correct_clock(19 * 60 + 40, each(true, false), 40_000)
+  expect game.ends(40_000) == ["1st 18:00", "1st 17:40", "1st 16:00"]
+}
+
+test "putting time back on returns a player to the box" {
+  var game = stacked_game()
+  game.start_clock(30_000)
+  expect game.strength(245_000) == "5 on 5"
+  game.correct_clock(16 * 60 + 3, true, 245_000)
+  expect game.strength(247_000) == "4 on 5" and game.strength(248_000) == "5 on 5"
+}
