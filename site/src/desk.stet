@@ -1,0 +1,35 @@
+// The game in progress, and each thing that the timekeeper can do to it.
+import ./rules/clock { Instant, Seconds }
+import ./rules/game { Game }
+
+pub var game = Game()
+var now = time_of_day()
+
+pub live reading = @game.reading(@now)
+pub live is_running = @game.is_running(@now)
+
+fn time_of_day() -> Instant { Instant.of(Clock.now().ms()) else panic("it's after 1970") }
+
+task keep_time {
+  run while @is_running
+
+  loop {
+    await sleep(100ms)
+    @now = time_of_day()
+  }
+}
+
+fn change(make_change: fn(edit Game, Instant)) {
+  @now = time_of_day()
+  var changed = @game
+  make_change(edit changed, @now)
+  @game = changed
+}
+
+pub fn whistle() { change((it, at) => it.whistle(at)) }
+
+pub fn start_or_whistle() {
+  if @is_running { whistle() } else { change((it, at) => it.start_clock(at)) }
+}
+
+pub fn begin_next_period() { change((it, at) => it.begin_next_period(at)) }

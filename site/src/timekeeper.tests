@@ -1,0 +1,13 @@
+// What a timekeeper does and reads, for the page tests.
+import test_tabs { BrowserTab, css, wait }
+
+pub fn text_of(tab: BrowserTab, selector: Str) -> Text { tab.texts(css(selector)).join(" | ") }
+
+pub fn clock_shows(tab: BrowserTab) -> Text { text_of(tab, ".game-clock") }
+
+// Plays from a faceoff to the next whistle.
+pub fn play(tab: BrowserTab, time: Duration) {
+  tab.click("Start clock")
+  wait(time)
+  tab.click("Whistle")
+}
