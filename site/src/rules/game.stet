@@ -38,6 +38,8 @@ pub fn Game.score(self, side: Side) -> Int {
   @entries.count(entry => entry.event is :goal(goal) and goal.side == side)
 }
 
+pub fn Game.entry(self, id: Int) -> Entry? { @entries.first_where(entry => entry.id == id) }
+
 pub fn Game.start_clock(edit self, now: Instant) { @clock.start(now) }
 
 pub fn Game.whistle(edit self, now: Instant) {
@@ -105,6 +107,9 @@ pub fn Game.replay(self, reading: Reading) -> Replay {
   replay.play_until(elapsed)
   replay
 }
+
+// How every penalty would end, if the next stoppage were the end of this period.
+pub fn Game.forecast(self) -> Replay { @replay(Reading { period: @period(), left: 0 }).forecast() }
 
 // Entries with the same time share a stoppage, and the end of each period is one too.
 fn Game.stoppages(self) -> List<Stoppage> {
