@@ -40,3 +40,45 @@ button { touch-action: manipulation }
 @media print {
   .screen-only { display: none !important }
 }
+
+/* Forms in dialogs. */
+dialog.form-dialog { width: min(36rem, 100vw - 1rem); max-width: none }
+
+.form-dialog header { display: flex; flex-wrap: wrap; align-items: center; justify-content: space-between; gap: 8px }
+
+.form-dialog h2 { margin: 0 }
+
+.fields { display: grid; grid-template-columns: repeat(3, minmax(0, 1fr)); align-items: start; gap: 12px }
+
+.fields .double { grid-column: span 2 }
+
+/* Radio buttons as tiles, which are large enough for cold fingers. */
+fieldset.tiles { display: grid; grid-template-columns: repeat(var(--across, 2), minmax(0, 1fr)); gap: 8px }
+
+.tiles label {
+  --tile: var(--team, var(--primary-text));
+  position: relative;
+  display: flex;
+  flex-direction: column;
+  align-items: center;
+  justify-content: center;
+  gap: 0;
+  min-height: 3rem;
+  margin: 0;
+  padding: 6px;
+  border: 1px solid var(--input);
+  border-radius: 10px;
+  font-weight: 600;
+  text-align: center;
+  overflow-wrap: anywhere;
+}
+
+.tiles input { position: absolute; inset: 0; width: 100%; height: 100%; margin: 0; opacity: 0; cursor: pointer }
+
+.tiles label:has(:checked) {
+  border-color: var(--tile);
+  background: color-mix(in srgb, var(--tile) 20%, transparent);
+  box-shadow: inset 0 0 0 1px var(--tile);
+}
+
+.tiles label:has(:focus-visible) { outline: 2px solid var(--foreground); outline-offset: 2px }

@@ -1,4 +1,7 @@
+import ./dialogs/dialogs
+import ./rules/penalty { Side }
 import ./views/clock_panel { ClockPanel }
+import ./views/team_panel { TeamPanel }
 
 view Page() {
   <div class="page dark">
@@ -6,7 +9,9 @@ view Page() {
     <main>
       <div class="bench screen-only">
         <div class="centre"><ClockPanel/></div>
+        for side in Side.all { <TeamPanel side={side}/> }
       </div>
     </main>
+    <dialogs.OpenDialog/>
   </div>
 }

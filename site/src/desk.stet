@@ -1,12 +1,21 @@
 // The game in progress, and each thing that the timekeeper can do to it.
 import ./rules/clock { Instant, Seconds }
+import ./rules/board { Board }
 import ./rules/game { Game }
+import ./rules/penalty { Call, Side }
+import ./rules/periods { Reading }
 
 pub var game = Game()
 var now = time_of_day()
 
 pub live reading = @game.reading(@now)
 pub live is_running = @game.is_running(@now)
+pub live schedule = @game.schedule()
+pub live present = @game.replay(@reading)
+pub live future = @game.forecast()
+pub live board = Board(@present, @future, @is_running)
+
+pub fn team(side: Side) -> Text { @game.teams.name(side) }
 
 fn time_of_day() -> Instant { Instant.of(Clock.now().ms()) else panic("it's after 1970") }
 
@@ -33,3 +42,7 @@ pub fn start_or_whistle() {
 }
 
 pub fn begin_next_period() { change((it, at) => it.begin_next_period(at)) }
+
+pub fn add_penalty(time: Reading, call: Call) {
+  change((it, _) => { _ = it.record(time, :penalty(call)) })
+}

@@ -11,3 +11,10 @@ pub fn play(tab: BrowserTab, time: Duration) {
   wait(time)
   tab.click("Whistle")
 }
+
+pub fn call_penalty(tab: BrowserTab, team: Str, player: Int, sanction: Str = "minor") {
+  tab.click("Penalty to {team}")
+  tab.type("Player", "{player}")
+  tab.click(css("input[value={sanction}]"))
+  tab.click("Add penalty")
+}

@@ -9,7 +9,14 @@ import ./replay { Replay, Stoppage }
 pub type Event = whistle | goal(Goal) | penalty(Call)
 pub data Entry { key id: Int, time: Reading, event: Event }
 
+pub data Teams { home: Text = "Home", visitor: Text = "Visitors" }
+
+pub fn Teams.name(self, side: Side) -> Text {
+  if side == :home { @home } else { @visitor }
+}
+
 pub type Game {
+  pub teams: Teams = Teams {},
   pub readonly league: League,
   pub readonly entries: List<Entry> = [],
   period_lengths: List<Length>,

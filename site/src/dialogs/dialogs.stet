@@ -1,0 +1,26 @@
+// Which dialog is open. There's never more than one.
+import ../desk
+import ../rules/penalty { Side }
+import ./penalty_dialog { PenaltyDialog }
+
+pub type Errand = new_penalty(Side)
+
+var errand: Errand? = none
+
+pub fn open(chosen: Errand) { @errand = chosen }
+
+pub fn close() { @errand = none }
+
+// A penalty is called at a stoppage, so the clock stops at the tap, before anything is typed.
+pub fn call_penalty(side: Side) {
+  desk.whistle()
+  open(:new_penalty(side))
+}
+
+pub view OpenDialog() {
+  chosen = @errand else return
+
+  match chosen {
+    :new_penalty(side) => <PenaltyDialog first_side={side}/>
+  }
+}

@@ -1,0 +1,1 @@
+.sanctions { --across: 3 }

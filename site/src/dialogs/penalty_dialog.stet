@@ -1,0 +1,141 @@
+// The form for a referee's call.
+import text_search
+import widgets/combobox
+import ../desk
+import ../rules/clock
+import ../rules/penalty { Call, Number, Sanction, Side }
+import ./dialogs
+import ./parts { CancelButton, FormDialog, Problem, SidePicker, TimeFields, TypedTime }
+
+const infractions: List<Text> = [
+  "Abuse of officials", "Boarding", "Charging", "Checking from behind", "Cross-checking",
+  "Delay of game", "Elbowing", "Fighting", "Head contact", "High-sticking", "Holding", "Hooking",
+  "Interference", "Kneeing", "Roughing", "Slashing", "Spearing", "Too many players", "Tripping",
+  "Unsportsmanlike conduct",
+]
+
+pub view PenaltyDialog(first_side: Side) {
+  var side = first_side
+  var player: Number? = none
+  var sanction = Sanction.minor
+  var infraction = ""
+  var served_by: Number? = none
+  var time = TypedTime(desk.reading)
+  var problem = ""
+  var added: List<Text> = []
+  live is_bench = @sanction == :bench_minor
+
+  // Returns false, and says why, if the form isn't ready.
+  fn save() -> Bool {
+    number = @player else {
+      @problem = "Type the player's sweater number."
+      return false
+    }
+
+    reading = parts.read_past_time(@time) catch refusal {
+      @problem = refusal.reason
+      return false
+    }
+
+    call = Call {
+      side: @side,
+      player: number,
+      sanction: @sanction,
+      infraction: @infraction.trim(),
+      served_by: if @is_bench or @served_by == number { none } else { @served_by },
+    }
+
+    desk.add_penalty(reading, call)
+    @added.push("{desk.team(@side)} #{number}")
+    true
+  }
+
+  fn save_and_go_on() {
+    if not save() { return }
+    (@player, @served_by, @problem) = (none, none, "")
+    Window.focus("player")
+  }
+
+  <FormDialog title="Penalty" on.submit={if save() { dialogs.close() }}>
+    <SidePicker side={edit @side}/>
+    <div class="fields">
+      <label>
+        if @is_bench { "Served by" } else { "Player" }
+        <input
+          id="player"
+          inputmode="numeric"
+          autocomplete="off"
+          placeholder="#"
+          autofocus
+          value={edit @player}
+        />
+      </label>
+      <InfractionField infraction={edit @infraction}/>
+    </div>
+    <SanctionPicker sanction={edit @sanction}/>
+    <div class="fields">
+      <TimeFields time={edit @time}/>
+      if not @is_bench {
+        <label>
+          "Served by"
+          <input
+            inputmode="numeric"
+            autocomplete="off"
+            placeholder="Optional"
+            value={edit @served_by}
+          />
+        </label>
+      }
+    </div>
+    <Problem text={@problem}/>
+    if not @added.is_empty() {
+      <p class="alert success" role="status">"Added {@added.join(", ")}."</p>
+    }
+    <footer>
+      if @added.is_empty() {
+        <CancelButton/>
+      } else {
+        <button type="button" on.click={dialogs.close()}>"Done"</button>
+      }
+      <button type="button" on.click={save_and_go_on()}>"Add, then another"</button>
+      <button class="primary">"Add penalty"</button>
+    </footer>
+  </FormDialog>
+}
+
+view InfractionField(edit infraction: Text) {
+  <label class="double">
+    "Infraction"
+    <combobox.Combobox
+      placeholder="Optional"
+      maxlength="40"
+      text={@infraction}
+      options={infractions.filter(name => text_search.contains(name, @infraction))}
+      on.input={@infraction = value}
+      on.pick={@infraction = value}
+    >
+      view row(name) { {name} }
+    </combobox.Combobox>
+  </label>
+}
+
+view SanctionPicker(edit sanction: Sanction) {
+  <fieldset class="tiles sanctions" aria-label="Kind of penalty">
+    for choice in Sanction.all {
+      length = choice.length(desk.game.league)
+      <label>
+        <input
+          type="radio"
+          name="sanction"
+          value={choice.name}
+          checked={@sanction == choice}
+          on.change={@sanction = choice}
+        />
+        {choice.label}
+        <small>
+          if length == 0 { "Rest of game" } else { {clock.format(length)} }
+        </small>
+      </label>
+    }
+  </fieldset>
+}

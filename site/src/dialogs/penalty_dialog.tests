@@ -1,0 +1,55 @@
+import test_tabs { css, open_tab, wait }
+import ../timekeeper { clock_shows, play, text_of }
+
+with test_tabs
+
+test "tapping Penalty stops the clock, and play can go on while the form is filled" {
+  tab = open_tab("/")
+  tab.click("Start clock")
+  wait(30s)
+  tab.click("Penalty to Home")
+  wait(20s)
+  expect clock_shows(tab) == "19:30"
+  tab.click(css("dialog .start-or-whistle"))
+  wait(10s)
+  tab.type("Player", "4")
+  tab.type("Infraction", "trip")
+  tab.click("Tripping")
+  tab.click("Add penalty")
+  expect text_of(tab, ".home .who, .time-left, .charges, .release")
+    == "#4 | 1:50 | Minor: Tripping | Out at 17:30"
+}
+
+test "a penalty needs a player, and a time that the clock has reached" {
+  tab = open_tab("/")
+  play(tab, 30s)
+  tab.click("Penalty to Home")
+  tab.click("Add penalty")
+  expect tab.is_visible("Type the player's sweater number.")
+  tab.type("Player", "4")
+  tab.type("Clock", "1929")
+  tab.click("Add penalty")
+  expect tab.is_visible("The clock hasn't counted down to 19:29 yet.")
+  tab.type("Clock", "20:01")
+  tab.click("Add penalty")
+  expect tab.is_visible("Type a time from 0:00 to 20:00.")
+  tab.click("Cancel")
+  expect tab.count(css(".occupant")) == 0
+  tab.click("Penalty to Home")
+  expect tab.value("Player") == "" and tab.value("Clock") == "19:30"
+}
+
+test "a scrum is entered in one go, and a double tap adds nobody twice" {
+  tab = open_tab("/")
+  tab.click("Penalty to Home")
+  tab.type("Player", "4")
+  tab.click("Add, then another")
+  tab.click("Add, then another")
+  expect tab.is_visible("Added Home #4.")
+  tab.click(css("dialog .visitor input"))
+  tab.type("Player", "20")
+  tab.press("enter")
+  expect text_of(tab, ".home .who") == "#4" and text_of(tab, ".visitor .who") == "#20"
+  expect text_of(tab, ".home .remark, .home .release")
+    == "Matching, team isn't short | Out at the first whistle after 18:00"
+}

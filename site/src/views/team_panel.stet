@@ -1,0 +1,52 @@
+// One team's side of the desk: its buttons and its penalty box.
+import icons { Icon }
+import ../desk
+import ../dialogs/dialogs
+import ../rules/board { Occupant }
+import ../rules/clock
+import ../rules/penalty { Side }
+import ../wording
+import ./digits { Digits }
+
+pub view TeamPanel(side: Side) {
+  live name = desk.team(side)
+  live occupants = desk.board.occupants.filter(it => it.seat.side == side)
+
+  <section class="panel team {side.name}" aria-label={@name}>
+    <header>
+      <h2>{@name}</h2>
+    </header>
+    <div class="buttons">
+      <button aria-label="Penalty to {@name}" on.click={dialogs.call_penalty(side)}>
+        <Icon name={icons.hand}/>
+        "Penalty"
+      </button>
+    </div>
+    <h3 class="caption">"In the box"</h3>
+    if @occupants.is_empty() {
+      <p class="vacant">"Nobody. Tap Penalty when the referee makes a call."</p>
+    } else {
+      <ul>
+        for occupant in @occupants key occupant.seat.sitter { <OccupantCard occupant={occupant}/> }
+      </ul>
+    }
+  </section>
+}
+
+view OccupantCard(occupant: Occupant) {
+  <li
+    class="occupant {occupant.status.name}"
+    class.off-the-board={not occupant.seat.costs_a_skater}
+  >
+    <div class="headline">
+      <strong class="who" class.sub={occupant.seat.sitter is :teammate_of(_)}>
+        {wording.sitter(occupant.seat)}
+      </strong>
+      <span class="time-left"><Digits text={clock.format(occupant.left)}/></span>
+    </div>
+    <p class="charges">{wording.charges(desk.game, occupant)}</p>
+    <div class="gauge"><div style.width="{occupant.left * 100 / occupant.total}%"></div></div>
+    if wording.remark(desk.game, occupant) is some(remark) { <p class="remark">{remark}</p> }
+    <p class="release">{wording.release(desk.game, occupant)}</p>
+  </li>
+}

@@ -1,0 +1,62 @@
+// The words for who's in the box and when they leave.
+import ./rules/board { Occupant }
+import ./rules/clock
+import ./rules/door { Seat }
+import ./rules/game { Game }
+import ./rules/penalty { Call }
+
+pub fn sitter(seat: Seat) -> Text {
+  match seat.sitter {
+    :player(number) => "#{number}"
+    :teammate_of(number) => "sub for #{number}"
+  }
+}
+
+// A time on the scoreboard, which names its period unless that's the present one.
+pub fn time(game: Game, elapsed: Int) -> Text {
+  reading = game.schedule().ending_at(elapsed)
+  if reading.period == game.period() { clock.format(reading.left) } else { reading.text() }
+}
+
+pub fn charges(game: Game, occupant: Occupant) -> Text {
+  occupant.call_ids
+    .filter_map(id => match game.entry(id)?.event {
+      some(:penalty(call)) => some(charge(call))
+      else => none
+    })
+    .join(" + ")
+}
+
+fn charge(call: Call) -> Text {
+  if call.infraction.is_empty() {
+    call.sanction.label
+  } else {
+    "{call.sanction.label}: {call.infraction}"
+  }
+}
+
+// Why this player's clock isn't running, or why it doesn't count in the usual way.
+pub fn remark(game: Game, occupant: Occupant) -> Text? {
+  match (occupant.status, occupant.effect) {
+    (:time_is_up, _) => "Time is up"
+    (:waiting_for_a_clock, _) => "Waits its turn, starts at {time(game, occupant.starts)}"
+    (:waiting_for_own_penalty, _) => "Follows another, starts at {time(game, occupant.starts)}"
+    (:serving, :cancelled) => "Matching, team isn't short"
+    (:serving, :four_on_four) => "Matching, no goal ends it"
+    (:serving, :personal) => "Team isn't short"
+    (:serving, :short_handed) => none
+  }
+}
+
+pub fn release(game: Game, occupant: Occupant) -> Text {
+  time_up = time(game, occupant.time_up)
+  whistle = if occupant.status == :time_is_up {
+    "the next whistle"
+  } else {
+    "the first whistle after {time_up}"
+  }
+
+  goes_on = occupant.goes_on else return "Out at {whistle}"
+  if goes_on == occupant.time_up { return "Out at {time_up}" }
+  "Out at {whistle}, or at {time(game, goes_on)} if play goes on"
+}
