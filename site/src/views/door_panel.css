@@ -1,0 +1,21 @@
+p { margin: 4px 0 0; overflow-wrap: anywhere }
+
+.leaving, .next-out { display: flex; align-items: center; gap: 10px; font-size: 1.5rem; font-weight: 800; line-height: 1.2 }
+
+.leaving { margin: 0 0 12px; padding: 12px; border-radius: 10px; background: var(--lamp); color: var(--night) }
+
+.next-out { justify-content: space-between }
+
+.countdown { white-space: nowrap }
+
+.soon { color: var(--lamp) }
+
+.at-a-whistle { font-size: 1.05rem }
+
+@media (prefers-reduced-motion: no-preference) {
+  .leaving { animation: flash 0.5s 3 }
+}
+
+@keyframes flash {
+  50% { background: white }
+}

@@ -1,0 +1,52 @@
+// Tells whoever works the door who to let out now, and who's next.
+import icons { Icon }
+import ../desk
+import ../rules/board { Release }
+import ../rules/clock
+import ../rules/door { Seat }
+import ../wording
+
+// This many seconds before a release, it's time to put a hand on the latch.
+const warning_length = 10
+
+pub view DoorPanel() {
+  live during_play = desk.board.next_during_play()
+  live at_a_whistle = desk.board.next_at_a_whistle()
+
+  <section class="panel" aria-label="The door">
+    <div role="alert">
+      if not desk.board.leaving.is_empty() {
+        <p class="leaving">
+          <Icon name={icons.door_open}/>
+          "Let out {names(desk.board.leaving.map(exit => exit.seat))}"
+        </p>
+      }
+    </div>
+    <h2 class="caption">"Next out"</h2>
+    if @during_play is some(release) { <Countdown release={release}/> }
+    if @at_a_whistle is some(release) {
+      <p class="at-a-whistle">
+        <strong>{names(release.seats)}</strong>
+        if release.at == desk.board.now {
+          " at the next whistle"
+        } else {
+          " at the first whistle after {wording.time(desk.game, release.at)}"
+        }
+      </p>
+    }
+    if desk.board.occupants.is_empty() { <p class="muted">"Both boxes are empty."</p> }
+  </section>
+}
+
+view Countdown(release: Release) {
+  live left = release.at - desk.board.now
+
+  <p class="next-out" class.soon={@left <= warning_length}>
+    <span>{names(release.seats)}</span>
+    <span class="countdown">" in {clock.format(@left)}"</span>
+  </p>
+}
+
+fn names(seats: [Seat]) -> Text {
+  seats.map(seat => "{desk.team(seat.side)} {wording.sitter(seat)}").join(", ")
+}

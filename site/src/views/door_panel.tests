@@ -1,0 +1,32 @@
+import test_tabs { css, open_tab, wait }
+import ../timekeeper { call_penalty, play, text_of }
+
+with test_tabs
+
+test "a release is counted down, and then announced" {
+  tab = open_tab("/")
+  expect tab.is_visible("Both boxes are empty.")
+  call_penalty(tab, "Home", 4, "major")
+  call_penalty(tab, "Visitors", 20)
+  play(tab, 109s)
+  expect text_of(tab, ".next-out:not(.soon)") == "Visitors #20 in 0:11"
+  tab.click("Start clock")
+  wait(1.2s)
+  expect text_of(tab, ".next-out.soon, .leaving") == "Visitors #20 in 0:10"
+  wait(10s)
+  expect text_of(tab, ".leaving, .next-out") == "Let out Visitors #20 | Home #4 in 3:00"
+}
+
+test "matching penalties are let out together at a whistle" {
+  tab = open_tab("/")
+  call_penalty(tab, "Home", 4)
+  call_penalty(tab, "Visitors", 20)
+  expect text_of(tab, ".at-a-whistle") == "Home #4, Visitors #20 at the first whistle after 18:00"
+  tab.click("Start clock")
+  wait(121s)
+  expect text_of(tab, ".leaving, .at-a-whistle") == "Home #4, Visitors #20 at the next whistle"
+  tab.click("Whistle")
+  expect text_of(tab, ".leaving") == "Let out Home #4, Visitors #20"
+  tab.click("Start clock")
+  expect tab.count(css(".leaving")) == 0
+}
