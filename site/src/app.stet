@@ -1,3 +1,4 @@
+import widgets/toasts
 import ./dialogs/dialogs
 import ./rules/penalty { Side }
 import ./views/clock_panel { ClockPanel }
@@ -15,5 +16,6 @@ view Page() {
       </div>
     </main>
     <dialogs.OpenDialog/>
+    <toasts.ToastList/>
   </div>
 }

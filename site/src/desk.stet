@@ -1,6 +1,8 @@
 // The game in progress, and each thing that the timekeeper can do to it.
+import widgets/toasts
 import ./rules/clock { Instant, Seconds }
 import ./rules/board { Board }
+import ./rules/box { Goal }
 import ./rules/game { Game }
 import ./rules/penalty { Call, Side }
 import ./rules/periods { Reading }
@@ -45,4 +47,15 @@ pub fn begin_next_period() { change((it, at) => it.begin_next_period(at)) }
 
 pub fn add_penalty(time: Reading, call: Call) {
   change((it, _) => { _ = it.record(time, :penalty(call)) })
+}
+
+// Two goals can't be scored at one stoppage, so a double tap can't end a second minor.
+pub fn add_goal(side: Side) {
+  whistle()
+  if not @game.goals_at(@reading).is_empty() {
+    toasts.show("There's already a goal at {clock.format(@reading.left)}.", kind: :warning)
+    return
+  }
+
+  change((it, at) => { _ = it.record(it.reading(at), :goal(Goal { side })) })
 }

@@ -4,6 +4,7 @@ import ./rules/clock
 import ./rules/door { Seat }
 import ./rules/game { Game }
 import ./rules/penalty { Call }
+import ./rules/replay { Replay }
 
 pub fn sitter(seat: Seat) -> Text {
   match seat.sitter {
@@ -59,4 +60,25 @@ pub fn release(game: Game, occupant: Occupant) -> Text {
   goes_on = occupant.goes_on else return "Out at {whistle}"
   if goes_on == occupant.time_up { return "Out at {time_up}" }
   "Out at {whistle}, or at {time(game, goes_on)} if play goes on"
+}
+
+// What a goal did to the other team's penalties.
+pub fn relief(replay: Replay, goal_id: Int) -> Text {
+  found = replay.reliefs.get(goal_id) else return "The clock hasn't reached it"
+  match found {
+    :ended(index) => {
+      ended = replay.box.terms[index]
+      has_more =
+        replay.box.terms[index + 1..].any(it => it.call_id == ended.call_id and it.costs_a_skater())
+      if has_more {
+        "Ends the first half of #{ended.player}'s double minor"
+      } else {
+        "Ends #{ended.player}'s minor"
+      }
+    }
+    :not_short_handed => "No power play, so no penalty ends"
+    :no_minor => "A major runs its full time"
+    :penalty_shot => "A penalty shot ends no penalty"
+    :rule_is_off => "Goals don't end penalties in this league"
+  }
 }

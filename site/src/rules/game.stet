@@ -47,6 +47,10 @@ pub fn Game.score(self, side: Side) -> Int {
 
 pub fn Game.entry(self, id: Int) -> Entry? { @entries.first_where(entry => entry.id == id) }
 
+pub fn Game.goals_at(self, time: Reading) -> List<Entry> {
+  @entries.filter(entry => entry.time == time and entry.event is :goal(_))
+}
+
 pub fn Game.start_clock(edit self, now: Instant) { @clock.start(now) }
 
 pub fn Game.whistle(edit self, now: Instant) {

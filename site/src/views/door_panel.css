@@ -10,7 +10,11 @@ p { margin: 4px 0 0; overflow-wrap: anywhere }
 
 .soon { color: var(--lamp) }
 
-.at-a-whistle { font-size: 1.05rem }
+.at-a-whistle, .goal-news { font-size: 1.05rem }
+
+.goal-news { margin: 0 0 10px }
+
+.goal-news strong { color: var(--team) }
 
 @media (prefers-reduced-motion: no-preference) {
   .leaving { animation: flash 0.5s 3 }

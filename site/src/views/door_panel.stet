@@ -4,6 +4,7 @@ import ../desk
 import ../rules/board { Release }
 import ../rules/clock
 import ../rules/door { Seat }
+import ../rules/game { Entry }
 import ../wording
 
 // This many seconds before a release, it's time to put a hand on the latch.
@@ -15,6 +16,9 @@ pub view DoorPanel() {
 
   <section class="panel" aria-label="The door">
     <div role="alert">
+      if not desk.is_running {
+        for entry in desk.game.goals_at(desk.reading) { <GoalNews entry={entry}/> }
+      }
       if not desk.board.leaving.is_empty() {
         <p class="leaving">
           <Icon name={icons.door_open}/>
@@ -36,6 +40,15 @@ pub view DoorPanel() {
     }
     if desk.board.occupants.is_empty() { <p class="muted">"Both boxes are empty."</p> }
   </section>
+}
+
+view GoalNews(entry: Entry) {
+  :goal(goal) = entry.event else return
+
+  <p class="goal-news {goal.side.name}">
+    <strong>"{desk.team(goal.side)} goal. "</strong>
+    "{wording.relief(desk.present, entry.id)}."
+  </p>
 }
 
 view Countdown(release: Release) {

@@ -10,6 +10,12 @@ h2 { margin: 0; color: var(--team); font-size: clamp(1rem, 8cqw, 1.6rem); line-h
 
 p { margin: 0 }
 
+.score { display: flex; align-items: center; gap: 8px; padding: 8px 10px; border-radius: 10px; background: var(--night); font-size: clamp(1.5rem, 12cqw, 2.75rem) }
+
+@container (max-width: 18rem) {
+  .score .caption { display: none }
+}
+
 .buttons { display: grid; grid-template-columns: repeat(auto-fit, minmax(7.5rem, 1fr)); gap: 8px }
 
 .buttons button {

@@ -15,11 +15,18 @@ pub view TeamPanel(side: Side) {
   <section class="panel team {side.name}" aria-label={@name}>
     <header>
       <h2>{@name}</h2>
+      <p class="score">
+        <span class="caption">"Goals "</span><Digits text="{desk.game.score(side)}" places={2}/>
+      </p>
     </header>
     <div class="buttons">
       <button aria-label="Penalty to {@name}" on.click={dialogs.call_penalty(side)}>
         <Icon name={icons.hand}/>
         "Penalty"
+      </button>
+      <button aria-label="Goal for {@name}" on.click={desk.add_goal(side)}>
+        <Icon name={icons.siren}/>
+        "Goal"
       </button>
     </div>
     <h3 class="caption">"In the box"</h3>
