@@ -3,11 +3,17 @@
 @palette { color: #3d8fd9; gray: cool }
 
 :root {
-  --radius: 12px;
+  --font-size: 15px;
+  --spacing: 4.5px;
+  --radius: 10px;
   --lamp: #ffc93c;
   --go: #3ddc84;
   --stop: #d92d3a;
-  --night: #070b12;
+  --night: #050911;
+  --background: light-dark(white, #0b1320);
+  --card: light-dark(white, #142033);
+  --popover: light-dark(white, #17253a);
+  --border: light-dark(#d5dae1, #27374f);
 }
 
 :root:has(:modal) { overflow: hidden }

@@ -92,7 +92,7 @@ pub view PenaltyDialog(first_side: Side) {
       <p class="alert success" role="status">"Added {@added.join(", ")}."</p>
     }
     <footer>
-      if @added.is_empty() {
+      if @added.is_empty() or @player is not none {
         <CancelButton/>
       } else {
         <button type="button" on.click={dialogs.close()}>"Done"</button>

@@ -30,7 +30,11 @@ pub view DoorPanel() {
     if @during_play is some(release) { <Countdown release={release}/> }
     if @at_a_whistle is some(release) {
       <p class="at-a-whistle">
-        <strong>{names(release.seats)}</strong>
+        if @during_play?.seats == release.seats {
+          "Or sooner,"
+        } else {
+          <strong>{names(release.seats)}</strong>
+        }
         if release.at == desk.board.now {
           " at the next whistle"
         } else {

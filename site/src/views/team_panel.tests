@@ -14,6 +14,8 @@ test "three stacked penalties each say when they start and when the player leave
   expect tab.attribute(css(".occupant:first-child .gauge div"), "style") == "width: 25%;"
   expect text_of(tab, ".remark") == "Waits its turn, starts at 18:00"
   expect tab.is_visible("Out at the first whistle after 18:00, or at 17:30 if play goes on")
+  expect text_of(tab, ".next-out, .at-a-whistle")
+    == "Home #4 in 1:00 | Or sooner, at the first whistle after 18:00"
   tab.click("Start clock")
   wait(40s)
   expect text_of(tab, ".time-left") == "0:00 | 0:20 | 1:50"
