@@ -43,6 +43,24 @@ pub fn start_or_whistle() {
   if @is_running { whistle() } else { change((it, at) => it.start_clock(at)) }
 }
 
+pub fn correct_clock(left: Seconds, moves_stoppage: Bool) {
+  change((it, at) => it.correct_clock(left, moves_stoppage, at))
+}
+
+pub fn game_if_corrected(left: Seconds, moves_stoppage: Bool) -> Game {
+  var corrected = @game
+  corrected.correct_clock(left, moves_stoppage, @now)
+  corrected
+}
+
+// A nudge says that the clock was a little off, so what was entered at this whistle moves with it.
+pub fn nudge_clock(seconds: Int) {
+  change((it, at) => {
+    left = (it.reading(at).left + seconds).clamp(0, it.period_length())
+    it.correct_clock(left, true, at)
+  })
+}
+
 pub fn begin_next_period() { change((it, at) => it.begin_next_period(at)) }
 
 pub fn add_penalty(time: Reading, call: Call) {

@@ -18,3 +18,9 @@ pub fn call_penalty(tab: BrowserTab, team: Str, player: Int, sanction: Str = "mi
   tab.click(css("input[value={sanction}]"))
   tab.click("Add penalty")
 }
+
+pub fn set_clock(tab: BrowserTab, left: Str) {
+  tab.click("Correct the clock")
+  tab.type("The scoreboard shows", left)
+  tab.click("Set the clock")
+}

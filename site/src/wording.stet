@@ -13,6 +13,10 @@ pub fn sitter(seat: Seat) -> Text {
   }
 }
 
+pub fn names(game: Game, seats: [Seat]) -> Text {
+  seats.map(seat => "{game.teams.name(seat.side)} {sitter(seat)}").join(", ")
+}
+
 // A time on the scoreboard, which names its period unless that's the present one.
 pub fn time(game: Game, elapsed: Int) -> Text {
   reading = game.schedule().ending_at(elapsed)

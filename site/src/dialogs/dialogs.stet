@@ -1,9 +1,10 @@
 // Which dialog is open. There's never more than one.
 import ../desk
 import ../rules/penalty { Side }
+import ./correction_dialog { CorrectionDialog }
 import ./penalty_dialog { PenaltyDialog }
 
-pub type Errand = new_penalty(Side)
+pub type Errand = new_penalty(Side) | correction
 
 var errand: Errand? = none
 
@@ -22,5 +23,6 @@ pub view OpenDialog() {
 
   match chosen {
     :new_penalty(side) => <PenaltyDialog first_side={side}/>
+    :correction => <CorrectionDialog/>
   }
 }

@@ -59,7 +59,12 @@ pub fn GameClock.set(edit self, seconds: Seconds, now: Instant) {
   claim @shows(now) == seconds
   claim @is_running(now) == ((old self).is_running(now) and seconds > 0)
 
-  self = GameClock { left: seconds * 1000, started: if @is_running(now) { now } else { none } }
+  if @is_running(now) and seconds > 0 {
+    // It keeps its place within the second, so that a nudge moves it by a whole one.
+    self = GameClock { left: @left_at(now) + (seconds - @shows(now)) * 1000, started: now }
+  } else {
+    self = GameClock(seconds)
+  }
 }
 
 pub fn format(seconds: Int) -> Text { "{seconds / 60}:{(seconds % 60).zero_pad(2)}" }

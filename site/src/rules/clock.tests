@@ -41,3 +41,10 @@ test "times are read as people type them" {
 test "a time reads back as it's shown" (seconds: Seconds) {
   expect parse(format(seconds)) == seconds
 }
+
+test "taking a second off a running clock takes off a whole one" {
+  var clock = GameClock(60)
+  clock.start(0)
+  clock.set(59, 900)
+  expect clock.shows(1000) == 58
+}

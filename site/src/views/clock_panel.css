@@ -15,3 +15,5 @@ header { display: flex; justify-content: space-between }
 .start-or-whistle:disabled { background: var(--muted); color: var(--muted-foreground) }
 
 .main-button { min-height: 4.25rem; font-size: 1.5rem }
+
+.corrections { display: grid; grid-template-columns: 1fr auto 1fr; gap: 8px }

@@ -1,6 +1,7 @@
 // The game clock and its controls.
 import icons { Icon }
 import ../desk
+import ../dialogs/dialogs
 import ../rules/clock
 import ../rules/periods { period_name, regulation_periods }
 import ./digits { Digits }
@@ -23,12 +24,33 @@ pub view ClockPanel() {
       <Digits text={clock.format(desk.reading.left)} places={5}/>
     </div>
     <StartOrWhistle class="main-button"/>
+    <Corrections/>
     if desk.reading.left == 0 {
       <button class="primary" on.click={desk.begin_next_period()}>
         "Set up {period_title(desk.reading.period + 1)}"
       </button>
     }
   </section>
+}
+
+view Corrections() {
+  <div class="corrections">
+    <button
+      aria-label="Take a second off"
+      disabled={desk.reading.left == 0}
+      on.click={desk.nudge_clock(-1)}
+    >
+      "−1 s"
+    </button>
+    <button on.click={dialogs.open(:correction)}>"Correct the clock"</button>
+    <button
+      aria-label="Put a second back"
+      disabled={desk.reading.left >= desk.game.period_length()}
+      on.click={desk.nudge_clock(1)}
+    >
+      "+1 s"
+    </button>
+  </div>
 }
 
 fn period_title(period: Int) -> Text {

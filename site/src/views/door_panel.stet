@@ -64,6 +64,4 @@ view Countdown(release: Release) {
   </p>
 }
 
-fn names(seats: [Seat]) -> Text {
-  seats.map(seat => "{desk.team(seat.side)} {wording.sitter(seat)}").join(", ")
-}
+fn names(seats: [Seat]) -> Text { wording.names(desk.game, seats) }

@@ -1,0 +1,54 @@
+import test_tabs { css, open_tab, wait }
+import ../timekeeper { call_penalty, clock_shows, play, set_clock, text_of }
+
+with test_tabs
+
+test "a correction shows each new release first, and then makes it so" {
+  tab = open_tab("/")
+  call_penalty(tab, "Home", 4)
+  play(tab, 30s)
+  call_penalty(tab, "Home", 7)
+  tab.click("Correct the clock")
+  tab.type("The scoreboard shows", "1920")
+  expect text_of(tab, ".preview h3") == "At 19:20 it will be 3 on 5"
+  expect text_of(tab, ".preview li > span") == "1:20 left | 1:50 left"
+  tab.click(css(".tiles label:last-child input"))
+  expect text_of(tab, ".preview small") == "Out at 18:00 | Out at 17:20"
+  tab.click("Set the clock")
+  expect text_of(tab, ".time-left, .release") == "1:20 | Out at 18:00 | 2:00 | Out at 17:20"
+}
+
+test "a nudge moves the penalty that was just called" {
+  tab = open_tab("/")
+  expect tab.is_disabled("Put a second back")
+  play(tab, 30s)
+  call_penalty(tab, "Home", 4)
+  tab.double_click("Take a second off")
+  expect text_of(tab, ".game-clock, .time-left, .release") == "19:28 | 2:00 | Out at 17:28"
+  tab.click("Put a second back")
+  expect text_of(tab, ".game-clock, .time-left, .release") == "19:29 | 2:00 | Out at 17:29"
+}
+
+test "a clock that was left running is put back, and runs on" {
+  tab = open_tab("/")
+  call_penalty(tab, "Home", 4)
+  tab.click("Start clock")
+  wait(130s)
+  set_clock(tab, "18:20")
+  wait(5.2s)
+  expect text_of(tab, ".game-clock, .strength, .time-left") == "18:15 | 4 on 5 | 0:15"
+}
+
+test "a correction warns before it moves entries, and refuses a time outside the period" {
+  tab = open_tab("/")
+  play(tab, 30s)
+  tab.click("Goal for Home")
+  tab.click("Correct the clock")
+  tab.type("The scoreboard shows", "19:45")
+  expect tab.is_visible("1 later entry on the game sheet will move to 19:45.")
+  tab.type("The scoreboard shows", "21:00")
+  tab.click("Set the clock")
+  expect tab.is_visible("Type a time from 0:00 to 20:00.")
+  tab.press("escape")
+  expect clock_shows(tab) == "19:30"
+}
