@@ -1,9 +1,5 @@
 .page { max-width: 84rem; margin-inline: auto; padding: 0 clamp(8px, 2vw, 24px) 3rem }
 
-.top-bar { display: flex; align-items: center; min-height: 3.5rem }
-
-h1 { margin: 0; font-size: 1.125rem }
-
 main { display: grid; grid-template-columns: minmax(0, 1fr); gap: 2rem }
 
 .bench {

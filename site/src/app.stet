@@ -1,14 +1,16 @@
 import widgets/toasts
+import widgets/tooltips
 import ./dialogs/dialogs
 import ./rules/penalty { Side }
 import ./views/clock_panel { ClockPanel }
 import ./views/door_panel { DoorPanel }
 import ./views/rink { Rink }
 import ./views/team_panel { TeamPanel }
+import ./views/top_bar { TopBar }
 
 view Page() {
   <div class="page dark">
-    <header class="top-bar screen-only"><h1>"Penalty Box Clock"</h1></header>
+    <TopBar/>
     <main>
       <div class="bench screen-only">
         <div class="centre"><ClockPanel/><DoorPanel/><Rink/></div>
@@ -17,5 +19,6 @@ view Page() {
     </main>
     <dialogs.OpenDialog/>
     <toasts.ToastList/>
+    <tooltips.Tooltips/>
   </div>
 }

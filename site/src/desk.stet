@@ -1,4 +1,6 @@
 // The game in progress, and each thing that the timekeeper can do to it.
+import storage
+import extra/undo
 import widgets/toasts
 import ./rules/clock { Instant, Seconds }
 import ./rules/board { Board }
@@ -7,8 +9,19 @@ import ./rules/game { Game }
 import ./rules/penalty { Call, Side }
 import ./rules/periods { Reading }
 
-pub var game = Game()
+// A game as it was after one tap, which `label` names for the Undo button.
+data Version { game: Game, label: Text }
+
 var now = time_of_day()
+var history = undo.History<Version>.new(max_steps: 200)
+pub var last_change = ""
+
+// Undo would erase what another tab has done, so a change from there ends the history.
+live saved = storage.slot("game", Game(), area: :unsent, on.outside_change: forget_history())
+
+pub live game = @saved.value
+pub live can_undo = @history.can_undo()
+pub live can_redo = @history.can_redo()
 
 pub live reading = @game.reading(@now)
 pub live is_running = @game.is_running(@now)
@@ -30,21 +43,45 @@ task keep_time {
   }
 }
 
-fn change(make_change: fn(edit Game, Instant)) {
-  @now = time_of_day()
-  var changed = @game
-  make_change(edit changed, @now)
-  @game = changed
+fn change(label: Str, make_change: pure fn(edit Game, Instant)) {
+  at = time_of_day()
+  before = Version { game: @game, label: @last_change }
+  @now = at
+  @saved.change(it => make_change(edit it, at))
+  if @game == before.game { return }
+  @history.record(before)
+  @last_change = label
 }
 
-pub fn whistle() { change((it, at) => it.whistle(at)) }
+// A version's clock knows when it was started. So undoing a whistle lets the clock run on as if it
+// had never been stopped.
+fn travel(step: fn(edit undo.History<Version>, edit Version) -> Bool) {
+  var version = Version { game: @game, label: @last_change }
+  if not step(edit @history, edit version) { return }
+  @now = time_of_day()
+  @saved.set(version.game)
+  @last_change = version.label
+}
+
+pub fn undo_last() { travel((steps, version) => steps.undo(edit version)) }
+
+pub fn redo_last() { travel((steps, version) => steps.redo(edit version)) }
+
+fn forget_history() {
+  @now = time_of_day()
+  @history.clear()
+}
+
+pub fn whistle() {
+  change("whistle", (it, at) => if it.is_running(at) { it.whistle(at) })
+}
 
 pub fn start_or_whistle() {
-  if @is_running { whistle() } else { change((it, at) => it.start_clock(at)) }
+  if @is_running { whistle() } else { change("clock start", (it, at) => it.start_clock(at)) }
 }
 
 pub fn correct_clock(left: Seconds, moves_stoppage: Bool) {
-  change((it, at) => it.correct_clock(left, moves_stoppage, at))
+  change("clock correction", (it, at) => it.correct_clock(left, moves_stoppage, at))
 }
 
 pub fn game_if_corrected(left: Seconds, moves_stoppage: Bool) -> Game {
@@ -55,16 +92,16 @@ pub fn game_if_corrected(left: Seconds, moves_stoppage: Bool) -> Game {
 
 // A nudge says that the clock was a little off, so what was entered at this whistle moves with it.
 pub fn nudge_clock(seconds: Int) {
-  change((it, at) => {
+  change("clock correction", (it, at) => {
     left = (it.reading(at).left + seconds).clamp(0, it.period_length())
     it.correct_clock(left, true, at)
   })
 }
 
-pub fn begin_next_period() { change((it, at) => it.begin_next_period(at)) }
+pub fn begin_next_period() { change("new period", (it, at) => it.begin_next_period(at)) }
 
 pub fn add_penalty(time: Reading, call: Call) {
-  change((it, _) => { _ = it.record(time, :penalty(call)) })
+  change("penalty", (it, _) => { _ = it.record(time, :penalty(call)) })
 }
 
 // Two goals can't be scored at one stoppage, so a double tap can't end a second minor.
@@ -75,5 +112,5 @@ pub fn add_goal(side: Side) {
     return
   }
 
-  change((it, at) => { _ = it.record(it.reading(at), :goal(Goal { side })) })
+  change("goal", (it, at) => { _ = it.record(it.reading(at), :goal(Goal { side })) })
 }

@@ -1,5 +1,6 @@
 // The game clock, which counts a period down. It's never ticked. It remembers when it was started,
 // so a slow tab, a sleeping tablet or a reload can't make it lose time.
+import json { Json }
 
 pub const longest_period = 60 * 60
 
@@ -12,6 +13,7 @@ pub type Instant = Size
 type Milliseconds = Int where 0 <= it <= longest_period * 1000
 
 pub type GameClock { left: Milliseconds, started: Instant? = none }
+pub GameClock is Json
 
 pub fn GameClock.new(seconds: Seconds) -> GameClock {
   claim every now: Instant { result.shows(now) == seconds and not result.is_running(now) }

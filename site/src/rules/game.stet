@@ -1,4 +1,5 @@
 // A game is its clock, and a log of what the timekeeper tapped. All the rest is worked out afresh.
+import json { Json }
 import ./box { Goal }
 import ./clock { GameClock, Instant, Seconds }
 import ./league { League, Length, most_skaters }
@@ -24,6 +25,8 @@ pub type Game {
   next_id: Int = 1,
 }
   claim @period_lengths.size >= 1
+
+pub Game is Json
 
 pub fn Game.new(league: League = League {}) -> Game {
   Game { league, period_lengths: [league.period], clock: GameClock(league.period) }

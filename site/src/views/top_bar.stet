@@ -1,0 +1,29 @@
+// The page's name, and the controls that aren't part of play.
+import icons { Icon }
+import ../desk
+
+pub view TopBar() {
+  live undo_label = if desk.can_undo { "Undo {desk.last_change}" } else { "Undo" }
+
+  <header class="screen-only">
+    <h1>"Penalty Box Clock"</h1>
+    <button
+      class="ghost"
+      aria-label={@undo_label}
+      disabled={not desk.can_undo}
+      on.click={desk.undo_last()}
+    >
+      <Icon name={icons.undo_2}/>
+      <span class="wide-only">{@undo_label}</span>
+    </button>
+    <button
+      class="ghost icon"
+      aria-label="Redo"
+      data-tip="Redo"
+      disabled={not desk.can_redo}
+      on.click={desk.redo_last()}
+    >
+      <Icon name={icons.redo_2}/>
+    </button>
+  </header>
+}
