@@ -4,6 +4,7 @@ import ./dialogs/dialogs
 import ./rules/penalty { Side }
 import ./views/clock_panel { ClockPanel }
 import ./views/door_panel { DoorPanel }
+import ./views/game_sheet { GameSheet }
 import ./views/rink { Rink }
 import ./views/team_panel { TeamPanel }
 import ./views/top_bar { TopBar }
@@ -16,6 +17,7 @@ view Page() {
         <div class="centre"><ClockPanel/><DoorPanel/><Rink/></div>
         for side in Side.all { <TeamPanel side={side}/> }
       </div>
+      <GameSheet/>
     </main>
     <dialogs.OpenDialog/>
     <toasts.ToastList/>

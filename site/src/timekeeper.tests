@@ -24,3 +24,11 @@ pub fn set_clock(tab: BrowserTab, left: Str) {
   tab.type("The scoreboard shows", left)
   tab.click("Set the clock")
 }
+
+// The rows of the game sheet's "penalties" or "goals".
+pub fn sheet_rows(tab: BrowserTab, table: Str) -> List<Text> {
+  List.filled_by(tab.count(css(".{table} tbody tr")), index => {
+    cells = tab.texts(css(".{table} tbody tr:nth-child({index + 1}) > *"))
+    cells.filter(cell => not cell.is_empty()).join(" | ")
+  })
+}

@@ -32,7 +32,7 @@ pub fn charges(game: Game, occupant: Occupant) -> Text {
     .join(" + ")
 }
 
-fn charge(call: Call) -> Text {
+pub fn charge(call: Call) -> Text {
   if call.infraction.is_empty() {
     call.sanction.label
   } else {

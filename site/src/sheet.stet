@@ -1,0 +1,140 @@
+// The game sheet's rows, in the words that are shown, printed and downloaded.
+import fields
+import ./rules/clock
+import ./rules/game { Entry, Game }
+import ./rules/penalty { Call, Side, Term }
+import ./rules/replay { Replay }
+import ./wording
+
+pub data PenaltyRow {
+  id: Int,
+  side: Side,
+  team: Text,
+  player: Text,
+  penalty: Text,
+  length: Text,
+  called: Text,
+  start: Text,
+  end: Text,
+  note: Text,
+}
+
+pub PenaltyRow is fields.Fields
+
+pub data GoalRow { id: Int, side: Side, team: Text, time: Text, score: Text, effect: Text }
+pub GoalRow is fields.Fields
+
+fn in_order(game: Game) -> List<Entry> {
+  game.entries.sorted_by(entry => (entry.time.period, -entry.time.left))
+}
+
+pub fn penalty_rows(game: Game, present: Replay, future: Replay) -> List<PenaltyRow> {
+  var rows = List<PenaltyRow>()
+  for entry in in_order(game) {
+    :penalty(call) = entry.event else continue
+    is_ejection = call.sanction == :game_misconduct
+    terms = present.box.terms.filter(term => term.call_id == entry.id)
+    expected = future.box.terms.filter(term => term.call_id == entry.id)
+    rows.push(PenaltyRow {
+      id: entry.id,
+      side: call.side,
+      team: game.teams.name(call.side),
+      player: if call.sanction == :bench_minor { "Bench" } else { "#{call.player}" },
+      penalty: wording.charge(call),
+      length: if is_ejection { "Game" } else { clock.format(call.sanction.length(game.league)) },
+      called: entry.time.text(),
+      start: if is_ejection { entry.time.text() } else { start(game, terms, expected) },
+      end: if is_ejection { "End of game" } else { end(game, terms, expected) },
+      note: if is_ejection { "Ejected" } else { note(game, present, call, terms) },
+    })
+  }
+
+  rows
+}
+
+fn first_start(terms: [Term]) -> Int? { terms.filter_map(term => term.start()).min() }
+
+fn last_end(terms: [Term]) -> Int? {
+  if terms.all(term => term.is_over()) { terms.filter_map(term => term.end()).max() } else { none }
+}
+
+// A time that hasn't come yet is marked "due", so that it can't be taken for an actual one.
+fn start(game: Game, terms: [Term], expected: [Term]) -> Text {
+  if first_start(terms) is some(actual) { return game.schedule().starting_at(actual).text() }
+  due = first_start(expected) else return ""
+  "due {game.schedule().starting_at(due).text()}"
+}
+
+fn end(game: Game, terms: [Term], expected: [Term]) -> Text {
+  if last_end(terms) is some(actual) { return game.schedule().ending_at(actual).text() }
+  due = last_end(expected) else return ""
+  "due {game.schedule().ending_at(due).text()}"
+}
+
+fn note(game: Game, present: Replay, call: Call, terms: [Term]) -> Text {
+  var remarks: List<Text> = [outcome(terms)]
+  matched = terms.count(term => term.effect is :cancelled | :four_on_four)
+  if matched > 0 {
+    remarks.push(if matched == terms.size { "matching" } else { "half matching" })
+  }
+
+  if call.sanction == :bench_minor { remarks.push("#{call.player} sat") }
+  if call.served_by is some(number) { remarks.push("#{number} sat") }
+  if late_exit(present, terms) is some(at) {
+    remarks.push("let out at {game.schedule().ending_at(at).text()}")
+  }
+
+  remarks.join(", ")
+}
+
+fn outcome(terms: [Term]) -> Text {
+  cut_short = terms.count(term => term.stage is :ended_by_goal(_, _))
+  if cut_short > 0 {
+    return if cut_short == terms.size { "Ended by a goal" } else { "Shortened by a goal" }
+  }
+
+  if last_end(terms) is not none { return "Served" }
+  if terms.any(term => term.is_running()) { "Running" } else { "Waiting" }
+}
+
+// When the player left the box, if they had to stay after these terms were over.
+fn late_exit(present: Replay, terms: [Term]) -> Int? {
+  time_up = try last_end(terms)
+  exit = try present.door.exits.first_where(
+    it => it.seat.finished_at(present.box.terms) == time_up
+      and it.seat.terms.any(index => terms.has(present.box.terms[index]))
+  )
+  if exit.at > time_up { exit.at } else { none }
+}
+
+pub fn goal_rows(game: Game, present: Replay) -> List<GoalRow> {
+  var rows = List<GoalRow>(), home = 0, visitor = 0
+  for entry in in_order(game) {
+    :goal(goal) = entry.event else continue
+    if goal.side == :home { home += 1 } else { visitor += 1 }
+    rows.push(GoalRow {
+      id: entry.id,
+      side: goal.side,
+      team: game.teams.name(goal.side),
+      time: entry.time.text(),
+      score: "{home}–{visitor}",
+      effect: wording.relief(present, entry.id),
+    })
+  }
+
+  rows
+}
+
+// Penalty time counts as it was assessed, however much of it was served.
+pub fn totals(game: Game, side: Side) -> Text {
+  var count = 0, seconds = 0
+  for entry in game.entries {
+    if entry.event is :penalty(call) and call.side == side {
+      count += 1
+      seconds += call.sanction.length(game.league)
+    }
+  }
+
+  goals = game.score(side).with_noun("goal", "goals")
+  "{goals}, {count.with_noun("penalty", "penalties")} for {clock.format(seconds)}"
+}

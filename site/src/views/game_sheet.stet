@@ -1,0 +1,77 @@
+// Every penalty and goal of the game.
+import extra/data_table
+import ../desk
+import ../rules/penalty { Side }
+import ../sheet
+
+// A sheet is read from top to bottom and printed whole, so it's one page, in the order of play.
+const whole_sheet = data_table.Query { page_size: 1000 }
+
+fn column(field: Str, label: Str) -> data_table.Column {
+  data_table.column(field, label, sortable: false)
+}
+
+pub view GameSheet() {
+  <section class="game-sheet" aria-label="Game sheet">
+    <header>
+      <h2>"Game sheet"</h2>
+      for side in Side.all {
+        <p class="totals"><TeamName side={side}/>" {sheet.totals(desk.game, side)}"</p>
+      }
+    </header>
+    <h3 class="caption">"Penalties"</h3>
+    <Penalties/>
+    <h3 class="caption">"Goals"</h3>
+    <Goals/>
+  </section>
+}
+
+view TeamName(side: Side) {
+  <strong class="team-name {side.name}">{desk.team(side)}</strong>
+}
+
+view Penalties() {
+  live columns = [
+    column("team", "Team"),
+    column("player", "Player"),
+    column("penalty", "Penalty"),
+    column("length", "Length"),
+    column("called", "Called"),
+    column("start", "Start"),
+    column("end", "End"),
+    column("note", "Note"),
+  ]
+  live rows = sheet.penalty_rows(desk.game, desk.present, desk.future)
+  live table = data_table.table(@rows, row => "{row.id}", @columns, whole_sheet)
+
+  <data_table.Table table={@table} class="penalties" label="Penalties" empty="No penalties yet.">
+    view cell(row, field) {
+      text = @table.cell_text(row, field)
+      match field {
+        "team" => <TeamName side={row.side}/>
+        "start" | "end" => <span class="time" class.due={text.starts_with("due")}>{text}</span>
+        else => "{text}"
+      }
+    }
+  </data_table.Table>
+}
+
+view Goals() {
+  live columns = [
+    column("team", "Team"),
+    column("time", "Time"),
+    column("score", "Score"),
+    column("effect", "In the box"),
+  ]
+  live rows = sheet.goal_rows(desk.game, desk.present)
+  live table = data_table.table(@rows, row => "{row.id}", @columns, whole_sheet)
+
+  <data_table.Table table={@table} class="goals" label="Goals" empty="No goals yet.">
+    view cell(row, field) {
+      match field {
+        "team" => <TeamName side={row.side}/>
+        else => "{@table.cell_text(row, field)}"
+      }
+    }
+  </data_table.Table>
+}
