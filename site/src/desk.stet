@@ -5,7 +5,7 @@ import widgets/toasts
 import ./rules/clock { Instant, Seconds }
 import ./rules/board { Board }
 import ./rules/box { Goal }
-import ./rules/game { Game }
+import ./rules/game { Entry, Game }
 import ./rules/penalty { Call, Side }
 import ./rules/periods { Reading }
 
@@ -101,7 +101,7 @@ pub fn nudge_clock(seconds: Int) {
 pub fn begin_next_period() { change("new period", (it, at) => it.begin_next_period(at)) }
 
 pub fn add_penalty(time: Reading, call: Call) {
-  change("penalty", (it, _) => { _ = it.record(time, :penalty(call)) })
+  change("penalty", (it, _) => it.record(time, :penalty(call)))
 }
 
 // Two goals can't be scored at one stoppage, so a double tap can't end a second minor.
@@ -112,5 +112,9 @@ pub fn add_goal(side: Side) {
     return
   }
 
-  change("goal", (it, at) => { _ = it.record(it.reading(at), :goal(Goal { side })) })
+  change("goal", (it, at) => it.record(it.reading(at), :goal(Goal { side })))
 }
+
+pub fn revise(entry: Entry) { change("edit", (it, _) => it.revise(entry)) }
+
+pub fn remove(id: Int) { change("removal", (it, _) => it.remove(id)) }

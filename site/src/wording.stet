@@ -23,15 +23,6 @@ pub fn time(game: Game, elapsed: Int) -> Text {
   if reading.period == game.period() { clock.format(reading.left) } else { reading.text() }
 }
 
-pub fn charges(game: Game, occupant: Occupant) -> Text {
-  occupant.call_ids
-    .filter_map(id => match game.entry(id)?.event {
-      some(:penalty(call)) => some(charge(call))
-      else => none
-    })
-    .join(" + ")
-}
-
 pub fn charge(call: Call) -> Text {
   if call.infraction.is_empty() {
     call.sanction.label

@@ -2,9 +2,10 @@
 import ../desk
 import ../rules/penalty { Side }
 import ./correction_dialog { CorrectionDialog }
+import ./goal_dialog { GoalDialog }
 import ./penalty_dialog { PenaltyDialog }
 
-pub type Errand = new_penalty(Side) | correction
+pub type Errand = new_penalty(Side) | revision(entry_id: Int) | correction
 
 var errand: Errand? = none
 
@@ -23,6 +24,18 @@ pub view OpenDialog() {
 
   match chosen {
     :new_penalty(side) => <PenaltyDialog first_side={side}/>
+    :revision(id) => <RevisionDialog id={id}/>
     :correction => <CorrectionDialog/>
+  }
+}
+
+// Nothing is drawn once another tab has removed the entry.
+view RevisionDialog(id: Int) {
+  entry = desk.game.entry(id) else return
+
+  match entry.event {
+    :penalty(call) => <PenaltyDialog first_side={call.side} key={id} entry={entry} call={call}/>
+    :goal(goal) => <GoalDialog key={id} entry={entry} goal={goal}/>
+    :whistle => {}
   }
 }

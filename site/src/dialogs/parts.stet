@@ -28,6 +28,19 @@ pub view CancelButton() {
   <button type="button" on.click={dialogs.close()}>"Cancel"</button>
 }
 
+pub view RevisionFooter(entry_id: Int) {
+  fn remove() {
+    desk.remove(entry_id)
+    dialogs.close()
+  }
+
+  <footer>
+    <button type="button" class="danger" on.click={remove()}>"Remove"</button>
+    <CancelButton/>
+    <button class="primary">"Save"</button>
+  </footer>
+}
+
 pub view Problem(text: Str) {
   if not text.is_empty() { <p class="alert danger" role="alert">{text}</p> }
 }

@@ -3,9 +3,12 @@ import text_search
 import widgets/combobox
 import ../desk
 import ../rules/clock
+import ../rules/game { Entry }
 import ../rules/penalty { Call, Number, Sanction, Side }
 import ./dialogs
-import ./parts { CancelButton, FormDialog, Problem, SidePicker, TimeFields, TypedTime }
+import ./parts {
+  CancelButton, FormDialog, Problem, Refusal, RevisionFooter, SidePicker, TimeFields, TypedTime,
+}
 
 const infractions: List<Text> = [
   "Abuse of officials", "Boarding", "Charging", "Checking from behind", "Cross-checking",
@@ -14,39 +17,43 @@ const infractions: List<Text> = [
   "Unsportsmanlike conduct",
 ]
 
-pub view PenaltyDialog(first_side: Side) {
+// Given an entry and its call, this changes that one in place of adding another.
+pub view PenaltyDialog(first_side: Side, entry: Entry? = none, call: Call? = none) {
   var side = first_side
-  var player: Number? = none
-  var sanction = Sanction.minor
-  var infraction = ""
-  var served_by: Number? = none
-  var time = TypedTime(desk.reading)
+  var player = call?.player
+  var sanction = call?.sanction else Sanction.minor
+  var infraction: Text = call?.infraction else ""
+  var served_by = call?.served_by
+  var time = TypedTime(entry?.time else desk.reading)
   var problem = ""
   var added: List<Text> = []
   live is_bench = @sanction == :bench_minor
 
-  // Returns false, and says why, if the form isn't ready.
-  fn save() -> Bool {
-    number = @player else {
-      @problem = "Type the player's sweater number."
-      return false
-    }
-
-    reading = parts.read_past_time(@time) catch refusal {
-      @problem = refusal.reason
-      return false
-    }
-
-    call = Call {
+  fn read_call() -> Call {
+    number = @player else fail Refusal { reason: "Type the player's sweater number." }
+    Call {
       side: @side,
       player: number,
       sanction: @sanction,
       infraction: @infraction.trim(),
       served_by: if @is_bench or @served_by == number { none } else { @served_by },
     }
+  }
 
-    desk.add_penalty(reading, call)
-    @added.push("{desk.team(@side)} #{number}")
+  // Returns false, and says why, if the form isn't ready.
+  fn save() -> Bool {
+    (typed, reading) = (read_call(), parts.read_past_time(@time)) catch refusal {
+      @problem = refusal.reason
+      return false
+    }
+
+    if entry is some(saved) {
+      desk.revise(Entry { id: saved.id, time: reading, event: :penalty(typed) })
+    } else {
+      desk.add_penalty(reading, typed)
+      @added.push("{desk.team(typed.side)} #{typed.player}")
+    }
+
     true
   }
 
@@ -91,15 +98,19 @@ pub view PenaltyDialog(first_side: Side) {
     if not @added.is_empty() {
       <p class="alert success" role="status">"Added {@added.join(", ")}."</p>
     }
-    <footer>
-      if @added.is_empty() or @player is not none {
-        <CancelButton/>
-      } else {
-        <button type="button" on.click={dialogs.close()}>"Done"</button>
-      }
-      <button type="button" on.click={save_and_go_on()}>"Add, then another"</button>
-      <button class="primary">"Add penalty"</button>
-    </footer>
+    if entry is some(saved) {
+      <RevisionFooter entry_id={saved.id}/>
+    } else {
+      <footer>
+        if @added.is_empty() or @player is not none {
+          <CancelButton/>
+        } else {
+          <button type="button" on.click={dialogs.close()}>"Done"</button>
+        }
+        <button type="button" on.click={save_and_go_on()}>"Add, then another"</button>
+        <button class="primary">"Add penalty"</button>
+      </footer>
+    }
   </FormDialog>
 }
 

@@ -1,5 +1,5 @@
 import test_tabs { css, open_tab, wait }
-import ../timekeeper { clock_shows, play, text_of }
+import ../timekeeper { call_penalty, clock_shows, play, text_of }
 
 with test_tabs
 
@@ -52,4 +52,23 @@ test "a scrum is entered in one go, and a double tap adds nobody twice" {
   expect text_of(tab, ".home .who") == "#4" and text_of(tab, ".visitor .who") == "#20"
   expect text_of(tab, ".home .remark, .home .release")
     == "Matching, team isn't short | Out at the first whistle after 18:00"
+}
+
+test "changing or removing a penalty recalculates the one that waits behind it" {
+  tab = open_tab("/")
+  for player in [4, 7, 9] {
+    call_penalty(tab, "Home", player)
+    play(tab, 10s)
+  }
+
+  tab.click("Change Home #4 at 1st 20:00")
+  expect tab.value("Player") == "4" and tab.value("Clock") == "20:00"
+  tab.click(css("input[value=major]"))
+  tab.type("Served by", "15")
+  tab.click("Save")
+  expect text_of(tab, ".who, .remark") == "#7 | #9 | Waits its turn, starts at 17:50 | #15"
+  tab.click("Major")
+  expect tab.value("Served by") == "15"
+  tab.click("Remove")
+  expect text_of(tab, ".who, .release") == "#7 | Out at 17:50 | #9 | Out at 17:40"
 }

@@ -7,7 +7,7 @@ import ./samples { home, visitor }
 fn board_at(now: Int, calls: [(Int, Call)]) -> Board {
   var game = Game()
   for (at, call) in calls {
-    _ = game.record(Reading { period: 1, left: 1200 - at }, :penalty(call))
+    game.record(Reading { period: 1, left: 1200 - at }, :penalty(call))
   }
 
   Board(game.replay(Reading { period: 1, left: 1200 - now }), game.forecast(), true)

@@ -62,17 +62,22 @@ pub fn Game.whistle(edit self, now: Instant) {
   @clock.stop(now)
   time = @reading(now)
   if not @entries.any(entry => entry.time == time and entry.event == :whistle) {
-    _ = @record(time, :whistle)
+    @record(time, :whistle)
   }
 }
 
-// Returns the new entry's id.
-pub fn Game.record(edit self, time: Reading, event: Event) -> Int {
-  id = @next_id
-  @entries.push(Entry { id, time, event })
+pub fn Game.record(edit self, time: Reading, event: Event) {
+  @entries.push(Entry { id: @next_id, time, event })
   @next_id += 1
-  id
 }
+
+pub fn Game.revise(edit self, revised: Entry) {
+  for edit entry in @entries {
+    if entry.id == revised.id { entry = revised }
+  }
+}
+
+pub fn Game.remove(edit self, id: Int) { @entries.retain(entry => entry.id != id) }
 
 // Sets the clock to `left`. Entries that would then be in the future are brought back to it.
 //

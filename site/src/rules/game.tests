@@ -22,7 +22,7 @@ fn Game.play_out_period(edit self) {
 
 test "a long stoppage takes nothing off a penalty" {
   var game = Game()
-  _ = game.record(at(1, "20:00"), :penalty(home(4)))
+  game.record(at(1, "20:00"), :penalty(home(4)))
   game.start_clock(0)
   game.whistle(119_000)
   expect game.strength(900_000) == "4 on 5"
@@ -33,8 +33,8 @@ test "a long stoppage takes nothing off a penalty" {
 test "an entry that's made late takes its place by its time" {
   var game = Game()
   game.start_clock(0)
-  _ = game.record(at(1, "18:30"), :goal(Goal { side: :visitor }))
-  _ = game.record(at(1, "19:00"), :penalty(home(4)))
+  game.record(at(1, "18:30"), :goal(Goal { side: :visitor }))
+  game.record(at(1, "19:00"), :penalty(home(4)))
   expect game.ends(100_000) == ["1st 18:30"]
 }
 
@@ -46,7 +46,7 @@ test "the next period can't begin until this one is over" {
 
 test "the end of a period frees those who were waiting for a whistle" {
   var game = Game()
-  for call in [home(4), visitor(20)] { _ = game.record(at(1, "20:00"), :penalty(call)) }
+  for call in [home(4), visitor(20)] { game.record(at(1, "20:00"), :penalty(call)) }
   expect game.replay(at(1, "0:01")).door.seats.size == 2
   expect game.replay(at(1, "0:00")).door.seats.size == 0
 }
@@ -55,17 +55,17 @@ test "a power play carries into overtime as 4 on 3" {
   var game = Game()
   for _ in 0..3 { game.play_out_period() }
   expect game.strength(0) == "3 on 3"
-  _ = game.record(at(3, "0:30"), :penalty(visitor(20)))
+  game.record(at(3, "0:30"), :penalty(visitor(20)))
   expect game.strength(0) == "4 on 3" and game.ends(0) == ["OT 3:30"]
 }
 
 // Home's 4 is called at 20:00, and then 7 and 9 at 19:30, where the clock stands.
 fn stacked_game() -> Game {
   var game = Game()
-  _ = game.record(at(1, "20:00"), :penalty(home(4)))
+  game.record(at(1, "20:00"), :penalty(home(4)))
   game.start_clock(0)
   game.whistle(30_000)
-  for call in [home(7), home(9)] { _ = game.record(at(1, "19:30"), :penalty(call)) }
+  for call in [home(7), home(9)] { game.record(at(1, "19:30"), :penalty(call)) }
   game
 }
 

@@ -1,6 +1,7 @@
 // Tells whoever works the door who to let out now, and who's next.
 import icons { Icon }
 import ../desk
+import ../dialogs/dialogs
 import ../rules/board { Release }
 import ../rules/clock
 import ../rules/door { Seat }
@@ -51,7 +52,8 @@ view GoalNews(entry: Entry) {
 
   <p class="goal-news {goal.side.name}">
     <strong>"{desk.team(goal.side)} goal. "</strong>
-    "{wording.relief(desk.present, entry.id)}."
+    "{wording.relief(desk.present, entry.id)}. "
+    <button class="link" on.click={dialogs.open(:revision(entry.id))}>"Change"</button>
   </p>
 }
 

@@ -39,7 +39,7 @@ test "a goal stops the clock and ends one minor, even if it's tapped twice" {
   tab.double_click("Goal for Visitors")
   expect tab.is_visible("There's already a goal at 19:30.")
   wait(20s)
-  expect text_of(tab, ".goal-news") == "Visitors goal. Ends #4's minor."
+  expect text_of(tab, ".goal-news") == "Visitors goal. Ends #4's minor. Change"
   expect text_of(tab, ".leaving, .next-out") == "Let out Home #4 | Home #7 in 1:30"
   expect text_of(tab, ".score .digits") == "0 | 1"
 }
@@ -49,13 +49,14 @@ test "a goal that frees nobody says why" {
   call_penalty(tab, "Home", 4, "major")
   play(tab, 10s)
   tab.click("Goal for Visitors")
-  expect text_of(tab, ".goal-news, .leaving") == "Visitors goal. A major runs its full time."
+  expect text_of(tab, ".goal-news, .leaving") == "Visitors goal. A major runs its full time. Change"
   play(tab, 10s)
   tab.click("Goal for Home")
-  expect text_of(tab, ".goal-news, .leaving") == "Home goal. No power play, so no penalty ends."
+  expect text_of(tab, ".goal-news, .leaving")
+    == "Home goal. No power play, so no penalty ends. Change"
   call_penalty(tab, "Home", 7, "double_minor")
   play(tab, 10s)
   tab.click("Goal for Visitors")
   expect text_of(tab, ".goal-news, .leaving")
-    == "Visitors goal. Ends the first half of #7's double minor."
+    == "Visitors goal. Ends the first half of #7's double minor. Change"
 }

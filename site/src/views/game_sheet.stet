@@ -1,6 +1,8 @@
 // Every penalty and goal of the game.
+import icons { Icon }
 import extra/data_table
 import ../desk
+import ../dialogs/dialogs
 import ../rules/penalty { Side }
 import ../sheet
 
@@ -30,6 +32,17 @@ view TeamName(side: Side) {
   <strong class="team-name {side.name}">{desk.team(side)}</strong>
 }
 
+view ChangeButton(entry_id: Int, what: Str) {
+  <button
+    class="ghost icon screen-only"
+    aria-label="Change {what}"
+    data-tip="Change or remove"
+    on.click={dialogs.open(:revision(entry_id))}
+  >
+    <Icon name={icons.pencil}/>
+  </button>
+}
+
 view Penalties() {
   live columns = [
     column("team", "Team"),
@@ -40,6 +53,7 @@ view Penalties() {
     column("start", "Start"),
     column("end", "End"),
     column("note", "Note"),
+    data_table.actions_column("Change"),
   ]
   live rows = sheet.penalty_rows(desk.game, desk.present, desk.future)
   live table = data_table.table(@rows, row => "{row.id}", @columns, whole_sheet)
@@ -50,6 +64,10 @@ view Penalties() {
       match field {
         "team" => <TeamName side={row.side}/>
         "start" | "end" => <span class="time" class.due={text.starts_with("due")}>{text}</span>
+        "actions" => <ChangeButton
+          entry_id={row.id}
+          what="{row.team} {row.player} at {row.called}"
+        />
         else => "{text}"
       }
     }
@@ -62,6 +80,7 @@ view Goals() {
     column("time", "Time"),
     column("score", "Score"),
     column("effect", "In the box"),
+    data_table.actions_column("Change"),
   ]
   live rows = sheet.goal_rows(desk.game, desk.present)
   live table = data_table.table(@rows, row => "{row.id}", @columns, whole_sheet)
@@ -70,6 +89,7 @@ view Goals() {
     view cell(row, field) {
       match field {
         "team" => <TeamName side={row.side}/>
+        "actions" => <ChangeButton entry_id={row.id} what="the goal at {row.time}"/>
         else => "{@table.cell_text(row, field)}"
       }
     }

@@ -54,7 +54,13 @@ ul { display: grid; gap: 8px; margin: 0; padding: 0; list-style: none }
 
 .time-left { display: flex; color: var(--tone) }
 
-.charges { color: var(--muted-foreground); overflow-wrap: anywhere }
+.charges { display: flex; flex-wrap: wrap; gap: 0 12px; color: var(--muted-foreground) }
+
+.charges button { display: inline-flex; align-items: center; gap: 6px; min-height: 1.75rem; text-align: start; overflow-wrap: anywhere }
+
+.charges button:hover { color: var(--foreground) }
+
+.charges :global(svg) { flex: none; width: 0.85em; height: 0.85em }
 
 .gauge { height: 4px; margin-block: 2px; border-radius: 2px; background: var(--border) }
 

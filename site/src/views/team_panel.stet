@@ -51,9 +51,20 @@ view OccupantCard(occupant: Occupant) {
       </strong>
       <span class="time-left"><Digits text={clock.format(occupant.left)}/></span>
     </div>
-    <p class="charges">{wording.charges(desk.game, occupant)}</p>
+    <p class="charges">
+      for id in occupant.call_ids { <Charge entry_id={id}/> }
+    </p>
     <div class="gauge"><div style.width="{occupant.left * 100 / occupant.total}%"></div></div>
     if wording.remark(desk.game, occupant) is some(remark) { <p class="remark">{remark}</p> }
     <p class="release">{wording.release(desk.game, occupant)}</p>
   </li>
+}
+
+view Charge(entry_id: Int) {
+  some(:penalty(call)) = desk.game.entry(entry_id)?.event else return
+
+  <button class="plain" data-tip="Change or remove" on.click={dialogs.open(:revision(entry_id))}>
+    {wording.charge(call)}
+    <Icon name={icons.pencil}/>
+  </button>
 }

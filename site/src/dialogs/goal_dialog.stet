@@ -1,0 +1,33 @@
+// Changes a goal that has been tapped.
+import ../desk
+import ../rules/box { Goal }
+import ../rules/game { Entry }
+import ./dialogs
+import ./parts { FormDialog, Problem, RevisionFooter, SidePicker, TimeFields, TypedTime }
+
+pub view GoalDialog(entry: Entry, goal: Goal) {
+  var draft = goal
+  var time = TypedTime(entry.time)
+  var problem = ""
+
+  fn save() {
+    reading = parts.read_past_time(@time) catch refusal {
+      @problem = refusal.reason
+      return
+    }
+
+    desk.revise(Entry { id: entry.id, time: reading, event: :goal(@draft) })
+    dialogs.close()
+  }
+
+  <FormDialog title="Goal" on.submit={save()}>
+    <SidePicker side={edit @draft.side}/>
+    <div class="fields"><TimeFields time={edit @time}/></div>
+    <label>
+      <input type="checkbox" role="switch" checked={edit @draft.is_penalty_shot}/>
+      "Scored on a penalty shot"
+    </label>
+    <Problem text={@problem}/>
+    <RevisionFooter entry_id={entry.id}/>
+  </FormDialog>
+}
