@@ -6,6 +6,7 @@ import ./rules/clock { Instant, Seconds }
 import ./rules/board { Board }
 import ./rules/box { Goal }
 import ./rules/game { Entry, Game }
+import ./rules/league { League }
 import ./rules/penalty { Call, Side }
 import ./rules/periods { Reading }
 
@@ -118,3 +119,5 @@ pub fn add_goal(side: Side) {
 pub fn revise(entry: Entry) { change("edit", (it, _) => it.revise(entry)) }
 
 pub fn remove(id: Int) { change("removal", (it, _) => it.remove(id)) }
+
+pub fn adopt(league: League) { change("league settings", (it, at) => it.adopt(league, at)) }

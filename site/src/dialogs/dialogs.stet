@@ -3,9 +3,10 @@ import ../desk
 import ../rules/penalty { Side }
 import ./correction_dialog { CorrectionDialog }
 import ./goal_dialog { GoalDialog }
+import ./league_dialog { LeagueDialog }
 import ./penalty_dialog { PenaltyDialog }
 
-pub type Errand = new_penalty(Side) | revision(entry_id: Int) | correction
+pub type Errand = new_penalty(Side) | revision(entry_id: Int) | correction | league
 
 var errand: Errand? = none
 
@@ -26,6 +27,7 @@ pub view OpenDialog() {
     :new_penalty(side) => <PenaltyDialog first_side={side}/>
     :revision(id) => <RevisionDialog id={id}/>
     :correction => <CorrectionDialog/>
+    :league => <LeagueDialog/>
   }
 }
 

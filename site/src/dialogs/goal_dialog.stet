@@ -24,7 +24,7 @@ pub view GoalDialog(entry: Entry, goal: Goal) {
     <SidePicker side={edit @draft.side}/>
     <div class="fields"><TimeFields time={edit @time}/></div>
     <label>
-      <input type="checkbox" role="switch" checked={edit @draft.is_penalty_shot}/>
+      <input type="checkbox" role="switch" autofocus checked={edit @draft.is_penalty_shot}/>
       "Scored on a penalty shot"
     </label>
     <Problem text={@problem}/>

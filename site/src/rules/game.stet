@@ -114,6 +114,20 @@ pub fn Game.begin_next_period(edit self, now: Instant) {
   @clock = GameClock(length)
 }
 
+// The whole game is judged by the new rules, but a period that's under way keeps its length.
+pub fn Game.adopt(edit self, league: League, now: Instant) {
+  top = Reading { period: @period(), left: @period_length() }
+  @league = league
+  if @is_running(now) or @reading(now) != top { return }
+
+  length = periods.usual_length(top.period, league)
+  @period_lengths[top.period - 1] = length
+  @clock = GameClock(length)
+  for edit entry in @entries {
+    if entry.time == top { entry.time.left = length }
+  }
+}
+
 // The box as it stands when the clock shows `reading`. The time of day has no part in this, which
 // is why penalties run only while the game clock does.
 pub fn Game.replay(self, reading: Reading) -> Replay {

@@ -23,12 +23,15 @@ pub table period_name(period: Int) -> Text {
   else => "OT{period - regulation_periods}"
 }
 
+pub fn usual_length(period: Period, league: League) -> Length {
+  if period <= regulation_periods { league.period } else { league.overtime }
+}
+
 // A period keeps the length that it began with. Those to come have the league's.
 pub data Schedule { begun: List<Length>, league: League }
 
 pub fn Schedule.length(self, period: Period) -> Length {
-  @begun.get(period - 1)
-    else if period <= regulation_periods { @league.period } else { @league.overtime }
+  @begun.get(period - 1) else usual_length(period, @league)
 }
 
 pub fn Schedule.elapsed(self, reading: Reading) -> Int {

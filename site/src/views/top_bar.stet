@@ -1,6 +1,7 @@
 // The page's name, and the controls that aren't part of play.
 import icons { Icon }
 import ../desk
+import ../dialogs/dialogs
 
 pub view TopBar() {
   live undo_label = if desk.can_undo { "Undo {desk.last_change}" } else { "Undo" }
@@ -24,6 +25,10 @@ pub view TopBar() {
       on.click={desk.redo_last()}
     >
       <Icon name={icons.redo_2}/>
+    </button>
+    <button class="ghost" aria-label="League settings" on.click={dialogs.open(:league)}>
+      <Icon name={icons.settings}/>
+      <span class="wide-only">"League settings"</span>
     </button>
   </header>
 }

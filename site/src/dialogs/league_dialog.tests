@@ -1,0 +1,71 @@
+import test_tabs { BrowserTab, open_tab, role }
+import ../timekeeper { call_penalty, clock_shows, play, set_clock, text_of }
+
+with test_tabs
+
+fn choose(tab: BrowserTab, rule: Str) {
+  tab.click("League settings")
+  tab.click(rule)
+  tab.click("Save")
+}
+
+fn set(tab: BrowserTab, field: Str, text: Str) {
+  tab.click("League settings")
+  tab.type(role(:field, field), text)
+  tab.click("Save")
+}
+
+test "each length is used, even for a penalty that was entered before the faceoff" {
+  tab = open_tab("/")
+  call_penalty(tab, "Home", 4)
+  call_penalty(tab, "Home", 7, "major")
+  call_penalty(tab, "Home", 9, "misconduct")
+  for (field, text) in [("Period", "15"), ("Minor", "1:30"), ("Major", "4"), ("Misconduct", "8")] {
+    set(tab, field, text)
+  }
+
+  expect text_of(tab, ".game-clock, .time-left") == "15:00 | 1:30 | 4:00 | 8:00"
+  expect tab.is_visible("Out at 13:30")
+}
+
+test "a new period length waits for the next period" {
+  tab = open_tab("/")
+  play(tab, 5s)
+  set(tab, "Period", "12")
+  expect clock_shows(tab) == "19:55"
+  set_clock(tab, "0")
+  tab.click("Set up 2nd period")
+  expect clock_shows(tab) == "12:00"
+}
+
+test "a third penalty can run at once, and a goal can end nothing" {
+  tab = open_tab("/")
+  for player in [4, 7, 9] { call_penalty(tab, "Home", player) }
+  play(tab, 10s)
+  tab.click("Goal for Visitors")
+  expect text_of(tab, ".time-left") == "1:50 | 2:00"
+  choose(tab, "A third penalty waits its turn")
+  expect text_of(tab, ".time-left") == "1:50 | 1:50"
+  choose(tab, "A power-play goal ends a minor")
+  expect text_of(tab, ".strength, .time-left") == "3 on 5 | 1:50 | 1:50 | 1:50"
+}
+
+test "matching minors can be played 4 on 4" {
+  tab = open_tab("/")
+  call_penalty(tab, "Home", 4)
+  call_penalty(tab, "Visitors", 20)
+  expect text_of(tab, ".strength") == "5 on 5"
+  choose(tab, Matching.four_on_four.label)
+  expect text_of(tab, ".next-out, .strength") == "Home #4, Visitors #20 in 2:00 | 4 on 4"
+}
+
+test "nothing is saved from a form that has a bad length" {
+  tab = open_tab("/")
+  tab.click("League settings")
+  tab.type("Period", "15")
+  tab.type("Minor", "0")
+  tab.click("Save")
+  expect tab.is_visible("Type the length of a minor as a time from 0:01 to 60:00.")
+  tab.click("Cancel")
+  expect clock_shows(tab) == "20:00"
+}
