@@ -5,7 +5,7 @@ import widgets/toasts
 import ./rules/clock { Instant, Seconds }
 import ./rules/board { Board }
 import ./rules/box { Goal }
-import ./rules/game { Entry, Game }
+import ./rules/game { Entry, Game, Teams }
 import ./rules/league { League }
 import ./rules/penalty { Call, Side }
 import ./rules/periods { Reading }
@@ -29,7 +29,8 @@ pub live is_running = @game.is_running(@now)
 pub live schedule = @game.schedule()
 pub live present = @game.replay(@reading)
 pub live future = @game.forecast()
-pub live board = Board(@present, @future, @is_running)
+live board_in_play = Board(@present, @future, @is_running)
+pub live board = if @game.is_over { @board_in_play.cleared() } else { @board_in_play }
 
 pub fn team(side: Side) -> Text { @game.teams.name(side) }
 
@@ -121,3 +122,16 @@ pub fn revise(entry: Entry) { change("edit", (it, _) => it.revise(entry)) }
 pub fn remove(id: Int) { change("removal", (it, _) => it.remove(id)) }
 
 pub fn adopt(league: League) { change("league settings", (it, at) => it.adopt(league, at)) }
+
+pub fn rename(teams: Teams) { change("team names", (it, _) => it.teams = teams) }
+
+pub fn finish() { change("end of game", (it, at) => it.finish(at)) }
+
+pub fn resume() { change("resuming", (it, _) => it.resume()) }
+
+pub fn start_new_game(teams: Teams) {
+  change("new game", (it, _) => {
+    it = Game(league: it.league)
+    it.teams = teams
+  })
+}

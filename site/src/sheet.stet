@@ -60,19 +60,26 @@ fn last_end(terms: [Term]) -> Int? {
 
 // A time that hasn't come yet is marked "due", so that it can't be taken for an actual one.
 fn start(game: Game, terms: [Term], expected: [Term]) -> Text {
-  if first_start(terms) is some(actual) { return game.schedule().starting_at(actual).text() }
+  if first_start(terms) is some(actual) {
+    // One that's called at the buzzer doesn't start unless there's another period.
+    reading = game.schedule().starting_at(actual)
+    if reading.period <= game.period() { return reading.text() }
+  }
+
+  if game.is_over { return "Never" }
   due = first_start(expected) else return ""
   "due {game.schedule().starting_at(due).text()}"
 }
 
 fn end(game: Game, terms: [Term], expected: [Term]) -> Text {
   if last_end(terms) is some(actual) { return game.schedule().ending_at(actual).text() }
+  if game.is_over { return "End of game" }
   due = last_end(expected) else return ""
   "due {game.schedule().ending_at(due).text()}"
 }
 
 fn note(game: Game, present: Replay, call: Call, terms: [Term]) -> Text {
-  var remarks: List<Text> = [outcome(terms)]
+  var remarks: List<Text> = [outcome(game, terms)]
   matched = terms.count(term => term.effect is :cancelled | :four_on_four)
   if matched > 0 {
     remarks.push(if matched == terms.size { "matching" } else { "half matching" })
@@ -87,13 +94,14 @@ fn note(game: Game, present: Replay, call: Call, terms: [Term]) -> Text {
   remarks.join(", ")
 }
 
-fn outcome(terms: [Term]) -> Text {
+fn outcome(game: Game, terms: [Term]) -> Text {
   cut_short = terms.count(term => term.stage is :ended_by_goal(_, _))
   if cut_short > 0 {
     return if cut_short == terms.size { "Ended by a goal" } else { "Shortened by a goal" }
   }
 
   if last_end(terms) is not none { return "Served" }
+  if game.is_over { return "Unfinished" }
   if terms.any(term => term.is_running()) { "Running" } else { "Waiting" }
 }
 

@@ -1,5 +1,13 @@
 // What a timekeeper does and reads, for the page tests.
-import test_tabs { BrowserTab, css, wait }
+import json
+import test_tabs { BrowserTab, css, open_tab, wait }
+import ./rules/game { Game }
+
+pub fn open_saved(game: Game) -> BrowserTab {
+  tab = open_tab("/")
+  tab.store(:unsent, "game", json.encode(game))
+  tab
+}
 
 pub fn text_of(tab: BrowserTab, selector: Str) -> Text { tab.texts(css(selector)).join(" | ") }
 

@@ -5,8 +5,15 @@ import ./correction_dialog { CorrectionDialog }
 import ./goal_dialog { GoalDialog }
 import ./league_dialog { LeagueDialog }
 import ./penalty_dialog { PenaltyDialog }
+import ./teams_dialog { TeamsDialog }
 
-pub type Errand = new_penalty(Side) | revision(entry_id: Int) | correction | league
+pub type Errand =
+  | new_penalty(Side)
+  | revision(entry_id: Int)
+  | correction
+  | league
+  | team_names
+  | new_game
 
 var errand: Errand? = none
 
@@ -28,6 +35,8 @@ pub view OpenDialog() {
     :revision(id) => <RevisionDialog id={id}/>
     :correction => <CorrectionDialog/>
     :league => <LeagueDialog/>
+    :team_names => <TeamsDialog is_new_game={false}/>
+    :new_game => <TeamsDialog is_new_game={true}/>
   }
 }
 

@@ -42,6 +42,11 @@ pub fn Board.new(present: Replay, future: Replay, is_running: Bool) -> Board {
   }
 }
 
+// Once the game is over, nobody is waiting to come out.
+pub fn Board.cleared(self) -> Board {
+  Board { ..self, power_play_left: none, occupants: [], leaving: [] }
+}
+
 fn is_announced(exit: Exit, now: Int, is_running: Bool) -> Bool {
   if is_running {
     exit.is_during_play and now - exit.at < announcement_length

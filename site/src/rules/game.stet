@@ -20,6 +20,7 @@ pub type Game {
   pub teams: Teams = Teams {},
   pub readonly league: League,
   pub readonly entries: List<Entry> = [],
+  pub readonly is_over: Bool = false,
   period_lengths: List<Length>,
   clock: GameClock,
   next_id: Int = 1,
@@ -54,7 +55,9 @@ pub fn Game.goals_at(self, time: Reading) -> List<Entry> {
   @entries.filter(entry => entry.time == time and entry.event is :goal(_))
 }
 
-pub fn Game.start_clock(edit self, now: Instant) { @clock.start(now) }
+pub fn Game.start_clock(edit self, now: Instant) {
+  if not @is_over { @clock.start(now) }
+}
 
 pub fn Game.whistle(edit self, now: Instant) {
   claim every later: Instant { @reading(later) == (old self).reading(now) }
@@ -113,6 +116,13 @@ pub fn Game.begin_next_period(edit self, now: Instant) {
   @period_lengths.push(length)
   @clock = GameClock(length)
 }
+
+pub fn Game.finish(edit self, now: Instant) {
+  @whistle(now)
+  @is_over = true
+}
+
+pub fn Game.resume(edit self) { @is_over = false }
 
 // The whole game is judged by the new rules, but a period that's under way keeps its length.
 pub fn Game.adopt(edit self, league: League, now: Instant) {

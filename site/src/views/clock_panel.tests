@@ -1,5 +1,5 @@
-import test_tabs { css, open_tab, wait }
-import ../timekeeper { clock_shows, play, text_of }
+import test_tabs { BrowserTab, css, open_tab, wait }
+import ../timekeeper { call_penalty, clock_shows, play, set_clock, sheet_rows, text_of }
 
 with test_tabs
 
@@ -24,4 +24,39 @@ test "the clock stops at the end of a period, and waits for the next to be set u
   tab.click("Set up 2nd period")
   wait(5s)
   expect clock_shows(tab) == "20:00" and text_of(tab, ".period") == "2nd period"
+}
+
+fn at_the_end_of_regulation() -> BrowserTab {
+  tab = open_tab("/")
+  for period in ["2nd", "3rd"] {
+    set_clock(tab, "0")
+    tab.click("Set up {period} period")
+  }
+
+  set_clock(tab, "0")
+  tab
+}
+
+test "a tie goes to overtime, where a goal lets the game be ended" {
+  tab = at_the_end_of_regulation()
+  tab.click("Set up OT")
+  expect text_of(tab, ".game-clock, .strength") == "5:00 | 3 on 3"
+  call_penalty(tab, "Home", 4, "major")
+  expect text_of(tab, ".strength") == "3 on 4" and not tab.is_visible("End the game")
+  play(tab, 10s)
+  tab.click("Goal for Visitors")
+  tab.click("End the game")
+  expect text_of(tab, ".clock-state, .occupant") == "Final" and tab.is_disabled("Start clock")
+  expect sheet_rows(tab, "penalties")
+    == ["Home | #4 | Major | 5:00 | OT 5:00 | OT 5:00 | End of game | Unfinished"]
+  tab.click(css("button[aria-label=Game]"))
+  tab.click("Resume the game")
+  expect text_of(tab, ".clock-state, .time-left") == "Stopped | 4:50"
+}
+
+test "a penalty at the final buzzer never starts" {
+  tab = at_the_end_of_regulation()
+  call_penalty(tab, "Home", 4)
+  tab.click("End the game")
+  expect text_of(tab, ".penalties .time") == "Never | End of game"
 }

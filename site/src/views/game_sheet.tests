@@ -1,5 +1,7 @@
 import test_tabs { open_tab }
-import ../timekeeper { call_penalty, play, set_clock, sheet_rows, text_of }
+import ../rules/game { Game }
+import ../rules/samples { home }
+import ../timekeeper { call_penalty, open_saved, play, set_clock, sheet_rows, text_of }
 
 with test_tabs
 
@@ -47,7 +49,7 @@ test "the sheet follows penalties into the next period, and notes a late release
 }
 
 test "a long sheet shows every row" {
-  tab = open_tab("/")
-  for player in 1..=30 { call_penalty(tab, "Home", player) }
-  expect sheet_rows(tab, "penalties").size == 30
+  var game = Game()
+  for player in 1..=30 { game.record(game.reading(0), :penalty(home(player))) }
+  expect sheet_rows(open_saved(game), "penalties").size == 30
 }

@@ -17,7 +17,9 @@ pub view Rink() {
         <small>" on "</small>
         <span class="visitor">{@strength.visitor}</span>
       </p>
-      if @strength.power_play() is some(side) {
+      if desk.game.is_over {
+        <p class="situation">"At the end of the game"</p>
+      } else if @strength.power_play() is some(side) {
         <p class="situation {side.name}">
           "{desk.team(side)} power play"
           if desk.board.power_play_left is some(left) { ", {clock.format(left)}" }

@@ -1,5 +1,6 @@
 // The page's name, and the controls that aren't part of play.
 import icons { Icon }
+import widgets/menus
 import ../desk
 import ../dialogs/dialogs
 
@@ -30,5 +31,22 @@ pub view TopBar() {
       <Icon name={icons.settings}/>
       <span class="wide-only">"League settings"</span>
     </button>
+    <GameMenu/>
   </header>
+}
+
+view GameMenu() {
+  <menus.Menu class="ghost" aria-label="Game">
+    view label() {
+      <Icon name={icons.menu}/>
+      <span class="wide-only">"Game"</span>
+    }
+    <menus.MenuItem on.click={dialogs.open(:team_names)}>"Name the teams"</menus.MenuItem>
+    if desk.game.is_over {
+      <menus.MenuItem on.click={desk.resume()}>"Resume the game"</menus.MenuItem>
+    } else {
+      <menus.MenuItem on.click={desk.finish()}>"End the game now"</menus.MenuItem>
+    }
+    <menus.MenuItem on.click={dialogs.open(:new_game)}>"New game"</menus.MenuItem>
+  </menus.Menu>
 }
