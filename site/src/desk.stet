@@ -9,6 +9,7 @@ import ./rules/game { Entry, Game, Teams }
 import ./rules/league { League }
 import ./rules/penalty { Call, Side }
 import ./rules/periods { Reading }
+import ./sample { sample_game }
 
 // A game as it was after one tap, which `label` names for the Undo button.
 data Version { game: Game, label: Text }
@@ -134,4 +135,8 @@ pub fn start_new_game(teams: Teams) {
     it = Game(league: it.league)
     it.teams = teams
   })
+}
+
+pub fn load_sample() {
+  change("sample game", (it, at) => it = sample_game(it.league, at))
 }

@@ -45,6 +45,10 @@ pub fn Game.reading(self, now: Instant) -> Reading {
 
 pub fn Game.is_running(self, now: Instant) -> Bool { @clock.is_running(now) }
 
+pub fn Game.has_begun(self) -> Bool {
+  not @entries.is_empty() or @period() > 1 or @clock != GameClock(@period_length())
+}
+
 pub fn Game.score(self, side: Side) -> Int {
   @entries.count(entry => entry.event is :goal(goal) and goal.side == side)
 }

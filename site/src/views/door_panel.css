@@ -23,3 +23,7 @@ p { margin: 4px 0 0; overflow-wrap: anywhere }
 @keyframes flash {
   50% { background: white }
 }
+
+.welcome { display: flex; flex-wrap: wrap; gap: 8px }
+
+.welcome button { flex: 1 }

@@ -44,7 +44,19 @@ pub view DoorPanel() {
       </p>
     }
     if desk.board.occupants.is_empty() { <p class="muted">"Both boxes are empty."</p> }
+    if not desk.game.has_begun() { <Welcome/> }
   </section>
+}
+
+view Welcome() {
+  <div class="welcome">
+    <p>
+      "Start the clock at each faceoff, and tap every whistle, goal and penalty. "
+      "This will tell you who to let out, and when."
+    </p>
+    <button on.click={dialogs.open(:team_names)}>"Name the teams"</button>
+    <button on.click={desk.load_sample()}>"Try a sample game"</button>
+  </div>
 }
 
 view GoalNews(entry: Entry) {
