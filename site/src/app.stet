@@ -7,6 +7,7 @@ import ./views/door_panel { DoorPanel }
 import ./views/game_sheet { GameSheet }
 import ./views/rink { Rink }
 import ./views/team_panel { TeamPanel }
+import ./views/timeline { Timeline }
 import ./views/top_bar { TopBar }
 
 view Page() {
@@ -17,6 +18,7 @@ view Page() {
         <div class="centre"><ClockPanel/><DoorPanel/><Rink/></div>
         for side in Side.all { <TeamPanel side={side}/> }
       </div>
+      <Timeline/>
       <GameSheet/>
     </main>
     <dialogs.OpenDialog/>
