@@ -13,6 +13,10 @@
   --background: light-dark(white, #0b1320);
   --card: light-dark(white, #142033);
   --popover: light-dark(white, #17253a);
+  --secondary: light-dark(#eef1f5, #24344d);
+  --muted: light-dark(#eef1f5, #1d2b41);
+  --accent: light-dark(#eef1f5, #2c405e);
+  --muted-foreground: light-dark(#505b6b, #aab8cc);
   --border: light-dark(#d5dae1, #27374f);
 }
 

@@ -1,4 +1,4 @@
-.page { max-width: 84rem; margin-inline: auto; padding: 0 clamp(8px, 2vw, 24px) 3rem }
+.page { max-width: 84rem; margin-inline: auto; padding: 0 clamp(12px, 2vw, 24px) 3rem }
 
 main { display: grid; grid-template-columns: minmax(0, 1fr); gap: 2rem }
 
@@ -13,8 +13,12 @@ main { display: grid; grid-template-columns: minmax(0, 1fr); gap: 2rem }
 
 @media (max-width: 56rem) {
   .bench {
-    grid-template-areas: "centre centre" "home visitor";
+    grid-template-areas: "clock clock" "home visitor" "door door" "rink rink" "home-box visitor-box";
     grid-template-columns: repeat(2, minmax(0, 1fr));
     gap: 8px;
   }
+
+  /* Its three panels fall into the three free rows. */
+  .centre { display: contents }
+  .centre > :global(section) { grid-column: 1 / -1 }
 }

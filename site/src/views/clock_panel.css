@@ -6,7 +6,7 @@ header { display: flex; justify-content: space-between }
 
 .running .clock-state { color: var(--go) }
 
-.game-clock { display: flex; justify-content: center; padding-block: 4px; color: var(--lamp); font-size: min(26cqw, 7.5rem) }
+.game-clock { display: flex; justify-content: center; padding-block: 4px; color: var(--lamp); font-size: min(26cqw, 7.5rem, 13vh) }
 
 .start-or-whistle { border: 0; background: var(--go); color: var(--night); font-weight: 700 }
 

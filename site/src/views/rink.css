@@ -1,4 +1,6 @@
-header { display: flex; align-items: center; justify-content: space-between; gap: 12px; margin-bottom: 10px }
+.rink { flex: 1; display: grid; align-content: start; gap: 10px }
+
+header { display: flex; align-items: center; justify-content: space-between; gap: 12px }
 
 p { margin: 0 }
 
@@ -25,3 +27,7 @@ svg { display: block; width: 100%; max-height: 10.5rem; fill: none; stroke-width
 .place { fill: transparent; stroke: var(--team-on-ice); stroke-width: 0.7; stroke-dasharray: 2 1.77; transition: fill 0.3s }
 
 .skater { fill: var(--team-on-ice); stroke-dasharray: none }
+
+@media (max-width: 56rem) {
+  svg { max-height: 6rem }
+}

@@ -10,7 +10,7 @@ const places = [(90, 42), (62, 27), (62, 58), (88, 15), (88, 70)]
 pub view Rink() {
   live strength = desk.board.strength
 
-  <section class="panel" aria-label="Skaters allowed">
+  <section class="panel rink" aria-label="Skaters allowed">
     <header>
       <p class="strength">
         <span class="home">{@strength.home}</span>

@@ -1,26 +1,37 @@
-.team { container-type: inline-size; display: flex; flex-direction: column; gap: 12px; border-top: 4px solid var(--team) }
+.team { display: grid; grid-template-columns: minmax(0, 1fr); grid-template-rows: auto 1fr; gap: inherit }
 
 .team.home { grid-area: home }
 
 .team.visitor { grid-area: visitor }
 
+.panel { container-type: inline-size; display: flex; flex-direction: column; gap: 10px }
+
+.controls { justify-content: space-between; border-top: 4px solid var(--team) }
+
+/* On a narrow screen the buttons go right under the clock, where nothing above them grows. */
+@media (max-width: 56rem) {
+  .team { display: contents }
+  .home .controls { grid-area: home }
+  .home .box { grid-area: home-box }
+  .visitor .controls { grid-area: visitor }
+  .visitor .box { grid-area: visitor-box }
+}
+
 header { display: flex; align-items: center; justify-content: space-between; gap: 8px; min-height: 3rem }
 
 h2 { margin: 0; color: var(--team); font-size: clamp(1rem, 8cqw, 1.6rem); line-height: 1.15; overflow-wrap: anywhere }
+
+h3.caption { color: var(--team); overflow-wrap: anywhere }
 
 p { margin: 0 }
 
 .score { display: flex; align-items: center; gap: 8px; padding: 8px 10px; border-radius: 10px; background: var(--night); font-size: clamp(1.5rem, 12cqw, 2.75rem) }
 
-@container (max-width: 18rem) {
-  .score .caption { display: none }
-}
-
-.buttons { display: grid; grid-template-columns: repeat(auto-fit, minmax(7.5rem, 1fr)); gap: 8px }
+.buttons { display: grid; grid-template-columns: 1fr 1fr; gap: 8px }
 
 .buttons button {
   min-height: 3.5rem;
-  border-color: color-mix(in srgb, var(--team) 55%, transparent);
+  border: 1px solid color-mix(in srgb, var(--team) 70%, transparent);
   background: color-mix(in srgb, var(--team) 14%, transparent);
   font-size: 1.125rem;
   font-weight: 700;
@@ -40,7 +51,7 @@ p { margin: 0 }
 
 ul { display: grid; gap: 8px; margin: 0; padding: 0; list-style: none }
 
-.occupant { --tone: var(--team); display: grid; gap: 4px; padding: 10px 12px; border-radius: 12px; background: var(--night) }
+.occupant { --tone: var(--team); display: grid; grid-template-columns: minmax(0, 1fr); gap: 4px; padding: 10px 12px; border-radius: 12px; background: var(--night) }
 
 .off-the-board { --tone: #c3cddc }
 
@@ -56,7 +67,7 @@ ul { display: grid; gap: 8px; margin: 0; padding: 0; list-style: none }
 
 .charges { display: flex; flex-wrap: wrap; gap: 0 12px; color: var(--muted-foreground) }
 
-.charges button { display: inline-flex; align-items: center; gap: 6px; min-height: 1.75rem; text-align: start; overflow-wrap: anywhere }
+.charges button { display: inline-flex; flex-shrink: 1; max-width: 100%; align-items: center; gap: 6px; min-height: 1.75rem; text-align: start; white-space: normal; overflow-wrap: anywhere }
 
 .charges button:hover { color: var(--foreground) }
 
@@ -69,3 +80,9 @@ ul { display: grid; gap: 8px; margin: 0; padding: 0; list-style: none }
 .remark { color: var(--lamp) }
 
 .release { font-weight: 600 }
+
+@container (max-width: 15rem) {
+  .score .caption, .buttons :global(svg) { display: none }
+  .buttons button { padding-inline: 0; font-size: 1rem }
+  .occupant { padding: 8px; font-size: 0.85rem }
+}

@@ -9,10 +9,16 @@ import ../wording
 import ./digits { Digits }
 
 pub view TeamPanel(side: Side) {
-  live name = desk.team(side)
-  live occupants = desk.board.occupants.filter(it => it.seat.side == side)
+  <section class="team {side.name}" aria-label={desk.team(side)}>
+    <Controls side={side}/>
+    <Occupants side={side}/>
+  </section>
+}
 
-  <section class="panel team {side.name}" aria-label={@name}>
+view Controls(side: Side) {
+  live name = desk.team(side)
+
+  <div class="panel controls">
     <header>
       <h2>{@name}</h2>
       <p class="score">
@@ -29,7 +35,14 @@ pub view TeamPanel(side: Side) {
         "Goal"
       </button>
     </div>
-    <h3 class="caption">"In the box"</h3>
+  </div>
+}
+
+view Occupants(side: Side) {
+  live occupants = desk.board.occupants.filter(it => it.seat.side == side)
+
+  <div class="panel box">
+    <h3 class="caption">"{desk.team(side)} box"</h3>
     if @occupants.is_empty() {
       <p class="vacant">"Nobody. Tap Penalty when the referee makes a call."</p>
     } else {
@@ -37,7 +50,7 @@ pub view TeamPanel(side: Side) {
         for occupant in @occupants key occupant.seat.sitter { <OccupantCard occupant={occupant}/> }
       </ul>
     }
-  </section>
+  </div>
 }
 
 view OccupantCard(occupant: Occupant) {

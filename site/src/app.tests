@@ -1,0 +1,14 @@
+import test_tabs { css, open_tab }
+
+with test_tabs
+
+test "on a phone the page fits, and the buttons stay put on the first screen" {
+  tab = open_tab("/")
+  tab.resize(360, 640)
+  tab.click("Try a sample game")
+  tab.scroll_by(css("html"), 0, -1000)
+  before = tab.bounding_box("Goal for Wadena")
+  tab.click("Goal for Wadena")
+  expect tab.bounding_box("Goal for Wadena") == before and before.y + before.height < 640.0
+  expect not tab.overflows_horizontally(css("html"))
+}
