@@ -1,6 +1,7 @@
 import widgets/toasts
 import widgets/tooltips
 import ./dialogs/dialogs
+import ./keys
 import ./rules/penalty { Side }
 import ./views/clock_panel { ClockPanel }
 import ./views/door_panel { DoorPanel }
@@ -11,7 +12,7 @@ import ./views/timeline { Timeline }
 import ./views/top_bar { TopBar }
 
 view Page() {
-  <div class="page dark">
+  <div class="page dark" on.keydown={keys.press(event)}>
     <TopBar/>
     <main>
       <div class="bench screen-only">

@@ -1,5 +1,8 @@
 // Which dialog is open. There's never more than one.
+import widgets/dialog
+import widgets/shortcuts
 import ../desk
+import ../keys
 import ../rules/penalty { Side }
 import ./correction_dialog { CorrectionDialog }
 import ./goal_dialog { GoalDialog }
@@ -14,6 +17,7 @@ pub type Errand =
   | league
   | team_names
   | new_game
+  | keys
 
 var errand: Errand? = none
 
@@ -37,6 +41,7 @@ pub view OpenDialog() {
     :league => <LeagueDialog/>
     :team_names => <TeamsDialog is_new_game={false}/>
     :new_game => <TeamsDialog is_new_game={true}/>
+    :keys => <KeysDialog/>
   }
 }
 
@@ -49,4 +54,12 @@ view RevisionDialog(id: Int) {
     :goal(goal) => <GoalDialog key={id} entry={entry} goal={goal}/>
     :whistle => {}
   }
+}
+
+view KeysDialog() {
+  <dialog.Dialog aria-label="Keyboard shortcuts" on.close={close()}>
+    <h2>"Keyboard shortcuts"</h2>
+    <shortcuts.Sheet commands={keys.commands}/>
+    <footer><button type="button" on.click={close()}>"Close"</button></footer>
+  </dialog.Dialog>
 }

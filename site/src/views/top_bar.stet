@@ -48,5 +48,7 @@ view GameMenu() {
       <menus.MenuItem on.click={desk.finish()}>"End the game now"</menus.MenuItem>
     }
     <menus.MenuItem on.click={dialogs.open(:new_game)}>"New game"</menus.MenuItem>
+    <hr/>
+    <menus.MenuItem on.click={dialogs.open(:keys)}>"Keyboard shortcuts"</menus.MenuItem>
   </menus.Menu>
 }

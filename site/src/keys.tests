@@ -1,0 +1,24 @@
+import test_tabs { open_tab, wait }
+import ./timekeeper { clock_shows, text_of }
+
+with test_tabs
+
+test "the space bar runs the clock, and doesn't press the button that was last used" {
+  tab = open_tab("/")
+  tab.click("Goal for Home")
+  tab.key_down("space")
+  tab.key_repeat("space")
+  tab.key_up("space")
+  wait(5s)
+  tab.press("space")
+  wait(5s)
+  expect clock_shows(tab) == "19:55" and text_of(tab, ".score .digits") == "1 | 0"
+}
+
+test "penalties and goals are entered without the pointer" {
+  tab = open_tab("/")
+  for key in ["a", "4", "enter", "k", "7", "enter", "l"] { tab.press(key) }
+  expect text_of(tab, ".score .digits, .who") == "0 | #4 | 1 | #7"
+  for key in ["ctrl+z", "s", "?"] { tab.press(key) }
+  expect text_of(tab, ".score .digits") == "1 | 0" and tab.is_visible("Show these keys")
+}
