@@ -1,5 +1,6 @@
 import widgets/toasts
 import widgets/tooltips
+import ./beeper { Beeper, Speaker }
 import ./dialogs/dialogs
 import ./keys
 import ./rules/penalty { Side }
@@ -10,6 +11,8 @@ import ./views/rink { Rink }
 import ./views/team_panel { TeamPanel }
 import ./views/timeline { Timeline }
 import ./views/top_bar { TopBar }
+
+with Beeper = Speaker {}
 
 view Page() {
   <div class="page dark" on.keydown={keys.press(event)}>

@@ -1,0 +1,43 @@
+// Lets the timekeeper watch the ice: a release is counted down aloud, and the screen stays on.
+import browser
+import storage
+import ./beeper { Beeper, Cue }
+import ./desk
+import ./rules/board { Board }
+
+const pips = 3
+
+live saved = storage.slot("sound", true)
+pub live has_sound = @saved.value
+
+pub fn toggle_sound() { @saved.set(not @has_sound) }
+
+fn cue_for(board: Board) -> Cue? {
+  if board.leaving.any(exit => exit.at == board.now) { return :open_the_door }
+  release = try board.next_during_play()
+  if release.at - board.now <= pips { :get_ready } else { none }
+}
+
+task ask_for_sound {
+  run while desk.is_running and @has_sound
+
+  await beeper.warm_up()
+}
+
+task count_down_aloud {
+  run while desk.is_running and @has_sound
+  restart on desk.reading
+
+  if cue_for(desk.board) is some(cue) { Beeper.sound(cue) }
+}
+
+// The browser lets go of the screen whenever the tab is hidden, so this asks again each time.
+task keep_screen_on {
+  run while desk.game.has_begun() and not desk.game.is_over
+
+  while window.supports("WakeLock") {
+    // A hidden tab or a low battery is refused. The clock keeps time through a sleep anyway.
+    _ = await navigator.wake_lock.request() catch _ {}
+    await Window.wait_for(["visibilitychange"])
+  }
+}
