@@ -7,7 +7,7 @@ import ./rules/board { Board }
 
 const pips = 3
 
-live saved = storage.slot("sound", true)
+live saved = storage.slot("sound", false)
 pub live has_sound = @saved.value
 
 pub fn toggle_sound() { @saved.set(not @has_sound) }
@@ -21,7 +21,8 @@ fn cue_for(board: Board) -> Cue? {
 task ask_for_sound {
   run while desk.is_running and @has_sound
 
-  await beeper.warm_up()
+  // If the browser refuses, this is tried again at the next faceoff.
+  _ = await Beeper.warm_up()
 }
 
 task count_down_aloud {

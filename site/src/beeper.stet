@@ -7,19 +7,25 @@ pub table Cue   | hertz: F64 | seconds: F64 {
 }
 
 pub port Beeper {
+  // A browser allows sound only if it's first asked for just after a tap.
+  warm_up() within 5s
   sound(cue: Cue)
 }
 
 pub data Speaker {}
 
 pub Speaker is Beeper {
+  fn warm_up(self) -> Beeper.warm_up {
+    await start_audio()
+    :ok
+  }
+
   fn sound(self, cue: Cue) { play(cue) }
 }
 
 var audio: AudioContext? = none
 
-// A browser allows sound only if it's first asked for just after a tap.
-pub fn warm_up() {
+fn start_audio() {
   if @audio is none and window.supports("AudioContext") { @audio = AudioContext() }
   context = @audio else return
   await context.resume() catch _ { @audio = none }

@@ -1,3 +1,5 @@
+header { display: flex; align-items: center; justify-content: space-between }
+
 p { margin: 4px 0 0; overflow-wrap: anywhere }
 
 .leaving, .next-out { display: flex; align-items: center; gap: 10px; font-size: 1.5rem; font-weight: 800; line-height: 1.2 }

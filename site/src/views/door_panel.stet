@@ -1,5 +1,6 @@
 // Tells whoever works the door who to let out now, and who's next.
 import icons { Icon }
+import ../alerts
 import ../desk
 import ../dialogs/dialogs
 import ../rules/board { Release }
@@ -20,14 +21,9 @@ pub view DoorPanel() {
       if not desk.is_running {
         for entry in desk.game.goals_at(desk.reading) { <GoalNews entry={entry}/> }
       }
-      if not desk.board.leaving.is_empty() {
-        <p class="leaving">
-          <Icon name={icons.door_open}/>
-          "Let out {names(desk.board.leaving.map(exit => exit.seat))}"
-        </p>
-      }
+      if not desk.board.leaving.is_empty() { <Leaving/> }
     </div>
-    <h2 class="caption">"Next out"</h2>
+    <header><h2 class="caption">"Next out"</h2><SoundSwitch/></header>
     if @during_play is some(release) { <Countdown release={release}/> }
     if @at_a_whistle is some(release) {
       <p class="at-a-whistle">
@@ -46,6 +42,25 @@ pub view DoorPanel() {
     if desk.board.occupants.is_empty() { <p class="muted">"Both boxes are empty."</p> }
     if not desk.game.has_begun() { <Welcome/> }
   </section>
+}
+
+view Leaving() {
+  <p class="leaving">
+    <Icon name={icons.door_open}/>
+    "Let out {names(desk.board.leaving.map(exit => exit.seat))}"
+  </p>
+}
+
+view SoundSwitch() {
+  <label class="muted">
+    <input
+      type="checkbox"
+      role="switch"
+      checked={alerts.has_sound}
+      on.change={alerts.toggle_sound()}
+    />
+    "Beep"
+  </label>
 }
 
 view Welcome() {

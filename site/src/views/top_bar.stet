@@ -1,7 +1,6 @@
 // The page's name, and the controls that aren't part of play.
 import icons { Icon }
 import widgets/menus
-import ../alerts
 import ../desk
 import ../dialogs/dialogs
 
@@ -50,9 +49,6 @@ view GameMenu() {
     }
     <menus.MenuItem on.click={dialogs.open(:new_game)}>"New game"</menus.MenuItem>
     <hr/>
-    <menus.CheckboxItem checked={alerts.has_sound} on.click={alerts.toggle_sound()}>
-      "Beep before a release"
-    </menus.CheckboxItem>
     <menus.MenuItem on.click={dialogs.open(:keys)}>"Keyboard shortcuts"</menus.MenuItem>
   </menus.Menu>
 }
