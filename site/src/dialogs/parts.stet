@@ -5,6 +5,7 @@ import ../rules/clock
 import ../rules/penalty { Side }
 import ../rules/periods { Period, Reading, period_name }
 import ../views/clock_panel { StartOrWhistle }
+import ../views/door_panel { UrgentRelease }
 import ./dialogs
 
 // The referee won't wait for a form, so each one has the clock's button. A stray tap outside
@@ -19,6 +20,7 @@ pub view FormDialog(title: Str, on.submit, children: view()) {
           <StartOrWhistle/>
         </div>
       </header>
+      <UrgentRelease/>
       children()
     </form>
   </dialog.AlertDialog>

@@ -44,6 +44,16 @@ pub view DoorPanel() {
   </section>
 }
 
+// A form covers the panel, so it repeats whatever can't wait.
+pub view UrgentRelease() {
+  if not desk.is_running { return }
+  if not desk.board.leaving.is_empty() { <Leaving/> }
+  if desk.board.next_during_play() is some(release)
+      and release.at - desk.board.now <= warning_length {
+    <Countdown release={release}/>
+  }
+}
+
 view Leaving() {
   <p class="leaving">
     <Icon name={icons.door_open}/>

@@ -60,3 +60,14 @@ test "a goal that frees nobody says why" {
   expect text_of(tab, ".goal-news, .leaving")
     == "Visitors goal. Ends the first half of #7's double minor. Change"
 }
+
+test "an open form doesn't hide a release" {
+  tab = open_tab("/")
+  call_penalty(tab, "Home", 4)
+  tab.click("Start clock")
+  tab.click("League settings")
+  wait(115.2s)
+  expect text_of(tab, "dialog .next-out") == "Home #4 in 0:05"
+  wait(5s)
+  expect text_of(tab, "dialog .leaving") == "Let out Home #4"
+}
