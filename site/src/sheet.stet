@@ -1,4 +1,5 @@
 // The game sheet's rows, in the words that are shown, printed and downloaded.
+import csv
 import fields
 import ./rules/clock
 import ./rules/game { Entry, Game }
@@ -145,4 +146,24 @@ pub fn totals(game: Game, side: Side) -> Text {
 
   goals = game.score(side).with_noun("goal", "goals")
   "{goals}, {count.with_noun("penalty", "penalties")} for {clock.format(seconds)}"
+}
+
+pub fn to_csv(rows: [PenaltyRow]) -> Text {
+  var file = csv.Writer.for_people(',')
+  file.write_row(["Team", "Player", "Penalty", "Length", "Called", "Start", "End", "Note"])
+  for it in rows {
+    file.write_row([
+      it.team,
+      it.player,
+      it.penalty,
+      it.length,
+      it.called,
+      it.start,
+      it.end,
+      it.note,
+    ])
+  }
+
+  // Excel needs this mark to read accented names.
+  "\u{feff}{file.take_text()}"
 }

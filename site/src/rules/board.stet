@@ -67,7 +67,7 @@ fn occupant(seat: Seat, present: Replay, future: Replay) -> Occupant {
   terms = seat.terms.map(index => present.box.terms[index])
   starts = seat.terms.filter_map(index => future.box.terms[index].start()).min()
   exits_to_come = future.door.exits.filter(it => it.at > present.box.now)
-  exit =
+  exit: read Exit? =
     exits_to_come.first_where(it => it.seat.side == seat.side and it.seat.sitter == seat.sitter)
   Occupant {
     seat,

@@ -6,6 +6,8 @@ h2 { margin: 0; font-size: 1.4rem }
 
 h3.caption { margin-top: 12px }
 
+.exports { margin-inline-start: auto }
+
 .totals { margin: 0; color: var(--muted-foreground) }
 
 .team-name { color: light-dark(var(--team-on-ice), var(--team)) }

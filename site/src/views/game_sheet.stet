@@ -1,4 +1,5 @@
 // Every penalty and goal of the game.
+import browser
 import icons { Icon }
 import extra/data_table
 import ../desk
@@ -8,6 +9,12 @@ import ../sheet
 
 // A sheet is read from top to bottom and printed whole, so it's one page, in the order of play.
 const whole_sheet = data_table.Query { page_size: 1000 }
+
+live penalty_rows = sheet.penalty_rows(desk.game, desk.present, desk.future)
+
+fn download() {
+  Files.download(File([sheet.to_csv(@penalty_rows)], "penalties.csv"))
+}
 
 fn column(field: Str, label: Str) -> data_table.Column {
   data_table.column(field, label, sortable: false)
@@ -20,6 +27,12 @@ pub view GameSheet() {
       for side in Side.all {
         <p class="totals"><TeamName side={side}/>" {sheet.totals(desk.game, side)}"</p>
       }
+      <div class="row exports screen-only">
+        <button on.click={Window.print()}><Icon name={icons.printer}/>"Print"</button>
+        <button disabled={@penalty_rows.is_empty()} on.click={download()}>
+          <Icon name={icons.download}/>"Download CSV"
+        </button>
+      </div>
     </header>
     <h3 class="caption">"Penalties"</h3>
     <Penalties/>
@@ -55,8 +68,7 @@ view Penalties() {
     column("note", "Note"),
     data_table.actions_column("Change"),
   ]
-  live rows = sheet.penalty_rows(desk.game, desk.present, desk.future)
-  live table = data_table.table(@rows, row => "{row.id}", @columns, whole_sheet)
+  live table = data_table.table(@penalty_rows, row => "{row.id}", @columns, whole_sheet)
 
   <data_table.Table table={@table} class="penalties" label="Penalties" empty="No penalties yet.">
     view cell(row, field) {

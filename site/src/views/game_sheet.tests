@@ -1,3 +1,4 @@
+import csv
 import test_tabs { open_tab }
 import ../rules/game { Game }
 import ../rules/samples { home }
@@ -52,4 +53,24 @@ test "a long sheet shows every row" {
   var game = Game()
   for player in 1..=30 { game.record(game.reading(0), :penalty(home(player))) }
   expect sheet_rows(open_saved(game), "penalties").size == 30
+}
+
+data Downloaded { player: Text, called: Text, start: Text, end: Text }
+
+Downloaded is csv.Csv {
+  player as "Player"
+  called as "Called"
+  start as "Start"
+  end as "End"
+}
+
+test "the download has the sheet's times" {
+  tab = open_tab("/")
+  tab.click("Try a sample game")
+  play(tab, 30s)
+  tab.click("Download CSV")
+  rows = csv.decode<Downloaded>(tab.downloads()[0].text(), ',')
+  expect rows.size == 8
+  expect rows[6]
+    == Downloaded { player: "#9", called: "2nd 11:00", start: "2nd 10:35", end: "due 2nd 8:35" }
 }
