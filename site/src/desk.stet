@@ -22,6 +22,7 @@ pub var last_change = ""
 live saved = storage.slot("game", Game(), area: :unsent, on.outside_change: forget_history())
 
 pub live game = @saved.value
+pub live is_save_unreadable = @saved.is_unreadable
 pub live can_undo = @history.can_undo()
 pub live can_redo = @history.can_redo()
 

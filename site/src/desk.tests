@@ -1,5 +1,5 @@
 import test_tabs { open_tab, wait }
-import ./timekeeper { call_penalty, clock_shows, text_of }
+import ./timekeeper { call_penalty, clock_shows, play, text_of }
 
 with test_tabs
 
@@ -48,4 +48,19 @@ test "two tabs keep one game, and neither can undo the other's work" {
   wait(10.2s)
   for tab in [first, second] { expect text_of(tab, ".time-left") == "1:50 | 1:50 | 4:50" }
   expect first.is_disabled("Undo")
+}
+
+test "the game goes on when the browser can't save it" {
+  tab = open_tab("/")
+  tab.set_storage_full(true)
+  call_penalty(tab, "Home", 4)
+  play(tab, 10s)
+  expect text_of(tab, ".game-clock, .time-left") == "19:50 | 1:50"
+}
+
+test "a saved game that can't be read is reported" {
+  tab = open_tab("/")
+  tab.store(:unsent, "game", "damaged")
+  tab.reload()
+  expect tab.is_visible("The saved game couldn't be read, so this is a new one.")
 }

@@ -1,10 +1,19 @@
 // Keyboard shortcuts. The home team's are under the left hand, and the visitors' under the right.
 import widgets/shortcuts { Command }
+import ./alerts
 import ./desk
 import ./dialogs/dialogs
 import ./rules/penalty { Side }
 
-pub type Shortcut = start_or_whistle | penalty(Side) | goal(Side) | correct | undo | redo | help
+pub type Shortcut =
+  | start_or_whistle
+  | penalty(Side)
+  | goal(Side)
+  | correct
+  | beep
+  | undo
+  | redo
+  | help
 
 pub live commands: List<Command<Shortcut>> = [
   Command { id: :start_or_whistle, label: "Start the clock, or whistle", keys: "space" },
@@ -13,6 +22,7 @@ pub live commands: List<Command<Shortcut>> = [
   Command { id: :penalty(:visitor), label: "Penalty to {desk.team(:visitor)}", keys: "k" },
   Command { id: :goal(:visitor), label: "Goal for {desk.team(:visitor)}", keys: "l" },
   Command { id: :correct, label: "Correct the clock", keys: "c" },
+  Command { id: :beep, label: "Turn the beep on or off", keys: "b" },
   Command { id: :undo, label: "Undo", keys: "mod+z" },
   Command { id: :redo, label: "Redo", keys: "mod+shift+z" },
   Command { id: :help, label: "Show these keys", keys: "?" },
@@ -30,6 +40,7 @@ pub fn press(key: KeyEvent) {
     :penalty(side) => dialogs.call_penalty(side)
     :goal(side) => desk.add_goal(side)
     :correct => dialogs.open(:correction)
+    :beep => alerts.toggle_sound()
     :undo => desk.undo_last()
     :redo => desk.redo_last()
     :help => dialogs.open(:keys)

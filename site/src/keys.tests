@@ -1,4 +1,4 @@
-import test_tabs { open_tab, wait }
+import test_tabs { open_tab, role, wait }
 import ./timekeeper { clock_shows, text_of }
 
 with test_tabs
@@ -21,4 +21,20 @@ test "penalties and goals are entered without the pointer" {
   expect text_of(tab, ".score .digits, .who") == "0 | #4 | 1 | #7"
   for key in ["ctrl+z", "s", "?"] { tab.press(key) }
   expect text_of(tab, ".score .digits") == "1 | 0" and tab.is_visible("Show these keys")
+}
+
+test "typing in the menu doesn't score a goal" {
+  tab = open_tab("/")
+  tab.click(role(:button, "Game"))
+  tab.press("s")
+  tab.press("escape")
+  tab.press("l")
+  expect text_of(tab, ".score .digits") == "0 | 1"
+}
+
+// The space bar is the clock's, so this switch needs a key of its own.
+test "the beep is turned on from the keyboard" {
+  tab = open_tab("/")
+  tab.press("b")
+  expect tab.is_checked("Beep")
 }

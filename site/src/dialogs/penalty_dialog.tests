@@ -1,4 +1,4 @@
-import test_tabs { css, open_tab, wait }
+import test_tabs { css, open_tab, role, wait }
 import ../timekeeper { call_penalty, clock_shows, play, text_of }
 
 with test_tabs
@@ -71,4 +71,17 @@ test "changing or removing a penalty recalculates the one that waits behind it" 
   expect tab.value("Served by") == "15"
   tab.click("Remove")
   expect text_of(tab, ".who, .release") == "#7 | Out at 17:50 | #9 | Out at 17:40"
+}
+
+test "a missed penalty is added without stopping the clock" {
+  tab = open_tab("/")
+  tab.click("Start clock")
+  wait(30s)
+  tab.click(role(:button, "Game"))
+  tab.click("Add a missed penalty")
+  wait(5.2s)
+  tab.type("Player", "4")
+  tab.type("Clock", "19:50")
+  tab.click("Add penalty")
+  expect text_of(tab, ".game-clock, .time-left") == "19:25 | 1:35"
 }

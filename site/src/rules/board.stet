@@ -38,7 +38,10 @@ pub fn Board.new(present: Replay, future: Replay, is_running: Bool) -> Board {
     strength: present.strength(),
     power_play_left: power_play_left(present, future),
     occupants: occupants.sorted_by(it => (not it.seat.costs_a_skater, it.time_up)),
-    leaving: present.door.exits.filter(exit => is_announced(exit, now, is_running)),
+    leaving: present.door.exits.filter(
+      exit => is_announced(exit, now, is_running)
+        and not present.door.seats.any(it => it.has_sitter_of(exit.seat))
+    ),
   }
 }
 
@@ -67,8 +70,7 @@ fn occupant(seat: Seat, present: Replay, future: Replay) -> Occupant {
   terms = seat.terms.map(index => present.box.terms[index])
   starts = seat.terms.filter_map(index => future.box.terms[index].start()).min()
   exits_to_come = future.door.exits.filter(it => it.at > present.box.now)
-  exit: read Exit? =
-    exits_to_come.first_where(it => it.seat.side == seat.side and it.seat.sitter == seat.sitter)
+  exit: read Exit? = exits_to_come.first_where(it => it.seat.has_sitter_of(seat))
   Occupant {
     seat,
     call_ids: Set.of(terms.map(term => term.call_id)).keys(),

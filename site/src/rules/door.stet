@@ -18,6 +18,10 @@ pub type Door {
 
 pub fn Door.new() -> Door { Door {} }
 
+pub fn Seat.has_sitter_of(self, other: Seat) -> Bool {
+  @side == other.side and @sitter == other.sitter
+}
+
 // When the last of this seat's terms ended, or none if there's still time to serve.
 pub fn Seat.finished_at(self, terms: [Term]) -> Int? {
   if not @terms.all(index => terms[index].is_over()) { return none }

@@ -76,13 +76,14 @@ fn period_title(period: Int) -> Text {
   if period <= regulation_periods { "{period_name(period)} period" } else { period_name(period) }
 }
 
+// The second half of a double tap is ignored, since it would undo the first.
 pub view StartOrWhistle(...button) {
   <button
     type="button"
     class="start-or-whistle"
     class.whistle={desk.is_running}
     disabled={desk.reading.left == 0 or desk.game.is_over}
-    on.click={desk.start_or_whistle()}
+    on.click={if event.click_count <= 1 { desk.start_or_whistle() }}
     ...
   >
     if desk.is_running {

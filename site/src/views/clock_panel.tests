@@ -60,3 +60,12 @@ test "a penalty at the final buzzer never starts" {
   tab.click("End the game")
   expect text_of(tab, ".penalties .time") == "Never | End of game"
 }
+
+test "a double tap on Whistle doesn't start the clock again" {
+  tab = open_tab("/")
+  tab.click("Start clock")
+  wait(5s)
+  tab.double_click("Whistle")
+  wait(5s)
+  expect clock_shows(tab) == "19:55"
+}

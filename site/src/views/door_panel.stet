@@ -75,6 +75,9 @@ view SoundSwitch() {
 
 view Welcome() {
   <div class="welcome">
+    if desk.is_save_unreadable {
+      <p class="alert warning">"The saved game couldn't be read, so this is a new one."</p>
+    }
     <p>
       "Start the clock at each faceoff, and tap every whistle, goal and penalty. "
       "This will tell you who to let out, and when."

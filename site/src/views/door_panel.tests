@@ -71,3 +71,13 @@ test "an open form doesn't hide a release" {
   wait(5s)
   expect text_of(tab, "dialog .leaving") == "Let out Home #4"
 }
+
+test "a player who's penalized again on the way out isn't let out" {
+  tab = open_tab("/")
+  call_penalty(tab, "Home", 4)
+  play(tab, 10s)
+  tab.click("Goal for Visitors")
+  expect text_of(tab, ".leaving") == "Let out Home #4"
+  call_penalty(tab, "Home", 4, "misconduct")
+  expect text_of(tab, ".leaving") == ""
+}

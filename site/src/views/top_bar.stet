@@ -41,6 +41,9 @@ view GameMenu() {
       <Icon name={icons.menu}/>
       <span class="wide-only">"Game"</span>
     }
+    <menus.MenuItem on.click={dialogs.open(:new_penalty(:home))}>
+      "Add a missed penalty"
+    </menus.MenuItem>
     <menus.MenuItem on.click={dialogs.open(:team_names)}>"Name the teams"</menus.MenuItem>
     if desk.game.is_over {
       <menus.MenuItem on.click={desk.resume()}>"Resume the game"</menus.MenuItem>
