@@ -40,10 +40,11 @@ fn time_of_day() -> Instant { Instant.of(Clock.now().ms()) else panic("it's afte
 
 task keep_time {
   run while @is_running
+  restart on @game
 
   loop {
-    await sleep(100ms)
     @now = time_of_day()
+    await sleep(@game.clock.until_next_second(@now))
   }
 }
 

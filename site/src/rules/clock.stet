@@ -31,6 +31,10 @@ fn GameClock.left_at(self, now: Instant) -> Milliseconds {
 // A part of a second counts as a whole one, so the clock shows 0:00 only when the period is over.
 pub fn GameClock.shows(self, now: Instant) -> Seconds { (@left_at(now) + 999) / 1000 }
 
+pub fn GameClock.until_next_second(self, now: Instant) -> Duration {
+  Duration.from_ms((@left_at(now) + 999) % 1000 + 1)
+}
+
 // The clock stops by itself at 0:00.
 pub fn GameClock.is_running(self, now: Instant) -> Bool {
   @started is not none and @left_at(now) > 0

@@ -3,6 +3,7 @@ test "the clock counts down only between a start and a stop" {
   expect clock.shows(50_000) == 1200
   clock.start(50_000)
   expect clock.shows(50_999) == 1200 and clock.shows(51_000) == 1199
+  expect clock.until_next_second(50_000) == 1s and clock.until_next_second(50_999) == 1ms
   clock.stop(80_000)
   expect clock.shows(999_000) == 1170
 }

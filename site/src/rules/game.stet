@@ -22,7 +22,7 @@ pub type Game {
   pub readonly entries: List<Entry> = [],
   pub readonly is_over: Bool = false,
   period_lengths: List<Length>,
-  clock: GameClock,
+  pub readonly clock: GameClock,
   next_id: Int = 1,
 }
   claim @period_lengths.size >= 1
