@@ -13,10 +13,11 @@
   --background: light-dark(white, #0b1320);
   --card: light-dark(white, #142033);
   --popover: light-dark(white, #17253a);
-  --secondary: light-dark(#eef1f5, #24344d);
+  --secondary: light-dark(#eef1f5, #203048);
   --muted: light-dark(#eef1f5, #1d2b41);
-  --accent: light-dark(#eef1f5, #2c405e);
+  --accent: light-dark(#eef1f5, #283a56);
   --muted-foreground: light-dark(#505b6b, #aab8cc);
+  --input: light-dark(#6f7b8b, #8493a9);
   --border: light-dark(#d5dae1, #27374f);
 }
 
@@ -48,6 +49,7 @@ button { touch-action: manipulation }
 }
 
 @media print {
+  :root { --font-size: 12px }
   .screen-only { display: none !important }
 }
 

@@ -12,3 +12,10 @@ test "on a phone the page fits, and the buttons stay put on the first screen" {
   expect tab.bounding_box("Goal for Wadena") == before and before.y + before.height < 640.0
   expect not tab.overflows_horizontally(css("html"))
 }
+
+test "random taps never break the page" {
+  set_time_limit(120s)
+  tab = open_tab("/")
+  if each(true, false) { tab.click("Try a sample game") }
+  tab.run_random_steps(100)
+}

@@ -43,8 +43,8 @@ task keep_time {
   restart on @game
 
   loop {
-    @now = time_of_day()
     await sleep(@game.clock.until_next_second(@now))
+    @now = time_of_day()
   }
 }
 

@@ -86,8 +86,8 @@ fn note(game: Game, present: Replay, call: Call, terms: [Term]) -> Text {
     remarks.push(if matched == terms.size { "matching" } else { "half matching" })
   }
 
-  if call.sanction == :bench_minor { remarks.push("#{call.player} sat") }
-  if call.served_by is some(number) { remarks.push("#{number} sat") }
+  stand_in = terms.first_where(term => term.sitter != term.player or call.sanction == :bench_minor)
+  if stand_in is some(term) { remarks.push("#{term.sitter} sat") }
   if late_exit(present, terms) is some(at) {
     remarks.push("let out at {game.schedule().ending_at(at).text()}")
   }

@@ -1,7 +1,7 @@
 // The penalty clocks of both teams: which run, which wait, and how many skaters that leaves.
 import ./league { League, Skaters, fewest_skaters, most_skaters }
 import ./matching
-import ./penalty { Side, Term }
+import ./penalty { Number, Side, Term }
 
 const clocks_per_team = 2
 
@@ -74,7 +74,10 @@ pub fn PenaltyBox.stop_play(edit self, take called: List<Term>, skaters: Skaters
   is_five_on_five =
     skaters == most_skaters and Side.all.all(side => clocks_in_use(@terms, side) == 0)
   matching.apply(edit called, @league.matching, is_five_on_five)
-  @terms.append(in_serving_order(called).map(term => Term { ..term, stage: :waiting }))
+  for term in in_serving_order(called) {
+    @terms.push(Term { ..term, sitter: sitter_for(term, @terms), stage: :waiting })
+  }
+
   start_those_due(edit @terms, @league, @now)
 
   // In 3 on 3 overtime a team has no skater to lose, so the other team adds one.
@@ -91,6 +94,15 @@ fn in_serving_order(called: [Term]) -> List<Term> {
       term.kind != :major,
     )
   )
+}
+
+// One person sits through all of a player's back-to-back terms. Otherwise the team could be owed a
+// skater while everyone in its box still had time to serve.
+fn sitter_for(term: Term, earlier: [Term]) -> Number {
+  if not term.costs_a_skater() { return term.sitter }
+  before =
+    earlier.first_where(it => is_same_player(it, term) and it.costs_a_skater() and not it.is_over())
+  before?.sitter else term.sitter
 }
 
 fn is_same_player(a: Term, b: Term) -> Bool { a.side == b.side and a.player == b.player }

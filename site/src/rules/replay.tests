@@ -82,3 +82,8 @@ test "a goal doesn't end a penalty that's called at the same stoppage" {
   replay.stop_at(Stoppage { at: 5, calls: [(1, home(4))], goals: [(2, Goal { side: :visitor })] })
   expect replay.forecast().exits() == ["4 at 125"]
 }
+
+test "whoever serves a player's first penalty stays for the next" {
+  replay = after_calls([home(2, :double_minor), home(1), Call { ..home(2), served_by: 1 }])
+  expect replay.forecast().exits() == ["1 at 120", "2 at 360"]
+}

@@ -1,0 +1,95 @@
+// Plays random games under random settings, and checks all that the page would show at each step.
+import json
+import ./chart { Chart }
+import ./rules/board { Board }
+import ./rules/box { Goal }
+import ./rules/clock { Instant }
+import ./rules/game { Game }
+import ./rules/league { League, Matching, Skaters }
+import ./rules/penalty { Call, Sanction, Side }
+import ./rules/periods { Reading }
+import ./sheet
+
+const period_length = 20
+
+type Player = Int where 1 <= it <= 4
+type Left = Int where 0 <= it <= period_length
+type Shift = Int where 1 <= it <= 7000
+
+type Step =
+  | play(Shift)
+  | whistle
+  | goal(Goal)
+  | call(Side, Player, Sanction, Player?)
+  | correct(Left, Bool)
+  | next_period
+
+fn take_step(edit game: Game, edit now: Instant, step: Step) {
+  if step is :whistle | :goal(_) | :call(_, _, _, _) { game.whistle(now) }
+  match step {
+    :play(milliseconds) => {
+      game.start_clock(now)
+      now += milliseconds
+    }
+    :whistle => now += 60_000
+    :goal(goal) => game.record(game.reading(now), :goal(goal))
+    :call(side, player, sanction, served_by) => {
+      game.record(game.reading(now), :penalty(Call { side, player, sanction, served_by }))
+    }
+    :correct(left, moves_stoppage) => game.correct_clock(left, moves_stoppage, now)
+    :next_period => {
+      game.correct_clock(0, false, now)
+      game.begin_next_period(now)
+    }
+  }
+}
+
+fn check_promises(game: Game, now: Instant) {
+  (present, future) = (game.replay(game.reading(now)), game.forecast())
+  board = Board(present, future, game.is_running(now))
+  _ = Chart(game, future, game.period())
+  expect sheet.penalty_rows(game, present, future).all(row => row.start != "" and row.end != "")
+  for occupant in board.occupants {
+    // Nobody is kept past a whistle, or promised a release with time still to serve.
+    expect occupant.left > 0 or game.is_running(now)
+    goes_on = occupant.goes_on else continue
+    expect goes_on >= board.now + occupant.left
+  }
+
+  // If play goes on to the next release, that many more skaters are allowed.
+  release = board.next_during_play() else return
+  left = game.reading(now).left - (release.at - board.now)
+  if left <= 0 { return }
+  before = game.replay(Reading { period: game.period(), left: left + 1 }).strength()
+  after = game.replay(Reading { period: game.period(), left }).strength()
+  for side in Side.all {
+    expect after.skaters(side) - before.skaters(side)
+      == release.seats.count(seat => seat.side == side)
+  }
+}
+
+test "the board keeps its promises through any game" (
+  steps: List<Step>,
+  third_waits: Bool,
+  matching: Matching,
+  overtime_skaters: Skaters,
+) {
+  var now: Instant = 0
+  var game = Game(league: League {
+    period: period_length,
+    overtime: period_length,
+    overtime_skaters,
+    minor: 4,
+    major: 9,
+    misconduct: 12,
+    third_waits,
+    matching,
+  })
+
+  for step in steps {
+    take_step(edit game, edit now, step)
+    check_promises(game, now)
+  }
+
+  expect json.decode<Game>(json.encode(game)) == game
+}
