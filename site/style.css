@@ -15,7 +15,7 @@
   --popover: light-dark(white, #17253a);
   --secondary: light-dark(#eef1f5, #203048);
   --muted: light-dark(#eef1f5, #1d2b41);
-  --accent: light-dark(#eef1f5, #283a56);
+  --accent: light-dark(#eef1f5, #253650);
   --muted-foreground: light-dark(#505b6b, #aab8cc);
   --input: light-dark(#6f7b8b, #8493a9);
   --border: light-dark(#d5dae1, #27374f);

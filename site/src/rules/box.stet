@@ -40,6 +40,10 @@ fn clocks_in_use(terms: [Term], side: Side) -> Size {
 pub fn PenaltyBox.skaters(self, side: Side) -> Skaters {
   // The type allows only 3 to 5, so this says that there always is such an answer.
   claim never panics
+  spec short = @terms.count(
+    it => it.side == side and it.effect is :short_handed | :four_on_four and it.stage is :running(_)
+  )
+  claim if @full_strength == 5 { result == 5 - min(short, 2) }
 
   max(fewest_skaters, @full_strength - clocks_in_use(@terms, side))
 }
@@ -48,6 +52,14 @@ pub fn PenaltyBox.skaters(self, side: Side) -> Skaters {
 pub fn PenaltyBox.play_toward(edit self, time: Int) {
   require time >= @now
   claim old @now <= @now <= time
+  claim if time > old @now { @now > old @now }
+
+  // A running term loses just the time that was played, and any other loses none.
+  claim @terms.size == old @terms.size
+  claim every index, term in old @terms {
+    played = if term.is_running() { @now - old @now } else { 0 }
+    @terms[index].time_left(@now) == term.time_left(old @now) - played
+  }
 
   var until = time
   for term in @terms {
@@ -70,6 +82,7 @@ fn run_down(term: Term, now: Int) -> Term {
 // `skaters` is how many a side has in this period when nobody is penalized.
 pub fn PenaltyBox.stop_play(edit self, take called: List<Term>, skaters: Skaters) {
   claim @now == old @now
+  claim if skaters == 5 { @full_strength == 5 }
 
   is_five_on_five =
     skaters == most_skaters and Side.all.all(side => clocks_in_use(@terms, side) == 0)
@@ -112,6 +125,11 @@ fn start_those_due(edit terms: List<Term>, league: League, now: Int) {
   proved require every term in terms { is_timed_fairly(term, now) }
   claim respects_turns(terms, league)
   claim every term in terms { is_timed_fairly(term, now) }
+  claim terms.size == old terms.size
+  claim every index, term in old terms {
+    terms[index] == term
+      or (term.stage == :waiting and terms[index] == Term { ..term, stage: :running(now) })
+  }
 
   for index in 0..terms.size {
     if terms[index].stage != :waiting or waits_for_own_penalty(terms, index) { continue }
@@ -164,6 +182,12 @@ pub fn PenaltyBox.score(edit self, goal: Goal) -> Relief {
       and was.skaters(scored_on) < was.skaters(goal.side)
       and was.terms.any(term => can_end_early(term, scored_on)))
 
+  claim if result is :ended(ended) {
+    every term in was.terms {
+      not can_end_early(term, scored_on) or was.terms[ended].time_left(@now) <= term.time_left(@now)
+    }
+  }
+
   // Scoring never costs a team a skater, and never gives the other team more than one back.
   claim @skaters(goal.side) >= was.skaters(goal.side)
   claim @skaters(scored_on) <= was.skaters(scored_on) + 1
@@ -185,6 +209,11 @@ fn can_end_early(term: Term, side: Side) -> Bool {
 fn PenaltyBox.minor_with_least_left(self, side: Side) -> Size? {
   claim (result is none) == not @terms.any(term => can_end_early(term, side))
   claim if result is some(found) { found < @terms.size and can_end_early(@terms[found], side) }
+  claim if result is some(found) {
+    every term in @terms {
+      not can_end_early(term, side) or @terms[found].time_left(@now) <= term.time_left(@now)
+    }
+  }
 
   var best: Size? = none
   for index, term in @terms {

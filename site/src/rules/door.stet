@@ -28,10 +28,20 @@ pub fn Seat.finished_at(self, terms: [Term]) -> Int? {
   @terms.filter_map(index => terms[index].end()).max()
 }
 
+spec fn has_served(seat: Seat, terms: [Term]) -> Bool {
+  every index in seat.terms { terms[index].stage is :served(_, _) | :ended_by_goal(_, _) }
+}
+
 pub fn Door.eject(edit self, side: Side, player: Number) { @ejected.push((side, player)) }
 
 // Call this for each skater that a team gets back during play. Whoever finished first goes.
 pub fn Door.send_one_on(edit self, side: Side, terms: [Term], now: Int) {
+  claim @exits.size <= old @exits.size + 1
+  claim every at in old @exits.size..@exits.size {
+    seat = @exits[at].seat
+    seat.side == side and seat.costs_a_skater and has_served(seat, terms)
+  }
+
   ready =
     @seats.filter(it => it.side == side and it.costs_a_skater and it.finished_at(terms) is not none)
   seat = ready.min_by(it => it.finished_at(terms) else now) else return
@@ -41,6 +51,8 @@ pub fn Door.send_one_on(edit self, side: Side, terms: [Term], now: Int) {
 
 // At a stoppage, everyone whose time is up leaves.
 pub fn Door.open_at_whistle(edit self, terms: [Term], now: Int) {
+  claim every at in old @exits.size..@exits.size { has_served(@exits[at].seat, terms) }
+
   for seat in @seats {
     if seat.finished_at(terms) is not none {
       @exits.push(Exit { seat, at: now, is_during_play: false })
