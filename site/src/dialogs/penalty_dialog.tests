@@ -85,3 +85,13 @@ test "a missed penalty is added without stopping the clock" {
   tab.click("Add penalty")
   expect text_of(tab, ".game-clock, .time-left") == "19:25 | 1:35"
 }
+
+test "a number that was left in a hidden field doesn't serve a bench minor" {
+  tab = open_tab("/")
+  tab.click("Penalty to Home")
+  tab.type("Served by", "15")
+  tab.click(css("input[value=bench_minor]"))
+  tab.type("Served by", "8")
+  tab.click("Add penalty")
+  expect text_of(tab, ".who") == "#8"
+}

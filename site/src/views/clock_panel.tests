@@ -69,3 +69,19 @@ test "a double tap on Whistle doesn't start the clock again" {
   wait(5s)
   expect clock_shows(tab) == "19:55"
 }
+
+test "overtime isn't offered when one team is ahead" {
+  tab = at_the_end_of_regulation()
+  tab.click("Goal for Home")
+  expect tab.is_visible("End the game") and not tab.is_visible("Set up OT")
+}
+
+test "overtime has the league's length and number of skaters" {
+  tab = at_the_end_of_regulation()
+  tab.click("League settings")
+  tab.type("Overtime", "10")
+  tab.type("OT skaters", "4 on 4")
+  tab.click("Save")
+  tab.click("Set up OT")
+  expect text_of(tab, ".game-clock, .strength") == "10:00 | 4 on 4"
+}

@@ -1,5 +1,5 @@
 import csv
-import test_tabs { open_tab }
+import test_tabs { css, open_tab, role }
 import ../rules/game { Game }
 import ../rules/samples { home }
 import ../timekeeper { call_penalty, open_saved, play, set_clock, sheet_rows, text_of }
@@ -73,4 +73,21 @@ test "the download has the sheet's times" {
   expect rows.size == 8
   expect rows[6]
     == Downloaded { player: "#9", called: "2nd 11:00", start: "2nd 10:35", end: "due 2nd 8:35" }
+}
+
+test "a late entry is listed by its time, with who sat for it and what a goal did to it" {
+  tab = open_tab("/")
+  play(tab, 30s)
+  tab.click("Goal for Visitors")
+  call_penalty(tab, "Home", 4)
+  tab.click("Penalty to Home")
+  for (field, text) in [("Player", "30"), ("Served by", "15"), ("Clock", "19:50")] {
+    tab.type(role(:field, field), text)
+  }
+
+  tab.click(css("input[value=double_minor]"))
+  tab.click("Add penalty")
+  expect sheet_rows(tab, "penalties")[0]
+    == "Home | #30 | Double minor | 4:00 | 1st 19:50 | 1st 19:50 | due 1st 17:30 | "
+      + "Shortened by a goal, #15 sat"
 }

@@ -1,5 +1,5 @@
 import test_tabs { css, open_tab, wait }
-import ../timekeeper { call_penalty, play, text_of }
+import ../timekeeper { call_penalty, play, set_clock, text_of }
 
 with test_tabs
 
@@ -30,4 +30,11 @@ test "a minor and a misconduct put two people in the box" {
   call_penalty(tab, "Visitors", 20)
   expect text_of(tab, ".who, .release")
     == "sub for #20 | Out at 18:00 | #20 | Out at the first whistle after 8:00"
+}
+
+test "a release in the next period names it" {
+  tab = open_tab("/")
+  set_clock(tab, "0:30")
+  call_penalty(tab, "Home", 4)
+  expect text_of(tab, ".release") == "Out at 2nd 18:30"
 }
