@@ -52,3 +52,11 @@ test "a correction warns before it moves entries, and refuses a time outside the
   tab.press("escape")
   expect clock_shows(tab) == "19:30"
 }
+
+test "a correction that jumps over a release says who's overdue" {
+  tab = open_tab("/")
+  call_penalty(tab, "Home", 4)
+  call_penalty(tab, "Home", 7, "major")
+  set_clock(tab, "17:30")
+  expect tab.is_visible("Overdue: let out Home #4.")
+}

@@ -50,6 +50,11 @@ pub fn Board.cleared(self) -> Board {
   Board { ..self, power_play_left: none, occupants: [], leaving: [] }
 }
 
+pub fn Board.mentions(self, seat: Seat) -> Bool {
+  @occupants.any(it => it.seat.has_sitter_of(seat))
+    or @leaving.any(it => it.seat.has_sitter_of(seat))
+}
+
 fn is_announced(exit: Exit, now: Int, is_running: Bool) -> Bool {
   if is_running {
     exit.is_during_play and now - exit.at < announcement_length
