@@ -19,3 +19,13 @@ test "random taps never break the page" {
   if each(true, false) { tab.click("Try a sample game") }
   tab.run_random_steps(100)
 }
+
+test "the sheet fits a tablet, and is all that's printed" {
+  tab = open_tab("/")
+  tab.resize(900, 700)
+  tab.click("Try a sample game")
+  pencil = tab.bounding_box("Change Wadena #5 at 2nd 11:00")
+  expect pencil.x + pencil.width <= 900.0 and tab.is_visible("Start clock")
+  tab.set_printing(true)
+  expect tab.is_visible(css(".penalties")) and not tab.is_visible("Start clock")
+}

@@ -12,6 +12,8 @@ h3.caption { margin-top: 12px }
 
 .team-name { color: light-dark(var(--team-on-ice), var(--team)) }
 
+.wrapped, .team-name { white-space: normal }
+
 .time { font-weight: 700; white-space: nowrap }
 
 .time.due { color: var(--muted-foreground); font-style: italic; font-weight: 400 }

@@ -75,6 +75,7 @@ view Penalties() {
       text = @table.cell_text(row, field)
       match field {
         "team" => <TeamName side={row.side}/>
+        "penalty" | "note" => <span class="wrapped">{text}</span>
         "start" | "end" => <span class="time" class.due={text.starts_with("due")}>{text}</span>
         "actions" => <ChangeButton
           entry_id={row.id}
