@@ -82,6 +82,25 @@ test "a penalty at 3 on 3 adds a skater, until the first whistle after it" {
   expect box.strength() == "3 on 3"
 }
 
+test "one minor each cancels while either team is already short" {
+  (first, strength) = each((home(4), "4 on 5"), (visitor(20), "5 on 4"))
+  var box = box_with([first], League { matching: :four_on_four })
+  box.play_until(30)
+  box.call([home(7), visitor(21)])
+  expect box.strength() == strength
+  expect box.terms.map(term => term.effect) == [:short_handed, :cancelled, :cancelled]
+}
+
+test "one minor each is 4 on 4 only in a period that's played five a side" {
+  (skaters, strength) = each((3, "3 on 3"), (4, "4 on 4"), (5, "4 on 4"))
+  var box = box_with([], League { matching: :four_on_four })
+  box.call([home(4), visitor(20)], skaters: skaters)
+  expect box.strength() == strength
+  expect box.terms.all(term => term.effect == if skaters == 5 { :four_on_four } else { :cancelled })
+  box.play_until(120)
+  expect box.strength() == "{skaters} on {skaters}"
+}
+
 fn PenaltyBox.visitors_score_at(edit self, time: Int, is_penalty_shot: Bool = false) -> Relief {
   @play_until(time)
   relief = @score(Goal { side: :visitor, is_penalty_shot })

@@ -98,3 +98,12 @@ test "putting time back on returns a player to the box" {
   game.correct_clock(16 * 60 + 3, true, 245_000)
   expect game.strength(247_000) == "4 on 5" and game.strength(248_000) == "5 on 5"
 }
+
+test "a nudge just after the faceoff leaves the last whistle's entries where they were" {
+  var game = stacked_game()
+  game.start_clock(40_000)
+  expect game.reading(40_300) == at(1, "19:30")
+  game.correct_clock(19 * 60 + 29, true, 40_300)
+  expect game.entries == stacked_game().entries
+  expect game.ends(40_300) == ["1st 18:00", "1st 17:30", "1st 16:00"]
+}
