@@ -4,6 +4,27 @@ import ./penalty { Effect, Kind, Side, Term }
 
 // Sets the effect of each term that was called at one stoppage.
 pub fn apply(edit terms: List<Term>, rule: Matching, is_five_on_five: Bool) {
+  spec is_four_on_four = rule == :four_on_four and is_five_on_five and are_lone_minors(old terms)
+  claim terms.size == old terms.size
+  claim every index, term in old terms { is_same_or_matched(term, terms[index]) }
+  claim if rule == :both_serve { terms == old terms }
+  claim if is_four_on_four {
+    every index, term in old terms {
+      terms[index].effect == if term.kind == :minor { :four_on_four } else { term.effect }
+    }
+  }
+
+  claim if rule != :both_serve and not is_four_on_four {
+    every index, term in old terms { terms[index] == term or terms[index].effect == :cancelled }
+  }
+
+  claim if rule != :both_serve and not is_four_on_four {
+    every side: Side {
+      standing(terms, side, :minor) == max(0, surplus(old terms, side, :minor))
+        and standing(terms, side, :major) == max(0, surplus(old terms, side, :major))
+    }
+  }
+
   if rule == :both_serve { return }
   if rule == :four_on_four and is_five_on_five and is_one_minor_each(terms) {
     for edit term in terms {
@@ -13,6 +34,21 @@ pub fn apply(edit terms: List<Term>, rule: Matching, is_five_on_five: Bool) {
     cancel_pairs(edit terms, :major)
     cancel_pairs(edit terms, :minor)
   }
+}
+
+// Matching changes nothing but a term's effect, and never a misconduct's.
+spec fn is_same_or_matched(before: Term, after: Term) -> Bool {
+  after == before
+    or (before.kind != :misconduct
+      and after.effect is :cancelled | :four_on_four
+      and after == Term { ..before, effect: after.effect })
+}
+
+pub spec fn are_lone_minors(terms: [Term]) -> Bool {
+  standing(terms, :home, :minor) == 1
+    and standing(terms, :visitor, :minor) == 1
+    and standing(terms, :home, :major) == 0
+    and standing(terms, :visitor, :major) == 0
 }
 
 fn is_one_minor_each(terms: [Term]) -> Bool {
@@ -32,6 +68,13 @@ fn cancel_pairs(edit terms: List<Term>, kind: Kind) {
   // Each team is left short only for those that it took more of than the other.
   claim every side: Side {
     standing(terms, side, kind) == max(0, surplus(old terms, side, kind))
+  }
+
+  // Nothing else changes.
+  claim terms.size == old terms.size
+  claim every index, term in old terms {
+    terms[index] == term
+      or (stands(term, term.side, kind) and terms[index] == Term { ..term, effect: :cancelled })
   }
 
   loop {

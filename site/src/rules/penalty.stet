@@ -78,6 +78,11 @@ pub data Term {
 }
 
 pub fn Call.terms(self, call_id: Int, league: League) -> List<Term> {
+  claim result.size == term_count(@sanction)
+  claim every term in result {
+    term.call_id == call_id and term.is_for(self, league) and term.is_newly_called()
+  }
+
   kinds_of(@sanction).map(kind => Term {
     call_id,
     side: @side,
@@ -87,6 +92,29 @@ pub fn Call.terms(self, call_id: Int, league: League) -> List<Term> {
     length: kind.length(league),
     effect: if kind == :misconduct { :personal } else { :short_handed },
   })
+}
+
+pub spec fn term_count(sanction: Sanction) -> Int {
+  match sanction {
+    :game_misconduct => 0
+    :double_minor => 2
+    else => 1
+  }
+}
+
+// Whether this term has the call's team and player, and the kind and length that it carries.
+pub spec fn Term.is_for(self, call: Call, league: League) -> Bool {
+  @side == call.side and @player == call.player and match call.sanction {
+    :minor | :double_minor | :bench_minor => @kind == :minor and @length == league.minor
+    :major => @kind == :major and @length == league.major
+    :misconduct => @kind == :misconduct and @length == league.misconduct
+    :game_misconduct => false
+  }
+}
+
+// Until it's matched, every penalty but a misconduct leaves its team short.
+pub spec fn Term.is_newly_called(self) -> Bool {
+  @stage == :waiting and @effect == if @kind == :misconduct { :personal } else { :short_handed }
 }
 
 pub fn Term.costs_a_skater(self) -> Bool { @effect is :short_handed | :four_on_four }
