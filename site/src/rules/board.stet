@@ -1,8 +1,8 @@
 // What the timekeeper needs to know right now: who's in the box, and who comes out next.
-import ./box
 import ./door { Exit, Seat }
 import ./penalty { Effect, Term }
 import ./replay { Replay, Strength }
+import ./turns
 
 // A release during play is announced for this many seconds.
 const announcement_length = 5
@@ -92,7 +92,7 @@ fn occupant(seat: Seat, present: Replay, future: Replay) -> Occupant {
 fn status(seat: Seat, terms: [Term]) -> Status {
   if seat.terms.any(index => terms[index].is_running()) { return :serving }
   next = seat.terms.first_where(index => not terms[index].is_over()) else return :time_is_up
-  if box.waits_for_own_penalty(terms, next) {
+  if turns.waits_for_own_penalty(terms, next) {
     :waiting_for_own_penalty
   } else {
     :waiting_for_a_clock
