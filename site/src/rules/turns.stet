@@ -10,13 +10,51 @@ pub spec fn is_timed_fairly(term: Term, now: Int) -> Bool {
     :waiting => true
     :running(start) => start <= now < start + term.length
     :served(start, end) => end == start + term.length and end <= now
-    :ended_by_goal(start, end) => term.kind == :minor and start <= end < start + term.length
+    :ended_by_goal(start, end) => term.kind == :minor
+      and term.effect == :short_handed
+      and start <= end < start + term.length
+      and end <= now
   }
 }
 
 pub spec fn respects_turns(terms: [Term], league: League) -> Bool {
   not league.third_waits
     or (clocks_in_use(terms, :home) <= 2 and clocks_in_use(terms, :visitor) <= 2)
+}
+
+// Whether one person has to serve the term at `first` before the one at `second`.
+spec fn is_ahead(terms: [Term], first: Int, second: Int) -> Bool {
+  require 0 <= first < terms.size, 0 <= second < terms.size
+
+  (a, b) = (terms[first], terms[second])
+  a.side == b.side
+    and (a.player == b.player or a.sitter == b.sitter)
+    and if a.costs_a_skater() == b.costs_a_skater() { first < second } else { a.costs_a_skater() }
+}
+
+pub spec fn is_behind_own(terms: [Term], index: Int) -> Bool {
+  require 0 <= index < terms.size
+
+  any first in 0..terms.size { is_ahead(terms, first, index) and not terms[first].is_over() }
+}
+
+spec fn has_no_clock(term: Term, terms: [Term], league: League) -> Bool {
+  league.third_waits and term.costs_a_skater() and clocks_in_use(terms, term.side) >= 2
+}
+
+// These are the only two reasons for a penalty to wait.
+pub spec fn must_wait(terms: [Term], index: Int, league: League) -> Bool {
+  require 0 <= index < terms.size
+
+  is_behind_own(terms, index) or has_no_clock(terms[index], terms, league)
+}
+
+pub spec fn none_is_due(terms: [Term], league: League) -> Bool {
+  every index, term in terms { term.stage != :waiting or must_wait(terms, index, league) }
+}
+
+pub spec fn is_same_or_started(before: Term, after: Term, now: Int) -> Bool {
+  after == before or (before.stage == :waiting and after == Term { ..before, stage: :running(now) })
 }
 
 pub fn clocks_in_use(terms: [Term], side: Side) -> Size {
@@ -29,12 +67,32 @@ pub fn start_those_due(edit terms: List<Term>, league: League, now: Int) {
   claim respects_turns(terms, league)
   claim every term in terms { is_timed_fairly(term, now) }
   claim terms.size == old terms.size
+  claim every index, term in old terms { is_same_or_started(term, terms[index], now) }
+  claim none_is_due(terms, league)
+
+  // Nobody starts ahead of their own earlier penalty, or takes the clock of a teammate who's next.
   claim every index, term in old terms {
-    terms[index] == term
-      or (term.stage == :waiting and terms[index] == Term { ..term, stage: :running(now) })
+    terms[index] == term or not is_behind_own(old terms, index)
+  }
+
+  claim every later, started in old terms {
+    every index, term in terms[..later] {
+      if terms[later] != started and started.costs_a_skater() and term.side == started.side {
+        term.stage != :waiting or is_behind_own(old terms, index)
+      }
+    }
   }
 
   for index in 0..terms.size {
+    invariant terms.size == old terms.size and respects_turns(terms, league)
+    invariant every at, term in old terms { is_same_or_started(term, terms[at], now) }
+    invariant every at in index..terms.size { terms[at] == (old terms)[at] }
+    invariant every at in 0..index {
+      terms[at].stage != :waiting
+        or is_behind_own(old terms, at)
+        or has_no_clock(terms[at], terms, league)
+    }
+
     if terms[index].stage != :waiting or waits_for_own_penalty(terms, index) { continue }
     is_full = league.third_waits and clocks_in_use(terms, terms[index].side) >= clocks_per_team
     if is_full and terms[index].costs_a_skater() { continue }
@@ -44,6 +102,9 @@ pub fn start_those_due(edit terms: List<Term>, league: League, now: Int) {
 
 // Nobody serves two penalties at once, and those that cost the team a skater come first.
 pub fn waits_for_own_penalty(terms: [Term], index: Size) -> Bool {
+  require index < terms.size
+  claim result == is_behind_own(terms, index)
+
   term = terms[index]
   for other_index, other in terms {
     is_own =
