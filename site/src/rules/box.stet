@@ -1,8 +1,10 @@
 // The penalty clocks of both teams: which run, which wait, and how many skaters that leaves.
 import ./league { League, Skaters, fewest_skaters, most_skaters }
-import ./matching
-import ./penalty { Number, Side, Term }
-import ./turns { clocks_in_use, is_timed_fairly, respects_turns, start_those_due }
+import ./matching { standing }
+import ./penalty { Kind, Number, Side, Term }
+import ./turns {
+  clocks_in_use, is_same_or_started, is_timed_fairly, none_is_due, respects_turns, start_those_due,
+}
 
 // `now` is in seconds of play, so it stands still at a stoppage. Terms stay in the list when
 // they're over, in the order that they have their turns.
@@ -14,16 +16,30 @@ pub type PenaltyBox {
 }
   claim every term in @terms { is_timed_fairly(term, @now) }
   claim respects_turns(@terms, @league)
+  // No penalty is ever dropped or rewritten.
+  claim every pub method { keeps_terms(old @terms, @terms) and @league == old @league }
+
+pub spec fn keeps_terms(before: [Term], after: [Term]) -> Bool {
+  before.size <= after.size and every index, term in before { after[index].continues(term) }
+}
+
+// Whether every penalty that could be running is. That's false only between a goal and `stop_play`.
+pub spec fn PenaltyBox.is_ready(self) -> Bool { none_is_due(@terms, @league) }
+
+// How many of a team's running penalties cost it a skater.
+pub spec fn PenaltyBox.short(self, side: Side) -> Int {
+  @terms.count(
+    it => it.side == side and it.effect is :short_handed | :four_on_four and it.stage is :running(_)
+  )
+}
 
 pub fn PenaltyBox.new(league: League) -> PenaltyBox { PenaltyBox { league } }
 
 pub fn PenaltyBox.skaters(self, side: Side) -> Skaters {
   // The type allows only 3 to 5, so this says that there always is such an answer.
   claim never panics
-  spec short = @terms.count(
-    it => it.side == side and it.effect is :short_handed | :four_on_four and it.stage is :running(_)
-  )
-  claim if @full_strength == 5 { result == 5 - min(short, 2) }
+  claim if @full_strength == 5 { result == 5 - min(@short(side), 2) }
+  claim result == max(3, @full_strength - @short(side))
 
   max(fewest_skaters, @full_strength - clocks_in_use(@terms, side))
 }
@@ -31,6 +47,7 @@ pub fn PenaltyBox.skaters(self, side: Side) -> Skaters {
 // Plays on until `time`, or until a penalty runs out if that comes first.
 pub fn PenaltyBox.play_toward(edit self, time: Int) {
   require time >= @now
+  claim @is_ready() and @full_strength == old @full_strength
   claim old @now <= @now <= time
   claim if time > old @now { @now > old @now }
 
@@ -39,6 +56,11 @@ pub fn PenaltyBox.play_toward(edit self, time: Int) {
   claim every index, term in old @terms {
     played = if term.is_running() { @now - old @now } else { 0 }
     @terms[index].time_left(@now) == term.time_left(old @now) - played
+  }
+
+  // Play alone cuts nothing short.
+  claim every index, term in @terms {
+    term.stage is not :ended_by_goal(_, _) or term == (old @terms)[index]
   }
 
   var until = time
@@ -61,25 +83,96 @@ fn run_down(term: Term, now: Int) -> Term {
 // Takes the terms that were called at a stoppage, if any, and sets the teams up for the faceoff.
 // `skaters` is how many a side has in this period when nobody is penalized.
 pub fn PenaltyBox.stop_play(edit self, take called: List<Term>, skaters: Skaters) {
-  claim @now == old @now
+  spec was = old self
+  proved require every term in called { term.is_newly_called() }
+  claim @now == was.now and @is_ready()
+
+  // Those who were in the box stay as they were, unless their turn has come.
+  claim @terms.size == was.terms.size + called.size
+  claim every index, term in was.terms { is_same_or_started(term, @terms[index], @now) }
+
+  // Each call is added once, with all of its time to serve.
+  claim has_same_charges(@terms[was.terms.size..], called)
+  claim every term in @terms[was.terms.size..] {
+    term.stage == :waiting or term.stage == :running(@now)
+  }
+
+  claim matching.is_settled(
+    @terms[was.terms.size..],
+    called,
+    @league.matching,
+    skaters == 5 and was.short(:home) == 0 and was.short(:visitor) == 0,
+  )
+
+  // Even in overtime, each of a team's first two penalties gives the other team one more skater
+  // than it. Skaters are added only to keep a team from dropping below three.
   claim if skaters == 5 { @full_strength == 5 }
+  claim every side: Side { @skaters(side) == @full_strength - min(@short(side), 2) }
+  claim @full_strength == skaters
+    or (@full_strength > skaters and min(@skaters(:home), @skaters(:visitor)) == 3)
 
   is_five_on_five =
     skaters == most_skaters and Side.all.all(side => clocks_in_use(@terms, side) == 0)
-  matching.apply(edit called, @league.matching, is_five_on_five)
-  for term in in_serving_order(called) {
-    @terms.push(Term { ..term, sitter: sitter_for(term, @terms), stage: :waiting })
-  }
-
+  queue = match_and_order(called, @league, is_five_on_five)
+  admit(edit @terms, queue)
   start_those_due(edit @terms, @league, @now)
+  proof admitting_keeps_counts(@terms[was.terms.size..], queue)
 
   // In 3 on 3 overtime a team has no skater to lose, so the other team adds one.
   most_short = max(clocks_in_use(@terms, :home), clocks_in_use(@terms, :visitor))
   @full_strength = min(most_skaters, max(skaters, fewest_skaters + most_short))
 }
 
+spec fn has_same_charges(added: [Term], called: [Term]) -> Bool {
+  (every term in added {
+    any it in called { term.has_charge_of(it) }
+  }) and every id: Int { terms_for(added, id) == terms_for(called, id) }
+}
+
+pub spec fn terms_for(terms: [Term], call_id: Int) -> Int {
+  terms.count(it => it.call_id == call_id)
+}
+
+fn match_and_order(take called: List<Term>, league: League, is_five_on_five: Bool) -> List<Term> {
+  proved require every term in called { term.is_newly_called() }
+  claim result.size == called.size and has_same_charges(result, called)
+  claim matching.is_settled(result, called, league.matching, is_five_on_five)
+
+  matching.apply(edit called, league.matching, is_five_on_five)
+  in_serving_order(called)
+}
+
+proof fn admitting_keeps_counts(added: [Term], queue: [Term]) {
+  require added.size == queue.size
+  require every index, term in added {
+    term.has_charge_of(queue[index]) and term.effect == queue[index].effect
+  }
+
+  claim every id: Int { terms_for(added, id) == terms_for(queue, id) }
+  claim every side: Side {
+    every kind: Kind { standing(added, side, kind) == standing(queue, side, kind) }
+  }
+
+  if added.size > 0 { admitting_keeps_counts(added[1..], queue[1..]) }
+}
+
+fn admit(edit terms: List<Term>, called: [Term]) {
+  claim terms.size == old terms.size + called.size
+  claim every index, term in old terms { terms[index] == term }
+  claim every index in old terms.size..terms.size {
+    terms[index]
+      == Term { ..called[index - old terms.size], sitter: terms[index].sitter, stage: :waiting }
+  }
+
+  for term in called {
+    terms.push(Term { ..term, sitter: sitter_for(term, terms), stage: :waiting })
+  }
+}
+
 // Players who have only minors go first. One player's terms stay together, with the major first.
 fn in_serving_order(called: [Term]) -> List<Term> {
+  claim is_permutation(result, called)
+
   called.sorted_by(
     term => (
       called.any(it => is_same_player(it, term) and it.kind == :major and it.costs_a_skater()),
@@ -109,7 +202,7 @@ pub type Relief = ended(index: Size) | not_short_handed | no_minor | penalty_sho
 pub fn PenaltyBox.score(edit self, goal: Goal) -> Relief {
   spec was = old self
   spec scored_on = goal.side.other()
-  claim @now == was.now and @terms.size == was.terms.size
+  claim @now == was.now and @terms.size == was.terms.size and @full_strength == was.full_strength
 
   // At most one term changes. It's a running minor of the team that was scored on.
   claim every index, term in was.terms {

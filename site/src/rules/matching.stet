@@ -44,7 +44,34 @@ spec fn is_same_or_matched(before: Term, after: Term) -> Bool {
       and after == Term { ..before, effect: after.effect })
 }
 
-pub spec fn are_lone_minors(terms: [Term]) -> Bool {
+// Whether `settled` has the effects that the league's rule gives to one stoppage's calls.
+pub spec fn is_settled(
+  settled: [Term],
+  called: [Term],
+  rule: Matching,
+  is_five_on_five: Bool,
+) -> Bool {
+  if rule == :both_serve {
+    every term in settled { term.effect == usual_effect(term, :short_handed) }
+  } else if rule == :four_on_four and is_five_on_five and are_lone_minors(called) {
+    every term in settled { term.effect == usual_effect(term, :four_on_four) }
+  } else {
+    (every term in settled {
+      term.effect == usual_effect(term, :short_handed)
+        or term.effect == usual_effect(term, :cancelled)
+    })
+      and every side: Side {
+        standing(settled, side, :minor) == max(0, surplus(called, side, :minor))
+          and standing(settled, side, :major) == max(0, surplus(called, side, :major))
+      }
+  }
+}
+
+spec fn usual_effect(term: Term, unless_misconduct: Effect) -> Effect {
+  if term.kind == :misconduct { :personal } else { unless_misconduct }
+}
+
+spec fn are_lone_minors(terms: [Term]) -> Bool {
   standing(terms, :home, :minor) == 1
     and standing(terms, :visitor, :minor) == 1
     and standing(terms, :home, :major) == 0
@@ -60,7 +87,7 @@ fn stands(term: Term, side: Side, kind: Kind) -> Bool {
   term.side == side and term.kind == kind and term.effect == :short_handed
 }
 
-fn standing(terms: [Term], side: Side, kind: Kind) -> Int {
+pub fn standing(terms: [Term], side: Side, kind: Kind) -> Int {
   terms.count(term => stands(term, side, kind))
 }
 

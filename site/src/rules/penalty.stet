@@ -117,6 +117,22 @@ pub spec fn Term.is_newly_called(self) -> Bool {
   @stage == :waiting and @effect == if @kind == :misconduct { :personal } else { :short_handed }
 }
 
+// Whether the two are the same penalty, whatever has become of it.
+pub spec fn Term.has_charge_of(self, other: Term) -> Bool {
+  @call_id == other.call_id
+    and @side == other.side
+    and @player == other.player
+    and @kind == other.kind
+    and @length == other.length
+}
+
+// Once a term is in the box only its stage changes, and a start or an end is never rewritten.
+pub spec fn Term.continues(self, earlier: Term) -> Bool {
+  self == Term { ..earlier, stage: @stage }
+    and (earlier.stage == :waiting or @start() == earlier.start())
+    and (not earlier.is_over() or @stage == earlier.stage)
+}
+
 pub fn Term.costs_a_skater(self) -> Bool { @effect is :short_handed | :four_on_four }
 
 pub fn Term.is_running(self) -> Bool { @stage is :running(_) }
