@@ -1,9 +1,11 @@
 // The penalty clocks of both teams: which run, which wait, and how many skaters that leaves.
+import ./history
 import ./league { League, Skaters, fewest_skaters, most_skaters }
 import ./matching { standing }
 import ./penalty { Kind, Number, Side, Term }
 import ./turns {
-  clocks_in_use, is_same_or_started, is_timed_fairly, none_is_due, respects_turns, start_those_due,
+  clocks_in_use, is_same_or_started, is_timed_fairly, none_is_due, respects_turns,
+  run_one_at_a_time, start_those_due,
 }
 
 // `now` is in seconds of play, so it stands still at a stoppage. Terms stay in the list when
@@ -16,6 +18,8 @@ pub type PenaltyBox {
 }
   claim every term in @terms { is_timed_fairly(term, @now) }
   claim respects_turns(@terms, @league)
+  claim run_one_at_a_time(@terms)
+  claim @now >= 0 and history.was_always_fair(@terms, @league, @now)
   // No penalty is ever dropped or rewritten.
   claim every pub method { keeps_terms(old @terms, @terms) and @league == old @league }
 
@@ -47,6 +51,7 @@ pub fn PenaltyBox.skaters(self, side: Side) -> Skaters {
 // Plays on until `time`, or until a penalty runs out if that comes first.
 pub fn PenaltyBox.play_toward(edit self, time: Int) {
   require time >= @now
+  proved require @is_ready()
   claim @is_ready() and @full_strength == old @full_strength
   claim old @now <= @now <= time
   claim if time > old @now { @now > old @now }
@@ -64,19 +69,37 @@ pub fn PenaltyBox.play_toward(edit self, time: Int) {
   }
 
   var until = time
-  for term in @terms {
+  for done, term in @terms {
+    invariant every it in @terms[..done] {
+      if it.stage is :running(start) { until <= start + it.length }
+    }
+
     if term.stage is :running(start) { until = min(until, start + term.length) }
   }
 
+  proof history.play_stays_fair(@terms, @league, @now, until)
   @now = until
-  @terms = @terms.map(term => run_down(term, until))
+  end_those_served(edit @terms, until)
   start_those_due(edit @terms, @league, until)
+  proof history.past_stays_fair(old @terms, @terms, @league, until)
 }
 
-fn run_down(term: Term, now: Int) -> Term {
-  match term.stage {
-    :running(start) if start + term.length == now => Term { ..term, stage: :served(start, now) }
-    else => term
+fn end_those_served(edit terms: List<Term>, now: Int) {
+  claim terms.size == old terms.size
+  claim every index, term in old terms {
+    if term.stage is :running(start) and start + term.length == now {
+      terms[index] == Term { ..term, stage: :served(start, now) }
+    } else {
+      terms[index] == term
+    }
+  }
+
+  claim every side: Side { clocks_in_use(terms, side) <= clocks_in_use(old terms, side) }
+
+  for edit term in terms {
+    if term.stage is :running(start) and start + term.length == now {
+      term.stage = :served(start, now)
+    }
   }
 }
 
@@ -94,7 +117,7 @@ pub fn PenaltyBox.stop_play(edit self, take called: List<Term>, skaters: Skaters
   // Each call is added once, with all of its time to serve.
   claim has_same_charges(@terms[was.terms.size..], called)
   claim every term in @terms[was.terms.size..] {
-    term.stage == :waiting or term.stage == :running(@now)
+    term.called_at == @now and (term.stage == :waiting or term.stage == :running(@now))
   }
 
   claim matching.is_settled(
@@ -114,9 +137,10 @@ pub fn PenaltyBox.stop_play(edit self, take called: List<Term>, skaters: Skaters
   is_five_on_five =
     skaters == most_skaters and Side.all.all(side => clocks_in_use(@terms, side) == 0)
   queue = match_and_order(called, @league, is_five_on_five)
-  admit(edit @terms, queue)
+  admit(edit @terms, queue, @now)
   start_those_due(edit @terms, @league, @now)
   proof admitting_keeps_counts(@terms[was.terms.size..], queue)
+  proof history.past_stays_fair(was.terms, @terms, @league, @now)
 
   // In 3 on 3 overtime a team has no skater to lose, so the other team adds one.
   most_short = max(clocks_in_use(@terms, :home), clocks_in_use(@terms, :visitor))
@@ -156,16 +180,20 @@ proof fn admitting_keeps_counts(added: [Term], queue: [Term]) {
   if added.size > 0 { admitting_keeps_counts(added[1..], queue[1..]) }
 }
 
-fn admit(edit terms: List<Term>, called: [Term]) {
+fn admit(edit terms: List<Term>, called: [Term], now: Int) {
   claim terms.size == old terms.size + called.size
   claim every index, term in old terms { terms[index] == term }
   claim every index in old terms.size..terms.size {
-    terms[index]
-      == Term { ..called[index - old terms.size], sitter: terms[index].sitter, stage: :waiting }
+    terms[index] == Term {
+      ..called[index - old terms.size],
+      sitter: terms[index].sitter,
+      called_at: now,
+      stage: :waiting,
+    }
   }
 
   for term in called {
-    terms.push(Term { ..term, sitter: sitter_for(term, terms), stage: :waiting })
+    terms.push(Term { ..term, sitter: sitter_for(term, terms), called_at: now, stage: :waiting })
   }
 }
 
@@ -239,6 +267,7 @@ pub fn PenaltyBox.score(edit self, goal: Goal) -> Relief {
   index = @minor_with_least_left(side) else return :no_minor
   :running(start) = @terms[index].stage else panic("only a running minor is chosen")
   @terms[index].stage = :ended_by_goal(start, @now)
+  proof history.past_stays_fair(was.terms, @terms, @league, @now)
   :ended(index)
 }
 

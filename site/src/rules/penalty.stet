@@ -74,6 +74,7 @@ pub data Term {
   kind: Kind,
   length: Length,
   effect: Effect,
+  called_at: Int = 0,  // The box sets this.
   stage: Stage = :waiting,
 }
 

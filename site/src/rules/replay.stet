@@ -31,6 +31,7 @@ pub type Replay {
   pub readonly strengths: List<Strength>,
   pub readonly reliefs: Map<Int, Relief> = Map(),
 }
+  claim @box.is_ready()
 
 pub fn Replay.new(league: League) -> Replay {
   opening = Strength { from: 0, home: most_skaters, visitor: most_skaters }

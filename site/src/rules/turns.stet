@@ -4,9 +4,10 @@ import ./penalty { Side, Term }
 
 const clocks_per_team = 2
 
-// A penalty lasts for exactly its length in playing time. Only a minor is ever cut short.
+// A penalty starts no sooner than it's called, and lasts for exactly its length in playing time.
+// Only a minor that wasn't matched is ever cut short.
 pub spec fn is_timed_fairly(term: Term, now: Int) -> Bool {
-  match term.stage {
+  term.called_at <= (term.start() else now) and match term.stage {
     :waiting => true
     :running(start) => start <= now < start + term.length
     :served(start, end) => end == start + term.length and end <= now
@@ -30,6 +31,18 @@ spec fn is_ahead(terms: [Term], first: Int, second: Int) -> Bool {
   a.side == b.side
     and (a.player == b.player or a.sitter == b.sitter)
     and if a.costs_a_skater() == b.costs_a_skater() { first < second } else { a.costs_a_skater() }
+}
+
+// Nobody has two penalties running that cost a skater, or two that don't.
+pub spec fn run_one_at_a_time(terms: [Term]) -> Bool {
+  every second, later in terms {
+    every first in 0..second {
+      if is_ahead(terms, first, second)
+          and terms[first].costs_a_skater() == later.costs_a_skater() {
+        terms[first].is_over() or later.stage == :waiting
+      }
+    }
+  }
 }
 
 pub spec fn is_behind_own(terms: [Term], index: Int) -> Bool {
