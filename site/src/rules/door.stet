@@ -15,6 +15,43 @@ pub type Door {
   pub readonly seats: List<Seat> = [],
   pub readonly exits: List<Exit> = [],
 }
+  claim every seat in @seats { seat.terms.size > 0 }
+  claim every pub method { (old @exits).is_prefix_of(@exits) }
+
+// Everyone with time to serve is in their own team's box, and nobody has left before it was up.
+pub spec fn Door.agrees_with(self, terms: [Term]) -> Bool {
+  (every index, term in terms {
+    if @needs_a_seat(term) { is_seated(index, @seats) }
+  })
+    and (every seat in @seats { suits(seat, terms) })
+    and every exit in @exits { has_served_by(exit.seat, terms, exit.at) }
+}
+
+// Only an ejection excuses anyone, and never from time that costs a skater.
+spec fn Door.needs_a_seat(self, term: Term) -> Bool {
+  is_ejected = @ejected.has((term.side, term.player)) or @ejected.has((term.side, term.sitter))
+  not term.is_over() and (term.costs_a_skater() or not is_ejected)
+}
+
+spec fn is_seated(index: Int, seats: [Seat]) -> Bool {
+  any seat in seats {
+    any it in seat.terms { it == index }
+  }
+}
+
+spec fn suits(seat: Seat, terms: [Term]) -> Bool {
+  every index in seat.terms {
+    index < terms.size
+      and terms[index].side == seat.side
+      and terms[index].costs_a_skater() == seat.costs_a_skater
+  }
+}
+
+spec fn has_served_by(seat: Seat, terms: [Term], time: Int) -> Bool {
+  every index in seat.terms {
+    index < terms.size and terms[index].end() is some(end) and end <= time
+  }
+}
 
 pub fn Door.new() -> Door { Door {} }
 
@@ -24,12 +61,19 @@ pub fn Seat.has_sitter_of(self, other: Seat) -> Bool {
 
 // When the last of this seat's terms ended, or none if there's still time to serve.
 pub fn Seat.finished_at(self, terms: [Term]) -> Int? {
+  claim (result is not none) == (@terms.size > 0 and has_served(self, terms))
+  claim if result is some(time) {
+    has_served_by(self, terms, time) and not has_served_by(self, terms, time - 1)
+  }
+
   if not @terms.all(index => terms[index].is_over()) { return none }
   @terms.filter_map(index => terms[index].end()).max()
 }
 
 spec fn has_served(seat: Seat, terms: [Term]) -> Bool {
-  every index in seat.terms { terms[index].stage is :served(_, _) | :ended_by_goal(_, _) }
+  every index in seat.terms {
+    index < terms.size and terms[index].stage is :served(_, _) | :ended_by_goal(_, _)
+  }
 }
 
 pub fn Door.eject(edit self, side: Side, player: Number) { @ejected.push((side, player)) }
@@ -42,6 +86,26 @@ pub fn Door.send_one_on(edit self, side: Side, terms: [Term], now: Int) {
     seat.side == side and seat.costs_a_skater and has_served(seat, terms)
   }
 
+  // Someone does go if anyone can, and everyone else stays.
+  claim (@exits.size > old @exits.size) == any seat in old @seats { may_go_on(seat, side, terms) }
+  claim if @exits.size == old @exits.size { @seats == old @seats }
+  claim every exit in @exits[old @exits.size..] {
+    exit.at == now
+      and exit.is_during_play
+      and (old @seats).has(exit.seat)
+      and @seats == (old @seats).filter(it => it != exit.seat)
+  }
+
+  claim every exit in @exits[old @exits.size..] {
+    every other in old @seats {
+      if may_go_on(other, side, terms) and other.finished_at(terms) is some(time) {
+        has_served_by(exit.seat, terms, time)
+      }
+    }
+  }
+
+  claim if (old self).agrees_with(terms) and ended_by(terms, now) { @agrees_with(terms) }
+
   ready =
     @seats.filter(it => it.side == side and it.costs_a_skater and it.finished_at(terms) is not none)
   seat = ready.min_by(it => it.finished_at(terms) else now) else return
@@ -49,9 +113,25 @@ pub fn Door.send_one_on(edit self, side: Side, terms: [Term], now: Int) {
   @exits.push(Exit { seat, at: now, is_during_play: true })
 }
 
+spec fn may_go_on(seat: Seat, side: Side, terms: [Term]) -> Bool {
+  seat.side == side and seat.costs_a_skater and has_served(seat, terms)
+}
+
+spec fn ended_by(terms: [Term], now: Int) -> Bool {
+  every term in terms {
+    if term.end() is some(end) { end <= now }
+  }
+}
+
 // At a stoppage, everyone whose time is up leaves.
 pub fn Door.open_at_whistle(edit self, terms: [Term], now: Int) {
   claim every at in old @exits.size..@exits.size { has_served(@exits[at].seat, terms) }
+  claim @seats == (old @seats).filter(seat => not has_served(seat, terms))
+  claim @exits
+    == old @exits + (old @seats)
+      .filter(seat => has_served(seat, terms))
+      .map(seat => Exit { seat, at: now, is_during_play: false })
+  claim if (old self).agrees_with(terms) and ended_by(terms, now) { @agrees_with(terms) }
 
   for seat in @seats {
     if seat.finished_at(terms) is not none {
@@ -64,8 +144,27 @@ pub fn Door.open_at_whistle(edit self, terms: [Term], now: Int) {
 
 // Seats someone for each term that's still to serve.
 pub fn Door.take_seats(edit self, terms: [Term]) {
+  claim @exits == old @exits and @ejected == old @ejected
+  claim every index, term in terms {
+    if @needs_a_seat(term) { is_seated(index, @seats) }
+  }
+
+  claim every seat in @seats { suits(seat, terms) and is_serving(seat, terms) }
+
+  // Nobody has two seats, and an ejected player has none.
+  claim are_distinct(@seats)
+  claim every seat in @seats {
+    if seat.sitter is :player(number) { not @ejected.has((seat.side, number)) }
+  }
+
   var seats = List<Seat>()
   for index, term in terms {
+    invariant every seat in seats {
+      suits(seat, terms)
+        and is_serving(seat, terms)
+        and seat.costs_a_skater == can_come_back(seat.side, seat.sitter, terms)
+    }
+
     if term.is_over() { continue }
     sitter = @sitter_for(index, terms) else continue
     if seats.find_where(it => it.side == term.side and it.sitter == sitter) is some(taken) {
@@ -83,8 +182,32 @@ pub fn Door.take_seats(edit self, terms: [Term]) {
   @seats = seats
 }
 
+// Whether each of this seat's terms is still to serve, and names the person who sits for it.
+pub spec fn is_serving(seat: Seat, terms: [Term]) -> Bool {
+  number = match seat.sitter {
+    :player(it) | :teammate_of(it) => it
+  }
+
+  every index in seat.terms {
+    index < terms.size
+      and not terms[index].is_over()
+      and (number == terms[index].player or number == terms[index].sitter)
+  }
+}
+
+spec fn are_distinct(seats: [Seat]) -> Bool {
+  every later in 0..seats.size {
+    every earlier in 0..later { not seats[earlier].has_sitter_of(seats[later]) }
+  }
+}
+
 // Nobody sits for an ejected player unless the team is short for it.
 fn Door.sitter_for(self, index: Size, terms: [Term]) -> Sitter? {
+  require index < terms.size
+  claim if result is some(sitter) and not terms[index].is_over() {
+    can_come_back(terms[index].side, sitter, terms) == terms[index].costs_a_skater()
+  }
+
   term = terms[index]
   number = named_sitter(term, terms)
   is_gone = @ejected.has((term.side, number))
@@ -93,13 +216,28 @@ fn Door.sitter_for(self, index: Size, terms: [Term]) -> Sitter? {
   }
 
   has_teammate = @seats.any(seat => seat.sitter is :teammate_of(_) and seat.terms.has(index))
-  sits_on = terms.any(
-    it => it.side == term.side
+  needs_teammate = is_gone or has_teammate or sits_on(term.side, number, terms)
+  if needs_teammate { :teammate_of(number) } else { :player(number) }
+}
+
+// Whether this player has time to sit that doesn't cost the team a skater.
+fn sits_on(side: Side, number: Number, terms: [Term]) -> Bool {
+  terms.any(
+    it => it.side == side
       and not it.costs_a_skater()
       and not it.is_over()
       and named_sitter(it, terms) == number
   )
-  if is_gone or has_teammate or sits_on { :teammate_of(number) } else { :player(number) }
+}
+
+// Whether this person can step into the play when their time is up.
+spec fn can_come_back(side: Side, sitter: Sitter, terms: [Term]) -> Bool {
+  opaque
+
+  match sitter {
+    :player(number) => not sits_on(side, number, terms)
+    :teammate_of(_) => true
+  }
 }
 
 // When half of a double minor is cancelled, whoever was named to serve it takes only the other.
