@@ -26,8 +26,25 @@ pub type Game {
   next_id: Int = 1,
 }
   claim @period_lengths.size >= 1
+  // No two entries share an id.
+  claim every index in 1..@entries.size { @entries[index - 1].id < @entries[index].id }
+  claim every entry in @entries { entry.id < @next_id }
+  // Only the pencil changes or removes a goal or a penalty.
+  claim every pub method except [revise, remove] {
+    @entries.size >= old @entries.size and every index, entry in old @entries {
+      @entries[index].id == entry.id and @entries[index].event == entry.event
+    }
+  }
 
 pub Game is Json
+
+pub spec fn have_rising_ids(entries: [Entry]) -> Bool {
+  every later in 0..entries.size {
+    every earlier in 0..later { entries[earlier].id < entries[later].id }
+  }
+}
+
+pub proof fn ids_rise(game: Game) { claim have_rising_ids(game.entries) }
 
 pub fn Game.new(league: League = League {}) -> Game {
   Game { league, period_lengths: [league.period], clock: GameClock(league.period) }
@@ -65,6 +82,10 @@ pub fn Game.start_clock(edit self, now: Instant) {
 
 pub fn Game.whistle(edit self, now: Instant) {
   claim every later: Instant { @reading(later) == (old self).reading(now) }
+  claim every later: Instant { not @is_running(later) }
+  claim any entry in @entries { entry.time == @reading(now) and entry.event == :whistle }
+  claim @entries == old @entries
+    or @entries == old @entries + [Entry { id: old @next_id, time: @reading(now), event: :whistle }]
 
   @clock.stop(now)
   time = @reading(now)
@@ -74,17 +95,28 @@ pub fn Game.whistle(edit self, now: Instant) {
 }
 
 pub fn Game.record(edit self, time: Reading, event: Event) {
+  claim @entries == old @entries + [Entry { id: old @next_id, time, event }]
+
   @entries.push(Entry { id: @next_id, time, event })
   @next_id += 1
 }
 
 pub fn Game.revise(edit self, revised: Entry) {
+  claim @entries
+    == (old @entries).map(entry => if entry.id == revised.id { revised } else { entry })
+
   for edit entry in @entries {
     if entry.id == revised.id { entry = revised }
   }
 }
 
-pub fn Game.remove(edit self, id: Int) { @entries.retain(entry => entry.id != id) }
+pub fn Game.remove(edit self, id: Int) {
+  claim @entries == (old @entries).filter(entry => entry.id != id)
+
+  proof ids_rise(self)
+  @entries.retain(entry => entry.id != id)
+  prove have_rising_ids(@entries)
+}
 
 // Sets the clock to `left`. Entries that would then be in the future are brought back to it.
 //
@@ -102,6 +134,22 @@ pub fn Game.correct_clock(edit self, left: Seconds, moves_stoppage: Bool, now: I
     is_history = was.reading(now).is_after(entry.time) and @reading(now).is_after(entry.time)
     @entries[index].event == entry.event and (not is_history or @entries[index] == entry)
   }
+
+  // An entry moves only if it has to or was asked to, and then to the new time.
+  claim every index, entry in was.entries {
+    is_overtaken = entry.time.period > was.period()
+      or (entry.time.period == was.period() and entry.time.left < left)
+    is_at_this_whistle = entry.time == was.reading(now) and not was.is_running(now)
+    moves = is_overtaken or (moves_stoppage and is_at_this_whistle)
+    @entries[index].time == if moves { @reading(now) } else { entry.time }
+  }
+
+  claim every entry in @entries[was.entries.size..] {
+    entry.event == :whistle and not was.is_running(now)
+  }
+
+  claim @is_running(now) == (was.is_running(now) and left > 0)
+  claim @schedule() == was.schedule()
 
   (from, to) = (@reading(now), Reading { period: @period(), left })
   is_stopped = not @is_running(now)

@@ -107,3 +107,17 @@ test "a nudge just after the faceoff leaves the last whistle's entries where the
   expect game.entries == stacked_game().entries
   expect game.ends(40_300) == ["1st 18:00", "1st 17:30", "1st 16:00"]
 }
+
+const first_release_save = `{"teams":{"home":"Home","visitor":"Visitors"},"league":{"period":1200,`
+  + `"overtime":300,"overtime_skaters":3,"minor":120,"major":300,"misconduct":600,`
+  + `"third_waits":true,"matching":"cancel","goal_ends_minor":true},"entries":[`
+  + `{"id":1,"time":{"period":1,"left":1200},`
+  + `"event":{"penalty":{"side":"home","player":4,"sanction":"minor","infraction":""}}},`
+  + `{"id":2,"time":{"period":1,"left":1170},"event":"whistle"}],`
+  + `"is_over":false,"period_lengths":[1200],"clock":{"left":1170000},"next_id":3}`
+
+test "an earlier save is read, unless it's so damaged that two entries could share an id" {
+  expect json.decode<Game>(first_release_save).ends(0) == ["1st 18:00"]
+  expect json.try_decode<Game>(first_release_save.replace(`"id":2`, `"id":1`)) is none
+  expect json.try_decode<Game>(first_release_save.replace(`"next_id":3`, `"next_id":2`)) is none
+}

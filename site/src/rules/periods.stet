@@ -30,11 +30,31 @@ pub fn usual_length(period: Period, league: League) -> Length {
 // A period keeps the length that it began with. Those to come have the league's.
 pub data Schedule { begun: List<Length>, league: League }
 
+spec fn Schedule.seconds_in(self, period: Int) -> Int {
+  if 1 <= period <= @begun.size { return @begun[period - 1] }
+  if period <= 3 { @league.period } else { @league.overtime }
+}
+
+// The playing time from the opening faceoff to the end of a period.
+pub spec fn Schedule.seconds_through(self, period: Int) -> Int {
+  claim result >= 0
+
+  if period <= 0 { 0 } else { @seconds_through(period - 1) + @seconds_in(period) }
+}
+
+pub spec fn Schedule.played(self, reading: Reading) -> Int {
+  @seconds_through(reading.period) - reading.left
+}
+
 pub fn Schedule.length(self, period: Period) -> Length {
+  claim result == @seconds_in(period)
+
   @begun.get(period - 1) else usual_length(period, @league)
 }
 
 pub fn Schedule.elapsed(self, reading: Reading) -> Int {
+  claim result == @played(reading)
+
   var total = 0
   for period in 1..=reading.period { total += @length(period) }
   total - reading.left
@@ -46,6 +66,9 @@ pub fn Schedule.start(self, period: Period) -> Int { @end(period) - @length(peri
 
 // Something that ends between two periods ends at 0:00 of the earlier one.
 pub fn Schedule.ending_at(self, elapsed: Int) -> Reading {
+  claim @played(result) == elapsed
+  claim if elapsed > 0 { result.left < @seconds_in(result.period) }
+
   var period: Period = 1
   while @end(period) < elapsed { period += 1 }
   Reading { period, left: @end(period) - elapsed }
@@ -53,6 +76,9 @@ pub fn Schedule.ending_at(self, elapsed: Int) -> Reading {
 
 // Something that starts between two periods starts at the top of the later one.
 pub fn Schedule.starting_at(self, elapsed: Int) -> Reading {
+  claim @played(result) == elapsed
+  claim if elapsed >= 0 { 0 < result.left <= @seconds_in(result.period) }
+
   reading = @ending_at(elapsed)
   if reading.left > 0 { return reading }
   Reading { period: reading.period + 1, left: @length(reading.period + 1) }
