@@ -2,7 +2,7 @@
 import ./history
 import ./league { League, Skaters, fewest_skaters, most_skaters }
 import ./matching { standing }
-import ./penalty { Kind, Number, Side, Term }
+import ./penalty { Kind, Number, Side, Term, still_to_serve }
 import ./turns {
   clocks_in_use, is_same_or_started, is_timed_fairly, none_is_due, respects_turns,
   run_one_at_a_time, start_those_due,
@@ -11,7 +11,7 @@ import ./turns {
 // `now` is in seconds of play, so it stands still at a stoppage. Terms stay in the list when
 // they're over, in the order that they have their turns.
 pub type PenaltyBox {
-  league: League,
+  pub readonly league: League,
   full_strength: Skaters = most_skaters,
   pub readonly now: Int = 0,
   pub readonly terms: List<Term> = [],
@@ -37,6 +37,17 @@ pub spec fn PenaltyBox.short(self, side: Side) -> Int {
   )
 }
 
+pub spec fn PenaltyBox.time_owed(self) -> Int { time_owed(@terms, @now) }
+
+spec fn time_owed(terms: [Term], now: Int) -> Int { terms.sum(term => still_to_serve(term, now)) }
+
+// Whether no term has been cut short since `before`.
+pub spec fn cuts_none_short(before: [Term], after: [Term]) -> Bool {
+  every index, term in after {
+    if term.stage is :ended_by_goal(_, _) { index < before.size and before[index] == term }
+  }
+}
+
 pub fn PenaltyBox.new(league: League) -> PenaltyBox { PenaltyBox { league } }
 
 pub fn PenaltyBox.skaters(self, side: Side) -> Skaters {
@@ -46,6 +57,18 @@ pub fn PenaltyBox.skaters(self, side: Side) -> Skaters {
   claim result == max(3, @full_strength - @short(side))
 
   max(fewest_skaters, @full_strength - clocks_in_use(@terms, side))
+}
+
+// The time that's left on all of the penalties together.
+pub fn PenaltyBox.time_left(self) -> Int {
+  claim result == @time_owed()
+
+  @terms.sum(term => term.time_left(@now))
+}
+
+pub proof fn none_is_left(penalties: PenaltyBox) {
+  require penalties.time_owed() <= 0
+  claim every term in penalties.terms { term.is_over() }
 }
 
 // Plays on until `time`, or until a penalty runs out if that comes first.
@@ -60,13 +83,13 @@ pub fn PenaltyBox.play_toward(edit self, time: Int) {
   claim @terms.size == old @terms.size
   claim every index, term in old @terms {
     played = if term.is_running() { @now - old @now } else { 0 }
-    @terms[index].time_left(@now) == term.time_left(old @now) - played
+    still_to_serve(@terms[index], @now) == still_to_serve(term, old @now) - played
   }
 
-  // Play alone cuts nothing short.
-  claim every index, term in @terms {
-    term.stage is not :ended_by_goal(_, _) or term == (old @terms)[index]
-  }
+  claim cuts_none_short(old @terms, @terms)
+
+  // While any time is owed, each second of play pays some of it off.
+  claim @time_owed() <= max(0, (old self).time_owed() - (@now - old @now))
 
   var until = time
   for done, term in @terms {
@@ -82,6 +105,26 @@ pub fn PenaltyBox.play_toward(edit self, time: Int) {
   end_those_served(edit @terms, until)
   start_those_due(edit @terms, @league, until)
   proof history.past_stays_fair(old @terms, @terms, @league, until)
+  proof play_pays_off(old @terms, @terms, @league, old @now, until)
+}
+
+proof fn play_pays_off(before: [Term], after: [Term], league: League, from: Int, to: Int) {
+  require none_is_due(before, league), from <= to, after.size == before.size
+  require every index, term in before {
+    played = if term.is_running() { to - from } else { 0 }
+    still_to_serve(after[index], to) == still_to_serve(term, from) - played
+  }
+
+  claim time_owed(after, to) <= max(0, time_owed(before, from) - (to - from))
+
+  prove every size in 0..=before.size {
+    paid = if before[..size].any(term => term.is_running()) { to - from } else { 0 }
+    time_owed(after[..size], to) <= time_owed(before[..size], from) - paid
+  }
+
+  if before.find_where(term => not term.is_over()) is some(index) {
+    turns.one_is_running(before, league, index)
+  }
 }
 
 fn end_those_served(edit terms: List<Term>, now: Int) {

@@ -154,7 +154,17 @@ pub fn Term.end(self) -> Int? {
   }
 }
 
+pub spec fn still_to_serve(term: Term, now: Int) -> Int {
+  match term.stage {
+    :waiting => term.length
+    :running(start) => term.length - (now - start)
+    else => 0
+  }
+}
+
 pub fn Term.time_left(self, now: Int) -> Int {
+  claim result == still_to_serve(self, now)
+
   match @stage {
     :waiting => @length
     :running(start) => start + @length - now

@@ -1,6 +1,6 @@
 // Plays a game's stoppages through the box and its door. Nothing that's worked out here is saved,
 // so no release can be left over from before a correction.
-import ./box { Goal, PenaltyBox, Relief }
+import ./box { Goal, PenaltyBox, Relief, cuts_none_short, keeps_terms }
 import ./door { Door }
 import ./league { League, Skaters, most_skaters }
 import ./penalty { Call, Side }
@@ -25,17 +25,23 @@ pub fn Strength.power_play(self) -> Side? {
 }
 
 pub type Replay {
-  league: League,
   pub readonly box: PenaltyBox,
   pub readonly door: Door,
   pub readonly strengths: List<Strength>,
   pub readonly reliefs: Map<Int, Relief> = Map(),
 }
   claim @box.is_ready()
+  claim @door.agrees_with(@box.terms)
+  claim @strengths.last() is some(shown)
+    and shown.home == @box.skaters(:home)
+    and shown.visitor == @box.skaters(:visitor)
+  claim every method {
+    keeps_terms(old @box.terms, @box.terms) and @box.league == old @box.league
+  }
 
 pub fn Replay.new(league: League) -> Replay {
   opening = Strength { from: 0, home: most_skaters, visitor: most_skaters }
-  Replay { league, box: PenaltyBox(league), door: Door(), strengths: [opening] }
+  Replay { box: PenaltyBox(league), door: Door(), strengths: [opening] }
 }
 
 pub fn Replay.strength(self) -> Strength {
@@ -43,6 +49,12 @@ pub fn Replay.strength(self) -> Strength {
 }
 
 pub fn Replay.play_until(edit self, time: Int) {
+  spec was = old self
+  claim @box.now == max(was.box.now, time)
+  claim @box.terms.size == was.box.terms.size and cuts_none_short(was.box.terms, @box.terms)
+  claim identical(@reliefs, was.reliefs)
+  claim @box.time_owed() <= max(0, was.box.time_owed() - (@box.now - was.box.now))
+
   while @box.now < time {
     before = @strength()
     @box.play_toward(time)
@@ -52,7 +64,7 @@ pub fn Replay.play_until(edit self, time: Int) {
       }
     }
 
-    @note_strength()
+    note_strength(edit @strengths, @box)
   }
 }
 
@@ -65,23 +77,29 @@ pub fn Replay.stop_at(edit self, stoppage: Stoppage) {
     if call.sanction == :game_misconduct { @door.eject(call.side, call.player) }
   }
 
-  called = stoppage.calls.flat_map(((id, call)) => call.terms(id, @league))
+  called = stoppage.calls.flat_map(((id, call)) => call.terms(id, @box.league))
   @box.stop_play(called, stoppage.skaters)
   @door.take_seats(@box.terms)
-  @note_strength()
+  note_strength(edit @strengths, @box)
 }
 
 // How every penalty would end if there were no more whistles.
 pub fn Replay.forecast(self) -> Replay {
+  claim result.box.league == @box.league and identical(result.reliefs, @reliefs)
+  claim result.box.terms.size == @box.terms.size and keeps_terms(@box.terms, result.box.terms)
+  claim cuts_none_short(@box.terms, result.box.terms)
+
+  // No penalty waits for ever.
+  claim every term in result.box.terms { term.is_over() }
+
   var future = self
-  future.play_until(@box.now + @box.terms.sum(term => term.time_left(@box.now)))
+  future.play_until(@box.now + @box.time_left())
+  proof box.none_is_left(future.box)
   future
 }
 
-fn Replay.note_strength(edit self) {
-  (home, visitor) = (@box.skaters(:home), @box.skaters(:visitor))
-  last = @strength()
-  if (home, visitor) != (last.home, last.visitor) {
-    @strengths.push(Strength { from: @box.now, home, visitor })
-  }
+fn note_strength(edit strengths: List<Strength>, penalties: PenaltyBox) {
+  (home, visitor) = (penalties.skaters(:home), penalties.skaters(:visitor))
+  if strengths.last() is some(last) and (home, visitor) == (last.home, last.visitor) { return }
+  strengths.push(Strength { from: penalties.now, home, visitor })
 }

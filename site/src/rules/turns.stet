@@ -129,3 +129,18 @@ pub fn waits_for_own_penalty(terms: [Term], index: Size) -> Bool {
 
   false
 }
+
+// A penalty waits only while some other is running, so the box can't get stuck.
+pub proof fn one_is_running(terms: [Term], league: League, index: Int) {
+  require none_is_due(terms, league), 0 <= index < terms.size, not terms[index].is_over()
+  decreases if terms[index].costs_a_skater() { index } else { terms.size + index }
+  claim any term in terms { term.is_running() }
+
+  prove every first in 0..terms.size {
+    if is_ahead(terms, first, index) and not terms[first].is_over() {
+      any term in terms { term.is_running() }
+    }
+  } by {
+    one_is_running(terms, league, first)
+  }
+}
