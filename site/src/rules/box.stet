@@ -48,6 +48,24 @@ pub spec fn cuts_none_short(before: [Term], after: [Term]) -> Bool {
   }
 }
 
+pub spec fn ended_by_goals(terms: [Term], side: Side, time: Int) -> Int {
+  terms.count(term => term.side == side and term.stage is :ended_by_goal(_, end) and end == time)
+}
+
+pub proof fn same_are_ended(before: [Term], after: [Term]) {
+  require keeps_terms(before, after), cuts_none_short(before, after)
+  claim every side: Side {
+    every time: Int {
+      ended_by_goals(after, side, time) == ended_by_goals(before, side, time)
+    }
+  }
+
+  if after.size > 0 {
+    last = after.size - 1
+    same_are_ended(before[..min(before.size, last)], after[..last])
+  }
+}
+
 pub fn PenaltyBox.new(league: League) -> PenaltyBox { PenaltyBox { league } }
 
 pub fn PenaltyBox.skaters(self, side: Side) -> Skaters {
@@ -200,6 +218,13 @@ pub spec fn terms_for(terms: [Term], call_id: Int) -> Int {
   terms.count(it => it.call_id == call_id)
 }
 
+pub proof fn same_are_listed(before: [Term], after: [Term]) {
+  require keeps_terms(before, after), after.size == before.size
+  claim every id: Int { terms_for(after, id) == terms_for(before, id) }
+
+  admitting_keeps_counts(after, before)
+}
+
 fn match_and_order(take called: List<Term>, league: League, is_five_on_five: Bool) -> List<Term> {
   proved require every term in called { term.is_newly_called() }
   claim result.size == called.size and has_same_charges(result, called)
@@ -284,6 +309,14 @@ pub fn PenaltyBox.score(edit self, goal: Goal) -> Relief {
         and @terms[index].end() == @now
     } else {
       @terms[index] == term
+    }
+  }
+
+  claim every side: Side {
+    every time: Int {
+      ended_by_goals(@terms, side, time)
+        == ended_by_goals(was.terms, side, time)
+          + Int(result is :ended(_) and side == scored_on and time == @now)
     }
   }
 

@@ -1,9 +1,9 @@
 // Plays a game's stoppages through the box and its door. Nothing that's worked out here is saved,
 // so no release can be left over from before a correction.
-import ./box { Goal, PenaltyBox, Relief, cuts_none_short, keeps_terms }
+import ./box { Goal, PenaltyBox, Relief, cuts_none_short, ended_by_goals, keeps_terms, terms_for }
 import ./door { Door }
 import ./league { League, Skaters, most_skaters }
-import ./penalty { Call, Side }
+import ./penalty { Call, Side, Term, term_count }
 
 // All that happened at one time on the clock. Each goal and call comes with its entry's id.
 pub data Stoppage {
@@ -11,6 +11,28 @@ pub data Stoppage {
   skaters: Skaters = most_skaters,
   goals: List<(Int, Goal)> = [],
   calls: List<(Int, Call)> = [],
+}
+
+pub spec fn Stoppage.terms_for(self, call_id: Int) -> Int {
+  @calls.sum(((id, call)) => if id == call_id { term_count(call.sanction) } else { 0 })
+}
+
+pub spec fn Stoppage.has_call_for(self, term: Term, league: League) -> Bool {
+  any (id, call) in @calls { term.call_id == id and term.is_for(call, league) }
+}
+
+// The goals that could end one of this team's minors.
+pub spec fn goals_against(goals: [(Int, Goal)], side: Side) -> Int {
+  goals.count(((_, goal)) => goal.side != side and not goal.is_penalty_shot)
+}
+
+fn Stoppage.terms(self, league: League) -> List<Term> {
+  claim every term in result { term.is_newly_called() and @has_call_for(term, league) }
+  claim every id: Int { terms_for(result, id) == @terms_for(id) }
+
+  var terms = List<Term>()
+  for (id, call) in @calls { terms.append(call.terms(id, league)) }
+  terms
 }
 
 // How many skaters the teams have, from one time until the next change.
@@ -70,17 +92,68 @@ pub fn Replay.play_until(edit self, time: Int) {
 
 // A goal comes before the calls at its stoppage, in whichever order they were tapped.
 pub fn Replay.stop_at(edit self, stoppage: Stoppage) {
+  spec was = old @box
+  claim @box.now == max(was.now, stoppage.at)
+  claim adds_calls(was.terms, @box, stoppage)
+  claim ends_one_a_goal(was.terms, @box, stoppage.goals)
+
+  // Nobody whose time is up stays past a whistle.
+  claim every seat in @door.seats { door.is_serving(seat, @box.terms) }
+
   @play_until(stoppage.at)
-  for (id, goal) in stoppage.goals { @reliefs[id] = @box.score(goal) }
+  spec played = @box.terms
+  proof box.same_are_ended(was.terms, played)
+  score_goals(edit @box, edit @reliefs, stoppage.goals)
+  spec scored = @box.terms
+  proof box.same_are_listed(was.terms, scored)
   @door.open_at_whistle(@box.terms, @box.now)
   for (_, call) in stoppage.calls {
     if call.sanction == :game_misconduct { @door.eject(call.side, call.player) }
   }
 
-  called = stoppage.calls.flat_map(((id, call)) => call.terms(id, @box.league))
-  @box.stop_play(called, stoppage.skaters)
+  take_calls(edit @box, stoppage)
+  proof box.same_are_ended(scored, @box.terms)
   @door.take_seats(@box.terms)
   note_strength(edit @strengths, @box)
+}
+
+// Whether the box has gained each of the stoppage's calls once, and nothing else.
+pub spec fn adds_calls(before: [Term], after: PenaltyBox, stoppage: Stoppage) -> Bool {
+  (every id: Int {
+    terms_for(after.terms, id) == terms_for(before, id) + stoppage.terms_for(id)
+  })
+    and every index, term in after.terms {
+      index < before.size
+        or (term.called_at == after.now and stoppage.has_call_for(term, after.league))
+    }
+}
+
+pub spec fn ends_one_a_goal(before: [Term], after: PenaltyBox, goals: [(Int, Goal)]) -> Bool {
+  every side: Side {
+    every time: Int {
+      allowed = if time == after.now { goals_against(goals, side) } else { 0 }
+      ended_by_goals(after.terms, side, time) <= ended_by_goals(before, side, time) + allowed
+    }
+  }
+}
+
+fn score_goals(edit penalties: PenaltyBox, edit reliefs: Map<Int, Relief>, goals: [(Int, Goal)]) {
+  spec was = old penalties
+  claim penalties.now == was.now and penalties.league == was.league
+  claim penalties.terms.size == was.terms.size and keeps_terms(was.terms, penalties.terms)
+  claim ends_one_a_goal(was.terms, penalties, goals)
+
+  for (id, goal) in goals { reliefs[id] = penalties.score(goal) }
+}
+
+fn take_calls(edit penalties: PenaltyBox, stoppage: Stoppage) {
+  spec was = old penalties
+  claim penalties.now == was.now and penalties.league == was.league and penalties.is_ready()
+  claim keeps_terms(was.terms, penalties.terms) and cuts_none_short(was.terms, penalties.terms)
+  claim adds_calls(was.terms, penalties, stoppage)
+
+  penalties.stop_play(stoppage.terms(penalties.league), stoppage.skaters)
+  proof box.same_are_listed(was.terms, penalties.terms[..was.terms.size])
 }
 
 // How every penalty would end if there were no more whistles.
