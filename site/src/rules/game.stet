@@ -1,11 +1,13 @@
 // A game is its clock, and a log of what the timekeeper tapped. All the rest is worked out afresh.
 import json { Json }
-import ./box { Goal }
+import ./box { Goal, ended_by_goals, terms_for }
 import ./clock { GameClock, Instant, Seconds }
 import ./league { League, Length, most_skaters }
-import ./penalty { Call, Side }
+import ./penalty { Call, Side, Term, term_count }
 import ./periods { Period, Reading, Schedule, regulation_periods }
-import ./replay { Replay, Stoppage }
+import ./replay { Replay, Stoppage, goals_against }
+
+part proofs/game
 
 pub type Event = whistle | goal(Goal) | penalty(Call)
 pub data Entry { key id: Int, time: Reading, event: Event }
@@ -151,6 +153,14 @@ pub fn Game.correct_clock(edit self, left: Seconds, moves_stoppage: Bool, now: I
   claim @is_running(now) == (was.is_running(now) and left > 0)
   claim @schedule() == was.schedule()
 
+  // The box is then at the new time, and every release comes from where its call now stands.
+  spec buzzer = was.schedule().seconds_through(was.period())
+  claim if @replay(@reading(now)) returns present {
+    present.box.now == buzzer - left and @accounts_for(present.box.terms, buzzer - left)
+  }
+
+  claim if @forecast() returns future { @accounts_for(future.box.terms, buzzer) }
+
   (from, to) = (@reading(now), Reading { period: @period(), left })
   is_stopped = not @is_running(now)
   for edit entry in @entries {
@@ -190,31 +200,148 @@ pub fn Game.adopt(edit self, league: League, now: Instant) {
   }
 }
 
+// Whether these terms are the penalties that the log has called by a time of play.
+pub spec fn Game.accounts_for(self, terms: [Term], until: Int) -> Bool {
+  (every entry in @entries {
+    terms_for(terms, entry.id) == terms_due(entry, @schedule(), until)
+  }) and every term in terms { has_entry_for(term, @entries, @schedule()) }
+}
+
+spec fn terms_due(entry: Entry, schedule: Schedule, until: Int) -> Int {
+  :penalty(call) = entry.event else return 0
+  if schedule.played(entry.time) <= until { term_count(call.sanction) } else { 0 }
+}
+
+spec fn has_entry_for(term: Term, entries: [Entry], schedule: Schedule) -> Bool {
+  any entry in entries {
+    entry.id == term.call_id
+      and entry.event is :penalty(call)
+      and term.is_for(call, schedule.league)
+      and term.called_at == max(0, schedule.played(entry.time))
+  }
+}
+
+// Whether each penalty that was cut short has a goal of its own: one that the other team scored in
+// that second, and not on a penalty shot.
+pub spec fn Game.has_goals_for(self, terms: [Term]) -> Bool {
+  every side: Side {
+    every time: Int {
+      ended_by_goals(terms, side, time) <= goals_logged(@entries, @schedule(), side, time)
+    }
+  }
+}
+
+spec fn goals_logged(entries: [Entry], schedule: Schedule, against: Side, time: Int) -> Int {
+  entries.count(
+    entry => entry.event is :goal(goal)
+      and goal.side != against
+      and not goal.is_penalty_shot
+      and max(0, schedule.played(entry.time)) == time
+  )
+}
+
 // The box as it stands when the clock shows `reading`. The time of day has no part in this, which
 // is why penalties run only while the game clock does.
 pub fn Game.replay(self, reading: Reading) -> Replay {
+  claim result.box.league == @league and result.box.now == max(0, @schedule().played(reading))
+  claim @accounts_for(result.box.terms, @schedule().played(reading))
+  claim @has_goals_for(result.box.terms)
+
   elapsed = @schedule().elapsed(reading)
+  stoppages = @stoppages()
   var replay = Replay(@league)
-  for stoppage in @stoppages() {
+  for done, stoppage in stoppages {
+    invariant replay.box.league == @league and replay.box.now <= max(0, elapsed)
+    invariant every later in stoppages[done..] { replay.box.now <= max(0, later.at) }
+    invariant every term in replay.box.terms { has_entry_for(term, @entries, @schedule()) }
+    invariant every id: Int {
+      terms_for(replay.box.terms, id) == terms_called(stoppages[..done], id, elapsed)
+    }
+
+    invariant every side: Side {
+      every time: Int {
+        ended_by_goals(replay.box.terms, side, time) <= goals_scored(stoppages[..done], side, time)
+      }
+    }
+
     if stoppage.at <= elapsed { replay.stop_at(stoppage) }
   }
 
+  spec stopped = replay.box.terms
   replay.play_until(elapsed)
+  proof {
+    box.same_are_listed(stopped, replay.box.terms)
+    box.same_are_ended(stopped, replay.box.terms)
+    ids_rise(self)
+    is_logged_once(@entries, @schedule(), elapsed)
+  }
+
   replay
 }
 
+// However long a stoppage lasts, nothing in the box changes.
+pub proof fn a_stoppage_serves_no_time(game: Game, now: Instant, later: Instant) {
+  require not game.is_running(now), now <= later
+  claim if game.replay(game.reading(now)) returns stopped {
+    identical(game.replay(game.reading(later)), stopped)
+  }
+}
+
 // How every penalty would end, if the next stoppage were the end of this period.
-pub fn Game.forecast(self) -> Replay { @replay(Reading { period: @period(), left: 0 }).forecast() }
+pub fn Game.forecast(self) -> Replay {
+  claim result.box.league == @league
+  claim @accounts_for(result.box.terms, @schedule().seconds_through(@period()))
+  claim @has_goals_for(result.box.terms)
+  claim every term in result.box.terms { term.is_over() }
+
+  at_buzzer = @replay(Reading { period: @period(), left: 0 })
+  future = at_buzzer.forecast()
+  proof box.same_are_listed(at_buzzer.box.terms, future.box.terms)
+  proof box.same_are_ended(at_buzzer.box.terms, future.box.terms)
+  future
+}
 
 // Entries with the same time share a stoppage, and the end of each period is one too.
 fn Game.stoppages(self) -> List<Stoppage> {
+  claim every later in 0..result.size {
+    every earlier in 0..later { result[earlier].at <= result[later].at }
+  }
+
+  claim every stoppage in result { is_logged(stoppage, @entries, @schedule()) }
+  claim every id: Int {
+    every until: Int {
+      terms_called(result, id, until) == terms_logged(@entries, @schedule(), id, until)
+    }
+  }
+
+  claim every side: Side {
+    every time: Int {
+      goals_scored(result, side, time) == goals_logged(@entries, @schedule(), side, time)
+    }
+  }
+
   schedule = @schedule()
   var found = Map<Int, Stoppage>()
   for period in 1..=@period() {
     found[schedule.end(period)] = @bare_stoppage(schedule.end(period))
   }
 
-  for entry in @entries {
+  for done, entry in @entries {
+    invariant every key, it in found { it.at == key and is_logged(it, @entries, schedule) }
+    invariant every id: Int {
+      every until: Int {
+        terms_called(found.values(), id, until)
+          == terms_logged(@entries[..done], schedule, id, until)
+      }
+    }
+
+    invariant every side: Side {
+      every time: Int {
+        goals_scored(found.values(), side, time)
+          == goals_logged(@entries[..done], schedule, side, time)
+      }
+    }
+
     at = schedule.elapsed(entry.time)
     edit stoppage = found.get_or_insert(at, @bare_stoppage(at))
     match entry.event {
