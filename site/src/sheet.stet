@@ -62,6 +62,9 @@ fn last_end(terms: [Term]) -> Int? {
 // A time that hasn't come yet is marked "due", so that it can't be taken for an actual one.
 fn start(game: Game, terms: [Term], expected: [Term]) -> Text {
   if first_start(terms) is some(actual) {
+    // A goal at the buzzer can end one as it starts, and then it never reaches the next period.
+    if last_end(terms) == actual { return game.schedule().ending_at(actual).text() }
+
     // One that's called at the buzzer doesn't start unless there's another period.
     reading = game.schedule().starting_at(actual)
     if reading.period <= game.period() { return reading.text() }
