@@ -30,37 +30,153 @@ fn in_order(game: Game) -> List<Entry> {
 }
 
 pub fn penalty_rows(game: Game, present: Replay, future: Replay) -> List<PenaltyRow> {
+  // Each penalty has one row, and there are no others.
+  claim is_permutation(result.map(row => row.id), penalty_ids(game.entries))
+  claim every row in result {
+    any entry in game.entries {
+      describes(row, entry, game, present.box.terms, future.box.terms)
+    }
+  }
+
+  entries = in_order(game)
+  proof sorting_keeps_ids(entries, game.entries)
   var rows = List<PenaltyRow>()
-  for entry in in_order(game) {
-    :penalty(call) = entry.event else continue
-    is_ejection = call.sanction == :game_misconduct
-    terms = present.box.terms.filter(term => term.call_id == entry.id)
-    expected = future.box.terms.filter(term => term.call_id == entry.id)
-    rows.push(PenaltyRow {
-      id: entry.id,
-      side: call.side,
-      team: game.teams.name(call.side),
-      player: if call.sanction == :bench_minor { "Bench" } else { "#{call.player}" },
-      penalty: wording.charge(call),
-      length: if is_ejection { "Game" } else { clock.format(call.sanction.length(game.league)) },
-      called: entry.time.text(),
-      start: if is_ejection { entry.time.text() } else { start(game, terms, expected) },
-      end: if is_ejection { "End of game" } else { end(game, terms, expected) },
-      note: if is_ejection { "Ejected" } else { note(game, present, call, terms) },
-    })
+  for done, entry in entries {
+    invariant rows.map(row => row.id) == penalty_ids(entries[..done])
+
+    if entry.event is :penalty(call) { rows.push(penalty_row(game, entry, call, present, future)) }
   }
 
   rows
 }
 
-fn first_start(terms: [Term]) -> Int? { terms.filter_map(term => term.start()).min() }
+spec fn penalty_ids(entries: [Entry]) -> [Int] {
+  entries.filter(entry => entry.event is :penalty(_)).map(entry => entry.id)
+}
+
+proof fn sorting_keeps_ids(sorted: [Entry], entries: [Entry]) {
+  require is_permutation(sorted, entries)
+  claim is_permutation(penalty_ids(sorted), penalty_ids(entries))
+
+  permutation_filter(sorted, entries, entry => entry.event is :penalty(_))
+}
+
+spec fn describes(
+  row: PenaltyRow,
+  entry: Entry,
+  game: Game,
+  present: [Term],
+  future: [Term],
+) -> Bool {
+  opaque
+
+  :penalty(call) = entry.event else return false
+  terms = present.filter(term => term.call_id == entry.id)
+  expected = future.filter(term => term.call_id == entry.id)
+  has_its_times = if call.sanction == :game_misconduct {
+    row.start == row.called and row.end == "End of game"
+  } else {
+    shows_start(row.start, game, terms, expected) and shows_end(row.end, game, terms, expected)
+  }
+
+  row.id == entry.id and row.side == call.side and row.called == entry.time.text() and has_its_times
+}
+
+spec fn first_starts_at(terms: [Term], time: Int) -> Bool {
+  (any term in terms { term.start() == time }) and every term in terms {
+    if term.start() is some(other) { other >= time }
+  }
+}
+
+spec fn last_ends_at(terms: [Term], time: Int) -> Bool {
+  (any term in terms { term.end() == time })
+    and every term in terms { term.end() is some(other) and other <= time }
+}
+
+spec fn shows_start(shown: Str, game: Game, terms: [Term], expected: [Term]) -> Bool {
+  is_pending = if game.is_over {
+    shown == "Never"
+  } else {
+    every time: Int {
+      if first_starts_at(expected, time) {
+        shown == "due {game.schedule().starting_at(time).text()}"
+      }
+    }
+  }
+
+  if terms.all(term => term.stage == :waiting) { return is_pending }
+  every time: Int {
+    if first_starts_at(terms, time) {
+      if last_ends_at(terms, time) {
+        shown == game.schedule().ending_at(time).text()
+      } else {
+        reading = game.schedule().starting_at(time)
+        if reading.period <= game.period() { shown == reading.text() } else { is_pending }
+      }
+    }
+  }
+}
+
+spec fn shows_end(shown: Str, game: Game, terms: [Term], expected: [Term]) -> Bool {
+  if terms.size > 0 and terms.all(term => term.is_over()) {
+    every time: Int {
+      if last_ends_at(terms, time) { shown == game.schedule().ending_at(time).text() }
+    }
+  } else if game.is_over {
+    shown == "End of game"
+  } else {
+    every time: Int {
+      if last_ends_at(expected, time) { shown == "due {game.schedule().ending_at(time).text()}" }
+    }
+  }
+}
+
+fn penalty_row(
+  game: Game,
+  entry: Entry,
+  call: Call,
+  present: Replay,
+  future: Replay,
+) -> PenaltyRow {
+  proved require entry.event == :penalty(call)
+  claim result.id == entry.id
+    and describes(result, entry, game, present.box.terms, future.box.terms)
+
+  is_ejection = call.sanction == :game_misconduct
+  terms = present.box.terms.filter(term => term.call_id == entry.id)
+  expected = future.box.terms.filter(term => term.call_id == entry.id)
+  PenaltyRow {
+    id: entry.id,
+    side: call.side,
+    team: game.teams.name(call.side),
+    player: if call.sanction == :bench_minor { "Bench" } else { "#{call.player}" },
+    penalty: wording.charge(call),
+    length: if is_ejection { "Game" } else { clock.format(call.sanction.length(game.league)) },
+    called: entry.time.text(),
+    start: if is_ejection { entry.time.text() } else { start(game, terms, expected) },
+    end: if is_ejection { "End of game" } else { end(game, terms, expected) },
+    note: if is_ejection { "Ejected" } else { note(game, present, call, terms) },
+  }
+}
+
+fn first_start(terms: [Term]) -> Int? {
+  claim (result is none) == terms.all(term => term.stage == :waiting)
+  claim every time: Int { first_starts_at(terms, time) == (result == time) }
+
+  terms.filter_map(term => term.start()).min()
+}
 
 fn last_end(terms: [Term]) -> Int? {
+  claim (result is not none) == (terms.size > 0 and terms.all(term => term.is_over()))
+  claim every time: Int { last_ends_at(terms, time) == (result == time) }
+
   if terms.all(term => term.is_over()) { terms.filter_map(term => term.end()).max() } else { none }
 }
 
 // A time that hasn't come yet is marked "due", so that it can't be taken for an actual one.
 fn start(game: Game, terms: [Term], expected: [Term]) -> Text {
+  claim shows_start(result, game, terms, expected)
+
   if first_start(terms) is some(actual) {
     // A goal at the buzzer can end one as it starts, and then it never reaches the next period.
     if last_end(terms) == actual { return game.schedule().ending_at(actual).text() }
@@ -76,6 +192,8 @@ fn start(game: Game, terms: [Term], expected: [Term]) -> Text {
 }
 
 fn end(game: Game, terms: [Term], expected: [Term]) -> Text {
+  claim shows_end(result, game, terms, expected)
+
   if last_end(terms) is some(actual) { return game.schedule().ending_at(actual).text() }
   if game.is_over { return "End of game" }
   due = last_end(expected) else return ""
