@@ -12,7 +12,7 @@ import ./turns {
 // they're over, in the order that they have their turns.
 pub type PenaltyBox {
   pub readonly league: League,
-  full_strength: Skaters = most_skaters,
+  pub readonly full_strength: Skaters = most_skaters,
   pub readonly now: Int = 0,
   pub readonly terms: List<Term> = [],
 }

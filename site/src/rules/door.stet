@@ -16,7 +16,7 @@ pub type Door {
   pub readonly exits: List<Exit> = [],
 }
   claim every seat in @seats { seat.terms.size > 0 }
-  claim every pub method { (old @exits).is_prefix_of(@exits) }
+  claim every method { (old @exits).is_prefix_of(@exits) }
 
 // Everyone with time to serve is in their own team's box, and nobody has left before it was up.
 pub spec fn Door.agrees_with(self, terms: [Term]) -> Bool {
@@ -78,8 +78,28 @@ spec fn has_served(seat: Seat, terms: [Term]) -> Bool {
 
 pub fn Door.eject(edit self, side: Side, player: Number) { @ejected.push((side, player)) }
 
-// Call this for each skater that a team gets back during play. Whoever finished first goes.
-pub fn Door.send_one_on(edit self, side: Side, terms: [Term], now: Int) {
+// Call this when a team gets skaters back during play.
+pub fn Door.send_on(edit self, side: Side, gained: Int, terms: [Term], now: Int) {
+  spec was = old self
+  claim @has_sent_on(was, side, gained, terms)
+  claim @exit_count(side.other()) == was.exit_count(side.other())
+  claim every seat in @seats { was.seats.has(seat) }
+  claim if was.agrees_with(terms) and ended_by(terms, now) { @agrees_with(terms) }
+
+  for _ in 0..gained { @send_one_on(side, terms, now) }
+}
+
+// Whether one player has gone on for each skater gained. It's fewer only if nobody else may go.
+pub spec fn Door.has_sent_on(self, was: Door, side: Side, gained: Int, terms: [Term]) -> Bool {
+  sent = @exit_count(side) - was.exit_count(side)
+  sent == max(0, gained)
+    or (sent < gained and not any seat in @seats { may_go_on(seat, side, terms) })
+}
+
+spec fn Door.exit_count(self, side: Side) -> Int { @exits.count(exit => exit.seat.side == side) }
+
+// Whoever finished first goes.
+fn Door.send_one_on(edit self, side: Side, terms: [Term], now: Int) {
   claim @exits.size <= old @exits.size + 1
   claim every at in old @exits.size..@exits.size {
     seat = @exits[at].seat

@@ -246,12 +246,18 @@ pub fn Game.replay(self, reading: Reading) -> Replay {
   claim result.box.league == @league and result.box.now == max(0, @schedule().played(reading))
   claim @accounts_for(result.box.terms, @schedule().played(reading))
   claim @has_goals_for(result.box.terms)
+  claim if @period() <= 3 {
+    every side: Side {
+      result.strength().skaters(side) == 5 - min(result.box.short(side), 2)
+    }
+  }
 
   elapsed = @schedule().elapsed(reading)
   stoppages = @stoppages()
   var replay = Replay(@league)
   for done, stoppage in stoppages {
     invariant replay.box.league == @league and replay.box.now <= max(0, elapsed)
+    invariant if @period() <= 3 { replay.box.full_strength == 5 }
     invariant every later in stoppages[done..] { replay.box.now <= max(0, later.at) }
     invariant every term in replay.box.terms { has_entry_for(term, @entries, @schedule()) }
     invariant every id: Int {
@@ -307,6 +313,7 @@ fn Game.stoppages(self) -> List<Stoppage> {
     every earlier in 0..later { result[earlier].at <= result[later].at }
   }
 
+  claim every stoppage in result { stoppage.skaters == @skaters_from(stoppage.at) }
   claim every stoppage in result { is_logged(stoppage, @entries, @schedule()) }
   claim every id: Int {
     every until: Int {
@@ -323,10 +330,15 @@ fn Game.stoppages(self) -> List<Stoppage> {
   schedule = @schedule()
   var found = Map<Int, Stoppage>()
   for period in 1..=@period() {
+    invariant every key, it in found {
+      it == Stoppage { at: key, skaters: it.skaters } and it.skaters == @skaters_from(key)
+    }
+
     found[schedule.end(period)] = @bare_stoppage(schedule.end(period))
   }
 
   for done, entry in @entries {
+    invariant every key, it in found { it.skaters == @skaters_from(key) }
     invariant every key, it in found { it.at == key and is_logged(it, @entries, schedule) }
     invariant every id: Int {
       every until: Int {
@@ -354,7 +366,13 @@ fn Game.stoppages(self) -> List<Stoppage> {
   found.values().sorted_by(stoppage => stoppage.at)
 }
 
+spec fn Game.skaters_from(self, time: Int) -> Int {
+  if @period() <= 3 or time < @schedule().seconds_through(3) { 5 } else { @league.overtime_skaters }
+}
+
 fn Game.bare_stoppage(self, at: Int) -> Stoppage {
+  claim result == Stoppage { at, skaters: result.skaters } and result.skaters == @skaters_from(at)
+
   is_overtime = @period() > regulation_periods and at >= @schedule().end(regulation_periods)
   Stoppage { at, skaters: if is_overtime { @league.overtime_skaters } else { most_skaters } }
 }

@@ -73,27 +73,41 @@ pub fn Replay.strength(self) -> Strength {
 pub fn Replay.play_until(edit self, time: Int) {
   spec was = old self
   claim @box.now == max(was.box.now, time)
-  claim @box.terms.size == was.box.terms.size and cuts_none_short(was.box.terms, @box.terms)
-  claim identical(@reliefs, was.reliefs)
-  claim @box.time_owed() <= max(0, was.box.time_owed() - (@box.now - was.box.now))
+  claim @has_only_played(was)
 
-  while @box.now < time {
-    before = @strength()
-    @box.play_toward(time)
-    for side in Side.all {
-      for _ in before.skaters(side)..@box.skaters(side) {
-        @door.send_one_on(side, @box.terms, @box.now)
-      }
-    }
+  while @box.now < time { @play_toward(time) }
+}
 
-    note_strength(edit @strengths, @box)
+// Plays on until `time`, or until a penalty runs out if that comes first.
+fn Replay.play_toward(edit self, time: Int) {
+  spec was = old self
+  require time > @box.now
+  claim was.box.now < @box.now <= time and @has_only_played(was)
+  claim every side: Side {
+    @door.has_sent_on(was.door, side, @box.skaters(side) - was.box.skaters(side), @box.terms)
   }
+
+  before = @strength()
+  @box.play_toward(time)
+  @door.send_on(:home, @box.skaters(:home) - before.home, @box.terms, @box.now)
+  @door.send_on(:visitor, @box.skaters(:visitor) - before.visitor, @box.terms, @box.now)
+  note_strength(edit @strengths, @box)
+}
+
+// Whether time has been served since `was`, with no call or goal.
+spec fn Replay.has_only_played(self, was: Replay) -> Bool {
+  @box.terms.size == was.box.terms.size
+    and cuts_none_short(was.box.terms, @box.terms)
+    and @box.full_strength == was.box.full_strength
+    and identical(@reliefs, was.reliefs)
+    and @box.time_owed() <= max(0, was.box.time_owed() - (@box.now - was.box.now))
 }
 
 // A goal comes before the calls at its stoppage, in whichever order they were tapped.
 pub fn Replay.stop_at(edit self, stoppage: Stoppage) {
   spec was = old @box
   claim @box.now == max(was.now, stoppage.at)
+  claim if stoppage.skaters == 5 { @box.full_strength == 5 }
   claim adds_calls(was.terms, @box, stoppage)
   claim ends_one_a_goal(was.terms, @box, stoppage.goals)
 
@@ -150,6 +164,7 @@ fn take_calls(edit penalties: PenaltyBox, stoppage: Stoppage) {
   spec was = old penalties
   claim penalties.now == was.now and penalties.league == was.league and penalties.is_ready()
   claim keeps_terms(was.terms, penalties.terms) and cuts_none_short(was.terms, penalties.terms)
+  claim if stoppage.skaters == 5 { penalties.full_strength == 5 }
   claim adds_calls(was.terms, penalties, stoppage)
 
   penalties.stop_play(stoppage.terms(penalties.league), stoppage.skaters)
