@@ -4,16 +4,18 @@ import ./chart { Chart }
 import ./rules/board { Board }
 import ./rules/box { Goal }
 import ./rules/clock { Instant }
-import ./rules/game { Game }
+import ./rules/game { Entry, Game }
 import ./rules/league { League, Matching, Skaters }
 import ./rules/penalty { Call, Sanction, Side }
 import ./rules/periods { Reading }
+import ./rules/replay { Replay }
 import ./sheet
 
 const period_length = 20
 
 type Player = Int where 1 <= it <= 4
 type Left = Int where 0 <= it <= period_length
+type Pick = Int where 0 <= it <= 5
 type Shift = Int where 1 <= it <= 7000
 
 type Step =
@@ -23,6 +25,13 @@ type Step =
   | call(Side, Player, Sanction, Player?)
   | correct(Left, Bool)
   | next_period
+  | move_back(Pick, Left)
+  | remove(Pick)
+
+// One of the latest goals and penalties. A whistle has no pencil, so it can't be changed.
+fn pencil(game: Game, pick: Pick) -> Entry? {
+  game.entries.filter(entry => entry.event != :whistle).reversed().get(pick)
+}
 
 fn take_step(edit game: Game, edit now: Instant, step: Step) {
   if step is :whistle | :goal(_) | :call(_, _, _, _) { game.whistle(now) }
@@ -41,12 +50,44 @@ fn take_step(edit game: Game, edit now: Instant, step: Step) {
       game.correct_clock(0, false, now)
       game.begin_next_period(now)
     }
+    :move_back(pick, left) => {
+      var entry = pencil(game, pick) else return
+      entry.time.left = max(left, entry.time.left)
+      game.revise(entry)
+    }
+    :remove(pick) => game.remove(pencil(game, pick)?.id else return)
+  }
+}
+
+// The board and the sheet look a term up in both, so the forecast has to go on from the present.
+fn check_forecast(present: Replay, future: Replay) {
+  expect future.box.terms == present.forecast().box.terms
+  expect future.door.exits.filter(exit => exit.at <= present.box.now) == present.door.exits
+  expect future.strengths.filter(it => it.from <= present.box.now) == present.strengths
+}
+
+// Every goal is judged, and is credited with just the minor that it ended.
+fn check_goals(game: Game, present: Replay) {
+  var credited = List<Size>()
+  for entry in game.entries {
+    :goal(goal) = entry.event else continue
+    expect present.reliefs.has(entry.id)
+    :ended(index) = present.reliefs[entry.id] else continue
+    term = present.box.terms[index]
+    expect term.side != goal.side and term.end() == game.schedule().elapsed(entry.time)
+    credited.push(index)
+  }
+
+  for index, term in present.box.terms {
+    expect credited.count(it => it == index) == Int(term.stage is :ended_by_goal(_, _))
   }
 }
 
 fn check_promises(game: Game, now: Instant) {
   (present, future) = (game.replay(game.reading(now)), game.forecast())
   board = Board(present, future, game.is_running(now))
+  check_forecast(present, future)
+  check_goals(game, present)
   _ = Chart(game, future, game.period())
   expect sheet.penalty_rows(game, present, future).all(row => row.start != "" and row.end != "")
   for occupant in board.occupants {
@@ -74,6 +115,7 @@ test "the board keeps its promises through any game" (
   matching: Matching,
   overtime_skaters: Skaters,
 ) {
+  set_time_limit(5m)  // A long search tries games of hundreds of penalties.
   var now: Instant = 0
   var game = Game(league: League {
     period: period_length,

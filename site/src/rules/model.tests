@@ -1,8 +1,11 @@
 // Compares the replay with a timekeeper who counts every penalty down one second at a time.
 import ./box { Goal }
-import ./league { League }
+import ./game { Event, Game }
+import ./league { League, Skaters }
 import ./penalty { Call, Sanction, Side }
+import ./periods { Reading }
 import ./replay { Replay, Stoppage }
+import ./samples
 
 // Short penalties and few players make ties, stacks and repeat offenders common.
 const minor_length = 4
@@ -24,7 +27,7 @@ data Timer {
   end: Int? = none,
 }
 
-data Model { third_waits: Bool, now: Int = 0, timers: List<Timer> = [] }
+data Model { third_waits: Bool, full_strength: Int = 5, now: Int = 0, timers: List<Timer> = [] }
 
 fn Timer.is_ticking(self) -> Bool { @start is not none and @end is none }
 
@@ -32,7 +35,7 @@ fn Model.on_board(self, side: Side) -> Int {
   @timers.count(it => it.side == side and it.is_on_board and it.is_ticking())
 }
 
-fn Model.skaters(self, side: Side) -> Int { 5 - min(2, @on_board(side)) }
+fn Model.skaters(self, side: Side) -> Int { @full_strength - min(2, @on_board(side)) }
 
 fn Model.add(edit self, side: Side, player: Int, left: Int, is_on_board: Bool) {
   @timers.push(Timer { side, player, left, is_on_board, is_minor: left == minor_length })
@@ -147,4 +150,99 @@ test "the replay agrees with a countdown of each second" (steps: List<Step>, thi
   // The forecast is what happens when play goes on.
   while model.timers.any(it => it.end is none) { model.tick() }
   expect replay.forecast().box.terms.map(it => it.end()) == model.timers.map(it => it.end)
+}
+
+const period_length = 7
+const overtime_length = 5
+
+// That's enough for several overtimes.
+type Steps = List<Step> where it.size <= 50
+
+// The model with a scoreboard clock beside it, and a note of what to tap on the page.
+data Rink {
+  model: Model,
+  overtime_skaters: Int,
+  period: Int = 1,
+  left: Int = period_length,
+  taps: List<(Reading, Event)> = [],
+}
+
+fn Rink.reading(self) -> Reading { Reading { period: @period, left: @left } }
+
+// Both teams add skaters until each has three.
+fn Rink.face_off(edit self) {
+  @model.full_strength = if @period > 3 { @overtime_skaters } else { 5 }
+  while @model.skaters(:home) < 3 or @model.skaters(:visitor) < 3 { @model.full_strength += 1 }
+}
+
+// Plays one second, at the end of which there's a stoppage unless the step is more play.
+fn Rink.tick(edit self, step: Step) {
+  @model.tick()
+  @left -= 1
+  for event in events_of(step) { @taps.push((@reading(), event)) }
+  if step is not :play(_) { @model.follow(step) }
+  is_buzzer = @left == 0
+  if is_buzzer {
+    @period += 1
+    @left = if @period > 3 { overtime_length } else { period_length }
+  }
+
+  if is_buzzer or step is not :play(_) { @face_off() }
+}
+
+fn events_of(step: Step) -> List<Event> {
+  match step {
+    :play(_) => []
+    :whistle => [:whistle]
+    :goal(side) => [:goal(Goal { side })]
+    :foul(side, player, foul) => {
+      sanction = Sanction.from_name(foul.name) else panic("each foul is named for a sanction")
+      [:penalty(Call { side, player, sanction })]
+    }
+    :scuffle(home, visitor) => [:penalty(samples.home(home)), :penalty(samples.visitor(visitor))]
+  }
+}
+
+test "a game agrees with the countdown at each second, through overtime" (
+  steps: Steps,
+  third_waits: Bool,
+  overtime_skaters: Skaters,
+  is_entered_backward: Bool,
+) {
+  set_time_limit(120s)
+  var rink = Rink { model: Model { third_waits }, overtime_skaters }
+  var seen = List<(Reading, Model)>()
+  for step in steps {
+    seconds = if step is :play(shift) { Int(shift) } else { 1 }
+    for _ in 0..seconds {
+      rink.tick(step)
+      seen.push((rink.reading(), rink.model))
+    }
+  }
+
+  var game = Game(league: League {
+    period: period_length,
+    overtime: overtime_length,
+    overtime_skaters,
+    minor: minor_length,
+    major: major_length,
+    misconduct: misconduct_length,
+    third_waits,
+  })
+
+  for _ in 1..rink.period {
+    game.start_clock(0)
+    game.begin_next_period(period_length * 1000)
+  }
+
+  if is_entered_backward { rink.taps.reverse() }
+  for (time, event) in rink.taps { game.record(time, event) }
+  for (reading, model) in seen {
+    replay = game.replay(reading)
+    for side in Side.all {
+      expect replay.strength().skaters(side) == model.skaters(side)
+      expect replay.box.terms.filter(it => it.side == side).map(it => (it.start(), it.end()))
+        == model.timers.filter(it => it.side == side).map(it => (it.start, it.end))
+    }
+  }
 }
