@@ -54,6 +54,18 @@ test "of three at one stoppage, the major is the one that waits" {
   expect box.terms.filter(term => term.is_running()).map(term => term.player) == [7, 9]
 }
 
+test "a major that's cancelled doesn't cost a player's minor its turn" {
+  box = box_with([home(4, :major), home(4), home(7), home(9), visitor(20, :major)])
+  on_the_board = box.terms.filter(term => term.is_running() and term.costs_a_skater())
+  expect on_the_board.map(term => term.player) == [4, 7]
+}
+
+test "a player's two minors run back to back, whoever was entered between them" {
+  var box = box_with([home(4), home(7, :double_minor), home(9), home(4)])
+  box.play_until(999)
+  expect box.terms.filter(term => term.player == 4).map(term => term.start()) == [0, 120]
+}
+
 test "a double minor keeps its clock for both halves" {
   var box = box_with([home(4, :double_minor), home(7, :major)])
   box.call([home(9)])

@@ -25,6 +25,8 @@ test "penalties of different kinds, or to one team, don't match" {
 test "cancelling leaves a team one player short where it could have been two" {
   expect left_short([home(4, :double_minor), home(7), visitor(20)]) == [4, 4]
   expect left_short([home(4, :major), home(4), home(7), visitor(20)]) == [4, 4]
+  expect left_short([home(4, :double_minor), home(4), home(7), visitor(20, :double_minor)])
+    == [4, 4]
 }
 
 test "cancelling avoids sending a teammate to the box" {

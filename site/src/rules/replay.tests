@@ -1,3 +1,4 @@
+import ./penalty { Sanction }
 import ./samples { home, visitor }
 
 fn Replay.whistle(edit self, at: Int, calls: [Call] = []) {
@@ -86,4 +87,50 @@ test "a goal doesn't end a penalty that's called at the same stoppage" {
 test "whoever serves a player's first penalty stays for the next" {
   replay = after_calls([home(2, :double_minor), home(1), Call { ..home(2), served_by: 1 }])
   expect replay.forecast().exits() == ["1 at 120", "2 at 360"]
+}
+
+test "a goalie's minor and misconduct are each served by whoever was named for it" {
+  (minor, misconduct) =
+    (Call { ..home(30), served_by: 15 }, Call { ..home(30, :misconduct), served_by: 16 })
+  replay = after_calls(each([minor, misconduct], [misconduct, minor]))
+  expect replay.door.seats.size == 2
+  expect replay.door.seats.all(it => it.sitter == :player(if it.costs_a_skater { 15 } else { 16 }))
+}
+
+test "a penalty that's over has no say in who sits for the next" {
+  var replay = after_calls([Call { ..home(30), served_by: 15 }, home(4, :misconduct)])
+  replay.whistle(700, [Call { ..home(30), served_by: 16 }, home(4)])
+  expect replay.door.seats.map(seat => seat.sitter) == [:player(16), :player(4)]
+}
+
+test "a named teammate doesn't sit out an ejected player's misconduct" {
+  replay =
+    after_calls([Call { ..home(30, :misconduct), served_by: 15 }, home(30, :game_misconduct)])
+  expect replay.door.seats.is_empty()
+}
+
+type Player = Int where 1 <= it <= 3
+type Calls = List<(Side, Player, Sanction, Player?)> where it.size <= 6
+type Whistles = List<Calls> where it.size <= 6
+
+// What becomes of each term and each player, when the visitors' numbers are raised by `offset`.
+fn outcome(whistles: Whistles, offset: Int) -> List<Text> {
+  var replay = Replay(League {})
+  for index, calls in whistles {
+    replay.whistle(index * 70, calls.map(((side, player, sanction, served_by)) => {
+      extra = if side == :visitor { offset } else { 0 }
+      Call { side, player: player + extra, sanction, served_by: served_by.map(it => it + extra) }
+    }))
+  }
+
+  future = replay.forecast()
+  terms = future.box.terms.map(it => "{it.call_id} {it.effect.name} from {it.start() else -1}")
+  terms + future.door.exits.map(exit => match exit.seat.sitter {
+    :player(number) => "{number % 10} at {exit.at}"
+    :teammate_of(number) => "for {number % 10} at {exit.at}"
+  })
+}
+
+test "it makes no difference that an opponent wears the same number" (whistles: Whistles) {
+  expect outcome(whistles, 0) == outcome(whistles, 10)
 }
