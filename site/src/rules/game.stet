@@ -79,6 +79,9 @@ pub fn Game.goals_at(self, time: Reading) -> List<Entry> {
 }
 
 pub fn Game.start_clock(edit self, now: Instant) {
+  claim @reading(now) == (old self).reading(now)
+  claim if @is_over { self == old self } else { @is_running(now) == (@reading(now).left > 0) }
+
   if not @is_over { @clock.start(now) }
 }
 
@@ -188,6 +191,25 @@ pub fn Game.resume(edit self) { @is_over = false }
 
 // The whole game is judged by the new rules, but a period that's under way keeps its length.
 pub fn Game.adopt(edit self, league: League, now: Instant) {
+  spec was = old self
+  spec is_under_way = was.is_running(now) or was.reading(now).left != was.period_length()
+  claim @league == league and @period() == was.period()
+  claim if is_under_way {
+    @period_lengths == was.period_lengths and @clock == was.clock and @entries == was.entries
+  }
+
+  // Otherwise it starts from its new length, and takes along only what was entered at its top.
+  claim if not is_under_way {
+    @period_length() == (if @period() <= 3 { league.period } else { league.overtime })
+      and @reading(now).left == @period_length()
+  }
+
+  claim every index in 0..@period() - 1 { @period_lengths[index] == was.period_lengths[index] }
+  claim @entries.size == was.entries.size
+  claim every index, entry in was.entries {
+    @entries[index].time == if entry.time == was.reading(now) { @reading(now) } else { entry.time }
+  }
+
   top = Reading { period: @period(), left: @period_length() }
   @league = league
   if @is_running(now) or @reading(now) != top { return }

@@ -121,3 +121,26 @@ test "an earlier save is read, unless it's so damaged that two entries could sha
   expect json.try_decode<Game>(first_release_save.replace(`"id":2`, `"id":1`)) is none
   expect json.try_decode<Game>(first_release_save.replace(`"next_id":3`, `"next_id":2`)) is none
 }
+
+test "a new period length moves only what was entered at the top of this period" {
+  var game = Game()
+  game.record(at(1, "20:00"), :penalty(home(4)))
+  game.play_out_period()
+  game.record(at(2, "20:00"), :penalty(home(7)))
+  game.adopt(League { period: 15 * 60 }, 0)
+  expect game.ends(0) == ["1st 18:00", "2nd 13:00"]
+}
+
+test "a period keeps its length from the moment that the puck is dropped" {
+  var game = Game()
+  game.start_clock(0)
+  game.adopt(League { period: 15 * 60 }, 300)
+  expect game.reading(1000) == at(1, "19:59")
+}
+
+test "the clock of a game that's over doesn't start" {
+  var game = stacked_game()
+  game.finish(40_000)
+  game.start_clock(40_000)
+  expect game.reading(50_000) == at(1, "19:30")
+}
