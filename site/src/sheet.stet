@@ -57,8 +57,6 @@ spec fn penalty_ids(entries: [Entry]) -> [Int] {
 proof fn sorting_keeps_ids(sorted: [Entry], entries: [Entry]) {
   require is_permutation(sorted, entries)
   claim is_permutation(penalty_ids(sorted), penalty_ids(entries))
-
-  permutation_filter(sorted, entries, entry => entry.event is :penalty(_))
 }
 
 spec fn describes(

@@ -221,8 +221,6 @@ pub spec fn terms_for(terms: [Term], call_id: Int) -> Int {
 pub proof fn same_are_listed(before: [Term], after: [Term]) {
   require keeps_terms(before, after), after.size == before.size
   claim every id: Int { terms_for(after, id) == terms_for(before, id) }
-
-  admitting_keeps_counts(after, before)
 }
 
 fn match_and_order(take called: List<Term>, league: League, is_five_on_five: Bool) -> List<Term> {

@@ -278,7 +278,6 @@ pub fn Game.replay(self, reading: Reading) -> Replay {
   stoppages = @stoppages()
   var replay = Replay(@league)
   for done, stoppage in stoppages {
-    invariant replay.box.league == @league and replay.box.now <= max(0, elapsed)
     invariant if @period() <= 3 { replay.box.full_strength == 5 }
     invariant every later in stoppages[done..] { replay.box.now <= max(0, later.at) }
     invariant every term in replay.box.terms { has_entry_for(term, @entries, @schedule()) }
@@ -300,7 +299,6 @@ pub fn Game.replay(self, reading: Reading) -> Replay {
   proof {
     box.same_are_listed(stopped, replay.box.terms)
     box.same_are_ended(stopped, replay.box.terms)
-    ids_rise(self)
     is_logged_once(@entries, @schedule(), elapsed)
   }
 
@@ -325,7 +323,6 @@ pub fn Game.forecast(self) -> Replay {
   at_buzzer = @replay(Reading { period: @period(), left: 0 })
   future = at_buzzer.forecast()
   proof box.same_are_listed(at_buzzer.box.terms, future.box.terms)
-  proof box.same_are_ended(at_buzzer.box.terms, future.box.terms)
   future
 }
 

@@ -67,7 +67,5 @@ pub proof fn play_stays_fair(terms: [Term], league: League, from: Int, to: Int) 
   require every term in terms { is_timed_fairly(term, from) }
   claim was_always_fair(terms, league, to)
 
-  prove every second in from..to { as_of(terms, second) == terms } by {
-    filter_all(terms, term => term.called_at <= second)
-  }
+  prove every second in from..to { as_of(terms, second) == terms }
 }

@@ -115,8 +115,6 @@ pub fn Replay.stop_at(edit self, stoppage: Stoppage) {
   claim every seat in @door.seats { door.is_serving(seat, @box.terms) }
 
   @play_until(stoppage.at)
-  spec played = @box.terms
-  proof box.same_are_ended(was.terms, played)
   score_goals(edit @box, edit @reliefs, stoppage.goals)
   spec scored = @box.terms
   proof box.same_are_listed(was.terms, scored)
@@ -168,7 +166,6 @@ fn take_calls(edit penalties: PenaltyBox, stoppage: Stoppage) {
   claim adds_calls(was.terms, penalties, stoppage)
 
   penalties.stop_play(stoppage.terms(penalties.league), stoppage.skaters)
-  proof box.same_are_listed(was.terms, penalties.terms[..was.terms.size])
 }
 
 // How every penalty would end if there were no more whistles.

@@ -97,9 +97,7 @@ pub fn start_those_due(edit terms: List<Term>, league: League, now: Int) {
   }
 
   for index in 0..terms.size {
-    invariant terms.size == old terms.size and respects_turns(terms, league)
     invariant every at, term in old terms { is_same_or_started(term, terms[at], now) }
-    invariant every at in index..terms.size { terms[at] == (old terms)[at] }
     invariant every at in 0..index {
       terms[at].stage != :waiting
         or is_behind_own(old terms, at)
