@@ -188,8 +188,8 @@ pub fn PenaltyBox.stop_play(edit self, take called: List<Term>, skaters: Skaters
     skaters == 5 and was.short(:home) == 0 and was.short(:visitor) == 0,
   )
 
-  // Even in overtime, each of a team's first two penalties gives the other team one more skater
-  // than it. Skaters are added only to keep a team from dropping below three.
+  // Even in overtime, each of a team's first two penalties is worth one skater. Skaters are added
+  // only to keep a team from dropping below three.
   claim if skaters == 5 { @full_strength == 5 }
   claim every side: Side { @skaters(side) == @full_strength - min(@short(side), 2) }
   claim @full_strength == skaters
@@ -318,12 +318,7 @@ pub fn PenaltyBox.score(edit self, goal: Goal) -> Relief {
     }
   }
 
-  claim (result is :ended(_))
-    == (@league.goal_ends_minor
-      and not goal.is_penalty_shot
-      and was.skaters(scored_on) < was.skaters(goal.side)
-      and was.terms.any(term => can_end_early(term, scored_on)))
-
+  claim (result is :ended(_)) == was.is_relieved_by(goal)
   claim if result is :ended(ended) {
     every term in was.terms {
       not can_end_early(term, scored_on) or was.terms[ended].time_left(@now) <= term.time_left(@now)
@@ -343,6 +338,14 @@ pub fn PenaltyBox.score(edit self, goal: Goal) -> Relief {
   @terms[index].stage = :ended_by_goal(start, @now)
   proof history.past_stays_fair(was.terms, @terms, @league, @now)
   :ended(index)
+}
+
+pub spec fn PenaltyBox.is_relieved_by(self, goal: Goal) -> Bool {
+  scored_on = goal.side.other()
+  @league.goal_ends_minor
+    and not goal.is_penalty_shot
+    and @skaters(scored_on) < @skaters(goal.side)
+    and @terms.any(term => can_end_early(term, scored_on))
 }
 
 fn can_end_early(term: Term, side: Side) -> Bool {

@@ -4,6 +4,8 @@ import ./league { League, Length }
 pub type Side = home | visitor
 
 pub fn Side.other(self) -> Side {
+  claim result != self
+
   if self == :home { :visitor } else { :home }
 }
 

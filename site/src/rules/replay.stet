@@ -155,7 +155,22 @@ fn score_goals(edit penalties: PenaltyBox, edit reliefs: Map<Int, Relief>, goals
   claim penalties.terms.size == was.terms.size and keeps_terms(was.terms, penalties.terms)
   claim ends_one_a_goal(was.terms, penalties, goals)
 
-  for (id, goal) in goals { reliefs[id] = penalties.score(goal) }
+  // Every goal is judged, and a power-play goal does end a minor.
+  claim every (id, _) in goals { reliefs.has(id) }
+  claim honors_first_goal(was, penalties, goals)
+
+  for done, (id, goal) in goals {
+    invariant if done == 0 { penalties == was } else { honors_first_goal(was, penalties, goals) }
+
+    reliefs[id] = penalties.score(goal)
+  }
+}
+
+spec fn honors_first_goal(before: PenaltyBox, after: PenaltyBox, goals: [(Int, Goal)]) -> Bool {
+  (_, goal) = goals.first() else return true
+  (side, now) = (goal.side.other(), before.now)
+  not before.is_relieved_by(goal)
+    or ended_by_goals(after.terms, side, now) > ended_by_goals(before.terms, side, now)
 }
 
 fn take_calls(edit penalties: PenaltyBox, stoppage: Stoppage) {
