@@ -8,6 +8,8 @@ import ./turns {
   run_one_at_a_time, start_those_due,
 }
 
+part proofs/box
+
 // `now` is in seconds of play, so it stands still at a stoppage. Terms stay in the list when
 // they're over, in the order that they have their turns.
 pub type PenaltyBox {
@@ -52,20 +54,6 @@ pub spec fn ended_by_goals(terms: [Term], side: Side, time: Int) -> Int {
   terms.count(term => term.side == side and term.stage is :ended_by_goal(_, end) and end == time)
 }
 
-pub proof fn same_are_ended(before: [Term], after: [Term]) {
-  require keeps_terms(before, after), cuts_none_short(before, after)
-  claim every side: Side {
-    every time: Int {
-      ended_by_goals(after, side, time) == ended_by_goals(before, side, time)
-    }
-  }
-
-  if after.size > 0 {
-    last = after.size - 1
-    same_are_ended(before[..min(before.size, last)], after[..last])
-  }
-}
-
 pub fn PenaltyBox.new(league: League) -> PenaltyBox { PenaltyBox { league } }
 
 pub fn PenaltyBox.skaters(self, side: Side) -> Skaters {
@@ -82,11 +70,6 @@ pub fn PenaltyBox.time_left(self) -> Int {
   claim result == @time_owed()
 
   @terms.sum(term => term.time_left(@now))
-}
-
-pub proof fn none_is_left(penalties: PenaltyBox) {
-  require penalties.time_owed() <= 0
-  claim every term in penalties.terms { term.is_over() }
 }
 
 // Plays on until `time`, or until a penalty runs out if that comes first.
@@ -124,25 +107,6 @@ pub fn PenaltyBox.play_toward(edit self, time: Int) {
   start_those_due(edit @terms, @league, until)
   proof history.past_stays_fair(old @terms, @terms, @league, until)
   proof play_pays_off(old @terms, @terms, @league, old @now, until)
-}
-
-proof fn play_pays_off(before: [Term], after: [Term], league: League, from: Int, to: Int) {
-  require none_is_due(before, league), from <= to, after.size == before.size
-  require every index, term in before {
-    played = if term.is_running() { to - from } else { 0 }
-    still_to_serve(after[index], to) == still_to_serve(term, from) - played
-  }
-
-  claim time_owed(after, to) <= max(0, time_owed(before, from) - (to - from))
-
-  prove every size in 0..=before.size {
-    paid = if before[..size].any(term => term.is_running()) { to - from } else { 0 }
-    time_owed(after[..size], to) <= time_owed(before[..size], from) - paid
-  }
-
-  if before.find_where(term => not term.is_over()) is some(index) {
-    turns.one_is_running(before, league, index)
-  }
 }
 
 fn end_those_served(edit terms: List<Term>, now: Int) {
@@ -218,11 +182,6 @@ pub spec fn terms_for(terms: [Term], call_id: Int) -> Int {
   terms.count(it => it.call_id == call_id)
 }
 
-pub proof fn same_are_listed(before: [Term], after: [Term]) {
-  require keeps_terms(before, after), after.size == before.size
-  claim every id: Int { terms_for(after, id) == terms_for(before, id) }
-}
-
 fn match_and_order(take called: List<Term>, league: League, is_five_on_five: Bool) -> List<Term> {
   proved require every term in called { term.is_newly_called() }
   claim result.size == called.size and has_same_charges(result, called)
@@ -230,20 +189,6 @@ fn match_and_order(take called: List<Term>, league: League, is_five_on_five: Boo
 
   matching.apply(edit called, league.matching, is_five_on_five)
   in_serving_order(called)
-}
-
-proof fn admitting_keeps_counts(added: [Term], queue: [Term]) {
-  require added.size == queue.size
-  require every index, term in added {
-    term.has_charge_of(queue[index]) and term.effect == queue[index].effect
-  }
-
-  claim every id: Int { terms_for(added, id) == terms_for(queue, id) }
-  claim every side: Side {
-    every kind: Kind { standing(added, side, kind) == standing(queue, side, kind) }
-  }
-
-  if added.size > 0 { admitting_keeps_counts(added[1..], queue[1..]) }
 }
 
 fn admit(edit terms: List<Term>, called: [Term], now: Int) {
