@@ -31,6 +31,7 @@ To see it at work, tap **Try a sample game** and start the clock.
 4. Correcting the clock recalculates every pending release.
 5. A team's third penalty waits its turn, unless the league says otherwise.
 6. Matching penalties cancel for team strength, unless the league says otherwise.
+7. The game sheet lists every penalty once, with its actual start and end.
 
 A game is saved as its settings, its clock and a log of taps. Every release is worked out afresh
 from those, so there's no stored release for a correction to miss.
@@ -53,7 +54,8 @@ against yours.
   washes out a delayed call, don't enter that minor.
 - **Order.** One player's penalties run back to back, and one person sits for all that cost a
   skater. Of those at one stoppage, a player's major is first and their misconduct last. Teammates
-  who have only minors start before one with a major.
+  who have only minors start before one with a major. A misconduct or a cancelled penalty that's
+  already running isn't paused for a later penalty that costs a skater, so a sub serves that one.
 - **Subs.** A teammate serves for a player who's ejected, or who also has a misconduct or a cancelled
   penalty. They show as "sub for #4" unless **Served by** names them. Use that for a goalie too.
   Enter a match penalty as a major and a game misconduct. An ejection adds no time to the totals.
@@ -69,36 +71,75 @@ against yours.
 
 ## What's proved
 
-The rules are in site/src/rules. These hold for every call that returns.
+The rules are in site/src/rules, and the sheet is site/src/sheet.stet. These hold for every call
+that returns. That the calls do return, with no panic, is only tested.
+
+**Of a whole game,** whatever its log, both as it stands at any clock time and as it's forecast:
+
+- The box has each penalty that's been called by then, once, and no others. Each has its call's
+  team, player, kind and time, and the league's length.
+- A penalty starts no sooner than it's called, and lasts exactly its length in playing time, unless
+  a goal ends it. Nothing in the box changes with the wait at a stoppage.
+- Only a minor that wasn't matched is ever cut short. Each has a goal of its own, which the other
+  team scored in that second, and not on a penalty shot.
+- Each team has from three to five skaters. Until there's an overtime, it's one short of five for
+  each running penalty that costs a skater, up to two.
+- Where a third penalty waits, no team has more than two such penalties running in any second. No
+  player ever has two.
+- No penalty waits for even a second, unless it's behind another for the same person, or it's a third
+  that has to wait. The forecast ends every one.
+- Every penalty that isn't over has someone in its team's box, unless an ejection excuses it, and
+  none that costs a skater is excused. Nobody is let out until all that they're sitting for are over.
+
+**Of each step.** That a game takes all of these, in the right order, is only tested.
 
 - A stopped clock shows the same time however long it waits, and a started one loses exactly the
   time that passes on the device, down to 0:00.
-- When the box is given some playing time, each running penalty loses exactly that, and the others
-  lose none. A penalty that's served ran its full length, and only a minor is ever cut short.
-- Each team has from three to five skaters. Where five is full strength, it's one short for each
-  running penalty that costs a skater, up to two.
-- Where a third penalty waits, no team has more than two such penalties running.
-- A goal ends at most one penalty, and it's a running minor of the short-handed team that was scored
-  on. If that team has one that a goal may end, the one with the least left does end, unless it was
-  a penalty shot or the rule is off.
-- When one kind of penalty is cancelled, each team is left with just as many as it took more than
-  the other.
-- Nobody is let back to the ice, during play or at a whistle, until all the penalties that they're
-  sitting for are over.
-- After a correction the clock shows the time that was asked for, no entry is lost or is in the
-  future, and those from before both the old time and the new haven't moved.
+- A goal ends a minor only if the team that was scored on has fewer skaters. If that team has one
+  that a goal may end, the one with the least left does end, unless it was a penalty shot or the rule
+  is off.
+- A stoppage leaves the penalties in the box as they were, or starts them. Its own calls match as the
+  league says. Where they cancel, each team is left with just the minors and majors that it took more
+  of than the other. One minor each is 4 on 4 only under that rule, and at five a side with nobody
+  short.
+- At each faceoff, in overtime too, each of a team's first two penalties on the board is worth one
+  skater. Skaters are added only to keep a team from dropping below three.
+- At a whistle, everyone whose time is up leaves. During play, one player goes on for each skater
+  that the team gets back, as long as anyone may, and it's whoever finished first.
+
+**Of corrections and edits:**
+
+- After a correction the clock shows the time that was asked for. An entry moves only if it would be
+  in the future, or it's at the stopped clock's whistle and was asked to, and then it does move to
+  the new time. The box is then at that time, and all of the above holds of the corrected log.
+- Changing or removing an entry touches no other. Nothing else that's done to a game loses an entry,
+  apart from replacing the whole game, as Undo does. New settings leave the length and the clock of
+  a period that's under way alone.
+
+**Of the game sheet:** each penalty in the log has one row, and there are no others. A row has that
+penalty's first start and last end, from the box that it's given, or else the forecast's, marked
+"due". If the game is over, it has "Never" or "End of game" in their place. The period and clock time
+stand for exactly that second of play. Writing them as text is only tested.
+
+## What's checked as it runs
+
+- A saved game is refused if its values are out of range or its entries' ids are out of order.
+- A correction must be within the period's length. The form and the nudges see to that first.
 
 ## What's only tested
 
-- Playing the log through the box, which joins those parts and recalculates after a correction.
-- How a call turns into penalties of the right kind and length, and how the settings choose what
-  cancels.
-- When a waiting penalty starts, which penalties are cancelled, who sits for whom, and who's next.
-  Starts, ends and strength are compared with a separate second-by-second model on random games.
-  Other random games check that each release that's forecast gains its team a skater.
-- Overtime, the conversion of times between periods, the forms, undo, saving and two tabs at once.
-- What the page shows. Page tests read back the clock, the boxes, the rink, the timeline and the
-  sheet.
+- That every goal, whistle and period's end in the log reaches the box, and that calls with the same
+  time share a stoppage. Starts, ends and strength are compared with a separate second-by-second
+  model on random games, through overtime.
+- That the forecast goes on from the box as it stands, that there's always someone to go on for a
+  skater regained, and that each goal is credited with the right minor. Other random games check
+  these, with corrections and edits.
+- Which penalties are cancelled when there's a choice, the order of those at one stoppage, who sits
+  for whom, ejections, and who's shown as next.
+- The sheet's order, its other columns, its goals and totals, and the download.
+- The forms, undo, saving and two tabs at once.
+- What the page passes to the rules, and what it shows. Page tests read back the clock, the boxes,
+  the rink, the timeline and the sheet.
 
 The tests check when a beep is asked for, but not the sound itself. Keeping the screen awake has
 no test.
