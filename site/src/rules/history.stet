@@ -17,6 +17,8 @@ pub spec fn is_fair(terms: [Term], league: League) -> Bool {
 
 // The terms as they stood during the second of play that begins at `second`.
 spec fn as_of(terms: [Term], second: Int) -> [Term] {
+  claim result.size <= terms.size
+
   terms.filter(term => term.called_at <= second).map(term => rewound(term, second))
 }
 
