@@ -86,22 +86,23 @@ that returns. That the calls do return, with no panic, is only tested.
   each running penalty that costs a skater, up to two.
 - Where a third penalty waits, no team has more than two such penalties running in any second. No
   player ever has two.
-- No penalty waits for even a second, unless it's behind another for the same person, or it's a third
-  that has to wait. The forecast ends every one.
+- No penalty waits for even a second, unless it's behind another for the same person, or it's a
+  third that has to wait. The forecast ends every one.
 - Every penalty that isn't over has someone in its team's box, unless an ejection excuses it, and
-  none that costs a skater is excused. Nobody is let out until all that they're sitting for are over.
+  none that costs a skater is excused. Nobody is let out until all that they're sitting for are
+  over.
 
 **Of each step.** That a game takes all of these, in the right order, is only tested.
 
 - A stopped clock shows the same time however long it waits, and a started one loses exactly the
   time that passes on the device, down to 0:00.
 - A goal ends a minor only if the team that was scored on has fewer skaters. If that team has one
-  that a goal may end, the one with the least left does end, unless it was a penalty shot or the rule
-  is off.
-- A stoppage leaves the penalties in the box as they were, or starts them. Its own calls match as the
-  league says. Where they cancel, each team is left with just the minors and majors that it took more
-  of than the other. One minor each is 4 on 4 only under that rule, and at five a side with nobody
-  short.
+  that a goal may end, the one with the least left does end, unless it was a penalty shot or the
+  rule is off.
+- A stoppage leaves the penalties in the box as they were, or starts them. Its own calls match as
+  the league says. Where they cancel, each team is left with just the minors and majors that it took
+  more of than the other. One minor each is 4 on 4 only under that rule, and at five a side with
+  nobody short.
 - At each faceoff, in overtime too, each of a team's first two penalties on the board is worth one
   skater. Skaters are added only to keep a team from dropping below three.
 - At a whistle, everyone whose time is up leaves. During play, one player goes on for each skater
@@ -118,8 +119,9 @@ that returns. That the calls do return, with no panic, is only tested.
 
 **Of the game sheet:** each penalty in the log has one row, and there are no others. A row has that
 penalty's first start and last end, from the box that it's given, or else the forecast's, marked
-"due". If the game is over, it has "Never" or "End of game" in their place. The period and clock time
-stand for exactly that second of play. Writing them as text is only tested.
+"due". A start at the buzzer is only due until the next period is set up. Once the game is over,
+"Never" or "End of game" replaces a time that's due. The period and clock time stand for exactly
+that second of play. Writing them as text is only tested.
 
 ## What's checked as it runs
 
