@@ -84,6 +84,18 @@ test "a goal doesn't end a penalty that's called at the same stoppage" {
   expect replay.forecast().exits() == ["4 at 125"]
 }
 
+test "one minor each cancels at a goal that leaves half of a double minor to serve" {
+  var replay = Replay(League { matching: :four_on_four })
+  replay.whistle(0, [home(4, :double_minor)])
+  replay.stop_at(Stoppage {
+    at: 30,
+    goals: [(1, Goal { side: :visitor })],
+    calls: [(2, home(7)), (3, visitor(20))],
+  })
+
+  expect (replay.strength().home, replay.strength().visitor) == (4, 5)
+}
+
 test "whoever serves a player's first penalty stays for the next" {
   replay = after_calls([home(2, :double_minor), home(1), Call { ..home(2), served_by: 1 }])
   expect replay.forecast().exits() == ["1 at 120", "2 at 360"]
