@@ -152,6 +152,11 @@ pub fn PenaltyBox.stop_play(edit self, take called: List<Term>, skaters: Skaters
     skaters == 5 and was.short(:home) == 0 and was.short(:visitor) == 0,
   )
 
+  // Matching minors that are played as 4 on 4 never leave a team with three.
+  claim if @terms[was.terms.size..].any(term => term.effect == :four_on_four) {
+    every side: Side { @skaters(side) >= 4 }
+  }
+
   // Even in overtime, each of a team's first two penalties is worth one skater. Skaters are added
   // only to keep a team from dropping below three.
   claim if skaters == 5 { @full_strength == 5 }
