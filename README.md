@@ -102,7 +102,7 @@ that returns. That the calls do return, with no panic, is only tested.
 - A stoppage leaves the penalties in the box as they were, or starts them. Its own calls match as
   the league says. Where they cancel, each team is left with just the minors and majors that it took
   more of than the other. One minor each is 4 on 4 only under that rule, and at five a side with
-  nobody short.
+  nobody short or about to be, so it never leaves a team with three.
 - At each faceoff, in overtime too, each of a team's first two penalties on the board is worth one
   skater. Skaters are added only to keep a team from dropping below three.
 - At a whistle, everyone whose time is up leaves. During play, one player goes on for each skater

@@ -149,7 +149,7 @@ pub fn PenaltyBox.stop_play(edit self, take called: List<Term>, skaters: Skaters
     @terms[was.terms.size..],
     called,
     @league.matching,
-    skaters == 5 and was.short(:home) == 0 and was.short(:visitor) == 0,
+    skaters == 5 and every term in was.terms { term.is_over() or not term.costs_a_skater() },
   )
 
   // Matching minors that are played as 4 on 4 never leave a team with three.
@@ -164,12 +164,14 @@ pub fn PenaltyBox.stop_play(edit self, take called: List<Term>, skaters: Skaters
   claim @full_strength == skaters
     or (@full_strength > skaters and min(@skaters(:home), @skaters(:visitor)) == 3)
 
+  // Just after a goal, a team may be short for a penalty that hasn't started yet.
   is_five_on_five =
-    skaters == most_skaters and Side.all.all(side => clocks_in_use(@terms, side) == 0)
+    skaters == most_skaters and not @terms.any(term => term.costs_a_skater() and not term.is_over())
   queue = match_and_order(called, @league, is_five_on_five)
   admit(edit @terms, queue, @now)
   start_those_due(edit @terms, @league, @now)
   proof admitting_keeps_counts(@terms[was.terms.size..], queue)
+  proof only_new_terms_run(@terms, was.terms.size)
   proof history.past_stays_fair(was.terms, @terms, @league, @now)
 
   // In 3 on 3 overtime a team has no skater to lose, so the other team adds one.
@@ -191,8 +193,13 @@ fn match_and_order(take called: List<Term>, league: League, is_five_on_five: Boo
   proved require every term in called { term.is_newly_called() }
   claim result.size == called.size and has_same_charges(result, called)
   claim matching.is_settled(result, called, league.matching, is_five_on_five)
+  claim every side: Side {
+    minors_and_majors(result, side)
+      == standing(called, side, :minor) + standing(called, side, :major)
+  }
 
   matching.apply(edit called, league.matching, is_five_on_five)
+  proof matching_keeps_counts(old called, called)
   in_serving_order(called)
 }
 

@@ -52,8 +52,40 @@ proof fn admitting_keeps_counts(added: [Term], queue: [Term]) {
 
   claim every id: Int { terms_for(added, id) == terms_for(queue, id) }
   claim every side: Side {
+    minors_and_majors(added, side) == minors_and_majors(queue, side)
+  }
+
+  claim every side: Side {
     every kind: Kind { standing(added, side, kind) == standing(queue, side, kind) }
   }
 
   if added.size > 0 { admitting_keeps_counts(added[1..], queue[1..]) }
+}
+
+spec fn minors_and_majors(terms: [Term], side: Side) -> Int {
+  terms.count(term => term.side == side and term.kind != :misconduct)
+}
+
+proof fn matching_keeps_counts(called: [Term], matched: [Term]) {
+  require matched.size == called.size
+  require every index, term in called {
+    term.is_newly_called() and matched[index].has_charge_of(term)
+  }
+
+  claim every side: Side {
+    minors_and_majors(matched, side)
+      == standing(called, side, :minor) + standing(called, side, :major)
+  }
+
+  if called.size > 0 { matching_keeps_counts(called[1..], matched[1..]) }
+}
+
+proof fn only_new_terms_run(terms: [Term], first_new: Int) {
+  require 0 <= first_new <= terms.size
+  require every term in terms[first_new..] { term.kind != :misconduct or not term.costs_a_skater() }
+  claim if terms[..first_new].all(term => term.is_over() or not term.costs_a_skater()) {
+    every side: Side {
+      clocks_in_use(terms, side) <= minors_and_majors(terms[first_new..], side)
+    }
+  }
 }
