@@ -91,6 +91,15 @@ test "putting time back on brings later entries with it" {
   expect game.ends(40_000) == ["1st 18:00", "1st 17:40", "1st 16:00"]
 }
 
+test "two goals that a correction brings together still end both halves of a double minor" {
+  var game = Game()
+  game.record(at(1, "20:00"), :penalty(home(4, :double_minor)))
+  game.correct_clock(19 * 60, false, 0)
+  for left in ["19:10", "19:00"] { game.record(at(1, left), :goal(Goal { side: :visitor })) }
+  game.correct_clock(19 * 60 + 20, false, 0)
+  expect game.ends(0) == ["1st 19:20", "1st 19:20"] and game.strength(0) == "5 on 5"
+}
+
 test "putting time back on returns a player to the box" {
   var game = stacked_game()
   game.start_clock(30_000)
