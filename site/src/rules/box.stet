@@ -253,6 +253,9 @@ pub type Relief = ended(index: Size) | not_short_handed | no_minor | penalty_sho
 pub fn PenaltyBox.score(edit self, goal: Goal) -> Relief {
   spec was = old self
   spec scored_on = goal.side.other()
+
+  // A goal is judged against every penalty that should be running.
+  proved require @is_ready()
   claim @now == was.now and @terms.size == was.terms.size and @full_strength == was.full_strength
 
   // At most one term changes. It's a running minor of the team that was scored on.

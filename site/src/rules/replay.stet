@@ -151,6 +151,7 @@ pub spec fn ends_one_a_goal(before: [Term], after: PenaltyBox, goals: [(Int, Goa
 
 fn score_goals(edit penalties: PenaltyBox, edit reliefs: Map<Int, Relief>, goals: [(Int, Goal)]) {
   spec was = old penalties
+  proved require penalties.is_ready()
   claim penalties.now == was.now and penalties.league == was.league
   claim penalties.terms.size == was.terms.size and keeps_terms(was.terms, penalties.terms)
   claim ends_one_a_goal(was.terms, penalties, goals)
