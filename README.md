@@ -98,7 +98,8 @@ that returns. That the calls do return, with no panic, is only tested.
   time that passes on the device, down to 0:00.
 - A goal ends a minor only if the team that was scored on has fewer skaters. If that team has one
   that a goal may end, the one with the least left does end, unless it was a penalty shot or the
-  rule is off.
+  rule is off. Every penalty whose turn has come is running by then, even after another goal in the
+  same second.
 - A stoppage leaves the penalties in the box as they were, or starts them. Its own calls match as
   the league says. Where they cancel, each team is left with just the minors and majors that it took
   more of than the other. One minor each is 4 on 4 only under that rule, and at five a side with

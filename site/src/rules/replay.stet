@@ -163,8 +163,24 @@ fn score_goals(edit penalties: PenaltyBox, edit reliefs: Map<Int, Relief>, goals
   for done, (id, goal) in goals {
     invariant if done == 0 { penalties == was } else { honors_first_goal(was, penalties, goals) }
 
+    // A correction can put two goals at one time, but there was a faceoff between them.
+    if done > 0 { face_off(edit penalties) }
     reliefs[id] = penalties.score(goal)
   }
+}
+
+fn face_off(edit penalties: PenaltyBox) {
+  spec was = old penalties
+  claim penalties.now == was.now and penalties.league == was.league and penalties.is_ready()
+  claim penalties.terms.size == was.terms.size and keeps_terms(was.terms, penalties.terms)
+  claim every side: Side {
+    every time: Int {
+      ended_by_goals(penalties.terms, side, time) == ended_by_goals(was.terms, side, time)
+    }
+  }
+
+  penalties.stop_play([], penalties.full_strength)
+  proof box.same_are_ended(was.terms, penalties.terms)
 }
 
 spec fn honors_first_goal(before: PenaltyBox, after: PenaltyBox, goals: [(Int, Goal)]) -> Bool {
