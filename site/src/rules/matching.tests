@@ -29,6 +29,10 @@ test "cancelling leaves a team one player short where it could have been two" {
     == [4, 4]
 }
 
+test "two players' minors are cancelled ahead of a third's double minor" {
+  expect left_short([home(7), home(9), home(4, :double_minor), visitor(20), visitor(21)]) == [4, 4]
+}
+
 test "cancelling avoids sending a teammate to the box" {
   expect left_short([home(7), home(4, :double_minor), visitor(20, :double_minor)]) == [7]
 }
