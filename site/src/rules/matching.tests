@@ -1,5 +1,5 @@
 import ./league { League }
-import ./penalty { Call }
+import ./penalty { Call, Sanction }
 import ./samples { home, visitor }
 
 // The player of each term that still costs a skater.
@@ -46,4 +46,39 @@ test "a league can play one minor each at 4 on 4, but only from full strength" {
 
 test "a league can turn cancelling off" {
   expect left_short([home(4, :major), visitor(20, :major)], :both_serve) == [4, 20]
+}
+
+type Player = Int where 1 <= it <= 4
+type Scrum = List<(Player, Sanction)> where it.size <= 5
+
+// How many players a team is short, and whether one needs a sub for a penalty that's left over.
+fn burden(terms: [Term]) -> (Int, Bool) {
+  short = Set.of(terms.filter(term => term.costs_a_skater()).map(term => term.player))
+  (short.size, terms.any(term => term.effect == :cancelled and short.has(term.player)))
+}
+
+// Tries every way of cancelling a team's terms that leaves as many standing as in `settled`.
+fn least_burden(called: [Term], settled: [Term], side: Side) -> (Int, Bool)? {
+  var ways: List<List<Term>> = [[]]
+  for term in called.filter(it => it.costs_a_skater()) {
+    ways =
+      ways.map(way => way + [term]) + ways.map(way => way + [Term { ..term, effect: :cancelled }])
+  }
+
+  ways.retain(
+    way => Kind.all.all(kind => standing(way, side, kind) == standing(settled, side, kind))
+  )
+  ways.map(way => burden(way)).min()
+}
+
+test "no other way of cancelling would leave a team better off" (homes: Scrum, visitors: Scrum) {
+  calls = homes.map(((player, sanction)) => home(player, sanction))
+    + visitors.map(((player, sanction)) => visitor(player, sanction))
+  called = calls.flat_map(call => call.terms(0, League {}))
+  var settled = copy called
+  apply(edit settled, :cancel, true)
+  for side in Side.all {
+    expect least_burden(called.filter(term => term.side == side), settled, side)
+      == burden(settled.filter(term => term.side == side))
+  }
 }
