@@ -45,8 +45,9 @@ against yours.
   of three stacked waits for a whistle or for the second's time to end, and misconducts and
   cancelled penalties wait for a whistle. The end of a period counts as one.
 - **Matching.** Penalties with the same clock time match in pairs, minor with minor and major with
-  major. If there's a choice, the page tries to leave the team the fewest players short, and then
-  cancels the one that was entered first. There's no way to enter a captain's choice.
+  major. If there's a choice, the page leaves the team the fewest players short, then avoids
+  cancelling only some of a player's penalties, and then cancels those that were entered first.
+  There's no way to enter a captain's choice.
 - **Goals.** A goal against the team with fewer skaters ends its running minor with the least left,
   which may be half of a double minor. It doesn't end a cancelled or 4 on 4 minor, or one that's
   called at the same stoppage. A penalty shot ends nothing. A minor that runs out in the same second
@@ -137,8 +138,9 @@ that second of play. Writing them as text is only tested.
 - That the forecast goes on from the box as it stands, that there's always someone to go on for a
   skater regained, and that each goal is credited with the right minor. Other random games check
   these, with corrections and edits.
-- Which penalties are cancelled when there's a choice, the order of those at one stoppage, who sits
-  for whom, ejections, and who's shown as next.
+- Which penalties are cancelled when there's a choice. That's compared with every other choice, on
+  random scrums.
+- The order of the penalties at one stoppage, who sits for whom, ejections, and who's shown as next.
 - The sheet's order, its other columns, its goals and totals, and the download.
 - The forms, undo, saving and two tabs at once.
 - What the page passes to the rules, and what it shows. Page tests read back the clock, the boxes,

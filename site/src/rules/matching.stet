@@ -1,6 +1,8 @@
 // Matching penalties: those of one kind that both teams take at the same stoppage.
 import ./league { Matching }
-import ./penalty { Effect, Kind, Side, Term }
+import ./penalty { Effect, Kind, Number, Side, Term }
+
+type Player = (Side, Number)
 
 // Sets the effect of each term that was called at one stoppage.
 pub fn apply(edit terms: List<Term>, rule: Matching, is_five_on_five: Bool) {
@@ -31,8 +33,9 @@ pub fn apply(edit terms: List<Term>, rule: Matching, is_five_on_five: Bool) {
       if term.kind == :minor { term.effect = :four_on_four }
     }
   } else {
-    cancel_pairs(edit terms, :major)
-    cancel_pairs(edit terms, :minor)
+    cleared = players_to_clear(terms, :home) + players_to_clear(terms, :visitor)
+    cancel_pairs(edit terms, :major, cleared)
+    cancel_pairs(edit terms, :minor, cleared)
   }
 }
 
@@ -91,7 +94,7 @@ pub fn standing(terms: [Term], side: Side, kind: Kind) -> Int {
   terms.count(term => stands(term, side, kind))
 }
 
-fn cancel_pairs(edit terms: List<Term>, kind: Kind) {
+fn cancel_pairs(edit terms: List<Term>, kind: Kind, cleared: [Player]) {
   // Each team is left short only for those that it took more of than the other.
   claim every side: Side {
     standing(terms, side, kind) == max(0, surplus(old terms, side, kind))
@@ -107,8 +110,8 @@ fn cancel_pairs(edit terms: List<Term>, kind: Kind) {
   loop {
     invariant surplus(terms, :home, kind) == surplus(old terms, :home, kind)
 
-    home = best_to_cancel(terms, :home, kind) else return
-    visitor = best_to_cancel(terms, :visitor, kind) else return
+    home = best_to_cancel(terms, :home, kind, cleared) else return
+    visitor = best_to_cancel(terms, :visitor, kind, cleared) else return
     terms[home].effect = :cancelled
     terms[visitor].effect = :cancelled
   }
@@ -118,14 +121,15 @@ spec fn surplus(terms: [Term], side: Side, kind: Kind) -> Int {
   standing(terms, side, kind) - standing(terms, side.other(), kind)
 }
 
-fn best_to_cancel(terms: [Term], side: Side, kind: Kind) -> Size? {
+fn best_to_cancel(terms: [Term], side: Side, kind: Kind, cleared: [Player]) -> Size? {
   claim (result is none) == (standing(terms, side, kind) == 0)
   claim if result is some(found) { found < terms.size and stands(terms[found], side, kind) }
 
   var best: Size? = none
   for index, term in terms {
     if not stands(term, side, kind) { continue }
-    if best is some(found) and reluctance(terms, terms[found]) <= reluctance(terms, term) {
+    if best is some(found)
+        and reluctance(terms, terms[found], cleared) <= reluctance(terms, term, cleared) {
       continue
     }
 
@@ -135,13 +139,46 @@ fn best_to_cancel(terms: [Term], side: Side, kind: Kind) -> Size? {
   best
 }
 
+// The players who are to be cleared go first. What's left over stays with one player if it can.
+fn reluctance(terms: [Term], term: Term, cleared: [Player]) -> (Bool, Bool) {
+  player = (term.side, term.player)
+  (not cleared.has(player), terms_of(terms, player).all(it => it.effect != :cancelled))
+}
+
+fn terms_of(terms: [Term], player: Player) -> List<Term> {
+  terms.filter(term => (term.side, term.player) == player)
+}
+
+// Some teammates, by the order in which they were entered, and their penalties between them.
+data Group { places: List<Size> = [], majors: Int = 0, minors: Int = 0 }
+
 // Referees cancel so as to leave a team as few players short as they can, and then so that no
-// teammate has to join the box. So the first to go are those that clear a player altogether.
-fn reluctance(terms: [Term], term: Term) -> (Bool, Bool, Bool, Int) {
-  own = terms.filter(it => it.side == term.side and it.player == term.player)
-  unmatched = own.filter(it => it.costs_a_skater())
-  stays_short_anyway = unmatched.any(it => it.kind != term.kind)
-  is_untouched = own.all(it => it.effect != :cancelled)
-  left_to_match = standing(terms, term.side.other(), term.kind)
-  (stays_short_anyway, is_untouched, unmatched.size != left_to_match, unmatched.size)
+// teammate has to join the box. So this finds the most players whose penalties can all be
+// cancelled, and prefers a group that leaves none to be taken from another player.
+fn players_to_clear(terms: [Term], side: Side) -> List<Player> {
+  on_the_board = terms.filter(term => term.side == side and term.costs_a_skater())
+  players = Set.of(on_the_board.map(term => (side, term.player))).keys()
+  majors = min(standing(terms, :home, :major), standing(terms, :visitor, :major))
+  minors = min(standing(terms, :home, :minor), standing(terms, :visitor, :minor))
+
+  var groups: List<Group> = [Group {}]
+  for place, player in players {
+    own = terms_of(terms, player)
+    joined = groups.map(group => Group {
+      places: group.places + [place],
+      majors: group.majors + standing(own, side, :major),
+      minors: group.minors + standing(own, side, :minor),
+    })
+
+    groups.append(joined.filter(group => group.majors <= majors and group.minors <= minors))
+    groups.sort_by(
+      it => (-it.places.size, (it.majors, it.minors) != (majors, minors), it.places[..])
+    )
+
+    // Keeping only the best group for each count of penalties makes even a brawl quick.
+    var counts = Set<(Int, Int)>()
+    groups.retain(group => counts.add((group.majors, group.minors)))
+  }
+
+  groups[0].places.map(place => players[place])
 }

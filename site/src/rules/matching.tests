@@ -37,6 +37,16 @@ test "cancelling avoids sending a teammate to the box" {
   expect left_short([home(7), home(4, :double_minor), visitor(20, :double_minor)]) == [7]
 }
 
+test "in a brawl, whoever was entered last is left to serve" {
+  var calls = List<Call>()
+  for player in 1..=20 {
+    calls.extend([home(player, :major), home(player)])
+    if player > 1 { calls.extend([visitor(player, :major), visitor(player)]) }
+  }
+
+  expect left_short(calls) == [20, 20]
+}
+
 test "a league can play one minor each at 4 on 4, but only from full strength" {
   expect left_short([home(4), visitor(20)], :four_on_four) == [4, 20]
   expect left_short([home(4), visitor(20)], :four_on_four, is_five_on_five: false) == []
@@ -48,8 +58,8 @@ test "a league can turn cancelling off" {
   expect left_short([home(4, :major), visitor(20, :major)], :both_serve) == [4, 20]
 }
 
-type Player = Int where 1 <= it <= 4
-type Scrum = List<(Player, Sanction)> where it.size <= 5
+type Sweater = Int where 1 <= it <= 4
+type Scrum = List<(Sweater, Sanction)> where it.size <= 5
 
 // How many players a team is short, and whether one needs a sub for a penalty that's left over.
 fn burden(terms: [Term]) -> (Int, Bool) {
