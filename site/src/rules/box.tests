@@ -49,6 +49,11 @@ test "one player serves a major, then a minor, and then a misconduct" {
   expect box.stages() == [:served(0, 300), :running(420), :served(300, 420)]
 }
 
+test "a misconduct follows its player's cancelled minor, though it was entered first" {
+  box = box_with([home(4, :misconduct), home(4), visitor(20)])
+  expect box.terms.filter(term => term.is_running()).map(term => term.kind) == [:minor, :minor]
+}
+
 test "of three at one stoppage, the major is the one that waits" {
   box = box_with([home(4, :major), home(7), home(9)])
   expect box.terms.filter(term => term.is_running()).map(term => term.player) == [7, 9]
