@@ -146,3 +146,27 @@ fn outcome(whistles: Whistles, offset: Int) -> List<Text> {
 test "it makes no difference that an opponent wears the same number" (whistles: Whistles) {
   expect outcome(whistles, 0) == outcome(whistles, 10)
 }
+
+test "of a player's penalties at one stoppage, a major is served first and a misconduct last" (
+  calls: Calls,
+) {
+  replay = after_calls(calls.map(((side, player, sanction, served_by)) => Call {
+    side,
+    player,
+    sanction,
+    served_by,
+  }))
+
+  terms = replay.forecast().box.terms
+  for term in terms {
+    for own in terms.filter(
+      it => it.side == term.side and it.player == term.player and it.kind != term.kind
+    ) {
+      // A minor that costs a skater doesn't wait for a cancelled major.
+      is_leading_major = term.kind == :major and (term.costs_a_skater() or not own.costs_a_skater())
+      if is_leading_major or own.kind == :misconduct {
+        expect (term.end(), own.start()) is (some(end), some(start)) and end <= start
+      }
+    }
+  }
+}
