@@ -54,9 +54,10 @@ against yours.
   as a goal is over before it. A second tap on Goal at the same clock time is refused. If a goal
   washes out a delayed call, don't enter that minor.
 - **Order.** One player's penalties run back to back, and one person sits for all that cost a
-  skater. Of those at one stoppage, a player's major is first and their misconduct last. Teammates
-  who have only minors start before one with a major. A misconduct or a cancelled penalty that's
-  already running isn't paused for a later penalty that costs a skater, so a sub serves that one.
+  skater. Of those at one stoppage, a player's major is first and their misconduct last, but any
+  that cost a skater go before any that are cancelled. Teammates who have only minors start before
+  one with a major. A misconduct or a cancelled penalty that's already running isn't paused for a
+  later penalty that costs a skater, so a sub serves that one.
 - **Subs.** A teammate serves for a player who's ejected, or who also has a misconduct or a cancelled
   penalty. They show as "sub for #4" unless **Served by** names them. Use that for a goalie too.
   Enter a match penalty as a major and a game misconduct. An ejection adds no time to the totals.

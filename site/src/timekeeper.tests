@@ -13,6 +13,8 @@ pub fn text_of(tab: BrowserTab, selector: Str) -> Text { tab.texts(css(selector)
 
 pub fn clock_shows(tab: BrowserTab) -> Text { text_of(tab, ".game-clock") }
 
+pub fn warnings(tab: BrowserTab) -> Text { text_of(tab, "[data-kind=warning]") }
+
 // Plays from a faceoff to the next whistle.
 pub fn play(tab: BrowserTab, time: Duration) {
   tab.click("Start clock")

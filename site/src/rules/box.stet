@@ -220,7 +220,8 @@ fn admit(edit terms: List<Term>, called: [Term], now: Int) {
   }
 }
 
-// Players who have only minors go first. One player's terms stay together, with the major first.
+// Players who have only minors go first. One player's terms stay together, with the major first
+// and the misconduct last.
 fn in_serving_order(called: [Term]) -> List<Term> {
   claim is_permutation(result, called)
 
@@ -229,6 +230,7 @@ fn in_serving_order(called: [Term]) -> List<Term> {
       called.any(it => is_same_player(it, term) and it.kind == :major and it.costs_a_skater()),
       called.find_where(it => is_same_player(it, term)) else 0,
       term.kind != :major,
+      term.kind == :misconduct,
     )
   )
 }

@@ -46,7 +46,7 @@ test "one player serves a major, then a minor, and then a misconduct" {
   expect box.strength() == "4 on 5"
   box.play_until(420)
   expect box.strength() == "5 on 5"
-  expect box.stages() == [:served(0, 300), :running(420), :served(300, 420)]
+  expect box.stages() == [:served(0, 300), :served(300, 420), :running(420)]
 }
 
 test "a misconduct follows its player's cancelled minor, though it was entered first" {
