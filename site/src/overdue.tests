@@ -1,5 +1,8 @@
 import test_tabs { BrowserTab, open_tab, role, wait }
-import ./timekeeper { call_penalty, play, set_clock, warnings }
+import ./rules/game { Game }
+import ./rules/league { League }
+import ./rules/samples { home }
+import ./timekeeper { call_penalty, open_saved, play, set_clock, text_of, warnings }
 
 with test_tabs
 
@@ -39,4 +42,58 @@ test "nobody is overdue once the game is over" {
   tab.click("End the game now")
   set_clock(tab, "19:00")
   expect warnings(tab) == ""
+}
+
+type Length = Int where 1 <= it <= 40
+
+// A release during play is announced for longer than this.
+type Glance = Int where 1 <= it <= 4
+
+type Step =
+  | start_or_whistle
+  | pause(Glance)
+  | nudge
+  | correct(Length)
+  | undo
+  | redo
+  | set_minor(Length)
+
+type Steps = List<Step> where it.size <= 10
+
+fn take_step(tab: BrowserTab, step: Step) {
+  match step {
+    :start_or_whistle => tab.press("space")
+    :pause(seconds) => wait(1s * seconds)
+    :nudge => for _ in 0..3 {
+      if not tab.is_disabled("Take a second off") { tab.click("Take a second off") }
+    }
+    :correct(left) => set_clock(tab, "0:{left.zero_pad(2)}")
+    :undo => tab.press("ctrl+z")
+    :redo => tab.press("ctrl+shift+z")
+    :set_minor(length) => {
+      tab.click("League settings")
+      tab.type(role(:field, "Minor"), "0:{length.zero_pad(2)}")
+      tab.click("Save")
+    }
+  }
+}
+
+test "whoever leaves the box is announced, and nobody who's still in it is" (steps: Steps) {
+  set_time_limit(120s)
+  var game = Game(league: League { period: 40, minor: 5, misconduct: 12 })
+  calls = [home(4), home(5, :double_minor), home(7), home(9, :misconduct)]
+  for call in calls { game.record(game.reading(0), :penalty(call)) }
+  tab = open_saved(game)
+  for step in steps {
+    before = text_of(tab, ".who")
+    take_step(tab, step)
+    announced = text_of(tab, ".leaving") + warnings(tab)
+    for player in calls.map(call => "#{call.player}") {
+      if text_of(tab, ".who").contains(player) {
+        expect not announced.contains(player)
+      } else if before.contains(player) {
+        expect announced.contains(player)
+      }
+    }
+  }
 }
