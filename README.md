@@ -17,7 +17,9 @@ To see it at work, tap **Try a sample game** and start the clock.
 
 - Tap **Start clock** at each faceoff and **Whistle** at each stoppage. **Goal** and **Penalty**
   stop the clock too. To enter a penalty without stopping it, use the **Game** menu.
-- **Next out** counts down to each release, and says who to let out. It can beep.
+- **Next out** counts down to each release, and says who to let out. It can beep. If a correction,
+  an edit or an undo jumps over a release, a warning says who's overdue. One who missed a release at
+  a whistle waits for the next.
 - **Correct the clock** matches it to the scoreboard, and shows the new releases first.
 - A pencil changes or removes a penalty or a goal. **Undo** takes back the last change.
 - **League settings** has the lengths, and the rules for stacking, matching, goals and overtime.
@@ -143,6 +145,7 @@ that second of play. Writing them as text is only tested.
   random scrums.
 - The order of the penalties at one stoppage, who sits for whom, ejections, and who's shown as next.
 - The sheet's order, its other columns, its goals and totals, and the download.
+- That everyone who leaves the box is announced, and nobody who's still in it, on random taps.
 - The forms, undo, saving and two tabs at once.
 - What the page passes to the rules, and what it shows. Page tests read back the clock, the boxes,
   the rink, the timeline and the sheet.

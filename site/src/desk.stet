@@ -10,7 +10,6 @@ import ./rules/league { League }
 import ./rules/penalty { Call, Side }
 import ./rules/periods { Reading }
 import ./sample { sample_game }
-import ./wording
 
 // A game as it was after one tap, which `label` names for the Undo button.
 data Version { game: Game, label: Text }
@@ -87,14 +86,7 @@ pub fn start_or_whistle() {
 }
 
 pub fn correct_clock(left: Seconds, moves_stoppage: Bool) {
-  seated = copy @present.door.seats
   change("clock correction", (it, at) => it.correct_clock(left, moves_stoppage, at))
-
-  // A release that the clock has jumped over would otherwise never be announced.
-  overdue = seated.filter(seat => not @board.mentions(seat))
-  if not overdue.is_empty() {
-    toasts.show("Overdue: let out {wording.names(@game, overdue)}.", kind: :warning, duration: 15s)
-  }
 }
 
 pub fn game_if_corrected(left: Seconds, moves_stoppage: Bool) -> Game {

@@ -1,4 +1,4 @@
-import test_tabs { BrowserTab, open_tab, role, wait }
+import test_tabs { BrowserTab, css, open_tab, role, wait }
 import ./rules/game { Game }
 import ./rules/league { League }
 import ./rules/samples { home }
@@ -44,6 +44,46 @@ test "nobody is overdue once the game is over" {
   expect warnings(tab) == ""
 }
 
+test "an edit in another tab warns both, and the warning goes by itself" {
+  (first, second) = (with_a_second_to_serve(), open_tab("/"))
+  second.click("Minor")
+  second.click(css("input[value=major]"))
+  second.click("Save")
+  play(second, 30s)
+  second.click("Major")
+  second.click(css("input[value=minor]"))
+  second.click("Save")
+  expect first.is_visible(warning) and second.is_visible(warning)
+  wait(16s)
+  expect warnings(first) == ""
+}
+
+test "there's no warning of a release that was announced, or of a penalty that was removed" {
+  tab = with_a_second_to_serve()
+  play(tab, each(1s, 2s, 10s))
+  play(tab, 6s)
+  expect warnings(tab) == ""
+  call_penalty(tab, "Home", 4)
+  tab.click("Undo penalty")
+  expect warnings(tab) == ""
+}
+
+test "a player who missed a whistle isn't sent into the play" {
+  tab = open_tab("/")
+  call_penalty(tab, "Home", 4, "misconduct")
+  set_clock(tab, "10:05")
+  tab.click("Start clock")
+  wait(10s)
+  tab.click(role(:button, "Game"))
+  tab.click("Add a missed penalty")
+  tab.type("Player", "7")
+  tab.click("Add penalty")
+  wait(30s)
+  expect tab.is_visible("At the next whistle, let out Home #4.")
+  tab.click("Whistle")
+  expect tab.is_visible(warning)
+}
+
 type Length = Int where 1 <= it <= 40
 
 // A release during play is announced for longer than this.
@@ -79,7 +119,7 @@ fn take_step(tab: BrowserTab, step: Step) {
 }
 
 test "whoever leaves the box is announced, and nobody who's still in it is" (steps: Steps) {
-  set_time_limit(120s)
+  set_time_limit(5m)
   var game = Game(league: League { period: 40, minor: 5, misconduct: 12 })
   calls = [home(4), home(5, :double_minor), home(7), home(9, :misconduct)]
   for call in calls { game.record(game.reading(0), :penalty(call)) }

@@ -17,6 +17,16 @@ pub fn names(game: Game, seats: [Seat]) -> Text {
   seats.map(seat => "{game.teams.name(seat.side)} {sitter(seat)}").join(", ")
 }
 
+pub fn overdue(game: Game, at_once: [Seat], at_a_whistle: [Seat]) -> Text? {
+  var parts = List<Text>()
+  if not at_once.is_empty() { parts.push("Overdue: let out {names(game, at_once)}.") }
+  if not at_a_whistle.is_empty() {
+    parts.push("At the next whistle, let out {names(game, at_a_whistle)}.")
+  }
+
+  if parts.is_empty() { none } else { parts.join(" ") }
+}
+
 // A time on the scoreboard, which names its period unless that's the present one.
 pub fn time(game: Game, elapsed: Int) -> Text {
   reading = game.schedule().ending_at(elapsed)
