@@ -95,3 +95,12 @@ test "a number that was left in a hidden field doesn't serve a bench minor" {
   tab.click("Add penalty")
   expect text_of(tab, ".who") == "#8"
 }
+
+test "a mistyped teammate isn't left off a penalty that's added with another to come" {
+  tab = open_tab("/")
+  tab.click("Penalty to Home")
+  tab.type("Player", "30")
+  tab.type("Served by", "155")
+  tab.click("Add, then another")
+  expect tab.count(css(".occupant")) == 0 and tab.value("Served by") == "155"
+}
