@@ -104,3 +104,18 @@ test "a mistyped teammate isn't left off a penalty that's added with another to 
   tab.click("Add, then another")
   expect tab.count(css(".occupant")) == 0 and tab.value("Served by") == "155"
 }
+
+test "neither button adds a penalty while a field can't be read, and both do once it can" {
+  (field, right) = each(("Player", "30"), ("Served by", "15"), ("Clock", "20:00"))
+  button = each("Add penalty", "Add, then another")
+  tab = open_tab("/")
+  tab.click("Penalty to Home")
+  tab.type("Player", "30")
+  tab.type("Served by", "15")
+  tab.type(field, each("199", "-1", "1.5", "x"))
+  tab.click(button)
+  expect text_of(tab, ".who") == ""
+  tab.type(field, right)
+  tab.click(button)
+  expect text_of(tab, ".who") == "#15"
+}
