@@ -23,7 +23,7 @@ pub view PenaltyDialog(first_side: Side, entry: Entry? = none, call: Call? = non
   var player = call?.player
   var sanction = call?.sanction else Sanction.minor
   var infraction: Text = call?.infraction else ""
-  var served_by = call?.served_by
+  var served_by = (call?.served_by).map(number => "{number}") else ""
   var time = TypedTime(entry?.time else desk.reading)
   var problem = ""
   var added: List<Text> = []
@@ -31,12 +31,13 @@ pub view PenaltyDialog(first_side: Side, entry: Entry? = none, call: Call? = non
 
   fn read_call() -> Call {
     number = @player else fail Refusal { reason: "Type the player's sweater number." }
+    teammate = if @is_bench { none } else { read_teammate(@served_by) }
     Call {
       side: @side,
       player: number,
       sanction: @sanction,
       infraction: @infraction.trim(),
-      served_by: if @is_bench or @served_by == number { none } else { @served_by },
+      served_by: if teammate == number { none } else { teammate },
     }
   }
 
@@ -59,7 +60,7 @@ pub view PenaltyDialog(first_side: Side, entry: Entry? = none, call: Call? = non
 
   fn save_and_go_on() {
     if not save() { return }
-    (@player, @served_by, @problem) = (none, none, "")
+    (@player, @served_by, @problem) = (none, "", "")
     Window.focus("player")
   }
 
@@ -112,6 +113,16 @@ pub view PenaltyDialog(first_side: Side, entry: Entry? = none, call: Call? = non
       </footer>
     }
   </FormDialog>
+}
+
+// A field that's tied to a number couldn't tell a mistake from a blank.
+fn read_teammate(typed: Str) -> Number? {
+  if typed.is_blank() { return none }
+  if typed.trim().to_int() is some(number) and Number.of(number) is some(teammate) {
+    return teammate
+  }
+
+  fail Refusal { reason: "For Served by, type a sweater number from 0 to 99, or nothing." }
 }
 
 view InfractionField(edit infraction: Text) {
