@@ -1,7 +1,7 @@
-import test_tabs { open_tab, role }
+import test_tabs { BrowserTab, open_tab, role }
 import ../rules/game { Game }
 import ../rules/league { League }
-import ../timekeeper { call_penalty, open_saved, play, text_of }
+import ../timekeeper { call_penalty, open_saved, play, set_clock, text_of }
 
 with test_tabs
 
@@ -18,14 +18,37 @@ test "the teams are named without touching the game" {
   expect text_of(tab, ".next-out") == "Wadena #4 in 2:00"
 }
 
+fn start_new_game(tab: BrowserTab) {
+  tab.click(role(:button, "Game"))
+  tab.click("New game")
+  tab.click("Start the new game")
+}
+
 test "a new game keeps the league's settings, and can be undone" {
   tab = open_saved(Game(league: League { period: 900 }))
   call_penalty(tab, "Home", 4)
   play(tab, 10s)
-  tab.click(role(:button, "Game"))
-  tab.click("New game")
-  tab.click("Start the new game")
+  start_new_game(tab)
   expect text_of(tab, ".game-clock, .time-left") == "15:00" and tab.is_visible("No penalties yet.")
   tab.click("Undo new game")
   expect text_of(tab, ".game-clock, .time-left") == "14:50 | 1:50"
+}
+
+test "a pencil's form doesn't come back for an entry of the next game" {
+  (first, second) = (open_tab("/"), open_tab("/"))
+  call_penalty(first, "Home", 4)
+  first.click("Minor")
+  start_new_game(second)
+  call_penalty(second, "Visitors", 20)
+  expect text_of(first, "dialog h2") == ""
+}
+
+test "the timeline follows a new game, though an earlier period of the last one was chosen" {
+  tab = open_tab("/")
+  tab.click("Try a sample game")
+  tab.click(role(:tab, "1st"))
+  start_new_game(tab)
+  set_clock(tab, "0")
+  tab.click("Set up 2nd period")
+  expect text_of(tab, "[role=tab][aria-selected=true]") == "2nd"
 }
