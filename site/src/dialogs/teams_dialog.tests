@@ -52,3 +52,25 @@ test "the timeline follows a new game, though an earlier period of the last one 
   tab.click("Set up 2nd period")
   expect text_of(tab, "[role=tab][aria-selected=true]") == "2nd"
 }
+
+test "whatever was picked out of the last game, a tab shows the next as a fresh one does" {
+  (first, second) = (open_tab("/"), open_tab("/"))
+  first.click("Try a sample game")
+  first.click(
+    each(
+      role(:tab, "1st"),
+      role(:button, "Change Foam Lake #18 at 1st 15:42"),
+      role(:button, "Change the goal at 1st 14:31"),
+      role(:button, "Minor: Tripping"),
+    )
+  )
+  start_new_game(second)
+  for period in ["2nd", "3rd"] {
+    for player in [4, 7, 9] { call_penalty(second, "Wadena", player) }
+    set_clock(second, "0")
+    second.click("Set up {period} period")
+  }
+
+  shown = "main, dialog, [aria-selected=true]"
+  expect text_of(first, shown) == text_of(open_tab("/"), shown)
+}
