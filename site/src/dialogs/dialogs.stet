@@ -45,8 +45,14 @@ pub view OpenDialog() {
   }
 }
 
-// Nothing is drawn once another tab has removed the entry.
 view RevisionDialog(id: Int) {
+  // Another tab may remove the entry, and a later one may then get its id.
+  task close_when_gone {
+    run while desk.game.entry(id) is none
+
+    close()
+  }
+
   entry = desk.game.entry(id) else return
 
   match entry.event {

@@ -12,6 +12,12 @@ pub view Timeline() {
   var chosen: Int? = none
   live period = min(@chosen else desk.reading.period, desk.reading.period)
 
+  task follow_a_new_game {
+    run while @period == desk.reading.period
+
+    @chosen = none
+  }
+
   <section class="panel timeline screen-only" aria-label="Timeline">
     <header>
       <h2>"Timeline"</h2>
