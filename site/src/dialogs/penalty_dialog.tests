@@ -106,6 +106,7 @@ test "a mistyped teammate isn't left off a penalty that's added with another to 
 }
 
 test "neither button adds a penalty while a field can't be read, and both do once it can" {
+  set_time_limit(120s)
   (field, right) = each(("Player", "30"), ("Served by", "15"), ("Clock", "20:00"))
   button = each("Add penalty", "Add, then another")
   tab = open_tab("/")

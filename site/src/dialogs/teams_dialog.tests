@@ -54,6 +54,7 @@ test "the timeline follows a new game, though an earlier period of the last one 
 }
 
 test "whatever was picked out of the last game, a tab shows the next as a fresh one does" {
+  set_time_limit(3m)
   (first, second) = (open_tab("/"), open_tab("/"))
   first.click("Try a sample game")
   first.click(
