@@ -66,6 +66,18 @@ fn check_forecast(present: Replay, future: Replay) {
   expect future.strengths.filter(it => it.from <= present.box.now) == present.strengths
 }
 
+// With no whistle to come, a player goes on for each skater that a team gets back.
+fn check_returns(present: Replay) {
+  future = present.forecast()
+  for index in present.strengths.size..future.strengths.size {
+    (before, after) = (future.strengths[index - 1], future.strengths[index])
+    for side in Side.all {
+      expect after.skaters(side) - before.skaters(side)
+        == future.door.exits.count(exit => exit.at == after.from and exit.seat.side == side)
+    }
+  }
+}
+
 // Every goal is judged, and is credited with just the minor that it ended.
 fn check_goals(game: Game, present: Replay) {
   var credited = List<Size>()
@@ -87,6 +99,7 @@ fn check_promises(game: Game, now: Instant) {
   (present, future) = (game.replay(game.reading(now)), game.forecast())
   board = Board(present, future, game.is_running(now))
   check_forecast(present, future)
+  check_returns(present)
   check_goals(game, present)
   _ = Chart(game, future, game.period())
   expect sheet.penalty_rows(game, present, future).all(row => row.start != "" and row.end != "")
