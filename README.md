@@ -73,6 +73,27 @@ against yours.
 - **Undoing a whistle** lets the clock catch up as if it had never stopped. Undo's history ends at a
   reload, or at a change from another tab. A running clock runs on while the page is closed.
 
+### Questions for the owner
+
+Each of these can put a wrong time on the sheet or the wrong number of skaters on the ice, and the
+brief doesn't settle it.
+
+1. **Should putting the clock back merge stoppages?** All the entries that it passes get one time.
+   So opposing minors from two whistles then cancel, and a goal no longer ends a minor that moved
+   with it. That's right if the clock ran by mistake between them, and wrong if there was play. The
+   form previews it, but **+1 s** doesn't. The page could ask which it was, or keep their spacing.
+2. **Should new settings rewrite what's past?** Changing the length of a minor for the next game
+   changes the actual ends on a finished game's sheet. They could apply only from then on.
+3. **Should a goal in the very second that a minor runs out end the next one?** It does, so a goal
+   exactly two minutes into a double minor wipes out the second half. It could end the first.
+4. **Should a running misconduct pause for its player's later minor?** It doesn't, so they're back
+   two minutes sooner than if the two were served in turn.
+5. **Should matching prefer the minor of a player who also has a misconduct?** It doesn't, so a sub
+   may sit where the other choice needed none.
+6. **Should "15" mean 15:00 in the last minute too?** It does, though a scoreboard may show 0:15
+   that way. The forms could insist on minutes and seconds.
+7. **Should New game keep the last sheet?** It warns, and after a reload the sheet is gone for good.
+
 ## What's proved
 
 The rules are in site/src/rules, and the sheet is site/src/sheet.stet. These hold for every call
@@ -130,7 +151,8 @@ that second of play. Writing them as text is only tested.
 
 ## What's checked as it runs
 
-- A saved game is refused if its values are out of range or its entries' ids are out of order.
+- A saved game is refused if a value is out of range or its entries' ids are out of order. Its
+  entries' times aren't checked against its clock or its periods. Only the forms do that.
 - A correction must be within the period's length. The form and the nudges see to that first.
 
 ## What's only tested
