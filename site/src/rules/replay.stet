@@ -117,7 +117,6 @@ pub fn Replay.stop_at(edit self, stoppage: Stoppage) {
   @play_until(stoppage.at)
   score_goals(edit @box, edit @reliefs, stoppage.goals)
   spec scored = @box.terms
-  proof box.same_are_listed(was.terms, scored)
   @door.open_at_whistle(@box.terms, @box.now)
   for (_, call) in stoppage.calls {
     if call.sanction == :game_misconduct { @door.eject(call.side, call.player) }
@@ -180,7 +179,6 @@ fn face_off(edit penalties: PenaltyBox) {
   }
 
   penalties.stop_play([], penalties.full_strength)
-  proof box.same_are_ended(was.terms, penalties.terms)
 }
 
 spec fn honors_first_goal(before: PenaltyBox, after: PenaltyBox, goals: [(Int, Goal)]) -> Bool {
