@@ -1,5 +1,5 @@
 import test_tabs { css, open_tab, wait }
-import ../timekeeper { call_penalty, clock_shows, play, set_clock, text_of }
+import ../timekeeper { call_penalty, clock_shows, play, set_clock, sheet_rows, text_of }
 
 with test_tabs
 
@@ -59,4 +59,47 @@ test "a correction that jumps over a release says who's overdue" {
   call_penalty(tab, "Home", 7, "major")
   set_clock(tab, "17:30")
   expect tab.is_visible("Overdue: let out Home #4.")
+}
+
+test "minors from two stoppages don't match when the clock is put back past both" {
+  tab = open_tab("/")
+  play(tab, 60s)
+  call_penalty(tab, "Home", 4)
+  play(tab, 5s)
+  call_penalty(tab, "Visitors", 7)
+  if each(true, false) {
+    set_clock(tab, "19:05")
+  } else {
+    for _ in 0..10 { tab.click("Put a second back") }
+  }
+
+  if each(false, true) { tab.reload() }
+  expect text_of(tab, ".strength") == "4 on 4"
+  expect text_of(tab, ".release") == "Out at 17:05 | Out at 17:05"
+  expect sheet_rows(tab, "penalties") == [
+    "Home | #4 | Minor | 2:00 | 1st 19:05 | 1st 19:05 | due 1st 17:05 | Running",
+    "Visitors | #7 | Minor | 2:00 | 1st 19:05 | 1st 19:05 | due 1st 17:05 | Running",
+  ]
+}
+
+test "a minor that's entered after a correction matches one at that time" {
+  tab = open_tab("/")
+  play(tab, 60s)
+  call_penalty(tab, "Home", 4)
+  play(tab, 5s)
+  set_clock(tab, "19:00")
+  call_penalty(tab, "Visitors", 7)
+  expect text_of(tab, ".strength") == "5 on 5"
+}
+
+test "a player whom a goal freed stays out when the clock is put back past both" {
+  tab = open_tab("/")
+  play(tab, 60s)
+  call_penalty(tab, "Home", 4)
+  play(tab, 8s)
+  tab.click("Goal for Visitors")
+  set_clock(tab, "19:02")
+  expect text_of(tab, ".strength, .occupant") == "5 on 5"
+  expect text_of(tab, ".penalties .time") == "1st 19:02 | 1st 19:02"
+  expect sheet_rows(tab, "goals") == ["Visitors | 1st 19:02 | 0–1 | Ends #4's minor"]
 }
