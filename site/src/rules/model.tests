@@ -246,3 +246,49 @@ test "a game agrees with the countdown at each second, through overtime" (
     }
   }
 }
+
+type Nudge = Int where -12 <= it <= 3
+type Tap = step(Step) | correct(Nudge)
+type Taps = List<Tap> where it.size <= 30
+
+// The model takes one stoppage after another, even with no play between them.
+fn counted_down(stoppages: [(Int, Step)], until: Int) -> Model {
+  var model = Model { third_waits: true }
+  for (at, step) in stoppages {
+    while model.now < at { model.tick() }
+    model.follow(step)
+  }
+
+  while model.now < until { model.tick() }
+  model
+}
+
+test "corrections change only the playing time between stoppages" (taps: Taps) {
+  var game =
+    Game(league: League { minor: minor_length, major: major_length, misconduct: misconduct_length })
+
+  var stoppages = List<(Int, Step)>(), played = 0
+  for tap in taps {
+    match tap {
+      :step(step) => {
+        played += if step is :play(shift) { Int(shift) } else { 1 }
+        game.correct_clock(game.period_length() - played, false, 0)
+        for event in events_of(step) { game.record(game.reading(0), event) }
+        if step is not :play(_) { stoppages.push((played, step)) }
+      }
+      :correct(seconds) => {
+        corrected = max(0, played + seconds)
+        game.correct_clock(game.period_length() - corrected, true, 0)
+        for edit stoppage in stoppages {
+          if stoppage.0 >= min(played, corrected) { stoppage.0 = corrected }
+        }
+
+        played = corrected
+      }
+    }
+
+    (replay, model) = (game.replay(game.reading(0)), counted_down(stoppages, played))
+    expect replay.box.terms.map(it => (it.side, it.costs_a_skater(), it.start(), it.end()))
+      == model.timers.map(it => (it.side, it.is_on_board, it.start, it.end))
+  }
+}
