@@ -46,15 +46,14 @@ against yours.
 - **Leaving the box.** A player goes on during play only if the team is owed a skater. So the first
   of three stacked waits for a whistle or for the second's time to end, and misconducts and
   cancelled penalties wait for a whistle. The end of a period counts as one.
-- **Matching.** Penalties with the same clock time match in pairs, minor with minor and major with
+- **Matching.** Penalties at one stoppage match in pairs, minor with minor and major with
   major. If there's a choice, the page leaves the team the fewest players short, then avoids
   cancelling only some of a player's penalties, and then cancels those that were entered first.
   There's no way to enter a captain's choice.
 - **Goals.** A goal against the team with fewer skaters ends its running minor with the least left,
   which may be half of a double minor. It doesn't end a cancelled or 4 on 4 minor, or one that's
-  called at the same stoppage. A penalty shot ends nothing. A minor that runs out in the same second
-  as a goal is over before it. A second tap on Goal at the same clock time is refused. If a goal
-  washes out a delayed call, don't enter that minor.
+  called at the same stoppage. A penalty shot ends nothing. A second tap on Goal at the same clock
+  time is refused. If a goal washes out a delayed call, don't enter that minor.
 - **Order.** One player's penalties run back to back, and one person sits for all that cost a
   skater. Of those at one stoppage, a player's major is first and their misconduct last, but any
   that cost a skater go before any that are cancelled. Teammates who have only minors start before
@@ -73,26 +72,32 @@ against yours.
 - **Undoing a whistle** lets the clock catch up as if it had never stopped. Undo's history ends at a
   reload, or at a change from another tab. A running clock runs on while the page is closed.
 
+### Settled by the owner
+
+- **Stoppages stay separate,** and in their order, even when a correction brings them to one clock
+  time. Their penalties don't match, and a goal at the later may end a minor from the earlier. A new
+  entry, or one whose time is changed by its pencil, joins the last stoppage at that time that has a
+  goal or a penalty. One at the top of a period can also join the stoppage at the last buzzer. In a
+  game that was saved before this rule, entries with one clock time are one stoppage.
+- **If the clock ran by mistake between two entries,** correcting it doesn't make them one stoppage.
+  Correct it, remove the second entry, and enter that again.
+- **A minor that runs out in the second of a goal** is over before it. So a goal exactly two minutes
+  into a double minor ends the second half.
+- **New game keeps no old sheet.** It warns first, and after a reload it can't be undone.
+
 ### Questions for the owner
 
 Each of these can put a wrong time on the sheet or the wrong number of skaters on the ice, and the
 brief doesn't settle it.
 
-1. **Should putting the clock back merge stoppages?** All the entries that it passes get one time.
-   So opposing minors from two whistles then cancel, and a goal no longer ends a minor that moved
-   with it. That's right if the clock ran by mistake between them, and wrong if there was play. The
-   form previews it, but **+1 s** doesn't. The page could ask which it was, or keep their spacing.
 2. **Should new settings rewrite what's past?** Changing the length of a minor for the next game
    changes the actual ends on a finished game's sheet. They could apply only from then on.
-3. **Should a goal in the very second that a minor runs out end the next one?** It does, so a goal
-   exactly two minutes into a double minor wipes out the second half. It could end the first.
 4. **Should a running misconduct pause for its player's later minor?** It doesn't, so they're back
    two minutes sooner than if the two were served in turn.
 5. **Should matching prefer the minor of a player who also has a misconduct?** It doesn't, so a sub
    may sit where the other choice needed none.
 6. **Should "15" mean 15:00 in the last minute too?** It does, though a scoreboard may show 0:15
    that way. The forms could insist on minutes and seconds.
-7. **Should New game keep the last sheet?** It warns, and after a reload the sheet is gone for good.
 
 ## What's proved
 
@@ -137,8 +142,11 @@ that returns. That the calls do return, with no panic, is only tested.
 **Of corrections and edits:**
 
 - After a correction the clock shows the time that was asked for. An entry moves only if it would be
-  in the future, or it's at the stopped clock's whistle and was asked to, and then it does move to
-  the new time. The box is then at that time, and all of the above holds of the corrected log.
+  in the future, or it's at or past the stopped clock's whistle and was asked to, and then it does
+  move to the new time. The box is then at that time, and all of the above holds of the corrected log.
+- A correction never joins two stoppages, never reverses two, and never parts entries that share a
+  stoppage and a clock time. Calls are matched only with those of their own stoppage, and stoppages
+  are sorted by their order. An entry's pencil moves it to another stoppage only by changing its time.
 - Changing or removing an entry touches no other. Nothing else that's done to a game loses an entry,
   apart from replacing the whole game, as Undo does. New settings leave the length and the clock of
   a period that's under way alone.
@@ -157,9 +165,9 @@ that second of play. Writing them as text is only tested.
 
 ## What's only tested
 
-- That every goal, whistle and period's end in the log reaches the box, and that calls with the same
-  time share a stoppage. Starts, ends and strength are compared with a separate second-by-second
-  model on random games, through overtime.
+- That every goal, whistle and period's end in the log reaches the box, and that a stoppage's calls
+  reach it together. Starts, ends and strength are compared with a separate second-by-second model
+  on random games, through overtime and through corrections.
 - That the forecast goes on from the box as it stands, that there's always someone to go on for a
   skater regained, and that each goal is credited with the right minor. Other random games check
   these, with corrections and edits.

@@ -5,7 +5,7 @@ import widgets/toasts
 import ./rules/clock { Instant, Seconds }
 import ./rules/board { Board }
 import ./rules/box { Goal }
-import ./rules/game { Entry, Game, Teams }
+import ./rules/game { Event, Game, Teams }
 import ./rules/league { League }
 import ./rules/penalty { Call, Side }
 import ./rules/periods { Reading }
@@ -120,7 +120,9 @@ pub fn add_goal(side: Side) {
   change("goal", (it, at) => it.record(it.reading(at), :goal(Goal { side })))
 }
 
-pub fn revise(entry: Entry) { change("edit", (it, _) => it.revise(entry)) }
+pub fn revise(id: Int, time: Reading, event: Event) {
+  change("edit", (it, _) => it.revise(id, time, event))
+}
 
 pub fn remove(id: Int) { change("removal", (it, _) => it.remove(id)) }
 

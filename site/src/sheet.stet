@@ -26,7 +26,7 @@ pub data GoalRow { id: Int, side: Side, team: Text, time: Text, score: Text, eff
 pub GoalRow is fields.Fields
 
 fn in_order(game: Game) -> List<Entry> {
-  game.entries.sorted_by(entry => (entry.time.period, -entry.time.left))
+  game.entries.sorted_by(entry => (entry.time.period, -entry.time.left, entry.rank))
 }
 
 pub fn penalty_rows(game: Game, present: Replay, future: Replay) -> List<PenaltyRow> {

@@ -19,3 +19,11 @@ test "a minor that starts and is ended by a goal at the buzzer doesn't start aft
   if each(false, true) { game.finish(0) }
   expect times(game)[2] == "1st 0:00 to 1st 0:00"
 }
+
+test "goals that a correction brings to one time are listed as they were scored" {
+  var game = Game()
+  game.record(Reading { period: 1, left: 60 }, :goal(Goal { side: :home }))
+  game.record(Reading { period: 1, left: 70 }, :goal(Goal { side: :visitor }))
+  game.correct_clock(80, false, 0)
+  expect goal_rows(game, game.replay(game.reading(0))).map(row => row.score) == ["0–1", "1–1"]
+}

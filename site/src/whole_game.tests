@@ -51,9 +51,8 @@ fn take_step(edit game: Game, edit now: Instant, step: Step) {
       game.begin_next_period(now)
     }
     :move_back(pick, left) => {
-      var entry = pencil(game, pick) else return
-      entry.time.left = max(left, entry.time.left)
-      game.revise(entry)
+      entry = pencil(game, pick) else return
+      game.revise(entry.id, Reading { ..entry.time, left: max(left, entry.time.left) }, entry.event)
     }
     :remove(pick) => game.remove(pencil(game, pick)?.id else return)
   }

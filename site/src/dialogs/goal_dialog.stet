@@ -16,7 +16,7 @@ pub view GoalDialog(entry: Entry, goal: Goal) {
       return
     }
 
-    desk.revise(Entry { id: entry.id, time: reading, event: :goal(@draft) })
+    desk.revise(entry.id, reading, :goal(@draft))
     dialogs.close()
   }
 

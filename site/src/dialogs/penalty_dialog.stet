@@ -49,7 +49,7 @@ pub view PenaltyDialog(first_side: Side, entry: Entry? = none, call: Call? = non
     }
 
     if entry is some(saved) {
-      desk.revise(Entry { id: saved.id, time: reading, event: :penalty(typed) })
+      desk.revise(saved.id, reading, :penalty(typed))
     } else {
       desk.add_penalty(reading, typed)
       @added.push("{desk.team(typed.side)} #{typed.player}")

@@ -10,7 +10,21 @@ import ./replay { Replay, Stoppage, goals_against }
 part proofs/game
 
 pub type Event = whistle | goal(Goal) | penalty(Call)
-pub data Entry { key id: Int, time: Reading, event: Event }
+
+// A correction can bring several stoppages to one time. `rank` keeps them apart, and in order.
+pub data Entry { key id: Int, time: Reading, event: Event, rank: Int = 0 }
+
+// Entries with the same place share a stoppage, and stoppages are in the order of their places.
+fn Entry.place(self, schedule: Schedule) -> (Int, Int) { (schedule.elapsed(@time), @rank) }
+
+spec fn Entry.is_before(self, other: Entry, schedule: Schedule) -> Bool {
+  (mine, theirs) = (schedule.played(@time), schedule.played(other.time))
+  mine < theirs or (mine == theirs and @rank < other.rank)
+}
+
+spec fn Entry.is_with(self, other: Entry, schedule: Schedule) -> Bool {
+  schedule.played(@time) == schedule.played(other.time) and @rank == other.rank
+}
 
 pub data Teams { home: Text = "Home", visitor: Text = "Visitors" }
 
@@ -90,7 +104,7 @@ pub fn Game.whistle(edit self, now: Instant) {
   claim every later: Instant { not @is_running(later) }
   claim any entry in @entries { entry.time == @reading(now) and entry.event == :whistle }
   claim @entries == old @entries
-    or @entries == old @entries + [Entry { id: old @next_id, time: @reading(now), event: :whistle }]
+    or @entries == old @entries + [(old self).entry_at(old @next_id, @reading(now), :whistle)]
 
   @clock.stop(now)
   time = @reading(now)
@@ -99,19 +113,51 @@ pub fn Game.whistle(edit self, now: Instant) {
   }
 }
 
-pub fn Game.record(edit self, time: Reading, event: Event) {
-  claim @entries == old @entries + [Entry { id: old @next_id, time, event }]
+// Makes an entry that joins the last stoppage at its time that has a goal or a penalty.
+fn Game.entry_at(self, id: Int, time: Reading, event: Event) -> Entry {
+  claim result == Entry { id, time, event, rank: result.rank }
+  claim every other in @entries { not @may_join(time, other) or other.rank <= result.rank }
+  claim if @entries.any(other => @may_join(time, other)) {
+    any other in @entries { @may_join(time, other) and other.rank == result.rank }
+  }
 
-  @entries.push(Entry { id: @next_id, time, event })
+  rank = @entries.filter(other => @may_join(time, other)).map(other => other.rank).max() else 0
+  Entry { id, time, event, rank }
+}
+
+// No time is played between a buzzer and the next faceoff, so the top of a period joins the buzzer.
+fn Game.may_join(self, time: Reading, other: Entry) -> Bool {
+  is_at_last_buzzer = time.left == @schedule().length(time.period)
+    and other.time.period == time.period - 1
+    and other.time.left == 0
+  other.event != :whistle and (other.time == time or is_at_last_buzzer)
+}
+
+pub fn Game.record(edit self, time: Reading, event: Event) {
+  claim @entries == old @entries + [(old self).entry_at(old @next_id, time, event)]
+
+  @entries.push(@entry_at(@next_id, time, event))
   @next_id += 1
 }
 
-pub fn Game.revise(edit self, revised: Entry) {
-  claim @entries
-    == (old @entries).map(entry => if entry.id == revised.id { revised } else { entry })
+// An entry stays at its own stoppage unless its time is changed.
+pub fn Game.revise(edit self, id: Int, time: Reading, event: Event) {
+  claim @entries.size == old @entries.size
+  claim every index, entry in old @entries {
+    @entries[index]
+      == if entry.id != id {
+        entry
+      } else if entry.time == time {
+        Entry { ..entry, event }
+      } else {
+        (old self).entry_at(id, time, event)
+      }
+  }
 
+  moved = @entry_at(id, time, event)
   for edit entry in @entries {
-    if entry.id == revised.id { entry = revised }
+    if entry.id != id { continue }
+    if entry.time == time { entry.event = event } else { entry = moved }
   }
 }
 
@@ -144,10 +190,12 @@ pub fn Game.correct_clock(edit self, left: Seconds, moves_stoppage: Bool, now: I
   claim every index, entry in was.entries {
     is_overtaken = entry.time.period > was.period()
       or (entry.time.period == was.period() and entry.time.left < left)
-    is_at_this_whistle = entry.time == was.reading(now) and not was.is_running(now)
-    moves = is_overtaken or (moves_stoppage and is_at_this_whistle)
+    is_since_this_whistle = not was.reading(now).is_after(entry.time) and not was.is_running(now)
+    moves = is_overtaken or (moves_stoppage and is_since_this_whistle)
     @entries[index].time == if moves { @reading(now) } else { entry.time }
   }
+
+  claim keeps_stoppages(was.entries, @entries, was.schedule())
 
   claim every entry in @entries[was.entries.size..] {
     entry.event == :whistle and not was.is_running(now)
@@ -166,13 +214,73 @@ pub fn Game.correct_clock(edit self, left: Seconds, moves_stoppage: Bool, now: I
 
   (from, to) = (@reading(now), Reading { period: @period(), left })
   is_stopped = not @is_running(now)
-  for edit entry in @entries {
-    follows = is_stopped and moves_stoppage and entry.time == from
-    if follows or entry.time.is_after(to) { entry.time = to }
+  carried_from: Reading? = if is_stopped and moves_stoppage and to.is_after(from) {
+    from
+  } else {
+    none
   }
 
+  @entries = moved_to(to, carried_from, @entries, @schedule())
   @clock.set(left, now)
   if is_stopped { @whistle(now) }
+}
+
+// Whether separate stoppages are still separate and in their order, and each is still together.
+spec fn keeps_stoppages(before: [Entry], after: [Entry], schedule: Schedule) -> Bool {
+  before.size <= after.size and every first, a in before {
+    every second, b in before {
+      if a.is_with(b, schedule) {
+        a.time != b.time or after[first].is_with(after[second], schedule)
+      } else if a.is_before(b, schedule) and not a.time.is_after(b.time) {
+        after[first].is_before(after[second], schedule)
+      } else {
+        not after[first].is_with(after[second], schedule)
+      }
+    }
+  }
+}
+
+// Those that move are ranked after all that don't, and among themselves as they stood.
+fn moved_to(
+  to: Reading,
+  carried_from: Reading?,
+  entries: [Entry],
+  schedule: Schedule,
+) -> List<Entry> {
+  proved require to.left <= schedule.length(to.period)
+  claim result.size == entries.size and keeps_stoppages(entries, result, schedule)
+  claim every index, entry in entries {
+    result[index]
+      == if has_to_move(entry, to, carried_from) {
+        Entry { ..entry, time: to, rank: result[index].rank }
+      } else {
+        entry
+      }
+  }
+
+  places = entries.map(entry => entry.place(schedule))
+  last_rank = entries.map(entry => entry.rank).max() else 0
+  prove every entry in entries {
+    entry.time.is_after(to) or schedule.played(entry.time) <= schedule.played(to)
+  } by {
+    periods.readings_keep_order(schedule, entry.time, to)
+  }
+
+  prove every a in places {
+    every b in places {
+      not a < b or places.count(it => it < a) < places.count(it => it < b)
+    }
+  }
+
+  entries.map(entry => {
+    if not has_to_move(entry, to, carried_from) { return entry }
+    own = entry.place(schedule)
+    Entry { ..entry, time: to, rank: last_rank + 1 + places.count(it => it < own) }
+  })
+}
+
+fn has_to_move(entry: Entry, to: Reading, carried_from: Reading?) -> Bool {
+  entry.time.is_after(to) or (carried_from is some(from) and not from.is_after(entry.time))
 }
 
 pub fn Game.begin_next_period(edit self, now: Instant) {
@@ -326,10 +434,12 @@ pub fn Game.forecast(self) -> Replay {
   future
 }
 
-// Entries with the same time share a stoppage, and the end of each period is one too.
+// Entries with the same place share a stoppage, and the end of each period is one too.
 fn Game.stoppages(self) -> List<Stoppage> {
   claim every later in 0..result.size {
-    every earlier in 0..later { result[earlier].at <= result[later].at }
+    every earlier in 0..later {
+      (result[earlier].at, result[earlier].rank) <= (result[later].at, result[later].rank)
+    }
   }
 
   claim every stoppage in result { stoppage.skaters == @skaters_from(stoppage.at) }
@@ -347,18 +457,22 @@ fn Game.stoppages(self) -> List<Stoppage> {
   }
 
   schedule = @schedule()
-  var found = Map<Int, Stoppage>()
+  var found = Map<(Int, Int), Stoppage>()
   for period in 1..=@period() {
     invariant every key, it in found {
-      it == Stoppage { at: key, skaters: it.skaters } and it.skaters == @skaters_from(key)
+      it == Stoppage { at: key.0, rank: key.1, skaters: it.skaters }
+        and it.skaters == @skaters_from(key.0)
     }
 
-    found[schedule.end(period)] = @bare_stoppage(schedule.end(period))
+    found[(schedule.end(period), 0)] = @bare_stoppage(schedule.end(period), 0)
   }
 
   for done, entry in @entries {
-    invariant every key, it in found { it.skaters == @skaters_from(key) }
-    invariant every key, it in found { it.at == key and is_logged(it, @entries, schedule) }
+    invariant every key, it in found { it.skaters == @skaters_from(key.0) }
+    invariant every key, it in found {
+      (it.at, it.rank) == key and is_logged(it, @entries, schedule)
+    }
+
     invariant every id: Int {
       every until: Int {
         terms_called(found.values(), id, until)
@@ -373,8 +487,8 @@ fn Game.stoppages(self) -> List<Stoppage> {
       }
     }
 
-    at = schedule.elapsed(entry.time)
-    edit stoppage = found.get_or_insert(at, @bare_stoppage(at))
+    (at, rank) = entry.place(schedule)
+    edit stoppage = found.get_or_insert((at, rank), @bare_stoppage(at, rank))
     match entry.event {
       :whistle => {}
       :goal(goal) => stoppage.goals.push((entry.id, goal))
@@ -382,16 +496,17 @@ fn Game.stoppages(self) -> List<Stoppage> {
     }
   }
 
-  found.values().sorted_by(stoppage => stoppage.at)
+  found.values().sorted_by(stoppage => (stoppage.at, stoppage.rank))
 }
 
 spec fn Game.skaters_from(self, time: Int) -> Int {
   if @period() <= 3 or time < @schedule().seconds_through(3) { 5 } else { @league.overtime_skaters }
 }
 
-fn Game.bare_stoppage(self, at: Int) -> Stoppage {
-  claim result == Stoppage { at, skaters: result.skaters } and result.skaters == @skaters_from(at)
+fn Game.bare_stoppage(self, at: Int, rank: Int) -> Stoppage {
+  claim result == Stoppage { at, rank, skaters: result.skaters }
+    and result.skaters == @skaters_from(at)
 
   is_overtime = @period() > regulation_periods and at >= @schedule().end(regulation_periods)
-  Stoppage { at, skaters: if is_overtime { @league.overtime_skaters } else { most_skaters } }
+  Stoppage { at, rank, skaters: if is_overtime { @league.overtime_skaters } else { most_skaters } }
 }

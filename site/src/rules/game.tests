@@ -153,3 +153,73 @@ test "the clock of a game that's over doesn't start" {
   game.start_clock(40_000)
   expect game.reading(50_000) == at(1, "19:30")
 }
+
+// The player of each term that's been cancelled.
+fn Game.matched(self) -> List<Int> {
+  @forecast().box.terms.filter(term => term.effect == :cancelled).map(term => Int(term.player))
+}
+
+// Home's 4 and then Home's 7 were called at two stoppages, which are now both at 19:05.
+fn brought_together() -> Game {
+  var game = Game()
+  game.record(at(1, "19:00"), :penalty(home(4)))
+  game.record(at(1, "18:55"), :penalty(home(7)))
+  game.correct_clock(19 * 60 + 5, false, 0)
+  game
+}
+
+test "a new entry, or one that a pencil moves, joins the last stoppage at its time" {
+  var game = brought_together()
+  first_time = each("19:05", "19:30")
+  game.record(at(1, first_time), :penalty(visitor(20)))
+  game.revise(game.next_id - 1, at(1, "19:05"), :penalty(visitor(20)))
+  expect game.matched() == [7, 20]
+}
+
+test "a pencil that leaves the time alone leaves an entry at its own stoppage" {
+  var game = brought_together()
+  game.revise(1, at(1, "19:05"), :penalty(visitor(20)))
+  expect game.matched() == [] and game.strength(0) == "4 on 4"
+}
+
+test "a penalty that's removed and entered again matches the one before it" {
+  var game = brought_together()
+  game.remove(2)
+  game.record(at(1, "19:05"), :penalty(visitor(20)))
+  expect game.matched() == [4, 20]
+}
+
+test "the top of a period is the buzzer's stoppage, but not for what a correction brings there" {
+  (left, matched) = each(("20:00", 2), ("19:55", 0))
+  var game = Game()
+  game.record(at(1, "0:01"), :penalty(home(4)))
+  game.correct_clock(1, false, 0)
+  game.correct_clock(0, true, 0)
+  game.begin_next_period(0)
+  game.record(at(2, left), :penalty(visitor(20)))
+  game.correct_clock(20 * 60, false, 0)
+  expect game.matched().size == matched
+}
+
+test "a nudge doesn't jump an entry that the device's time has left ahead of the clock" {
+  var game = Game()
+  game.start_clock(0)
+  game.record(game.reading(31_000), :goal(Goal { side: :visitor }))
+  game.whistle(30_000)
+  game.record(game.reading(30_000), :penalty(home(4)))
+  game.correct_clock(19 * 60 + 20, true, 30_000)
+  expect game.strength(30_000) == "5 on 5"
+}
+
+test "in an earlier save, entries with one time are one stoppage" {
+  var game = json.decode<Game>(
+    first_release_save.replace(
+      `"left":1170},"event":"whistle"`,
+      `"left":1200},"event":{"penalty":{"side":"visitor","player":7,"sanction":"minor"}}`,
+    )
+  )
+
+  expect game.matched() == [4, 7]
+  game.correct_clock(20 * 60, false, 0)
+  expect game.matched() == [4, 7]
+}

@@ -5,9 +5,11 @@ import ./door { Door }
 import ./league { League, Skaters, most_skaters }
 import ./penalty { Call, Side, Term, term_count }
 
-// All that happened at one time on the clock. Each goal and call comes with its entry's id.
+// All that happened at one stop in play. Each goal and call comes with its entry's id, and `rank`
+// orders the stoppages that have one time.
 pub data Stoppage {
   at: Int,
+  rank: Int = 0,
   skaters: Skaters = most_skaters,
   goals: List<(Int, Goal)> = [],
   calls: List<(Int, Call)> = [],
@@ -162,7 +164,7 @@ fn score_goals(edit penalties: PenaltyBox, edit reliefs: Map<Int, Relief>, goals
   for done, (id, goal) in goals {
     invariant if done == 0 { penalties == was } else { honors_first_goal(was, penalties, goals) }
 
-    // A correction can put two goals at one time, but there was a faceoff between them.
+    // A pencil can put two goals at one stoppage, but there was a faceoff between them.
     if done > 0 { face_off(edit penalties) }
     reliefs[id] = penalties.score(goal)
   }

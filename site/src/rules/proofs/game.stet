@@ -19,6 +19,7 @@ spec fn is_logged(stoppage: Stoppage, entries: [Entry], schedule: Schedule) -> B
       entry.id == id
         and entry.event == :penalty(call)
         and schedule.played(entry.time) == stoppage.at
+        and entry.rank == stoppage.rank
     }
   }
 }
