@@ -103,3 +103,17 @@ test "a player whom a goal freed stays out when the clock is put back past both"
   expect text_of(tab, ".penalties .time") == "1st 19:02 | 1st 19:02"
   expect sheet_rows(tab, "goals") == ["Visitors | 1st 19:02 | 0–1 | Ends #4's minor"]
 }
+
+test "15 alone is refused, since a scoreboard shows 0:15 that way" {
+  tab = open_tab("/")
+  set_clock(tab, "3:00")
+  call_penalty(tab, "Home", 4)
+  play(tab, 160s)
+  set_clock(tab, "15")
+  expect clock_shows(tab) == "0:20" and text_of(tab, ".penalties .time") == "1st 3:00 | 1st 1:00"
+  expect tab.is_visible("Type minutes and seconds, such as 15:00 or 0:15.")
+  (typed, shown) = each(("0:15", "0:15"), ("015", "0:15"), ("1500", "15:00"), ("0", "0:00"))
+  tab.type("The scoreboard shows", typed)
+  tab.click("Set the clock")
+  expect clock_shows(tab) == shown
+}
