@@ -35,8 +35,13 @@ test "setting the device's time back doesn't add time to the period" {
 test "times are read as people type them" {
   expect parse(each("12:34", " 12.34 ", "1234")) == 754
   expect parse(each("0:45", ":45", "045")) == 45
-  expect parse("2") == 120
   expect parse(each("", ":", "1:5", "1:60", "175", "-1:00", "61:00", "1:2:3", "soon")) is none
+}
+
+test "one or two digits alone are a clock time only if they're zero" {
+  number = each(0..=99)
+  expect parse("{number}") == parse(number.zero_pad(2))
+  expect parse("{number}") == if number == 0 { some(0) } else { none }
 }
 
 test "a time reads back as it's shown" (seconds: Seconds) {
