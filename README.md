@@ -81,6 +81,8 @@ against yours.
   game that was saved before this rule, entries with one clock time are one stoppage.
 - **If the clock ran by mistake between two entries,** correcting it doesn't make them one stoppage.
   Correct it, remove the second entry, and enter that again.
+- **A clock time needs minutes and seconds,** as in "0:15", "015" or "1500". One or two digits alone
+  are refused, other than zero. In League settings they're whole minutes.
 - **A minor that runs out in the second of a goal** is over before it. So a goal exactly two minutes
   into a double minor ends the second half.
 - **New game keeps no old sheet.** It warns first, and after a reload it can't be undone.
@@ -96,8 +98,6 @@ brief doesn't settle it.
    two minutes sooner than if the two were served in turn.
 5. **Should matching prefer the minor of a player who also has a misconduct?** It doesn't, so a sub
    may sit where the other choice needed none.
-6. **Should "15" mean 15:00 in the last minute too?** It does, though a scoreboard may show 0:15
-   that way. The forms could insist on minutes and seconds.
 
 ## What's proved
 

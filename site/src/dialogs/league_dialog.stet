@@ -57,7 +57,7 @@ pub view LeagueDialog() {
 }
 
 fn read_length(typed: Str, what: Str) -> Length {
-  if clock.parse(typed) is some(seconds) and seconds > 0 { return seconds }
+  if clock.parse_length(typed) is some(seconds) and seconds > 0 { return seconds }
   fail Refusal { reason: "Type the length of {what} as a time from 0:01 to 60:00." }
 }
 

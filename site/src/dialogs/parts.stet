@@ -72,6 +72,10 @@ pub fn read_time(typed: TypedTime) -> Reading {
     return Reading { period: typed.period, left }
   }
 
+  if clock.is_ambiguous(typed.left) {
+    fail Refusal { reason: "Type minutes and seconds, such as 15:00 or 0:15." }
+  }
+
   fail Refusal { reason: "Type a time from 0:00 to {clock.format(length)}." }
 }
 

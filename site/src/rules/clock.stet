@@ -75,9 +75,20 @@ pub fn GameClock.set(edit self, seconds: Seconds, now: Instant) {
 
 pub fn format(seconds: Int) -> Text { "{seconds / 60}:{(seconds % 60).zero_pad(2)}" }
 
+// A scoreboard shows 0:15 as "15", so one or two digits alone could be minutes or seconds.
+pub fn is_ambiguous(typed: Str) -> Bool {
+  text = typed.trim()
+  text.size <= 2 and digits(text) is some(number) and number > 0
+}
+
+// Reads a time on the clock.
+pub fn parse(typed: Str) -> Seconds? {
+  if is_ambiguous(typed) { none } else { parse_length(typed) }
+}
+
 // Reads "12:34". A phone's number pad has no colon, so "12.34" and "1234" are the same, and one or
 // two digits alone are whole minutes.
-pub fn parse(typed: Str) -> Seconds? {
+pub fn parse_length(typed: Str) -> Seconds? {
   text = typed.trim().replace(".", ":")
   (before, after) = text.cut(':')
   if after is some(seconds) {

@@ -34,6 +34,7 @@ test "setting the device's time back doesn't add time to the period" {
 
 test "times are read as people type them" {
   expect parse(each("12:34", " 12.34 ", "1234")) == 754
+  expect parse_length("2") == 120
   expect parse(each("0:45", ":45", "045")) == 45
   expect parse(each("", ":", "1:5", "1:60", "175", "-1:00", "61:00", "1:2:3", "soon")) is none
 }
