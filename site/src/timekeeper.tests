@@ -1,6 +1,6 @@
 // What a timekeeper does and reads, for the page tests.
 import json
-import test_tabs { BrowserTab, css, open_tab, wait }
+import test_tabs { BrowserTab, css, open_tab, role, wait }
 import ./rules/game { Game }
 
 pub fn open_saved(game: Game) -> BrowserTab {
@@ -33,6 +33,16 @@ pub fn set_clock(tab: BrowserTab, left: Str) {
   tab.click("Correct the clock")
   tab.type("The scoreboard shows", left)
   tab.click("Set the clock")
+}
+
+pub fn pick_from_menu(tab: BrowserTab, item: Str) {
+  tab.click(role(:button, "Game"))
+  tab.click(item)
+}
+
+pub fn start_new_game(tab: BrowserTab) {
+  pick_from_menu(tab, "New game")
+  tab.click("Start the new game")
 }
 
 // The rows of the game sheet's "penalties" or "goals".

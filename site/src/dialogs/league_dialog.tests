@@ -1,5 +1,7 @@
 import test_tabs { BrowserTab, open_tab, role }
-import ../timekeeper { call_penalty, clock_shows, play, set_clock, text_of }
+import ../timekeeper {
+  call_penalty, clock_shows, pick_from_menu, play, set_clock, sheet_rows, start_new_game, text_of,
+}
 
 with test_tabs
 
@@ -68,4 +70,25 @@ test "nothing is saved from a form that has a bad length" {
   expect tab.is_visible("Type the length of a minor as a time from 0:01 to 60:00.")
   tab.click("Cancel")
   expect clock_shows(tab) == "20:00"
+}
+
+// A game with one minor, after which Minor has been set to 1:30.
+fn with_settings_for_the_next_game() -> BrowserTab {
+  tab = open_tab("/")
+  call_penalty(tab, "Home", 4)
+  play(tab, 3m)
+  pick_from_menu(tab, "End the game now")
+  set(tab, "Minor", "1:30")
+  tab
+}
+
+test "settings that are saved after a game are for the next, even if it's resumed" {
+  tab = with_settings_for_the_next_game()
+  if each(false, true) { pick_from_menu(tab, "Resume the game") }
+  tab.reload()
+  expect sheet_rows(tab, "penalties")
+    == ["Home | #4 | Minor | 2:00 | 1st 20:00 | 1st 20:00 | 1st 18:00 | Served"]
+  start_new_game(tab)
+  call_penalty(tab, "Home", 4)
+  expect text_of(tab, ".release") == "Out at 18:30"
 }

@@ -1,7 +1,7 @@
-import test_tabs { BrowserTab, open_tab, role }
+import test_tabs { open_tab, role }
 import ../rules/game { Game }
 import ../rules/league { League }
-import ../timekeeper { call_penalty, open_saved, play, set_clock, text_of }
+import ../timekeeper { call_penalty, open_saved, play, set_clock, start_new_game, text_of }
 
 with test_tabs
 
@@ -16,12 +16,6 @@ test "the teams are named without touching the game" {
   tab.type("Home team", "Wadena")
   tab.click("Save")
   expect text_of(tab, ".next-out") == "Wadena #4 in 2:00"
-}
-
-fn start_new_game(tab: BrowserTab) {
-  tab.click(role(:button, "Game"))
-  tab.click("New game")
-  tab.click("Start the new game")
 }
 
 test "a new game keeps the league's settings, and can be undone" {
