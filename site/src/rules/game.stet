@@ -51,6 +51,8 @@ pub type Game {
       @entries[index].id == entry.id and @entries[index].event == entry.event
     }
   }
+  // Nothing that's done to an ended game changes the settings that its sheet is worked out by.
+  claim every pub method { not old @is_over or @league == old @league }
 
 pub Game is Json
 
@@ -302,6 +304,16 @@ pub fn Game.adopt(edit self, league: League, now: Instant) {
   spec was = old self
   spec is_under_way = was.is_running(now) or was.reading(now).left != was.period_length()
   claim @league == league and @period() == was.period()
+
+  // These are all that an ended game's sheet is made from.
+  claim if was.is_over {
+    @schedule() == was.schedule()
+      and @entries == was.entries
+      and @clock == was.clock
+      and @teams == was.teams
+      and @is_over
+  }
+
   claim if is_under_way {
     @period_lengths == was.period_lengths and @clock == was.clock and @entries == was.entries
   }
