@@ -67,8 +67,6 @@ against yours.
   clock further ahead asks whether it should.
 - **Overtime** is offered after three periods if the game is tied. Where a penalty would leave a
   team below three, the other team adds a skater, until the first whistle after it's over.
-- **Settings** apply to the whole game, including what's past. A period that's under way keeps its
-  length.
 - **Undoing a whistle** lets the clock catch up as if it had never stopped. Undo's history ends at a
   reload, or at a change from another tab. A running clock runs on while the page is closed.
 
@@ -83,6 +81,10 @@ against yours.
   Correct it, remove the second entry, and enter that again.
 - **A clock time needs minutes and seconds,** as in "0:15", "015" or "1500". One or two digits alone
   are refused, other than zero. In League settings they're whole minutes.
+- **Settings** that are saved during a game apply to all of it, including what's past, but a period
+  that's under way keeps its length. Once it has been ended they're for the next game, and the form
+  says so. Resuming doesn't bring those in. A resumed game is in play again, so the form shows its
+  own settings, and saving changes them. New game takes whichever were saved last.
 - **A minor that runs out in the second of a goal** is over before it. So a goal exactly two minutes
   into a double minor ends the second half.
 - **New game keeps no old sheet.** It warns first, and after a reload it can't be undone.
@@ -92,8 +94,6 @@ against yours.
 Each of these can put a wrong time on the sheet or the wrong number of skaters on the ice, and the
 brief doesn't settle it.
 
-2. **Should new settings rewrite what's past?** Changing the length of a minor for the next game
-   changes the actual ends on a finished game's sheet. They could apply only from then on.
 4. **Should a running misconduct pause for its player's later minor?** It doesn't, so they're back
    two minutes sooner than if the two were served in turn.
 5. **Should matching prefer the minor of a player who also has a misconduct?** It doesn't, so a sub
@@ -150,6 +150,9 @@ that returns. That the calls do return, with no panic, is only tested.
 - Changing or removing an entry touches no other. Nothing else that's done to a game loses an entry,
   apart from replacing the whole game, as Undo does. New settings leave the length and the clock of
   a period that's under way alone.
+- While a game is over, saving settings changes nothing that its sheet is made from, and nothing
+  else changes its settings, not even resuming it. Those that were saved last are always kept.
+  That New game takes them is only tested.
 
 **Of the game sheet:** each penalty in the log has one row, and there are no others. A row has that
 penalty's first start and last end, from the box that it's given, or else the forecast's, marked

@@ -136,7 +136,7 @@ pub fn resume() { change("resuming", (it, _) => it.resume()) }
 
 pub fn start_new_game(teams: Teams) {
   change("new game", (it, _) => {
-    it = Game(league: it.league)
+    it = Game(league: it.latest_league())
     it.teams = teams
   })
 }

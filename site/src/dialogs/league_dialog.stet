@@ -6,7 +6,7 @@ import ./dialogs
 import ./parts { CancelButton, FormDialog, Problem, Refusal }
 
 pub view LeagueDialog() {
-  var draft = desk.game.league
+  var draft = if desk.game.is_over { desk.game.latest_league() } else { desk.game.league }
   var period = clock.format(@draft.period)
   var overtime = clock.format(@draft.overtime)
   var minor = clock.format(@draft.minor)
@@ -48,8 +48,12 @@ pub view LeagueDialog() {
     </div>
     <Rules league={edit @draft}/>
     <p class="muted">
-      "These apply to the whole game, so its sheet is worked out again. "
-      "A period that's under way keeps its length."
+      if desk.game.is_over {
+        "These are for the next game. The one that has ended keeps its own."
+      } else {
+        "These apply to the whole game, so its sheet is worked out again. "
+        "A period that's under way keeps its length."
+      }
     </p>
     <Problem text={@problem}/>
     <footer><CancelButton/><button class="primary">"Save"</button></footer>

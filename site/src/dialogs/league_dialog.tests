@@ -92,3 +92,34 @@ test "settings that are saved after a game are for the next, even if it's resume
   call_penalty(tab, "Home", 4)
   expect text_of(tab, ".release") == "Out at 18:30"
 }
+
+test "after a game, the form shows the next game's settings and says so" {
+  tab = with_settings_for_the_next_game()
+  tab.click("League settings")
+  expect tab.value(role(:field, "Minor")) == "1:30"
+  expect tab.is_visible("These are for the next game. The one that has ended keeps its own.")
+}
+
+test "a resumed game's own settings can be put right, and the next game then takes those" {
+  tab = with_settings_for_the_next_game()
+  pick_from_menu(tab, "Resume the game")
+  tab.click("League settings")
+  expect tab.value(role(:field, "Minor")) == "2:00"
+  tab.type(role(:field, "Minor"), "1")
+  tab.click("Save")
+  expect text_of(tab, ".penalties .time") == "1st 20:00 | 1st 19:00"
+  start_new_game(tab)
+  call_penalty(tab, "Home", 4)
+  expect text_of(tab, ".release") == "Out at 19:00"
+}
+
+test "a form that's open while another tab ends the game saves for the next" {
+  (first, second) = (open_tab("/"), open_tab("/"))
+  first.click("League settings")
+  first.type("Period", "15")
+  pick_from_menu(second, "End the game now")
+  first.click("Save")
+  expect clock_shows(second) == "20:00"
+  start_new_game(second)
+  expect clock_shows(first) == "15:00"
+}

@@ -40,6 +40,7 @@ pub type Game {
   period_lengths: List<Length>,
   pub readonly clock: GameClock,
   next_id: Int = 1,
+  next_league: League? = none,  // Settings that were saved while this game was over.
 }
   claim @period_lengths.size >= 1
   // No two entries share an id.
@@ -53,6 +54,9 @@ pub type Game {
   }
   // Nothing that's done to an ended game changes the settings that its sheet is worked out by.
   claim every pub method { not old @is_over or @league == old @league }
+  claim every pub method except [adopt] {
+    @league == old @league and @next_league == old @next_league
+  }
 
 pub Game is Json
 
@@ -67,6 +71,9 @@ pub proof fn ids_rise(game: Game) { claim have_rising_ids(game.entries) }
 pub fn Game.new(league: League = League {}) -> Game {
   Game { league, period_lengths: [league.period], clock: GameClock(league.period) }
 }
+
+// The settings that were saved last, which a new game takes.
+pub fn Game.latest_league(self) -> League { @next_league else @league }
 
 pub fn Game.schedule(self) -> Schedule { Schedule { begun: @period_lengths, league: @league } }
 
@@ -299,11 +306,13 @@ pub fn Game.finish(edit self, now: Instant) {
 
 pub fn Game.resume(edit self) { @is_over = false }
 
-// The whole game is judged by the new rules, but a period that's under way keeps its length.
+// The whole game is judged by the new rules, but a period that's under way keeps its length. If
+// the game is over, they're kept for the next.
 pub fn Game.adopt(edit self, league: League, now: Instant) {
   spec was = old self
   spec is_under_way = was.is_running(now) or was.reading(now).left != was.period_length()
-  claim @league == league and @period() == was.period()
+  claim @latest_league() == league and @period() == was.period()
+  claim if not was.is_over { @league == league }
 
   // These are all that an ended game's sheet is made from.
   claim if was.is_over {
@@ -319,7 +328,7 @@ pub fn Game.adopt(edit self, league: League, now: Instant) {
   }
 
   // Otherwise it starts from its new length, and takes along only what was entered at its top.
-  claim if not is_under_way {
+  claim if not is_under_way and not was.is_over {
     @period_length() == (if @period() <= 3 { league.period } else { league.overtime })
       and @reading(now).left == @period_length()
   }
@@ -330,8 +339,13 @@ pub fn Game.adopt(edit self, league: League, now: Instant) {
     @entries[index].time == if entry.time == was.reading(now) { @reading(now) } else { entry.time }
   }
 
+  if @is_over {
+    @next_league = league
+    return
+  }
+
   top = Reading { period: @period(), left: @period_length() }
-  @league = league
+  (@league, @next_league) = (league, none)
   if @is_running(now) or @reading(now) != top { return }
 
   length = periods.usual_length(top.period, league)
