@@ -1,5 +1,5 @@
 import test_tabs { css, open_tab, wait }
-import ../timekeeper { call_penalty, play, set_clock, text_of }
+import ../timekeeper { call_penalty, play, set_clock, sheet_rows, text_of }
 
 with test_tabs
 
@@ -37,4 +37,40 @@ test "a release in the next period names it" {
   set_clock(tab, "0:30")
   call_penalty(tab, "Home", 4)
   expect text_of(tab, ".release") == "Out at 2nd 18:30"
+}
+
+test "a misconduct pauses while a sub serves its player's later minors" {
+  tab = open_tab("/")
+  call_penalty(tab, "Home", 4, "misconduct")
+  set_clock(tab, "10:30")
+  call_penalty(tab, "Home", 4)
+  play(tab, 40s)
+  expect text_of(tab, ".leaving") == "" and text_of(tab, ".strength") == "4 on 5"
+  expect text_of(tab, ".who, .time-left, .remark, .release")
+    == "sub for #4 | 1:20 | Out at 8:30 | "
+      + "#4 | 0:30 | Paused until 8:30 | Out at the first whistle after 8:00"
+  expect sheet_rows(tab, "penalties")[0]
+    == "Home | #4 | Misconduct | 10:00 | 1st 20:00 | 1st 20:00 | due 1st 8:00 | Paused"
+  play(tab, 20s)
+  call_penalty(tab, "Home", 4)
+  expect text_of(tab, ".who, .release")
+    == "sub for #4 | Out at 6:30 | #4 | Out at the first whistle after 6:00"
+  play(tab, 190s)
+  expect text_of(tab, ".who, .time-left, .remark") == "#4 | 0:20 | Team isn't short"
+  play(tab, 20s)
+  expect text_of(tab, ".leaving") == "Let out Home #4"
+  expect sheet_rows(tab, "penalties")[0]
+    == "Home | #4 | Misconduct | 10:00 | 1st 20:00 | 1st 20:00 | 1st 6:00 | Served"
+}
+
+test "a cancelled minor goes on when a goal ends the minor that paused it" {
+  tab = open_tab("/")
+  call_penalty(tab, "Home", 4)
+  call_penalty(tab, "Visitors", 7)
+  play(tab, 30s)
+  call_penalty(tab, "Home", 4)
+  play(tab, 30s)
+  tab.click("Goal for Visitors")
+  expect text_of(tab, ".strength") == "5 on 5"
+  expect text_of(tab, ".penalties .due") == "due 1st 17:30 | due 1st 18:00"
 }
