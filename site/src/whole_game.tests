@@ -94,12 +94,26 @@ fn check_goals(game: Game, present: Replay) {
   }
 }
 
+// Nobody is let out of a misconduct or a cancelled penalty while the team still pays for another.
+fn check_exits(future: Replay) {
+  for exit in future.door.exits.filter(it => not it.seat.costs_a_skater) {
+    players = exit.seat.terms.map(index => future.box.terms[index].player)
+    for term in future.box.terms {
+      is_own = term.side == exit.seat.side and players.has(term.player)
+      if is_own and term.costs_a_skater() and term.called_at < exit.at {
+        expect term.end() is some(end) and end <= exit.at
+      }
+    }
+  }
+}
+
 fn check_promises(game: Game, now: Instant) {
   (present, future) = (game.replay(game.reading(now)), game.forecast())
   board = Board(present, future, game.is_running(now))
   check_forecast(present, future)
   check_returns(present)
   check_goals(game, present)
+  check_exits(future)
   _ = Chart(game, future, game.period())
   expect sheet.penalty_rows(game, present, future).all(row => row.start != "" and row.end != "")
   for occupant in board.occupants {

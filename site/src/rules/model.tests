@@ -60,8 +60,11 @@ fn Model.start_timers(edit self) {
 
 fn Model.tick(edit self) {
   @now += 1
+  penalized =
+    @timers.filter(it => it.is_on_board and it.end is none).map(it => (it.side, it.player))
   for edit timer in @timers {
-    if not timer.is_ticking() { continue }
+    is_paused = not timer.is_on_board and penalized.has((timer.side, timer.player))
+    if is_paused or not timer.is_ticking() { continue }
     timer.left -= 1
     if timer.left == 0 { timer.end = @now }
   }
