@@ -57,8 +57,7 @@ against yours.
 - **Order.** One player's penalties run back to back, and one person sits for all that cost a
   skater. Of those at one stoppage, a player's major is first and their misconduct last, but any
   that cost a skater go before any that are cancelled. Teammates who have only minors start before
-  one with a major. A misconduct or a cancelled penalty that's already running isn't paused for a
-  later penalty that costs a skater, so a sub serves that one.
+  one with a major.
 - **Subs.** A teammate serves for a player who's ejected, or who also has a misconduct or a cancelled
   penalty. They show as "sub for #4" unless **Served by** names them. Use that for a goalie too.
   Enter a match penalty as a major and a game misconduct. An ejection adds no time to the totals.
@@ -85,6 +84,11 @@ against yours.
   that's under way keeps its length. Once it has been ended they're for the next game, and the form
   says so. Resuming doesn't bring those in. A resumed game is in play again, so the form shows its
   own settings, and saving changes them. New game takes whichever were saved last.
+- **A running misconduct or cancelled penalty pauses** when its player is given one that costs a
+  skater, even if that has to wait its turn. It goes on with what it had left once all of those are
+  over. The player stays in the box, and one sub sits for all of them. The box and the sheet say
+  "Paused", and the sheet gives the first start and the real end. Being named in **Served by** pauses
+  nothing, except that a bench minor counts as its server's own.
 - **A minor that runs out in the second of a goal** is over before it. So a goal exactly two minutes
   into a double minor ends the second half.
 - **New game keeps no old sheet.** It warns first, and after a reload it can't be undone.
@@ -94,8 +98,6 @@ against yours.
 Each of these can put a wrong time on the sheet or the wrong number of skaters on the ice, and the
 brief doesn't settle it.
 
-4. **Should a running misconduct pause for its player's later minor?** It doesn't, so they're back
-   two minutes sooner than if the two were served in turn.
 5. **Should matching prefer the minor of a player who also has a misconduct?** It doesn't, so a sub
    may sit where the other choice needed none.
 
@@ -108,8 +110,10 @@ that returns. That the calls do return, with no panic, is only tested.
 
 - The box has each penalty that's been called by then, once, and no others. Each has its call's
   team, player, kind and time, and the league's length.
-- A penalty starts no sooner than it's called, and lasts exactly its length in playing time, unless
-  a goal ends it. Nothing in the box changes with the wait at a stoppage.
+- A penalty starts no sooner than it's called, and runs for exactly its length in playing time, not
+  counting a pause, unless a goal ends it. Nothing in the box changes with the wait at a stoppage.
+- A penalty that costs a skater never pauses. Any other that's under way is paused in just those
+  seconds in which its player has one to finish that does.
 - Only a minor that wasn't matched is ever cut short. Each has a goal of its own, which the other
   team scored in that second, and not on a penalty shot.
 - Each team has from three to five skaters. Until there's an overtime, it's one short of five for
@@ -130,8 +134,8 @@ that returns. That the calls do return, with no panic, is only tested.
   that a goal may end, the one with the least left does end, unless it was a penalty shot or the
   rule is off. Every penalty whose turn has come is running by then, even after another goal in the
   same second.
-- A stoppage leaves the penalties in the box as they were, or starts them. Its own calls match as
-  the league says. Where they cancel, each team is left with just the minors and majors that it took
+- A stoppage leaves the penalties in the box as they were, or starts, pauses or resumes them. Its
+  own calls match as the league says. Where they cancel, each team is left with just the minors and majors that it took
   more of than the other. One minor each is 4 on 4 only under that rule, and at five a side with
   nobody short or about to be, so it never leaves a team with three.
 - At each faceoff, in overtime too, each of a team's first two penalties on the board is worth one

@@ -55,9 +55,13 @@ fn Chart.bars(self, called_at: Int, terms: [Term]) -> List<Bar> {
   for term in terms.sorted_by(it => it.start() else 0) {
     (some(start), some(end)) = (term.start(), term.end()) else continue
     shade: Shade = if term.costs_a_skater() { :short_handed } else { :off_the_board }
-    if @clip(waiting_since, start) is some(span) { bars.push(Bar { span, shade: :waiting }) }
-    if @clip(start, end) is some(span) { bars.push(Bar { span, shade }) }
-    waiting_since = end
+    starts = [start] + term.pauses.map(pause => pause.to)
+    stops = term.pauses.map(pause => pause.from) + [end]
+    for index, from in starts {
+      if @clip(waiting_since, from) is some(span) { bars.push(Bar { span, shade: :waiting }) }
+      if @clip(from, stops[index]) is some(span) { bars.push(Bar { span, shade }) }
+      waiting_since = stops[index]
+    }
   }
 
   bars

@@ -205,7 +205,8 @@ fn note(game: Game, present: Replay, call: Call, terms: [Term]) -> Text {
     remarks.push(if matched == terms.size { "matching" } else { "half matching" })
   }
 
-  stand_in = terms.first_where(term => term.sitter != term.player or call.sanction == :bench_minor)
+  stand_in: read Term? =
+    terms.first_where(term => term.sitter != term.player or call.sanction == :bench_minor)
   if stand_in is some(term) { remarks.push("#{term.sitter} sat") }
   if late_exit(present, terms) is some(at) {
     remarks.push("let out at {game.schedule().ending_at(at).text()}")
@@ -222,6 +223,7 @@ fn outcome(game: Game, terms: [Term]) -> Text {
 
   if last_end(terms) is not none { return "Served" }
   if game.is_over { return "Unfinished" }
+  if terms.any(term => term.is_paused()) { return "Paused" }
   if terms.any(term => term.is_running()) { "Running" } else { "Waiting" }
 }
 

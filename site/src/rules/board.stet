@@ -7,7 +7,12 @@ import ./turns
 // A release during play is announced for this many seconds.
 const announcement_length = 5
 
-pub type Status = serving | waiting_for_a_clock | waiting_for_own_penalty | time_is_up
+pub type Status =
+  | serving
+  | waiting_for_a_clock
+  | waiting_for_own_penalty
+  | paused(until: Int)
+  | time_is_up
 
 // `goes_on` is when they may step into the play, or none if they have to wait for a whistle.
 pub data Occupant {
@@ -80,7 +85,7 @@ fn occupant(seat: Seat, present: Replay, future: Replay) -> Occupant {
     seat,
     call_ids: Set.of(terms.map(term => term.call_id)).keys(),
     effect: terms[0].effect,
-    status: status(seat, present.box.terms),
+    status: status(seat, present.box.terms, future.box.terms),
     left: terms.sum(term => term.time_left(present.box.now)),
     total: terms.sum(term => Int(term.length)),
     starts: starts else panic("a forecast starts every term"),
@@ -89,9 +94,13 @@ fn occupant(seat: Seat, present: Replay, future: Replay) -> Occupant {
   }
 }
 
-fn status(seat: Seat, terms: [Term]) -> Status {
+fn status(seat: Seat, terms: [Term], expected: [Term]) -> Status {
   if seat.terms.any(index => terms[index].is_running()) { return :serving }
   next = seat.terms.first_where(index => not terms[index].is_over()) else return :time_is_up
+  if terms[next].is_paused() {
+    return :paused(expected[next].pauses[terms[next].pauses.size].to)
+  }
+
   if turns.waits_for_own_penalty(terms, next) {
     :waiting_for_own_penalty
   } else {

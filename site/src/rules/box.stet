@@ -2,10 +2,10 @@
 import ./history
 import ./league { League, Skaters, fewest_skaters, most_skaters }
 import ./matching { standing }
-import ./penalty { Kind, Number, Side, Term, still_to_serve }
+import ./penalty { Kind, Number, Side, Term, still_to_serve, time_paused }
 import ./turns {
-  clocks_in_use, is_same_or_started, is_timed_fairly, none_is_due, respects_turns,
-  run_one_at_a_time, start_those_due,
+  clocks_in_use, is_same_or_switched, is_timed_fairly, none_is_due, none_is_left_paused,
+  none_runs_through_a_pause, respects_turns, run_one_at_a_time, take_turns,
 }
 
 part proofs/box
@@ -20,7 +20,7 @@ pub type PenaltyBox {
 }
   claim every term in @terms { is_timed_fairly(term, @now) }
   claim respects_turns(@terms, @league)
-  claim run_one_at_a_time(@terms)
+  claim run_one_at_a_time(@terms) and none_runs_through_a_pause(@terms)
   claim @now >= 0 and history.was_always_fair(@terms, @league, @now)
   // No penalty is ever dropped or rewritten.
   claim every pub method { keeps_terms(old @terms, @terms) and @league == old @league }
@@ -30,7 +30,9 @@ pub spec fn keeps_terms(before: [Term], after: [Term]) -> Bool {
 }
 
 // Whether every penalty that could be running is. That's false only between a goal and `stop_play`.
-pub spec fn PenaltyBox.is_ready(self) -> Bool { none_is_due(@terms, @league) }
+pub spec fn PenaltyBox.is_ready(self) -> Bool {
+  none_is_due(@terms, @league) and none_is_left_paused(@terms)
+}
 
 // How many of a team's running penalties cost it a skater.
 pub spec fn PenaltyBox.short(self, side: Side) -> Int {
@@ -95,16 +97,16 @@ pub fn PenaltyBox.play_toward(edit self, time: Int) {
   var until = time
   for done, term in @terms {
     invariant every it in @terms[..done] {
-      if it.stage is :running(start) { until <= start + it.length }
+      if it.stage is :running(start) { until <= start + it.length + time_paused(it) }
     }
 
-    if term.stage is :running(start) { until = min(until, start + term.length) }
+    if term.stage is :running(start) { until = min(until, start + term.length_with_pauses()) }
   }
 
   proof history.play_stays_fair(@terms, @league, @now, until)
   @now = until
   end_those_served(edit @terms, until)
-  start_those_due(edit @terms, @league, until)
+  take_turns(edit @terms, @league, until)
   proof history.past_stays_fair(old @terms, @terms, @league, until)
   proof play_pays_off(old @terms, @terms, @league, old @now, until)
 }
@@ -112,7 +114,7 @@ pub fn PenaltyBox.play_toward(edit self, time: Int) {
 fn end_those_served(edit terms: List<Term>, now: Int) {
   claim terms.size == old terms.size
   claim every index, term in old terms {
-    if term.stage is :running(start) and start + term.length == now {
+    if term.stage is :running(start) and start + term.length + time_paused(term) == now {
       terms[index] == Term { ..term, stage: :served(start, now) }
     } else {
       terms[index] == term
@@ -122,7 +124,7 @@ fn end_those_served(edit terms: List<Term>, now: Int) {
   claim every side: Side { clocks_in_use(terms, side) <= clocks_in_use(old terms, side) }
 
   for edit term in terms {
-    if term.stage is :running(start) and start + term.length == now {
+    if term.stage is :running(start) and start + term.length_with_pauses() == now {
       term.stage = :served(start, now)
     }
   }
@@ -135,9 +137,9 @@ pub fn PenaltyBox.stop_play(edit self, take called: List<Term>, skaters: Skaters
   proved require every term in called { term.is_newly_called() }
   claim @now == was.now and @is_ready()
 
-  // Those who were in the box stay as they were, unless their turn has come.
+  // Those who were in the box stay as they were, unless it's their turn to run or to pause.
   claim @terms.size == was.terms.size + called.size
-  claim every index, term in was.terms { is_same_or_started(term, @terms[index], @now) }
+  claim every index, term in was.terms { is_same_or_switched(term, @terms[index], @now) }
 
   // Each call is added once, with all of its time to serve.
   claim has_same_charges(@terms[was.terms.size..], called)
@@ -169,7 +171,7 @@ pub fn PenaltyBox.stop_play(edit self, take called: List<Term>, skaters: Skaters
     skaters == most_skaters and not @terms.any(term => term.costs_a_skater() and not term.is_over())
   queue = match_and_order(called, @league, is_five_on_five)
   admit(edit @terms, queue, @now)
-  start_those_due(edit @terms, @league, @now)
+  take_turns(edit @terms, @league, @now)
   proof admitting_keeps_counts(@terms[was.terms.size..], queue)
   proof only_new_terms_run(@terms, was.terms.size)
   proof history.past_stays_fair(was.terms, @terms, @league, @now)
@@ -212,11 +214,18 @@ fn admit(edit terms: List<Term>, called: [Term], now: Int) {
       sitter: terms[index].sitter,
       called_at: now,
       stage: :waiting,
+      pauses: [],
     }
   }
 
   for term in called {
-    terms.push(Term { ..term, sitter: sitter_for(term, terms), called_at: now, stage: :waiting })
+    terms.push(Term {
+      ..term,
+      sitter: sitter_for(term, terms),
+      called_at: now,
+      stage: :waiting,
+      pauses: [],
+    })
   }
 }
 
@@ -239,7 +248,7 @@ fn in_serving_order(called: [Term]) -> List<Term> {
 // skater while everyone in its box still had time to serve.
 fn sitter_for(term: Term, earlier: [Term]) -> Number {
   if not term.costs_a_skater() { return term.sitter }
-  before =
+  before: read Term? =
     earlier.first_where(it => is_same_player(it, term) and it.costs_a_skater() and not it.is_over())
   before?.sitter else term.sitter
 }

@@ -1,10 +1,13 @@
-// What the box looked like at each second of play, read back from its terms' starts and ends. This
-// is only for claims. It lets them judge a penalty that's over, or that's only forecast.
+// What the box looked like at each second of play, read back from its terms' starts, pauses and
+// ends. This is only for claims. It lets them judge a penalty that's over, or that's only forecast.
 import ./league { League }
-import ./penalty { Term }
-import ./turns { is_timed_fairly, none_is_due, respects_turns, run_one_at_a_time }
+import ./penalty { Side, Stage, Term }
+import ./turns {
+  clocks_in_use, has_to_pause, is_behind_own, is_timed_fairly, none_is_due, none_is_left_paused,
+  none_runs_through_a_pause, respects_turns, run_one_at_a_time,
+}
 
-// No second has been played with a penalty running out of turn, or waiting for no reason.
+// No second has been played with a penalty running out of turn, or waiting or paused for no reason.
 pub spec fn was_always_fair(terms: [Term], league: League, now: Int) -> Bool {
   every second in 0..now { is_fair(as_of(terms, second), league) }
 }
@@ -12,7 +15,11 @@ pub spec fn was_always_fair(terms: [Term], league: League, now: Int) -> Bool {
 pub spec fn is_fair(terms: [Term], league: League) -> Bool {
   opaque
 
-  respects_turns(terms, league) and run_one_at_a_time(terms) and none_is_due(terms, league)
+  respects_turns(terms, league)
+    and run_one_at_a_time(terms)
+    and none_is_due(terms, league)
+    and none_runs_through_a_pause(terms)
+    and none_is_left_paused(terms)
 }
 
 // The terms as they stood during the second of play that begins at `second`.
@@ -22,23 +29,33 @@ spec fn as_of(terms: [Term], second: Int) -> [Term] {
   terms.filter(term => term.called_at <= second).map(term => rewound(term, second))
 }
 
+// This leaves out the pauses before that second, which don't bear on it.
 spec fn rewound(term: Term, second: Int) -> Term {
-  start = term.start() else return term
-  if start > second { return Term { ..term, stage: :waiting } }
-  if term.end() is some(end) and end > second {
-    Term { ..term, stage: :running(start) }
-  } else {
-    term
-  }
+  Term { ..term, stage: stage_during(term, second), pauses: [] }
 }
 
-// Whether `after` differs from `before` only by calls, starts and ends at the time `at`.
+spec fn stage_during(term: Term, second: Int) -> Stage {
+  start = term.start() else return :waiting
+  if start > second { return :waiting }
+  if term.end() is some(end) and end <= second { return term.stage }
+  if was_paused(term, second) { :paused(start, second) } else { :running(start) }
+}
+
+spec fn was_paused(term: Term, second: Int) -> Bool {
+  (term.stage is :paused(_, since) and since <= second)
+    or any pause in term.pauses { pause.from <= second < pause.to }
+}
+
+// Whether `after` differs from `before` only by calls, starts, pauses and ends at the time `at`.
 pub spec fn changes_only_at(before: [Term], after: [Term], at: Int) -> Bool {
   before.size <= after.size and every index, term in after {
     if index < before.size {
       term.continues(before[index])
         and (term.start() == before[index].start() or term.start() == at)
         and (term.end() == before[index].end() or term.end() == at)
+        and every second in 0..at {
+          was_paused(term, second) == was_paused(before[index], second)
+        }
     } else {
       term.called_at == at
     }
@@ -55,7 +72,7 @@ pub proof fn past_stays_fair(before: [Term], after: [Term], league: League, now:
 }
 
 proof fn past_is_unchanged(before: [Term], after: [Term], now: Int, second: Int) {
-  require changes_only_at(before, after, now), second < now
+  require changes_only_at(before, after, now), 0 <= second < now
   claim as_of(after, second) == as_of(before, second)
 
   if after.size > 0 {
@@ -69,5 +86,36 @@ pub proof fn play_stays_fair(terms: [Term], league: League, from: Int, to: Int) 
   require every term in terms { is_timed_fairly(term, from) }
   claim was_always_fair(terms, league, to)
 
-  prove every second in from..to { as_of(terms, second) == terms }
+  prove every second in from..to { is_fair(as_of(terms, second), league) } by {
+    stands_as_it_is(terms, league, from, second)
+  }
+}
+
+proof fn stands_as_it_is(terms: [Term], league: League, now: Int, second: Int) {
+  require is_fair(terms, league), now <= second
+  require every term in terms { is_timed_fairly(term, now) }
+  claim is_fair(as_of(terms, second), league)
+
+  prove as_of(terms, second) == terms.map(term => rewound(term, second))
+
+  are_as_fair(terms, as_of(terms, second), league)
+}
+
+// Whether two terms differ in nothing but the times of their pauses.
+spec fn are_alike(a: Term, b: Term) -> Bool {
+  b == Term { ..a, stage: b.stage, pauses: b.pauses }
+    and (a.stage == b.stage or (a.is_paused() and b.is_paused()))
+}
+
+proof fn are_as_fair(terms: [Term], others: [Term], league: League) {
+  require is_fair(terms, league), others.size == terms.size
+  require every index, term in terms { are_alike(term, others[index]) }
+  claim is_fair(others, league)
+
+  prove every side: Side { clocks_in_use(others, side) == clocks_in_use(terms, side) }
+  prove every index, term in terms {
+    has_to_pause(others[index], others) == has_to_pause(term, terms)
+  }
+
+  prove every index in 0..terms.size { is_behind_own(others, index) == is_behind_own(terms, index) }
 }

@@ -64,8 +64,11 @@ pub type Effect =
 pub type Stage =
   | waiting
   | running(start: Int)
+  | paused(start: Int, since: Int)
   | served(start: Int, end: Int)
   | ended_by_goal(start: Int, end: Int)
+
+pub data Pause { from: Int, to: Int }
 
 // One stretch of penalty time. A double minor is two of them, so that a goal ends only one.
 pub data Term {
@@ -78,6 +81,7 @@ pub data Term {
   effect: Effect,
   called_at: Int = 0,  // The box sets this.
   stage: Stage = :waiting,
+  pauses: List<Pause> = [],  // Only those that are over.
 }
 
 pub fn Call.terms(self, call_id: Int, league: League) -> List<Term> {
@@ -129,37 +133,43 @@ pub spec fn Term.has_charge_of(self, other: Term) -> Bool {
     and @length == other.length
 }
 
-// Once a term is in the box only its stage changes, and a start or an end is never rewritten.
+// Once a term is in the box only its progress changes, and no start, pause or end is rewritten.
 pub spec fn Term.continues(self, earlier: Term) -> Bool {
-  self == Term { ..earlier, stage: @stage }
+  self == Term { ..earlier, stage: @stage, pauses: @pauses }
+    and earlier.pauses.is_prefix_of(@pauses)
     and (earlier.stage == :waiting or @start() == earlier.start())
-    and (not earlier.is_over() or @stage == earlier.stage)
+    and (not earlier.is_over() or self == earlier)
 }
 
 pub fn Term.costs_a_skater(self) -> Bool { @effect is :short_handed | :four_on_four }
 
 pub fn Term.is_running(self) -> Bool { @stage is :running(_) }
 
+pub fn Term.is_paused(self) -> Bool { @stage is :paused(_, _) }
+
 pub fn Term.is_over(self) -> Bool { @end() is not none }
 
 pub fn Term.start(self) -> Int? {
   match @stage {
     :waiting => none
-    :running(start) | :served(start, _) | :ended_by_goal(start, _) => start
+    :running(start) | :paused(start, _) | :served(start, _) | :ended_by_goal(start, _) => start
   }
 }
 
 pub fn Term.end(self) -> Int? {
   match @stage {
-    :waiting | :running(_) => none
+    :waiting | :running(_) | :paused(_, _) => none
     :served(_, end) | :ended_by_goal(_, end) => end
   }
 }
 
+pub spec fn time_paused(term: Term) -> Int { term.pauses.sum(pause => pause.to - pause.from) }
+
 pub spec fn still_to_serve(term: Term, now: Int) -> Int {
   match term.stage {
     :waiting => term.length
-    :running(start) => term.length - (now - start)
+    :running(start) => term.length - (now - start - time_paused(term))
+    :paused(start, since) => term.length - (since - start - time_paused(term))
     else => 0
   }
 }
@@ -169,7 +179,14 @@ pub fn Term.time_left(self, now: Int) -> Int {
 
   match @stage {
     :waiting => @length
-    :running(start) => start + @length - now
+    :running(start) => start + @length_with_pauses() - now
+    :paused(start, since) => start + @length_with_pauses() - since
     :served(_, _) | :ended_by_goal(_, _) => 0
   }
+}
+
+pub fn Term.length_with_pauses(self) -> Int {
+  claim result == @length + time_paused(self)
+
+  @length + @pauses.sum(pause => pause.to - pause.from)
 }

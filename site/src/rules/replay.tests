@@ -71,9 +71,25 @@ test "a named teammate serves only the half of a double minor that wasn't cancel
   expect replay.exits() == ["15 at 120", "4 at 250", "20 at 250"]
 }
 
-test "a teammate stays to finish a minor after the player's misconduct is over" {
+test "a misconduct pauses from the call of a minor, even one that waits its turn" {
   var replay = after_calls([home(4, :misconduct)])
-  replay.whistle(590, [home(4)])
+  replay.whistle(590, [home(7), home(9), home(4)])
+  replay.whistle(720)
+  expect replay.box.terms[0].stage == :paused(0, 590)
+  replay.whistle(839)
+  replay.whistle(840)
+  expect replay.exits() == ["7 at 710", "9 at 720", "for 4 at 830", "4 at 840"]
+}
+
+test "a misconduct doesn't pause for a cancelled minor, or for a teammate's" {
+  var replay = after_calls([home(4, :misconduct)])
+  replay.whistle(590, each([home(4), visitor(20)], [home(7), visitor(4, :major)]))
+  expect replay.forecast().box.terms[0].stage == :served(0, 600)
+}
+
+test "a teammate stays to finish a minor after the named player's misconduct is over" {
+  var replay = after_calls([home(4, :misconduct)])
+  replay.whistle(590, [Call { ..home(30), served_by: 4 }])
   replay.whistle(610)
   expect replay.forecast().exits() == ["4 at 610", "for 4 at 710"]
 }

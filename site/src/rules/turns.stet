@@ -1,21 +1,35 @@
-// Which penalties have to wait, and when they start.
+// Which penalties have to wait or pause, and when they run.
 import ./league { League }
-import ./penalty { Side, Term }
+import ./penalty { Pause, Side, Term, still_to_serve, time_paused }
 
 const clocks_per_team = 2
 
-// A penalty starts no sooner than it's called, and lasts for exactly its length in playing time.
-// Only a minor that wasn't matched is ever cut short.
+// A penalty starts no sooner than it's called, and runs for exactly its length in playing time, not
+// counting a pause. Only a minor that wasn't matched is ever cut short, and none that costs a
+// skater ever pauses.
 pub spec fn is_timed_fairly(term: Term, now: Int) -> Bool {
-  term.called_at <= (term.start() else now) and match term.stage {
-    :waiting => true
-    :running(start) => start <= now < start + term.length
-    :served(start, end) => end == start + term.length and end <= now
-    :ended_by_goal(start, end) => term.kind == :minor
-      and term.effect == :short_handed
-      and start <= end < start + term.length
-      and end <= now
-  }
+  span = term.length + time_paused(term)
+  term.called_at <= (term.start() else now)
+    and (not term.costs_a_skater() or (term.pauses.is_empty() and not term.is_paused()))
+    and match term.stage {
+      :waiting => term.pauses.is_empty()
+      :running(start) => now < start + span and lie_between(term.pauses, start, now)
+      :paused(start, since) =>
+        since < start + span and since <= now and lie_between(term.pauses, start, since)
+      :served(start, end) =>
+        end == start + span and end <= now and lie_between(term.pauses, start, end)
+      :ended_by_goal(start, end) => term.kind == :minor
+        and term.effect == :short_handed
+        and start <= end < start + term.length
+        and end <= now
+    }
+}
+
+// Whether these pauses come one after another, all between two times.
+spec fn lie_between(pauses: [Pause], first: Int, last: Int) -> Bool {
+  first <= last
+    and (every pause in pauses { first <= pause.from <= pause.to <= last })
+    and every index in 1..pauses.size { pauses[index - 1].to <= pauses[index].from }
 }
 
 pub spec fn respects_turns(terms: [Term], league: League) -> Bool {
@@ -66,7 +80,38 @@ pub spec fn none_is_due(terms: [Term], league: League) -> Bool {
   every index, term in terms { term.stage != :waiting or must_wait(terms, index, league) }
 }
 
-pub spec fn is_same_or_started(before: Term, after: Term, now: Int) -> Bool {
+// Whether this costs no skater, and its player has a penalty to finish that does.
+pub fn has_to_pause(term: Term, terms: [Term]) -> Bool {
+  not term.costs_a_skater()
+    and terms.any(
+      it => it.side == term.side
+        and it.player == term.player
+        and it.costs_a_skater()
+        and not it.is_over()
+    )
+}
+
+pub spec fn none_runs_through_a_pause(terms: [Term]) -> Bool {
+  every term in terms { not term.is_running() or not has_to_pause(term, terms) }
+}
+
+pub spec fn none_is_left_paused(terms: [Term]) -> Bool {
+  every term in terms { not term.is_paused() or has_to_pause(term, terms) }
+}
+
+// Whether a term is as it was, or has started, paused or gone on at this time.
+pub spec fn is_same_or_switched(before: Term, after: Term, now: Int) -> Bool {
+  after == before or match before.stage {
+    :waiting => after == Term { ..before, stage: :running(now) }
+    :running(start) => after == Term { ..before, stage: :paused(start, now) }
+    :paused(start, since) => after
+        == Term { ..before, stage: :running(start), pauses: after.pauses }
+      and after.pauses == before.pauses + [Pause { from: since, to: now }]
+    else => false
+  }
+}
+
+spec fn is_same_or_started(before: Term, after: Term, now: Int) -> Bool {
   after == before or (before.stage == :waiting and after == Term { ..before, stage: :running(now) })
 }
 
@@ -74,7 +119,54 @@ pub fn clocks_in_use(terms: [Term], side: Side) -> Size {
   terms.count(term => term.side == side and term.costs_a_skater() and term.is_running())
 }
 
-pub fn start_those_due(edit terms: List<Term>, league: League, now: Int) {
+// Sets every penalty running that should be, and no other.
+pub fn take_turns(edit terms: List<Term>, league: League, now: Int) {
+  proved require respects_turns(terms, league) and run_one_at_a_time(terms)
+  proved require every term in terms { is_timed_fairly(term, now) }
+  claim respects_turns(terms, league) and run_one_at_a_time(terms)
+  claim every term in terms { is_timed_fairly(term, now) }
+  claim terms.size == old terms.size
+  claim every index, term in old terms { is_same_or_switched(term, terms[index], now) }
+  claim every index, term in old terms {
+    still_to_serve(terms[index], now) == still_to_serve(term, now)
+  }
+
+  claim none_is_due(terms, league)
+  claim none_runs_through_a_pause(terms) and none_is_left_paused(terms)
+
+  pause_or_resume(edit terms, now)
+  start_those_due(edit terms, league, now)
+}
+
+fn pause_or_resume(edit terms: List<Term>, now: Int) {
+  proved require every term in terms { is_timed_fairly(term, now) }
+  claim every term in terms { is_timed_fairly(term, now) }
+  claim terms.size == old terms.size
+  claim every index, term in old terms {
+    if term.costs_a_skater() or term.stage == :waiting {
+      terms[index] == term
+    } else {
+      is_same_or_switched(term, terms[index], now)
+    }
+  }
+
+  claim every side: Side { clocks_in_use(terms, side) == clocks_in_use(old terms, side) }
+  claim none_runs_through_a_pause(terms) and none_is_left_paused(terms)
+
+  for index in 0..terms.size {
+    match terms[index].stage {
+      :running(start) if has_to_pause(terms[index], terms) =>
+        terms[index].stage = :paused(start, now)
+      :paused(start, since) if not has_to_pause(terms[index], terms) => {
+        terms[index].pauses.push(Pause { from: since, to: now })
+        terms[index].stage = :running(start)
+      }
+      else => {}
+    }
+  }
+}
+
+fn start_those_due(edit terms: List<Term>, league: League, now: Int) {
   proved require respects_turns(terms, league)
   proved require every term in terms { is_timed_fairly(term, now) }
   claim respects_turns(terms, league)
@@ -128,9 +220,10 @@ pub fn waits_for_own_penalty(terms: [Term], index: Size) -> Bool {
   false
 }
 
-// A penalty waits only while some other is running, so the box can't get stuck.
+// A penalty waits or pauses only while some other is running, so the box can't get stuck.
 pub proof fn one_is_running(terms: [Term], league: League, index: Int) {
-  require none_is_due(terms, league), 0 <= index < terms.size, not terms[index].is_over()
+  require none_is_due(terms, league), none_is_left_paused(terms)
+  require 0 <= index < terms.size, not terms[index].is_over()
   decreases if terms[index].costs_a_skater() { index } else { terms.size + index }
   claim any term in terms { term.is_running() }
 

@@ -37,3 +37,13 @@ test "a penalty that carries over is drawn in both periods" {
   tab.click(role(:tab, "1st"))
   expect place(tab, ".off_the_board") == "left: 80%; width: 20%" and tab.count(css(".goal")) == 1
 }
+
+test "a pause is drawn as a wait" {
+  tab = open_tab("/")
+  call_penalty(tab, "Home", 4, "misconduct")
+  set_clock(tab, "15:00")
+  call_penalty(tab, "Home", 4)
+  expect place(tab, "strong + .off_the_board") == "left: 0%; width: 25%"
+  expect place(tab, ".waiting") == "left: 25%; width: 10%"
+  expect place(tab, ".waiting + .off_the_board") == "left: 35%; width: 25%"
+}

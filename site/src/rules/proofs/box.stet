@@ -21,7 +21,8 @@ pub proof fn none_is_left(penalties: PenaltyBox) {
 }
 
 proof fn play_pays_off(before: [Term], after: [Term], league: League, from: Int, to: Int) {
-  require none_is_due(before, league), from <= to, after.size == before.size
+  require none_is_due(before, league), none_is_left_paused(before)
+  require from <= to, after.size == before.size
   require every index, term in before {
     played = if term.is_running() { to - from } else { 0 }
     still_to_serve(after[index], to) == still_to_serve(term, from) - played
