@@ -74,3 +74,16 @@ test "a cancelled minor goes on when a goal ends the minor that paused it" {
   expect text_of(tab, ".strength") == "5 on 5"
   expect text_of(tab, ".penalties .due") == "due 1st 17:30 | due 1st 18:00"
 }
+
+test "matching cancels the minor of a player who has to stay in the box anyway" {
+  tab = open_tab("/")
+  call_penalty(tab, "Home", 7)
+  call_penalty(tab, "Home", 4)
+  call_penalty(tab, "Home", 4, "misconduct")
+  call_penalty(tab, "Visitors", 9)
+  expect text_of(tab, ".home .who, .home .release")
+    == "#7 | Out at 18:00 | #4 | Out at the first whistle after 8:00"
+  expect text_of(tab, ".strength") == "4 on 5"
+  expect sheet_rows(tab, "penalties")[2]
+    == "Home | #4 | Misconduct | 10:00 | 1st 20:00 | due 1st 18:00 | due 1st 8:00 | Waiting"
+}
