@@ -1,5 +1,6 @@
 import ./league { League }
 import ./penalty { Call, Sanction }
+import ./replay { Replay, Stoppage }
 import ./samples { home, visitor }
 
 // The player of each term that still costs a skater.
@@ -61,34 +62,45 @@ test "a league can turn cancelling off" {
 type Sweater = Int where 1 <= it <= 4
 type Scrum = List<(Sweater, Sanction)> where it.size <= 5
 
-// How many players a team is short, and whether one needs a sub for a penalty that's left over.
-fn burden(terms: [Term]) -> (Int, Bool) {
-  short = Set.of(terms.filter(term => term.costs_a_skater()).map(term => term.player))
-  (short.size, terms.any(term => term.effect == :cancelled and short.has(term.player)))
+// How many players a team is short, and for how many of them a sub has to sit.
+fn burden(terms: [Term], calls: [Call]) -> (Int, Int) {
+  short = Set.of(terms.filter(term => term.costs_a_skater()).map(term => term.player)).keys()
+  subs = short.count(
+    player => terms.any(term => term.player == player and term.effect == :cancelled)
+      or calls.any(
+        call => call.player == player and call.sanction is :misconduct | :game_misconduct
+      )
+  )
+
+  (short.size, subs)
 }
 
-// Tries every way of cancelling a team's terms that leaves as many standing as in `settled`.
-fn least_burden(called: [Term], settled: [Term], side: Side) -> (Int, Bool)? {
+// Every way of cancelling a team's terms that leaves as many standing as in `settled`.
+fn ways_to_cancel(calls: [Call], settled: [Term], side: Side) -> List<List<Term>> {
   var ways: List<List<Term>> = [[]]
-  for term in called.filter(it => it.costs_a_skater()) {
+  for term in calls.flat_map(call => call.terms(0, League {})).filter(it => it.costs_a_skater()) {
     ways =
       ways.map(way => way + [term]) + ways.map(way => way + [Term { ..term, effect: :cancelled }])
   }
 
-  ways.retain(
+  ways.filter(
     way => Kind.all.all(kind => standing(way, side, kind) == standing(settled, side, kind))
   )
-  ways.map(way => burden(way)).min()
 }
 
 test "no other way of cancelling would leave a team better off" (homes: Scrum, visitors: Scrum) {
   calls = homes.map(((player, sanction)) => home(player, sanction))
     + visitors.map(((player, sanction)) => visitor(player, sanction))
-  called = calls.flat_map(call => call.terms(0, League {}))
-  var settled = copy called
-  apply(edit settled, :cancel, true)
+  var replay = Replay(League {})
+  replay.stop_at(Stoppage { at: 0, calls: calls.map(call => (0, call)) })
   for side in Side.all {
-    expect least_burden(called.filter(term => term.side == side), settled, side)
-      == burden(settled.filter(term => term.side == side))
+    own = calls.filter(call => call.side == side)
+    settled = replay.box.terms.filter(term => term.side == side)
+    least = ways_to_cancel(own, settled, side).map(way => burden(way, own)).min()
+    expect least == burden(settled, own)
+
+    // The subs that were counted are the ones who sit.
+    expect least?.1
+      == replay.door.seats.count(seat => seat.side == side and seat.sitter is :teammate_of(_))
   }
 }
