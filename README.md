@@ -47,9 +47,7 @@ against yours.
   of three stacked waits for a whistle or for the second's time to end, and misconducts and
   cancelled penalties wait for a whistle. The end of a period counts as one.
 - **Matching.** Penalties at one stoppage match in pairs, minor with minor and major with
-  major. If there's a choice, the page leaves the team the fewest players short, then avoids
-  cancelling only some of a player's penalties, and then cancels those that were entered first.
-  There's no way to enter a captain's choice.
+  major. There's no way to enter a captain's choice.
 - **Goals.** A goal against the team with fewer skaters ends its running minor with the least left,
   which may be half of a double minor. It doesn't end a cancelled or 4 on 4 minor, or one that's
   called at the same stoppage. A penalty shot ends nothing. A second tap on Goal at the same clock
@@ -89,17 +87,13 @@ against yours.
   over. The player stays in the box, and one sub sits for all of them. The box and the sheet say
   "Paused", and the sheet gives the first start and the real end. Being named in **Served by** pauses
   nothing, except that a bench minor counts as its server's own.
+- **Where there's a choice of what to cancel,** the page leaves the team the fewest players short,
+  and then seats the fewest subs. That counts a sub for a player who has a misconduct or an ejection
+  at that stoppage, but not at an earlier one. Then it avoids cancelling only some of a player's
+  penalties, and then cancels those that were entered first.
 - **A minor that runs out in the second of a goal** is over before it. So a goal exactly two minutes
   into a double minor ends the second half.
 - **New game keeps no old sheet.** It warns first, and after a reload it can't be undone.
-
-### Questions for the owner
-
-Each of these can put a wrong time on the sheet or the wrong number of skaters on the ice, and the
-brief doesn't settle it.
-
-5. **Should matching prefer the minor of a player who also has a misconduct?** It doesn't, so a sub
-   may sit where the other choice needed none.
 
 ## What's proved
 
@@ -178,8 +172,8 @@ that second of play. Writing them as text is only tested.
 - That the forecast goes on from the box as it stands, that there's always someone to go on for a
   skater regained, and that each goal is credited with the right minor. Other random games check
   these, with corrections and edits.
-- Which penalties are cancelled when there's a choice. That's compared with every other choice, on
-  random scrums.
+- Which penalties are cancelled when there's a choice. The players short and the subs are compared
+  with every other choice, on random scrums.
 - The order of the penalties at one stoppage, who sits for whom, ejections, and who's shown as next.
 - The sheet's order, its other columns, its goals and totals, and the download.
 - That everyone who leaves the box is announced, and nobody who's still in it, on random taps.

@@ -1,7 +1,7 @@
 // The penalty clocks of both teams: which run, which wait, and how many skaters that leaves.
 import ./history
 import ./league { League, Skaters, fewest_skaters, most_skaters }
-import ./matching { standing }
+import ./matching { Player, standing }
 import ./penalty { Kind, Number, Side, Term, still_to_serve, time_paused }
 import ./turns {
   clocks_in_use, is_same_or_switched, is_timed_fairly, none_is_due, none_is_left_paused,
@@ -131,8 +131,14 @@ fn end_those_served(edit terms: List<Term>, now: Int) {
 }
 
 // Takes the terms that were called at a stoppage, if any, and sets the teams up for the faceoff.
-// `skaters` is how many a side has in this period when nobody is penalized.
-pub fn PenaltyBox.stop_play(edit self, take called: List<Term>, skaters: Skaters) {
+// `skaters` is how many a side has in this period when nobody is penalized, and `ejected` has
+// those who were sent off at this stoppage.
+pub fn PenaltyBox.stop_play(
+  edit self,
+  take called: List<Term>,
+  skaters: Skaters,
+  ejected: [Player] = [],
+) {
   spec was = old self
   proved require every term in called { term.is_newly_called() }
   claim @now == was.now and @is_ready()
@@ -169,7 +175,7 @@ pub fn PenaltyBox.stop_play(edit self, take called: List<Term>, skaters: Skaters
   // Just after a goal, a team may be short for a penalty that hasn't started yet.
   is_five_on_five =
     skaters == most_skaters and not @terms.any(term => term.costs_a_skater() and not term.is_over())
-  queue = match_and_order(called, @league, is_five_on_five)
+  queue = match_and_order(called, ejected, @league, is_five_on_five)
   admit(edit @terms, queue, @now)
   take_turns(edit @terms, @league, @now)
   proof admitting_keeps_counts(@terms[was.terms.size..], queue)
@@ -191,7 +197,12 @@ pub spec fn terms_for(terms: [Term], call_id: Int) -> Int {
   terms.count(it => it.call_id == call_id)
 }
 
-fn match_and_order(take called: List<Term>, league: League, is_five_on_five: Bool) -> List<Term> {
+fn match_and_order(
+  take called: List<Term>,
+  ejected: [Player],
+  league: League,
+  is_five_on_five: Bool,
+) -> List<Term> {
   proved require every term in called { term.is_newly_called() }
   claim result.size == called.size and has_same_charges(result, called)
   claim matching.is_settled(result, called, league.matching, is_five_on_five)
@@ -200,7 +211,7 @@ fn match_and_order(take called: List<Term>, league: League, is_five_on_five: Boo
       == standing(called, side, :minor) + standing(called, side, :major)
   }
 
-  matching.apply(edit called, league.matching, is_five_on_five)
+  matching.apply(edit called, ejected, league.matching, is_five_on_five)
   proof matching_keeps_counts(old called, called)
   in_serving_order(called)
 }

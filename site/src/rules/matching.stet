@@ -2,10 +2,11 @@
 import ./league { Matching }
 import ./penalty { Effect, Kind, Number, Side, Term }
 
-type Player = (Side, Number)
+pub type Player = (Side, Number)
 
-// Sets the effect of each term that was called at one stoppage.
-pub fn apply(edit terms: List<Term>, rule: Matching, is_five_on_five: Bool) {
+// Sets the effect of each term that was called at one stoppage. `ejected` has those who were sent
+// off at it.
+pub fn apply(edit terms: List<Term>, ejected: [Player], rule: Matching, is_five_on_five: Bool) {
   spec is_four_on_four = rule == :four_on_four and is_five_on_five and are_lone_minors(old terms)
   claim terms.size == old terms.size
   claim every index, term in old terms { is_same_or_matched(term, terms[index]) }
@@ -33,9 +34,9 @@ pub fn apply(edit terms: List<Term>, rule: Matching, is_five_on_five: Bool) {
       if term.kind == :minor { term.effect = :four_on_four }
     }
   } else {
-    cleared = players_to_clear(terms, :home) + players_to_clear(terms, :visitor)
-    cancel_pairs(edit terms, :major, cleared)
-    cancel_pairs(edit terms, :minor, cleared)
+    chosen = terms_to_cancel(terms, ejected, :home) + terms_to_cancel(terms, ejected, :visitor)
+    cancel_pairs(edit terms, :major, chosen)
+    cancel_pairs(edit terms, :minor, chosen)
   }
 }
 
@@ -94,7 +95,7 @@ pub fn standing(terms: [Term], side: Side, kind: Kind) -> Int {
   terms.count(term => stands(term, side, kind))
 }
 
-fn cancel_pairs(edit terms: List<Term>, kind: Kind, cleared: [Player]) {
+fn cancel_pairs(edit terms: List<Term>, kind: Kind, chosen: [Size]) {
   // Each team is left short only for those that it took more of than the other.
   claim every side: Side {
     standing(terms, side, kind) == max(0, surplus(old terms, side, kind))
@@ -110,8 +111,8 @@ fn cancel_pairs(edit terms: List<Term>, kind: Kind, cleared: [Player]) {
   loop {
     invariant surplus(terms, :home, kind) == surplus(old terms, :home, kind)
 
-    home = best_to_cancel(terms, :home, kind, cleared) else return
-    visitor = best_to_cancel(terms, :visitor, kind, cleared) else return
+    home = best_to_cancel(terms, :home, kind, chosen) else return
+    visitor = best_to_cancel(terms, :visitor, kind, chosen) else return
     terms[home].effect = :cancelled
     terms[visitor].effect = :cancelled
   }
@@ -121,64 +122,117 @@ spec fn surplus(terms: [Term], side: Side, kind: Kind) -> Int {
   standing(terms, side, kind) - standing(terms, side.other(), kind)
 }
 
-fn best_to_cancel(terms: [Term], side: Side, kind: Kind, cleared: [Player]) -> Size? {
+fn best_to_cancel(terms: [Term], side: Side, kind: Kind, chosen: [Size]) -> Size? {
   claim (result is none) == (standing(terms, side, kind) == 0)
   claim if result is some(found) { found < terms.size and stands(terms[found], side, kind) }
 
-  var best: Size? = none
-  for index, term in terms {
-    if not stands(term, side, kind) { continue }
-    if best is some(found)
-        and reluctance(terms, terms[found], cleared) <= reluctance(terms, term, cleared) {
-      continue
-    }
+  chosen.first_where(index => stands(terms[index], side, kind))
+    else terms.find_where(term => stands(term, side, kind))
+}
 
-    best = index
+// Where a term comes in the line for cancelling. A player's terms stay together, in the order that
+// they were entered, and the minors of those who have had a major cancelled go first.
+data Turn { is_untouched: Bool, behind: Size, index: Size }
+Turn is Ordered
+
+// A way of cancelling some teammates' penalties. The least is the best, going by the fields in
+// order. `cleared` has the players who have nothing left, by the order in which they were entered.
+data Choice {
+  players_short: Int = 0,
+  subs: Int = 0,
+  splits_a_player: Bool = false,
+  cleared: List<Size> = [],
+  majors: List<Turn> = [],
+  minors: List<Turn> = [],
+}
+
+Choice is Ordered
+
+fn Choice.joined_with(self, other: Choice) -> Choice {
+  Choice {
+    players_short: @players_short + other.players_short,
+    subs: @subs + other.subs,
+    splits_a_player: @splits_a_player or other.splits_a_player,
+    cleared: @cleared + other.cleared,
+    majors: (@majors + other.majors).sorted(),
+    minors: (@minors + other.minors).sorted(),
   }
-
-  best
 }
 
-// The players who are to be cleared go first. What's left over stays with one player if it can.
-fn reluctance(terms: [Term], term: Term, cleared: [Player]) -> (Bool, Bool) {
-  player = (term.side, term.player)
-  (not cleared.has(player), terms_of(terms, player).all(it => it.effect != :cancelled))
-}
-
-fn terms_of(terms: [Term], player: Player) -> List<Term> {
-  terms.filter(term => (term.side, term.player) == player)
-}
-
-// Some teammates, by the order in which they were entered, and their penalties between them.
-data Group { places: List<Size> = [], majors: Int = 0, minors: Int = 0 }
-
-// Referees cancel so as to leave a team as few players short as they can, and then so that no
-// teammate has to join the box. So this finds the most players whose penalties can all be
-// cancelled, and prefers a group that leaves none to be taken from another player.
-fn players_to_clear(terms: [Term], side: Side) -> List<Player> {
+// Referees cancel so as to leave a team as few players short as they can, and then so that the
+// fewest teammates have to join the box.
+fn terms_to_cancel(terms: [Term], ejected: [Player], side: Side) -> List<Size> {
   on_the_board = terms.filter(term => term.side == side and term.costs_a_skater())
   players = Set.of(on_the_board.map(term => (side, term.player))).keys()
   majors = min(standing(terms, :home, :major), standing(terms, :visitor, :major))
   minors = min(standing(terms, :home, :minor), standing(terms, :visitor, :minor))
 
-  var groups: List<Group> = [Group {}]
+  var choices: List<Choice> = [Choice {}]
   for place, player in players {
-    own = terms_of(terms, player)
-    joined = groups.map(group => Group {
-      places: group.places + [place],
-      majors: group.majors + standing(own, side, :major),
-      minors: group.minors + standing(own, side, :minor),
-    })
+    to_come = on_the_board.filter(term => not players[..place + 1].has((side, term.player)))
+    fewest_majors = majors - standing(to_come, side, :major)
+    fewest_minors = minors - standing(to_come, side, :minor)
 
-    groups.append(joined.filter(group => group.majors <= majors and group.minors <= minors))
-    groups.sort_by(
-      it => (-it.places.size, (it.majors, it.minors) != (majors, minors), it.places[..])
-    )
+    // Keeping only the best choice for each count of penalties makes even a brawl quick.
+    var best = Map<(Int, Int, Bool), Choice>()
+    for own in choices_for(player, place, terms, ejected.has(player)) {
+      for choice in choices {
+        major_count = choice.majors.size + own.majors.size
+        minor_count = choice.minors.size + own.minors.size
+        if not (fewest_majors <= major_count <= majors and fewest_minors <= minor_count <= minors) {
+          continue
+        }
 
-    // Keeping only the best group for each count of penalties makes even a brawl quick.
-    var counts = Set<(Int, Int)>()
-    groups.retain(group => counts.add((group.majors, group.minors)))
+        joined = choice.joined_with(own)
+        counts = (major_count, minor_count, joined.splits_a_player)
+        if best.get(counts) is some(rival) and rival <= joined { continue }
+        best[counts] = joined
+      }
+    }
+
+    choices = best.values()
   }
 
-  groups[0].places.map(place => players[place])
+  choice = choices.min() else panic("a team has enough penalties for those that match")
+  (choice.majors + choice.minors).map(turn => turn.index)
+}
+
+// Each way of cancelling one player's penalties, from none of them to all.
+fn choices_for(player: Player, place: Size, terms: [Term], is_ejected: Bool) -> List<Choice> {
+  (majors, minors) = (positions(terms, player, :major), positions(terms, player, :minor))
+  is_staying_off = is_ejected or not positions(terms, player, :misconduct).is_empty()
+  var choices = List<Choice>()
+  for major_count in 0..=majors.size {
+    for minor_count in 0..=minors.size {
+      is_cleared = major_count == majors.size and minor_count == minors.size
+      is_split = not is_cleared and major_count + minor_count > 0
+      choices.push(Choice {
+        players_short: Int(not is_cleared),
+        subs: Int(is_split or (is_staying_off and not is_cleared)),
+        splits_a_player: is_split,
+        cleared: if is_cleared { [place] } else { [] },
+        majors: majors[..major_count].map(index => Turn {
+          is_untouched: true,
+          behind: majors[0],
+          index,
+        }),
+        minors: minors[..minor_count].map(index => Turn {
+          is_untouched: major_count == 0,
+          behind: if major_count == 0 { minors[0] } else { index },
+          index,
+        }),
+      })
+    }
+  }
+
+  choices
+}
+
+fn positions(terms: [Term], player: Player, kind: Kind) -> List<Size> {
+  var found = List<Size>()
+  for index, term in terms {
+    if (term.side, term.player) == player and term.kind == kind { found.push(index) }
+  }
+
+  found
 }

@@ -6,7 +6,7 @@ import ./samples { home, visitor }
 // The player of each term that still costs a skater.
 fn left_short(calls: [Call], rule: Matching = :cancel, is_five_on_five: Bool = true) -> List<Int> {
   var terms = calls.flat_map(call => call.terms(0, League {}))
-  apply(edit terms, rule, is_five_on_five)
+  apply(edit terms, [], rule, is_five_on_five)
   terms.filter(term => term.costs_a_skater()).map(term => Int(term.player))
 }
 
@@ -36,6 +36,22 @@ test "two players' minors are cancelled ahead of a third's double minor" {
 
 test "cancelling avoids sending a teammate to the box" {
   expect left_short([home(7), home(4, :double_minor), visitor(20, :double_minor)]) == [7]
+}
+
+test "what's left over is cancelled from a player who needs a sub anyway" {
+  expect left_short([
+    home(7, :double_minor), home(4, :double_minor), home(4, :misconduct), visitor(20),
+  ]) == [7, 7, 4]
+}
+
+test "what's left over stays with one player, and otherwise goes to the first entered" {
+  expect left_short([home(7, :double_minor), home(4, :double_minor), visitor(20)]) == [7, 4, 4]
+  expect left_short([home(7), home(4, :major), home(4), home(7, :major), visitor(20, :major)])
+    == [7, 4, 7]
+  expect left_short([
+    home(7, :double_minor), home(4, :major), home(4, :double_minor), visitor(20, :major),
+    visitor(20),
+  ]) == [7, 7, 4]
 }
 
 test "in a brawl, whoever was entered last is left to serve" {

@@ -3,6 +3,7 @@
 import ./box { Goal, PenaltyBox, Relief, cuts_none_short, ended_by_goals, keeps_terms, terms_for }
 import ./door { Door }
 import ./league { League, Skaters, most_skaters }
+import ./matching
 import ./penalty { Call, Side, Term, term_count }
 
 // All that happened at one stop in play. Each goal and call comes with its entry's id, and `rank`
@@ -35,6 +36,11 @@ fn Stoppage.terms(self, league: League) -> List<Term> {
   var terms = List<Term>()
   for (id, call) in @calls { terms.append(call.terms(id, league)) }
   terms
+}
+
+fn Stoppage.ejected(self) -> List<matching.Player> {
+  ejections = @calls.filter(((_, call)) => call.sanction == :game_misconduct)
+  ejections.map(((_, call)) => (call.side, call.player))
 }
 
 // How many skaters the teams have, from one time until the next change.
@@ -120,10 +126,7 @@ pub fn Replay.stop_at(edit self, stoppage: Stoppage) {
   score_goals(edit @box, edit @reliefs, stoppage.goals)
   spec scored = @box.terms
   @door.open_at_whistle(@box.terms, @box.now)
-  for (_, call) in stoppage.calls {
-    if call.sanction == :game_misconduct { @door.eject(call.side, call.player) }
-  }
-
+  for (side, player) in stoppage.ejected() { @door.eject(side, player) }
   take_calls(edit @box, stoppage)
   proof box.same_are_ended(scored, @box.terms)
   @door.take_seats(@box.terms)
@@ -197,7 +200,11 @@ fn take_calls(edit penalties: PenaltyBox, stoppage: Stoppage) {
   claim if stoppage.skaters == 5 { penalties.full_strength == 5 }
   claim adds_calls(was.terms, penalties, stoppage)
 
-  penalties.stop_play(stoppage.terms(penalties.league), stoppage.skaters)
+  penalties.stop_play(
+    stoppage.terms(penalties.league),
+    stoppage.skaters,
+    ejected: stoppage.ejected(),
+  )
 }
 
 // How every penalty would end if there were no more whistles.
