@@ -1,5 +1,5 @@
 import test_tabs { open_tab, role, wait }
-import ./timekeeper { clock_shows, text_of }
+import ./timekeeper { call_penalty, clock_shows, text_of }
 
 with test_tabs
 
@@ -30,6 +30,16 @@ test "typing in the menu doesn't score a goal" {
   tab.press("escape")
   tab.press("l")
   expect text_of(tab, ".score .digits") == "0 | 1"
+}
+
+test "the space bar chooses an item of the open menu, and leaves the clock stopped" {
+  tab = open_tab("/")
+  call_penalty(tab, "Home", 4)
+  tab.click(role(:button, "Game"))
+  for key in ["down", "down", "space"] { tab.press(key) }
+  wait(10s)
+  expect text_of(tab, "dialog h2") == "Teams"
+  expect text_of(tab, ".game-clock, .time-left") == "20:00 | 2:00"
 }
 
 // The space bar is the clock's, so this switch needs a key of its own.
