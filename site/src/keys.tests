@@ -42,6 +42,31 @@ test "the space bar chooses an item of the open menu, and leaves the clock stopp
   expect text_of(tab, ".game-clock, .time-left") == "20:00 | 2:00"
 }
 
+test "anywhere in the open menu, the space bar does just what Enter does" {
+  set_time_limit(3m)
+  (is_running, presses) = (each(false, true), each(0..=5))
+  shown = ["enter", "space"].map(key => {
+    tab = open_tab("/", browser: key)
+    if is_running { tab.click("Start clock") }
+    tab.click(role(:button, "Game"))
+    for _ in 0..presses { tab.press("down") }
+    tab.press(key)
+    text_of(tab, ".clock-state, dialog h2, [role=menuitem]")
+  })
+
+  expect shown[1] == shown[0]
+}
+
+test "once the menu is closed, the space bar runs the clock from its button" {
+  tab = open_tab("/")
+  tab.click(role(:button, "Game"))
+  tab.press("escape")
+  expect tab.is_focused(role(:button, "Game"))
+  tab.press("space")
+  wait(5.2s)
+  expect text_of(tab, ".game-clock, [role=menuitem]") == "19:55"
+}
+
 // The space bar is the clock's, so this switch needs a key of its own.
 test "the beep is turned on from the keyboard" {
   tab = open_tab("/")
