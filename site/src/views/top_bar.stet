@@ -3,6 +3,7 @@ import icons { Icon }
 import widgets/menus
 import ../desk
 import ../dialogs/dialogs
+import ../keys
 
 pub view TopBar() {
   live undo_label = if desk.can_undo { "Undo {desk.last_change}" } else { "Undo" }
@@ -31,12 +32,14 @@ pub view TopBar() {
       <Icon name={icons.settings}/>
       <span class="wide-only">"League settings"</span>
     </button>
-    <GameMenu/>
+    // In the open menu the space bar chooses an item, so the clock's shortcut mustn't hear it.
+    <div on.keydown={if event.key == " " { event.stop_propagation() }}><GameMenu/></div>
   </header>
 }
 
 view GameMenu() {
-  <menus.Menu class="ghost" aria-label="Game">
+  // On the menu's own button, the space bar is still the clock's.
+  <menus.Menu class="ghost" aria-label="Game" on.keydown.space={keys.press(event)}>
     view label() {
       <Icon name={icons.menu}/>
       <span class="wide-only">"Game"</span>
