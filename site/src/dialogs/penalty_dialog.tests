@@ -120,3 +120,10 @@ test "neither button adds a penalty while a field can't be read, and both do onc
   tab.click(button)
   expect text_of(tab, ".who") == "#15"
 }
+
+test "player 100 is refused with the range of sweater numbers" {
+  tab = open_tab("/")
+  call_penalty(tab, "Home", 100)
+  expect tab.count(css(".occupant")) == 0
+  expect tab.is_visible("A sweater number is from 0 to 99.")
+}
