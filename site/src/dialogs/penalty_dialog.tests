@@ -127,3 +127,21 @@ test "player 100 is refused with the range of sweater numbers" {
   expect tab.count(css(".occupant")) == 0
   expect tab.is_visible("A sweater number is from 0 to 99.")
 }
+
+test "each field for a sweater number gives the range when it refuses one, whichever button" {
+  set_time_limit(120s)
+  (sanction, field) =
+    each(("minor", "Player"), ("minor", "Served by"), ("bench_minor", "Served by"))
+  button = each("Add penalty", "Add, then another", "Save")
+  tab = open_tab("/")
+  call_penalty(tab, "Home", 4)
+  tab.click(if button == "Save" { "Minor" } else { "Penalty to Home" })
+  tab.type("Player", "7")
+  tab.click(css("input[value={sanction}]"))
+  for typed in ["100", "-1", "1.5", "x", "99999999999999999999"] {
+    tab.type(field, typed)
+    tab.click(button)
+    expect text_of(tab, ".who") == "#4"
+    expect text_of(tab, "dialog [role=alert]").contains("from 0 to 99")
+  }
+}
