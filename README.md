@@ -92,6 +92,7 @@ against yours.
   at that stoppage, but not at an earlier one. Then it avoids cancelling only some of a player's
   penalties, and then cancels those that were entered first.
 - **Space** in the open Game menu chooses the highlighted item, and leaves the clock alone.
+- **A sweater number** is from 0 to 99, and the form says so when it refuses one.
 - **A minor that runs out in the second of a goal** is over before it. So a goal exactly two minutes
   into a double minor ends the second half.
 - **New game keeps no old sheet.** It warns first, and after a reload it can't be undone.

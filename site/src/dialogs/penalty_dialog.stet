@@ -20,7 +20,7 @@ const infractions: List<Text> = [
 // Given an entry and its call, this changes that one in place of adding another.
 pub view PenaltyDialog(first_side: Side, entry: Entry? = none, call: Call? = none) {
   var side = first_side
-  var player = call?.player
+  var player = (call?.player).map(number => "{number}") else ""
   var sanction = call?.sanction else Sanction.minor
   var infraction: Text = call?.infraction else ""
   var served_by = (call?.served_by).map(number => "{number}") else ""
@@ -30,7 +30,8 @@ pub view PenaltyDialog(first_side: Side, entry: Entry? = none, call: Call? = non
   live is_bench = @sanction == :bench_minor
 
   fn read_call() -> Call {
-    number = @player else fail Refusal { reason: "Type the player's sweater number." }
+    if @player.is_blank() { fail Refusal { reason: "Type the player's sweater number." } }
+    number = parse_number(@player) else fail Refusal { reason: "A sweater number is from 0 to 99." }
     teammate = if @is_bench { none } else { read_teammate(@served_by) }
     Call {
       side: @side,
@@ -60,7 +61,7 @@ pub view PenaltyDialog(first_side: Side, entry: Entry? = none, call: Call? = non
 
   fn save_and_go_on() {
     if not save() { return }
-    (@player, @served_by, @problem) = (none, "", "")
+    (@player, @served_by, @problem) = ("", "", "")
     Window.focus("player")
   }
 
@@ -103,7 +104,7 @@ pub view PenaltyDialog(first_side: Side, entry: Entry? = none, call: Call? = non
       <RevisionFooter entry_id={saved.id}/>
     } else {
       <footer>
-        if @added.is_empty() or @player is not none {
+        if @added.is_empty() or not @player.is_blank() {
           <CancelButton/>
         } else {
           <button type="button" on.click={dialogs.close()}>"Done"</button>
@@ -116,12 +117,11 @@ pub view PenaltyDialog(first_side: Side, entry: Entry? = none, call: Call? = non
 }
 
 // A field that's tied to a number couldn't tell a mistake from a blank.
+fn parse_number(typed: Str) -> Number? { Number.of(try typed.trim().to_int()) }
+
 fn read_teammate(typed: Str) -> Number? {
   if typed.is_blank() { return none }
-  if typed.trim().to_int() is some(number) and Number.of(number) is some(teammate) {
-    return teammate
-  }
-
+  if parse_number(typed) is some(teammate) { return teammate }
   fail Refusal { reason: "For Served by, type a sweater number from 0 to 99, or nothing." }
 }
 
