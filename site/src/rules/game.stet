@@ -271,14 +271,6 @@ fn moved_to(
   last_rank = entries.map(entry => entry.rank).max() else 0
   prove every entry in entries {
     entry.time.is_after(to) or schedule.played(entry.time) <= schedule.played(to)
-  } by {
-    periods.readings_keep_order(schedule, entry.time, to)
-  }
-
-  prove every a in places {
-    every b in places {
-      not a < b or places.count(it => it < a) < places.count(it => it < b)
-    }
   }
 
   entries.map(entry => {

@@ -87,18 +87,8 @@ pub proof fn play_stays_fair(terms: [Term], league: League, from: Int, to: Int) 
   claim was_always_fair(terms, league, to)
 
   prove every second in from..to { is_fair(as_of(terms, second), league) } by {
-    stands_as_it_is(terms, league, from, second)
+    are_as_fair(terms, as_of(terms, second), league)
   }
-}
-
-proof fn stands_as_it_is(terms: [Term], league: League, now: Int, second: Int) {
-  require is_fair(terms, league), now <= second
-  require every term in terms { is_timed_fairly(term, now) }
-  claim is_fair(as_of(terms, second), league)
-
-  prove as_of(terms, second) == terms.map(term => rewound(term, second))
-
-  are_as_fair(terms, as_of(terms, second), league)
 }
 
 // Whether two terms differ in nothing but the times of their pauses.

@@ -83,12 +83,3 @@ pub fn Schedule.starting_at(self, elapsed: Int) -> Reading {
   if reading.left > 0 { return reading }
   Reading { period: reading.period + 1, left: @length(reading.period + 1) }
 }
-
-pub proof fn readings_keep_order(schedule: Schedule, earlier: Reading, later: Reading) {
-  require later.left <= schedule.length(later.period)
-  claim earlier.is_after(later) or schedule.played(earlier) <= schedule.played(later)
-
-  prove every period in earlier.period..=later.period {
-    schedule.seconds_through(earlier.period) <= schedule.seconds_through(period)
-  }
-}

@@ -33,7 +33,9 @@ pub view TopBar() {
       <span class="wide-only">"League settings"</span>
     </button>
     // In the open menu the space bar chooses an item, so the clock's shortcut mustn't hear it.
-    <div on.keydown={if event.key == " " { event.stop_propagation() }}><GameMenu/></div>
+    <div on.keydown={if event.key == " " { event.stop_propagation() }}>
+      <GameMenu/>
+    </div>
   </header>
 }
 
