@@ -80,23 +80,21 @@ pub spec fn none_is_due(terms: [Term], league: League) -> Bool {
   every index, term in terms { term.stage != :waiting or must_wait(terms, index, league) }
 }
 
-// Whether this costs no skater, and its player has a penalty to finish that does.
-pub fn has_to_pause(term: Term, terms: [Term]) -> Bool {
-  not term.costs_a_skater()
-    and terms.any(
-      it => it.side == term.side
-        and it.player == term.player
-        and it.costs_a_skater()
-        and not it.is_over()
-    )
+// This is the only reason for a penalty to pause.
+pub spec fn must_pause(term: Term, terms: [Term]) -> Bool {
+  term.effect is :cancelled | :personal and any other in terms {
+    (other.side, other.player) == (term.side, term.player)
+      and other.effect is :short_handed | :four_on_four
+      and other.stage is :waiting | :running(_) | :paused(_, _)
+  }
 }
 
 pub spec fn none_runs_through_a_pause(terms: [Term]) -> Bool {
-  every term in terms { not term.is_running() or not has_to_pause(term, terms) }
+  every term in terms { not term.is_running() or not must_pause(term, terms) }
 }
 
 pub spec fn none_is_left_paused(terms: [Term]) -> Bool {
-  every term in terms { not term.is_paused() or has_to_pause(term, terms) }
+  every term in terms { not term.is_paused() or must_pause(term, terms) }
 }
 
 // Whether a term is as it was, or has started, paused or gone on at this time.
@@ -164,6 +162,19 @@ fn pause_or_resume(edit terms: List<Term>, now: Int) {
       else => {}
     }
   }
+}
+
+// Whether this costs no skater, and its player has a penalty to finish that does.
+fn has_to_pause(term: Term, terms: [Term]) -> Bool {
+  claim result == must_pause(term, terms)
+
+  not term.costs_a_skater()
+    and terms.any(
+      it => it.side == term.side
+        and it.player == term.player
+        and it.costs_a_skater()
+        and not it.is_over()
+    )
 }
 
 fn start_those_due(edit terms: List<Term>, league: League, now: Int) {
