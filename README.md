@@ -46,8 +46,9 @@ against yours.
 - **Leaving the box.** A player goes on during play only if the team is owed a skater. So the first
   of three stacked waits for a whistle or for the second's time to end, and misconducts and
   cancelled penalties wait for a whistle. The end of a period counts as one.
-- **Matching.** Penalties at one stoppage match in pairs, minor with minor and major with
-  major. There's no way to enter a captain's choice.
+- **Matching.** Penalties at one stoppage match in pairs, minor with minor and major with major.
+  What's entered at the top of a period joins the stoppage at the last buzzer. There's no way to
+  enter a captain's choice.
 - **Goals.** A goal against the team with fewer skaters ends its running minor with the least left,
   which may be half of a double minor. It doesn't end a cancelled or 4 on 4 minor, or one that's
   called at the same stoppage. A penalty shot ends nothing. A second tap on Goal at the same clock
@@ -56,14 +57,18 @@ against yours.
   skater. Of those at one stoppage, a player's major is first and their misconduct last, but any
   that cost a skater go before any that are cancelled. Teammates who have only minors start before
   one with a major.
-- **Subs.** A teammate serves for a player who's ejected, or who also has a misconduct or a cancelled
-  penalty. They show as "sub for #4" unless **Served by** names them. Use that for a goalie too.
-  Enter a match penalty as a major and a game misconduct. An ejection adds no time to the totals.
+- **Subs.** A teammate serves for a player who's ejected, or who also has a misconduct or a
+  cancelled penalty. They show as "sub for #4" unless **Served by** names them. Use that for a
+  goalie too. Being named there doesn't pause a player's own misconduct, but a bench minor counts as
+  its server's own penalty. Enter a match penalty as a major and a game misconduct. An ejection adds
+  no time to the totals.
 - **Corrections** stay within the period. Putting time back brings any later entries to the new
   time. A one-second nudge moves what was entered at the present whistle, and putting a stopped
   clock further ahead asks whether it should.
 - **Overtime** is offered after three periods if the game is tied. Where a penalty would leave a
   team below three, the other team adds a skater, until the first whistle after it's over.
+- **A resumed game** is in play again. So League settings shows its own, and saving them changes
+  that game and replaces any that were saved for the next.
 - **Undoing a whistle** lets the clock catch up as if it had never stopped. Undo's history ends at a
   reload, or at a change from another tab. A running clock runs on while the page is closed.
 
@@ -72,21 +77,20 @@ against yours.
 - **Stoppages stay separate,** and in their order, even when a correction brings them to one clock
   time. Their penalties don't match, and a goal at the later may end a minor from the earlier. A new
   entry, or one whose time is changed by its pencil, joins the last stoppage at that time that has a
-  goal or a penalty. One at the top of a period can also join the stoppage at the last buzzer. In a
-  game that was saved before this rule, entries with one clock time are one stoppage.
+  goal or a penalty. In a game that was saved before this rule, entries with one clock time are one
+  stoppage.
 - **If the clock ran by mistake between two entries,** correcting it doesn't make them one stoppage.
   Correct it, remove the second entry, and enter that again.
 - **A clock time needs minutes and seconds,** as in "0:15", "015" or "1500". One or two digits alone
   are refused, other than zero. In League settings they're whole minutes.
 - **Settings** that are saved during a game apply to all of it, including what's past, but a period
   that's under way keeps its length. Once it has been ended they're for the next game, and the form
-  says so. Resuming doesn't bring those in. A resumed game is in play again, so the form shows its
-  own settings, and saving changes them. New game takes whichever were saved last.
+  says so. The ended game keeps its own, even if it's resumed. New game takes whichever were saved
+  last.
 - **A running misconduct or cancelled penalty pauses** when its player is given one that costs a
   skater, even if that has to wait its turn. It goes on with what it had left once all of those are
   over. The player stays in the box, and one sub sits for all of them. The box and the sheet say
-  "Paused", and the sheet gives the first start and the real end. Being named in **Served by** pauses
-  nothing, except that a bench minor counts as its server's own.
+  "Paused", and the sheet gives the first start and the real end.
 - **Where there's a choice of what to cancel,** the page leaves the team the fewest players short,
   and then seats the fewest subs. That counts a sub for a player who has a misconduct or an ejection
   at that stoppage, but not at an earlier one. Then it avoids cancelling only some of a player's
@@ -131,9 +135,9 @@ that returns. That the calls do return, with no panic, is only tested.
   rule is off. Every penalty whose turn has come is running by then, even after another goal in the
   same second.
 - A stoppage leaves the penalties in the box as they were, or starts, pauses or resumes them. Its
-  own calls match as the league says. Where they cancel, each team is left with just the minors and majors that it took
-  more of than the other. One minor each is 4 on 4 only under that rule, and at five a side with
-  nobody short or about to be, so it never leaves a team with three.
+  own calls match as the league says. Where they cancel, each team is left with just the minors and
+  majors that it took more of than the other. One minor each is 4 on 4 only under that rule, and at
+  five a side with nobody short or about to be, so it never leaves a team with three.
 - At each faceoff, in overtime too, each of a team's first two penalties on the board is worth one
   skater. Skaters are added only to keep a team from dropping below three.
 - At a whistle, everyone whose time is up leaves. During play, one player goes on for each skater
@@ -143,10 +147,12 @@ that returns. That the calls do return, with no panic, is only tested.
 
 - After a correction the clock shows the time that was asked for. An entry moves only if it would be
   in the future, or it's at or past the stopped clock's whistle and was asked to, and then it does
-  move to the new time. The box is then at that time, and all of the above holds of the corrected log.
-- A correction never joins two stoppages, never reverses two, and never parts entries that share a
-  stoppage and a clock time. Calls are matched only with those of their own stoppage, and stoppages
-  are sorted by their order. An entry's pencil moves it to another stoppage only by changing its time.
+  move to the new time. The box is then at that time, and all of the above holds of the corrected
+  log.
+- A correction never joins two stoppages, and never parts entries that share a stoppage and a clock
+  time. It never reverses two stoppages that are in the order of their periods and clock times. The
+  stoppages that a game is replayed from are sorted in that order, and each has only its own calls.
+  A pencil that leaves an entry's time alone leaves it at its stoppage.
 - Changing or removing an entry touches no other. Nothing else that's done to a game loses an entry,
   apart from replacing the whole game, as Undo does. New settings leave the length and the clock of
   a period that's under way alone.
@@ -168,9 +174,9 @@ that second of play. Writing them as text is only tested.
 
 ## What's only tested
 
-- That every goal, whistle and period's end in the log reaches the box, and that a stoppage's calls
-  reach it together. Starts, ends and strength are compared with a separate second-by-second model
-  on random games, through overtime and through corrections.
+- That every goal, whistle and period's end in the log reaches the box, one stoppage at a time, and
+  which stoppage a new or moved entry joins. Starts, ends and strength are compared with a separate
+  second-by-second model on random games, through overtime and through corrections.
 - That the forecast goes on from the box as it stands, that there's always someone to go on for a
   skater regained, and that each goal is credited with the right minor. Other random games check
   these, with corrections and edits.
