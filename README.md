@@ -22,7 +22,10 @@ To see it at work, tap **Try a sample game** and start the clock.
   a whistle waits for the next.
 - **Correct the clock** matches it to the scoreboard, and shows the new releases first.
 - A pencil changes or removes a penalty or a goal. **Undo** takes back the last change.
-- **League settings** has the lengths, and the rules for stacking, matching, goals and overtime.
+- **League settings** has the lengths, the rules for stacking, matching, goals and overtime, and the
+  limits at which a player is ejected.
+- The **Penalty** form shows a player's counts, and warns of an ejection. The panel announces each
+  one, and each team's side lists who's ejected and who's one short of a limit.
 - The game sheet can be printed, and its penalties downloaded. Press `?` for the keys.
 
 ## The rules that it keeps
@@ -34,9 +37,14 @@ To see it at work, tap **Try a sample game** and start the clock.
 5. A team's third penalty waits its turn, unless the league says otherwise.
 6. Matching penalties cancel for team strength, unless the league says otherwise.
 7. The game sheet lists every penalty once, with its actual start and end.
+8. A player is ejected just when their own penalties reach a limit, or they get a match penalty or a
+   game misconduct, whatever order those were entered in.
+9. An ejected player never sits in the box or is sent back on, and the team still serves all the
+   time that costs a skater.
+10. With the limits off and no match penalty, counting changes no start, end or strength.
 
-A game is saved as its settings, its clock and a log of taps. Every release is worked out afresh
-from those, so there's no stored release for a correction to miss.
+A game is saved as its settings, its clock and a log of taps. Every release and ejection is worked
+out afresh from those, so there's none stored for a correction to miss.
 
 ### Where the brief is silent
 
@@ -47,8 +55,7 @@ against yours.
   of three stacked waits for a whistle or for the second's time to end, and misconducts and
   cancelled penalties wait for a whistle. The end of a period counts as one.
 - **Matching.** Penalties at one stoppage match in pairs, minor with minor and major with major.
-  What's entered at the top of a period joins the stoppage at the last buzzer. There's no way to
-  enter a captain's choice.
+  There's no way to enter a captain's choice.
 - **Goals.** A goal against the team with fewer skaters ends its running minor with the least left,
   which may be half of a double minor. It doesn't end a cancelled or 4 on 4 minor, or one that's
   called at the same stoppage. A penalty shot ends nothing. A second tap on Goal at the same clock
@@ -59,16 +66,21 @@ against yours.
   one with a major.
 - **Subs.** A teammate serves for a player who's ejected, or who also has a misconduct or a
   cancelled penalty. They show as "sub for #4" unless **Served by** names them. Use that for a
-  goalie too. Being named there doesn't pause a player's own misconduct, but a bench minor counts as
-  its server's own penalty. Enter a match penalty as a major and a game misconduct. An ejection adds
-  no time to the totals.
+  goalie too. An ejection adds no time to the totals.
+- **An ejection's reason** gives the limit, so it's "3 penalties" even if a double minor made it
+  four. Of several penalties at one stoppage, the Note goes on the one that reached the limit, in the
+  order they were entered. A match penalty that ejects says so too, and a game misconduct's Note is
+  just "Ejected". A player who's ejected isn't also listed as one short.
+- **Excused** also covers a misconduct or a cancelled penalty whose named server is ejected, since
+  nobody sits for it then, and a double minor whose cancelled half is excused.
+- **An announcement** outlasts a reload, and shows in every tab. It goes when a stopped clock runs
+  again, even by an undo, or when the game is replaced by another. A player who stays ejected, but at
+  another time or for another reason, isn't announced again.
 - **Corrections** stay within the period. Putting time back brings any later entries to the new
   time. A one-second nudge moves what was entered at the present whistle, and putting a stopped
   clock further ahead asks whether it should.
 - **Overtime** is offered after three periods if the game is tied. Where a penalty would leave a
   team below three, the other team adds a skater, until the first whistle after it's over.
-- **A resumed game** is in play again. So League settings shows its own, and saving them changes
-  that game and replaces any that were saved for the next.
 - **Undoing a whistle** lets the clock catch up as if it had never stopped. Undo's history ends at a
   reload, or at a change from another tab. A running clock runs on while the page is closed.
 
@@ -100,6 +112,30 @@ against yours.
 - **A minor that runs out in the second of a goal** is over before it. So a goal exactly two minutes
   into a double minor ends the second half.
 - **New game keeps no old sheet.** It warns first, and after a reload it can't be undone.
+- **A resumed game** is in play again. So League settings shows its own, and saving them changes
+  that game and replaces any that were saved for the next.
+- **Being named in Served by** doesn't pause a player's own misconduct, but a bench minor pauses its
+  server's.
+- **What's entered at the top of a period** joins the stoppage at the last buzzer.
+- **The limits** are on Penalties, Stick infractions and Misconducts. Each is off, or from 1 to 9.
+  They start off, in older saved games too.
+- **Counting** is by team and sweater, through the whole game. A minor, major, match penalty or
+  misconduct is one penalty and a double minor is two, even if cancelled, waiting or ended by a goal.
+  Bench minors, game misconducts and sitting for a teammate count for nobody. A minor, double minor,
+  major or match penalty is also one stick infraction if it's for Butt-ending, Cross-checking,
+  High-sticking, Slashing or Spearing, in capitals or not.
+- **Ejection** comes at the stoppage where a player reaches a limit, in the order of play. For the
+  box, subs and matching it's like a game misconduct there. Only the first counts. Within a stoppage
+  the reason is the first of: match penalty, game misconduct, penalties, stick infractions and
+  misconducts.
+- **A match penalty** has one row. It's timed, matched and totalled as a major, and ejects.
+- **The Penalty form** takes a penalty to an ejected player, with a warning. It refuses a server
+  who's ejected by that stoppage. If a server is ejected afterwards, a sub takes over.
+- **The panel** announces each new ejection, and each that's taken back, until the clock is next
+  started. "One short" leaves out a count of zero. "Let out" never names an ejected player.
+- **On the sheet,** the penalty that reaches a limit and ejects says "Ejected:" and why. A misconduct
+  or cancelled penalty that an ejection excuses, wholly or partly, keeps its times and says
+  "Excused". Players has each penalized player's counts, time as assessed, and ejection.
 
 ## What's proved
 
