@@ -84,7 +84,8 @@ fn burden(terms: [Term], calls: [Call]) -> (Int, Int) {
   subs = short.count(
     player => terms.any(term => term.player == player and term.effect == :cancelled)
       or calls.any(
-        call => call.player == player and call.sanction is :misconduct | :game_misconduct
+        call => call.player == player
+          and call.sanction is :misconduct | :game_misconduct | :match_penalty
       )
   )
 

@@ -19,6 +19,7 @@ pub table Sanction | label: Str {
   major            | "Major"
   misconduct       | "Misconduct"
   game_misconduct  | "Game misconduct"
+  match_penalty    | "Match penalty"
 }
 
 // For a bench minor, `player` is whoever serves it.
@@ -34,11 +35,11 @@ pub type Kind = minor | major | misconduct
 
 // A game misconduct sends the player to the dressing room, so it has no time in the box.
 pub table kinds_of(sanction: Sanction) -> List<Kind> {
-  :minor or :bench_minor => [:minor]
-  :double_minor          => [:minor, :minor]
-  :major                 => [:major]
-  :misconduct            => [:misconduct]
-  :game_misconduct       => []
+  :minor or :bench_minor   => [:minor]
+  :double_minor            => [:minor, :minor]
+  :major or :match_penalty => [:major]
+  :misconduct              => [:misconduct]
+  :game_misconduct         => []
 }
 
 pub fn Kind.length(self, league: League) -> Length {
@@ -113,7 +114,7 @@ pub spec fn term_count(sanction: Sanction) -> Int {
 pub spec fn Term.is_for(self, call: Call, league: League) -> Bool {
   @side == call.side and @player == call.player and match call.sanction {
     :minor | :double_minor | :bench_minor => @kind == :minor and @length == league.minor
-    :major => @kind == :major and @length == league.major
+    :major | :match_penalty => @kind == :major and @length == league.major
     :misconduct => @kind == :misconduct and @length == league.misconduct
     :game_misconduct => false
   }

@@ -39,7 +39,7 @@ fn Stoppage.terms(self, league: League) -> List<Term> {
 }
 
 fn Stoppage.ejected(self) -> List<matching.Player> {
-  ejections = @calls.filter(((_, call)) => call.sanction == :game_misconduct)
+  ejections = @calls.filter(((_, call)) => call.sanction is :game_misconduct | :match_penalty)
   ejections.map(((_, call)) => (call.side, call.player))
 }
 

@@ -58,6 +58,12 @@ test "a teammate serves for a player who also has a misconduct, or was ejected" 
   expect ejected.door.seats.map(seat => seat.sitter) == [:teammate_of(4)]
 }
 
+test "a match penalty is a major that a teammate serves, unless it's cancelled" {
+  expect after_calls([home(4, :match_penalty)]).forecast().exits() == ["for 4 at 300"]
+  matched = after_calls([home(4, :match_penalty), visitor(9, :major)])
+  expect matched.door.seats.map(seat => (seat.sitter, seat.costs_a_skater)) == [(:player(9), false)]
+}
+
 test "nobody sits for two fighters who are both ejected" {
   replay = after_calls([
     home(4, :major), home(4, :game_misconduct), visitor(20, :major), visitor(20, :game_misconduct),
