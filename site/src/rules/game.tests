@@ -131,6 +131,11 @@ test "an earlier save is read, unless it's so damaged that two entries could sha
   expect json.try_decode<Game>(first_release_save.replace(`"next_id":3`, `"next_id":2`)) is none
 }
 
+test "an earlier save has its limits off" {
+  league = json.decode<Game>(first_release_save).league
+  expect (league.penalty_limit, league.stick_limit, league.misconduct_limit) == (none, none, none)
+}
+
 test "a new period length moves only what was entered at the top of this period" {
   var game = Game()
   game.record(at(1, "20:00"), :penalty(home(4)))

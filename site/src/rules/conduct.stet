@@ -1,0 +1,79 @@
+// What each player has been called for, and who's been ejected for it.
+import ./league { League, Limit }
+import ./matching { Player }
+import ./penalty { Call }
+
+// What a player can be ejected for. Within one stoppage, the first of these is the reason.
+pub table Ground    | one: Str           | many: Str {
+  match_penalty     | "match penalty"    | "match penalties"
+  game_misconduct   | "game misconduct"  | "game misconducts"
+  penalties         | "penalty"          | "penalties"
+  stick_infractions | "stick infraction" | "stick infractions"
+  misconducts       | "misconduct"       | "misconducts"
+}
+
+// How many it takes to be ejected, or none if that limit is off.
+pub fn Ground.limit(self, league: League) -> Limit? {
+  match self {
+    :match_penalty | :game_misconduct => 1
+    :penalties => league.penalty_limit
+    :stick_infractions => league.stick_limit
+    :misconducts => league.misconduct_limit
+  }
+}
+
+const stick_infractions: List<Text> = [
+  "Butt-ending", "Cross-checking", "High-sticking", "Slashing", "Spearing",
+]
+
+fn is_stick_infraction(infraction: Str) -> Bool {
+  stick_infractions.any(name => name.equals_no_case_ascii(infraction))
+}
+
+// How much a call adds to its player's count.
+fn Ground.weight(self, call: Call) -> Size {
+  match (self, call.sanction) {
+    (:match_penalty, :match_penalty) | (:game_misconduct, :game_misconduct) => 1
+    (:misconducts, :misconduct) => 1
+    (:penalties, :double_minor) => 2
+    (:penalties, :minor | :major | :match_penalty | :misconduct) => 1
+    (:stick_infractions, :minor | :double_minor | :major | :match_penalty) =>
+      Int(is_stick_infraction(call.infraction))
+    else => 0
+  }
+}
+
+// `place` is the time and rank of the stoppage, and `call_id` is the call that reached the limit.
+pub data Ejection { ground: Ground, call_id: Int, place: (Int, Int) }
+
+pub type Conduct {
+  pub readonly league: League,
+  counts: Map<(Player, Ground), Int> = Map(),
+  pub readonly ejections: Map<Player, Ejection> = Map(),
+}
+
+pub fn Conduct.new(league: League) -> Conduct { Conduct { league } }
+
+pub fn Conduct.count(self, player: Player, ground: Ground) -> Int {
+  @counts.get((player, ground)) else 0
+}
+
+// Counts the calls of one stoppage, and returns those who are first ejected at it.
+pub fn Conduct.book(edit self, calls: [(Int, Call)], place: (Int, Int)) -> List<Player> {
+  var sent_off = List<Player>()
+  for ground in Ground.all {
+    for (call_id, call) in calls {
+      weight = ground.weight(call)
+      if weight == 0 { continue }
+      player = (call.side, call.player)
+      count = @count(player, ground) + weight
+      @counts[(player, ground)] = count
+      if ground.limit(@league) is some(limit) and count >= limit and not @ejections.has(player) {
+        @ejections[player] = Ejection { ground, call_id, place }
+        sent_off.push(player)
+      }
+    }
+  }
+
+  sent_off
+}
