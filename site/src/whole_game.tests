@@ -5,7 +5,7 @@ import ./rules/board { Board }
 import ./rules/box { Goal }
 import ./rules/clock { Instant }
 import ./rules/game { Entry, Game }
-import ./rules/league { League, Matching, Skaters }
+import ./rules/league { League, Limit, Matching, Skaters }
 import ./rules/penalty { Call, Sanction, Side }
 import ./rules/periods { Reading }
 import ./rules/replay { Replay }
@@ -63,6 +63,7 @@ fn check_forecast(present: Replay, future: Replay) {
   expect future.box.terms == present.forecast().box.terms
   expect future.door.exits.filter(exit => exit.at <= present.box.now) == present.door.exits
   expect future.strengths.filter(it => it.from <= present.box.now) == present.strengths
+  expect future.conduct == present.conduct
 }
 
 // With no whistle to come, a player goes on for each skater that a team gets back.
@@ -114,6 +115,7 @@ fn check_promises(game: Game, now: Instant) {
   check_returns(present)
   check_goals(game, present)
   check_exits(future)
+  expect game.conduct() == present.conduct
   _ = Chart(game, future, game.period())
   expect sheet.penalty_rows(game, present, future).all(row => row.start != "" and row.end != "")
   for occupant in board.occupants {
@@ -140,6 +142,8 @@ test "the board keeps its promises through any game" (
   third_waits: Bool,
   matching: Matching,
   overtime_skaters: Skaters,
+  penalty_limit: Limit?,
+  misconduct_limit: Limit?,
 ) {
   set_time_limit(5m)  // A long search tries games of hundreds of penalties.
   var now: Instant = 0
@@ -152,6 +156,8 @@ test "the board keeps its promises through any game" (
     misconduct: 12,
     third_waits,
     matching,
+    penalty_limit,
+    misconduct_limit,
   })
 
   for step in steps {

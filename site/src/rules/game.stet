@@ -2,6 +2,7 @@
 import json { Json }
 import ./box { Goal, ended_by_goals, terms_for }
 import ./clock { GameClock, Instant, Seconds }
+import ./conduct { Conduct }
 import ./league { League, Length, most_skaters }
 import ./penalty { Call, Side, Term, term_count }
 import ./periods { Period, Reading, Schedule, regulation_periods }
@@ -450,6 +451,16 @@ pub fn Game.forecast(self) -> Replay {
   future = at_buzzer.forecast()
   proof box.same_are_listed(at_buzzer.box.terms, future.box.terms)
   future
+}
+
+// The counts and ejections of the whole log. They don't depend on the box, so this is quick.
+pub fn Game.conduct(self) -> Conduct {
+  var conduct = Conduct(@league)
+  for stoppage in @stoppages() {
+    _ = conduct.book(stoppage.calls, (stoppage.at, stoppage.rank))
+  }
+
+  conduct
 }
 
 // Entries with the same place share a stoppage, and the end of each period is one too.

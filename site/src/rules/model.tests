@@ -14,7 +14,7 @@ const misconduct_length = 12
 
 type Player = Int where 1 <= it <= 4
 type Shift = Int where 1 <= it <= 5
-type Foul = minor | double_minor | major | misconduct
+type Foul = minor | double_minor | major | misconduct | match_penalty
 type Step = play(Shift) | whistle | goal(Side) | foul(Side, Player, Foul) | scuffle(Player, Player)
 
 data Timer {
@@ -92,7 +92,7 @@ fn Model.follow(edit self, step: Step) {
     :goal(side) => @concede(side.other())
     :foul(side, player, :minor) => @add(side, player, minor_length, true)
     :foul(side, player, :double_minor) => for _ in 0..2 { @add(side, player, minor_length, true) }
-    :foul(side, player, :major) => @add(side, player, major_length, true)
+    :foul(side, player, :major | :match_penalty) => @add(side, player, major_length, true)
     :foul(side, player, :misconduct) => @add(side, player, misconduct_length, false)
     :scuffle(home, visitor) => {
       @add(:home, home, minor_length, false)

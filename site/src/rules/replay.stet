@@ -1,6 +1,7 @@
 // Plays a game's stoppages through the box and its door. Nothing that's worked out here is saved,
 // so no release can be left over from before a correction.
 import ./box { Goal, PenaltyBox, Relief, cuts_none_short, ended_by_goals, keeps_terms, terms_for }
+import ./conduct { Conduct }
 import ./door { Door }
 import ./league { League, Skaters, most_skaters }
 import ./matching
@@ -38,9 +39,9 @@ fn Stoppage.terms(self, league: League) -> List<Term> {
   terms
 }
 
-fn Stoppage.ejected(self) -> List<matching.Player> {
-  ejections = @calls.filter(((_, call)) => call.sanction is :game_misconduct | :match_penalty)
-  ejections.map(((_, call)) => (call.side, call.player))
+fn Stoppage.game_misconducts(self) -> List<matching.Player> {
+  found = @calls.filter(((_, call)) => call.sanction == :game_misconduct)
+  found.map(((_, call)) => (call.side, call.player))
 }
 
 // How many skaters the teams have, from one time until the next change.
@@ -57,6 +58,7 @@ pub fn Strength.power_play(self) -> Side? {
 pub type Replay {
   pub readonly box: PenaltyBox,
   pub readonly door: Door,
+  pub readonly conduct: Conduct,
   pub readonly strengths: List<Strength>,
   pub readonly reliefs: Map<Int, Relief> = Map(),
 }
@@ -71,7 +73,7 @@ pub type Replay {
 
 pub fn Replay.new(league: League) -> Replay {
   opening = Strength { from: 0, home: most_skaters, visitor: most_skaters }
-  Replay { box: PenaltyBox(league), door: Door(), strengths: [opening] }
+  Replay { box: PenaltyBox(league), door: Door(), conduct: Conduct(league), strengths: [opening] }
 }
 
 pub fn Replay.strength(self) -> Strength {
@@ -126,8 +128,9 @@ pub fn Replay.stop_at(edit self, stoppage: Stoppage) {
   score_goals(edit @box, edit @reliefs, stoppage.goals)
   spec scored = @box.terms
   @door.open_at_whistle(@box.terms, @box.now)
-  for (side, player) in stoppage.ejected() { @door.eject(side, player) }
-  take_calls(edit @box, stoppage)
+  sent_off = @conduct.book(stoppage.calls, (stoppage.at, stoppage.rank))
+  for (side, player) in sent_off { @door.eject(side, player) }
+  take_calls(edit @box, stoppage, sent_off)
   proof box.same_are_ended(scored, @box.terms)
   @door.take_seats(@box.terms)
   note_strength(edit @strengths, @box)
@@ -193,18 +196,16 @@ spec fn honors_first_goal(before: PenaltyBox, after: PenaltyBox, goals: [(Int, G
     or ended_by_goals(after.terms, side, now) > ended_by_goals(before.terms, side, now)
 }
 
-fn take_calls(edit penalties: PenaltyBox, stoppage: Stoppage) {
+fn take_calls(edit penalties: PenaltyBox, stoppage: Stoppage, sent_off: [matching.Player]) {
   spec was = old penalties
   claim penalties.now == was.now and penalties.league == was.league and penalties.is_ready()
   claim keeps_terms(was.terms, penalties.terms) and cuts_none_short(was.terms, penalties.terms)
   claim if stoppage.skaters == 5 { penalties.full_strength == 5 }
   claim adds_calls(was.terms, penalties, stoppage)
 
-  penalties.stop_play(
-    stoppage.terms(penalties.league),
-    stoppage.skaters,
-    ejected: stoppage.ejected(),
-  )
+  // A game misconduct bears on matching even if its player had been ejected before.
+  ejected = stoppage.game_misconducts() + sent_off
+  penalties.stop_play(stoppage.terms(penalties.league), stoppage.skaters, ejected: ejected)
 }
 
 // How every penalty would end if there were no more whistles.
