@@ -35,6 +35,12 @@ pub fn set_clock(tab: BrowserTab, left: Str) {
   tab.click("Set the clock")
 }
 
+pub fn set_limit(tab: BrowserTab, field: Str, limit: Str) {
+  tab.click("League settings")
+  tab.type(role(:field, field), limit)
+  tab.click("Save")
+}
+
 pub fn pick_from_menu(tab: BrowserTab, item: Str) {
   tab.click(role(:button, "Game"))
   tab.click(item)

@@ -1,7 +1,9 @@
 // The league's settings.
 import ../desk
 import ../rules/clock
-import ../rules/league { League, Length, Matching, fewest_skaters, most_skaters }
+import ../rules/league {
+  League, Length, Limit, Matching, fewest_skaters, highest_limit, most_skaters,
+}
 import ./dialogs
 import ./parts { CancelButton, FormDialog, Problem, Refusal }
 
@@ -47,6 +49,14 @@ pub view LeagueDialog() {
       </label>
     </div>
     <Rules league={edit @draft}/>
+    <fieldset>
+      <legend>"Eject a player after this many"</legend>
+      <div class="fields limits">
+        <LimitField label="Penalties" limit={edit @draft.penalty_limit}/>
+        <LimitField label="Stick infractions" limit={edit @draft.stick_limit}/>
+        <LimitField label="Misconducts" limit={edit @draft.misconduct_limit}/>
+      </div>
+    </fieldset>
     <p class="muted">
       if desk.game.is_over {
         "These are for the next game. The one that has ended keeps its own."
@@ -67,6 +77,16 @@ fn read_length(typed: Str, what: Str) -> Length {
 
 view LengthField(label: Str, edit text: Text, ...input) {
   <label>{label} <input inputmode="decimal" autocomplete="off" value={edit @text} .../></label>
+}
+
+view LimitField(label: Str, edit limit: Limit?) {
+  <label>
+    {label}
+    <select value={edit @limit}>
+      <option value="">"Off"</option>
+      for count in 1..=highest_limit { <option value="{count}">"{count}"</option> }
+    </select>
+  </label>
 }
 
 view Rules(edit league: League) {

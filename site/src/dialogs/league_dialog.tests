@@ -1,6 +1,7 @@
 import test_tabs { BrowserTab, open_tab, role }
 import ../timekeeper {
-  call_penalty, clock_shows, pick_from_menu, play, set_clock, sheet_rows, start_new_game, text_of,
+  call_penalty, clock_shows, pick_from_menu, play, set_clock, set_limit, sheet_rows, start_new_game,
+  text_of,
 }
 
 with test_tabs
@@ -59,6 +60,33 @@ test "matching minors can be played 4 on 4" {
   expect text_of(tab, ".strength") == "5 on 5"
   choose(tab, Matching.four_on_four.label)
   expect text_of(tab, ".next-out, .strength") == "Home #4, Visitors #20 in 2:00 | 4 on 4"
+}
+
+test "each limit starts off, offers 1 to 9, and is saved apart from the others" {
+  fields = ["Penalties", "Stick infractions", "Misconducts"]
+  chosen = fields[each(0..3)]
+  tab = open_tab("/")
+  set_limit(tab, chosen, "9")
+  tab.reload()
+  tab.click("League settings")
+  for field in fields {
+    expect tab.value(role(:field, field)) == if field == chosen { "9" } else { "" }
+  }
+
+  expect text_of(tab, ".limits label:first-child option")
+    == "Off | 1 | 2 | 3 | 4 | 5 | 6 | 7 | 8 | 9"
+}
+
+test "a limit applies to what's past, and can be turned off again" {
+  tab = open_tab("/")
+  call_penalty(tab, "Home", 4, "double_minor")
+  set_limit(tab, "Misconducts", "1")
+  set_limit(tab, "Stick infractions", "1")
+  expect text_of(tab, ".who") == "#4"
+  set_limit(tab, "Penalties", "2")
+  expect text_of(tab, ".who") == "sub for #4"
+  set_limit(tab, "Penalties", "Off")
+  expect text_of(tab, ".who") == "#4"
 }
 
 test "nothing is saved from a form that has a bad length" {
