@@ -68,6 +68,13 @@ test "there's no warning of a release that was announced, or of a penalty that w
   expect warnings(tab) == ""
 }
 
+test "a player who's ejected isn't overdue" {
+  tab = with_a_second_to_serve()
+  if each(true, false) { play(tab, 1s) } else { set_clock(tab, "8:01") }
+  call_penalty(tab, "Home", 4, "game_misconduct")
+  expect text_of(tab, ".leaving") + warnings(tab) == ""
+}
+
 test "a player who missed a whistle isn't sent into the play" {
   tab = open_tab("/")
   call_penalty(tab, "Home", 4, "misconduct")

@@ -45,6 +45,7 @@ pub fn Board.new(present: Replay, future: Replay, is_running: Bool) -> Board {
     occupants: occupants.sorted_by(it => (not it.seat.costs_a_skater, it.time_up)),
     leaving: present.door.exits.filter(
       exit => is_announced(exit, now, is_running)
+        and not present.has_ejected(exit.seat)
         and not present.door.seats.any(it => it.has_sitter_of(exit.seat))
     ),
   }

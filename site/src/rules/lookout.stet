@@ -11,9 +11,9 @@ fn Stay.new(seat: Seat, present: Replay) -> Stay {
   Stay { seat, call_ids: seat.terms.map(index => present.box.terms[index].call_id) }
 }
 
-// How this stay ended, if it has and the board doesn't say so.
+// How this stay ended, if it has and the board doesn't say so. An ejected player isn't let out.
 fn Stay.silent_exit(self, shown: Board, present: Replay) -> Exit? {
-  if shown.mentions(@seat) { return none }
+  if shown.mentions(@seat) or present.has_ejected(@seat) { return none }
   present.door.exits.last_where(
     exit => exit.seat.has_sitter_of(@seat)
       and Stay(exit.seat, present).call_ids.any(id => @call_ids.has(id))

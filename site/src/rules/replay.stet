@@ -2,7 +2,7 @@
 // so no release can be left over from before a correction.
 import ./box { Goal, PenaltyBox, Relief, cuts_none_short, ended_by_goals, keeps_terms, terms_for }
 import ./conduct { Conduct }
-import ./door { Door }
+import ./door { Door, Seat }
 import ./league { League, Skaters, most_skaters }
 import ./matching
 import ./penalty { Call, Side, Term, term_count }
@@ -78,6 +78,11 @@ pub fn Replay.new(league: League) -> Replay {
 
 pub fn Replay.strength(self) -> Strength {
   @strengths.last() else panic("the opening strength is never removed")
+}
+
+// Whether whoever sat in this seat has been ejected since.
+pub fn Replay.has_ejected(self, seat: Seat) -> Bool {
+  seat.sitter is :player(number) and @conduct.ejections.has((seat.side, number))
 }
 
 pub fn Replay.play_until(edit self, time: Int) {

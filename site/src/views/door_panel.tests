@@ -1,5 +1,5 @@
 import test_tabs { css, open_tab, wait }
-import ../timekeeper { call_penalty, play, text_of }
+import ../timekeeper { call_penalty, play, text_of, warnings }
 
 with test_tabs
 
@@ -80,4 +80,15 @@ test "a player who's penalized again on the way out isn't let out" {
   expect text_of(tab, ".leaving") == "Let out Home #4"
   call_penalty(tab, "Home", 4, "misconduct")
   expect text_of(tab, ".leaving") == ""
+}
+
+test "a player who's ejected on the way out isn't let out, even once play goes on" {
+  tab = open_tab("/")
+  call_penalty(tab, "Home", 4)
+  call_penalty(tab, "Home", 7)
+  play(tab, 121s)
+  call_penalty(tab, "Home", 4, "game_misconduct")
+  expect text_of(tab, ".leaving") + warnings(tab) == ""
+  tab.click("Start clock")
+  expect text_of(tab, ".leaving") + warnings(tab) == "Let out Home #7"
 }
