@@ -153,7 +153,7 @@ fn penalty_row(
     called: entry.time.text(),
     start: if is_ejection { entry.time.text() } else { start(game, terms, expected) },
     end: if is_ejection { "End of game" } else { end(game, terms, expected) },
-    note: if is_ejection { "Ejected" } else { note(game, present, call, terms) },
+    note: if is_ejection { "Ejected" } else { note(game, present, entry.id, call, terms) },
   }
 }
 
@@ -198,8 +198,9 @@ fn end(game: Game, terms: [Term], expected: [Term]) -> Text {
   "due {game.schedule().ending_at(due).text()}"
 }
 
-fn note(game: Game, present: Replay, call: Call, terms: [Term]) -> Text {
-  var remarks: List<Text> = [outcome(game, terms)]
+fn note(game: Game, present: Replay, id: Int, call: Call, terms: [Term]) -> Text {
+  is_excused = present.door.excused.any(index => present.box.terms[index].call_id == id)
+  var remarks: List<Text> = [if is_excused { "Excused" } else { outcome(game, terms) }]
   matched = terms.count(term => term.effect is :cancelled | :four_on_four)
   if matched > 0 {
     remarks.push(if matched == terms.size { "matching" } else { "half matching" })
@@ -210,6 +211,10 @@ fn note(game: Game, present: Replay, call: Call, terms: [Term]) -> Text {
   if stand_in is some(term) { remarks.push("#{term.sitter} sat") }
   if late_exit(present, terms) is some(at) {
     remarks.push("let out at {game.schedule().ending_at(at).text()}")
+  }
+
+  if present.conduct.ejections.get((call.side, call.player)) is some(it) and it.call_id == id {
+    remarks.push("Ejected: {wording.reason(it.ground, game.league)}")
   }
 
   remarks.join(", ")

@@ -1,6 +1,7 @@
 import ./rules/box { Goal }
+import ./rules/league { League }
 import ./rules/periods { Reading }
-import ./rules/samples { home }
+import ./rules/samples { home, visitor }
 
 fn times(game: Game) -> List<Text> {
   rows = penalty_rows(game, game.replay(game.reading(0)), game.forecast())
@@ -26,4 +27,47 @@ test "goals that a correction brings to one time are listed as they were scored"
   game.record(Reading { period: 1, left: 70 }, :goal(Goal { side: :visitor }))
   game.correct_clock(80, false, 0)
   expect goal_rows(game, game.replay(game.reading(0))).map(row => row.score) == ["0–1", "1–1"]
+}
+
+// Each call comes with the minutes that are left in the first period. The clock is then at 0:00.
+fn notes(calls: [(Int, Call)], league: League = League {}) -> List<Text> {
+  var game = Game(league: league)
+  for (minutes, call) in calls {
+    game.record(Reading { period: 1, left: minutes * 60 }, :penalty(call))
+  }
+
+  game.correct_clock(0, false, 0)
+  if each(false, true) { game.finish(0) }
+  penalty_rows(game, game.replay(game.reading(0)), game.forecast()).map(row => row.note)
+}
+
+test "only the penalty that ejects gives the reason, which is the limit" {
+  double = home(4, :double_minor)
+  expect notes([(20, double), (15, double), (10, home(4))], League { penalty_limit: 3 })
+    == ["Served", "Served, Ejected: 3 penalties", "Served"]
+  expect notes([(20, home(4)), (20, home(4, :game_misconduct))], League { penalty_limit: 1 })
+    == ["Served", "Ejected"]
+  expect notes([(20, home(4))], League { penalty_limit: 1 }) == ["Served, Ejected: 1 penalty"]
+}
+
+test "a misconduct is excused only if some of it was left at the ejection" {
+  (misconduct, ejection) = (home(4, :misconduct), home(4, :game_misconduct))
+  expect notes([(20, misconduct), (11, ejection)]) == ["Excused", "Ejected"]
+  expect notes([(20, misconduct), (10, ejection)]) == ["Served", "Ejected"]
+  expect notes([(20, ejection), (5, misconduct)]) == ["Ejected", "Excused"]
+  expect notes([(20, misconduct), (19, visitor(4, :game_misconduct))])[0]
+    == "Served, let out at 1st 0:00"
+}
+
+test "half of a double minor is excused if it's cancelled, but not by its server's ejection" {
+  double = Call { ..home(4, :double_minor), served_by: 15 }
+  expect notes([(20, double), (20, visitor(9)), (19, home(4, :game_misconduct))])[0]
+    == "Excused, half matching, #15 sat"
+  expect notes([(20, double), (20, visitor(9)), (19, home(15, :game_misconduct))])[0]
+    == "Served, half matching, #15 sat, let out at 1st 0:00"
+}
+
+test "a misconduct is excused when the teammate who sits for it is ejected" {
+  goalie = Call { ..home(30, :misconduct), served_by: 15 }
+  expect notes([(20, goalie), (19, home(15, :game_misconduct))])[0] == "Excused, #15 sat"
 }

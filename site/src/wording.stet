@@ -1,8 +1,10 @@
 // The words for who's in the box and when they leave.
 import ./rules/board { Occupant }
 import ./rules/clock
+import ./rules/conduct { Ground }
 import ./rules/door { Seat }
 import ./rules/game { Game }
+import ./rules/league { League }
 import ./rules/penalty { Call }
 import ./rules/replay { Replay }
 
@@ -39,6 +41,13 @@ pub fn charge(call: Call) -> Text {
   } else {
     "{call.sanction.label}: {call.infraction}"
   }
+}
+
+// Why a player was ejected. It gives the limit, even if a double minor took them past it.
+pub fn reason(ground: Ground, league: League) -> Text {
+  if ground is :match_penalty | :game_misconduct { return ground.one }
+  limit = ground.limit(league) else panic("a limit that's off ejects nobody")
+  limit.with_noun(ground.one, ground.many)
 }
 
 // Why this player's clock isn't running, or why it doesn't count in the usual way.

@@ -10,10 +10,12 @@ pub data Seat { side: Side, sitter: Sitter, costs_a_skater: Bool, terms: List<Si
 
 pub data Exit { seat: Seat, at: Int, is_during_play: Bool }
 
+// `excused` has the positions of the terms that an ejection has left nobody to sit for.
 pub type Door {
   ejected: List<(Side, Number)> = [],
   pub readonly seats: List<Seat> = [],
   pub readonly exits: List<Exit> = [],
+  pub readonly excused: Set<Size> = Set(),
 }
   claim every seat in @seats { seat.terms.size > 0 }
   claim every method { (old @exits).is_prefix_of(@exits) }
@@ -186,7 +188,11 @@ pub fn Door.take_seats(edit self, terms: [Term]) {
     }
 
     if term.is_over() { continue }
-    sitter = @sitter_for(index, terms) else continue
+    sitter = @sitter_for(index, terms) else {
+      @excused.add(index)
+      continue
+    }
+
     if seats.find_where(it => it.side == term.side and it.sitter == sitter) is some(taken) {
       seats[taken].terms.push(index)
     } else {
