@@ -28,4 +28,5 @@ test "the sheet fits a tablet, and is all that's printed" {
   expect pencil.x + pencil.width <= 900.0 and tab.is_visible("Start clock")
   tab.set_printing(true)
   expect tab.is_visible(css(".penalties")) and not tab.is_visible("Start clock")
+  expect tab.is_visible(css(".players"))
 }

@@ -3,6 +3,7 @@ import csv
 import fields
 import ./rules/clock
 import ./rules/game { Entry, Game }
+import ./rules/matching { Player }
 import ./rules/penalty { Call, Side, Term }
 import ./rules/replay { Replay }
 import ./wording
@@ -24,6 +25,19 @@ pub PenaltyRow is fields.Fields
 
 pub data GoalRow { id: Int, side: Side, team: Text, time: Text, score: Text, effect: Text }
 pub GoalRow is fields.Fields
+
+pub data PlayerRow {
+  side: Side,
+  team: Text,
+  player: Text,
+  penalties: Int,
+  stick_infractions: Int,
+  misconducts: Int,
+  time: Text,
+  ejected: Text,
+}
+
+pub PlayerRow is fields.Fields
 
 fn in_order(game: Game) -> List<Entry> {
   game.entries.sorted_by(entry => (entry.time.period, -entry.time.left, entry.rank))
@@ -258,6 +272,31 @@ pub fn goal_rows(game: Game, present: Replay) -> List<GoalRow> {
   }
 
   rows
+}
+
+// A bench minor is nobody's own, so its server has no row for it.
+pub fn player_rows(game: Game) -> List<PlayerRow> {
+  var assessed = Map<Player, Int>()
+  for entry in game.entries {
+    if entry.event is :penalty(call) and call.sanction != :bench_minor {
+      assessed.get_or_insert((call.side, call.player), 0) += call.sanction.length(game.league)
+    }
+  }
+
+  conduct = game.conduct()
+  assessed.keys().sorted_by(((side, number)) => (Int(side), number)).map(player => PlayerRow {
+    side: player.0,
+    team: game.teams.name(player.0),
+    player: "#{player.1}",
+    penalties: conduct.count(player, :penalties),
+    stick_infractions: conduct.count(player, :stick_infractions),
+    misconducts: conduct.count(player, :misconducts),
+    time: clock.format(assessed[player]),
+    ejected: match conduct.ejections.get(player) {
+      some(it) => "{wording.time_of(game, it)}, {wording.reason(it.ground, game.league)}"
+      none => ""
+    },
+  })
 }
 
 // Penalty time counts as it was assessed, however much of it was served.

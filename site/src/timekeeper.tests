@@ -51,7 +51,7 @@ pub fn start_new_game(tab: BrowserTab) {
   tab.click("Start the new game")
 }
 
-// The rows of the game sheet's "penalties" or "goals".
+// The rows of the game sheet's "penalties", "goals" or "players".
 pub fn sheet_rows(tab: BrowserTab, table: Str) -> List<Text> {
   List.filled_by(tab.count(css(".{table} tbody tr")), index => {
     cells = tab.texts(css(".{table} tbody tr:nth-child({index + 1}) > *"))

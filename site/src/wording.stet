@@ -1,7 +1,7 @@
 // The words for who's in the box and when they leave.
 import ./rules/board { Occupant }
 import ./rules/clock
-import ./rules/conduct { Ground }
+import ./rules/conduct { Ejection, Ground }
 import ./rules/door { Seat }
 import ./rules/game { Game }
 import ./rules/league { League }
@@ -48,6 +48,12 @@ pub fn reason(ground: Ground, league: League) -> Text {
   if ground is :match_penalty | :game_misconduct { return ground.one }
   limit = ground.limit(league) else panic("a limit that's off ejects nobody")
   limit.with_noun(ground.one, ground.many)
+}
+
+// When an ejection came, as the sheet has it for the call.
+pub fn time_of(game: Game, ejection: Ejection) -> Text {
+  entry = game.entry(ejection.call_id) else panic("an ejection comes from an entry")
+  entry.time.text()
 }
 
 // Why this player's clock isn't running, or why it doesn't count in the usual way.

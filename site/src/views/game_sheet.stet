@@ -38,6 +38,8 @@ pub view GameSheet() {
     <Penalties/>
     <h3 class="caption">"Goals"</h3>
     <Goals/>
+    <h3 class="caption">"Players"</h3>
+    <Players/>
   </section>
 }
 
@@ -103,6 +105,35 @@ view Goals() {
       match field {
         "team" => <TeamName side={row.side}/>
         "actions" => <ChangeButton entry_id={row.id} what="the goal at {row.time}"/>
+        else => "{@table.cell_text(row, field)}"
+      }
+    }
+  </data_table.Table>
+}
+
+view Players() {
+  live columns = [
+    column("team", "Team"),
+    column("player", "Player"),
+    column("penalties", "Penalties"),
+    column("stick_infractions", "Stick infractions"),
+    column("misconducts", "Misconducts"),
+    column("time", "Time"),
+    column("ejected", "Ejected"),
+  ]
+  live rows = sheet.player_rows(desk.game)
+  live table = data_table.table(@rows, row => "{row.side.name} {row.player}", @columns, whole_sheet)
+
+  <data_table.Table
+    table={@table}
+    class="players"
+    label="Players"
+    empty="No player has a penalty yet."
+  >
+    view cell(row, field) {
+      match field {
+        "team" => <TeamName side={row.side}/>
+        "ejected" => <span class="wrapped">{row.ejected}</span>
         else => "{@table.cell_text(row, field)}"
       }
     }

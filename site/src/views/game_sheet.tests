@@ -91,3 +91,20 @@ test "a late entry is listed by its time, with who sat for it and what a goal di
     == "Home | #30 | Double minor | 4:00 | 1st 19:50 | 1st 19:50 | due 1st 17:30 | "
       + "Shortened by a goal, #15 sat"
 }
+
+test "Players has each penalized player once, by team and then by number" {
+  tab = open_tab("/")
+  expect tab.is_visible("No player has a penalty yet.")
+  call_penalty(tab, "Visitors", 2, "game_misconduct")
+  call_penalty(tab, "Home", 10, "match_penalty")
+  call_penalty(tab, "Home", 7, "bench_minor")
+  call_penalty(tab, "Home", 9, "double_minor")
+  play(tab, 10s)
+  call_penalty(tab, "Home", 9, "misconduct")
+  call_penalty(tab, "Home", 10, "game_misconduct")
+  expect sheet_rows(tab, "players") == [
+    "Home | #9 | 3 | 0 | 1 | 14:00",
+    "Home | #10 | 1 | 0 | 0 | 5:00 | 1st 20:00, match penalty",
+    "Visitors | #2 | 0 | 0 | 0 | 0:00 | 1st 20:00, game misconduct",
+  ]
+}
