@@ -31,6 +31,7 @@ pub live is_running = @game.is_running(@now)
 pub live schedule = @game.schedule()
 pub live present = @game.replay(@reading)
 pub live future = @game.forecast()
+pub live conduct = @game.conduct()
 live board_in_play = Board(@present, @future, @is_running)
 pub live board = if @game.is_over { @board_in_play.cleared() } else { @board_in_play }
 

@@ -1,10 +1,11 @@
 // The words for who's in the box and when they leave.
 import ./rules/board { Occupant }
 import ./rules/clock
-import ./rules/conduct { Ejection, Ground }
+import ./rules/conduct { Conduct, Ejection, Ground }
 import ./rules/door { Seat }
 import ./rules/game { Game }
 import ./rules/league { League }
+import ./rules/matching { Player }
 import ./rules/penalty { Call }
 import ./rules/replay { Replay }
 
@@ -48,6 +49,13 @@ pub fn reason(ground: Ground, league: League) -> Text {
   if ground is :match_penalty | :game_misconduct { return ground.one }
   limit = ground.limit(league) else panic("a limit that's off ejects nobody")
   limit.with_noun(ground.one, ground.many)
+}
+
+// The counts of a player who's one short, as in "2 of 3 penalties".
+pub fn near_limits(conduct: Conduct, player: Player) -> Text {
+  conduct.near_limits(player)
+    .map(ground => "{conduct.count(player, ground)} of {reason(ground, conduct.league)}")
+    .join(", ")
 }
 
 // When an ejection came, as the sheet has it for the call.

@@ -1,7 +1,7 @@
 // What each player has been called for, and who's been ejected for it.
 import ./league { League, Limit }
 import ./matching { Player }
-import ./penalty { Call }
+import ./penalty { Call, Number, Side }
 
 // What a player can be ejected for. Within one stoppage, the first of these is the reason.
 pub table Ground    | one: Str           | many: Str {
@@ -76,4 +76,25 @@ pub fn Conduct.book(edit self, calls: [(Int, Call)], place: (Int, Int)) -> List<
   }
 
   sent_off
+}
+
+pub fn Conduct.ejected(self, side: Side) -> List<Number> {
+  @ejections.keys().filter(player => player.0 == side).map(player => player.1).sorted()
+}
+
+// The limits that one more would take this player to. A count of zero isn't worth a warning.
+pub fn Conduct.near_limits(self, player: Player) -> List<Ground> {
+  Ground.all.filter(ground => {
+    count = @count(player, ground)
+    count > 0 and ground.limit(@league) is some(limit) and count == limit - 1
+  })
+}
+
+// Those who are one short of a limit, and still in the game.
+pub fn Conduct.one_short(self, side: Side) -> List<Number> {
+  counted = Set.of(@counts.keys().map(key => key.0)).keys()
+  near = counted.filter(
+    player => player.0 == side and not @ejections.has(player) and not @near_limits(player).is_empty()
+  )
+  near.map(player => player.1).sorted()
 }

@@ -81,8 +81,17 @@ ul { display: grid; gap: 8px; margin: 0; padding: 0; list-style: none }
 
 .release { font-weight: 600 }
 
+.offenders { gap: 4px }
+
+.offenders li { display: flex; align-items: baseline; gap: 8px; padding: 4px 10px; border-inline-start: 3px solid var(--lamp); background: var(--night) }
+
+.ejected li { border-color: var(--stop) }
+
+.offenders strong { flex: none; font-size: 1.2em }
+
 @container (max-width: 15rem) {
   .score .caption, .buttons :global(svg) { display: none }
   .buttons button { padding-inline: 0; font-size: 1rem }
   .occupant { padding: 8px; font-size: 0.85rem }
+  .offenders li { padding-inline: 6px 4px; font-size: 0.85rem }
 }

@@ -4,7 +4,7 @@ import ../desk
 import ../dialogs/dialogs
 import ../rules/board { Occupant }
 import ../rules/clock
-import ../rules/penalty { Side }
+import ../rules/penalty { Number, Side }
 import ../wording
 import ./digits { Digits }
 
@@ -50,7 +50,35 @@ view Occupants(side: Side) {
         for occupant in @occupants key occupant.seat.sitter { <OccupantCard occupant={occupant}/> }
       </ul>
     }
+    <Offenders side={side}/>
   </div>
+}
+
+view Offenders(side: Side) {
+  live ejected = desk.conduct.ejected(side)
+  live one_short = desk.conduct.one_short(side)
+
+  if not @ejected.is_empty() {
+    <h3 class="caption">"Ejected"</h3>
+    <ul class="offenders ejected">
+      for number in @ejected {
+        ejection = desk.conduct.ejections.get((side, number)) else continue
+        <Offender number={number} why={wording.reason(ejection.ground, desk.conduct.league)}/>
+      }
+    </ul>
+  }
+  if not @one_short.is_empty() {
+    <h3 class="caption">"One short of a limit"</h3>
+    <ul class="offenders one-short">
+      for number in @one_short {
+        <Offender number={number} why={wording.near_limits(desk.conduct, (side, number))}/>
+      }
+    </ul>
+  }
+}
+
+view Offender(number: Number, why: Str) {
+  <li><strong>"#{number} "</strong><span>{why}</span></li>
 }
 
 view OccupantCard(occupant: Occupant) {

@@ -1,5 +1,7 @@
 import test_tabs { css, open_tab, wait }
-import ../timekeeper { call_penalty, play, set_clock, sheet_rows, text_of }
+import ../timekeeper {
+  call_penalty, pick_from_menu, play, set_clock, set_limit, sheet_rows, text_of,
+}
 
 with test_tabs
 
@@ -86,4 +88,25 @@ test "matching cancels the minor of a player who has to stay in the box anyway" 
   expect text_of(tab, ".strength") == "4 on 5"
   expect sheet_rows(tab, "penalties")[2]
     == "Home | #4 | Misconduct | 10:00 | 1st 20:00 | due 1st 18:00 | due 1st 8:00 | Waiting"
+}
+
+test "each side lists who's ejected and who's one short, by number, even after the game" {
+  tab = open_tab("/")
+  for (field, limit) in [("Penalties", "3"), ("Stick infractions", "1"), ("Misconducts", "2")] {
+    set_limit(tab, field, limit)
+  }
+
+  for (player, sanction) in [
+    (12, "misconduct"), (12, "minor"), (9, "double_minor"), (5, "minor"), (20, "misconduct"),
+    (20, "game_misconduct"), (3, "match_penalty"),
+  ] {
+    call_penalty(tab, "Home", player, sanction)
+  }
+
+  call_penalty(tab, "Visitors", 9, "misconduct")
+  if each(false, true) { pick_from_menu(tab, "End the game now") }
+  expect text_of(tab, ".home .ejected li") == "#3 match penalty | #20 game misconduct"
+  expect text_of(tab, ".home .one-short li")
+    == "#9 2 of 3 penalties | #12 2 of 3 penalties, 1 of 2 misconducts"
+  expect text_of(tab, ".visitor .offenders li") == "#9 1 of 2 misconducts"
 }
