@@ -7,21 +7,28 @@ import ./rules/board { Board }
 import ./rules/box { Goal }
 import ./rules/game { Event, Game, Teams }
 import ./rules/league { League }
+import ./rules/news { News }
 import ./rules/penalty { Call, Side }
 import ./rules/periods { Reading }
 import ./sample { sample_game }
 
-// A game as it was after one tap, which `label` names for the Undo button.
-data Version { game: Game, label: Text }
+// A game as it was after one tap, which `label` names for the Undo button. `serial` tells one game
+// from the next.
+data Version { game: Game, label: Text, serial: Int }
 
 var now = time_of_day()
 var history = undo.History<Version>.new(max_steps: 200)
 pub var last_change = ""
+var serial = 0
 
 // Undo would erase what another tab has done, so a change from there ends the history.
 live saved = storage.slot("game", Game(), area: :unsent, on.outside_change: forget_history())
 
+// This is kept apart from the game, since an undo is news too.
+live saved_news = storage.slot("news", News {}, area: :unsent)
+
 pub live game = @saved.value
+pub live news = @saved_news.value
 pub live is_save_unreadable = @saved.is_unreadable
 pub live can_undo = @history.can_undo()
 pub live can_redo = @history.can_redo()
@@ -49,24 +56,42 @@ task keep_time {
   }
 }
 
-fn change(label: Str, make_change: pure fn(edit Game, Instant)) {
+fn change(label: Str, make_change: pure fn(edit Game, Instant), is_another_game: Bool = false) {
   at = time_of_day()
-  before = Version { game: @game, label: @last_change }
+  before = this_version()
   @now = at
   @saved.change(it => make_change(edit it, at))
   if @game == before.game { return }
   @history.record(before)
   @last_change = label
+  if is_another_game { @serial += 1 }
+  announce_changes(before)
+}
+
+fn this_version() -> Version {
+  Version { game: @game, label: @last_change, serial: @serial }
+}
+
+fn announce_changes(before: Version) {
+  var latest = News {}
+  if before.serial == @serial {
+    latest = copy @news
+    latest.follow(before.game, @game, @now)
+  }
+
+  if latest != @news { @saved_news.set(latest) }
 }
 
 // A version's clock knows when it was started. So undoing a whistle lets the clock run on as if it
 // had never been stopped.
 fn travel(step: fn(edit undo.History<Version>, edit Version) -> Bool) {
-  var version = Version { game: @game, label: @last_change }
+  before = this_version()
+  var version = copy before
   if not step(edit @history, edit version) { return }
   @now = time_of_day()
   @saved.set(version.game)
-  @last_change = version.label
+  (@last_change, @serial) = (version.label, version.serial)
+  announce_changes(before)
 }
 
 pub fn undo_last() { travel((steps, version) => steps.undo(edit version)) }
@@ -139,9 +164,9 @@ pub fn start_new_game(teams: Teams) {
   change("new game", (it, _) => {
     it = Game(league: it.latest_league())
     it.teams = teams
-  })
+  }, is_another_game: true)
 }
 
 pub fn load_sample() {
-  change("sample game", (it, at) => it = sample_game(it.league, at))
+  change("sample game", (it, at) => it = sample_game(it.league, at), is_another_game: true)
 }

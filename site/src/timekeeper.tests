@@ -15,6 +15,8 @@ pub fn clock_shows(tab: BrowserTab) -> Text { text_of(tab, ".game-clock") }
 
 pub fn warnings(tab: BrowserTab) -> Text { text_of(tab, "[data-kind=warning]") }
 
+pub fn announcements(tab: BrowserTab) -> Text { text_of(tab, ".announcement") }
+
 // Plays from a faceoff to the next whistle.
 pub fn play(tab: BrowserTab, time: Duration) {
   tab.click("Start clock")

@@ -58,6 +58,14 @@ pub fn near_limits(conduct: Conduct, player: Player) -> Text {
     .join(", ")
 }
 
+pub fn player_name(game: Game, player: Player) -> Text { "{game.teams.name(player.0)} #{player.1}" }
+
+pub fn announcement(game: Game, conduct: Conduct, player: Player) -> Text {
+  name = player_name(game, player)
+  ejection = conduct.ejections.get(player) else return "{name} is no longer ejected"
+  "{name} is ejected: {reason(ejection.ground, conduct.league)}"
+}
+
 // When an ejection came, as the sheet has it for the call.
 pub fn time_of(game: Game, ejection: Ejection) -> Text {
   entry = game.entry(ejection.call_id) else panic("an ejection comes from an entry")

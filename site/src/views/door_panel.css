@@ -6,6 +6,10 @@ p { margin: 4px 0 0; overflow-wrap: anywhere }
 
 .leaving { margin: 0 0 12px; padding: 12px; border-radius: 10px; background: var(--lamp); color: var(--night) }
 
+.announcement { margin: 0 0 10px; padding: 10px 12px; border-radius: 10px; background: var(--stop); color: white; font-size: 1.2rem; font-weight: 800; line-height: 1.2 }
+
+.announcement.taken-back { background: var(--secondary) }
+
 .next-out { justify-content: space-between }
 
 .countdown { white-space: nowrap }

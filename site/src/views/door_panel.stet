@@ -18,6 +18,11 @@ pub view DoorPanel() {
 
   <section class="panel" aria-label="The door">
     <div role="alert">
+      for index, player in desk.news.players key index {
+        <p class="announcement" class.taken-back={not desk.conduct.ejections.has(player)}>
+          {wording.announcement(desk.game, desk.conduct, player)}
+        </p>
+      }
       if not desk.is_running {
         for entry in desk.game.goals_at(desk.reading) { <GoalNews entry={entry}/> }
       }
