@@ -292,10 +292,7 @@ pub fn player_rows(game: Game) -> List<PlayerRow> {
     stick_infractions: conduct.count(player, :stick_infractions),
     misconducts: conduct.count(player, :misconducts),
     time: clock.format(assessed[player]),
-    ejected: match conduct.ejections.get(player) {
-      some(it) => "{wording.time_of(game, it)}, {wording.reason(it.ground, game.league)}"
-      none => ""
-    },
+    ejected: conduct.ejections.get(player).map(it => wording.when_and_why(game, it)) else "",
   })
 }
 

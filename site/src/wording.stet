@@ -8,6 +8,7 @@ import ./rules/league { League }
 import ./rules/matching { Player }
 import ./rules/penalty { Call }
 import ./rules/replay { Replay }
+import ./rules/trial { Warning }
 
 pub fn sitter(seat: Seat) -> Text {
   match seat.sitter {
@@ -66,10 +67,23 @@ pub fn announcement(game: Game, conduct: Conduct, player: Player) -> Text {
   "{name} is ejected: {reason(ejection.ground, conduct.league)}"
 }
 
-// When an ejection came, as the sheet has it for the call.
-pub fn time_of(game: Game, ejection: Ejection) -> Text {
+// As in "1st 14:00, 3 penalties".
+pub fn when_and_why(game: Game, ejection: Ejection) -> Text {
   entry = game.entry(ejection.call_id) else panic("an ejection comes from an entry")
-  entry.time.text()
+  "{entry.time.text()}, {reason(ejection.ground, game.league)}"
+}
+
+pub fn warning(game: Game, player: Player, found: Warning) -> Text {
+  name = player_name(game, player)
+  match found {
+    :ejects(ejection) => "This ejects {name} ({when_and_why(game, ejection)})."
+    :already_ejected(ejection) => "{name} is already ejected ({when_and_why(game, ejection)})."
+  }
+}
+
+pub fn counts(conduct: Conduct, player: Player) -> Text {
+  shown: List<Ground> = [:penalties, :stick_infractions, :misconducts]
+  shown.map(it => conduct.count(player, it).with_noun(it.one, it.many)).join(", ")
 }
 
 // Why this player's clock isn't running, or why it doesn't count in the usual way.

@@ -5,15 +5,35 @@ import ../desk
 import ../rules/clock
 import ../rules/game { Entry }
 import ../rules/penalty { Call, Number, Sanction, Side }
+import ../rules/periods { Reading }
+import ../rules/trial { Trial }
+import ../wording
 import ./dialogs
 import ./parts {
   CancelButton, FormDialog, Problem, Refusal, RevisionFooter, SidePicker, TimeFields, TypedTime,
 }
 
 const infractions: List<Text> = [
-  "Abuse of officials", "Boarding", "Charging", "Checking from behind", "Cross-checking",
-  "Delay of game", "Elbowing", "Fighting", "Head contact", "High-sticking", "Holding", "Hooking",
-  "Interference", "Kneeing", "Roughing", "Slashing", "Spearing", "Too many players", "Tripping",
+  "Abuse of officials",
+  "Boarding",
+  "Butt-ending",
+  "Charging",
+  "Checking from behind",
+  "Cross-checking",
+  "Delay of game",
+  "Elbowing",
+  "Fighting",
+  "Head contact",
+  "High-sticking",
+  "Holding",
+  "Hooking",
+  "Interference",
+  "Kneeing",
+  "Roughing",
+  "Slashing",
+  "Spearing",
+  "Too many players",
+  "Tripping",
   "Unsportsmanlike conduct",
 ]
 
@@ -29,6 +49,10 @@ pub view PenaltyDialog(first_side: Side, entry: Entry? = none, call: Call? = non
   var added: List<Text> = []
   live is_bench = @sanction == :bench_minor
 
+  // A bench minor counts for nobody. The rest of the form needn't be ready for a warning to show.
+  live offender: Number? = if @is_bench { none } else { parse_number(@player) }
+  live when = parts.read_past_time(@time) catch _ { entry?.time else desk.reading }
+
   fn read_call() -> Call {
     if @player.is_blank() { fail Refusal { reason: "Type the player's sweater number." } }
     number = parse_number(@player) else fail Refusal { reason: "A sweater number is from 0 to 99." }
@@ -42,9 +66,24 @@ pub view PenaltyDialog(first_side: Side, entry: Entry? = none, call: Call? = non
     }
   }
 
+  fn check_server(typed: Call, reading: Reading) {
+    server = (if @is_bench { some(typed.player) } else { read_teammate(@served_by) }) else return
+    trial = Trial(desk.game, entry?.id, reading, typed)
+    ejection = trial.ejection_by_then(server) else return
+    name = wording.player_name(trial.game, (typed.side, server))
+    cause = wording.when_and_why(trial.game, ejection)
+    fail Refusal { reason: "{name} is ejected ({cause}), so can't serve this." }
+  }
+
+  fn read_form() -> (Call, Reading) {
+    (typed, reading) = (read_call(), parts.read_past_time(@time))
+    check_server(typed, reading)
+    (typed, reading)
+  }
+
   // Returns false, and says why, if the form isn't ready.
   fn save() -> Bool {
-    (typed, reading) = (read_call(), parts.read_past_time(@time)) catch refusal {
+    (typed, reading) = read_form() catch refusal {
       @problem = refusal.reason
       return false
     }
@@ -81,6 +120,15 @@ pub view PenaltyDialog(first_side: Side, entry: Entry? = none, call: Call? = non
       </label>
       <InfractionField infraction={edit @infraction}/>
     </div>
+    if @offender is some(number) {
+      draft = Call {
+        side: @side,
+        player: number,
+        sanction: @sanction,
+        infraction: @infraction.trim(),
+      }
+      <Standing changed_id={entry?.id} time={@when} call={draft}/>
+    }
     <SanctionPicker sanction={edit @sanction}/>
     <div class="fields">
       <TimeFields time={edit @time}/>
@@ -123,6 +171,21 @@ fn read_teammate(typed: Str) -> Number? {
   if typed.is_blank() { return none }
   if parse_number(typed) is some(teammate) { return teammate }
   fail Refusal { reason: "For Served by, type a sweater number from 0 to 99, or nothing." }
+}
+
+// The player's counts so far, and a warning if this call would leave them ejected.
+view Standing(changed_id: Int?, time: Reading, call: Call) {
+  live player = (call.side, call.player)
+  live trial = Trial(desk.game, changed_id, time, call)
+
+  <div class="standing" role="status">
+    <p class="muted counts">
+      "{wording.player_name(desk.game, @player)} has {wording.counts(desk.conduct, @player)}."
+    </p>
+    if @trial.warning() is some(warning) {
+      <p class="alert warning">{wording.warning(@trial.game, @player, warning)}</p>
+    }
+  </div>
 }
 
 view InfractionField(edit infraction: Text) {

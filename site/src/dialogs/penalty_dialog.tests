@@ -1,5 +1,5 @@
-import test_tabs { css, open_tab, role, wait }
-import ../timekeeper { call_penalty, clock_shows, play, text_of }
+import test_tabs { BrowserTab, css, open_tab, role, wait }
+import ../timekeeper { call_penalty, clock_shows, play, set_clock, set_limit, text_of }
 
 with test_tabs
 
@@ -144,4 +144,105 @@ test "each field for a sweater number gives the range when it refuses one, which
     expect text_of(tab, ".who") == "#4"
     expect text_of(tab, "dialog [role=alert]").contains("from 0 to 99")
   }
+}
+
+// Home #4 has minors at 20:00 and 14:00, where the clock stands.
+fn with_two_minors(penalty_limit: Str) -> BrowserTab {
+  tab = open_tab("/")
+  set_limit(tab, "Penalties", penalty_limit)
+  call_penalty(tab, "Home", 4)
+  set_clock(tab, "14:00")
+  call_penalty(tab, "Home", 4)
+  tab
+}
+
+fn warning(tab: BrowserTab) -> Text { text_of(tab, "dialog .warning") }
+
+test "the counts and the warning follow the team, the player and the kind of penalty" {
+  tab = with_two_minors("4")
+  tab.click("Penalty to Home")
+  expect text_of(tab, ".counts") == ""
+  tab.type("Player", "4")
+  expect text_of(tab, ".counts") == "Home #4 has 2 penalties, 0 stick infractions, 0 misconducts."
+  for (sanction, expected) in [
+    ("major", ""),
+    ("game_misconduct", "This ejects Home #4 (1st 14:00, game misconduct)."),
+    ("match_penalty", "This ejects Home #4 (1st 14:00, match penalty)."),
+    ("bench_minor", ""),
+    ("double_minor", "This ejects Home #4 (1st 14:00, 4 penalties)."),
+  ] {
+    tab.click(css("input[value={sanction}]"))
+    expect warning(tab) == expected
+  }
+
+  tab.click(css("dialog .visitor input"))
+  expect text_of(tab, ".counts, dialog .warning")
+    == "Visitors #4 has 0 penalties, 0 stick infractions, 0 misconducts."
+}
+
+test "the warning follows the infraction, and shows while other fields can't be read" {
+  tab = open_tab("/")
+  set_limit(tab, "Stick infractions", "1")
+  tab.click("Penalty to Home")
+  for (field, text) in [("Player", "4"), ("Clock", "x"), ("Served by", "x")] {
+    tab.type(field, text)
+  }
+
+  expect warning(tab) == ""
+  tab.type("Infraction", "butt")
+  tab.click("Butt-ending")
+  expect warning(tab) == "This ejects Home #4 (1st 20:00, 1 stick infraction)."
+}
+
+test "a missed penalty is warned of if it brings an ejection sooner" {
+  tab = with_two_minors("2")
+  tab.click("Penalty to Home")
+  tab.type("Player", "4")
+  expect warning(tab) == "Home #4 is already ejected (1st 14:00, 2 penalties)."
+  tab.type("Clock", "17:00")
+  expect warning(tab) == "This ejects Home #4 (1st 17:00, 2 penalties)."
+}
+
+test "a pencil doesn't count its penalty twice" {
+  tab = with_two_minors("3")
+  tab.click("Change Home #4 at 1st 20:00")
+  expect warning(tab) == ""
+  tab.click(css("input[value=double_minor]"))
+  expect warning(tab) == "This ejects Home #4 (1st 14:00, 3 penalties)."
+}
+
+test "a server is refused from the stoppage of their ejection on, with either button" {
+  tab = with_two_minors("2")
+  tab.click("Penalty to Home")
+  tab.type("Player", "30")
+  if each(false, true) { tab.click(css("input[value=bench_minor]")) }
+  tab.type("Served by", "4")
+  button = each("Add penalty", "Add, then another")
+  tab.click(button)
+  expect text_of(tab, "dialog [role=alert]")
+    == "Home #4 is ejected (1st 14:00, 2 penalties), so can't serve this."
+  expect tab.count(css(".penalties .time")) == 4
+  tab.type("Clock", "14:01")
+  tab.click(button)
+  expect tab.count(css(".penalties .time")) == 6 and text_of(tab, ".who") == "sub for #4"
+}
+
+test "a pencil judges a server by the game as it would be after the change" {
+  tab = with_two_minors("2")
+  tab.click("Change Home #4 at 1st 14:00")
+  tab.type("Served by", "4")
+  tab.click("Save")
+  expect text_of(tab, "dialog [role=alert]").contains("can't serve this")
+  tab.type("Player", "30")
+  tab.click("Save")
+  expect tab.count(css("dialog")) == 0 and text_of(tab, ".who") == "#4"
+}
+
+test "an opponent who wears an ejected player's number may serve" {
+  tab = with_two_minors("2")
+  tab.click("Penalty to Visitors")
+  tab.click(css("input[value=bench_minor]"))
+  tab.type("Served by", "4")
+  tab.click("Add penalty")
+  expect text_of(tab, ".visitor .who") == "#4"
 }

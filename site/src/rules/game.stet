@@ -16,7 +16,7 @@ pub type Event = whistle | goal(Goal) | penalty(Call)
 pub data Entry { key id: Int, time: Reading, event: Event, rank: Int = 0 }
 
 // Entries with the same place share a stoppage, and stoppages are in the order of their places.
-fn Entry.place(self, schedule: Schedule) -> (Int, Int) { (schedule.elapsed(@time), @rank) }
+pub fn Entry.place(self, schedule: Schedule) -> (Int, Int) { (schedule.elapsed(@time), @rank) }
 
 spec fn Entry.is_before(self, other: Entry, schedule: Schedule) -> Bool {
   (mine, theirs) = (schedule.played(@time), schedule.played(other.time))
