@@ -18,15 +18,15 @@ pub view DoorPanel() {
 
   <section class="panel" aria-label="The door">
     <div role="alert">
+      if not desk.is_running {
+        for entry in desk.game.goals_at(desk.reading) { <GoalNews entry={entry}/> }
+      }
+      if not desk.board.leaving.is_empty() { <Leaving/> }
       for index, player in desk.news.players key index {
         <p class="announcement" class.taken-back={not desk.conduct.ejections.has(player)}>
           {wording.announcement(desk.game, desk.conduct, player)}
         </p>
       }
-      if not desk.is_running {
-        for entry in desk.game.goals_at(desk.reading) { <GoalNews entry={entry}/> }
-      }
-      if not desk.board.leaving.is_empty() { <Leaving/> }
     </div>
     <header><h2 class="caption">"Next out"</h2><SoundSwitch/></header>
     if @during_play is some(release) { <Countdown release={release}/> }
