@@ -36,6 +36,8 @@ pub data Board {
 }
 
 pub fn Board.new(present: Replay, future: Replay, is_running: Bool) -> Board {
+  claim every exit in result.leaving { not present.has_ejected(exit.seat) }
+
   now = present.box.now
   occupants = present.door.seats.map(seat => occupant(seat, present, future))
   Board {

@@ -43,6 +43,32 @@ fn Ground.weight(self, call: Call) -> Size {
   }
 }
 
+// What a call adds to one of a player's counts, as the league words it.
+pub spec fn added_by(call: Call, player: Player, ground: Ground) -> Int {
+  if call.side != player.0 or call.player != player.1 { return 0 }
+  is_foul = call.sanction is :minor | :double_minor | :major | :match_penalty
+  match ground {
+    :match_penalty => Int(call.sanction == :match_penalty)
+    :game_misconduct => Int(call.sanction == :game_misconduct)
+    :penalties => Int(is_foul or call.sanction == :misconduct) + Int(call.sanction == :double_minor)
+    :stick_infractions => Int(is_foul and is_stick_infraction(call.infraction))
+    :misconducts => Int(call.sanction == :misconduct)
+  }
+}
+
+pub spec fn total(calls: [(Int, Call)], player: Player, ground: Ground) -> Int {
+  calls.sum(((_, call)) => added_by(call, player, ground))
+}
+
+pub spec fn is_enough(count: Int, ground: Ground, league: League) -> Bool {
+  match ground {
+    :match_penalty | :game_misconduct => count >= 1
+    :penalties => league.penalty_limit is some(limit) and count >= limit
+    :stick_infractions => league.stick_limit is some(limit) and count >= limit
+    :misconducts => league.misconduct_limit is some(limit) and count >= limit
+  }
+}
+
 // `place` is the time and rank of the stoppage, and `call_id` is the call that reached the limit.
 pub data Ejection { ground: Ground, call_id: Int, place: (Int, Int) }
 
@@ -51,6 +77,10 @@ pub type Conduct {
   counts: Map<(Player, Ground), Int> = Map(),
   pub readonly ejections: Map<Player, Ejection> = Map(),
 }
+  claim every player: Player {
+    @ejections.has(player)
+      == any ground: Ground { is_enough(@count(player, ground), ground, @league) }
+  }
 
 pub fn Conduct.new(league: League) -> Conduct { Conduct { league } }
 
@@ -60,18 +90,106 @@ pub fn Conduct.count(self, player: Player, ground: Ground) -> Int {
 
 // Counts the calls of one stoppage, and returns those who are first ejected at it.
 pub fn Conduct.book(edit self, calls: [(Int, Call)], place: (Int, Int)) -> List<Player> {
+  spec was = old self
+  claim @league == was.league
+  claim every player: Player {
+    every ground: Ground {
+      @count(player, ground) == was.count(player, ground) + total(calls, player, ground)
+    }
+  }
+
+  // Only a player's first ejection counts.
+  claim every player, ejection in was.ejections { @ejections.get(player) == ejection }
+  claim every player: Player {
+    result.has(player) == (@ejections.has(player) and not was.ejections.has(player))
+  }
+
+  // A new one is at this stoppage, and on the first ground that holds.
+  claim every player in result {
+    @ejections.get(player) is some(it) and it.place == place and @is_first_ground(player, it.ground)
+  }
+
   var sent_off = List<Player>()
-  for ground in Ground.all {
-    for (call_id, call) in calls {
-      weight = ground.weight(call)
-      if weight == 0 { continue }
-      player = (call.side, call.player)
-      count = @count(player, ground) + weight
-      @counts[(player, ground)] = count
-      if ground.limit(@league) is some(limit) and count >= limit and not @ejections.has(player) {
-        @ejections[player] = Ejection { ground, call_id, place }
-        sent_off.push(player)
+  for done, ground in Ground.all {
+    invariant every player: Player {
+      every it: Ground {
+        @count(player, it)
+          == was.count(player, it) + if Int(it) < done { total(calls, player, it) } else { 0 }
       }
+    }
+
+    invariant every player: Player {
+      sent_off.has(player) == (@ejections.has(player) and not was.ejections.has(player))
+    }
+
+    invariant every player in sent_off {
+      @ejections.get(player) is some(it)
+        and it.place == place
+        and Int(it.ground) < done
+        and @is_first_ground(player, it.ground)
+    }
+
+    sent_off.append(@book_on(ground, calls, place))
+  }
+
+  sent_off
+}
+
+spec fn Conduct.is_first_ground(self, player: Player, ground: Ground) -> Bool {
+  is_enough(@count(player, ground), ground, @league) and every other: Ground {
+    Int(other) >= Int(ground) or not is_enough(@count(player, other), other, @league)
+  }
+}
+
+fn Conduct.book_on(
+  edit self,
+  ground: Ground,
+  calls: [(Int, Call)],
+  place: (Int, Int),
+) -> List<Player> {
+  spec was = old self
+  claim @league == was.league
+  claim every player: Player {
+    every it: Ground {
+      @count(player, it)
+        == was.count(player, it) + if it == ground { total(calls, player, it) } else { 0 }
+    }
+  }
+
+  claim every player, ejection in was.ejections { @ejections.get(player) == ejection }
+  claim every player: Player {
+    result.has(player) == (@ejections.has(player) and not was.ejections.has(player))
+  }
+
+  claim every player in result {
+    @ejections.get(player) is some(it) and it.place == place and it.ground == ground
+  }
+
+  var sent_off = List<Player>()
+  for done, (call_id, call) in calls {
+    invariant every player: Player {
+      every it: Ground {
+        @count(player, it)
+          == was.count(player, it) + if it == ground { total(calls[..done], player, it) } else { 0 }
+      }
+    }
+
+    invariant every player: Player {
+      sent_off.has(player) == (@ejections.has(player) and not was.ejections.has(player))
+    }
+
+    invariant every player in sent_off {
+      @ejections.get(player) is some(it) and it.place == place and it.ground == ground
+    }
+
+    weight = ground.weight(call)
+    if weight == 0 { continue }
+    player = (call.side, call.player)
+    count = @count(player, ground) + weight
+    @counts[(player, ground)] = count
+    if ground.limit(@league) is some(limit) and count >= limit and not @ejections.has(player) {
+      @ejections[player] = Ejection { ground, call_id, place }
+      sent_off.push(player)
     }
   }
 
@@ -94,7 +212,9 @@ pub fn Conduct.near_limits(self, player: Player) -> List<Ground> {
 pub fn Conduct.one_short(self, side: Side) -> List<Number> {
   counted = Set.of(@counts.keys().map(key => key.0)).keys()
   near = counted.filter(
-    player => player.0 == side and not @ejections.has(player) and not @near_limits(player).is_empty()
+    player => player.0 == side
+      and not @ejections.has(player)
+      and not @near_limits(player).is_empty()
   )
   near.map(player => player.1).sorted()
 }

@@ -29,6 +29,8 @@ pub spec fn Door.agrees_with(self, terms: [Term]) -> Bool {
     and every exit in @exits { has_served_by(exit.seat, terms, exit.at) }
 }
 
+pub spec fn Door.bars(self, player: (Side, Number)) -> Bool { @ejected.has(player) }
+
 // Only an ejection excuses anyone, and never from time that costs a skater.
 spec fn Door.needs_a_seat(self, term: Term) -> Bool {
   is_ejected = @ejected.has((term.side, term.player)) or @ejected.has((term.side, term.sitter))
@@ -78,7 +80,7 @@ spec fn has_served(seat: Seat, terms: [Term]) -> Bool {
   }
 }
 
-pub fn Door.eject(edit self, side: Side, player: Number) { @ejected.push((side, player)) }
+pub fn Door.eject(edit self, players: [(Side, Number)]) { @ejected.extend(players) }
 
 // Call this when a team gets skaters back during play.
 pub fn Door.send_on(edit self, side: Side, gained: Int, terms: [Term], now: Int) {

@@ -2,8 +2,9 @@
 import json { Json }
 import ./box { Goal, ended_by_goals, terms_for }
 import ./clock { GameClock, Instant, Seconds }
-import ./conduct { Conduct }
+import ./conduct { Conduct, Ground, added_by, is_enough }
 import ./league { League, Length, most_skaters }
+import ./matching { Player }
 import ./penalty { Call, Side, Term, term_count }
 import ./periods { Period, Reading, Schedule, regulation_periods }
 import ./replay { Replay, Stoppage, goals_against }
@@ -389,12 +390,40 @@ spec fn goals_logged(entries: [Entry], schedule: Schedule, against: Side, time: 
   )
 }
 
+// Whether these are the log's counts by a time of play, and just those who have reached a limit are
+// ejected. Each count is a plain sum, so the order of entry can't matter.
+pub spec fn Game.is_judged_by(self, found: Conduct, until: Int) -> Bool {
+  every player: Player {
+    (every ground: Ground {
+      found.count(player, ground) == count_logged(@entries, @schedule(), player, ground, until)
+    })
+      and found.ejections.has(player) == any ground: Ground {
+        is_enough(count_logged(@entries, @schedule(), player, ground, until), ground, @league)
+      }
+  }
+}
+
+spec fn count_logged(
+  entries: [Entry],
+  schedule: Schedule,
+  player: Player,
+  ground: Ground,
+  until: Int,
+) -> Int {
+  entries.sum(entry => if entry.event is :penalty(call) and schedule.played(entry.time) <= until {
+    added_by(call, player, ground)
+  } else {
+    0
+  })
+}
+
 // The box as it stands when the clock shows `reading`. The time of day has no part in this, which
 // is why penalties run only while the game clock does.
 pub fn Game.replay(self, reading: Reading) -> Replay {
   claim result.box.league == @league and result.box.now == max(0, @schedule().played(reading))
   claim @accounts_for(result.box.terms, @schedule().played(reading))
   claim @has_goals_for(result.box.terms)
+  claim @is_judged_by(result.conduct, @schedule().played(reading))
   claim if @period() <= 3 {
     every side: Side {
       result.strength().skaters(side) == 5 - min(result.box.short(side), 2)
@@ -415,6 +444,13 @@ pub fn Game.replay(self, reading: Reading) -> Replay {
     invariant every side: Side {
       every time: Int {
         ended_by_goals(replay.box.terms, side, time) <= goals_scored(stoppages[..done], side, time)
+      }
+    }
+
+    invariant every player: Player {
+      every ground: Ground {
+        replay.conduct.count(player, ground)
+          == count_called(stoppages[..done], player, ground, elapsed)
       }
     }
 
@@ -445,6 +481,7 @@ pub fn Game.forecast(self) -> Replay {
   claim result.box.league == @league
   claim @accounts_for(result.box.terms, @schedule().seconds_through(@period()))
   claim @has_goals_for(result.box.terms)
+  claim @is_judged_by(result.conduct, @schedule().seconds_through(@period()))
   claim every term in result.box.terms { term.is_over() }
 
   at_buzzer = @replay(Reading { period: @period(), left: 0 })
@@ -453,11 +490,24 @@ pub fn Game.forecast(self) -> Replay {
   future
 }
 
-// The counts and ejections of the whole log. They don't depend on the box, so this is quick.
+// The forecast's counts and ejections. They don't depend on the box, so this is far quicker.
 pub fn Game.conduct(self) -> Conduct {
+  claim result.league == @league
+  claim @is_judged_by(result, @schedule().seconds_through(@period()))
+
+  buzzer = @schedule().end(@period())
+  stoppages = @stoppages()
   var conduct = Conduct(@league)
-  for stoppage in @stoppages() {
-    _ = conduct.book(stoppage.calls, (stoppage.at, stoppage.rank))
+  for done, stoppage in stoppages {
+    invariant every player: Player {
+      every ground: Ground {
+        conduct.count(player, ground) == count_called(stoppages[..done], player, ground, buzzer)
+      }
+    }
+
+    if stoppage.at <= buzzer {
+      _ = conduct.book(stoppage.calls, (stoppage.at, stoppage.rank))
+    }
   }
 
   conduct
@@ -482,6 +532,15 @@ fn Game.stoppages(self) -> List<Stoppage> {
   claim every side: Side {
     every time: Int {
       goals_scored(result, side, time) == goals_logged(@entries, @schedule(), side, time)
+    }
+  }
+
+  claim every player: Player {
+    every ground: Ground {
+      every until: Int {
+        count_called(result, player, ground, until)
+          == count_logged(@entries, @schedule(), player, ground, until)
+      }
     }
   }
 
@@ -513,6 +572,15 @@ fn Game.stoppages(self) -> List<Stoppage> {
       every time: Int {
         goals_scored(found.values(), side, time)
           == goals_logged(@entries[..done], schedule, side, time)
+      }
+    }
+
+    invariant every player: Player {
+      every ground: Ground {
+        every until: Int {
+          count_called(found.values(), player, ground, until)
+            == count_logged(@entries[..done], schedule, player, ground, until)
+        }
       }
     }
 

@@ -1,7 +1,7 @@
 // Plays a game's stoppages through the box and its door. Nothing that's worked out here is saved,
 // so no release can be left over from before a correction.
 import ./box { Goal, PenaltyBox, Relief, cuts_none_short, ended_by_goals, keeps_terms, terms_for }
-import ./conduct { Conduct }
+import ./conduct { Conduct, Ground }
 import ./door { Door, Seat }
 import ./league { League, Skaters, most_skaters }
 import ./matching
@@ -64,6 +64,10 @@ pub type Replay {
 }
   claim @box.is_ready()
   claim @door.agrees_with(@box.terms)
+  claim @conduct.league == @box.league
+  claim every player: matching.Player { @door.bars(player) == @conduct.ejections.has(player) }
+  // An ejected player never sits.
+  claim every seat in @door.seats { not @has_ejected(seat) }
   claim @strengths.last() is some(shown)
     and shown.home == @box.skaters(:home)
     and shown.visitor == @box.skaters(:visitor)
@@ -115,6 +119,7 @@ spec fn Replay.has_only_played(self, was: Replay) -> Bool {
     and cuts_none_short(was.box.terms, @box.terms)
     and @box.full_strength == was.box.full_strength
     and identical(@reliefs, was.reliefs)
+    and identical(@conduct, was.conduct)
     and @box.time_owed() <= max(0, was.box.time_owed() - (@box.now - was.box.now))
 }
 
@@ -125,6 +130,12 @@ pub fn Replay.stop_at(edit self, stoppage: Stoppage) {
   claim if stoppage.skaters == 5 { @box.full_strength == 5 }
   claim adds_calls(was.terms, @box, stoppage)
   claim ends_one_a_goal(was.terms, @box, stoppage.goals)
+  claim every player: matching.Player {
+    every ground: Ground {
+      @conduct.count(player, ground)
+        == (old @conduct).count(player, ground) + conduct.total(stoppage.calls, player, ground)
+    }
+  }
 
   // Nobody whose time is up stays past a whistle.
   claim every seat in @door.seats { door.is_serving(seat, @box.terms) }
@@ -134,7 +145,7 @@ pub fn Replay.stop_at(edit self, stoppage: Stoppage) {
   spec scored = @box.terms
   @door.open_at_whistle(@box.terms, @box.now)
   sent_off = @conduct.book(stoppage.calls, (stoppage.at, stoppage.rank))
-  for (side, player) in sent_off { @door.eject(side, player) }
+  @door.eject(sent_off)
   take_calls(edit @box, stoppage, sent_off)
   proof box.same_are_ended(scored, @box.terms)
   @door.take_seats(@box.terms)
@@ -216,6 +227,7 @@ fn take_calls(edit penalties: PenaltyBox, stoppage: Stoppage, sent_off: [matchin
 // How every penalty would end if there were no more whistles.
 pub fn Replay.forecast(self) -> Replay {
   claim result.box.league == @box.league and identical(result.reliefs, @reliefs)
+  claim identical(result.conduct, @conduct)
   claim result.box.terms.size == @box.terms.size and keeps_terms(@box.terms, result.box.terms)
   claim cuts_none_short(@box.terms, result.box.terms)
 

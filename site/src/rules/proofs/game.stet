@@ -13,6 +13,10 @@ spec fn goals_scored(stoppages: [Stoppage], against: Side, time: Int) -> Int {
   stoppages.sum(it => if max(0, it.at) == time { goals_against(it.goals, against) } else { 0 })
 }
 
+spec fn count_called(stoppages: [Stoppage], player: Player, ground: Ground, until: Int) -> Int {
+  stoppages.sum(it => if it.at <= until { conduct.total(it.calls, player, ground) } else { 0 })
+}
+
 spec fn is_logged(stoppage: Stoppage, entries: [Entry], schedule: Schedule) -> Bool {
   every (id, call) in stoppage.calls {
     any entry in entries {
