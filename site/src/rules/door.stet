@@ -88,6 +88,7 @@ pub fn Door.send_on(edit self, side: Side, gained: Int, terms: [Term], now: Int)
   claim @has_sent_on(was, side, gained, terms)
   claim @exit_count(side.other()) == was.exit_count(side.other())
   claim every seat in @seats { was.seats.has(seat) }
+  claim every exit in @exits[was.exits.size..] { was.seats.has(exit.seat) }
   claim if was.agrees_with(terms) and ended_by(terms, now) { @agrees_with(terms) }
 
   for _ in 0..gained { @send_one_on(side, terms, now) }

@@ -120,7 +120,15 @@ spec fn Replay.has_only_played(self, was: Replay) -> Bool {
     and @box.full_strength == was.box.full_strength
     and identical(@reliefs, was.reliefs)
     and identical(@conduct, was.conduct)
+    and @sends_on_none_ejected(was)
     and @box.time_owed() <= max(0, was.box.time_owed() - (@box.now - was.box.now))
+}
+
+// Whether nobody who had been ejected by `was` has come out of the box since.
+spec fn Replay.sends_on_none_ejected(self, was: Replay) -> Bool {
+  every index, exit in @door.exits {
+    index < was.door.exits.size or not was.has_ejected(exit.seat)
+  }
 }
 
 // A goal comes before the calls at its stoppage, in whichever order they were tapped.
@@ -136,6 +144,8 @@ pub fn Replay.stop_at(edit self, stoppage: Stoppage) {
         == (old @conduct).count(player, ground) + conduct.total(stoppage.calls, player, ground)
     }
   }
+
+  claim @sends_on_none_ejected(old self)
 
   // Nobody whose time is up stays past a whistle.
   claim every seat in @door.seats { door.is_serving(seat, @box.terms) }
@@ -227,7 +237,7 @@ fn take_calls(edit penalties: PenaltyBox, stoppage: Stoppage, sent_off: [matchin
 // How every penalty would end if there were no more whistles.
 pub fn Replay.forecast(self) -> Replay {
   claim result.box.league == @box.league and identical(result.reliefs, @reliefs)
-  claim identical(result.conduct, @conduct)
+  claim identical(result.conduct, @conduct) and result.sends_on_none_ejected(self)
   claim result.box.terms.size == @box.terms.size and keeps_terms(@box.terms, result.box.terms)
   claim cuts_none_short(@box.terms, result.box.terms)
 
