@@ -30,6 +30,7 @@ proof fn play_pays_off(before: [Term], after: [Term], league: League, from: Int,
 
   claim time_owed(after, to) <= max(0, time_owed(before, from) - (to - from))
 
+  // Any one running term pays off all of the time that was played.
   prove every size in 0..=before.size {
     paid = if before[..size].any(term => term.is_running()) { to - from } else { 0 }
     time_owed(after[..size], to) <= time_owed(before[..size], from) - paid
