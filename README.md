@@ -73,6 +73,11 @@ against yours.
   just "Ejected". A player who's ejected isn't also listed as one short.
 - **Excused** also covers a misconduct or a cancelled penalty whose named server is ejected, since
   nobody sits for it then, and a double minor whose cancelled half is excused.
+- **A second game misconduct** still bears on the matching at its stoppage, as it did before there
+  were limits. A match penalty or a limit does so only if it's the player's first ejection.
+- **A server is refused** by the game as it would be with that penalty. So one who's ejected at the
+  same stoppage is refused, by a pencil too, and so is a player who's named for the penalty that
+  ejects them.
 - **An announcement** outlasts a reload, and shows in every tab. It goes when a stopped clock runs
   again, even by an undo, or when the game is replaced by another. A player who stays ejected, but at
   another time or for another reason, isn't announced again.
@@ -161,6 +166,10 @@ that returns. That the calls do return, with no panic, is only tested.
 - Every penalty that isn't over has someone in its team's box, unless an ejection excuses it, and
   none that costs a skater is excused. Nobody is let out until all that they're sitting for are
   over.
+- Each player's counts are those of their own penalties that have been called by then, in whatever
+  order they were entered. They're ejected just if a count has reached its limit, or they have a
+  match penalty or a game misconduct. Which words name a stick infraction is only tested.
+- No ejected player is in the box.
 
 **Of each step.** That a game takes all of these, in the right order, is only tested.
 
@@ -178,6 +187,9 @@ that returns. That the calls do return, with no panic, is only tested.
   skater. Skaters are added only to keep a team from dropping below three.
 - At a whistle, everyone whose time is up leaves. During play, one player goes on for each skater
   that the team gets back, as long as anyone may, and it's whoever finished first.
+- A stoppage never changes an earlier ejection, and a new one is for the first reason that holds.
+  After that stoppage the player never comes out of the box, during play or at a whistle. The panel's
+  "Let out" list has nobody who's ejected. That the overdue warning has none is only tested.
 
 **Of corrections and edits:**
 
@@ -218,10 +230,13 @@ that second of play. Writing them as text is only tested.
   these, with corrections and edits.
 - Which penalties are cancelled when there's a choice. The players short and the subs are compared
   with every other choice, on random scrums.
-- The order of the penalties at one stoppage, who sits for whom, ejections, and who's shown as next.
-- The sheet's order, its other columns, its goals and totals, and the download.
+- That an ejection acts on matching and subs as a game misconduct does. Random games are compared
+  with a count by hand, and with the same game with its limits off and game misconducts written in.
+- Which penalty is named as the one that ejects, who's one short, and the announcements.
+- The order of the penalties at one stoppage, who sits for whom, and who's shown as next.
+- The sheet's order, its other columns and notes, its goals, totals and Players, and the download.
 - That everyone who leaves the box is announced, and nobody who's still in it, on random taps.
-- The forms, undo, saving and two tabs at once.
+- The forms, with their warnings and refusals, and undo, saving and two tabs at once.
 - What the page passes to the rules, and what it shows. Page tests read back the clock, the boxes,
   the rink, the timeline and the sheet.
 
