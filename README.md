@@ -17,6 +17,8 @@ To see it at work, tap **Try a sample game** and start the clock.
 
 - Tap **Start clock** at each faceoff and **Whistle** at each stoppage. **Goal** and **Penalty**
   stop the clock too. To enter a penalty without stopping it, use the **Game** menu.
+- If the other team scores while the referee's arm is up, tap the goal and the penalty, in either
+  order, and switch on **Delayed call**. The goal can then wash out the minor.
 - **Next out** counts down to each release, and says who to let out. It can beep. If a correction,
   an edit or an undo jumps over a release, a warning says who's overdue. One who missed a release at
   a whistle waits for the next.
@@ -28,11 +30,20 @@ To see it at work, tap **Try a sample game** and start the clock.
   one, and each team's side lists who's ejected and who's one short of a limit.
 - The game sheet can be printed, and its penalties downloaded. Press `?` for the keys.
 
+## Open questions for the owner
+
+- **A delayed minor against a team that's already short for a minor.** A goal may end only one, so it
+  ends the running minor, as it always has, and the delayed one is served. Is that your league's
+  rule?
+- **A delayed double minor** is served in full, since only a minor or a bench minor was to be washed
+  out. Many leagues wash out its first half. Should the page? Until then, entering it as two delayed
+  minors gives that, but a stick infraction then counts twice.
+
 ## The rules that it keeps
 
 1. Penalty time runs only while the game clock runs.
 2. A team never has fewer than three skaters.
-3. A goal ends at most one minor, and never a major.
+3. A goal ends or washes out at most one minor, and never a major.
 4. Correcting the clock recalculates every pending release.
 5. A team's third penalty waits its turn, unless the league says otherwise.
 6. Matching penalties cancel for team strength, unless the league says otherwise.
@@ -42,6 +53,10 @@ To see it at work, tap **Try a sample game** and start the clock.
 9. An ejected player never sits in the box or is sent back on, and the team still serves all the
    time that costs a skater.
 10. With the limits off and no match penalty, counting changes no start, end or strength.
+11. A washed-out minor is on the sheet once, counts as any other does, and never puts anyone in the
+    box.
+12. With no delayed call, nothing is washed out, and a delayed call that isn't washed out is like any
+    other penalty.
 
 A game is saved as its settings, its clock and a log of taps. Every release and ejection is worked
 out afresh from those, so there's none stored for a correction to miss.
@@ -59,7 +74,12 @@ against yours.
 - **Goals.** A goal against the team with fewer skaters ends its running minor with the least left,
   which may be half of a double minor. It doesn't end a cancelled or 4 on 4 minor, or one that's
   called at the same stoppage. A penalty shot ends nothing. A second tap on Goal at the same clock
-  time is refused. If a goal washes out a delayed call, don't enter that minor.
+  time is refused.
+- **Wash-outs.** A goal that ends no running minor washes out a delayed one, whatever the teams'
+  strength. Of several at its stoppage it takes the one that was entered first, and the rest are
+  served. The Note names no server, though the form still asks who'd serve a bench minor. The
+  timeline has no bar for it. The panel also tells of one that comes of a later entry, a pencil or a
+  setting, and then gives the goal's time.
 - **Order.** One player's penalties run back to back, and one person sits for all that cost a
   skater. Of those at one stoppage, a player's major is first and their misconduct last, but any
   that cost a skater go before any that are cancelled. Teammates who have only minors start before
@@ -67,20 +87,6 @@ against yours.
 - **Subs.** A teammate serves for a player who's ejected, or who also has a misconduct or a
   cancelled penalty. They show as "sub for #4" unless **Served by** names them. Use that for a
   goalie too. An ejection adds no time to the totals.
-- **An ejection's reason** gives the limit, so it's "3 penalties" even if a double minor made it
-  four. Of several penalties at one stoppage, the Note goes on the one that reached the limit, in the
-  order they were entered. A match penalty that ejects says so too, and a game misconduct's Note is
-  just "Ejected". A player who's ejected isn't also listed as one short.
-- **Excused** also covers a misconduct or a cancelled penalty whose named server is ejected, since
-  nobody sits for it then, and a double minor whose cancelled half is excused.
-- **A second game misconduct** still bears on the matching at its stoppage, as it did before there
-  were limits. A match penalty or a limit does so only if it's the player's first ejection.
-- **A server is refused** by the game as it would be with that penalty. So one who's ejected at the
-  same stoppage is refused, by a pencil too, and so is a player who's named for the penalty that
-  ejects them.
-- **An announcement** outlasts a reload, and shows in every tab. It goes when a stopped clock runs
-  again, even by an undo, or when the game is replaced by another. A player who stays ejected, but at
-  another time or for another reason, isn't announced again.
 - **Corrections** stay within the period. Putting time back brings any later entries to the new
   time. A one-second nudge moves what was entered at the present whistle, and putting a stopped
   clock further ahead asks whether it should.
@@ -141,6 +147,29 @@ against yours.
 - **On the sheet,** the penalty that reaches a limit and ejects says "Ejected:" and why. A misconduct
   or cancelled penalty that an ejection excuses, wholly or partly, keeps its times and says
   "Excused". Players has each penalized player's counts, time as assessed, and ejection.
+- **An ejection's reason** gives the limit, so it's "3 penalties" even if a double minor made it
+  four. Of several penalties at one stoppage, the Note goes on the one that reached the limit, in the
+  order they were entered. A match penalty that ejects says so too, and a game misconduct's Note is
+  just "Ejected". A player who's ejected isn't also listed as one short.
+- **Excused** also covers a misconduct or a cancelled penalty whose named server is ejected, since
+  nobody sits for it then, and a double minor whose cancelled half is excused.
+- **A second game misconduct** still bears on the matching at its stoppage, as it did before there
+  were limits. A match penalty or a limit does so only if it's the player's first ejection.
+- **A server is refused** by the game as it would be with that penalty. So one who's ejected at the
+  same stoppage is refused, by a pencil too, and so is a player who's named for the penalty that
+  ejects them.
+- **An announcement** outlasts a reload, and shows in every tab. It goes when a stopped clock runs
+  again, even by an undo, or when the game is replaced by another. A player who stays ejected, but at
+  another time or for another reason, isn't announced again.
+- **Delayed call** is off for each new penalty, and in older saved games. The pencil can change it.
+- **A goal can wash out** the other team's delayed minor or bench minor at its own stoppage,
+  whichever was tapped first. A penalty shot can't, and no goal can where "A power-play goal ends a
+  minor" is off. Any change to the game works that out afresh.
+- **A washed-out minor** costs no skater and matches nothing, and nobody sits or is let out for it.
+  It counts in the totals, in Players and toward the limits, so it can eject. Its Start and End are
+  the goal's time, and its Note says "Washed out by a goal". The goal's row says which it washed out,
+  and so does the panel, until the clock is next started.
+- **On a phone** of 390 by 800, "Add penalty" shows whole without scrolling, even under a warning.
 
 ## What's proved
 
