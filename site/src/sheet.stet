@@ -267,7 +267,7 @@ pub fn goal_rows(game: Game, present: Replay) -> List<GoalRow> {
       team: game.teams.name(goal.side),
       time: entry.time.text(),
       score: "{home}–{visitor}",
-      effect: wording.relief(present, entry.id),
+      effect: wording.relief(game, present, entry.id),
     })
   }
 

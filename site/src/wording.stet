@@ -96,7 +96,7 @@ pub fn remark(game: Game, occupant: Occupant) -> Text? {
     (:serving, :cancelled) => "Matching, team isn't short"
     (:serving, :four_on_four) => "Matching, no goal ends it"
     (:serving, :personal) => "Team isn't short"
-    (:serving, :short_handed) => none
+    (:serving, :short_handed | :washed_out) => none
   }
 }
 
@@ -114,7 +114,7 @@ pub fn release(game: Game, occupant: Occupant) -> Text {
 }
 
 // What a goal did to the other team's penalties.
-pub fn relief(replay: Replay, goal_id: Int) -> Text {
+pub fn relief(game: Game, replay: Replay, goal_id: Int) -> Text {
   found = replay.reliefs.get(goal_id) else return "The clock hasn't reached it"
   match found {
     :ended(index) => {
@@ -125,6 +125,14 @@ pub fn relief(replay: Replay, goal_id: Int) -> Text {
         "Ends the first half of #{ended.player}'s double minor"
       } else {
         "Ends #{ended.player}'s minor"
+      }
+    }
+    :washed_out(call_id) => {
+      some(:penalty(call)) = game.entry(call_id)?.event else panic("a call comes from an entry")
+      if call.sanction == :bench_minor {
+        "Washes out the bench minor"
+      } else {
+        "Washes out #{call.player}'s minor"
       }
     }
     :not_short_handed => "No power play, so no penalty ends"

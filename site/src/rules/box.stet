@@ -2,7 +2,7 @@
 import ./history
 import ./league { League, Skaters, fewest_skaters, most_skaters }
 import ./matching { Player, standing }
-import ./penalty { Kind, Number, Side, Term, still_to_serve, time_paused }
+import ./penalty { Call, Kind, Number, Side, Term, still_to_serve, time_paused }
 import ./turns {
   clocks_in_use, is_same_or_switched, is_timed_fairly, none_is_due, none_is_left_paused,
   none_runs_through_a_pause, respects_turns, run_one_at_a_time, take_turns,
@@ -269,7 +269,13 @@ fn is_same_player(a: Term, b: Term) -> Bool { a.side == b.side and a.player == b
 pub data Goal { side: Side, is_penalty_shot: Bool = false }
 
 // What a goal did to the other team's penalties, or why it did nothing.
-pub type Relief = ended(index: Size) | not_short_handed | no_minor | penalty_shot | rule_is_off
+pub type Relief =
+  | ended(index: Size)
+  | washed_out(call_id: Int)
+  | not_short_handed
+  | no_minor
+  | penalty_shot
+  | rule_is_off
 
 // A goal is also a stoppage, so `stop_play` comes next, and starts any term that was waiting.
 pub fn PenaltyBox.score(edit self, goal: Goal) -> Relief {
@@ -328,6 +334,19 @@ pub spec fn PenaltyBox.is_relieved_by(self, goal: Goal) -> Bool {
     and not goal.is_penalty_shot
     and @skaters(scored_on) < @skaters(goal.side)
     and @terms.any(term => can_end_early(term, scored_on))
+}
+
+// Lists a minor as over from the moment of its call. It takes no part in `stop_play`'s matching.
+pub fn PenaltyBox.wash_out(edit self, call_id: Int, call: Call) {
+  require call.sanction is :minor | :bench_minor
+
+  @terms.push(Term {
+    ..call.terms(call_id, @league)[0],
+    effect: :washed_out,
+    called_at: @now,
+    stage: :ended_by_goal(@now, @now),
+    pauses: [],
+  })
 }
 
 fn can_end_early(term: Term, side: Side) -> Bool {

@@ -136,6 +136,11 @@ test "an earlier save has its limits off" {
   expect (league.penalty_limit, league.stick_limit, league.misconduct_limit) == (none, none, none)
 }
 
+test "an earlier save has no delayed call" {
+  event = json.decode<Game>(first_release_save).entries[0].event
+  expect event is :penalty(call) and not call.is_delayed
+}
+
 test "a new period length moves only what was entered at the top of this period" {
   var game = Game()
   game.record(at(1, "20:00"), :penalty(home(4)))

@@ -29,6 +29,7 @@ pub data Call {
   sanction: Sanction,
   infraction: Text = "",
   served_by: Number? = none,
+  is_delayed: Bool = false,  // Play went on with the referee's arm up.
 }
 
 pub type Kind = minor | major | misconduct
@@ -60,6 +61,7 @@ pub type Effect =
   | four_on_four  // It costs a skater, but it's matched, so no goal ends it.
   | cancelled
   | personal  // A misconduct costs the team nothing.
+  | washed_out  // A goal ended it as it was called.
 
 // Times here are seconds of play since the opening faceoff.
 pub type Stage =
@@ -143,6 +145,8 @@ pub spec fn Term.continues(self, earlier: Term) -> Bool {
 }
 
 pub fn Term.costs_a_skater(self) -> Bool { @effect is :short_handed | :four_on_four }
+
+pub fn Term.is_washed_out(self) -> Bool { @effect == :washed_out }
 
 pub fn Term.is_running(self) -> Bool { @stage is :running(_) }
 

@@ -151,12 +151,13 @@ pub fn Replay.stop_at(edit self, stoppage: Stoppage) {
   claim every seat in @door.seats { door.is_serving(seat, @box.terms) }
 
   @play_until(stoppage.at)
-  score_goals(edit @box, edit @reliefs, stoppage.goals)
+  var to_serve = stoppage
+  score_goals(edit @box, edit @reliefs, edit to_serve.calls, stoppage.goals)
   spec scored = @box.terms
   @door.open_at_whistle(@box.terms, @box.now)
   sent_off = @conduct.book(stoppage.calls, (stoppage.at, stoppage.rank))
   @door.eject(sent_off)
-  take_calls(edit @box, stoppage, sent_off)
+  take_calls(edit @box, to_serve, sent_off)
   proof box.same_are_ended(scored, @box.terms)
   @door.take_seats(@box.terms)
   note_strength(edit @strengths, @box)
@@ -182,7 +183,13 @@ pub spec fn ends_one_a_goal(before: [Term], after: PenaltyBox, goals: [(Int, Goa
   }
 }
 
-fn score_goals(edit penalties: PenaltyBox, edit reliefs: Map<Int, Relief>, goals: [(Int, Goal)]) {
+// Any call that's washed out is taken from `calls`.
+fn score_goals(
+  edit penalties: PenaltyBox,
+  edit reliefs: Map<Int, Relief>,
+  edit calls: List<(Int, Call)>,
+  goals: [(Int, Goal)],
+) {
   spec was = old penalties
   proved require penalties.is_ready()
   claim penalties.now == was.now and penalties.league == was.league
@@ -198,8 +205,25 @@ fn score_goals(edit penalties: PenaltyBox, edit reliefs: Map<Int, Relief>, goals
 
     // A pencil can put two goals at one stoppage, but there was a faceoff between them.
     if done > 0 { face_off(edit penalties) }
-    reliefs[id] = penalties.score(goal)
+    reliefs[id] = score_goal(edit penalties, edit calls, goal)
   }
+}
+
+// A goal is worth one minor at most, so it washes one out only if it ends none that's running.
+fn score_goal(edit penalties: PenaltyBox, edit calls: List<(Int, Call)>, goal: Goal) -> Relief {
+  relief = penalties.score(goal)
+  if relief is :ended(_) or goal.is_penalty_shot or not penalties.league.goal_ends_minor {
+    return relief
+  }
+
+  index = calls.find_where(((_, it)) => is_delayed_minor(it, goal.side.other())) else return relief
+  (id, call) = calls.remove(index)
+  penalties.wash_out(id, call)
+  :washed_out(id)
+}
+
+fn is_delayed_minor(call: Call, side: Side) -> Bool {
+  call.is_delayed and call.side == side and call.sanction is :minor | :bench_minor
 }
 
 fn face_off(edit penalties: PenaltyBox) {

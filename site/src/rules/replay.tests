@@ -1,5 +1,5 @@
 import ./penalty { Sanction }
-import ./samples { home, visitor }
+import ./samples { delayed, home, visitor }
 
 fn Replay.whistle(edit self, at: Int, calls: [Call] = []) {
   var stoppage = Stoppage { at }
@@ -116,6 +116,68 @@ test "one minor each cancels at a goal that leaves half of a double minor to ser
   })
 
   expect (replay.strength().home, replay.strength().visitor) == (4, 5)
+}
+
+// The visitors score at 30 seconds. The calls' ids count from 1, and the goals' from 100.
+fn Replay.concede(edit self, calls: [Call], goals: Int = 1) {
+  var stoppage = Stoppage { at: 30 }
+  for index in 0..goals { stoppage.goals.push((100 + index, Goal { side: :visitor })) }
+  for index, call in calls { stoppage.calls.push((index + 1, call)) }
+  @stop_at(stoppage)
+}
+
+test "a goal washes out the first delayed minor against the other team, and no other call" {
+  var replay = Replay(League {})
+  replay.concede([home(7), delayed(visitor(9, :major)), delayed(home(4)), delayed(home(5))])
+  expect replay.reliefs[100] == :washed_out(3)
+  expect replay.forecast().exits() == ["7 at 150", "5 at 150", "9 at 330"]
+}
+
+test "only a minor or a bench minor is washed out" (sanction: Sanction) {
+  var replay = Replay(League {}), undelayed = Replay(League {})
+  replay.concede([delayed(home(4, sanction))])
+  undelayed.concede([home(4, sanction)])
+  if sanction is :minor | :bench_minor {
+    expect replay.box.terms.map(it => it.stage) == [:ended_by_goal(30, 30)]
+    expect replay.door.seats.is_empty() and replay.forecast().exits() == []
+  } else {
+    expect replay == undelayed
+  }
+}
+
+test "a goal that ends a running minor doesn't wash out a delayed one too" {
+  var replay = after_calls([home(7)])
+  replay.concede([delayed(home(4))])
+  expect replay.reliefs[100] == :ended(0)
+  expect replay.forecast().exits() == ["7 at 30", "4 at 150"]
+}
+
+test "a delayed minor is washed out beside a major, or at 4 on 4" {
+  var replay = Replay(League { matching: :four_on_four })
+  replay.whistle(0, each([home(4, :major), home(8, :misconduct)], [home(7), visitor(9)]))
+  exits = replay.forecast().exits()
+  replay.concede([delayed(home(4))])
+  expect replay.reliefs[100] == :washed_out(1) and replay.forecast().exits() == exits
+}
+
+test "each of two goals at one stoppage is worth one minor" {
+  var replay = after_calls([home(7)])
+  replay.concede([delayed(home(4)), delayed(home(5))], goals: 2)
+  expect replay.reliefs.values() == [:ended(0), :washed_out(1)]
+  expect replay.forecast().exits() == ["7 at 30", "5 at 150"]
+}
+
+test "a washed-out minor doesn't pause or delay its player's misconduct, or need a sub" {
+  var replay = after_calls([home(4, :misconduct)])
+  replay.concede([delayed(home(4)), home(4, :misconduct)])
+  expect replay.door.seats.map(seat => seat.sitter) == [:player(4)]
+  expect replay.forecast().box.terms.map(it => it.end()) == [600, 30, 1200]
+}
+
+test "a washed-out minor doesn't keep one minor each from being 4 on 4" {
+  var replay = Replay(League { matching: :four_on_four })
+  replay.concede([delayed(home(4)), home(7), visitor(9)])
+  expect (replay.strength().home, replay.strength().visitor) == (4, 4)
 }
 
 test "whoever serves a player's first penalty stays for the next" {

@@ -8,3 +8,5 @@ pub fn home(player: Number, sanction: Sanction = :minor) -> Call {
 pub fn visitor(player: Number, sanction: Sanction = :minor) -> Call {
   Call { side: :visitor, player, sanction }
 }
+
+pub fn delayed(call: Call) -> Call { Call { ..call, is_delayed: true } }

@@ -97,7 +97,7 @@ view GoalNews(entry: Entry) {
 
   <p class="goal-news {goal.side.name}">
     <strong>"{desk.team(goal.side)} goal. "</strong>
-    "{wording.relief(desk.present, entry.id)}. "
+    "{wording.relief(desk.game, desk.present, entry.id)}. "
     <button class="link" on.click={dialogs.open(:revision(entry.id))}>"Change"</button>
   </p>
 }
