@@ -5,6 +5,7 @@ import ./rules/clock
 import ./rules/game { Entry, Game }
 import ./rules/matching { Player }
 import ./rules/penalty { Call, Side, Term }
+import ./rules/periods { Reading }
 import ./rules/replay { Replay }
 import ./wording
 
@@ -157,6 +158,15 @@ fn penalty_row(
   is_ejection = call.sanction == :game_misconduct
   terms = present.box.terms.filter(term => term.call_id == entry.id)
   expected = future.box.terms.filter(term => term.call_id == entry.id)
+  (from, to) = if is_ejection {
+    (entry.time.text(), "End of game")
+  } else if terms.any(term => term.is_washed_out()) {
+    scored = washed_out_at(game, present, entry.id).text()
+    (scored, scored)
+  } else {
+    (start(game, terms, expected), end(game, terms, expected))
+  }
+
   PenaltyRow {
     id: entry.id,
     side: call.side,
@@ -165,10 +175,18 @@ fn penalty_row(
     penalty: wording.charge(call),
     length: if is_ejection { "Game" } else { clock.format(call.sanction.length(game.league)) },
     called: entry.time.text(),
-    start: if is_ejection { entry.time.text() } else { start(game, terms, expected) },
-    end: if is_ejection { "End of game" } else { end(game, terms, expected) },
+    start: from,
+    end: to,
     note: if is_ejection { "Ejected" } else { note(game, present, entry.id, call, terms) },
   }
+}
+
+// A buzzer and the top of the next period are one second of play, so this asks the goal which it
+// was.
+fn washed_out_at(game: Game, present: Replay, call_id: Int) -> Reading {
+  goal: read Entry? =
+    game.entries.first_where(it => present.reliefs.get(it.id) == :washed_out(call_id))
+  goal?.time else panic("only a goal washes out a minor")
 }
 
 fn first_start(terms: [Term]) -> Int? {
@@ -222,7 +240,7 @@ fn note(game: Game, present: Replay, id: Int, call: Call, terms: [Term]) -> Text
 
   stand_in: read Term? =
     terms.first_where(term => term.sitter != term.player or call.sanction == :bench_minor)
-  if stand_in is some(term) { remarks.push("#{term.sitter} sat") }
+  if stand_in is some(term) and not term.is_washed_out() { remarks.push("#{term.sitter} sat") }
   if late_exit(present, terms) is some(at) {
     remarks.push("let out at {game.schedule().ending_at(at).text()}")
   }
@@ -235,6 +253,7 @@ fn note(game: Game, present: Replay, id: Int, call: Call, terms: [Term]) -> Text
 }
 
 fn outcome(game: Game, terms: [Term]) -> Text {
+  if terms.any(term => term.is_washed_out()) { return "Washed out by a goal" }
   cut_short = terms.count(term => term.stage is :ended_by_goal(_, _))
   if cut_short > 0 {
     return if cut_short == terms.size { "Ended by a goal" } else { "Shortened by a goal" }

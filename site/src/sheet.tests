@@ -1,7 +1,6 @@
 import ./rules/box { Goal }
 import ./rules/league { League }
-import ./rules/periods { Reading }
-import ./rules/samples { home, visitor }
+import ./rules/samples { delayed, home, visitor }
 
 fn times(game: Game) -> List<Text> {
   rows = penalty_rows(game, game.replay(game.reading(0)), game.forecast())
@@ -70,4 +69,29 @@ test "half of a double minor is excused if it's cancelled, but not by its server
 test "a misconduct is excused when the teammate who sits for it is ejected" {
   goalie = Call { ..home(30, :misconduct), served_by: 15 }
   expect notes([(20, goalie), (19, home(15, :game_misconduct))])[0] == "Excused, #15 sat"
+}
+
+test "a washed-out minor starts and ends at its goal's time, on either side of a buzzer" {
+  (buzzer, top) = (Reading { period: 1, left: 0 }, Reading { period: 2, left: 20 * 60 })
+  (called, scored) = (each(buzzer, top), each(buzzer, top))
+  var game = Game()
+  game.correct_clock(0, false, 0)
+  game.begin_next_period(0)
+  game.record(called, :penalty(delayed(home(4))))
+  game.record(scored, :goal(Goal { side: :visitor }))
+  if each(false, true) { game.finish(0) }
+  expect times(game) == ["{scored.text()} to {scored.text()}"]
+}
+
+test "nobody is said to have sat for a washed-out minor, and its goal says whose it was" {
+  (call, effect) = each(
+    (Call { ..home(30), served_by: 15 }, "Washes out #30's minor"),
+    (home(12, :bench_minor), "Washes out the bench minor"),
+  )
+  var game = Game()
+  game.record(game.reading(0), :goal(Goal { side: :visitor }))
+  game.record(game.reading(0), :penalty(delayed(call)))
+  present = game.replay(game.reading(0))
+  expect penalty_rows(game, present, game.forecast()).map(it => it.note) == ["Washed out by a goal"]
+  expect goal_rows(game, present).map(it => it.effect) == [effect]
 }
