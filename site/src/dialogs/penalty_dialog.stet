@@ -44,6 +44,7 @@ pub view PenaltyDialog(first_side: Side, entry: Entry? = none, call: Call? = non
   var sanction = call?.sanction else Sanction.minor
   var infraction: Text = call?.infraction else ""
   var served_by = (call?.served_by).map(number => "{number}") else ""
+  var is_delayed = call?.is_delayed else false
   var time = TypedTime(entry?.time else desk.reading)
   var problem = ""
   var added: List<Text> = []
@@ -63,6 +64,7 @@ pub view PenaltyDialog(first_side: Side, entry: Entry? = none, call: Call? = non
       sanction: @sanction,
       infraction: @infraction.trim(),
       served_by: if teammate == number { none } else { teammate },
+      is_delayed: @is_delayed,
     }
   }
 
@@ -100,7 +102,7 @@ pub view PenaltyDialog(first_side: Side, entry: Entry? = none, call: Call? = non
 
   fn save_and_go_on() {
     if not save() { return }
-    (@player, @served_by, @problem) = ("", "", "")
+    (@player, @served_by, @is_delayed, @problem) = ("", "", false, "")
     Window.focus("player")
   }
 
@@ -130,6 +132,7 @@ pub view PenaltyDialog(first_side: Side, entry: Entry? = none, call: Call? = non
       <Standing changed_id={entry?.id} time={@when} call={draft}/>
     }
     <SanctionPicker sanction={edit @sanction}/>
+    <label><input type="checkbox" role="switch" checked={edit @is_delayed}/>"Delayed call"</label>
     <div class="fields">
       <TimeFields time={edit @time}/>
       if not @is_bench {

@@ -1,0 +1,169 @@
+// The owner's cases for delayed calls.
+import test_tabs { BrowserTab, css, open_tab }
+import ./timekeeper {
+  announcements, call_penalty, play, set_clock, set_limit, sheet_rows, text_of, warnings,
+}
+
+with test_tabs
+
+// Fills in the form for a delayed minor to Home, and leaves it open.
+fn fill_in(tab: BrowserTab, player: Int) {
+  tab.click("Penalty to Home")
+  tab.type("Player", "{player}")
+  tab.click("Delayed call")
+}
+
+fn call_delayed(tab: BrowserTab, player: Int) {
+  fill_in(tab, player)
+  tab.click("Add penalty")
+}
+
+fn at_19_30() -> BrowserTab {
+  tab = open_tab("/")
+  play(tab, 30s)
+  tab
+}
+
+fn with_a_wash_out() -> BrowserTab {
+  tab = at_19_30()
+  tab.click("Goal for Visitors")
+  call_delayed(tab, 4)
+  tab
+}
+
+// The strength, and then who's in either box and when they're out.
+fn board(tab: BrowserTab) -> Text { text_of(tab, ".strength, .who, .release") }
+
+fn notes(tab: BrowserTab) -> List<Text> { tab.texts(css(".penalties tbody tr > :nth-child(8)")) }
+
+fn goal_effect(tab: BrowserTab) -> Text { text_of(tab, ".goals tbody tr > :nth-child(4)") }
+
+fn expect_washed_out(tab: BrowserTab, left: Str) {
+  expect board(tab) == "5 on 5" and text_of(tab, ".leaving") + warnings(tab) == ""
+  expect text_of(tab, ".goal-news") == "Visitors goal. Washes out #4's minor. Change"
+  expect sheet_rows(tab, "penalties")
+    == ["Home | #4 | Minor | 2:00 | 1st {left} | 1st {left} | 1st {left} | Washed out by a goal"]
+  expect goal_effect(tab) == "Washes out #4's minor"
+  expect text_of(tab, ".totals").starts_with("Home 0 goals, 1 penalty for 2:00")
+}
+
+test "a goal washes out a delayed minor, whichever is tapped first" {
+  tab = at_19_30()
+  is_goal_first = each(true, false)
+  if is_goal_first { tab.click("Goal for Visitors") }
+  call_delayed(tab, 4)
+  if not is_goal_first { tab.click("Goal for Visitors") }
+  if each(false, true) { tab.reload() }
+  expect_washed_out(tab, "19:30")
+  expect tab.count(css(".lane")) == 0
+  tab.click("Download CSV")
+  expect tab.downloads()[0].text().lines()[1]
+    == `"Home","#4","Minor","2:00","1st 19:30","1st 19:30","1st 19:30","Washed out by a goal"`
+}
+
+test "a removal, an undo and a pencil each work a wash-out out afresh" {
+  tab = with_a_wash_out()
+  tab.click("Change the goal at 1st 19:30")
+  tab.click("Remove")
+  expect board(tab) == "4 on 5 | #4 | Out at 17:30"
+  tab.click("Undo removal")
+  expect_washed_out(tab, "19:30")
+  tab.click("Change Home #4 at 1st 19:30")
+  expect tab.is_checked("Delayed call")
+  tab.click("Delayed call")
+  tab.click("Save")
+  expect board(tab) == "4 on 5 | #4 | Out at 17:30"
+  expect goal_effect(tab) == "No power play, so no penalty ends"
+}
+
+test "a delayed minor with no goal is served, and a later goal ends it" {
+  tab = at_19_30()
+  call_delayed(tab, 4)
+  expect board(tab) == "4 on 5 | #4 | Out at 17:30"
+  play(tab, 30s)
+  tab.click("Goal for Visitors")
+  expect text_of(tab, ".leaving") == "Let out Home #4"
+  expect sheet_rows(tab, "penalties")
+    == ["Home | #4 | Minor | 2:00 | 1st 19:30 | 1st 19:30 | 1st 19:00 | Ended by a goal"]
+}
+
+test "the penalized team's goal washes out nothing" {
+  tab = at_19_30()
+  tab.click("Goal for Home")
+  call_delayed(tab, 4)
+  expect board(tab) == "4 on 5 | #4 | Out at 17:30"
+}
+
+test "a penalty shot washes out nothing" {
+  tab = with_a_wash_out()
+  tab.click("Change the goal at 1st 19:30")
+  tab.click("Scored on a penalty shot")
+  tab.click("Save")
+  expect board(tab) == "4 on 5 | #4 | Out at 17:30"
+}
+
+test "nothing is washed out in a league where goals don't end minors" {
+  tab = with_a_wash_out()
+  tab.click("League settings")
+  tab.click("A power-play goal ends a minor")
+  tab.click("Save")
+  expect board(tab) == "4 on 5 | #4 | Out at 17:30"
+}
+
+test "a washed-out minor can eject, and no sub sits" {
+  tab = open_tab("/")
+  set_limit(tab, "Penalties", "3")
+  for left in ["17:00", "14:00"] {
+    call_penalty(tab, "Home", 4)
+    set_clock(tab, left)
+  }
+
+  tab.click("Goal for Visitors")
+  fill_in(tab, 4)
+  tab.type("Infraction", "slash")
+  tab.click("Slashing")
+  expect tab.is_visible("This ejects Home #4 (1st 14:00, 3 penalties).")
+  tab.click("Add penalty")
+  expect announcements(tab) == "Home #4 is ejected: 3 penalties" and board(tab) == "5 on 5"
+  expect notes(tab) == ["Served", "Served", "Washed out by a goal, Ejected: 3 penalties"]
+  expect sheet_rows(tab, "players") == ["Home | #4 | 3 | 1 | 0 | 6:00 | 1st 14:00, 3 penalties"]
+}
+
+test "a washed-out minor matches nothing" {
+  tab = with_a_wash_out()
+  call_penalty(tab, "Visitors", 9)
+  expect notes(tab) == ["Washed out by a goal", "Running"]
+  expect board(tab) == "5 on 4 | #9 | Out at 17:30"
+}
+
+test "a bench minor is washed out, and the next penalty in the form isn't delayed" {
+  tab = at_19_30()
+  tab.click("Goal for Visitors")
+  fill_in(tab, 12)
+  tab.click(css("input[value=bench_minor]"))
+  tab.click("Add, then another")
+  expect not tab.is_checked("Delayed call")
+  tab.click(css("input[value=minor]"))
+  tab.type("Player", "7")
+  tab.click("Add penalty")
+  expect goal_effect(tab) == "Washes out the bench minor"
+  expect notes(tab) == ["Washed out by a goal", "Running"]
+  expect board(tab) == "4 on 5 | #7 | Out at 17:30"
+  expect text_of(tab, ".totals").starts_with("Home 0 goals, 2 penalties for 4:00")
+  expect sheet_rows(tab, "players") == ["Home | #7 | 1 | 0 | 0 | 2:00"]
+}
+
+test "a correction moves a wash-out with its stoppage" {
+  tab = with_a_wash_out()
+  set_clock(tab, "19:35")
+  expect_washed_out(tab, "19:35")
+}
+
+test "a goal that a correction brings from a later stoppage ends the minor" {
+  tab = at_19_30()
+  call_delayed(tab, 4)
+  play(tab, 5s)
+  tab.click("Goal for Visitors")
+  set_clock(tab, "19:30")
+  expect notes(tab) == ["Ended by a goal"] and text_of(tab, ".leaving") == "Let out Home #4"
+}
