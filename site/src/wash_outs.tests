@@ -1,5 +1,5 @@
 // The owner's cases for delayed calls.
-import test_tabs { BrowserTab, css, open_tab }
+import test_tabs { BrowserTab, css, open_tab, wait }
 import ./timekeeper {
   announcements, call_penalty, play, set_clock, set_limit, sheet_rows, text_of, warnings,
 }
@@ -157,6 +157,55 @@ test "a correction moves a wash-out with its stoppage" {
   tab = with_a_wash_out()
   set_clock(tab, "19:35")
   expect_washed_out(tab, "19:35")
+}
+
+fn goal_news(tab: BrowserTab) -> Text { text_of(tab, ".goal-news") }
+
+const earlier_wash_out = "Visitors goal at 1st 19:30. Washes out #4's minor. Change"
+
+test "the panel tells of a wash-out until the clock is started, even if it's moved on" {
+  tab = with_a_wash_out()
+  set_clock(tab, "0")
+  tab.click("Set up 2nd period")
+  tab.reload()
+  expect goal_news(tab) == earlier_wash_out
+  tab.click("Start clock")
+  expect goal_news(tab) == ""
+  wait(2s)
+  tab.click("Whistle")
+  expect goal_news(tab) == ""
+}
+
+test "the panel tells of a wash-out that's entered after the faceoff, unless it's undone" {
+  tab = at_19_30()
+  tab.click("Goal for Visitors")
+  fill_in(tab, 4)
+  tab.click(css("dialog .start-or-whistle"))
+  wait(5s)
+  tab.click("Add penalty")
+  expect goal_news(tab) == earlier_wash_out
+  tab.click("Undo penalty")
+  expect goal_news(tab) == ""
+}
+
+test "a pencil that washes out a minor that's being served doesn't let its player out" {
+  tab = at_19_30()
+  tab.click("Goal for Visitors")
+  call_penalty(tab, "Home", 4)
+  play(tab, 10s)
+  tab.click("Change Home #4 at 1st 19:30")
+  tab.click("Delayed call")
+  tab.click("Save")
+  expect goal_news(tab) == earlier_wash_out
+  expect board(tab) == "5 on 5" and text_of(tab, ".leaving") + warnings(tab) == ""
+}
+
+test "a goal in one tab washes out the minor that's being typed in another" {
+  (first, second) = (at_19_30(), open_tab("/"))
+  fill_in(first, 4)
+  second.click("Goal for Visitors")
+  first.click("Add penalty")
+  for tab in [first, second] { expect_washed_out(tab, "19:30") }
 }
 
 test "a goal that a correction brings from a later stoppage ends the minor" {

@@ -15,13 +15,16 @@ const warning_length = 10
 pub view DoorPanel() {
   live during_play = desk.board.next_during_play()
   live at_a_whistle = desk.board.next_at_a_whistle()
+  live goals_here: List<Entry> = if desk.is_running { [] } else { desk.game.goals_at(desk.reading) }
+  live other_wash_outs = desk.game.entries.filter(
+    entry => desk.news.has_wash_out(entry.id, desk.present) and not @goals_here.has(entry)
+  )
 
   <section class="panel" aria-label="The door">
     <div role="alert">
-      if not desk.is_running {
-        for entry in desk.game.goals_at(desk.reading) { <GoalNews entry={entry}/> }
-      }
+      for entry in @goals_here { <GoalNews entry={entry}/> }
       if not desk.board.leaving.is_empty() { <Leaving/> }
+      for entry in @other_wash_outs { <GoalNews entry={entry} shows_time={true}/> }
       for index, player in desk.news.players key index {
         <p class="announcement" class.taken-back={not desk.conduct.ejections.has(player)}>
           {wording.announcement(desk.game, desk.conduct, player)}
@@ -92,11 +95,12 @@ view Welcome() {
   </div>
 }
 
-view GoalNews(entry: Entry) {
+view GoalNews(entry: Entry, shows_time: Bool = false) {
   :goal(goal) = entry.event else return
+  when = if shows_time { " at {entry.time.text()}" } else { "" }
 
   <p class="goal-news {goal.side.name}">
-    <strong>"{desk.team(goal.side)} goal. "</strong>
+    <strong>"{desk.team(goal.side)} goal{when}. "</strong>
     "{wording.relief(desk.game, desk.present, entry.id)}. "
     <button class="link" on.click={dialogs.open(:revision(entry.id))}>"Change"</button>
   </p>
