@@ -94,3 +94,27 @@ fieldset.tiles { display: grid; grid-template-columns: repeat(var(--across, 2), 
 }
 
 .tiles label:has(:focus-visible) { outline: 2px solid var(--foreground); outline-offset: 2px }
+
+/* The Penalty form is the longest. If it has to scroll, its buttons and any refusal stay in sight. */
+dialog.form-dialog:has(.sanctions) { --edge: calc(6 * var(--spacing)); padding: var(--edge) var(--edge) 0; scroll-padding-bottom: 10rem }
+
+.form-dialog:has(.sanctions) footer { margin-bottom: 0; padding-bottom: var(--edge); background: var(--popover) }
+
+.form-dialog footer .alert { flex: 100%; margin: 0 }
+
+@media (min-height: 30rem) {
+  .form-dialog:has(.sanctions) footer { position: sticky; bottom: 0 }
+}
+
+/* On a small screen it's packed closer, so that it seldom does. */
+@media (max-width: 30rem), (max-height: 56rem) {
+  dialog.form-dialog:has(.sanctions) { --edge: 12px; max-height: calc(100dvh - 1rem) }
+
+  .form-dialog:has(.sanctions) form { gap: 8px }
+
+  .form-dialog:has(.sanctions) .alert { padding: 5px 10px }
+
+  .form-dialog:has(.sanctions) footer { padding-top: 8px }
+
+  .form-dialog:has(.sanctions) footer button { flex: auto; padding-inline: 6px }
+}

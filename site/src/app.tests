@@ -1,5 +1,5 @@
-import test_tabs { css, open_tab }
-import ./timekeeper { call_penalty, set_limit }
+import test_tabs { BrowserTab, css, open_blank_tab, open_tab }
+import ./timekeeper { call_penalty, set_clock, set_limit }
 
 with test_tabs
 
@@ -27,6 +27,62 @@ test "on a phone, ejections fit, and don't push a release off the first screen" 
   expect tab.count(css(".announcement")) == 3 and leaving.y + leaving.height < 640.0
   for part in ["html", ".visitor .ejected", ".visitor .one-short"] {
     expect not tab.overflows_horizontally(css(part))
+  }
+}
+
+fn open_on_a_phone() -> BrowserTab {
+  tab = open_blank_tab()
+  if each(false, true) { tab.add_touch_screen() }
+  tab.visit("/")
+  tab.resize(390, 800)
+  tab
+}
+
+fn bottom_of(tab: BrowserTab, selector: Str) -> F64 {
+  found = tab.bounding_box(css(selector))
+  found.y + found.height
+}
+
+test "on a phone, the whole Penalty form shows with its warning" {
+  set_time_limit(120s)
+  tab = open_on_a_phone()
+  set_limit(tab, "Penalties", "3")
+  for left in ["17:00", "14:00"] {
+    call_penalty(tab, "Home", 4)
+    set_clock(tab, left)
+  }
+
+  tab.click("Goal for Visitors")
+  tab.click("Penalty to Home")
+  tab.type("Player", "4")
+  tab.type("Infraction", "slash")
+  tab.click("Slashing")
+  tab.click("Delayed call")
+  expect tab.is_visible("This ejects Home #4 (1st 14:00, 3 penalties).")
+  expect tab.bounding_box(css("dialog header")).y > tab.bounding_box(css("dialog")).y
+  expect bottom_of(tab, "dialog select") < tab.bounding_box(css("dialog footer")).y
+  expect bottom_of(tab, "dialog footer .primary") < min(800.0, bottom_of(tab, "dialog"))
+}
+
+test "on a phone, a Penalty form that has to scroll still shows its buttons and a refusal" {
+  set_time_limit(120s)
+  tab = open_on_a_phone()
+  tab.click("Name the teams")
+  tab.type("Home team", "Willow Bunch Wood Wolves")
+  tab.click("Save")
+  tab.click("Penalty to Willow Bunch Wood Wolves")
+  tab.click(css("input[value=match_penalty]"))
+  for player in ["5", "6", "7", "4"] {
+    tab.type("Player", player)
+    tab.click("Add, then another")
+  }
+
+  tab.type("Player", "4")
+  tab.type("Served by", "5")
+  tab.click("Add penalty")
+  tab.scroll_by(css("dialog"), 0, -1000)
+  for part in ["dialog .warning", "dialog footer .danger", "dialog footer .primary"] {
+    expect bottom_of(tab, part) < min(800.0, bottom_of(tab, "dialog"))
   }
 }
 

@@ -3,7 +3,7 @@ import ../desk
 import ../rules/box { Goal }
 import ../rules/game { Entry }
 import ./dialogs
-import ./parts { FormDialog, Problem, RevisionFooter, SidePicker, TimeFields, TypedTime }
+import ./parts { FormDialog, Problem, RevisionButtons, SidePicker, TimeFields, TypedTime }
 
 pub view GoalDialog(entry: Entry, goal: Goal) {
   var draft = goal
@@ -28,6 +28,6 @@ pub view GoalDialog(entry: Entry, goal: Goal) {
       "Scored on a penalty shot"
     </label>
     <Problem text={@problem}/>
-    <RevisionFooter entry_id={entry.id}/>
+    <footer><RevisionButtons entry_id={entry.id}/></footer>
   </FormDialog>
 }

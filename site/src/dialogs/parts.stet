@@ -30,17 +30,15 @@ pub view CancelButton() {
   <button type="button" on.click={dialogs.close()}>"Cancel"</button>
 }
 
-pub view RevisionFooter(entry_id: Int) {
+pub view RevisionButtons(entry_id: Int) {
   fn remove() {
     desk.remove(entry_id)
     dialogs.close()
   }
 
-  <footer>
-    <button type="button" class="danger" on.click={remove()}>"Remove"</button>
-    <CancelButton/>
-    <button class="primary">"Save"</button>
-  </footer>
+  <button type="button" class="danger" on.click={remove()}>"Remove"</button>
+  <CancelButton/>
+  <button class="primary">"Save"</button>
 }
 
 pub view Problem(text: Str) {

@@ -10,7 +10,7 @@ import ../rules/trial { Trial }
 import ../wording
 import ./dialogs
 import ./parts {
-  CancelButton, FormDialog, Problem, Refusal, RevisionFooter, SidePicker, TimeFields, TypedTime,
+  CancelButton, FormDialog, Problem, Refusal, RevisionButtons, SidePicker, TimeFields, TypedTime,
 }
 
 const infractions: List<Text> = [
@@ -132,7 +132,10 @@ pub view PenaltyDialog(first_side: Side, entry: Entry? = none, call: Call? = non
       <Standing changed_id={entry?.id} time={@when} call={draft}/>
     }
     <SanctionPicker sanction={edit @sanction}/>
-    <label><input type="checkbox" role="switch" checked={edit @is_delayed}/>"Delayed call"</label>
+    <label class="delayed">
+      <input type="checkbox" role="switch" checked={edit @is_delayed}/>
+      "Delayed call"
+    </label>
     <div class="fields">
       <TimeFields time={edit @time}/>
       if not @is_bench {
@@ -147,14 +150,14 @@ pub view PenaltyDialog(first_side: Side, entry: Entry? = none, call: Call? = non
         </label>
       }
     </div>
-    <Problem text={@problem}/>
-    if not @added.is_empty() {
-      <p class="alert success" role="status">"Added {@added.join(", ")}."</p>
-    }
-    if entry is some(saved) {
-      <RevisionFooter entry_id={saved.id}/>
-    } else {
-      <footer>
+    <footer>
+      <Problem text={@problem}/>
+      if not @added.is_empty() {
+        <p class="alert success" role="status">"Added {@added.join(", ")}."</p>
+      }
+      if entry is some(saved) {
+        <RevisionButtons entry_id={saved.id}/>
+      } else {
         if @added.is_empty() or not @player.is_blank() {
           <CancelButton/>
         } else {
@@ -162,8 +165,8 @@ pub view PenaltyDialog(first_side: Side, entry: Entry? = none, call: Call? = non
         }
         <button type="button" on.click={save_and_go_on()}>"Add, then another"</button>
         <button class="primary">"Add penalty"</button>
-      </footer>
-    }
+      }
+    </footer>
   </FormDialog>
 }
 
