@@ -22,7 +22,7 @@ type Step =
   | play(Shift)
   | whistle
   | goal(Goal)
-  | call(Side, Player, Sanction, Player?)
+  | call(Side, Player, Sanction, Player?, is_delayed: Bool)
   | correct(Left, Bool)
   | next_period
   | move_back(Pick, Left)
@@ -34,7 +34,7 @@ fn pencil(game: Game, pick: Pick) -> Entry? {
 }
 
 fn take_step(edit game: Game, edit now: Instant, step: Step) {
-  if step is :whistle | :goal(_) | :call(_, _, _, _) { game.whistle(now) }
+  if step is :whistle | :goal(_) | :call(_, _, _, _, _) { game.whistle(now) }
   match step {
     :play(milliseconds) => {
       game.start_clock(now)
@@ -42,8 +42,11 @@ fn take_step(edit game: Game, edit now: Instant, step: Step) {
     }
     :whistle => now += 60_000
     :goal(goal) => game.record(game.reading(now), :goal(goal))
-    :call(side, player, sanction, served_by) => {
-      game.record(game.reading(now), :penalty(Call { side, player, sanction, served_by }))
+    :call(side, player, sanction, served_by, is_delayed) => {
+      game.record(
+        game.reading(now),
+        :penalty(Call { side, player, sanction, served_by, is_delayed }),
+      )
     }
     :correct(left, moves_stoppage) => game.correct_clock(left, moves_stoppage, now)
     :next_period => {
@@ -78,13 +81,19 @@ fn check_returns(present: Replay) {
   }
 }
 
-// Every goal is judged, and is credited with just the minor that it ended.
+// Every goal is judged, and is credited with just the minor that it ended or washed out.
 fn check_goals(game: Game, present: Replay) {
   var credited = List<Size>()
   for entry in game.entries {
     :goal(goal) = entry.event else continue
     expect present.reliefs.has(entry.id)
-    :ended(index) = present.reliefs[entry.id] else continue
+    index = match present.reliefs[entry.id] {
+      :ended(ended) => ended
+      :washed_out(id) =>
+        present.box.terms.find_where(it => it.call_id == id) else panic("it's listed")
+      else => continue
+    }
+
     term = present.box.terms[index]
     expect term.side != goal.side and term.end() == game.schedule().elapsed(entry.time)
     credited.push(index)

@@ -15,7 +15,14 @@ const misconduct_length = 12
 type Player = Int where 1 <= it <= 4
 type Shift = Int where 1 <= it <= 5
 type Foul = minor | double_minor | major | misconduct | match_penalty
-type Step = play(Shift) | whistle | goal(Side) | foul(Side, Player, Foul) | scuffle(Player, Player)
+
+type Step =
+  | play(Shift)
+  | whistle
+  | goal(Side)
+  | foul(Side, Player, Foul)
+  | scuffle(Player, Player)
+  | delayed(Side, Player, Foul, scorer: Side?)
 
 data Timer {
   side: Side,
@@ -72,16 +79,28 @@ fn Model.tick(edit self) {
   @start_timers()
 }
 
-fn Model.concede(edit self, side: Side) {
-  if @skaters(side) >= @skaters(side.other()) { return }
+// Returns whether the goal ended a minor.
+fn Model.concede(edit self, side: Side) -> Bool {
+  if @skaters(side) >= @skaters(side.other()) { return false }
   for left in 1..=minor_length {
     for edit timer in @timers {
       if timer.side != side or not timer.is_minor or not timer.is_on_board { continue }
       if timer.is_ticking() and timer.left == left {
         timer.end = @now
-        return
+        return true
       }
     }
+  }
+
+  false
+}
+
+fn Model.charge(edit self, side: Side, player: Int, foul: Foul) {
+  match foul {
+    :minor => @add(side, player, minor_length, true)
+    :double_minor => for _ in 0..2 { @add(side, player, minor_length, true) }
+    :major | :match_penalty => @add(side, player, major_length, true)
+    :misconduct => @add(side, player, misconduct_length, false)
   }
 }
 
@@ -89,11 +108,24 @@ fn Model.follow(edit self, step: Step) {
   match step {
     :play(seconds) => for _ in 0..seconds { @tick() }
     :whistle => {}
-    :goal(side) => @concede(side.other())
-    :foul(side, player, :minor) => @add(side, player, minor_length, true)
-    :foul(side, player, :double_minor) => for _ in 0..2 { @add(side, player, minor_length, true) }
-    :foul(side, player, :major | :match_penalty) => @add(side, player, major_length, true)
-    :foul(side, player, :misconduct) => @add(side, player, misconduct_length, false)
+    :goal(side) => _ = @concede(side.other())
+    :foul(side, player, foul) => @charge(side, player, foul)
+    :delayed(side, player, foul, scorer) => {
+      has_ended_one = scorer is some(team) and @concede(team.other())
+      if foul == :minor and scorer == side.other() and not has_ended_one {
+        @timers.push(Timer {
+          side,
+          player,
+          is_minor: true,
+          is_on_board: false,
+          left: 0,
+          start: @now,
+          end: @now,
+        })
+      } else {
+        @charge(side, player, foul)
+      }
+    }
     :scuffle(home, visitor) => {
       @add(:home, home, minor_length, false)
       @add(:visitor, visitor, minor_length, false)
@@ -103,15 +135,21 @@ fn Model.follow(edit self, step: Step) {
   @start_timers()
 }
 
+fn call_for(side: Side, player: Player, foul: Foul) -> Call {
+  sanction = Sanction.from_name(foul.name) else panic("each foul is named for a sanction")
+  Call { side, player, sanction }
+}
+
 fn follow(edit replay: Replay, step: Step, id: Int) {
   var stoppage = Stoppage { at: replay.box.now }
   match step {
     :play(seconds) => return replay.play_until(stoppage.at + seconds)
     :whistle => {}
     :goal(side) => stoppage.goals.push((id, Goal { side }))
-    :foul(side, player, foul) => {
-      sanction = Sanction.from_name(foul.name) else panic("each foul is named for a sanction")
-      stoppage.calls.push((id, Call { side, player, sanction }))
+    :foul(side, player, foul) => stoppage.calls.push((id, call_for(side, player, foul)))
+    :delayed(side, player, foul, scorer) => {
+      stoppage.calls.push((id, samples.delayed(call_for(side, player, foul))))
+      if scorer is some(team) { stoppage.goals.push((id + 1, Goal { side: team })) }
     }
     :scuffle(home, visitor) => {
       stoppage.calls.push((id, Call { side: :home, player: home, sanction: :minor }))
@@ -198,9 +236,11 @@ fn events_of(step: Step) -> List<Event> {
     :play(_) => []
     :whistle => [:whistle]
     :goal(side) => [:goal(Goal { side })]
-    :foul(side, player, foul) => {
-      sanction = Sanction.from_name(foul.name) else panic("each foul is named for a sanction")
-      [:penalty(Call { side, player, sanction })]
+    :foul(side, player, foul) => [:penalty(call_for(side, player, foul))]
+    :delayed(side, player, foul, scorer) => {
+      var events: List<Event> = [:penalty(samples.delayed(call_for(side, player, foul)))]
+      if scorer is some(team) { events.push(:goal(Goal { side: team })) }
+      events
     }
     :scuffle(home, visitor) => [:penalty(samples.home(home)), :penalty(samples.visitor(visitor))]
   }
