@@ -48,9 +48,7 @@ pub fn penalty_rows(game: Game, present: Replay, future: Replay) -> List<Penalty
   // Each penalty has one row, and there are no others.
   claim is_permutation(result.map(row => row.id), penalty_ids(game.entries))
   claim every row in result {
-    any entry in game.entries {
-      describes(row, entry, game, present.box.terms, future.box.terms)
-    }
+    any entry in game.entries { describes(row, entry, game, present, future.box.terms) }
   }
 
   entries = in_order(game)
@@ -78,16 +76,20 @@ spec fn describes(
   row: PenaltyRow,
   entry: Entry,
   game: Game,
-  present: [Term],
+  present: Replay,
   future: [Term],
 ) -> Bool {
   opaque
 
   :penalty(call) = entry.event else return false
-  terms = present.filter(term => term.call_id == entry.id)
+  terms = present.box.terms.filter(term => term.call_id == entry.id)
   expected = future.filter(term => term.call_id == entry.id)
   has_its_times = if call.sanction == :game_misconduct {
     row.start == row.called and row.end == "End of game"
+  } else if terms.any(term => term.is_washed_out()) {
+    row.end == row.start and any goal in game.entries {
+      present.reliefs.get(goal.id) == :washed_out(entry.id) and row.start == goal.time.text()
+    }
   } else {
     shows_start(row.start, game, terms, expected) and shows_end(row.end, game, terms, expected)
   }
@@ -152,8 +154,7 @@ fn penalty_row(
   future: Replay,
 ) -> PenaltyRow {
   proved require entry.event == :penalty(call)
-  claim result.id == entry.id
-    and describes(result, entry, game, present.box.terms, future.box.terms)
+  claim result.id == entry.id and describes(result, entry, game, present, future.box.terms)
 
   is_ejection = call.sanction == :game_misconduct
   terms = present.box.terms.filter(term => term.call_id == entry.id)
@@ -181,8 +182,7 @@ fn penalty_row(
   }
 }
 
-// A buzzer and the top of the next period are one second of play, so this asks the goal which it
-// was.
+// A buzzer and the top of the next period are one second of play, so only the goal can say which.
 fn washed_out_at(game: Game, present: Replay, call_id: Int) -> Reading {
   goal: read Entry? =
     game.entries.first_where(it => present.reliefs.get(it.id) == :washed_out(call_id))

@@ -338,7 +338,16 @@ pub spec fn PenaltyBox.is_relieved_by(self, goal: Goal) -> Bool {
 
 // Lists a minor as over from the moment of its call. It takes no part in `stop_play`'s matching.
 pub fn PenaltyBox.wash_out(edit self, call_id: Int, call: Call) {
-  require call.sanction is :minor | :bench_minor
+  spec was = old self
+  proved require call.sanction is :minor | :bench_minor
+  claim @now == was.now and @full_strength == was.full_strength
+  claim @terms.last() is some(added)
+    and @terms == was.terms + [added]
+    and added.call_id == call_id
+    and added.is_for(call, @league)
+    and added.is_washed_out()
+    and added.called_at == @now
+  claim every side: Side { @skaters(side) == was.skaters(side) }
 
   @terms.push(Term {
     ..call.terms(call_id, @league)[0],
@@ -347,6 +356,8 @@ pub fn PenaltyBox.wash_out(edit self, call_id: Int, call: Call) {
     stage: :ended_by_goal(@now, @now),
     pauses: [],
   })
+
+  proof history.past_stays_fair(was.terms, @terms, @league, @now)
 }
 
 fn can_end_early(term: Term, side: Side) -> Bool {

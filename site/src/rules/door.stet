@@ -21,12 +21,15 @@ pub type Door {
   claim every method { (old @exits).is_prefix_of(@exits) }
 
 // Everyone with time to serve is in their own team's box, and nobody has left before it was up.
+// Nobody sits or has sat for a washed-out minor.
 pub spec fn Door.agrees_with(self, terms: [Term]) -> Bool {
   (every index, term in terms {
     if @needs_a_seat(term) { is_seated(index, @seats) }
   })
     and (every seat in @seats { suits(seat, terms) })
-    and every exit in @exits { has_served_by(exit.seat, terms, exit.at) }
+    and every exit in @exits {
+      suits(exit.seat, terms) and has_served_by(exit.seat, terms, exit.at)
+    }
 }
 
 pub spec fn Door.bars(self, player: (Side, Number)) -> Bool { @ejected.has(player) }
@@ -48,6 +51,7 @@ spec fn suits(seat: Seat, terms: [Term]) -> Bool {
     index < terms.size
       and terms[index].side == seat.side
       and terms[index].costs_a_skater() == seat.costs_a_skater
+      and not terms[index].is_washed_out()
   }
 }
 
@@ -169,6 +173,7 @@ pub fn Door.open_at_whistle(edit self, terms: [Term], now: Int) {
 
 // Seats someone for each term that's still to serve.
 pub fn Door.take_seats(edit self, terms: [Term]) {
+  proved require every term in terms { term.is_over() or not term.is_washed_out() }
   claim @exits == old @exits and @ejected == old @ejected
   claim every index, term in terms {
     if @needs_a_seat(term) { is_seated(index, @seats) }

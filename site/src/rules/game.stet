@@ -7,7 +7,7 @@ import ./league { League, Length, most_skaters }
 import ./matching { Player }
 import ./penalty { Call, Side, Term, term_count }
 import ./periods { Period, Reading, Schedule, regulation_periods }
-import ./replay { Replay, Stoppage, goals_against }
+import ./replay { Replay, Stoppage, can_wash_out, goals_against }
 
 part proofs/game
 
@@ -372,11 +372,24 @@ spec fn has_entry_for(term: Term, entries: [Entry], schedule: Schedule) -> Bool 
 }
 
 // Whether each penalty that was cut short has a goal of its own: one that the other team scored in
-// that second, and not on a penalty shot.
+// that second, and not on a penalty shot. That goes for one that was washed out too.
 pub spec fn Game.has_goals_for(self, terms: [Term]) -> Bool {
-  every side: Side {
+  (every side: Side {
     every time: Int {
       ended_by_goals(terms, side, time) <= goals_logged(@entries, @schedule(), side, time)
+    }
+  })
+    and every term in terms {
+      not term.is_washed_out() or may_be_washed_out(term.call_id, @entries, @schedule())
+    }
+}
+
+spec fn may_be_washed_out(call_id: Int, entries: [Entry], schedule: Schedule) -> Bool {
+  any called in entries {
+    called.id == call_id and called.event is :penalty(call) and any scored in entries {
+      scored.is_with(called, schedule)
+        and scored.event is :goal(goal)
+        and can_wash_out(goal, call, schedule.league)
     }
   }
 }
@@ -437,6 +450,10 @@ pub fn Game.replay(self, reading: Reading) -> Replay {
     invariant if @period() <= 3 { replay.box.full_strength == 5 }
     invariant every later in stoppages[done..] { replay.box.now <= max(0, later.at) }
     invariant every term in replay.box.terms { has_entry_for(term, @entries, @schedule()) }
+    invariant every term in replay.box.terms {
+      not term.is_washed_out() or may_be_washed_out(term.call_id, @entries, @schedule())
+    }
+
     invariant every id: Int {
       terms_for(replay.box.terms, id) == terms_called(stoppages[..done], id, elapsed)
     }

@@ -60,7 +60,7 @@ pub type Effect =
   | short_handed
   | four_on_four  // It costs a skater, but it's matched, so no goal ends it.
   | cancelled
-  | personal  // A misconduct costs the team nothing.
+  | personal    // A misconduct costs the team nothing.
   | washed_out  // A goal ended it as it was called.
 
 // Times here are seconds of play since the opening faceoff.

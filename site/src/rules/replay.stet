@@ -17,8 +17,10 @@ pub data Stoppage {
   calls: List<(Int, Call)> = [],
 }
 
-pub spec fn Stoppage.terms_for(self, call_id: Int) -> Int {
-  @calls.sum(((id, call)) => if id == call_id { term_count(call.sanction) } else { 0 })
+pub spec fn Stoppage.terms_for(self, call_id: Int) -> Int { terms_in(@calls, call_id) }
+
+spec fn terms_in(calls: [(Int, Call)], call_id: Int) -> Int {
+  calls.sum(((id, call)) => if id == call_id { term_count(call.sanction) } else { 0 })
 }
 
 pub spec fn Stoppage.has_call_for(self, term: Term, league: League) -> Bool {
@@ -28,6 +30,24 @@ pub spec fn Stoppage.has_call_for(self, term: Term, league: League) -> Bool {
 // The goals that could end one of this team's minors.
 pub spec fn goals_against(goals: [(Int, Goal)], side: Side) -> Int {
   goals.count(((_, goal)) => goal.side != side and not goal.is_penalty_shot)
+}
+
+// Whether a goal can wash out a call that's at its own stoppage, as the league words it.
+pub spec fn can_wash_out(goal: Goal, call: Call, league: League) -> Bool {
+  league.goal_ends_minor
+    and goal.side != call.side
+    and not goal.is_penalty_shot
+    and call.is_delayed
+    and (call.sanction == :minor or call.sanction == :bench_minor)
+}
+
+// Whether this is the term of one of these calls, which one of these goals can wash out.
+spec fn is_due_to(term: Term, calls: [(Int, Call)], goals: [(Int, Goal)], league: League) -> Bool {
+  any (id, call) in calls {
+    term.call_id == id
+      and term.is_for(call, league)
+      and any (_, goal) in goals { can_wash_out(goal, call, league) }
+  }
 }
 
 fn Stoppage.terms(self, league: League) -> List<Term> {
@@ -138,6 +158,12 @@ pub fn Replay.stop_at(edit self, stoppage: Stoppage) {
   claim if stoppage.skaters == 5 { @box.full_strength == 5 }
   claim adds_calls(was.terms, @box, stoppage)
   claim ends_one_a_goal(was.terms, @box, stoppage.goals)
+  claim every index, term in @box.terms {
+    if index >= was.terms.size and term.is_washed_out() {
+      is_due_to(term, stoppage.calls, stoppage.goals, was.league)
+    }
+  }
+
   claim every player: matching.Player {
     every ground: Ground {
       @conduct.count(player, ground)
@@ -193,15 +219,25 @@ fn score_goals(
   spec was = old penalties
   proved require penalties.is_ready()
   claim penalties.now == was.now and penalties.league == was.league
-  claim penalties.terms.size == was.terms.size and keeps_terms(was.terms, penalties.terms)
-  claim ends_one_a_goal(was.terms, penalties, goals)
+  claim keeps_terms(was.terms, penalties.terms) and ends_one_a_goal(was.terms, penalties, goals)
+  claim loses_no_call(was.terms, old calls, penalties.terms, calls)
+  claim every index, term in penalties.terms {
+    index < was.terms.size
+      or (term.is_washed_out()
+        and term.called_at == was.now
+        and is_due_to(term, old calls, goals, was.league))
+  }
 
-  // Every goal is judged, and a power-play goal does end a minor.
+  // Every goal is judged, and one that can end or wash out a minor does.
   claim every (id, _) in goals { reliefs.has(id) }
-  claim honors_first_goal(was, penalties, goals)
+  claim honors_first_goal(was, penalties, old calls, goals)
 
   for done, (id, goal) in goals {
-    invariant if done == 0 { penalties == was } else { honors_first_goal(was, penalties, goals) }
+    invariant if done == 0 {
+      penalties == was and calls == old calls
+    } else {
+      honors_first_goal(was, penalties, old calls, goals)
+    }
 
     // A pencil can put two goals at one stoppage, but there was a faceoff between them.
     if done > 0 { face_off(edit penalties) }
@@ -211,6 +247,39 @@ fn score_goals(
 
 // A goal is worth one minor at most, so it washes one out only if it ends none that's running.
 fn score_goal(edit penalties: PenaltyBox, edit calls: List<(Int, Call)>, goal: Goal) -> Relief {
+  spec was = old penalties
+  proved require penalties.is_ready()
+  claim penalties.now == was.now and penalties.league == was.league
+  claim keeps_terms(was.terms, penalties.terms)
+  claim loses_no_call(was.terms, old calls, penalties.terms, calls)
+  claim (result is :ended(_)) == was.is_relieved_by(goal)
+
+  // Otherwise it takes the first call that it can wash out, and leaves all else as it was.
+  spec first = (old calls).find_where(((_, call)) => can_wash_out(goal, call, was.league))
+  claim if first is some(index) and not was.is_relieved_by(goal) {
+    (id, call) = (old calls)[index]
+    result == :washed_out(id)
+      and calls == (old calls)[..index] + (old calls)[index + 1..]
+      and penalties.terms.last() is some(added)
+      and penalties.terms == was.terms + [added]
+      and added.call_id == id
+      and added.is_for(call, was.league)
+      and added.is_washed_out()
+      and added.called_at == was.now
+  } else {
+    result is not :washed_out(_) and calls == old calls and penalties.terms.size == was.terms.size
+  }
+
+  claim every side: Side {
+    every time: Int {
+      ended_by_goals(penalties.terms, side, time)
+        == ended_by_goals(was.terms, side, time)
+          + Int(result is :ended(_) | :washed_out(_) and side != goal.side and time == was.now)
+    }
+  }
+
+  claim result is not :ended(_) | :washed_out(_) or not goal.is_penalty_shot
+
   relief = penalties.score(goal)
   if relief is :ended(_) or goal.is_penalty_shot or not penalties.league.goal_ends_minor {
     return relief
@@ -226,10 +295,23 @@ fn is_delayed_minor(call: Call, side: Side) -> Bool {
   call.is_delayed and call.side == side and call.sanction is :minor | :bench_minor
 }
 
+// Whether each call is either still to serve or has gone into the box, and none is both.
+spec fn loses_no_call(
+  before: [Term],
+  called: [(Int, Call)],
+  after: [Term],
+  left: [(Int, Call)],
+) -> Bool {
+  (every it in left { called.has(it) }) and every id: Int {
+    terms_for(after, id) + terms_in(left, id) == terms_for(before, id) + terms_in(called, id)
+  }
+}
+
 fn face_off(edit penalties: PenaltyBox) {
   spec was = old penalties
   claim penalties.now == was.now and penalties.league == was.league and penalties.is_ready()
   claim penalties.terms.size == was.terms.size and keeps_terms(was.terms, penalties.terms)
+  claim every id: Int { terms_for(penalties.terms, id) == terms_for(was.terms, id) }
   claim every side: Side {
     every time: Int {
       ended_by_goals(penalties.terms, side, time) == ended_by_goals(was.terms, side, time)
@@ -239,10 +321,16 @@ fn face_off(edit penalties: PenaltyBox) {
   penalties.stop_play([], penalties.full_strength)
 }
 
-spec fn honors_first_goal(before: PenaltyBox, after: PenaltyBox, goals: [(Int, Goal)]) -> Bool {
+spec fn honors_first_goal(
+  before: PenaltyBox,
+  after: PenaltyBox,
+  calls: [(Int, Call)],
+  goals: [(Int, Goal)],
+) -> Bool {
   (_, goal) = goals.first() else return true
   (side, now) = (goal.side.other(), before.now)
-  not before.is_relieved_by(goal)
+  not (before.is_relieved_by(goal)
+      or any (_, call) in calls { can_wash_out(goal, call, before.league) })
     or ended_by_goals(after.terms, side, now) > ended_by_goals(before.terms, side, now)
 }
 
@@ -252,6 +340,7 @@ fn take_calls(edit penalties: PenaltyBox, stoppage: Stoppage, sent_off: [matchin
   claim keeps_terms(was.terms, penalties.terms) and cuts_none_short(was.terms, penalties.terms)
   claim if stoppage.skaters == 5 { penalties.full_strength == 5 }
   claim adds_calls(was.terms, penalties, stoppage)
+  claim every index, term in penalties.terms { index < was.terms.size or not term.is_washed_out() }
 
   // A game misconduct bears on matching even if its player had been ejected before.
   ejected = stoppage.game_misconducts() + sent_off

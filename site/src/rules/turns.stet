@@ -6,11 +6,12 @@ const clocks_per_team = 2
 
 // A penalty starts no sooner than it's called, and runs for exactly its length in playing time, not
 // counting a pause. Only a minor that wasn't matched is ever cut short, and none that costs a
-// skater ever pauses.
+// skater ever pauses. One that's washed out starts and ends as it's called.
 pub spec fn is_timed_fairly(term: Term, now: Int) -> Bool {
   span = term.length + time_paused(term)
   term.called_at <= (term.start() else now)
     and (not term.costs_a_skater() or (term.pauses.is_empty() and not term.is_paused()))
+    and (not term.is_washed_out() or term.stage == :ended_by_goal(term.called_at, term.called_at))
     and match term.stage {
       :waiting => term.pauses.is_empty()
       :running(start) => now < start + span and lie_between(term.pauses, start, now)
@@ -19,7 +20,7 @@ pub spec fn is_timed_fairly(term: Term, now: Int) -> Bool {
       :served(start, end) =>
         end == start + span and end <= now and lie_between(term.pauses, start, end)
       :ended_by_goal(start, end) => term.kind == :minor
-        and term.effect == :short_handed
+        and term.effect is :short_handed | :washed_out
         and start <= end < start + term.length
         and end <= now
     }
@@ -53,7 +54,7 @@ pub spec fn run_one_at_a_time(terms: [Term]) -> Bool {
     every first in 0..second {
       if is_ahead(terms, first, second)
           and terms[first].costs_a_skater() == later.costs_a_skater() {
-        terms[first].is_over() or later.stage == :waiting
+        terms[first].is_over() or later.stage == :waiting or later.is_washed_out()
       }
     }
   }
@@ -166,6 +167,7 @@ fn pause_or_resume(edit terms: List<Term>, now: Int) {
 
 // Whether this costs no skater, and its player has a penalty to finish that does.
 fn has_to_pause(term: Term, terms: [Term]) -> Bool {
+  proved require not term.is_washed_out()
   claim result == must_pause(term, terms)
 
   not term.costs_a_skater()

@@ -59,7 +59,8 @@ fn served(replay: Replay) -> List<Text> {
   terms = replay.box.terms
     .filter(it => it.effect != :washed_out)
     .map(
-      it => "{it.side.name} {it.player} {it.sitter} {it.effect.name} {it.start() else -1} {it.end() else -1}"
+      it => "{it.side.name} {it.player} {it.sitter} {it.effect.name} "
+        + "{it.start() else -1} to {it.end() else -1}"
     )
   terms + replay.door.exits.map(exit => match exit.seat.sitter {
     :player(number) => "{exit.seat.side.name} {number} at {exit.at}"

@@ -18,14 +18,21 @@ spec fn count_called(stoppages: [Stoppage], player: Player, ground: Ground, unti
 }
 
 spec fn is_logged(stoppage: Stoppage, entries: [Entry], schedule: Schedule) -> Bool {
-  every (id, call) in stoppage.calls {
+  (every (id, call) in stoppage.calls {
     any entry in entries {
       entry.id == id
         and entry.event == :penalty(call)
         and schedule.played(entry.time) == stoppage.at
         and entry.rank == stoppage.rank
     }
-  }
+  })
+    and every (_, goal) in stoppage.goals {
+      any entry in entries {
+        entry.event == :goal(goal)
+          and schedule.played(entry.time) == stoppage.at
+          and entry.rank == stoppage.rank
+      }
+    }
 }
 
 proof fn is_logged_once(entries: [Entry], schedule: Schedule, until: Int) {
