@@ -79,7 +79,7 @@ against yours.
   strength. Of several at its stoppage it takes the one that was entered first, and the rest are
   served. The Note names no server, though the form still asks who'd serve a bench minor. The
   timeline has no bar for it. The panel also tells of one that comes of a later entry, a pencil or a
-  setting, and then gives the goal's time.
+  setting. It gives the goal's time unless the clock is stopped there.
 - **Order.** One player's penalties run back to back, and one person sits for all that cost a
   skater. Of those at one stoppage, a player's major is first and their misconduct last, but any
   that cost a skater go before any that are cancelled. Teammates who have only minors start before
@@ -185,7 +185,11 @@ that returns. That the calls do return, with no panic, is only tested.
 - A penalty that costs a skater never pauses. Any other that's under way is paused in just those
   seconds in which its player has one to finish that does.
 - Only a minor that wasn't matched is ever cut short. Each has a goal of its own, which the other
-  team scored in that second, and not on a penalty shot.
+  team scored in that second, and not on a penalty shot. That covers a washed-out minor too, so no
+  goal both ends one and washes out another.
+- Only a delayed minor or bench minor is ever washed out, by a goal at its own stoppage, and only
+  where goals end minors. It starts and ends as it's called, and costs no skater. Nobody sits for it,
+  or comes out of the box for it.
 - Each team has from three to five skaters. Until there's an overtime, it's one short of five for
   each running penalty that costs a skater, up to two.
 - Where a third penalty waits, no team has more than two such penalties running in any second. No
@@ -208,10 +212,14 @@ that returns. That the calls do return, with no panic, is only tested.
   that a goal may end, the one with the least left does end, unless it was a penalty shot or the
   rule is off. Every penalty whose turn has come is running by then, even after another goal in the
   same second.
+- A goal washes out a minor just if it ends none that's running and its stoppage has one that it may
+  wash out. It takes the first of those from the calls that are still to be matched and served, and
+  leaves the rest.
 - A stoppage leaves the penalties in the box as they were, or starts, pauses or resumes them. Its
-  own calls match as the league says. Where they cancel, each team is left with just the minors and
-  majors that it took more of than the other. One minor each is 4 on 4 only under that rule, and at
-  five a side with nobody short or about to be, so it never leaves a team with three.
+  own calls, apart from any that's washed out, match as the league says. Where they cancel, each team
+  is left with just the minors and majors that it took more of than the other. One minor each is 4 on
+  4 only under that rule, and at five a side with nobody short or about to be, so it never leaves a
+  team with three.
 - At each faceoff, in overtime too, each of a team's first two penalties on the board is worth one
   skater. Skaters are added only to keep a team from dropping below three.
 - At a whistle, everyone whose time is up leaves. During play, one player goes on for each skater
@@ -241,7 +249,8 @@ that returns. That the calls do return, with no panic, is only tested.
 penalty's first start and last end, from the box that it's given, or else the forecast's, marked
 "due". A start at the buzzer is only due until the next period is set up. Once the game is over,
 "Never" or "End of game" replaces a time that's due. The period and clock time stand for exactly
-that second of play. Writing them as text is only tested.
+that second of play. Writing them as text is only tested. A washed-out minor's Start and End are
+both the time of the goal that's credited with it. That it's the right goal is only tested.
 
 ## What's checked as it runs
 
@@ -261,11 +270,15 @@ that second of play. Writing them as text is only tested.
   with every other choice, on random scrums.
 - That an ejection acts on matching and subs as a game misconduct does. Random games are compared
   with a count by hand, and with the same game with its limits off and game misconducts written in.
-- Which penalty is named as the one that ejects, who's one short, and the announcements.
+- That a washed-out minor changes nothing else in the box, and that a delayed call is otherwise like
+  any other. Random games are compared with the same game with no delayed call, and with those minors
+  left out.
+- Which penalty is named as the one that ejects, who's one short, and the announcements of ejections
+  and wash-outs.
 - The order of the penalties at one stoppage, who sits for whom, and who's shown as next.
 - The sheet's order, its other columns and notes, its goals, totals and Players, and the download.
 - That everyone who leaves the box is announced, and nobody who's still in it, on random taps.
-- The forms, with their warnings and refusals, and undo, saving and two tabs at once.
+- The forms, with their warnings, refusals and fit on a phone, and undo, saving and two tabs at once.
 - What the page passes to the rules, and what it shows. Page tests read back the clock, the boxes,
   the rink, the timeline and the sheet.
 
