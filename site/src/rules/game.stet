@@ -603,10 +603,17 @@ fn Game.stoppages(self) -> List<Stoppage> {
 
     (at, rank) = entry.place(schedule)
     edit stoppage = found.get_or_insert((at, rank), @bare_stoppage(at, rank))
+    spec before = stoppage
     match entry.event {
       :whistle => {}
       :goal(goal) => stoppage.goals.push((entry.id, goal))
       :penalty(call) => stoppage.calls.push((entry.id, call))
+    }
+
+    // This step spares the prover a long search.
+    prove every id: Int {
+      stoppage.terms_for(id)
+        == before.terms_for(id) + if entry.id == id { terms_due(entry, schedule, at) } else { 0 }
     }
   }
 
