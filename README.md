@@ -173,84 +173,93 @@ against yours.
 
 ## What's proved
 
-The rules are in site/src/rules, and the sheet is site/src/sheet.stet. These hold for every call
-that returns. That the calls do return, with no panic, is only tested.
+The rules are in site/src/rules, and the sheet is site/src/sheet.stet. Three things are only tested,
+and they bear on all that follows:
 
-**Of a whole game,** whatever its log, both as it stands at any clock time and as it's forecast:
+- **Who sits for a penalty:** the player, the teammate in Served by, or a sub. Where a rule below
+  speaks of who's sitting, it takes the page's choice as right. REVIEWS.md has cases where it isn't.
+- **What the panel shows,** including "Out at", "Next out", "Let out" and the overdue warning. The
+  proofs are about the times and the box that those are worked out from.
+- **That the page always reaches an answer,** and doesn't stop with an error.
 
-- The box has each penalty that's been called by then, once, and no others. Each has its call's
-  team, player, kind and time, and the league's length.
-- A penalty starts no sooner than it's called, and runs for exactly its length in playing time, not
-  counting a pause, unless a goal ends it. Nothing in the box changes with the wait at a stoppage.
-- A penalty that costs a skater never pauses. Any other that's under way is paused in just those
-  seconds in which its player has one to finish that does.
-- Only a minor that wasn't matched is ever cut short. Each has a goal of its own, which the other
-  team scored in that second, and not on a penalty shot. That covers a washed-out minor too, so no
-  goal both ends one and washes out another.
+**Of a whole game,** whatever was tapped, both at any clock time and as it's forecast:
+
+- Each penalty that's been called is timed once, and no others are. It has its call's team, player,
+  kind and time, and the league's length. A game misconduct has no time in the box.
+- A penalty starts no sooner than it's called. It runs for exactly its length in playing time, not
+  counting a pause, unless a goal ends it. No time is served during a stoppage.
+- A penalty that costs a skater never pauses. Any other that's under way is paused just while its
+  player has one to finish that does.
+- Only a minor that wasn't matched is ever cut short or washed out. Each has a goal of its own, which
+  the other team scored in that second, and not on a penalty shot. So no goal counts for two.
 - Only a delayed minor or bench minor is ever washed out, by a goal at its own stoppage, and only
   where goals end minors. It starts and ends as it's called, and costs no skater. Nobody sits for it,
   or comes out of the box for it.
 - Each team has from three to five skaters. Until there's an overtime, it's one short of five for
   each running penalty that costs a skater, up to two.
-- Where a third penalty waits, no team has more than two such penalties running in any second. No
-  player ever has two.
-- No penalty waits for even a second, unless it's behind another for the same person, or it's a
-  third that has to wait. The forecast ends every one.
-- Every penalty that isn't over has someone in its team's box, unless an ejection excuses it, and
-  none that costs a skater is excused. Nobody is let out until all that they're sitting for are
-  over.
-- Each player's counts are those of their own penalties that have been called by then, in whatever
-  order they were entered. They're ejected just if a count has reached its limit, or they have a
-  match penalty or a game misconduct. Which words name a stick infraction is only tested.
+- No player ever has two penalties running that cost a skater. Where a third penalty waits its turn,
+  no team has more than two.
+- A penalty waits only as a third, or behind another that has the same player or the same server.
+  That other may be an excused one, which nobody is sitting for. None waits for ever.
+- Every penalty that isn't over has someone in its team's box, unless an ejection excuses it. None
+  that costs a skater is excused.
+- Nobody is let out until all that they're sitting for is over. It isn't proved that everyone who
+  sits is let out in the end.
+- Each player's counts are those of their own penalties so far, in whatever order they were entered.
+  They're ejected just if a count has reached its limit, or they have a match penalty or a game
+  misconduct. Which words name a stick infraction is only tested.
 - No ejected player is in the box.
 
 **Of each step.** That a game takes all of these, in the right order, is only tested.
 
-- A stopped clock shows the same time however long it waits, and a started one loses exactly the
-  time that passes on the device, down to 0:00.
-- A goal ends a minor only if the team that was scored on has fewer skaters. If that team has one
-  that a goal may end, the one with the least left does end, unless it was a penalty shot or the
-  rule is off. Every penalty whose turn has come is running by then, even after another goal in the
-  same second.
-- A goal washes out a minor just if it ends none that's running and its stoppage has one that it may
-  wash out. It takes the first of those from the calls that are still to be matched and served, and
-  leaves the rest.
-- A stoppage leaves the penalties in the box as they were, or starts, pauses or resumes them. Its
-  own calls, apart from any that's washed out, match as the league says. Where they cancel, each team
-  is left with just the minors and majors that it took more of than the other. One minor each is 4 on
-  4 only under that rule, and at five a side with nobody short or about to be, so it never leaves a
-  team with three.
+- A stopped clock shows the same time however long it waits. A started one loses exactly the time
+  that passes on the device, down to 0:00.
+- A goal ends a minor only if the team that was scored on has fewer skaters. Then, of the minors that
+  it may end, it does end the one with the least left, unless it was a penalty shot or the rule is
+  off. That it may end any running minor that wasn't matched is only tested.
+- Every penalty whose turn has come is running before a goal is judged, even after another goal in
+  the same second.
+- A goal that ends no running minor does wash out a delayed one, if its stoppage has one that it may.
+  The other calls there stand. That it takes the one that was entered first is only tested.
+- Taking a stoppage's calls can start, pause or resume an earlier penalty, and changes it in no other
+  way.
+- A stoppage's calls match as the league says, apart from any that's washed out. Where they cancel,
+  each team is left with just the minors and majors that it took more of than the other.
+- One minor each is 4 on 4 only under that setting, and at five a side with nobody short or about to
+  be. So it never leaves a team with three.
 - At each faceoff, in overtime too, each of a team's first two penalties on the board is worth one
   skater. Skaters are added only to keep a team from dropping below three.
 - At a whistle, everyone whose time is up leaves. During play, one player goes on for each skater
-  that the team gets back, as long as anyone may, and it's whoever finished first.
+  that the team gets back, as long as anyone's time is up. It's whoever finished first.
 - A stoppage never changes an earlier ejection, and a new one is for the first reason that holds.
-  After that stoppage the player never comes out of the box, during play or at a whistle. The panel's
-  "Let out" list has nobody who's ejected. That the overdue warning has none is only tested.
+  After that stoppage the player never comes out of the box, during play or at a whistle.
 
 **Of corrections and edits:**
 
-- After a correction the clock shows the time that was asked for. An entry moves only if it would be
-  in the future, or it's at or past the stopped clock's whistle and was asked to, and then it does
-  move to the new time. The box is then at that time, and all of the above holds of the corrected
-  log.
-- A correction never joins two stoppages, and never parts entries that share a stoppage and a clock
-  time. It never reverses two stoppages that are in the order of their periods and clock times. The
-  stoppages that a game is replayed from are sorted in that order, and each has only its own calls.
-  A pencil that leaves an entry's time alone leaves it at its stoppage.
-- Changing or removing an entry touches no other. Nothing else that's done to a game loses an entry,
-  apart from replacing the whole game, as Undo does. New settings leave the length and the clock of
-  a period that's under way alone.
-- While a game is over, saving settings changes nothing that its sheet is made from, and nothing
-  else changes its settings, not even resuming it. Those that were saved last are always kept.
-  That New game takes them is only tested.
+- After a correction the clock shows the time that was asked for. The box is at that time, and all
+  of the above holds of the corrected game.
+- A correction moves an entry to the new time in just two cases: it would otherwise be in the future,
+  or it's at the present whistle and the timekeeper asked for that.
+- A correction never joins two stoppages. It never splits one, or swaps two, except perhaps where a
+  buzzer meets the top of the next period.
+- A game's stoppages are played in order, and each has only its own calls.
+- Changing or removing an entry touches no other. A pencil that leaves its time alone leaves it at
+  its stoppage.
+- Nothing else loses an entry, apart from replacing the whole game, as Undo and New game do.
+- New settings leave the length and the clock of a period that's under way alone.
+- Saving settings while a game is over changes nothing that its sheet is made from, and resuming it
+  doesn't change its settings. Those that were saved last are always kept. That New game takes them
+  is only tested.
 
-**Of the game sheet:** each penalty in the log has one row, and there are no others. A row has that
-penalty's first start and last end, from the box that it's given, or else the forecast's, marked
-"due". A start at the buzzer is only due until the next period is set up. Once the game is over,
-"Never" or "End of game" replaces a time that's due. The period and clock time stand for exactly
-that second of play. Writing them as text is only tested. A washed-out minor's Start and End are
-both the time of the goal that's credited with it. That it's the right goal is only tested.
+**Of the game sheet:**
+
+- Each penalty that was entered has one row, and there are no others.
+- A row's Start and End are its penalty's first start and last end, to the second. Writing those as
+  text is only tested.
+- A time that hasn't come yet is the forecast's, marked "due". So is a start at the buzzer, until the
+  next period is set up. Once the game is over, "Never" or "End of game" replaces it.
+- A washed-out minor's Start and End are both the time of the goal that's credited with it. That it's
+  the right goal is only tested.
 
 ## What's checked as it runs
 
@@ -277,7 +286,9 @@ both the time of the goal that's credited with it. That it's the right goal is o
   and wash-outs.
 - The order of the penalties at one stoppage, who sits for whom, and who's shown as next.
 - The sheet's order, its other columns and notes, its goals, totals and Players, and the download.
-- That everyone who leaves the box is announced, and nobody who's still in it, on random taps.
+- That everyone who leaves the box is announced, and nobody who's still in it, on random taps. Those
+  games have no named server and no ejection. Other tests check that "Let out" and the overdue
+  warning leave out an ejected player.
 - The forms, with their warnings, refusals and fit on a phone, and undo, saving and two tabs at once.
 - What the page passes to the rules, and what it shows. Page tests read back the clock, the boxes,
   the rink, the timeline and the sheet.
