@@ -1,0 +1,46 @@
+// The timekeeper is told of everyone who's let out.
+import test_tabs { BrowserTab, css, open_tab, wait }
+import ./timekeeper { call_penalty, set_clock, text_of }
+
+with test_tabs
+
+// Home #4's misconduct ended at 9:00, and play is on at 8:31.
+fn with_a_misconduct_served() -> BrowserTab {
+  tab = open_tab("/")
+  set_clock(tab, "19:00")
+  call_penalty(tab, "Home", 4, "misconduct")
+  set_clock(tab, "9:01")
+  tab.click("Start clock")
+  wait(30.2s)
+  tab
+}
+
+// Whether all of this is in the window and the form, and none of it is under the form's buttons.
+fn shows_whole(tab: BrowserTab, selector: Str) -> Bool {
+  (part, form) = (tab.bounding_box(css(selector)), tab.bounding_box(css("dialog")))
+  bottom = if selector.contains("footer") {
+    form.y + form.height
+  } else {
+    min(form.y + form.height, tab.bounding_box(css("dialog footer")).y)
+  }
+
+  part.y >= max(0.0, form.y) and part.y + part.height <= min(800.0, bottom)
+}
+
+test "the Penalty form says who to let out at the whistle that opened it" {
+  set_time_limit(120s)
+  tab = with_a_misconduct_served()
+  tab.resize(each(1280, 390), 800)
+  tab.click("Penalty to Visitors")
+  tab.type("Player", "9")
+  expect text_of(tab, "dialog header strong, dialog .leaving") == "8:31 | Let out Home #4"
+  expect shows_whole(tab, "dialog .leaving")
+  tab.click(css("input[value=match_penalty]"))
+  expect tab.is_visible("This ejects Visitors #9 (1st 8:31, match penalty).")
+  for part in ["header", ".leaving", ".warning", "select", "footer .primary"] {
+    expect shows_whole(tab, "dialog {part}")
+  }
+
+  tab.click(css("dialog .start-or-whistle"))
+  expect text_of(tab, ".leaving") == ""
+}
