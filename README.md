@@ -19,9 +19,10 @@ To see it at work, tap **Try a sample game** and start the clock.
   stop the clock too. To enter a penalty without stopping it, use the **Game** menu.
 - If the other team scores while the referee's arm is up, tap the goal and the penalty, in either
   order, and switch on **Delayed call**. The goal can then wash out the minor.
-- **Next out** counts down to each release, and says who to let out. It can beep. If a correction,
-  an edit or an undo jumps over a release, a warning says who's overdue. One who missed a release at
-  a whistle waits for the next.
+- **Next out** counts down to each release, and says who to let out. It can beep. Every form, and
+  the list of keys, repeats "Let out", also while the clock is stopped. If a correction, a late
+  entry, an edit or an undo jumps over a release, a warning says who's overdue. One who missed a
+  release at a whistle waits for the next.
 - **Correct the clock** matches it to the scoreboard, and shows the new releases first.
 - A pencil changes or removes a penalty or a goal. **Undo** takes back the last change.
 - **League settings** has the lengths, the rules for stacking, matching, goals and overtime, and the
@@ -169,7 +170,8 @@ against yours.
   It counts in the totals, in Players and toward the limits, so it can eject. Its Start and End are
   the goal's time, and its Note says "Washed out by a goal". The goal's row says which it washed out,
   and so does the panel, until the clock is next started.
-- **On a phone** of 390 by 800, "Add penalty" shows whole without scrolling, even under a warning.
+- **On a phone** of 390 by 800, "Let out" and "Add penalty" show whole without scrolling, even with
+  a warning.
 
 ## What's proved
 

@@ -54,7 +54,7 @@ button { touch-action: manipulation }
 }
 
 /* Forms in dialogs. */
-dialog.form-dialog { width: min(36rem, 100vw - 1rem); max-width: none }
+dialog.form-dialog { width: min(36rem, 100vw - 1rem); max-width: none; scroll-padding-top: 5rem }
 
 .form-dialog header { display: flex; flex-wrap: wrap; align-items: center; justify-content: space-between; gap: 8px }
 

@@ -4,6 +4,7 @@ import widgets/shortcuts
 import ../desk
 import ../keys
 import ../rules/penalty { Side }
+import ../views/door_panel { UrgentRelease }
 import ./correction_dialog { CorrectionDialog }
 import ./goal_dialog { GoalDialog }
 import ./league_dialog { LeagueDialog }
@@ -65,6 +66,7 @@ view RevisionDialog(id: Int) {
 view KeysDialog() {
   <dialog.Dialog aria-label="Keyboard shortcuts" on.close={close()}>
     <h2>"Keyboard shortcuts"</h2>
+    <UrgentRelease/>
     <shortcuts.Sheet commands={keys.commands}/>
     <footer><button type="button" on.click={close()}>"Close"</button></footer>
   </dialog.Dialog>

@@ -6,6 +6,9 @@ p { margin: 4px 0 0; overflow-wrap: anywhere }
 
 .leaving { margin: 0 0 12px; padding: 12px; border-radius: 10px; background: var(--lamp); color: var(--night) }
 
+/* In a dialog it stays in sight, and takes little of the form's room. */
+.leaving.pinned { position: sticky; top: 0; z-index: 1; margin: 0; padding: 4px 10px; font-size: 1.25rem }
+
 .announcement { margin: 0 0 10px; padding: 10px 12px; border-radius: 10px; background: var(--stop); color: white; font-size: 1.2rem; font-weight: 800; line-height: 1.2 }
 
 .announcement.taken-back { background: var(--secondary) }

@@ -52,18 +52,18 @@ pub view DoorPanel() {
   </section>
 }
 
-// A form covers the panel, so it repeats whatever can't wait.
+// A dialog covers the panel, so it repeats whatever can't wait.
 pub view UrgentRelease() {
-  if not desk.is_running { return }
-  if not desk.board.leaving.is_empty() { <Leaving/> }
-  if desk.board.next_during_play() is some(release)
+  if not desk.board.leaving.is_empty() { <Leaving is_in_dialog={true}/> }
+  if desk.is_running
+      and desk.board.next_during_play() is some(release)
       and release.at - desk.board.now <= warning_length {
     <Countdown release={release}/>
   }
 }
 
-view Leaving() {
-  <p class="leaving">
+view Leaving(is_in_dialog: Bool = false) {
+  <p class="leaving" class.pinned={is_in_dialog}>
     <Icon name={icons.door_open}/>
     "Let out {names(desk.board.leaving.map(exit => exit.seat))}"
   </p>
