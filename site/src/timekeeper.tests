@@ -24,10 +24,17 @@ pub fn play(tab: BrowserTab, time: Duration) {
   tab.click("Whistle")
 }
 
-pub fn call_penalty(tab: BrowserTab, team: Str, player: Int, sanction: Str = "minor") {
+pub fn call_penalty(
+  tab: BrowserTab,
+  team: Str,
+  player: Int,
+  sanction: Str = "minor",
+  served_by: Int? = none,
+) {
   tab.click("Penalty to {team}")
   tab.type("Player", "{player}")
   tab.click(css("input[value={sanction}]"))
+  if served_by is some(teammate) { tab.type("Served by", "{teammate}") }
   tab.click("Add penalty")
 }
 

@@ -1,0 +1,64 @@
+// The owner's cases for a teammate who's named in Served by.
+import test_tabs { BrowserTab, css, open_tab }
+import ./timekeeper { call_penalty, play, set_clock, text_of }
+
+with test_tabs
+
+fn at_19_00() -> BrowserTab {
+  tab = open_tab("/")
+  set_clock(tab, "19:00")
+  tab
+}
+
+// The strength, and then who's in either box and when they're out.
+fn board(tab: BrowserTab) -> Text { text_of(tab, ".strength, .who, .release") }
+
+fn notes(tab: BrowserTab) -> List<Text> { tab.texts(css(".penalties tbody tr > :nth-child(8)")) }
+
+// A row's Start and End, counting rows from 1.
+fn times(tab: BrowserTab, row: Int) -> Text {
+  text_of(tab, ".penalties tbody tr:nth-child({row}) .time")
+}
+
+test "a teammate who's named for an excused penalty serves his own at once, and himself" {
+  tab = at_19_00()
+  call_penalty(tab, "Home", 4, "match_penalty", served_by: 12)
+  call_penalty(tab, "Visitors", 9, "major")
+  expect notes(tab)[0] == "Excused, matching, Ejected: match penalty"
+  set_clock(tab, "18:00")
+  call_penalty(tab, "Home", 12)
+  expect text_of(tab, ".strength, .home .who, .home .release") == "4 on 5 | #12 | Out at 16:00"
+  call_penalty(tab, "Visitors", 7)
+  expect board(tab)
+    == "5 on 5 | #12 | Out at the first whistle after 16:00 | "
+      + "#7 | Out at the first whistle after 16:00 | #9 | Out at the first whistle after 14:00"
+  expect times(tab, each(3, 4)) == "1st 18:00 | due 1st 16:00"
+}
+
+test "a teammate who's let out from half of a double minor doesn't wait for the other" {
+  tab = at_19_00()
+  call_penalty(tab, "Home", 4, "double_minor", served_by: 12)
+  call_penalty(tab, "Visitors", 9)
+  set_clock(tab, "17:01")
+  play(tab, 1s)
+  expect text_of(tab, ".leaving") == "Let out Home #12, Visitors #9"
+  set_clock(tab, "16:30")
+  if each(true, false) {
+    call_penalty(tab, "Home", 12)
+    call_penalty(tab, "Visitors", 7)
+    for row in [3, 4] { expect times(tab, row) == "1st 16:30 | due 1st 14:30" }
+  } else {
+    call_penalty(tab, "Home", 12, "misconduct")
+    expect times(tab, 3) == "1st 16:30 | due 1st 6:30"
+  }
+
+  expect board(tab).starts_with("5 on 5 | #4 | Out at the first whistle after 15:00 | #12")
+}
+
+test "nobody sits or is let out for a misconduct that's excused as it's called" {
+  tab = at_19_00()
+  call_penalty(tab, "Home", 30, "misconduct", served_by: 12)
+  call_penalty(tab, "Home", 30, "game_misconduct")
+  expect board(tab) == "5 on 5" and text_of(tab, ".leaving, [data-kind=warning]") == ""
+  expect notes(tab) == ["Excused", "Ejected"]
+}
