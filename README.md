@@ -58,6 +58,9 @@ To see it at work, tap **Try a sample game** and start the clock.
     box.
 12. With no delayed call, nothing is washed out, and a delayed call that isn't washed out is like any
     other penalty.
+13. A penalty waits only as a third, behind its player's own, or behind time that its server is
+    really sitting.
+14. With the page open, the timekeeper is told of everyone who's let out, even in a form.
 
 A game is saved as its settings, its clock and a log of taps. Every release and ejection is worked
 out afresh from those, so there's none stored for a correction to miss.
@@ -88,6 +91,9 @@ against yours.
 - **Subs.** A teammate serves for a player who's ejected, or who also has a misconduct or a
   cancelled penalty. They show as "sub for #4" unless **Served by** names them. Use that for a
   goalie too. An ejection adds no time to the totals.
+- **A sub who takes over from a server** takes all that costs a skater and that the server had to sit
+  at that stoppage. The sub also stays for those players' back-to-back penalties, even if the server
+  is let out first. If the server needs another sub meanwhile, that's "sub 2 for #12".
 - **Corrections** stay within the period. Putting time back brings any later entries to the new
   time. A one-second nudge moves what was entered at the present whistle, and putting a stopped
   clock further ahead asks whether it should.
@@ -154,6 +160,9 @@ against yours.
   just "Ejected". A player who's ejected isn't also listed as one short.
 - **Excused** also covers a misconduct or a cancelled penalty whose named server is ejected, since
   nobody sits for it then, and a double minor whose cancelled half is excused.
+- **Time that a server isn't sitting** neither delays their own penalty nor puts a sub in their
+  place. That's an excused penalty, the cancelled half of a double minor, or one that a sub has. A
+  Note says "#12 sat" unless #12 was excused or replaced before any of that penalty had run.
 - **A second game misconduct** still bears on the matching at its stoppage, as it did before there
   were limits. A match penalty or a limit does so only if it's the player's first ejection.
 - **A server is refused** by the game as it would be with that penalty. So one who's ejected at the

@@ -67,7 +67,6 @@ test "a penalty waits only as a third, behind its player's own, or behind what i
         term.costs_a_skater() and others.count(it => it.costs_a_skater() and it.is_running()) == 2
       has_own = others.any(it => it.player == term.player and not it.is_over())
       is_server_busy = seat_for(replay, index) is some(seat)
-        and seat.sitter is :player(_)
         and seat.terms.any(it => it < index and not terms[it].is_over())
       expect is_third or has_own or is_server_busy
     }
@@ -86,11 +85,16 @@ test "a sub comes in only for someone who's ejected, or who's in the box" (
   for replay in watched(game_of(fouls, matching)) {
     for seat in replay.door.seats {
       :teammate_of(number) = seat.sitter else continue
-      is_new = not seat.terms.any(index => with_subs.has(index))
+      taken_over = seat.terms.filter(index => with_subs.has(index))
       for index in seat.terms { with_subs.add(index) }
-      if not is_new { continue }
-      expect replay.conduct.ejections.has((seat.side, number))
-        or replay.door.seats.any(it => it.side == seat.side and it.sitter == :player(number))
+      if taken_over.is_empty() {
+        expect replay.conduct.ejections.has((seat.side, number))
+          or replay.door.seats.any(it => it.side == seat.side and it.sitter == :player(number))
+      } else {
+        // Nobody else's penalty is later made to wait behind what the sub has.
+        players = taken_over.map(index => replay.box.terms[index].player)
+        expect seat.terms.all(index => players.has(replay.box.terms[index].player))
+      }
     }
   }
 }

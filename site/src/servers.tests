@@ -62,3 +62,36 @@ test "nobody sits or is let out for a misconduct that's excused as it's called" 
   expect board(tab) == "5 on 5" and text_of(tab, ".leaving, [data-kind=warning]") == ""
   expect notes(tab) == ["Excused", "Ejected"]
 }
+
+test "a teammate who's really sitting still serves one penalty after the other" {
+  tab = at_19_00()
+  call_penalty(tab, "Home", 30, served_by: 12)
+  set_clock(tab, "18:30")
+  call_penalty(tab, "Home", 12)
+  expect board(tab) == "4 on 5 | #12 | Out at 15:00"
+  expect notes(tab) == ["Running, #12 sat", "Waiting"]
+}
+
+test "a teammate's own penalties don't wait for one that a sub has taken over" {
+  tab = at_19_00()
+  call_penalty(tab, "Home", 30, served_by: 12)
+  set_clock(tab, "18:30")
+  call_penalty(tab, "Home", 12, "misconduct")
+  expect board(tab)
+    == "4 on 5 | sub for #12 | Out at 17:00 | #12 | Out at the first whistle after 8:30"
+  expect notes(tab) == ["Running, #12 sat", "Running"]
+  set_clock(tab, "18:00")
+  call_penalty(tab, "Home", 12)
+  expect board(tab)
+    .starts_with("3 on 5 | sub for #12 | Out at 17:00 | sub 2 for #12 | Out at 16:00")
+  play(tab, 1m)
+  expect text_of(tab, ".leaving, .who") == "Let out Home sub for #12 | sub 2 for #12 | #12"
+}
+
+test "one sub takes over all that a server had to sit when he's ejected" {
+  tab = at_19_00()
+  call_penalty(tab, "Home", 30, served_by: 12)
+  set_clock(tab, "18:30")
+  call_penalty(tab, "Home", 12, "match_penalty")
+  expect board(tab) == "4 on 5 | sub for #12 | Out at 12:00"
+}

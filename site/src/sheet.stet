@@ -231,16 +231,18 @@ fn end(game: Game, terms: [Term], expected: [Term]) -> Text {
 }
 
 fn note(game: Game, present: Replay, id: Int, call: Call, terms: [Term]) -> Text {
-  is_excused = present.door.excused.any(index => present.box.terms[index].call_id == id)
+  is_excused = terms.any(term => term.is_excused())
   var remarks: List<Text> = [if is_excused { "Excused" } else { outcome(game, terms) }]
   matched = terms.count(term => term.effect is :cancelled | :four_on_four)
   if matched > 0 {
     remarks.push(if matched == terms.size { "matching" } else { "half matching" })
   }
 
-  stand_in: read Term? =
-    terms.first_where(term => term.sitter != term.player or call.sanction == :bench_minor)
-  if stand_in is some(term) and not term.is_washed_out() { remarks.push("#{term.sitter} sat") }
+  stand_in: read Term? = terms.first_where(
+    term => term.is_sat_by_sitter()
+      and (term.sitter != term.player or call.sanction == :bench_minor)
+  )
+  if stand_in is some(term) { remarks.push("#{term.sitter} sat") }
   if late_exit(present, terms) is some(at) {
     remarks.push("let out at {game.schedule().ending_at(at).text()}")
   }

@@ -13,6 +13,7 @@ import ./rules/trial { Warning }
 pub fn sitter(seat: Seat) -> Text {
   match seat.sitter {
     :player(number) => "#{number}"
+    :teammate_of(number) if seat.sub is some(sub) and sub > 1 => "sub {sub} for #{number}"
     :teammate_of(number) => "sub for #{number}"
   }
 }

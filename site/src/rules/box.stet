@@ -2,7 +2,8 @@
 import ./history
 import ./league { League, Skaters, fewest_skaters, most_skaters }
 import ./matching { Player, standing }
-import ./penalty { Call, Kind, Number, Side, Term, still_to_serve, time_paused }
+import ./penalty { Call, Kind, Side, Term, still_to_serve, time_paused }
+import ./sitters
 import ./turns {
   clocks_in_use, is_same_or_switched, is_timed_fairly, none_is_due, none_is_left_paused,
   none_runs_through_a_pause, respects_turns, run_one_at_a_time, take_turns,
@@ -17,11 +18,19 @@ pub type PenaltyBox {
   pub readonly full_strength: Skaters = most_skaters,
   pub readonly now: Int = 0,
   pub readonly terms: List<Term> = [],
+  pub readonly ejected: List<Player> = [],
 }
   claim every term in @terms { is_timed_fairly(term, @now) }
   claim respects_turns(@terms, @league)
   claim run_one_at_a_time(@terms) and none_runs_through_a_pause(@terms)
   claim @now >= 0 and history.was_always_fair(@terms, @league, @now)
+  // Only an ejection excuses anyone.
+  claim every term in @terms {
+    not term.is_excused()
+      or @ejected.has((term.side, term.player))
+      or @ejected.has((term.side, term.sitter))
+  }
+  claim every pub method except [eject] { @ejected == old @ejected }
   // No penalty is ever dropped or rewritten.
   claim every pub method { keeps_terms(old @terms, @terms) and @league == old @league }
 
@@ -130,6 +139,9 @@ fn end_those_served(edit terms: List<Term>, now: Int) {
   }
 }
 
+// `stop_play` comes next, and takes these players off their terms.
+pub fn PenaltyBox.eject(edit self, players: [Player]) { @ejected.extend(players) }
+
 // Takes the terms that were called at a stoppage, if any, and sets the teams up for the faceoff.
 // `skaters` is how many a side has in this period when nobody is penalized, and `ejected` has
 // those who were sent off at this stoppage.
@@ -143,9 +155,19 @@ pub fn PenaltyBox.stop_play(
   proved require every term in called { term.is_newly_called() }
   claim @now == was.now and @is_ready()
 
-  // Those who were in the box stay as they were, unless it's their turn to run or to pause.
+  // Earlier terms keep their times, unless it's their turn to run or to pause.
   claim @terms.size == was.terms.size + called.size
-  claim every index, term in was.terms { is_same_or_switched(term, @terms[index], @now) }
+  claim every index, term in was.terms {
+    after = @terms[index]
+    is_same_or_switched(Term { ..term, departure: after.departure }, after, @now)
+  }
+
+  // Nobody who's ejected is left sitting, and whoever sits for a skater can come back on.
+  claim every term in @terms {
+    not sitters.is_being_sat(term) or not @ejected.has((term.side, term.sitter))
+  }
+
+  claim sitters.can_all_come_back(@terms)
 
   // Each call is added once, with all of its time to serve.
   claim has_same_charges(@terms[was.terms.size..], called)
@@ -177,6 +199,7 @@ pub fn PenaltyBox.stop_play(
     skaters == most_skaters and not @terms.any(term => term.costs_a_skater() and not term.is_over())
   queue = match_and_order(called, ejected, @league, is_five_on_five)
   admit(edit @terms, queue, @now)
+  sitters.stand_down(edit @terms, @ejected, @now)
   take_turns(edit @terms, @league, @now)
   proof admitting_keeps_counts(@terms[was.terms.size..], queue)
   proof only_new_terms_run(@terms, was.terms.size)
@@ -223,6 +246,7 @@ fn admit(edit terms: List<Term>, called: [Term], now: Int) {
     terms[index] == Term {
       ..called[index - old terms.size],
       sitter: terms[index].sitter,
+      departure: terms[index].departure,
       called_at: now,
       stage: :waiting,
       pauses: [],
@@ -231,8 +255,7 @@ fn admit(edit terms: List<Term>, called: [Term], now: Int) {
 
   for term in called {
     terms.push(Term {
-      ..term,
-      sitter: sitter_for(term, terms),
+      ..sitters.with_sitter(term, called, terms, now),
       called_at: now,
       stage: :waiting,
       pauses: [],
@@ -247,24 +270,13 @@ fn in_serving_order(called: [Term]) -> List<Term> {
 
   called.sorted_by(
     term => (
-      called.any(it => is_same_player(it, term) and it.kind == :major and it.costs_a_skater()),
-      called.find_where(it => is_same_player(it, term)) else 0,
+      called.any(it => it.has_player_of(term) and it.kind == :major and it.costs_a_skater()),
+      called.find_where(it => it.has_player_of(term)) else 0,
       term.kind != :major,
       term.kind == :misconduct,
     )
   )
 }
-
-// One person sits through all of a player's back-to-back terms. Otherwise the team could be owed a
-// skater while everyone in its box still had time to serve.
-fn sitter_for(term: Term, earlier: [Term]) -> Number {
-  if not term.costs_a_skater() { return term.sitter }
-  before: read Term? =
-    earlier.first_where(it => is_same_player(it, term) and it.costs_a_skater() and not it.is_over())
-  before?.sitter else term.sitter
-}
-
-fn is_same_player(a: Term, b: Term) -> Bool { a.side == b.side and a.player == b.player }
 
 pub data Goal { side: Side, is_penalty_shot: Bool = false }
 

@@ -31,7 +31,12 @@ spec fn as_of(terms: [Term], second: Int) -> [Term] {
 
 // This leaves out the pauses before that second, which don't bear on it.
 spec fn rewound(term: Term, second: Int) -> Term {
-  Term { ..term, stage: stage_during(term, second), pauses: [] }
+  Term {
+    ..term,
+    stage: stage_during(term, second),
+    pauses: [],
+    departure: if term.departure is some(it) and it.at <= second { it } else { none },
+  }
 }
 
 spec fn stage_during(term: Term, second: Int) -> Stage {
@@ -46,13 +51,15 @@ spec fn was_paused(term: Term, second: Int) -> Bool {
     or any pause in term.pauses { pause.from <= second < pause.to }
 }
 
-// Whether `after` differs from `before` only by calls, starts, pauses and ends at the time `at`.
+// Whether `after` differs from `before` only by what happened at the time `at`.
 pub spec fn changes_only_at(before: [Term], after: [Term], at: Int) -> Bool {
   before.size <= after.size and every index, term in after {
     if index < before.size {
       term.continues(before[index])
         and (term.start() == before[index].start() or term.start() == at)
         and (term.end() == before[index].end() or term.end() == at)
+        and (term.departure == before[index].departure
+          or (before[index].has_its_sitter() and term.departure?.at == at))
         and every second in 0..at {
           was_paused(term, second) == was_paused(before[index], second)
         }

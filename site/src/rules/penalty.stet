@@ -73,6 +73,10 @@ pub type Stage =
 
 pub data Pause { from: Int, to: Int }
 
+// When a term's sitter stopped sitting for it. A sub takes over one that costs a skater, and any
+// other is excused. The subs who are in the box for one sitter are numbered from 1.
+pub data Departure { at: Int, sub: Int }
+
 // One stretch of penalty time. A double minor is two of them, so that a goal ends only one.
 pub data Term {
   call_id: Int,
@@ -85,6 +89,7 @@ pub data Term {
   called_at: Int = 0,  // The box sets this.
   stage: Stage = :waiting,
   pauses: List<Pause> = [],  // Only those that are over.
+  departure: Departure? = none,
 }
 
 pub fn Call.terms(self, call_id: Int, league: League) -> List<Term> {
@@ -137,16 +142,42 @@ pub spec fn Term.has_charge_of(self, other: Term) -> Bool {
 }
 
 // Once a term is in the box only its progress changes, and no start, pause or end is rewritten.
+// A sitter who has left it never comes back to it.
 pub spec fn Term.continues(self, earlier: Term) -> Bool {
-  self == Term { ..earlier, stage: @stage, pauses: @pauses }
+  self == Term { ..earlier, stage: @stage, pauses: @pauses, departure: @departure }
     and earlier.pauses.is_prefix_of(@pauses)
+    and (earlier.has_its_sitter() or @departure == earlier.departure)
     and (earlier.stage == :waiting or @start() == earlier.start())
     and (not earlier.is_over() or self == earlier)
+}
+
+pub fn Term.has_player_of(self, other: Term) -> Bool {
+  @side == other.side and @player == other.player
+}
+
+pub fn Term.has_sitter_of(self, other: Term) -> Bool {
+  @side == other.side and @sitter == other.sitter
 }
 
 pub fn Term.costs_a_skater(self) -> Bool { @effect is :short_handed | :four_on_four }
 
 pub fn Term.is_washed_out(self) -> Bool { @effect == :washed_out }
+
+pub fn Term.has_its_sitter(self) -> Bool { @departure is none }
+
+pub fn Term.has_a_sub(self) -> Bool { @costs_a_skater() and not @has_its_sitter() }
+
+pub fn Term.is_excused(self) -> Bool { not @costs_a_skater() and not @has_its_sitter() }
+
+pub fn Term.needs_a_seat(self) -> Bool { not @is_over() and not @is_excused() }
+
+pub fn Term.sub(self) -> Int? { @departure?.sub }
+
+// Whether the sitter is or was in the box for this, and didn't leave before any of it was served.
+pub fn Term.is_sat_by_sitter(self) -> Bool {
+  departure = @departure else return not @is_washed_out()
+  @start() is some(start) and start < departure.at
+}
 
 pub fn Term.is_running(self) -> Bool { @stage is :running(_) }
 

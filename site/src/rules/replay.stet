@@ -85,7 +85,7 @@ pub type Replay {
   claim @box.is_ready()
   claim @door.agrees_with(@box.terms)
   claim @conduct.league == @box.league
-  claim every player: matching.Player { @door.bars(player) == @conduct.ejections.has(player) }
+  claim every player: matching.Player { @box.ejected.has(player) == @conduct.ejections.has(player) }
   // An ejected player never sits.
   claim every seat in @door.seats { not @has_ejected(seat) }
   claim @strengths.last() is some(shown)
@@ -182,7 +182,7 @@ pub fn Replay.stop_at(edit self, stoppage: Stoppage) {
   spec scored = @box.terms
   @door.open_at_whistle(@box.terms, @box.now)
   sent_off = @conduct.book(stoppage.calls, (stoppage.at, stoppage.rank))
-  @door.eject(sent_off)
+  @box.eject(sent_off)
   take_calls(edit @box, to_serve, sent_off)
   proof box.same_are_ended(scored, @box.terms)
   @door.take_seats(@box.terms)

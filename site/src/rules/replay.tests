@@ -254,3 +254,11 @@ test "of a player's penalties at one stoppage, a major is served first and a mis
     }
   }
 }
+
+test "a sub who has taken over stays for that player's next, so someone can always go on" {
+  var replay = after_calls([home(12, :misconduct)])
+  replay.whistle(590, [Call { ..home(7, :major), served_by: 12 }])
+  replay.whistle(600)
+  replay.whistle(610, [home(12), home(7)])
+  expect replay.forecast().exits() == ["12 at 600", "12 at 730", "for 12 at 1010"]
+}

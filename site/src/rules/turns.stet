@@ -10,6 +10,7 @@ const clocks_per_team = 2
 pub spec fn is_timed_fairly(term: Term, now: Int) -> Bool {
   span = term.length + time_paused(term)
   term.called_at <= (term.start() else now)
+    and (term.departure?.at else now) <= now
     and (not term.costs_a_skater() or (term.pauses.is_empty() and not term.is_paused()))
     and (not term.is_washed_out() or term.stage == :ended_by_goal(term.called_at, term.called_at))
     and match term.stage {
@@ -38,14 +39,19 @@ pub spec fn respects_turns(terms: [Term], league: League) -> Bool {
     or (clocks_in_use(terms, :home) <= 2 and clocks_in_use(terms, :visitor) <= 2)
 }
 
-// Whether one person has to serve the term at `first` before the one at `second`.
+// Whether the term at `first` has to be served before the one at `second`, because they're one
+// player's, or because one person is sitting for both.
 spec fn is_ahead(terms: [Term], first: Int, second: Int) -> Bool {
   require 0 <= first < terms.size, 0 <= second < terms.size
 
   (a, b) = (terms[first], terms[second])
   a.side == b.side
-    and (a.player == b.player or a.sitter == b.sitter)
+    and (a.player == b.player or is_sat_together(a, b))
     and if a.costs_a_skater() == b.costs_a_skater() { first < second } else { a.costs_a_skater() }
+}
+
+spec fn is_sat_together(a: Term, b: Term) -> Bool {
+  a.sitter == b.sitter and a.sub() == b.sub() and a.needs_a_seat() and b.needs_a_seat()
 }
 
 // Nobody has two penalties running that cost a skater, or two that don't.
@@ -223,8 +229,11 @@ pub fn waits_for_own_penalty(terms: [Term], index: Size) -> Bool {
 
   term = terms[index]
   for other_index, other in terms {
-    is_own =
-      other.side == term.side and (other.player == term.player or other.sitter == term.sitter)
+    shares_a_seat = other.sitter == term.sitter
+      and other.sub() == term.sub()
+      and other.needs_a_seat()
+      and term.needs_a_seat()
+    is_own = other.side == term.side and (other.player == term.player or shares_a_seat)
     is_alike = other.costs_a_skater() == term.costs_a_skater()
     goes_first = if is_alike { other_index < index } else { other.costs_a_skater() }
     if is_own and goes_first and not other.is_over() { return true }

@@ -47,7 +47,9 @@ view Occupants(side: Side) {
       <p class="vacant">"Nobody. Tap Penalty when the referee makes a call."</p>
     } else {
       <ul>
-        for occupant in @occupants key occupant.seat.sitter { <OccupantCard occupant={occupant}/> }
+        for occupant in @occupants key (occupant.seat.sitter, occupant.seat.sub) {
+          <OccupantCard occupant={occupant}/>
+        }
       </ul>
     }
     <Offenders side={side}/>
