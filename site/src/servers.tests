@@ -1,6 +1,8 @@
 // The owner's cases for a teammate who's named in Served by.
 import test_tabs { BrowserTab, css, open_tab }
-import ./timekeeper { call_penalty, play, set_clock, text_of }
+import ./timekeeper {
+  announcements, call_penalty, pick_from_menu, play, set_clock, text_of, warnings,
+}
 
 with test_tabs
 
@@ -59,7 +61,7 @@ test "nobody sits or is let out for a misconduct that's excused as it's called" 
   tab = at_19_00()
   call_penalty(tab, "Home", 30, "misconduct", served_by: 12)
   call_penalty(tab, "Home", 30, "game_misconduct")
-  expect board(tab) == "5 on 5" and text_of(tab, ".leaving, [data-kind=warning]") == ""
+  expect board(tab) == "5 on 5" and releases(tab) == ""
   expect notes(tab) == ["Excused", "Ejected"]
 }
 
@@ -94,4 +96,55 @@ test "one sub takes over all that a server had to sit when he's ejected" {
   set_clock(tab, "18:30")
   call_penalty(tab, "Home", 12, "match_penalty")
   expect board(tab) == "4 on 5 | sub for #12 | Out at 12:00"
+}
+
+fn sitting_for_the_goalie() -> BrowserTab {
+  tab = at_19_00()
+  call_penalty(tab, "Home", 30, "misconduct", served_by: 12)
+  set_clock(tab, "18:00")
+  tab
+}
+
+fn releases(tab: BrowserTab) -> Text { text_of(tab, ".leaving") + warnings(tab) }
+
+test "a teammate is let out when the penalty that he's sitting for is excused" {
+  tab = sitting_for_the_goalie()
+  call_penalty(tab, "Home", 30, "game_misconduct")
+  if each(false, true) { tab.reload() }
+  expect releases(tab) == "Let out Home #12" and board(tab) == "5 on 5"
+  expect announcements(tab) == "Home #30 is ejected: game misconduct"
+  expect notes(tab) == ["Excused, #12 sat", "Ejected"]
+  play(tab, 1m)
+  expect releases(tab) == ""
+  call_penalty(tab, "Home", 12, "misconduct")
+  expect times(tab, 3) == "1st 17:00 | due 1st 7:00"
+}
+
+test "he isn't let out if he's ejected too, or has more to sit" {
+  tab = sitting_for_the_goalie()
+  (sanction, expected) = each(
+    ("game_misconduct", "5 on 5"),
+    ("minor", "4 on 5 | #12 | Out at 16:00"),
+    ("misconduct", "5 on 5 | #12 | Out at the first whistle after 8:00"),
+  )
+  call_penalty(tab, "Home", 30, "game_misconduct")
+  call_penalty(tab, "Home", 12, sanction)
+  expect releases(tab) == "" and board(tab) == expected
+}
+
+test "he's overdue if a late entry jumps over that release, until it's undone" {
+  tab = sitting_for_the_goalie()
+  set_clock(tab, "17:00")
+  is_running = each(false, true)
+  if is_running { tab.click("Start clock") }
+  pick_from_menu(tab, "Add a missed penalty")
+  tab.type("Player", "30")
+  tab.click(css("input[value=game_misconduct]"))
+  tab.type("Clock", "18:00")
+  tab.click("Add penalty")
+  expect tab.is_visible(
+    if is_running { "At the next whistle, let out Home #12." } else { "Overdue: let out Home #12." }
+  )
+  tab.click("Undo penalty")
+  expect releases(tab) == "" and text_of(tab, ".who") == "#12"
 }
