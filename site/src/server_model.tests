@@ -1,4 +1,5 @@
 // Watches who's in the box at each second of random games, and judges the times and Notes by that.
+import ./rules/board { Board }
 import ./rules/door { Seat }
 import ./rules/game { Game }
 import ./rules/league { League, Matching }
@@ -117,6 +118,33 @@ test "a Note says that a teammate sat just if he was in the box for some of that
         )
       )
       expect row.note.contains("#{number} sat") == (has_sat and row.player != "#{number}")
+    }
+  }
+}
+
+test "whoever leaves the box is announced unless he's ejected, and has nothing left to sit" (
+  fouls: Fouls,
+  matching: Matching,
+) {
+  set_time_limit(120s)
+  game = game_of(fouls, matching)
+  (seen, future) = (watched(game), game.forecast())
+  for second in 1..seen.size {
+    present = seen[second]
+    gone = seen[second - 1].door.seats.filter(
+      seat => not present.has_ejected(seat)
+        and not present.door.seats.any(it => it.has_sitter_of(seat))
+    )
+    is_running = not game.entries.any(entry => entry.time == reading(second))
+    told = Board(present, future, is_running).leaving.filter(exit => exit.at == second)
+    expect told.size == gone.size and told.all(exit => gone.has(exit.seat))
+    for seat in gone {
+      for index in seat.terms {
+        term = present.box.terms[index]
+        is_excused =
+          not term.costs_a_skater() and present.conduct.ejections.has((term.side, term.player))
+        expect term.is_over() or is_excused
+      }
     }
   }
 }

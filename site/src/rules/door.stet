@@ -28,6 +28,12 @@ pub spec fn Door.agrees_with(self, terms: [Term]) -> Bool {
     }
 }
 
+// Whether whoever had this seat is in the box, or has been let out since there were `exits` exits.
+pub spec fn Door.accounts_for(self, seat: Seat, exits: Int) -> Bool {
+  (any it in @seats { it.has_sitter_of(seat) })
+    or any index, exit in @exits { index >= exits and exit.seat.has_sitter_of(seat) }
+}
+
 spec fn is_seated(index: Int, seats: [Seat]) -> Bool {
   any seat in seats {
     any it in seat.terms { it == index }

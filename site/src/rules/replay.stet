@@ -94,6 +94,15 @@ pub type Replay {
   claim every method {
     keeps_terms(old @box.terms, @box.terms) and @box.league == old @box.league
   }
+  // Nobody just vanishes from the box.
+  claim every method { @loses_nobody(old @door) }
+
+// Whether everyone who was in the box is still there, or has been let out or ejected.
+spec fn Replay.loses_nobody(self, was: Door) -> Bool {
+  was.exits.is_prefix_of(@door.exits) and every seat in was.seats {
+    @door.accounts_for(seat, was.exits.size) or @has_ejected(seat)
+  }
+}
 
 pub fn Replay.new(league: League) -> Replay {
   opening = Strength { from: 0, home: most_skaters, visitor: most_skaters }
