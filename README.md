@@ -160,6 +160,9 @@ against yours.
   just "Ejected". A player who's ejected isn't also listed as one short.
 - **Excused** also covers a misconduct or a cancelled penalty whose named server is ejected, since
   nobody sits for it then, and a double minor whose cancelled half is excused.
+- **A teammate whose penalty is excused** is let out at that stoppage, though its time isn't up,
+  unless they're ejected or have more to sit. If it's excused at the stoppage where it's called,
+  nobody is let out.
 - **Time that a server isn't sitting** neither delays their own penalty nor puts a sub in their
   place. That's an excused penalty, the cancelled half of a double minor, or one that a sub has. A
   Note says "#12 sat" unless #12 was excused or replaced before any of that penalty had run.

@@ -1,5 +1,6 @@
 // Who sits in the box, and when each of them may leave. That isn't always when their time is up,
 // since a player may step into the play only if the team is owed a skater.
+import ./matching { Player }
 import ./penalty { Number, Side, Term }
 import ./sitters
 
@@ -16,15 +17,17 @@ pub type Door { pub readonly seats: List<Seat> = [], pub readonly exits: List<Ex
   claim every seat in @seats { seat.terms.size > 0 }
   claim every method { (old @exits).is_prefix_of(@exits) }
 
-// Everyone with time to serve is in their own team's box, and nobody has left before it was up.
-// Nobody sits or has sat for a washed-out minor. The box has just those whom the terms name.
+// Everyone with time to serve is in their own team's box, and nobody has left before it was up or
+// excused. Nobody sits or has sat for a washed-out minor. The box has just those whom the terms
+// name.
 pub spec fn Door.agrees_with(self, terms: [Term]) -> Bool {
   (every index, term in terms {
     if term.needs_a_seat() { is_seated(index, @seats) }
   })
     and (every seat in @seats { suits(seat, terms) and is_named_by(seat, terms) })
     and every exit in @exits {
-      suits(exit.seat, terms) and has_served_by(exit.seat, terms, exit.at)
+      suits(exit.seat, terms)
+        and (has_served_by(exit.seat, terms, exit.at) or was_excused(exit, terms))
     }
 }
 
@@ -52,6 +55,12 @@ spec fn suits(seat: Seat, terms: [Term]) -> Bool {
 spec fn has_served_by(seat: Seat, terms: [Term], time: Int) -> Bool {
   every index in seat.terms {
     index < terms.size and terms[index].end() is some(end) and end <= time
+  }
+}
+
+spec fn was_excused(exit: Exit, terms: [Term]) -> Bool {
+  not exit.is_during_play and every index in exit.seat.terms {
+    index < terms.size and terms[index].is_excused() and terms[index].departure?.at == exit.at
   }
 }
 
@@ -163,19 +172,46 @@ pub fn Door.open_at_whistle(edit self, terms: [Term], now: Int) {
   @seats.retain(seat => seat.finished_at(terms) is none)
 }
 
-// Seats someone for each term that's still to serve.
-pub fn Door.take_seats(edit self, terms: [Term]) {
+// Call this once a stoppage's calls are in the box. Whoever is left with nothing to sit has been
+// excused, and is let out unless they're ejected.
+pub fn Door.take_seats(edit self, terms: [Term], ejected: [Player], now: Int) {
+  spec was = old self
   proved require every term in terms { term.is_over() or not term.is_washed_out() }
   proved require sitters.can_all_come_back(terms)
-  claim @exits == old @exits
-  claim every index, term in terms {
-    if term.needs_a_seat() { is_seated(index, @seats) }
+  claim are_right_for(@seats, terms)
+  claim @exits
+    == was.exits + was.seats
+      .filter(seat => is_freed(seat, @seats, ejected))
+      .map(seat => Exit { seat, at: now, is_during_play: false })
+
+  seats = seats_for(terms)
+  for seat in @seats {
+    if is_freed(seat, seats, ejected) { @exits.push(Exit { seat, at: now, is_during_play: false }) }
   }
 
-  claim every seat in @seats { suits(seat, terms) and is_serving(seat, terms) }
+  @seats = seats
+}
 
-  // Nobody has two seats.
-  claim are_distinct(@seats)
+fn is_freed(seat: Seat, seats: [Seat], ejected: [Player]) -> Bool {
+  is_ejected = seat.sitter is :player(number) and ejected.has((seat.side, number))
+  not is_ejected and not seats.any(it => it.has_sitter_of(seat))
+}
+
+// Whether someone is seated for each term that's still to serve, and nobody has two seats.
+spec fn are_right_for(seats: [Seat], terms: [Term]) -> Bool {
+  (every index, term in terms {
+    if term.needs_a_seat() { is_seated(index, seats) }
+  })
+    and (every seat in seats {
+      seat.terms.size > 0 and suits(seat, terms) and is_serving(seat, terms)
+    })
+    and are_distinct(seats)
+}
+
+fn seats_for(terms: [Term]) -> List<Seat> {
+  proved require every term in terms { term.is_over() or not term.is_washed_out() }
+  proved require sitters.can_all_come_back(terms)
+  claim are_right_for(result, terms)
 
   var seats = List<Seat>()
   for index, term in terms {
@@ -197,7 +233,7 @@ pub fn Door.take_seats(edit self, terms: [Term]) {
     }
   }
 
-  @seats = seats
+  seats
 }
 
 // Whether each of this seat's terms is still to serve, and is this person's to sit for.

@@ -194,7 +194,7 @@ pub fn Replay.stop_at(edit self, stoppage: Stoppage) {
   @box.eject(sent_off)
   take_calls(edit @box, to_serve, sent_off)
   proof box.same_are_ended(scored, @box.terms)
-  @door.take_seats(@box.terms)
+  @door.take_seats(@box.terms, @box.ejected, @box.now)
   note_strength(edit @strengths, @box)
 }
 
