@@ -120,6 +120,22 @@ test "stick infractions are counted across periods" {
   expect in_box(tab, "home") == "sub for #4 | Out at 17:00"
 }
 
+test "a stick infraction counts without its hyphen, and the sheet keeps what was typed" {
+  tab = with_limit("Stick infractions", "2")
+  fill_in(tab, "minor", [("Player", "4"), ("Infraction", "high st")])
+  expect text_of(tab, "[role=option]") == "High-sticking"
+  tab.type("Infraction", "High sticking")
+  tab.press("enter")
+  set_clock(tab, "17:00")
+  fill_in(tab, "minor", [("Player", "4"), ("Infraction", "crosschecking")])
+  expect tab.is_visible("This ejects Home #4 (1st 17:00, 2 stick infractions).")
+  tab.click("Add penalty")
+  expect announcements(tab) == "Home #4 is ejected: 2 stick infractions"
+  expect in_box(tab, "home") == "sub for #4 | Out at 15:00"
+  expect text_of(tab, ".penalties tbody tr > :nth-child(3)")
+    == "Minor: High sticking | Minor: crosschecking"
+}
+
 test "a bench minor, sitting for a teammate and an opponent's penalty don't count" {
   tab = with_limit("Penalties", "2")
   add(tab, "bench_minor", [("Served by", "4")])
