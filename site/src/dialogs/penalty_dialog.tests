@@ -246,3 +246,15 @@ test "an opponent who wears an ejected player's number may serve" {
   tab.click("Add penalty")
   expect text_of(tab, ".visitor .who") == "#4"
 }
+
+test "the list offers each infraction, however its spaces and hyphens are typed" {
+  set_time_limit(120s)
+  tab = open_tab("/")
+  tab.click("Penalty to Home")
+  for name in infractions {
+    for gap in ["", " ", "-"] {
+      tab.type("Infraction", name.replace("-", " ").replace(" ", gap).lower_ascii())
+      expect tab.texts(css("[role=option]")).has(name)
+    }
+  }
+}

@@ -44,8 +44,37 @@ test "five infractions are with the stick, in capitals or not" {
 }
 
 test "no other infraction is" {
-  infraction: Text = each("", "Hooking", "Tripping", "Slash", "Slashing twice", "High sticking")
+  infraction: Text =
+    each("", "-", "Hooking", "Tripping", "Slash", "Slashing twice", "High stick", "High.sticking")
   expect counts([Call { ..home(4), infraction }]) == (1, 0, 0)
+}
+
+type Word = buttending | crosschecking | highsticking | slashing | spearing | hooking | highstick
+
+// A phone's keyboard or a paste can give the last three.
+table Gap         | text: Str {
+  nothing         | ""
+  space           | " "
+  hyphen          | "-"
+  spaced_hyphen   | " - "
+  no_break_space  | "\u{a0}"
+  true_hyphen     | "\u{2010}"
+  no_break_hyphen | "\u{2011}"
+}
+
+test "spaces, hyphens and capitals never change whether a word counts" (
+  word: Word,
+  letters: [(Gap, Bool); 13],
+) {
+  var infraction = ""
+  for index in 0..word.name.size {
+    (gap, is_capital) = letters[index]
+    letter = word.name[index..index + 1]
+    infraction.add(gap.text)
+    infraction.add(if is_capital { letter.upper_ascii() } else { letter })
+  }
+
+  expect counts([Call { ..home(4), infraction }]) == (1, Int(word is not :hooking | :highstick), 0)
 }
 
 // Why Home #4 is ejected, and by which call.
