@@ -141,7 +141,8 @@ against yours.
   misconduct is one penalty and a double minor is two, even if cancelled, waiting or ended by a goal.
   Bench minors, game misconducts and sitting for a teammate count for nobody. A minor, double minor,
   major or match penalty is also one stick infraction if it's for Butt-ending, Cross-checking,
-  High-sticking, Slashing or Spearing, in capitals or not.
+  High-sticking, Slashing or Spearing. Capitals, spaces and hyphens are ignored, there and in the
+  form's list, and the sheet keeps what was typed. Other spellings, such as "High stick", don't count.
 - **Ejection** comes at the stoppage where a player reaches a limit, in the order of play. For the
   box, subs and matching it's like a game misconduct there. Only the first counts. Within a stoppage
   the reason is the first of: match penalty, game misconduct, penalties, stick infractions and

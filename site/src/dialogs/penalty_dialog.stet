@@ -3,6 +3,7 @@ import text_search
 import widgets/combobox
 import ../desk
 import ../rules/clock
+import ../rules/conduct { without_gaps }
 import ../rules/game { Entry }
 import ../rules/penalty { Call, Number, Sanction, Side }
 import ../rules/periods { Reading }
@@ -195,13 +196,15 @@ view Standing(changed_id: Int?, time: Reading, call: Call) {
 }
 
 view InfractionField(edit infraction: Text) {
+  live typed = without_gaps(@infraction)
+
   <label class="double">
     "Infraction"
     <combobox.Combobox
       placeholder="Optional"
       maxlength="40"
       text={@infraction}
-      options={infractions.filter(name => text_search.contains(name, @infraction))}
+      options={infractions.filter(name => text_search.contains(without_gaps(name), @typed))}
       on.input={@infraction = value}
       on.pick={@infraction = value}
     >

@@ -22,12 +22,23 @@ pub fn Ground.limit(self, league: League) -> Limit? {
   }
 }
 
+// Spaces and hyphens, including those that a phone's keyboard or a paste may give.
+const gaps: List<Text> = [" ", "\u{a0}", "-", "\u{2010}", "\u{2011}"]
+
+// Infractions are compared in this form.
+pub fn without_gaps(infraction: Str) -> Text {
+  var text: Text = infraction
+  for gap in gaps { text = text.replace(gap, "") }
+  text
+}
+
 const stick_infractions: List<Text> = [
-  "Butt-ending", "Cross-checking", "High-sticking", "Slashing", "Spearing",
+  "buttending", "crosschecking", "highsticking", "slashing", "spearing",
 ]
 
 fn is_stick_infraction(infraction: Str) -> Bool {
-  stick_infractions.any(name => name.equals_no_case_ascii(infraction))
+  typed = without_gaps(infraction)
+  stick_infractions.any(name => name.equals_no_case_ascii(typed))
 }
 
 // How much a call adds to its player's count.
