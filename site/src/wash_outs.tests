@@ -216,3 +216,49 @@ test "a goal that a correction brings from a later stoppage ends the minor" {
   set_clock(tab, "19:30")
   expect notes(tab) == ["Ended by a goal"] and text_of(tab, ".leaving") == "Let out Home #4"
 }
+
+// A Visitors goal and a delayed double minor to Home #4, in either order.
+fn concede_with_a_double_minor(tab: BrowserTab) {
+  is_goal_first = each(true, false)
+  if is_goal_first { tab.click("Goal for Visitors") }
+  fill_in(tab, 4)
+  tab.click(css("input[value=double_minor]"))
+  tab.type("Infraction", "high")
+  tab.click("High-sticking")
+  tab.click("Add penalty")
+  if not is_goal_first { tab.click("Goal for Visitors") }
+}
+
+test "a goal washes out the first half of a delayed double minor, and another ends the second" {
+  tab = at_19_30()
+  concede_with_a_double_minor(tab)
+  expect board(tab) == "4 on 5 | #4 | Out at 17:30" and text_of(tab, ".leaving") == ""
+  row = "Home | #4 | Double minor: High-sticking | 4:00 | 1st 19:30 | 1st 19:30"
+  expect sheet_rows(tab, "penalties") == ["{row} | due 1st 17:30 | First half washed out by a goal"]
+  expect goal_effect(tab) == "Washes out the first half of #4's double minor"
+  expect goal_news(tab) == "Visitors goal. Washes out the first half of #4's double minor. Change"
+  expect sheet_rows(tab, "players") == ["Home | #4 | 2 | 1 | 0 | 4:00"]
+  expect text_of(tab, ".totals").starts_with("Home 0 goals, 1 penalty for 4:00")
+  play(tab, 30s)
+  tab.click("Goal for Visitors")
+  expect text_of(tab, ".leaving") == "Let out Home #4"
+  expect sheet_rows(tab, "penalties")
+    == ["{row} | 1st 19:00 | First half washed out by a goal, second half ended by a goal"]
+}
+
+test "the half that isn't washed out matches as a minor does" {
+  tab = at_19_30()
+  concede_with_a_double_minor(tab)
+  call_penalty(tab, "Visitors", 9)
+  expect board(tab)
+    == "5 on 5 | #4 | Out at the first whistle after 17:30 | #9 | Out at the first whistle after 17:30"
+  expect notes(tab) == ["First half washed out by a goal, half matching", "Running, matching"]
+}
+
+test "a goal that ends a running minor leaves a delayed double minor whole" {
+  tab = open_tab("/")
+  call_penalty(tab, "Home", 7)
+  play(tab, 30s)
+  concede_with_a_double_minor(tab)
+  expect goal_effect(tab) == "Ends #7's minor" and board(tab) == "4 on 5 | #4 | Out at 15:30"
+}
