@@ -112,7 +112,7 @@ fn Model.follow(edit self, step: Step) {
     :foul(side, player, foul) => @charge(side, player, foul)
     :delayed(side, player, foul, scorer) => {
       has_ended_one = scorer is some(team) and @concede(team.other())
-      if foul == :minor and scorer == side.other() and not has_ended_one {
+      if foul is :minor | :double_minor and scorer == side.other() and not has_ended_one {
         @timers.push(Timer {
           side,
           player,
@@ -122,6 +122,8 @@ fn Model.follow(edit self, step: Step) {
           start: @now,
           end: @now,
         })
+
+        if foul == :double_minor { @charge(side, player, :minor) }
       } else {
         @charge(side, player, foul)
       }

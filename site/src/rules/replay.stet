@@ -38,7 +38,7 @@ pub spec fn can_wash_out(goal: Goal, call: Call, league: League) -> Bool {
     and goal.side != call.side
     and not goal.is_penalty_shot
     and call.is_delayed
-    and (call.sanction == :minor or call.sanction == :bench_minor)
+    and (call.sanction == :minor or call.sanction == :bench_minor or call.sanction == :double_minor)
 }
 
 // Whether this is the term of one of these calls, which one of these goals can wash out.

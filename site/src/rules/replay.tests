@@ -133,13 +133,16 @@ test "a goal washes out the first delayed minor against the other team, and no o
   expect replay.forecast().exits() == ["7 at 150", "5 at 150", "9 at 330"]
 }
 
-test "only a minor or a bench minor is washed out" (sanction: Sanction) {
+test "only a minor, a bench minor or half of a double minor is washed out" (sanction: Sanction) {
   var replay = Replay(League {}), undelayed = Replay(League {})
   replay.concede([delayed(home(4, sanction))])
   undelayed.concede([home(4, sanction)])
   if sanction is :minor | :bench_minor {
     expect replay.box.terms.map(it => it.stage) == [:ended_by_goal(30, 30)]
     expect replay.door.seats.is_empty() and replay.forecast().exits() == []
+  } else if sanction == :double_minor {
+    expect replay.box.terms.map(it => it.stage) == [:ended_by_goal(30, 30), :running(30)]
+    expect replay.forecast().exits() == ["4 at 150"]
   } else {
     expect replay == undelayed
   }

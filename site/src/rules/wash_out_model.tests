@@ -1,4 +1,5 @@
 // Compares wash-outs with a timekeeper who has no switch, and leaves those minors out of the log.
+// For a double minor, that leaves a minor.
 import ./box { Goal }
 import ./game { Game }
 import ./league { League, Matching }
@@ -75,7 +76,7 @@ test "the box is as if washed-out minors were left out, and the counts as if the
   goal_ends_minor: Bool,
 ) {
   league = League { period: 20, minor: 4, major: 9, misconduct: 12, matching, goal_ends_minor }
-  var kept = copy fouls
+  var kept = copy fouls, washed_out = 0
   for at in 0..=3 {
     goal = stops[at].goal else continue
     if goal.is_penalty_shot or not goal_ends_minor { continue }
@@ -86,14 +87,20 @@ test "the box is as if washed-out minors were left out, and the counts as if the
       it => it.at == at
         and it.is_delayed
         and it.side != goal.side
-        and it.call().sanction is :minor | :bench_minor
+        and it.call().sanction is :minor | :bench_minor | :double_minor
     )
-    if first is some(index) { kept.remove(index) }
+    index = first else continue
+    washed_out += 1
+    if kept[index].sanction == :double_minor {
+      kept[index].sanction = :minor
+    } else {
+      kept.remove(index)
+    }
   }
 
   game = game_of(fouls, stops, league)
   (found, expected) = (game.forecast(), game_of(undelayed(kept), stops, league).forecast())
   expect served(found) == served(expected) and found.strengths == expected.strengths
-  expect found.box.terms.count(it => it.effect == :washed_out) == fouls.size - kept.size
+  expect found.box.terms.count(it => it.effect == :washed_out) == washed_out
   expect found.conduct == game_of(undelayed(fouls), stops, league).conduct()
 }
