@@ -18,7 +18,8 @@ To see it at work, tap **Try a sample game** and start the clock.
 - Tap **Start clock** at each faceoff and **Whistle** at each stoppage. **Goal** and **Penalty**
   stop the clock too. To enter a penalty without stopping it, use the **Game** menu.
 - If the other team scores while the referee's arm is up, tap the goal and the penalty, in either
-  order, and switch on **Delayed call**. The goal can then wash out the minor.
+  order, and switch on **Delayed call**. The goal can then wash out the minor, or the first half of
+  a double minor.
 - **Next out** counts down to each release, and says who to let out. It can beep. Every form, and
   the list of keys, repeats "Let out", also while the clock is stopped. If a correction, a late
   entry, an edit or an undo jumps over a release, a warning says who's overdue. One who missed a
@@ -31,20 +32,11 @@ To see it at work, tap **Try a sample game** and start the clock.
   one, and each team's side lists who's ejected and who's one short of a limit.
 - The game sheet can be printed, and its penalties downloaded. Press `?` for the keys.
 
-## Open questions for the owner
-
-- **A delayed minor against a team that's already short for a minor.** A goal may end only one, so it
-  ends the running minor, as it always has, and the delayed one is served. Is that your league's
-  rule?
-- **A delayed double minor** is served in full, since only a minor or a bench minor was to be washed
-  out. Many leagues wash out its first half. Should the page? Until then, entering it as two delayed
-  minors gives that, but a stick infraction then counts twice.
-
 ## The rules that it keeps
 
 1. Penalty time runs only while the game clock runs.
 2. A team never has fewer than three skaters.
-3. A goal ends or washes out at most one minor, and never a major.
+3. A goal ends or washes out at most one minor, and never a major. Half of a double minor is one.
 4. Correcting the clock recalculates every pending release.
 5. A team's third penalty waits its turn, unless the league says otherwise.
 6. Matching penalties cancel for team strength, unless the league says otherwise.
@@ -79,11 +71,8 @@ against yours.
   which may be half of a double minor. It doesn't end a cancelled or 4 on 4 minor, or one that's
   called at the same stoppage. A penalty shot ends nothing. A second tap on Goal at the same clock
   time is refused.
-- **Wash-outs.** A goal that ends no running minor washes out a delayed one, whatever the teams'
-  strength. Of several at its stoppage it takes the one that was entered first, and the rest are
-  served. The Note names no server, though the form still asks who'd serve a bench minor. The
-  timeline has no bar for it. The panel also tells of one that comes of a later entry, a pencil or a
-  setting. It gives the goal's time unless the clock is stopped there.
+- **Half of a double minor.** Only the first half is ever washed out, even if a pencil puts two goals
+  at its stoppage. The row's Start is the goal's time, even if the second half has to wait.
 - **Order.** One player's penalties run back to back, and one person sits for all that cost a
   skater. Of those at one stoppage, a player's major is first and their misconduct last, but any
   that cost a skater go before any that are cancelled. Teammates who have only minors start before
@@ -183,6 +172,15 @@ against yours.
   It counts in the totals, in Players and toward the limits, so it can eject. Its Start and End are
   the goal's time, and its Note says "Washed out by a goal". The goal's row says which it washed out,
   and so does the panel, until the clock is next started.
+- **A goal that ends no running minor** washes out a delayed one, whatever the teams' strength. One
+  against a team that's already short ends its running minor, and the delayed one is served. Of
+  several at its stoppage it takes the one that was entered first, and the rest are served. The Note
+  names no server, though the form still asks who'd serve a bench minor. The timeline has no bar for
+  it. The panel also tells of one that comes of a later entry, a pencil or a setting. It gives the
+  goal's time unless the clock is stopped there.
+- **A delayed double minor** has its first half washed out wherever a minor would be. The second half
+  is then like any minor called at that stoppage. It keeps its one row, its counts and its totals,
+  and its Note says "First half washed out by a goal".
 - **On a phone** of 390 by 800, "Let out" and "Add penalty" show whole without scrolling, even with
   a warning.
 

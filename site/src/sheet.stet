@@ -87,9 +87,14 @@ spec fn describes(
   has_its_times = if call.sanction == :game_misconduct {
     row.start == row.called and row.end == "End of game"
   } else if terms.any(term => term.is_washed_out()) {
-    row.end == row.start and any goal in game.entries {
+    (any goal in game.entries {
       present.reliefs.get(goal.id) == :washed_out(entry.id) and row.start == goal.time.text()
-    }
+    })
+      and if call.sanction == :double_minor {
+        shows_end(row.end, game, terms, expected)
+      } else {
+        row.end == row.start
+      }
   } else {
     shows_start(row.start, game, terms, expected) and shows_end(row.end, game, terms, expected)
   }
@@ -163,7 +168,7 @@ fn penalty_row(
     (entry.time.text(), "End of game")
   } else if terms.any(term => term.is_washed_out()) {
     scored = washed_out_at(game, present, entry.id).text()
-    (scored, scored)
+    (scored, if call.sanction == :double_minor { end(game, terms, expected) } else { scored })
   } else {
     (start(game, terms, expected), end(game, terms, expected))
   }
@@ -232,7 +237,15 @@ fn end(game: Game, terms: [Term], expected: [Term]) -> Text {
 
 fn note(game: Game, present: Replay, id: Int, call: Call, terms: [Term]) -> Text {
   is_excused = terms.any(term => term.is_excused())
-  var remarks: List<Text> = [if is_excused { "Excused" } else { outcome(game, terms) }]
+  var remarks: List<Text> = if is_excused { ["Excused"] } else { [] }
+  if terms is [first, second] and first.is_washed_out() {
+    if second.is_paused() and not is_excused and not game.is_over { remarks.push("Paused") }
+    remarks.push("First half washed out by a goal")
+    if second.stage is :ended_by_goal(_, _) { remarks.push("second half ended by a goal") }
+  } else if not is_excused {
+    remarks.push(outcome(game, terms))
+  }
+
   matched = terms.count(term => term.effect is :cancelled | :four_on_four)
   if matched > 0 {
     remarks.push(if matched == terms.size { "matching" } else { "half matching" })

@@ -95,3 +95,29 @@ test "nobody is said to have sat for a washed-out minor, and its goal says whose
   expect penalty_rows(game, present, game.forecast()).map(it => it.note) == ["Washed out by a goal"]
   expect goal_rows(game, present).map(it => it.effect) == [effect]
 }
+
+test "the Note of a double minor that's half washed out still says what became of the rest" {
+  (later, note) = each(
+    (home(4, :game_misconduct), "Excused, First half washed out by a goal, half matching, #15 sat"),
+    (home(4), "Paused, First half washed out by a goal, half matching, #15 sat"),
+  )
+  var game = Game()
+  game.record(game.reading(0), :goal(Goal { side: :visitor }))
+  for call in [delayed(Call { ..home(4, :double_minor), served_by: 15 }), visitor(9)] {
+    game.record(game.reading(0), :penalty(call))
+  }
+
+  game.correct_clock(19 * 60, false, 0)
+  game.record(game.reading(0), :penalty(later))
+  expect penalty_rows(game, game.replay(game.reading(0)), game.forecast())[0].note == note
+}
+
+test "a double minor that's half washed out at the buzzer starts there, and ends in the next period" {
+  var game = Game()
+  game.correct_clock(0, false, 0)
+  game.record(game.reading(0), :penalty(delayed(home(4, :double_minor))))
+  game.record(game.reading(0), :goal(Goal { side: :visitor }))
+  expect times(game) == ["1st 0:00 to due 2nd 18:00"]
+  game.finish(0)
+  expect times(game) == ["1st 0:00 to End of game"]
+}

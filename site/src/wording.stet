@@ -130,10 +130,10 @@ pub fn relief(game: Game, replay: Replay, goal_id: Int) -> Text {
     }
     :washed_out(call_id) => {
       some(:penalty(call)) = game.entry(call_id)?.event else panic("a call comes from an entry")
-      if call.sanction == :bench_minor {
-        "Washes out the bench minor"
-      } else {
-        "Washes out #{call.player}'s minor"
+      match call.sanction {
+        :bench_minor => "Washes out the bench minor"
+        :double_minor => "Washes out the first half of #{call.player}'s double minor"
+        else => "Washes out #{call.player}'s minor"
       }
     }
     :not_short_handed => "No power play, so no penalty ends"

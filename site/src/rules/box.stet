@@ -348,10 +348,11 @@ pub spec fn PenaltyBox.is_relieved_by(self, goal: Goal) -> Bool {
     and @terms.any(term => can_end_early(term, scored_on))
 }
 
-// Lists a minor as over from the moment of its call. It takes no part in `stop_play`'s matching.
+// Lists a minor, or a double minor's first half, as over from the moment of its call. It takes no
+// part in `stop_play`'s matching.
 pub fn PenaltyBox.wash_out(edit self, call_id: Int, call: Call) {
   spec was = old self
-  proved require call.sanction is :minor | :bench_minor
+  proved require call.sanction is :minor | :bench_minor | :double_minor
   claim @now == was.now and @full_strength == was.full_strength
   claim @terms.last() is some(added)
     and @terms == was.terms + [added]

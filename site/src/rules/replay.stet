@@ -218,7 +218,7 @@ pub spec fn ends_one_a_goal(before: [Term], after: PenaltyBox, goals: [(Int, Goa
   }
 }
 
-// Any call that's washed out is taken from `calls`.
+// Whatever is washed out is taken from `calls`.
 fn score_goals(
   edit penalties: PenaltyBox,
   edit reliefs: Map<Int, Relief>,
@@ -268,7 +268,7 @@ fn score_goal(edit penalties: PenaltyBox, edit calls: List<(Int, Call)>, goal: G
   claim if first is some(index) and not was.is_relieved_by(goal) {
     (id, call) = (old calls)[index]
     result == :washed_out(id)
-      and calls == (old calls)[..index] + (old calls)[index + 1..]
+      and calls == (old calls)[..index] + rest_of(id, call) + (old calls)[index + 1..]
       and penalties.terms.last() is some(added)
       and penalties.terms == was.terms + [added]
       and added.call_id == id
@@ -297,23 +297,38 @@ fn score_goal(edit penalties: PenaltyBox, edit calls: List<(Int, Call)>, goal: G
   index = calls.find_where(((_, it)) => is_delayed_minor(it, goal.side.other())) else return relief
   (id, call) = calls.remove(index)
   penalties.wash_out(id, call)
+  if call.sanction == :double_minor {
+    calls.insert(index, (id, Call { ..call, sanction: :minor, is_delayed: false }))
+  }
+
   :washed_out(id)
 }
 
 fn is_delayed_minor(call: Call, side: Side) -> Bool {
-  call.is_delayed and call.side == side and call.sanction is :minor | :bench_minor
+  call.is_delayed and call.side == side and call.sanction is :minor | :bench_minor | :double_minor
 }
 
-// Whether each call is either still to serve or has gone into the box, and none is both.
+// What's left of a call once a minor of it is washed out. That's a double minor's second half,
+// which is like any other minor.
+spec fn rest_of(id: Int, call: Call) -> [(Int, Call)] {
+  if call.sanction != :double_minor { return [] }
+  [(id, Call { ..call, sanction: :minor, is_delayed: false })]
+}
+
+// Whether each term of each call is either still to serve or has gone into the box, and none is
+// both.
 spec fn loses_no_call(
   before: [Term],
   called: [(Int, Call)],
   after: [Term],
   left: [(Int, Call)],
 ) -> Bool {
-  (every it in left { called.has(it) }) and every id: Int {
-    terms_for(after, id) + terms_in(left, id) == terms_for(before, id) + terms_in(called, id)
-  }
+  (every it in left {
+    called.has(it) or any (id, call) in called { rest_of(id, call).has(it) }
+  })
+    and every id: Int {
+      terms_for(after, id) + terms_in(left, id) == terms_for(before, id) + terms_in(called, id)
+    }
 }
 
 fn face_off(edit penalties: PenaltyBox) {

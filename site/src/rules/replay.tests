@@ -170,6 +170,18 @@ test "each of two goals at one stoppage is worth one minor" {
   expect replay.forecast().exits() == ["7 at 30", "5 at 150"]
 }
 
+test "of several delayed calls a goal takes the first, and never a double minor's second half" {
+  var replay = Replay(League {})
+  (double, minor) = (delayed(home(4, :double_minor)), delayed(home(5)))
+  (calls, goals, exits) = each(
+    ([double, minor], 1, "4 at 150, 5 at 150"),
+    ([minor, double], 1, "4 at 270"),
+    ([double, minor], 2, "4 at 150"),
+  )
+  replay.concede(calls, goals: goals)
+  expect replay.forecast().exits().join(", ") == exits
+}
+
 test "a washed-out minor doesn't pause or delay its player's misconduct, or need a sub" {
   var replay = after_calls([home(4, :misconduct)])
   replay.concede([delayed(home(4)), home(4, :misconduct)])
