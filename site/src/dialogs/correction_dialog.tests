@@ -117,3 +117,31 @@ test "15 alone is refused, since a scoreboard shows 0:15 that way" {
   tab.click("Set the clock")
   expect clock_shows(tab) == shown
 }
+
+test "after a correction overshoots, the next moves only the last stoppage" {
+  tab = open_tab("/")
+  play(tab, 30s)
+  call_penalty(tab, "Home", 4)
+  play(tab, 5s)
+  tab.click("Goal for Visitors")
+  set_clock(tab, "19:30")
+  tab.click("Correct the clock")
+  tab.type("The scoreboard shows", "19:10")
+  tab.click(css("label:last-child input[name=cause]"))
+  tab.click("Set the clock")
+  expect sheet_rows(tab, "goals") == ["Visitors | 1st 19:10 | 0–1 | Ends #4's minor"]
+  expect sheet_rows(tab, "penalties")
+    == ["Home | #4 | Minor | 2:00 | 1st 19:30 | 1st 19:30 | 1st 19:10 | Ended by a goal"]
+}
+
+test "a nudge back onto an earlier stoppage, and off again, leaves that one where it was" {
+  tab = open_tab("/")
+  play(tab, 30s)
+  call_penalty(tab, "Home", 4)
+  play(tab, 1s)
+  call_penalty(tab, "Visitors", 9)
+  tab.click("Put a second back")
+  tab.click("Take a second off")
+  expect text_of(tab, ".strength, .who, .release")
+    == "4 on 4 | #4 | Out at 17:30 | #9 | Out at 17:29"
+}
