@@ -201,7 +201,8 @@ pub fn Game.correct_clock(edit self, left: Seconds, moves_stoppage: Bool, now: I
   claim every index, entry in was.entries {
     is_overtaken = entry.time.period > was.period()
       or (entry.time.period == was.period() and entry.time.left < left)
-    is_since_this_whistle = not was.reading(now).is_after(entry.time) and not was.is_running(now)
+    is_since_this_whistle =
+      was.is_since_last_stoppage(entry, was.reading(now)) and not was.is_running(now)
     moves = is_overtaken or (moves_stoppage and is_since_this_whistle)
     @entries[index].time == if moves { @reading(now) } else { entry.time }
   }
@@ -234,6 +235,18 @@ pub fn Game.correct_clock(edit self, left: Seconds, moves_stoppage: Bool, now: I
   @entries = moved_to(to, carried_from, @entries, @schedule())
   @clock.set(left, now)
   if is_stopped { @whistle(now) }
+}
+
+// Of the stoppages that share the clock's time, the present one is the last that has a goal or a
+// penalty, or else just the last. This is whether an entry is at that one or after it.
+spec fn Game.is_since_last_stoppage(self, entry: Entry, shown: Reading) -> Bool {
+  has_more_than_whistles = any it in @entries { it.time == shown and it.event != :whistle }
+  entry.time.is_after(shown)
+    or (entry.time == shown and not any later in @entries {
+      later.time == shown
+        and later.rank > entry.rank
+        and (later.event != :whistle or not has_more_than_whistles)
+    })
 }
 
 // Whether separate stoppages are still separate and in their order, and each is still together.

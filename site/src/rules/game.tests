@@ -233,3 +233,32 @@ test "in an earlier save, entries with one time are one stoppage" {
   game.correct_clock(20 * 60, false, 0)
   expect game.matched() == [4, 7]
 }
+
+type Left = Int where 1150 <= it <= 1160
+type Log = List<(Left, Event)> where it.size <= 8
+
+test "putting a stopped clock back and then ahead again moves only what it had to" (
+  log: Log,
+  overshoot: Left,
+) {
+  var game = Game()
+  for (left, event) in log { game.record(Reading { period: 1, left }, event) }
+  game.correct_clock(1150, false, 0)
+  game.correct_clock(overshoot, true, 0)
+  game.correct_clock(1140, true, 0)
+  calls = log.filter(((_, event)) => event != :whistle)
+  last = calls.map(((left, _)) => left).min() else return
+  expect game.entries.filter(it => it.event != :whistle).map(it => Int(it.time.left))
+    == calls.map(((left, _)) => if left == last and left <= overshoot {
+      1140
+    } else {
+      max(Int(left), overshoot)
+    })
+}
+
+test "of two bare whistles that a correction has brought together, only the later moves" {
+  var game = Game()
+  for left in [1170, 1169] { game.correct_clock(left, false, 0) }
+  for left in [1170, 1169] { game.correct_clock(left, true, 0) }
+  expect game.entries.map(it => it.time.text()) == ["1st 19:30", "1st 19:29"]
+}

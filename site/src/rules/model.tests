@@ -324,8 +324,13 @@ test "corrections change only the playing time between stoppages" (taps: Taps) {
       :correct(seconds) => {
         corrected = max(0, played + seconds)
         game.correct_clock(game.period_length() - corrected, true, 0)
-        for edit stoppage in stoppages {
-          if stoppage.0 >= min(played, corrected) { stoppage.0 = corrected }
+        last =
+          stoppages.find_last_where(((_, step)) => not events_of(step).all(it => it == :whistle))
+        for index in 0..stoppages.size {
+          at = stoppages[index].0
+          if at > corrected or (at == played and index >= (last else 0)) {
+            stoppages[index].0 = corrected
+          }
         }
 
         played = corrected
