@@ -85,7 +85,7 @@ against yours.
   is let out first. If the server needs another sub meanwhile, that's "sub 2 for #12".
 - **Corrections** stay within the period. Putting time back brings any later entries to the new
   time. A one-second nudge moves what was entered at the present whistle, and putting a stopped
-  clock further ahead asks whether it should.
+  clock further ahead asks whether it should. Of bare whistles that share a time, the last moves.
 - **Overtime** is offered after three periods if the game is tied. Where a penalty would leave a
   team below three, the other team adds a skater, until the first whistle after it's over.
 - **Undoing a whistle** lets the clock catch up as if it had never stopped. Undo's history ends at a
@@ -98,6 +98,9 @@ against yours.
   entry, or one whose time is changed by its pencil, joins the last stoppage at that time that has a
   goal or a penalty. In a game that was saved before this rule, entries with one clock time are one
   stoppage.
+- **Where stoppages share the clock's time,** only the last that has a goal or a penalty moves with
+  "The clock was behind" or "−1 s". Putting time back still brings along all that would be in the
+  future.
 - **If the clock ran by mistake between two entries,** correcting it doesn't make them one stoppage.
   Correct it, remove the second entry, and enter that again.
 - **A clock time needs minutes and seconds,** as in "0:15", "015" or "1500". One or two digits alone

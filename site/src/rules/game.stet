@@ -184,6 +184,7 @@ pub fn Game.remove(edit self, id: Int) {
 //
 // When a stopped clock is put ahead, either play went on without it, or it was behind when the
 // whistle went. In the second case, pass `moves_stoppage`, and that whistle's entries move too.
+// An earlier stoppage that has the same time stays where it is.
 pub fn Game.correct_clock(edit self, left: Seconds, moves_stoppage: Bool, now: Instant) {
   require left <= @period_length()
   spec was = old self
@@ -226,8 +227,8 @@ pub fn Game.correct_clock(edit self, left: Seconds, moves_stoppage: Bool, now: I
 
   (from, to) = (@reading(now), Reading { period: @period(), left })
   is_stopped = not @is_running(now)
-  carried_from: Reading? = if is_stopped and moves_stoppage and to.is_after(from) {
-    from
+  carried_from: (Reading, Int)? = if is_stopped and moves_stoppage and to.is_after(from) {
+    (from, @last_rank_at(from))
   } else {
     none
   }
@@ -267,7 +268,7 @@ spec fn keeps_stoppages(before: [Entry], after: [Entry], schedule: Schedule) -> 
 // Those that move are ranked after all that don't, and among themselves as they stood.
 fn moved_to(
   to: Reading,
-  carried_from: Reading?,
+  carried_from: (Reading, Int)?,
   entries: [Entry],
   schedule: Schedule,
 ) -> List<Entry> {
@@ -295,8 +296,19 @@ fn moved_to(
   })
 }
 
-fn has_to_move(entry: Entry, to: Reading, carried_from: Reading?) -> Bool {
-  entry.time.is_after(to) or (carried_from is some(from) and not from.is_after(entry.time))
+// `carried_from` has the time and the rank of the first stoppage that's to be carried along.
+fn has_to_move(entry: Entry, to: Reading, carried_from: (Reading, Int)?) -> Bool {
+  if entry.time.is_after(to) { return true }
+  (from, rank) = carried_from else return false
+  entry.time.is_after(from) or (entry.time == from and entry.rank >= rank)
+}
+
+// The rank of the last stoppage at this time that has a goal or a penalty, or else of the last.
+fn Game.last_rank_at(self, time: Reading) -> Int {
+  here = @entries.filter(entry => entry.time == time)
+  here.filter(entry => entry.event != :whistle).map(entry => entry.rank).max()
+    else here.map(entry => entry.rank).max()
+    else 0
 }
 
 pub fn Game.begin_next_period(edit self, now: Instant) {
