@@ -24,13 +24,10 @@ pub type PenaltyBox {
   claim respects_turns(@terms, @league)
   claim run_one_at_a_time(@terms) and none_runs_through_a_pause(@terms)
   claim @now >= 0 and history.was_always_fair(@terms, @league, @now)
-  // Only an ejection excuses anyone.
-  claim every term in @terms {
-    not term.is_excused()
-      or @ejected.has((term.side, term.player))
-      or @ejected.has((term.side, term.sitter))
+  claim sitters.are_right(@terms, @ejected)
+  claim every pub method except [stop_play] {
+    @ejected == old @ejected and sitters.are_unchanged(old @terms, @terms)
   }
-  claim every pub method except [eject] { @ejected == old @ejected }
   // No penalty is ever dropped or rewritten.
   claim every pub method { keeps_terms(old @terms, @terms) and @league == old @league }
 
@@ -117,6 +114,7 @@ pub fn PenaltyBox.play_toward(edit self, time: Int) {
   end_those_served(edit @terms, until)
   take_turns(edit @terms, @league, until)
   proof history.past_stays_fair(old @terms, @terms, @league, until)
+  proof sitters.stay_right(old @terms, @terms, @ejected)
   proof play_pays_off(old @terms, @terms, @league, old @now, until)
 }
 
@@ -139,9 +137,6 @@ fn end_those_served(edit terms: List<Term>, now: Int) {
   }
 }
 
-// `stop_play` comes next, and takes these players off their terms.
-pub fn PenaltyBox.eject(edit self, players: [Player]) { @ejected.extend(players) }
-
 // Takes the terms that were called at a stoppage, if any, and sets the teams up for the faceoff.
 // `skaters` is how many a side has in this period when nobody is penalized, and `ejected` has
 // those who were sent off at this stoppage.
@@ -162,12 +157,9 @@ pub fn PenaltyBox.stop_play(
     is_same_or_switched(Term { ..term, departure: after.departure }, after, @now)
   }
 
-  // Nobody who's ejected is left sitting, and whoever sits for a skater can come back on.
-  claim every term in @terms {
-    not sitters.is_being_sat(term) or not @ejected.has((term.side, term.sitter))
-  }
-
-  claim sitters.can_all_come_back(@terms)
+  claim @ejected == was.ejected + ejected
+  claim sitters.leave_fairly(was.terms, @terms, @ejected, @now)
+  claim if called.is_empty() and ejected.is_empty() { sitters.are_unchanged(was.terms, @terms) }
 
   // Each call is added once, with all of its time to serve.
   claim has_same_charges(@terms[was.terms.size..], called)
@@ -199,8 +191,14 @@ pub fn PenaltyBox.stop_play(
     skaters == most_skaters and not @terms.any(term => term.costs_a_skater() and not term.is_over())
   queue = match_and_order(called, ejected, @league, is_five_on_five)
   admit(edit @terms, queue, @now)
+  spec admitted = @terms
+  prove respects_turns(@terms, @league) and run_one_at_a_time(@terms)
+  @ejected.extend(ejected)
   sitters.stand_down(edit @terms, @ejected, @now)
+  spec seated = @terms
   take_turns(edit @terms, @league, @now)
+  proof sitters.stay_right(seated, @terms, @ejected)
+  proof sitters.still_left_fairly(was.terms, admitted, seated, @terms, @ejected, @now)
   proof admitting_keeps_counts(@terms[was.terms.size..], queue)
   proof only_new_terms_run(@terms, was.terms.size)
   proof history.past_stays_fair(was.terms, @terms, @league, @now)
@@ -251,6 +249,10 @@ fn admit(edit terms: List<Term>, called: [Term], now: Int) {
       stage: :waiting,
       pauses: [],
     }
+  }
+
+  claim every term in terms[old terms.size..] {
+    term.has_its_sitter() or (term.has_a_sub() and term.departure?.at == now)
   }
 
   for term in called {
@@ -337,6 +339,7 @@ pub fn PenaltyBox.score(edit self, goal: Goal) -> Relief {
   :running(start) = @terms[index].stage else panic("only a running minor is chosen")
   @terms[index].stage = :ended_by_goal(start, @now)
   proof history.past_stays_fair(was.terms, @terms, @league, @now)
+  proof sitters.stay_right(was.terms, @terms, @ejected)
   :ended(index)
 }
 
@@ -371,6 +374,7 @@ pub fn PenaltyBox.wash_out(edit self, call_id: Int, call: Call) {
   })
 
   proof history.past_stays_fair(was.terms, @terms, @league, @now)
+  proof sitters.stay_right(was.terms, @terms, @ejected)
 }
 
 fn can_end_early(term: Term, side: Side) -> Bool {

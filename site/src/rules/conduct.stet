@@ -88,6 +88,7 @@ pub type Conduct {
   counts: Map<(Player, Ground), Int> = Map(),
   pub readonly ejections: Map<Player, Ejection> = Map(),
 }
+  claim every _, count in @counts { count >= 0 }
   claim every player: Player {
     @ejections.has(player)
       == any ground: Ground { is_enough(@count(player, ground), ground, @league) }
@@ -107,6 +108,10 @@ pub fn Conduct.book(edit self, calls: [(Int, Call)], place: (Int, Int)) -> List<
     every ground: Ground {
       @count(player, ground) == was.count(player, ground) + total(calls, player, ground)
     }
+  }
+
+  claim every (_, call) in calls {
+    if call.sanction == :game_misconduct { @ejections.has((call.side, call.player)) }
   }
 
   // Only a player's first ejection counts.

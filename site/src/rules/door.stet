@@ -1,5 +1,6 @@
 // Who sits in the box, and when each of them may leave. That isn't always when their time is up,
 // since a player may step into the play only if the team is owed a skater.
+import ./box
 import ./matching { Player }
 import ./penalty { Number, Side, Term }
 import ./sitters
@@ -31,10 +32,32 @@ pub spec fn Door.agrees_with(self, terms: [Term]) -> Bool {
     }
 }
 
+// Whether everyone who was in the box is still there, or has been let out or ejected.
+pub spec fn Door.keeps_track_of(self, was: Door, ejected: [Player]) -> Bool {
+  every seat in was.seats {
+    @accounts_for(seat, was.exits.size) or is_ejected(seat, ejected)
+  }
+}
+
 // Whether whoever had this seat is in the box, or has been let out since there were `exits` exits.
-pub spec fn Door.accounts_for(self, seat: Seat, exits: Int) -> Bool {
+spec fn Door.accounts_for(self, seat: Seat, exits: Int) -> Bool {
   (any it in @seats { it.has_sitter_of(seat) })
     or any index, exit in @exits { index >= exits and exit.seat.has_sitter_of(seat) }
+}
+
+// Nobody is lost over two steps, if nobody is lost in either.
+pub proof fn still_accounts_for(first: Door, second: Door, third: Door, ejected: [Player]) {
+  require first.exits.is_prefix_of(second.exits), second.exits.is_prefix_of(third.exits)
+  require second.keeps_track_of(first, ejected), third.keeps_track_of(second, ejected)
+  claim third.keeps_track_of(first, ejected)
+}
+
+pub spec fn Door.has_one_sitter_for(self, first: Int, second: Int) -> Bool {
+  any a in @seats {
+    any b in @seats {
+      a.has_sitter_of(b) and is_seated(first, [a]) and is_seated(second, [b])
+    }
+  }
 }
 
 spec fn is_seated(index: Int, seats: [Seat]) -> Bool {
@@ -60,7 +83,9 @@ spec fn has_served_by(seat: Seat, terms: [Term], time: Int) -> Bool {
 
 spec fn was_excused(exit: Exit, terms: [Term]) -> Bool {
   not exit.is_during_play and every index in exit.seat.terms {
-    index < terms.size and terms[index].is_excused() and terms[index].departure?.at == exit.at
+    index < terms.size
+      and ((terms[index].end() is some(end) and end <= exit.at)
+        or (terms[index].is_excused() and terms[index].departure?.at == exit.at))
   }
 }
 
@@ -93,6 +118,7 @@ pub fn Door.send_on(edit self, side: Side, gained: Int, terms: [Term], now: Int)
   claim @has_sent_on(was, side, gained, terms)
   claim @exit_count(side.other()) == was.exit_count(side.other())
   claim every seat in @seats { was.seats.has(seat) }
+  claim every seat in was.seats { @accounts_for(seat, was.exits.size) }
   claim every exit in @exits[was.exits.size..] { was.seats.has(exit.seat) }
   claim if was.agrees_with(terms) and ended_by(terms, now) { @agrees_with(terms) }
 
@@ -162,6 +188,7 @@ pub fn Door.open_at_whistle(edit self, terms: [Term], now: Int) {
       .filter(seat => has_served(seat, terms))
       .map(seat => Exit { seat, at: now, is_during_play: false })
   claim if (old self).agrees_with(terms) and ended_by(terms, now) { @agrees_with(terms) }
+  claim every seat in old @seats { @accounts_for(seat, old @exits.size) }
 
   for seat in @seats {
     if seat.finished_at(terms) is not none {
@@ -177,12 +204,10 @@ pub fn Door.open_at_whistle(edit self, terms: [Term], now: Int) {
 pub fn Door.take_seats(edit self, terms: [Term], ejected: [Player], now: Int) {
   spec was = old self
   proved require every term in terms { term.is_over() or not term.is_washed_out() }
-  proved require sitters.can_all_come_back(terms)
-  claim are_right_for(@seats, terms)
-  claim @exits
-    == was.exits + was.seats
-      .filter(seat => is_freed(seat, @seats, ejected))
-      .map(seat => Exit { seat, at: now, is_during_play: false })
+  proved require sitters.are_right(terms, ejected)
+  claim every seat in @seats { not is_ejected(seat, ejected) }
+  claim @has_seated(was, terms, ejected, now)
+  claim @keeps_track_of(was, ejected)
 
   seats = seats_for(terms)
   for seat in @seats {
@@ -193,8 +218,38 @@ pub fn Door.take_seats(edit self, terms: [Term], ejected: [Player], now: Int) {
 }
 
 fn is_freed(seat: Seat, seats: [Seat], ejected: [Player]) -> Bool {
-  is_ejected = seat.sitter is :player(number) and ejected.has((seat.side, number))
-  not is_ejected and not seats.any(it => it.has_sitter_of(seat))
+  not is_ejected(seat, ejected) and not seats.any(it => it.has_sitter_of(seat))
+}
+
+fn is_ejected(seat: Seat, ejected: [Player]) -> Bool {
+  seat.sitter is :player(number) and ejected.has((seat.side, number))
+}
+
+pub spec fn Door.has_seated(self, was: Door, terms: [Term], ejected: [Player], now: Int) -> Bool {
+  are_right_for(@seats, terms) and was.exits.is_prefix_of(@exits) and every index, exit in @exits {
+    index < was.exits.size
+      or (was.seats.has(exit.seat)
+        and is_freed(exit.seat, @seats, ejected)
+        and exit.at == now
+        and not exit.is_during_play)
+  }
+}
+
+// Whoever a stoppage's calls leave with no seat had only time that they've excused.
+pub proof fn still_agrees(
+  was: Door,
+  door: Door,
+  before: [Term],
+  terms: [Term],
+  ejected: [Player],
+  now: Int,
+) {
+  require was.agrees_with(before)
+  require box.keeps_terms(before, terms), sitters.leave_fairly(before, terms, ejected, now)
+  require every index, term in before { terms[index].is_over() == term.is_over() }
+  require ended_by(before, now)
+  require door.has_seated(was, terms, ejected, now)
+  claim door.agrees_with(terms)
 }
 
 // Whether someone is seated for each term that's still to serve, and nobody has two seats.
@@ -215,7 +270,9 @@ fn seats_for(terms: [Term]) -> List<Seat> {
 
   var seats = List<Seat>()
   for index, term in terms {
-    invariant every seat in seats { suits(seat, terms) and is_serving(seat, terms) }
+    invariant every seat in seats {
+      seat.terms.size > 0 and suits(seat, terms) and is_serving(seat, terms)
+    }
 
     if not term.needs_a_seat() { continue }
     seat = Seat {
@@ -227,6 +284,7 @@ fn seats_for(terms: [Term]) -> List<Seat> {
     }
 
     if seats.find_where(it => it.has_sitter_of(seat)) is some(taken) {
+      prove terms[seats[taken].terms[0]].costs_a_skater() == term.costs_a_skater()
       seats[taken].terms.push(index)
     } else {
       seats.push(seat)

@@ -305,6 +305,12 @@ fn has_to_move(entry: Entry, to: Reading, carried_from: (Reading, Int)?) -> Bool
 
 // The rank of the last stoppage at this time that has a goal or a penalty, or else of the last.
 fn Game.last_rank_at(self, time: Reading) -> Int {
+  claim every entry in @entries {
+    if entry.time == time {
+      (entry.rank >= result) == @is_since_last_stoppage(entry, time)
+    }
+  }
+
   here = @entries.filter(entry => entry.time == time)
   here.filter(entry => entry.event != :whistle).map(entry => entry.rank).max()
     else here.map(entry => entry.rank).max()

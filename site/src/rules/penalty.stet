@@ -129,7 +129,9 @@ pub spec fn Term.is_for(self, call: Call, league: League) -> Bool {
 
 // Until it's matched, every penalty but a misconduct leaves its team short.
 pub spec fn Term.is_newly_called(self) -> Bool {
-  @stage == :waiting and @effect == if @kind == :misconduct { :personal } else { :short_handed }
+  @stage == :waiting
+    and @has_its_sitter()
+    and @effect == if @kind == :misconduct { :personal } else { :short_handed }
 }
 
 // Whether the two are the same penalty, whatever has become of it.

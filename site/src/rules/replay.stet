@@ -6,6 +6,8 @@ import ./door { Door, Seat }
 import ./league { League, Skaters, most_skaters }
 import ./matching
 import ./penalty { Call, Side, Term, term_count }
+import ./sitters
+import ./turns
 
 // All that happened at one stop in play. Each goal and call comes with its entry's id, and `rank`
 // orders the stoppages that have one time.
@@ -60,6 +62,12 @@ fn Stoppage.terms(self, league: League) -> List<Term> {
 }
 
 fn Stoppage.game_misconducts(self) -> List<matching.Player> {
+  claim every player in result {
+    any (_, call) in @calls {
+      call.sanction == :game_misconduct and player == (call.side, call.player)
+    }
+  }
+
   found = @calls.filter(((_, call)) => call.sanction == :game_misconduct)
   found.map(((_, call)) => (call.side, call.player))
 }
@@ -95,14 +103,9 @@ pub type Replay {
     keeps_terms(old @box.terms, @box.terms) and @box.league == old @box.league
   }
   // Nobody just vanishes from the box.
-  claim every method { @loses_nobody(old @door) }
-
-// Whether everyone who was in the box is still there, or has been let out or ejected.
-spec fn Replay.loses_nobody(self, was: Door) -> Bool {
-  was.exits.is_prefix_of(@door.exits) and every seat in was.seats {
-    @door.accounts_for(seat, was.exits.size) or @has_ejected(seat)
+  claim every method {
+    (old @door.exits).is_prefix_of(@door.exits) and @door.keeps_track_of(old @door, @box.ejected)
   }
-}
 
 pub fn Replay.new(league: League) -> Replay {
   opening = Strength { from: 0, home: most_skaters, visitor: most_skaters }
@@ -116,6 +119,20 @@ pub fn Replay.strength(self) -> Strength {
 // Whether whoever sat in this seat has been ejected since.
 pub fn Replay.has_ejected(self, seat: Seat) -> Bool {
   seat.sitter is :player(number) and @conduct.ejections.has((seat.side, number))
+}
+
+// A penalty waits only as a third, behind its player's own, or behind another that whoever is in
+// the box for it is also in the box for.
+pub proof fn nobody_is_held_for_nothing(replay: Replay, index: Size) {
+  spec terms = replay.box.terms
+
+  require index < terms.size, terms[index].stage == :waiting
+
+  claim turns.has_no_clock(terms[index], terms, replay.box.league) or any other, ahead in terms {
+    other != index
+      and not ahead.is_over()
+      and (ahead.has_player_of(terms[index]) or replay.door.has_one_sitter_for(index, other))
+  }
 }
 
 pub fn Replay.play_until(edit self, time: Int) {
@@ -186,15 +203,26 @@ pub fn Replay.stop_at(edit self, stoppage: Stoppage) {
   claim every seat in @door.seats { door.is_serving(seat, @box.terms) }
 
   @play_until(stoppage.at)
+  spec played = @door
   var to_serve = stoppage
   score_goals(edit @box, edit @reliefs, edit to_serve.calls, stoppage.goals)
   spec scored = @box.terms
   @door.open_at_whistle(@box.terms, @box.now)
   sent_off = @conduct.book(stoppage.calls, (stoppage.at, stoppage.rank))
-  @box.eject(sent_off)
+  prove every (id, call) in to_serve.calls {
+    call.sanction != :game_misconduct or stoppage.calls.has((id, call))
+  }
+
+  prove every player in to_serve.game_misconducts() { @conduct.ejections.has(player) }
   take_calls(edit @box, to_serve, sent_off)
   proof box.same_are_ended(scored, @box.terms)
+  spec opened = @door
   @door.take_seats(@box.terms, @box.ejected, @box.now)
+  proof door.still_agrees(opened, @door, scored, @box.terms, @box.ejected, @box.now)
+  proof door.still_accounts_for(played, opened, @door, @box.ejected)
+  proof door.still_accounts_for(old @door, played, @door, @box.ejected)
+  prove every seat in played.seats { not (old self).has_ejected(seat) }
+  prove every exit in @door.exits[played.exits.size..] { played.seats.has(exit.seat) }
   note_strength(edit @strengths, @box)
 }
 
@@ -218,6 +246,10 @@ pub spec fn ends_one_a_goal(before: [Term], after: PenaltyBox, goals: [(Int, Goa
   }
 }
 
+spec fn keeps_sitters(before: PenaltyBox, after: PenaltyBox) -> Bool {
+  after.ejected == before.ejected and sitters.are_unchanged(before.terms, after.terms)
+}
+
 // Whatever is washed out is taken from `calls`.
 fn score_goals(
   edit penalties: PenaltyBox,
@@ -229,6 +261,7 @@ fn score_goals(
   proved require penalties.is_ready()
   claim penalties.now == was.now and penalties.league == was.league
   claim keeps_terms(was.terms, penalties.terms) and ends_one_a_goal(was.terms, penalties, goals)
+  claim keeps_sitters(was, penalties)
   claim loses_no_call(was.terms, old calls, penalties.terms, calls)
   claim every index, term in penalties.terms {
     index < was.terms.size
@@ -259,7 +292,7 @@ fn score_goal(edit penalties: PenaltyBox, edit calls: List<(Int, Call)>, goal: G
   spec was = old penalties
   proved require penalties.is_ready()
   claim penalties.now == was.now and penalties.league == was.league
-  claim keeps_terms(was.terms, penalties.terms)
+  claim keeps_terms(was.terms, penalties.terms) and keeps_sitters(was, penalties)
   claim loses_no_call(was.terms, old calls, penalties.terms, calls)
   claim (result is :ended(_)) == was.is_relieved_by(goal)
 
@@ -335,6 +368,7 @@ fn face_off(edit penalties: PenaltyBox) {
   spec was = old penalties
   claim penalties.now == was.now and penalties.league == was.league and penalties.is_ready()
   claim penalties.terms.size == was.terms.size and keeps_terms(was.terms, penalties.terms)
+  claim keeps_sitters(was, penalties)
   claim every id: Int { terms_for(penalties.terms, id) == terms_for(was.terms, id) }
   claim every side: Side {
     every time: Int {
@@ -365,6 +399,14 @@ fn take_calls(edit penalties: PenaltyBox, stoppage: Stoppage, sent_off: [matchin
   claim if stoppage.skaters == 5 { penalties.full_strength == 5 }
   claim adds_calls(was.terms, penalties, stoppage)
   claim every index, term in penalties.terms { index < was.terms.size or not term.is_washed_out() }
+  claim every index, term in was.terms { penalties.terms[index].is_over() == term.is_over() }
+  claim sitters.leave_fairly(was.terms, penalties.terms, penalties.ejected, was.now)
+  claim every player: matching.Player {
+    penalties.ejected.has(player)
+      == (was.ejected.has(player)
+        or sent_off.has(player)
+        or stoppage.game_misconducts().has(player))
+  }
 
   // A game misconduct bears on matching even if its player had been ejected before.
   ejected = stoppage.game_misconducts() + sent_off

@@ -1,8 +1,29 @@
 // Who sits for each term. The turns and the door both go by what's settled here.
 import ./matching { Player }
-import ./penalty { Departure, Term }
+import ./penalty { Departure, Side, Term }
+import ./turns { clocks_in_use, run_one_at_a_time }
 
-// Whether nobody who sits for time that costs a skater also has time to sit that doesn't.
+// Only an ejection excuses anyone, and it does excuse all that costs no skater. Nobody who's
+// ejected sits, and whoever sits for time that costs a skater has none to sit that doesn't.
+pub spec fn are_right(terms: [Term], ejected: [Player]) -> Bool {
+  opaque
+
+  are_excused_fairly(terms, ejected) and can_all_come_back(terms) and every term in terms {
+    if is_being_sat(term) {
+      not ejected.has((term.side, term.sitter))
+        and (term.costs_a_skater() or not ejected.has((term.side, term.player)))
+    }
+  }
+}
+
+pub spec fn are_excused_fairly(terms: [Term], ejected: [Player]) -> Bool {
+  every term in terms {
+    not term.is_excused()
+      or ejected.has((term.side, term.player))
+      or ejected.has((term.side, term.sitter))
+  }
+}
+
 pub spec fn can_all_come_back(terms: [Term]) -> Bool {
   every a in terms {
     every b in terms {
@@ -14,6 +35,58 @@ pub spec fn can_all_come_back(terms: [Term]) -> Bool {
 }
 
 pub spec fn is_being_sat(term: Term) -> Bool { term.has_its_sitter() and not term.is_over() }
+
+pub spec fn are_unchanged(before: [Term], after: [Term]) -> Bool {
+  before.size <= after.size
+    and every index, term in before { after[index].departure == term.departure }
+}
+
+// Whether a sub has taken over only from those who are ejected, or are still in the box for
+// another.
+pub spec fn leave_fairly(before: [Term], after: [Term], ejected: [Player], now: Int) -> Bool {
+  opaque
+
+  before.size <= after.size and every index, term in before {
+    if after[index].departure != term.departure {
+      after[index].departure?.at == now
+        and (not term.costs_a_skater()
+          or ejected.has((term.side, term.sitter))
+          or any other in after { is_being_sat(other) and other.has_sitter_of(term) })
+    }
+  }
+}
+
+// Time that's served, or cut short, is never a reason for a sitter to leave.
+pub proof fn stay_right(before: [Term], after: [Term], ejected: [Player]) {
+  require are_right(before, ejected), are_unchanged(before, after)
+  require every index, term in after {
+    if index < before.size {
+      term.continues(before[index])
+    } else {
+      term.is_over() and term.has_its_sitter()
+    }
+  }
+
+  claim are_right(after, ejected)
+}
+
+// Neither the calls that were admitted first, nor the turns that are taken afterwards, bear on it.
+pub proof fn still_left_fairly(
+  before: [Term],
+  admitted: [Term],
+  seated: [Term],
+  after: [Term],
+  ejected: [Player],
+  now: Int,
+) {
+  require before.is_prefix_of(admitted), leave_fairly(admitted, seated, ejected, now)
+  require after.size == seated.size, are_unchanged(seated, after)
+  require every index, term in seated {
+    after[index].has_sitter_of(term) and after[index].is_over() == term.is_over()
+  }
+
+  claim leave_fairly(before, after, ejected, now)
+}
 
 // Gives a newly called term its sitter. `called` has all of its stoppage's terms.
 pub fn with_sitter(take term: Term, called: [Term], earlier: [Term], now: Int) -> Term {
@@ -45,6 +118,11 @@ pub fn with_sitter(take term: Term, called: [Term], earlier: [Term], now: Int) -
 // Takes each sitter off the terms that they can't go on with. One new sub takes over all of those
 // that cost a skater.
 pub fn stand_down(edit terms: List<Term>, ejected: [Player], now: Int) {
+  proved require are_excused_fairly(terms, ejected)
+  claim are_right(terms, ejected) and leave_fairly(old terms, terms, ejected, now)
+  claim if are_right(old terms, ejected) { terms == old terms }
+  claim if run_one_at_a_time(old terms) { run_one_at_a_time(terms) }
+  claim every side: Side { clocks_in_use(terms, side) == clocks_in_use(old terms, side) }
   claim terms.size == old terms.size
   claim every index, term in old terms {
     terms[index]

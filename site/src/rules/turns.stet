@@ -72,7 +72,7 @@ pub spec fn is_behind_own(terms: [Term], index: Int) -> Bool {
   any first in 0..terms.size { is_ahead(terms, first, index) and not terms[first].is_over() }
 }
 
-spec fn has_no_clock(term: Term, terms: [Term], league: League) -> Bool {
+pub spec fn has_no_clock(term: Term, terms: [Term], league: League) -> Bool {
   league.third_waits and term.costs_a_skater() and clocks_in_use(terms, term.side) >= 2
 }
 
