@@ -374,7 +374,6 @@ pub fn PenaltyBox.wash_out(edit self, call_id: Int, call: Call) {
   })
 
   proof history.past_stays_fair(was.terms, @terms, @league, @now)
-  proof sitters.stay_right(was.terms, @terms, @ejected)
 }
 
 fn can_end_early(term: Term, side: Side) -> Bool {

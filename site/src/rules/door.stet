@@ -5,6 +5,8 @@ import ./matching { Player }
 import ./penalty { Number, Side, Term }
 import ./sitters
 
+part proofs/door
+
 // A teammate serves the time that costs a skater, for a player who can't come back after it.
 pub type Sitter = player(Number) | teammate_of(Number)
 
@@ -45,13 +47,7 @@ spec fn Door.accounts_for(self, seat: Seat, exits: Int) -> Bool {
     or any index, exit in @exits { index >= exits and exit.seat.has_sitter_of(seat) }
 }
 
-// Nobody is lost over two steps, if nobody is lost in either.
-pub proof fn still_accounts_for(first: Door, second: Door, third: Door, ejected: [Player]) {
-  require first.exits.is_prefix_of(second.exits), second.exits.is_prefix_of(third.exits)
-  require second.keeps_track_of(first, ejected), third.keeps_track_of(second, ejected)
-  claim third.keeps_track_of(first, ejected)
-}
-
+// Whether one person is in the box for the terms at both of these positions.
 pub spec fn Door.has_one_sitter_for(self, first: Int, second: Int) -> Bool {
   any a in @seats {
     any b in @seats {
@@ -81,6 +77,7 @@ spec fn has_served_by(seat: Seat, terms: [Term], time: Int) -> Bool {
   }
 }
 
+// Whether this exit is at the stoppage that excused whatever its seat had left.
 spec fn was_excused(exit: Exit, terms: [Term]) -> Bool {
   not exit.is_during_play and every index in exit.seat.terms {
     index < terms.size
@@ -225,7 +222,8 @@ fn is_ejected(seat: Seat, ejected: [Player]) -> Bool {
   seat.sitter is :player(number) and ejected.has((seat.side, number))
 }
 
-pub spec fn Door.has_seated(self, was: Door, terms: [Term], ejected: [Player], now: Int) -> Bool {
+// Whether the seats are right, and only those whom that has freed have been let out since `was`.
+spec fn Door.has_seated(self, was: Door, terms: [Term], ejected: [Player], now: Int) -> Bool {
   are_right_for(@seats, terms) and was.exits.is_prefix_of(@exits) and every index, exit in @exits {
     index < was.exits.size
       or (was.seats.has(exit.seat)
@@ -233,23 +231,6 @@ pub spec fn Door.has_seated(self, was: Door, terms: [Term], ejected: [Player], n
         and exit.at == now
         and not exit.is_during_play)
   }
-}
-
-// Whoever a stoppage's calls leave with no seat had only time that they've excused.
-pub proof fn still_agrees(
-  was: Door,
-  door: Door,
-  before: [Term],
-  terms: [Term],
-  ejected: [Player],
-  now: Int,
-) {
-  require was.agrees_with(before)
-  require box.keeps_terms(before, terms), sitters.leave_fairly(before, terms, ejected, now)
-  require every index, term in before { terms[index].is_over() == term.is_over() }
-  require ended_by(before, now)
-  require door.has_seated(was, terms, ejected, now)
-  claim door.agrees_with(terms)
 }
 
 // Whether someone is seated for each term that's still to serve, and nobody has two seats.
@@ -270,6 +251,7 @@ fn seats_for(terms: [Term]) -> List<Seat> {
 
   var seats = List<Seat>()
   for index, term in terms {
+    // Each seat so far has only terms that are its sitter's to sit for.
     invariant every seat in seats {
       seat.terms.size > 0 and suits(seat, terms) and is_serving(seat, terms)
     }

@@ -74,7 +74,7 @@ pub type Stage =
 pub data Pause { from: Int, to: Int }
 
 // When a term's sitter stopped sitting for it. A sub takes over one that costs a skater, and any
-// other is excused. The subs who are in the box for one sitter are numbered from 1.
+// other is excused. `sub` numbers the subs who are in the box for one sitter, from 1.
 pub data Departure { at: Int, sub: Int }
 
 // One stretch of penalty time. A double minor is two of them, so that a goal ends only one.
@@ -88,8 +88,8 @@ pub data Term {
   effect: Effect,
   called_at: Int = 0,  // The box sets this.
   stage: Stage = :waiting,
-  pauses: List<Pause> = [],  // Only those that are over.
-  departure: Departure? = none,
+  pauses: List<Pause> = [],      // Only those that are over.
+  departure: Departure? = none,  // The box sets this.
 }
 
 pub fn Call.terms(self, call_id: Int, league: League) -> List<Term> {

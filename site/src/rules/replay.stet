@@ -209,9 +209,6 @@ pub fn Replay.stop_at(edit self, stoppage: Stoppage) {
   spec scored = @box.terms
   @door.open_at_whistle(@box.terms, @box.now)
   sent_off = @conduct.book(stoppage.calls, (stoppage.at, stoppage.rank))
-  prove every (id, call) in to_serve.calls {
-    call.sanction != :game_misconduct or stoppage.calls.has((id, call))
-  }
 
   prove every player in to_serve.game_misconducts() { @conduct.ejections.has(player) }
   take_calls(edit @box, to_serve, sent_off)
@@ -219,9 +216,7 @@ pub fn Replay.stop_at(edit self, stoppage: Stoppage) {
   spec opened = @door
   @door.take_seats(@box.terms, @box.ejected, @box.now)
   proof door.still_agrees(opened, @door, scored, @box.terms, @box.ejected, @box.now)
-  proof door.still_accounts_for(played, opened, @door, @box.ejected)
   proof door.still_accounts_for(old @door, played, @door, @box.ejected)
-  prove every seat in played.seats { not (old self).has_ejected(seat) }
   prove every exit in @door.exits[played.exits.size..] { played.seats.has(exit.seat) }
   note_strength(edit @strengths, @box)
 }

@@ -3,6 +3,8 @@ import ./matching { Player }
 import ./penalty { Departure, Side, Term }
 import ./turns { clocks_in_use, run_one_at_a_time }
 
+part proofs/sitters
+
 // Only an ejection excuses anyone, and it does excuse all that costs no skater. Nobody who's
 // ejected sits, and whoever sits for time that costs a skater has none to sit that doesn't.
 pub spec fn are_right(terms: [Term], ejected: [Player]) -> Bool {
@@ -54,38 +56,6 @@ pub spec fn leave_fairly(before: [Term], after: [Term], ejected: [Player], now: 
           or any other in after { is_being_sat(other) and other.has_sitter_of(term) })
     }
   }
-}
-
-// Time that's served, or cut short, is never a reason for a sitter to leave.
-pub proof fn stay_right(before: [Term], after: [Term], ejected: [Player]) {
-  require are_right(before, ejected), are_unchanged(before, after)
-  require every index, term in after {
-    if index < before.size {
-      term.continues(before[index])
-    } else {
-      term.is_over() and term.has_its_sitter()
-    }
-  }
-
-  claim are_right(after, ejected)
-}
-
-// Neither the calls that were admitted first, nor the turns that are taken afterwards, bear on it.
-pub proof fn still_left_fairly(
-  before: [Term],
-  admitted: [Term],
-  seated: [Term],
-  after: [Term],
-  ejected: [Player],
-  now: Int,
-) {
-  require before.is_prefix_of(admitted), leave_fairly(admitted, seated, ejected, now)
-  require after.size == seated.size, are_unchanged(seated, after)
-  require every index, term in seated {
-    after[index].has_sitter_of(term) and after[index].is_over() == term.is_over()
-  }
-
-  claim leave_fairly(before, after, ejected, now)
 }
 
 // Gives a newly called term its sitter. `called` has all of its stoppage's terms.

@@ -1,0 +1,26 @@
+// Lemmas that follow the door through a stoppage.
+part of door
+
+// Nobody is lost over two steps, if nobody is lost in either.
+pub proof fn still_accounts_for(first: Door, second: Door, third: Door, ejected: [Player]) {
+  require first.exits.is_prefix_of(second.exits), second.exits.is_prefix_of(third.exits)
+  require second.keeps_track_of(first, ejected), third.keeps_track_of(second, ejected)
+  claim third.keeps_track_of(first, ejected)
+}
+
+// Whoever a stoppage's calls leave with no seat had only time that they've excused.
+pub proof fn still_agrees(
+  was: Door,
+  door: Door,
+  before: [Term],
+  terms: [Term],
+  ejected: [Player],
+  now: Int,
+) {
+  require was.agrees_with(before)
+  require box.keeps_terms(before, terms), sitters.leave_fairly(before, terms, ejected, now)
+  require every index, term in before { terms[index].is_over() == term.is_over() }
+  require ended_by(before, now)
+  require door.has_seated(was, terms, ejected, now)
+  claim door.agrees_with(terms)
+}
