@@ -82,7 +82,8 @@ against yours.
   goalie too. An ejection adds no time to the totals.
 - **A sub who takes over from a server** takes all that costs a skater and that the server had to sit
   at that stoppage. The sub also stays for those players' back-to-back penalties, even if the server
-  is let out first. If the server needs another sub meanwhile, that's "sub 2 for #12".
+  is let out first. If the server needs another sub meanwhile, that's "sub 2 for #12". A server who's
+  given a misconduct starts it at once, since the sub has the rest of what they were sitting for.
 - **Corrections** stay within the period. Putting time back brings any later entries to the new
   time. A one-second nudge moves what was entered at the present whistle, and putting a stopped
   clock further ahead asks whether it should. Of bare whistles that share a time, the last moves.
@@ -130,11 +131,12 @@ against yours.
 - **The limits** are on Penalties, Stick infractions and Misconducts. Each is off, or from 1 to 9.
   They start off, in older saved games too.
 - **Counting** is by team and sweater, through the whole game. A minor, major, match penalty or
-  misconduct is one penalty and a double minor is two, even if cancelled, waiting or ended by a goal.
-  Bench minors, game misconducts and sitting for a teammate count for nobody. A minor, double minor,
-  major or match penalty is also one stick infraction if it's for Butt-ending, Cross-checking,
-  High-sticking, Slashing or Spearing. Capitals, spaces and hyphens are ignored, there and in the
-  form's list, and the sheet keeps what was typed. Other spellings, such as "High stick", don't count.
+  misconduct is one penalty and a double minor is two, even if cancelled, waiting or ended by a
+  goal. Bench minors, game misconducts and sitting for a teammate count for nobody. A minor, double
+  minor, major or match penalty is also one stick infraction if it's for Butt-ending,
+  Cross-checking, High-sticking, Slashing or Spearing. Capitals, spaces and hyphens are ignored,
+  there and in the form's list, and the sheet keeps what was typed. Other spellings, such as "High
+  stick", don't count.
 - **Ejection** comes at the stoppage where a player reaches a limit, in the order of play. For the
   box, subs and matching it's like a game misconduct there. Only the first counts. Within a stoppage
   the reason is the first of: match penalty, game misconduct, penalties, stick infractions and
@@ -158,7 +160,7 @@ against yours.
   nobody is let out.
 - **Time that a server isn't sitting** neither delays their own penalty nor puts a sub in their
   place. That's an excused penalty, the cancelled half of a double minor, or one that a sub has. A
-  Note says "#12 sat" unless #12 was excused or replaced before any of that penalty had run.
+  Note says "#12 sat" only if #12 sits for some of that penalty.
 - **A second game misconduct** still bears on the matching at its stoppage, as it did before there
   were limits. A match penalty or a limit does so only if it's the player's first ejection.
 - **A server is refused** by the game as it would be with that penalty. So one who's ejected at the
@@ -187,13 +189,46 @@ against yours.
 - **On a phone** of 390 by 800, "Let out" and "Add penalty" show whole without scrolling, even with
   a warning.
 
+## Limits, and what to do about them
+
+All but the last of these came up in a review, and the owner chose to leave them.
+
+- **The first of a player's back-to-back penalties decides who sits.** Served by on a later one is
+  ignored, so name the teammate on the first, by its pencil if need be.
+- **Served by on a game misconduct** names nobody. Put it on the penalty that has time to serve.
+- **Served by takes a teammate who's already in the box,** and if they're sitting for a skater, the
+  new penalty waits behind that. Check the number, and mend a slip with the pencil.
+- **When only some of a player's minors are cancelled,** a teammate sits for whichever they're named
+  on, even a cancelled one. Name them only on one whose Note doesn't say "matching". The cancelled
+  half of a double minor is always the player's, so enter a goalie's as two minors, with a teammate
+  for each and the infraction on just one.
+- **A nudge at the top of a period** parts what was entered there from the last buzzer's stoppage,
+  and nudging back doesn't join them. Use Undo, or change the entry's time to 0:00 with its pencil.
+- **Correcting a stopped clock counts as a whistle,** so it can say "Let out". If play is on, start
+  the clock first, and then correct it.
+- **A whistle clears a "Let out"** from a second or two before. The sheet has the penalty's End, so
+  look there if someone is sitting whom the box doesn't show.
+- **After a reload** with the clock running, Beep is silent until the next faceoff, and a release
+  that fell while the page was closed gets no warning. Compare who's sitting with the box.
+- **A save that can't be read** is written over by the next tap, and one with an impossible time is
+  taken as it is. Print the sheet or download its penalties at each intermission.
+- **An ended game still takes a goal,** and the screen stays awake. Undo a stray tap, and close the
+  tab when you're done.
+- **A goal that ends a bench minor** names its server, as in "Ends #12's minor". The penalty's own
+  row says "Bench".
+- **A team's total counts rows,** so a double minor or a game misconduct is one penalty there.
+  Players has the counts that the limits go by.
+- **A change that means someone never sat** takes them out of the box with no "Let out". Removing
+  their penalty does that, and so does a late ejection at its own stoppage. Send them back yourself
+  at a whistle.
+
 ## What's proved
 
 The rules are in site/src/rules, and the sheet is site/src/sheet.stet. Three things are only tested,
 and they bear on all that follows:
 
-- **Who sits for a penalty:** the player, the teammate in Served by, or a sub. Where a rule below
-  speaks of who's sitting, it takes the page's choice as right. REVIEWS.md has cases where it isn't.
+- **Who's first picked to sit for a penalty:** the player, the teammate in Served by, or a sub. Where
+  a rule below speaks of who's sitting, it means whoever the page has in the box for it.
 - **What the panel shows,** including "Out at", "Next out", "Let out" and the overdue warning. The
   proofs are about the times and the box that those are worked out from.
 - **That the page always reaches an answer,** and doesn't stop with an error.
@@ -207,20 +242,20 @@ and they bear on all that follows:
 - A penalty that costs a skater never pauses. Any other that's under way is paused just while its
   player has one to finish that does.
 - Only a minor that wasn't matched is ever cut short or washed out. Each has a goal of its own, which
-  the other team scored in that second, and not on a penalty shot. So no goal counts for two.
-- Only a delayed minor or bench minor is ever washed out, by a goal at its own stoppage, and only
-  where goals end minors. It starts and ends as it's called, and costs no skater. Nobody sits for it,
-  or comes out of the box for it.
+  the other team scored in that second, and not on a penalty shot. So no goal counts for two, or for
+  both halves of a double minor.
+- Only a delayed minor, bench minor or half of a double minor is ever washed out, by a goal at its
+  own stoppage, and only where goals end minors. It starts and ends as it's called, and costs no
+  skater. Nobody sits for it, or comes out of the box for it.
 - Each team has from three to five skaters. Until there's an overtime, it's one short of five for
   each running penalty that costs a skater, up to two.
 - No player ever has two penalties running that cost a skater. Where a third penalty waits its turn,
   no team has more than two.
-- A penalty waits only as a third, or behind another that has the same player or the same server.
-  That other may be an excused one, which nobody is sitting for. None waits for ever.
+- A penalty waits only as a third, behind its player's own, or behind another that the same person
+  is in the box for. None waits for ever.
 - Every penalty that isn't over has someone in its team's box, unless an ejection excuses it. None
   that costs a skater is excused.
-- Nobody is let out until all that they're sitting for is over. It isn't proved that everyone who
-  sits is let out in the end.
+- Nobody is let out until all that they're sitting for is over, or is excused at that stoppage.
 - Each player's counts are those of their own penalties so far, in whatever order they were entered.
   They're ejected just if a count has reached its limit, or they have a match penalty or a game
   misconduct. Which words name a stick infraction is only tested.
@@ -236,9 +271,13 @@ and they bear on all that follows:
 - Every penalty whose turn has come is running before a goal is judged, even after another goal in
   the same second.
 - A goal that ends no running minor does wash out a delayed one, if its stoppage has one that it may.
-  The other calls there stand. That it takes the one that was entered first is only tested.
-- Taking a stoppage's calls can start, pause or resume an earlier penalty, and changes it in no other
-  way.
+  The other calls there stand, and a double minor leaves one ordinary minor. That it takes the one
+  that was entered first is only tested.
+- Taking a stoppage's calls can start, pause, resume or excuse an earlier penalty, or hand it to a
+  sub, and changes it in no other way. A sub takes over one of those only from someone who's ejected,
+  or who stays in the box for another.
+- Nobody just vanishes from the box. After any stoppage or stretch of play, whoever was there still
+  is, or has been let out or ejected.
 - A stoppage's calls match as the league says, apart from any that's washed out. Where they cancel,
   each team is left with just the minors and majors that it took more of than the other.
 - One minor each is 4 on 4 only under that setting, and at five a side with nobody short or about to
@@ -255,7 +294,8 @@ and they bear on all that follows:
 - After a correction the clock shows the time that was asked for. The box is at that time, and all
   of the above holds of the corrected game.
 - A correction moves an entry to the new time in just two cases: it would otherwise be in the future,
-  or it's at the present whistle and the timekeeper asked for that.
+  or it's at or after the present whistle and the timekeeper asked for that. Of the stoppages that
+  share the clock's time, the present one is the last with a goal or a penalty, or else the last.
 - A correction never joins two stoppages. It never splits one, or swaps two, except perhaps where a
   buzzer meets the top of the next period.
 - A game's stoppages are played in order, and each has only its own calls.
@@ -274,8 +314,8 @@ and they bear on all that follows:
   text is only tested.
 - A time that hasn't come yet is the forecast's, marked "due". So is a start at the buzzer, until the
   next period is set up. Once the game is over, "Never" or "End of game" replaces it.
-- A washed-out minor's Start and End are both the time of the goal that's credited with it. That it's
-  the right goal is only tested.
+- A washed-out minor's Start and End are both the time of the goal that's credited with it. For a
+  double minor only the Start is. That it's the right goal is only tested.
 
 ## What's checked as it runs
 
@@ -297,14 +337,16 @@ and they bear on all that follows:
   with a count by hand, and with the same game with its limits off and game misconducts written in.
 - That a washed-out minor changes nothing else in the box, and that a delayed call is otherwise like
   any other. Random games are compared with the same game with no delayed call, and with those minors
-  left out.
+  left out, or a minor in place of a double.
 - Which penalty is named as the one that ejects, who's one short, and the announcements of ejections
   and wash-outs.
 - The order of the penalties at one stoppage, who sits for whom, and who's shown as next.
 - The sheet's order, its other columns and notes, its goals, totals and Players, and the download.
-- That everyone who leaves the box is announced, and nobody who's still in it, on random taps. Those
-  games have no named server and no ejection. Other tests check that "Let out" and the overdue
-  warning leave out an ejected player.
+- That a sub comes in for a new penalty only when needed, and that a Note says "#12 sat" only if #12
+  did. Random games with servers and ejections are watched at each second.
+- That everyone who leaves the box is announced, and nobody who's still in it or is ejected, in those
+  games. Random taps check the overdue warning too, but with no server or ejection, so those have
+  tests of their own. Each form is tried with a release in play, at a whistle and at a buzzer.
 - The forms, with their warnings, refusals and fit on a phone, and undo, saving and two tabs at once.
 - What the page passes to the rules, and what it shows. Page tests read back the clock, the boxes,
   the rink, the timeline and the sheet.

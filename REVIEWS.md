@@ -1,5 +1,8 @@
 # Reviews
 
+Bugs 1, 2, 4, 5 and 6 below are fixed, and the owner has answered the questions. What was left as it
+is, including bug 3, is under "Limits" in README.md.
+
 ## 2027-01-08, after wash-outs
 
 I tried wash-outs against a running minor, a major, a minor that runs out in that second and a
