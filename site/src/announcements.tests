@@ -1,6 +1,7 @@
 import test_tabs { BrowserTab, css, open_tab, wait }
 import ./timekeeper {
-  announcements, call_penalty, pick_from_menu, play, set_clock, set_limit, start_new_game,
+  announcements, call_penalty, change_setting, fill_in_penalty, pick_from_menu, play, set_clock,
+  start_new_game,
 }
 
 with test_tabs
@@ -53,7 +54,7 @@ test "a setting or a removal announces just those whom it ejects or takes back" 
   call_penalty(tab, "Visitors", 4)
   call_penalty(tab, "Visitors", 9)
   play(tab, 10s)
-  set_limit(tab, "Penalties", "1")
+  change_setting(tab, "Penalties", "1")
   expect announcements(tab)
     == "Visitors #4 is ejected: 1 penalty | Visitors #9 is ejected: 1 penalty"
   play(tab, 10s)
@@ -83,9 +84,7 @@ test "a new game takes nothing back, even when it's undone and redone" {
 
 test "two tabs announce each other's ejections, until either starts the clock" {
   (first, second) = (open_tab("/"), open_tab("/"))
-  first.click("Penalty to Visitors")
-  first.type("Player", "9")
-  first.click(css("input[value=game_misconduct]"))
+  fill_in_penalty(first, "Visitors", 9, "game_misconduct")
   call_penalty(second, "Home", 4, "match_penalty")
   first.click("Add penalty")
   for tab in [first, second] {

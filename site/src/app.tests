@@ -1,5 +1,5 @@
 import test_tabs { BrowserTab, css, open_blank_tab, open_tab }
-import ./timekeeper { call_penalty, set_clock, set_limit }
+import ./timekeeper { call_penalty, change_setting, fill_in_penalty, set_clock, shows_whole }
 
 with test_tabs
 
@@ -18,7 +18,7 @@ test "on a phone, ejections fit, and don't push a release off the first screen" 
   set_time_limit(120s)
   tab = open_tab("/")
   tab.resize(360, 640)
-  set_limit(tab, "Stick infractions", "2")
+  change_setting(tab, "Stick infractions", "2")
   tab.click("Try a sample game")
   tab.click("Goal for Wadena")
   for player in [31, 32, 33] { call_penalty(tab, "Foam Lake", player, "game_misconduct") }
@@ -38,30 +38,20 @@ fn open_on_a_phone() -> BrowserTab {
   tab
 }
 
-fn bottom_of(tab: BrowserTab, selector: Str) -> F64 {
-  found = tab.bounding_box(css(selector))
-  found.y + found.height
-}
-
 test "on a phone, the whole Penalty form shows with its warning" {
   set_time_limit(120s)
   tab = open_on_a_phone()
-  set_limit(tab, "Penalties", "3")
+  change_setting(tab, "Penalties", "3")
   for left in ["17:00", "14:00"] {
     call_penalty(tab, "Home", 4)
     set_clock(tab, left)
   }
 
   tab.click("Goal for Visitors")
-  tab.click("Penalty to Home")
-  tab.type("Player", "4")
-  tab.type("Infraction", "slash")
+  fill_in_penalty(tab, "Home", 4, is_delayed: true, infraction: "slash")
   tab.click("Slashing")
-  tab.click("Delayed call")
   expect tab.is_visible("This ejects Home #4 (1st 14:00, 3 penalties).")
-  expect tab.bounding_box(css("dialog header")).y > tab.bounding_box(css("dialog")).y
-  expect bottom_of(tab, "dialog select") < tab.bounding_box(css("dialog footer")).y
-  expect bottom_of(tab, "dialog footer .primary") < min(800.0, bottom_of(tab, "dialog"))
+  for part in ["header", "select", "footer .primary"] { expect shows_whole(tab, "dialog {part}") }
 }
 
 test "on a phone, a Penalty form that has to scroll still shows its buttons and a refusal" {
@@ -82,7 +72,7 @@ test "on a phone, a Penalty form that has to scroll still shows its buttons and 
   tab.click("Add penalty")
   tab.scroll_by(css("dialog"), 0, -1000)
   for part in ["dialog .warning", "dialog footer .danger", "dialog footer .primary"] {
-    expect bottom_of(tab, part) < min(800.0, bottom_of(tab, "dialog"))
+    expect shows_whole(tab, part)
   }
 }
 

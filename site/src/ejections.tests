@@ -1,28 +1,17 @@
-// The owner's cases for limits, match penalties and ejections.
+// A player is ejected by a limit, a match penalty or a game misconduct. These check what the form,
+// the panel, the box and the sheet then say.
 import test_tabs { BrowserTab, css, open_tab }
 import ./timekeeper {
-  announcements, call_penalty, pick_from_menu, play, set_clock, set_limit, sheet_rows,
-  start_new_game, text_of, warnings,
+  announcements, call_penalty, change_setting, fill_in_penalty, notes, pick_from_menu, play,
+  releases, set_clock, sheet_rows, start_new_game, text_of,
 }
 
 with test_tabs
 
 fn with_limit(field: Str, limit: Str) -> BrowserTab {
   tab = open_tab("/")
-  set_limit(tab, field, limit)
+  change_setting(tab, field, limit)
   tab
-}
-
-// Fills in the form for a penalty to Home, and leaves it open.
-fn fill_in(tab: BrowserTab, sanction: Str, fields: [(Str, Str)]) {
-  tab.click("Penalty to Home")
-  tab.click(css("input[value={sanction}]"))
-  for (field, text) in fields { tab.type(field, text) }
-}
-
-fn add(tab: BrowserTab, sanction: Str, fields: [(Str, Str)]) {
-  fill_in(tab, sanction, fields)
-  tab.click("Add penalty")
 }
 
 fn minors_to_4(tab: BrowserTab, times: [Str]) {
@@ -36,14 +25,12 @@ fn strength(tab: BrowserTab) -> Text { text_of(tab, ".strength") }
 
 fn in_box(tab: BrowserTab, side: Str) -> Text { text_of(tab, ".{side} .who, .{side} .release") }
 
-fn notes(tab: BrowserTab) -> List<Text> { tab.texts(css(".penalties tbody tr > :nth-child(8)")) }
-
 test "a third minor ejects, and a sub serves it" {
   tab = with_limit("Penalties", "3")
   minors_to_4(tab, ["20:00", "17:00"])
   expect text_of(tab, ".home .one-short li") == "#4 2 of 3 penalties"
   set_clock(tab, "14:00")
-  fill_in(tab, "minor", [("Player", "4")])
+  fill_in_penalty(tab, "Home", 4)
   expect tab.is_visible("This ejects Home #4 (1st 14:00, 3 penalties).")
   tab.click("Add penalty")
   expect announcements(tab) == "Home #4 is ejected: 3 penalties"
@@ -65,7 +52,7 @@ test "a third minor ejects, and a sub serves it" {
 test "a missed penalty, a pencil, an undo and a correction each work the ejection out afresh" {
   tab = with_limit("Penalties", "3")
   minors_to_4(tab, ["20:00", "14:00"])
-  add(tab, "minor", [("Player", "4"), ("Clock", "17:00")])
+  call_penalty(tab, "Home", 4, at: "17:00")
   expect announcements(tab) == "Home #4 is ejected: 3 penalties"
   expect notes(tab) == ["Served", "Served", "Running, Ejected: 3 penalties"]
   expect in_box(tab, "home") == "sub for #4 | Out at 12:00"
@@ -93,7 +80,7 @@ test "matching cancels the minor that ejects" {
   expect strength(tab) == "4 on 5" and in_box(tab, "home") == "#7 | Out at 13:00"
   expect in_box(tab, "visitor") == "#9 | Out at the first whistle after 13:00"
   expect notes(tab)[2] == "Excused, matching, Ejected: 3 penalties"
-  set_limit(tab, "Penalties", "Off")
+  change_setting(tab, "Penalties", "Off")
   expect announcements(tab) == "Home #4 is no longer ejected"
   expect in_box(tab, "home") == "#4 | Out at 13:00 | #7 | Out at the first whistle after 13:00"
 }
@@ -107,7 +94,7 @@ test "stick infractions are counted across periods" {
     ("2:30", "minor", "Tripping"),
   ] {
     set_clock(tab, left)
-    add(tab, sanction, [("Player", "4"), ("Infraction", infraction)])
+    call_penalty(tab, "Home", 4, sanction, infraction: infraction)
   }
 
   expect sheet_rows(tab, "players") == ["Home | #4 | 5 | 2 | 1 | 18:00"]
@@ -115,19 +102,19 @@ test "stick infractions are counted across periods" {
   set_clock(tab, "0")
   tab.click("Set up 2nd period")
   set_clock(tab, "19:00")
-  add(tab, "minor", [("Player", "4"), ("Infraction", "Butt-ending")])
+  call_penalty(tab, "Home", 4, infraction: "Butt-ending")
   expect announcements(tab) == "Home #4 is ejected: 3 stick infractions"
   expect in_box(tab, "home") == "sub for #4 | Out at 17:00"
 }
 
 test "a stick infraction counts without its hyphen, and the sheet keeps what was typed" {
   tab = with_limit("Stick infractions", "2")
-  fill_in(tab, "minor", [("Player", "4"), ("Infraction", "high st")])
+  fill_in_penalty(tab, "Home", 4, infraction: "high st")
   expect text_of(tab, "[role=option]") == "High-sticking"
   tab.type("Infraction", "High sticking")
   tab.press("enter")
   set_clock(tab, "17:00")
-  fill_in(tab, "minor", [("Player", "4"), ("Infraction", "crosschecking")])
+  fill_in_penalty(tab, "Home", 4, infraction: "crosschecking")
   expect tab.is_visible("This ejects Home #4 (1st 17:00, 2 stick infractions).")
   tab.click("Add penalty")
   expect announcements(tab) == "Home #4 is ejected: 2 stick infractions"
@@ -138,9 +125,9 @@ test "a stick infraction counts without its hyphen, and the sheet keeps what was
 
 test "a bench minor, sitting for a teammate and an opponent's penalty don't count" {
   tab = with_limit("Penalties", "2")
-  add(tab, "bench_minor", [("Served by", "4")])
+  call_penalty(tab, "Home", 4, "bench_minor")
   set_clock(tab, "17:00")
-  add(tab, "minor", [("Player", "30"), ("Served by", "4")])
+  call_penalty(tab, "Home", 30, served_by: 4)
   minors_to_4(tab, ["14:00"])
   call_penalty(tab, "Visitors", 4)
   expect text_of(tab, ".announcement, .ejected") == "" and strength(tab) == "5 on 5"
@@ -161,13 +148,13 @@ test "a player who's ejected for misconducts is excused, can't serve, and can st
   expect notes(tab) == ["Excused", "Excused, Ejected: 2 misconducts"]
   set_clock(tab, "18:00")
   refusal = "Home #4 is ejected (1st 19:00, 2 misconducts), so can't serve this."
-  add(tab, "minor", [("Player", "30"), ("Served by", "4")])
+  call_penalty(tab, "Home", 30, served_by: 4)
   expect tab.is_visible(refusal)
   tab.click("Cancel")
-  add(tab, "bench_minor", [("Served by", "4")])
+  call_penalty(tab, "Home", 4, "bench_minor")
   expect tab.is_visible(refusal)
   tab.click("Cancel")
-  fill_in(tab, "minor", [("Player", "4")])
+  fill_in_penalty(tab, "Home", 4)
   expect tab.is_visible("Home #4 is already ejected (1st 19:00, 2 misconducts).")
   tab.click("Add penalty")
   expect in_box(tab, "home") == "sub for #4 | Out at 16:00"
@@ -206,7 +193,7 @@ test "a player who's ejected at the goal that ends their minor isn't let out" {
   expect text_of(tab, ".leaving") == "Let out Home #4"
   call_penalty(tab, "Home", 4, "game_misconduct")
   expect announcements(tab) == "Home #4 is ejected: game misconduct"
-  expect text_of(tab, ".leaving") + warnings(tab) == ""
+  expect releases(tab) == ""
 }
 
 // Three minors with the limits off, and play on to 11:00.
@@ -222,7 +209,7 @@ fn with_three_minors() -> BrowserTab {
 test "a limit that's saved after a game is for the next one" {
   tab = with_three_minors()
   pick_from_menu(tab, "End the game now")
-  set_limit(tab, "Penalties", "3")
+  change_setting(tab, "Penalties", "3")
   expect notes(tab) == ["Served", "Served", "Served"] and announcements(tab) == ""
   expect sheet_rows(tab, "players") == ["Home | #4 | 3 | 0 | 0 | 6:00"]
   start_new_game(tab)
@@ -233,7 +220,7 @@ test "a limit that's saved after a game is for the next one" {
 
 test "a limit that's saved during a game applies to all of it" {
   tab = with_three_minors()
-  set_limit(tab, "Penalties", "3")
+  change_setting(tab, "Penalties", "3")
   pick_from_menu(tab, "End the game now")
   expect sheet_rows(tab, "players") == ["Home | #4 | 3 | 0 | 0 | 6:00 | 1st 14:00, 3 penalties"]
 }

@@ -1,6 +1,6 @@
 // The timekeeper is told of everyone who's let out.
 import test_tabs { BrowserTab, css, open_tab, wait }
-import ./timekeeper { call_penalty, pick_from_menu, set_clock, text_of }
+import ./timekeeper { call_penalty, pick_from_menu, set_clock, shows_whole, text_of }
 
 with test_tabs
 
@@ -13,18 +13,6 @@ fn with_a_misconduct_served() -> BrowserTab {
   tab.click("Start clock")
   wait(30.2s)
   tab
-}
-
-// Whether all of this is in the window and the form, and none of it is under the form's buttons.
-fn shows_whole(tab: BrowserTab, selector: Str) -> Bool {
-  (part, form) = (tab.bounding_box(css(selector)), tab.bounding_box(css("dialog")))
-  bottom = if selector.contains("footer") {
-    form.y + form.height
-  } else {
-    min(form.y + form.height, tab.bounding_box(css("dialog footer")).y)
-  }
-
-  part.y >= max(0.0, form.y) and part.y + part.height <= min(800.0, bottom)
 }
 
 test "the Penalty form says who to let out at the whistle that opened it" {

@@ -2,7 +2,9 @@ import test_tabs { BrowserTab, css, open_tab, role, wait }
 import ./rules/game { Game }
 import ./rules/league { League }
 import ./rules/samples { home }
-import ./timekeeper { call_penalty, open_saved, play, set_clock, text_of, warnings }
+import ./timekeeper {
+  call_penalty, change_setting, open_saved, play, releases, set_clock, text_of, warnings,
+}
 
 with test_tabs
 
@@ -72,7 +74,7 @@ test "a player who's ejected isn't overdue" {
   tab = with_a_second_to_serve()
   if each(true, false) { play(tab, 1s) } else { set_clock(tab, "8:01") }
   call_penalty(tab, "Home", 4, "game_misconduct")
-  expect text_of(tab, ".leaving") + warnings(tab) == ""
+  expect releases(tab) == ""
 }
 
 test "a player who missed a whistle isn't sent into the play" {
@@ -117,11 +119,7 @@ fn take_step(tab: BrowserTab, step: Step) {
     :correct(left) => set_clock(tab, "0:{left.zero_pad(2)}")
     :undo => tab.press("ctrl+z")
     :redo => tab.press("ctrl+shift+z")
-    :set_minor(length) => {
-      tab.click("League settings")
-      tab.type(role(:field, "Minor"), "0:{length.zero_pad(2)}")
-      tab.click("Save")
-    }
+    :set_minor(length) => change_setting(tab, "Minor", "0:{length.zero_pad(2)}")
   }
 }
 
@@ -134,7 +132,7 @@ test "whoever leaves the box is announced, and nobody who's still in it is" (ste
   for step in steps {
     before = text_of(tab, ".who")
     take_step(tab, step)
-    announced = text_of(tab, ".leaving") + warnings(tab)
+    announced = releases(tab)
     for player in calls.map(call => "#{call.player}") {
       if text_of(tab, ".who").contains(player) {
         expect not announced.contains(player)

@@ -1,7 +1,8 @@
-// The owner's cases for a teammate who's named in Served by.
+// A teammate who's named in Served by sits in a player's place. These check when his own penalties
+// wait, when a sub takes over from him, and when he's let out.
 import test_tabs { BrowserTab, css, open_tab }
 import ./timekeeper {
-  announcements, call_penalty, pick_from_menu, play, set_clock, text_of, warnings,
+  announcements, board, call_penalty, notes, pick_from_menu, play, releases, set_clock, text_of,
 }
 
 with test_tabs
@@ -11,11 +12,6 @@ fn at_19_00() -> BrowserTab {
   set_clock(tab, "19:00")
   tab
 }
-
-// The strength, and then who's in either box and when they're out.
-fn board(tab: BrowserTab) -> Text { text_of(tab, ".strength, .who, .release") }
-
-fn notes(tab: BrowserTab) -> List<Text> { tab.texts(css(".penalties tbody tr > :nth-child(8)")) }
 
 // A row's Start and End, counting rows from 1.
 fn times(tab: BrowserTab, row: Int) -> Text {
@@ -104,8 +100,6 @@ fn sitting_for_the_goalie() -> BrowserTab {
   set_clock(tab, "18:00")
   tab
 }
-
-fn releases(tab: BrowserTab) -> Text { text_of(tab, ".leaving") + warnings(tab) }
 
 test "a teammate is let out when the penalty that he's sitting for is excused" {
   tab = sitting_for_the_goalie()

@@ -1,22 +1,12 @@
-// The owner's cases for delayed calls.
+// A goal during a delayed call can wash out the minor, or half of a double minor. These check when
+// it does, and what the panel, the box and the sheet then say.
 import test_tabs { BrowserTab, css, open_tab, wait }
 import ./timekeeper {
-  announcements, call_penalty, play, set_clock, set_limit, sheet_rows, text_of, warnings,
+  announcements, board, call_penalty, change_setting, fill_in_penalty, notes, play, releases,
+  set_clock, sheet_rows, text_of,
 }
 
 with test_tabs
-
-// Fills in the form for a delayed minor to Home, and leaves it open.
-fn fill_in(tab: BrowserTab, player: Int) {
-  tab.click("Penalty to Home")
-  tab.type("Player", "{player}")
-  tab.click("Delayed call")
-}
-
-fn call_delayed(tab: BrowserTab, player: Int) {
-  fill_in(tab, player)
-  tab.click("Add penalty")
-}
 
 fn at_19_30() -> BrowserTab {
   tab = open_tab("/")
@@ -27,19 +17,14 @@ fn at_19_30() -> BrowserTab {
 fn with_a_wash_out() -> BrowserTab {
   tab = at_19_30()
   tab.click("Goal for Visitors")
-  call_delayed(tab, 4)
+  call_penalty(tab, "Home", 4, is_delayed: true)
   tab
 }
-
-// The strength, and then who's in either box and when they're out.
-fn board(tab: BrowserTab) -> Text { text_of(tab, ".strength, .who, .release") }
-
-fn notes(tab: BrowserTab) -> List<Text> { tab.texts(css(".penalties tbody tr > :nth-child(8)")) }
 
 fn goal_effect(tab: BrowserTab) -> Text { text_of(tab, ".goals tbody tr > :nth-child(4)") }
 
 fn expect_washed_out(tab: BrowserTab, left: Str) {
-  expect board(tab) == "5 on 5" and text_of(tab, ".leaving") + warnings(tab) == ""
+  expect board(tab) == "5 on 5" and releases(tab) == ""
   expect text_of(tab, ".goal-news") == "Visitors goal. Washes out #4's minor. Change"
   expect sheet_rows(tab, "penalties")
     == ["Home | #4 | Minor | 2:00 | 1st {left} | 1st {left} | 1st {left} | Washed out by a goal"]
@@ -51,7 +36,7 @@ test "a goal washes out a delayed minor, whichever is tapped first" {
   tab = at_19_30()
   is_goal_first = each(true, false)
   if is_goal_first { tab.click("Goal for Visitors") }
-  call_delayed(tab, 4)
+  call_penalty(tab, "Home", 4, is_delayed: true)
   if not is_goal_first { tab.click("Goal for Visitors") }
   if each(false, true) { tab.reload() }
   expect_washed_out(tab, "19:30")
@@ -78,7 +63,7 @@ test "a removal, an undo and a pencil each work a wash-out out afresh" {
 
 test "a delayed minor with no goal is served, and a later goal ends it" {
   tab = at_19_30()
-  call_delayed(tab, 4)
+  call_penalty(tab, "Home", 4, is_delayed: true)
   expect board(tab) == "4 on 5 | #4 | Out at 17:30"
   play(tab, 30s)
   tab.click("Goal for Visitors")
@@ -90,7 +75,7 @@ test "a delayed minor with no goal is served, and a later goal ends it" {
 test "the penalized team's goal washes out nothing" {
   tab = at_19_30()
   tab.click("Goal for Home")
-  call_delayed(tab, 4)
+  call_penalty(tab, "Home", 4, is_delayed: true)
   expect board(tab) == "4 on 5 | #4 | Out at 17:30"
 }
 
@@ -112,15 +97,14 @@ test "nothing is washed out in a league where goals don't end minors" {
 
 test "a washed-out minor can eject, and no sub sits" {
   tab = open_tab("/")
-  set_limit(tab, "Penalties", "3")
+  change_setting(tab, "Penalties", "3")
   for left in ["17:00", "14:00"] {
     call_penalty(tab, "Home", 4)
     set_clock(tab, left)
   }
 
   tab.click("Goal for Visitors")
-  fill_in(tab, 4)
-  tab.type("Infraction", "slash")
+  fill_in_penalty(tab, "Home", 4, is_delayed: true, infraction: "slash")
   tab.click("Slashing")
   expect tab.is_visible("This ejects Home #4 (1st 14:00, 3 penalties).")
   tab.click("Add penalty")
@@ -139,8 +123,7 @@ test "a washed-out minor matches nothing" {
 test "a bench minor is washed out, and the next penalty in the form isn't delayed" {
   tab = at_19_30()
   tab.click("Goal for Visitors")
-  fill_in(tab, 12)
-  tab.click(css("input[value=bench_minor]"))
+  fill_in_penalty(tab, "Home", 12, "bench_minor", is_delayed: true)
   tab.click("Add, then another")
   expect not tab.is_checked("Delayed call")
   tab.click(css("input[value=minor]"))
@@ -179,7 +162,7 @@ test "the panel tells of a wash-out until the clock is started, even if it's mov
 test "the panel tells of a wash-out that's entered after the faceoff, unless it's undone" {
   tab = at_19_30()
   tab.click("Goal for Visitors")
-  fill_in(tab, 4)
+  fill_in_penalty(tab, "Home", 4, is_delayed: true)
   tab.click(css("dialog .start-or-whistle"))
   wait(5s)
   tab.click("Add penalty")
@@ -197,12 +180,12 @@ test "a pencil that washes out a minor that's being served doesn't let its playe
   tab.click("Delayed call")
   tab.click("Save")
   expect goal_news(tab) == earlier_wash_out
-  expect board(tab) == "5 on 5" and text_of(tab, ".leaving") + warnings(tab) == ""
+  expect board(tab) == "5 on 5" and releases(tab) == ""
 }
 
 test "a goal in one tab washes out the minor that's being typed in another" {
   (first, second) = (at_19_30(), open_tab("/"))
-  fill_in(first, 4)
+  fill_in_penalty(first, "Home", 4, is_delayed: true)
   second.click("Goal for Visitors")
   first.click("Add penalty")
   for tab in [first, second] { expect_washed_out(tab, "19:30") }
@@ -210,7 +193,7 @@ test "a goal in one tab washes out the minor that's being typed in another" {
 
 test "a goal that a correction brings from a later stoppage ends the minor" {
   tab = at_19_30()
-  call_delayed(tab, 4)
+  call_penalty(tab, "Home", 4, is_delayed: true)
   play(tab, 5s)
   tab.click("Goal for Visitors")
   set_clock(tab, "19:30")
@@ -221,9 +204,7 @@ test "a goal that a correction brings from a later stoppage ends the minor" {
 fn concede_with_a_double_minor(tab: BrowserTab) {
   is_goal_first = each(true, false)
   if is_goal_first { tab.click("Goal for Visitors") }
-  fill_in(tab, 4)
-  tab.click(css("input[value=double_minor]"))
-  tab.type("Infraction", "high")
+  fill_in_penalty(tab, "Home", 4, "double_minor", is_delayed: true, infraction: "high")
   tab.click("High-sticking")
   tab.click("Add penalty")
   if not is_goal_first { tab.click("Goal for Visitors") }

@@ -1,5 +1,5 @@
 import test_tabs { css, open_tab, wait }
-import ../timekeeper { call_penalty, clock_shows, play, set_clock, sheet_rows, text_of }
+import ../timekeeper { board, call_penalty, clock_shows, play, set_clock, sheet_rows, text_of }
 
 with test_tabs
 
@@ -142,6 +142,5 @@ test "a nudge back onto an earlier stoppage, and off again, leaves that one wher
   call_penalty(tab, "Visitors", 9)
   tab.click("Put a second back")
   tab.click("Take a second off")
-  expect text_of(tab, ".strength, .who, .release")
-    == "4 on 4 | #4 | Out at 17:30 | #9 | Out at 17:29"
+  expect board(tab) == "4 on 4 | #4 | Out at 17:30 | #9 | Out at 17:29"
 }

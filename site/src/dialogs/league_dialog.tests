@@ -1,7 +1,7 @@
 import test_tabs { BrowserTab, open_tab, role }
 import ../timekeeper {
-  call_penalty, clock_shows, pick_from_menu, play, set_clock, set_limit, sheet_rows, start_new_game,
-  text_of,
+  call_penalty, change_setting, clock_shows, pick_from_menu, play, set_clock, sheet_rows,
+  start_new_game, text_of,
 }
 
 with test_tabs
@@ -12,19 +12,13 @@ fn choose(tab: BrowserTab, rule: Str) {
   tab.click("Save")
 }
 
-fn set(tab: BrowserTab, field: Str, text: Str) {
-  tab.click("League settings")
-  tab.type(role(:field, field), text)
-  tab.click("Save")
-}
-
 test "each length is used, even for a penalty that was entered before the faceoff" {
   tab = open_tab("/")
   call_penalty(tab, "Home", 4)
   call_penalty(tab, "Home", 7, "major")
   call_penalty(tab, "Home", 9, "misconduct")
   for (field, text) in [("Period", "15"), ("Minor", "1:30"), ("Major", "4"), ("Misconduct", "8")] {
-    set(tab, field, text)
+    change_setting(tab, field, text)
   }
 
   expect text_of(tab, ".game-clock, .time-left") == "15:00 | 1:30 | 4:00 | 8:00"
@@ -34,7 +28,7 @@ test "each length is used, even for a penalty that was entered before the faceof
 test "a new period length waits for the next period" {
   tab = open_tab("/")
   play(tab, 5s)
-  set(tab, "Period", "12")
+  change_setting(tab, "Period", "12")
   expect clock_shows(tab) == "19:55"
   set_clock(tab, "0")
   tab.click("Set up 2nd period")
@@ -66,7 +60,7 @@ test "each limit starts off, offers 1 to 9, and is saved apart from the others" 
   fields = ["Penalties", "Stick infractions", "Misconducts"]
   chosen = fields[each(0..3)]
   tab = open_tab("/")
-  set_limit(tab, chosen, "9")
+  change_setting(tab, chosen, "9")
   tab.reload()
   tab.click("League settings")
   for field in fields {
@@ -80,12 +74,12 @@ test "each limit starts off, offers 1 to 9, and is saved apart from the others" 
 test "a limit applies to what's past, and can be turned off again" {
   tab = open_tab("/")
   call_penalty(tab, "Home", 4, "double_minor")
-  set_limit(tab, "Misconducts", "1")
-  set_limit(tab, "Stick infractions", "1")
+  change_setting(tab, "Misconducts", "1")
+  change_setting(tab, "Stick infractions", "1")
   expect text_of(tab, ".who") == "#4"
-  set_limit(tab, "Penalties", "2")
+  change_setting(tab, "Penalties", "2")
   expect text_of(tab, ".who") == "sub for #4"
-  set_limit(tab, "Penalties", "Off")
+  change_setting(tab, "Penalties", "Off")
   expect text_of(tab, ".who") == "#4"
 }
 
@@ -106,7 +100,7 @@ fn with_settings_for_the_next_game() -> BrowserTab {
   call_penalty(tab, "Home", 4)
   play(tab, 3m)
   pick_from_menu(tab, "End the game now")
-  set(tab, "Minor", "1:30")
+  change_setting(tab, "Minor", "1:30")
   tab
 }
 

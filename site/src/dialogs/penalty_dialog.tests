@@ -1,5 +1,5 @@
 import test_tabs { BrowserTab, css, open_tab, role, wait }
-import ../timekeeper { call_penalty, clock_shows, play, set_clock, set_limit, text_of }
+import ../timekeeper { call_penalty, change_setting, clock_shows, play, set_clock, text_of }
 
 with test_tabs
 
@@ -149,7 +149,7 @@ test "each field for a sweater number gives the range when it refuses one, which
 // Home #4 has minors at 20:00 and 14:00, where the clock stands.
 fn with_two_minors(penalty_limit: Str) -> BrowserTab {
   tab = open_tab("/")
-  set_limit(tab, "Penalties", penalty_limit)
+  change_setting(tab, "Penalties", penalty_limit)
   call_penalty(tab, "Home", 4)
   set_clock(tab, "14:00")
   call_penalty(tab, "Home", 4)
@@ -182,7 +182,7 @@ test "the counts and the warning follow the team, the player and the kind of pen
 
 test "the warning follows the infraction, and shows while other fields can't be read" {
   tab = open_tab("/")
-  set_limit(tab, "Stick infractions", "1")
+  change_setting(tab, "Stick infractions", "1")
   tab.click("Penalty to Home")
   for (field, text) in [("Player", "4"), ("Clock", "x"), ("Served by", "x")] {
     tab.type(field, text)

@@ -1,5 +1,5 @@
 import test_tabs { css, open_tab, wait }
-import ../timekeeper { call_penalty, play, text_of, warnings }
+import ../timekeeper { call_penalty, play, releases, text_of }
 
 with test_tabs
 
@@ -88,7 +88,7 @@ test "a player who's ejected on the way out isn't let out, even once play goes o
   call_penalty(tab, "Home", 7)
   play(tab, 121s)
   call_penalty(tab, "Home", 4, "game_misconduct")
-  expect text_of(tab, ".leaving") + warnings(tab) == ""
+  expect releases(tab) == ""
   tab.click("Start clock")
-  expect text_of(tab, ".leaving") + warnings(tab) == "Let out Home #7"
+  expect releases(tab) == "Let out Home #7"
 }

@@ -80,13 +80,7 @@ test "a late entry is listed by its time, with who sat for it and what a goal di
   play(tab, 30s)
   tab.click("Goal for Visitors")
   call_penalty(tab, "Home", 4)
-  tab.click("Penalty to Home")
-  for (field, text) in [("Player", "30"), ("Served by", "15"), ("Clock", "19:50")] {
-    tab.type(role(:field, field), text)
-  }
-
-  tab.click(css("input[value=double_minor]"))
-  tab.click("Add penalty")
+  call_penalty(tab, "Home", 30, "double_minor", served_by: 15, at: "19:50")
   expect sheet_rows(tab, "penalties")[0]
     == "Home | #30 | Double minor | 4:00 | 1st 19:50 | 1st 19:50 | due 1st 17:30 | "
       + "Shortened by a goal, #15 sat"

@@ -1,6 +1,6 @@
 import test_tabs { css, open_tab, wait }
 import ../timekeeper {
-  call_penalty, pick_from_menu, play, set_clock, set_limit, sheet_rows, text_of,
+  call_penalty, change_setting, pick_from_menu, play, set_clock, sheet_rows, text_of,
 }
 
 with test_tabs
@@ -93,7 +93,7 @@ test "matching cancels the minor of a player who has to stay in the box anyway" 
 test "each side lists who's ejected and who's one short, by number, even after the game" {
   tab = open_tab("/")
   for (field, limit) in [("Penalties", "3"), ("Stick infractions", "1"), ("Misconducts", "2")] {
-    set_limit(tab, field, limit)
+    change_setting(tab, field, limit)
   }
 
   for (player, sanction) in [
