@@ -2,7 +2,8 @@
 // wait, when a sub takes over from him, and when he's let out.
 import test_tabs { BrowserTab, css, open_tab }
 import ./timekeeper {
-  announcements, board, call_penalty, notes, pick_from_menu, play, releases, set_clock, text_of,
+  announcements, board, call_penalty, notes, pick_from_menu, play, releases, set_clock, sheet_rows,
+  text_of,
 }
 
 with test_tabs
@@ -141,4 +142,56 @@ test "he's overdue if a late entry jumps over that release, until it's undone" {
   )
   tab.click("Undo penalty")
   expect releases(tab) == "" and text_of(tab, ".who") == "#12"
+}
+
+test "his release moves with a nudge, and he's back in the box if the ejection is removed" {
+  tab = sitting_for_the_goalie()
+  call_penalty(tab, "Home", 30, "game_misconduct")
+  tab.click("Take a second off")
+  expect times(tab, 2) == "1st 17:59 | End of game" and releases(tab) == "Let out Home #12"
+  tab.click("Change Home #30 at 1st 17:59")
+  tab.click("Remove")
+  expect announcements(tab) == "Home #30 is no longer ejected" and releases(tab) == ""
+  expect board(tab) == "5 on 5 | #12 | Out at the first whistle after 9:00"
+  expect notes(tab) == ["Running, #12 sat"]
+}
+
+test "a goal lets out the sub for an ejected server, and the Note still names the server" {
+  tab = at_19_00()
+  call_penalty(tab, "Home", 30, served_by: 12)
+  play(tab, 30s)
+  call_penalty(tab, "Home", 12, "game_misconduct")
+  expect releases(tab) == "" and board(tab) == "4 on 5 | sub for #12 | Out at 17:00"
+  play(tab, 30s)
+  tab.click("Goal for Visitors")
+  expect releases(tab) == "Let out Home sub for #12"
+  expect notes(tab)[0] == "Ended by a goal, #12 sat"
+}
+
+test "the first of a player's back-to-back penalties decides who sits, even after a pencil" {
+  tab = open_tab("/")
+  call_penalty(tab, "Home", 30, served_by: 12)
+  play(tab, 30s)
+  call_penalty(tab, "Home", 30, served_by: 15)
+  expect board(tab) == "4 on 5 | #12 | Out at 16:00"
+  expect notes(tab) == ["Running, #12 sat", "Waiting, #12 sat"]
+  tab.click("Change Home #30 at 1st 20:00")
+  tab.type("Served by", "15")
+  tab.click("Save")
+  expect board(tab) == "4 on 5 | #15 | Out at 16:00"
+  expect notes(tab) == ["Running, #15 sat", "Waiting, #15 sat"]
+}
+
+test "a goal that ends a bench minor starts its server's own, and doesn't let him out" {
+  tab = open_tab("/")
+  call_penalty(tab, "Home", 12, "bench_minor")
+  play(tab, 30s)
+  call_penalty(tab, "Home", 12)
+  expect board(tab) == "4 on 5 | #12 | Out at 16:00"
+  play(tab, 30s)
+  tab.click("Goal for Visitors")
+  expect releases(tab) == "" and board(tab) == "4 on 5 | #12 | Out at 17:00"
+  expect notes(tab)[0] == "Ended by a goal, #12 sat"
+  expect times(tab, 2) == "1st 19:00 | due 1st 17:00"
+  expect sheet_rows(tab, "players") == ["Home | #12 | 1 | 0 | 0 | 2:00"]
 }

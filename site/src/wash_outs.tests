@@ -243,3 +243,44 @@ test "a goal that ends a running minor leaves a delayed double minor whole" {
   concede_with_a_double_minor(tab)
   expect goal_effect(tab) == "Ends #7's minor" and board(tab) == "4 on 5 | #4 | Out at 15:30"
 }
+
+test "a teammate sits for the half that isn't washed out, until another goal ends it" {
+  tab = at_19_30()
+  tab.click("Goal for Visitors")
+  call_penalty(tab, "Home", 30, "double_minor", served_by: 12, is_delayed: true)
+  expect board(tab) == "4 on 5 | #12 | Out at 17:30"
+  expect notes(tab) == ["First half washed out by a goal, #12 sat"]
+  play(tab, 30s)
+  tab.click("Goal for Visitors")
+  expect releases(tab) == "Let out Home #12"
+  expect sheet_rows(tab, "goals")[1] == "Visitors | 1st 19:00 | 0–2 | Ends #30's minor"
+  expect notes(tab) == ["First half washed out by a goal, second half ended by a goal, #12 sat"]
+}
+
+test "the half that isn't washed out waits as a third, and its row still starts at the goal" {
+  tab = open_tab("/")
+  for player in [7, 8] { call_penalty(tab, "Home", player, "major") }
+  play(tab, 30s)
+  tab.click("Goal for Visitors")
+  call_penalty(tab, "Home", 4, "double_minor", is_delayed: true)
+  expect board(tab).starts_with("3 on 5")
+  expect text_of(tab, ".occupant:last-child .who, .remark, .occupant:last-child .release")
+    == "#4 | Waits its turn, starts at 15:00 | Out at the first whistle after 13:00"
+  expect sheet_rows(tab, "penalties")[2]
+    == "Home | #4 | Double minor | 4:00 | 1st 19:30 | 1st 19:30 | due 1st 13:00 | "
+      + "First half washed out by a goal"
+}
+
+test "a double minor that's half washed out can eject, and the rest is excused if it's matched" {
+  tab = at_19_30()
+  change_setting(tab, "Penalties", "2")
+  tab.click("Goal for Visitors")
+  call_penalty(tab, "Home", 4, "double_minor", is_delayed: true)
+  expect announcements(tab) == "Home #4 is ejected: 2 penalties"
+  expect board(tab) == "4 on 5 | sub for #4 | Out at 17:30"
+  expect notes(tab) == ["First half washed out by a goal, Ejected: 2 penalties"]
+  call_penalty(tab, "Visitors", 9)
+  expect board(tab) == "5 on 5 | #9 | Out at the first whistle after 17:30"
+  expect notes(tab)[0]
+    == "Excused, First half washed out by a goal, half matching, Ejected: 2 penalties"
+}
