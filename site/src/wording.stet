@@ -92,7 +92,7 @@ pub fn remark(game: Game, occupant: Occupant) -> Text? {
   match (occupant.status, occupant.effect) {
     (:time_is_up, _) => "Time is up"
     (:waiting_for_a_clock, _) => "Waits its turn, starts at {time(game, occupant.starts)}"
-    (:waiting_for_own_penalty, _) => "Follows another, starts at {time(game, occupant.starts)}"
+    (:following_another, _) => "Follows another, starts at {time(game, occupant.starts)}"
     (:paused(until), _) => "Paused until {time(game, until)}"
     (:serving, :cancelled) => "Matching, team isn't short"
     (:serving, :four_on_four) => "Matching, no goal ends it"

@@ -9,8 +9,8 @@ const announcement_length = 5
 
 pub type Status =
   | serving
-  | waiting_for_a_clock
-  | waiting_for_own_penalty
+  | waiting_for_a_clock  // It's the team's third.
+  | following_another    // It's behind its player's own, or another that the same person sits for.
   | paused(until: Int)
   | time_is_up
 
@@ -104,11 +104,7 @@ fn status(seat: Seat, terms: [Term], expected: [Term]) -> Status {
     return :paused(expected[next].pauses[terms[next].pauses.size].to)
   }
 
-  if turns.waits_for_own_penalty(terms, next) {
-    :waiting_for_own_penalty
-  } else {
-    :waiting_for_a_clock
-  }
+  if turns.follows_another(terms, next) { :following_another } else { :waiting_for_a_clock }
 }
 
 // Those who come out together, and when.

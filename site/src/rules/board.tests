@@ -44,7 +44,7 @@ test "a power play lasts until the teams are level" {
 
 test "a misconduct waits for its player's minor" {
   board = board_at(10, [(0, home(4, :misconduct)), (0, home(4))])
-  expect board.occupants.map(it => it.status) == [:serving, :waiting_for_own_penalty]
+  expect board.occupants.map(it => it.status) == [:serving, :following_another]
   expect who(board.next_at_a_whistle()) == (720, [4])
 }
 

@@ -3,7 +3,7 @@
 import ./league { League }
 import ./penalty { Side, Stage, Term }
 import ./turns {
-  clocks_in_use, must_pause, is_behind_own, is_timed_fairly, none_is_due, none_is_left_paused,
+  clocks_in_use, must_pause, is_behind_another, is_timed_fairly, none_is_due, none_is_left_paused,
   none_runs_through_a_pause, respects_turns, run_one_at_a_time,
 }
 
@@ -112,5 +112,5 @@ proof fn are_as_fair(terms: [Term], others: [Term], league: League) {
   prove every side: Side { clocks_in_use(others, side) == clocks_in_use(terms, side) }
   prove every index, term in terms { must_pause(others[index], others) == must_pause(term, terms) }
 
-  prove every index in 0..terms.size { is_behind_own(others, index) == is_behind_own(terms, index) }
+  prove every index in 0..terms.size { is_behind_another(others, index) == is_behind_another(terms, index) }
 }

@@ -66,7 +66,8 @@ pub spec fn run_one_at_a_time(terms: [Term]) -> Bool {
   }
 }
 
-pub spec fn is_behind_own(terms: [Term], index: Int) -> Bool {
+// Whether a term's player has one to finish before it, or whoever sits for it has.
+pub spec fn is_behind_another(terms: [Term], index: Int) -> Bool {
   require 0 <= index < terms.size
 
   any first in 0..terms.size { is_ahead(terms, first, index) and not terms[first].is_over() }
@@ -76,11 +77,12 @@ pub spec fn has_no_clock(term: Term, terms: [Term], league: League) -> Bool {
   league.third_waits and term.costs_a_skater() and clocks_in_use(terms, term.side) >= 2
 }
 
-// These are the only two reasons for a penalty to wait.
+// A penalty waits for just three reasons: it's behind its player's own, it's behind another that
+// the same person sits for, or it's a third. `is_behind_another` has the first two.
 pub spec fn must_wait(terms: [Term], index: Int, league: League) -> Bool {
   require 0 <= index < terms.size
 
-  is_behind_own(terms, index) or has_no_clock(terms[index], terms, league)
+  is_behind_another(terms, index) or has_no_clock(terms[index], terms, league)
 }
 
 pub spec fn none_is_due(terms: [Term], league: League) -> Bool {
@@ -194,15 +196,15 @@ fn start_those_due(edit terms: List<Term>, league: League, now: Int) {
   claim every index, term in old terms { is_same_or_started(term, terms[index], now) }
   claim none_is_due(terms, league)
 
-  // Nobody starts ahead of their own earlier penalty, or takes the clock of a teammate who's next.
+  // No penalty starts while it's behind another, or takes the clock of a teammate who's next.
   claim every index, term in old terms {
-    terms[index] == term or not is_behind_own(old terms, index)
+    terms[index] == term or not is_behind_another(old terms, index)
   }
 
   claim every later, started in old terms {
     every index, term in terms[..later] {
       if terms[later] != started and started.costs_a_skater() and term.side == started.side {
-        term.stage != :waiting or is_behind_own(old terms, index)
+        term.stage != :waiting or is_behind_another(old terms, index)
       }
     }
   }
@@ -211,21 +213,22 @@ fn start_those_due(edit terms: List<Term>, league: League, now: Int) {
     invariant every at, term in old terms { is_same_or_started(term, terms[at], now) }
     invariant every at in 0..index {
       terms[at].stage != :waiting
-        or is_behind_own(old terms, at)
+        or is_behind_another(old terms, at)
         or has_no_clock(terms[at], terms, league)
     }
 
-    if terms[index].stage != :waiting or waits_for_own_penalty(terms, index) { continue }
+    if terms[index].stage != :waiting or follows_another(terms, index) { continue }
     is_full = league.third_waits and clocks_in_use(terms, terms[index].side) >= clocks_per_team
     if is_full and terms[index].costs_a_skater() { continue }
     terms[index].stage = :running(now)
   }
 }
 
-// Nobody serves two penalties at once, and those that cost the team a skater come first.
-pub fn waits_for_own_penalty(terms: [Term], index: Size) -> Bool {
+// One player's penalties run one after another, and so do those that one person sits for. Those
+// that cost the team a skater come first.
+pub fn follows_another(terms: [Term], index: Size) -> Bool {
   require index < terms.size
-  claim result == is_behind_own(terms, index)
+  claim result == is_behind_another(terms, index)
 
   term = terms[index]
   for other_index, other in terms {
@@ -233,10 +236,10 @@ pub fn waits_for_own_penalty(terms: [Term], index: Size) -> Bool {
       and other.sub() == term.sub()
       and other.needs_a_seat()
       and term.needs_a_seat()
-    is_own = other.side == term.side and (other.player == term.player or shares_a_seat)
+    is_in_one_line = other.side == term.side and (other.player == term.player or shares_a_seat)
     is_alike = other.costs_a_skater() == term.costs_a_skater()
     goes_first = if is_alike { other_index < index } else { other.costs_a_skater() }
-    if is_own and goes_first and not other.is_over() { return true }
+    if is_in_one_line and goes_first and not other.is_over() { return true }
   }
 
   false

@@ -55,7 +55,7 @@ ul { display: grid; gap: 8px; margin: 0; padding: 0; list-style: none }
 
 .off-the-board { --tone: #c3cddc }
 
-.waiting_for_a_clock, .waiting_for_own_penalty, .paused { --tone: #7f8ca0; outline: 1px dashed var(--tone); outline-offset: -1px }
+.waiting_for_a_clock, .following_another, .paused { --tone: #7f8ca0; outline: 1px dashed var(--tone); outline-offset: -1px }
 
 .time_is_up { --tone: var(--lamp) }
 
