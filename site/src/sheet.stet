@@ -3,8 +3,7 @@ import csv
 import fields
 import ./rules/clock
 import ./rules/game { Entry, Game }
-import ./rules/matching { Player }
-import ./rules/penalty { Call, Side, Term }
+import ./rules/penalty { Call, Player, Side, Term }
 import ./rules/periods { Reading }
 import ./rules/replay { Replay }
 import ./wording

@@ -5,8 +5,7 @@ import ./rules/conduct { Conduct, Ejection, Ground }
 import ./rules/door { Seat }
 import ./rules/game { Game }
 import ./rules/league { League }
-import ./rules/matching { Player }
-import ./rules/penalty { Call }
+import ./rules/penalty { Call, Player }
 import ./rules/replay { Replay }
 import ./rules/trial { Warning }
 

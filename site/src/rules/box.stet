@@ -1,8 +1,8 @@
 // The penalty clocks of both teams: which run, which wait, and how many skaters that leaves.
 import ./history
 import ./league { League, Skaters, fewest_skaters, most_skaters }
-import ./matching { Player, standing }
-import ./penalty { Call, Kind, Side, Term, still_to_serve, time_paused }
+import ./matching { standing }
+import ./penalty { Call, Kind, Player, Side, Term, still_to_serve, time_paused }
 import ./sitters
 import ./turns {
   clocks_in_use, is_same_or_switched, is_timed_fairly, none_is_due, none_is_left_paused,
@@ -13,20 +13,24 @@ part proofs/box
 
 // `now` is in seconds of play, so it stands still at a stoppage. Terms stay in the list when
 // they're over, in the order that they have their turns.
+//
+// `barred` has everyone who's been ejected so far, and so may not sit. Conduct decides who that is,
+// and knows when and why. The box keeps just the names, so that it can claim by itself that none
+// of them sits, and Replay claims that the two agree.
 pub type PenaltyBox {
   pub readonly league: League,
   pub readonly full_strength: Skaters = most_skaters,
   pub readonly now: Int = 0,
   pub readonly terms: List<Term> = [],
-  pub readonly ejected: List<Player> = [],
+  pub readonly barred: List<Player> = [],
 }
   claim every term in @terms { is_timed_fairly(term, @now) }
   claim respects_turns(@terms, @league)
   claim run_one_at_a_time(@terms) and none_runs_through_a_pause(@terms)
   claim @now >= 0 and history.was_always_fair(@terms, @league, @now)
-  claim sitters.are_right(@terms, @ejected)
+  claim sitters.are_right(@terms, @barred)
   claim every pub method except [stop_play] {
-    @ejected == old @ejected and sitters.are_unchanged(old @terms, @terms)
+    @barred == old @barred and sitters.are_unchanged(old @terms, @terms)
   }
   // No penalty is ever dropped or rewritten.
   claim every pub method { keeps_terms(old @terms, @terms) and @league == old @league }
@@ -114,7 +118,7 @@ pub fn PenaltyBox.play_toward(edit self, time: Int) {
   end_those_served(edit @terms, until)
   take_turns(edit @terms, @league, until)
   proof history.past_stays_fair(old @terms, @terms, @league, until)
-  proof sitters.stay_right(old @terms, @terms, @ejected)
+  proof sitters.stay_right(old @terms, @terms, @barred)
   proof play_pays_off(old @terms, @terms, @league, old @now, until)
 }
 
@@ -138,13 +142,13 @@ fn end_those_served(edit terms: List<Term>, now: Int) {
 }
 
 // Takes the terms that were called at a stoppage, if any, and sets the teams up for the faceoff.
-// `skaters` is how many a side has in this period when nobody is penalized, and `ejected` has
-// those who were sent off at this stoppage.
+// `skaters` is how many a side has in this period when nobody is penalized, and `sent_off` has
+// those who were sent off at this stoppage, even one who was barred already.
 pub fn PenaltyBox.stop_play(
   edit self,
   take called: List<Term>,
   skaters: Skaters,
-  ejected: [Player] = [],
+  sent_off: [Player] = [],
 ) {
   spec was = old self
   proved require every term in called { term.is_newly_called() }
@@ -157,9 +161,9 @@ pub fn PenaltyBox.stop_play(
     is_same_or_switched(Term { ..term, departure: after.departure }, after, @now)
   }
 
-  claim @ejected == was.ejected + ejected
-  claim sitters.leave_fairly(was.terms, @terms, @ejected, @now)
-  claim if called.is_empty() and ejected.is_empty() { sitters.are_unchanged(was.terms, @terms) }
+  claim @barred == was.barred + sent_off
+  claim sitters.leave_fairly(was.terms, @terms, @barred, @now)
+  claim if called.is_empty() and sent_off.is_empty() { sitters.are_unchanged(was.terms, @terms) }
 
   // Each call is added once, with all of its time to serve.
   claim has_same_charges(@terms[was.terms.size..], called)
@@ -189,16 +193,16 @@ pub fn PenaltyBox.stop_play(
   // Just after a goal, a team may be short for a penalty that hasn't started yet.
   is_five_on_five =
     skaters == most_skaters and not @terms.any(term => term.costs_a_skater() and not term.is_over())
-  queue = match_and_order(called, ejected, @league, is_five_on_five)
+  queue = match_and_order(called, sent_off, @league, is_five_on_five)
   admit(edit @terms, queue, @now)
   spec admitted = @terms
   prove respects_turns(@terms, @league) and run_one_at_a_time(@terms)
-  @ejected.extend(ejected)
-  sitters.stand_down(edit @terms, @ejected, @now)
+  @barred.extend(sent_off)
+  sitters.stand_down(edit @terms, @barred, @now)
   spec seated = @terms
   take_turns(edit @terms, @league, @now)
-  proof sitters.stay_right(seated, @terms, @ejected)
-  proof sitters.still_left_fairly(was.terms, admitted, seated, @terms, @ejected, @now)
+  proof sitters.stay_right(seated, @terms, @barred)
+  proof sitters.still_left_fairly(was.terms, admitted, seated, @terms, @barred, @now)
   proof admitting_keeps_counts(@terms[was.terms.size..], queue)
   proof only_new_terms_run(@terms, was.terms.size)
   proof history.past_stays_fair(was.terms, @terms, @league, @now)
@@ -220,7 +224,7 @@ pub spec fn terms_for(terms: [Term], call_id: Int) -> Int {
 
 fn match_and_order(
   take called: List<Term>,
-  ejected: [Player],
+  sent_off: [Player],
   league: League,
   is_five_on_five: Bool,
 ) -> List<Term> {
@@ -232,7 +236,7 @@ fn match_and_order(
       == standing(called, side, :minor) + standing(called, side, :major)
   }
 
-  matching.apply(edit called, ejected, league.matching, is_five_on_five)
+  matching.apply(edit called, sent_off, league.matching, is_five_on_five)
   proof matching_keeps_counts(old called, called)
   in_serving_order(called)
 }
@@ -339,7 +343,7 @@ pub fn PenaltyBox.score(edit self, goal: Goal) -> Relief {
   :running(start) = @terms[index].stage else panic("only a running minor is chosen")
   @terms[index].stage = :ended_by_goal(start, @now)
   proof history.past_stays_fair(was.terms, @terms, @league, @now)
-  proof sitters.stay_right(was.terms, @terms, @ejected)
+  proof sitters.stay_right(was.terms, @terms, @barred)
   :ended(index)
 }
 

@@ -1,7 +1,6 @@
 // What each player has been called for, and who's been ejected for it.
 import ./league { League, Limit }
-import ./matching { Player }
-import ./penalty { Call, Number, Side }
+import ./penalty { Call, Number, Player, Side }
 
 // What a player can be ejected for. Within one stoppage, the first of these is the reason.
 pub table Ground    | one: Str           | many: Str {
@@ -83,6 +82,7 @@ pub spec fn is_enough(count: Int, ground: Ground, league: League) -> Bool {
 // `place` is the time and rank of the stoppage, and `call_id` is the call that reached the limit.
 pub data Ejection { ground: Ground, call_id: Int, place: (Int, Int) }
 
+// This is where ejections are decided. It needs no box, so a form can try a call out quickly.
 pub type Conduct {
   pub readonly league: League,
   counts: Map<(Player, Ground), Int> = Map(),
@@ -125,7 +125,7 @@ pub fn Conduct.book(edit self, calls: [(Int, Call)], place: (Int, Int)) -> List<
     @ejections.get(player) is some(it) and it.place == place and @is_first_ground(player, it.ground)
   }
 
-  var sent_off = List<Player>()
+  var newly_ejected = List<Player>()
   for done, ground in Ground.all {
     invariant every player: Player {
       every it: Ground {
@@ -135,20 +135,20 @@ pub fn Conduct.book(edit self, calls: [(Int, Call)], place: (Int, Int)) -> List<
     }
 
     invariant every player: Player {
-      sent_off.has(player) == (@ejections.has(player) and not was.ejections.has(player))
+      newly_ejected.has(player) == (@ejections.has(player) and not was.ejections.has(player))
     }
 
-    invariant every player in sent_off {
+    invariant every player in newly_ejected {
       @ejections.get(player) is some(it)
         and it.place == place
         and Int(it.ground) < done
         and @is_first_ground(player, it.ground)
     }
 
-    sent_off.append(@book_on(ground, calls, place))
+    newly_ejected.append(@book_on(ground, calls, place))
   }
 
-  sent_off
+  newly_ejected
 }
 
 spec fn Conduct.is_first_ground(self, player: Player, ground: Ground) -> Bool {
@@ -181,7 +181,7 @@ fn Conduct.book_on(
     @ejections.get(player) is some(it) and it.place == place and it.ground == ground
   }
 
-  var sent_off = List<Player>()
+  var newly_ejected = List<Player>()
   for done, (call_id, call) in calls {
     invariant every player: Player {
       every it: Ground {
@@ -191,10 +191,10 @@ fn Conduct.book_on(
     }
 
     invariant every player: Player {
-      sent_off.has(player) == (@ejections.has(player) and not was.ejections.has(player))
+      newly_ejected.has(player) == (@ejections.has(player) and not was.ejections.has(player))
     }
 
-    invariant every player in sent_off {
+    invariant every player in newly_ejected {
       @ejections.get(player) is some(it) and it.place == place and it.ground == ground
     }
 
@@ -205,11 +205,11 @@ fn Conduct.book_on(
     @counts[(player, ground)] = count
     if ground.limit(@league) is some(limit) and count >= limit and not @ejections.has(player) {
       @ejections[player] = Ejection { ground, call_id, place }
-      sent_off.push(player)
+      newly_ejected.push(player)
     }
   }
 
-  sent_off
+  newly_ejected
 }
 
 pub fn Conduct.ejected(self, side: Side) -> List<Number> {

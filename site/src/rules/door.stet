@@ -1,8 +1,7 @@
 // Who sits in the box, and when each of them may leave. That isn't always when their time is up,
 // since a player may step into the play only if the team is owed a skater.
 import ./box
-import ./matching { Player }
-import ./penalty { Number, Side, Term }
+import ./penalty { Number, Player, Side, Term }
 import ./sitters
 
 part proofs/door
@@ -35,9 +34,9 @@ pub spec fn Door.agrees_with(self, terms: [Term]) -> Bool {
 }
 
 // Whether everyone who was in the box is still there, or has been let out or ejected.
-pub spec fn Door.keeps_track_of(self, was: Door, ejected: [Player]) -> Bool {
+pub spec fn Door.keeps_track_of(self, was: Door, barred: [Player]) -> Bool {
   every seat in was.seats {
-    @accounts_for(seat, was.exits.size) or is_ejected(seat, ejected)
+    @accounts_for(seat, was.exits.size) or seat.is_barred(barred)
   }
 }
 
@@ -90,6 +89,10 @@ pub fn Door.new() -> Door { Door {} }
 
 pub fn Seat.has_sitter_of(self, other: Seat) -> Bool {
   @side == other.side and @sitter == other.sitter and @sub == other.sub
+}
+
+pub fn Seat.is_barred(self, barred: [Player]) -> Bool {
+  @sitter is :player(number) and barred.has((@side, number))
 }
 
 // When the last of this seat's terms ended, or none if there's still time to serve.
@@ -198,36 +201,32 @@ pub fn Door.open_at_whistle(edit self, terms: [Term], now: Int) {
 
 // Call this once a stoppage's calls are in the box. Whoever is left with nothing to sit has been
 // excused, and is let out unless they're ejected.
-pub fn Door.take_seats(edit self, terms: [Term], ejected: [Player], now: Int) {
+pub fn Door.take_seats(edit self, terms: [Term], barred: [Player], now: Int) {
   spec was = old self
   proved require every term in terms { term.is_over() or not term.is_washed_out() }
-  proved require sitters.are_right(terms, ejected)
-  claim every seat in @seats { not is_ejected(seat, ejected) }
-  claim @has_seated(was, terms, ejected, now)
-  claim @keeps_track_of(was, ejected)
+  proved require sitters.are_right(terms, barred)
+  claim every seat in @seats { not seat.is_barred(barred) }
+  claim @has_seated(was, terms, barred, now)
+  claim @keeps_track_of(was, barred)
 
   seats = seats_for(terms)
   for seat in @seats {
-    if is_freed(seat, seats, ejected) { @exits.push(Exit { seat, at: now, is_during_play: false }) }
+    if is_freed(seat, seats, barred) { @exits.push(Exit { seat, at: now, is_during_play: false }) }
   }
 
   @seats = seats
 }
 
-fn is_freed(seat: Seat, seats: [Seat], ejected: [Player]) -> Bool {
-  not is_ejected(seat, ejected) and not seats.any(it => it.has_sitter_of(seat))
-}
-
-fn is_ejected(seat: Seat, ejected: [Player]) -> Bool {
-  seat.sitter is :player(number) and ejected.has((seat.side, number))
+fn is_freed(seat: Seat, seats: [Seat], barred: [Player]) -> Bool {
+  not seat.is_barred(barred) and not seats.any(it => it.has_sitter_of(seat))
 }
 
 // Whether the seats are right, and only those whom that has freed have been let out since `was`.
-spec fn Door.has_seated(self, was: Door, terms: [Term], ejected: [Player], now: Int) -> Bool {
+spec fn Door.has_seated(self, was: Door, terms: [Term], barred: [Player], now: Int) -> Bool {
   are_right_for(@seats, terms) and was.exits.is_prefix_of(@exits) and every index, exit in @exits {
     index < was.exits.size
       or (was.seats.has(exit.seat)
-        and is_freed(exit.seat, @seats, ejected)
+        and is_freed(exit.seat, @seats, barred)
         and exit.at == now
         and not exit.is_during_play)
   }

@@ -3,8 +3,7 @@
 import ./box { Goal }
 import ./game { Game }
 import ./league { League, Matching }
-import ./matching { Player }
-import ./penalty { Call, Sanction, Side }
+import ./penalty { Call, Player, Sanction, Side }
 import ./periods { Reading }
 
 // Few players and few stoppages make repeat offenders, and ties, common.

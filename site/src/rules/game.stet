@@ -4,8 +4,7 @@ import ./box { Goal, ended_by_goals, terms_for }
 import ./clock { GameClock, Instant, Seconds }
 import ./conduct { Conduct, Ground, added_by, is_enough }
 import ./league { League, Length, most_skaters }
-import ./matching { Player }
-import ./penalty { Call, Side, Term, term_count }
+import ./penalty { Call, Player, Side, Term, term_count }
 import ./periods { Period, Reading, Schedule, regulation_periods }
 import ./replay { Replay, Stoppage, can_wash_out, goals_against }
 

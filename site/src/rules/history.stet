@@ -112,5 +112,7 @@ proof fn are_as_fair(terms: [Term], others: [Term], league: League) {
   prove every side: Side { clocks_in_use(others, side) == clocks_in_use(terms, side) }
   prove every index, term in terms { must_pause(others[index], others) == must_pause(term, terms) }
 
-  prove every index in 0..terms.size { is_behind_another(others, index) == is_behind_another(terms, index) }
+  prove every index in 0..terms.size {
+    is_behind_another(others, index) == is_behind_another(terms, index)
+  }
 }

@@ -1,12 +1,10 @@
 // Matching penalties: those of one kind that both teams take at the same stoppage.
 import ./league { Matching }
-import ./penalty { Effect, Kind, Number, Side, Term }
+import ./penalty { Effect, Kind, Number, Player, Side, Term }
 
-pub type Player = (Side, Number)
-
-// Sets the effect of each term that was called at one stoppage. `ejected` has those who were sent
+// Sets the effect of each term that was called at one stoppage. `sent_off` has those who were sent
 // off at it.
-pub fn apply(edit terms: List<Term>, ejected: [Player], rule: Matching, is_five_on_five: Bool) {
+pub fn apply(edit terms: List<Term>, sent_off: [Player], rule: Matching, is_five_on_five: Bool) {
   spec is_four_on_four = rule == :four_on_four and is_five_on_five and are_lone_minors(old terms)
   claim terms.size == old terms.size
   claim every index, term in old terms { is_same_or_matched(term, terms[index]) }
@@ -34,7 +32,7 @@ pub fn apply(edit terms: List<Term>, ejected: [Player], rule: Matching, is_five_
       if term.kind == :minor { term.effect = :four_on_four }
     }
   } else {
-    chosen = terms_to_cancel(terms, ejected, :home) + terms_to_cancel(terms, ejected, :visitor)
+    chosen = terms_to_cancel(terms, sent_off, :home) + terms_to_cancel(terms, sent_off, :visitor)
     cancel_pairs(edit terms, :major, chosen)
     cancel_pairs(edit terms, :minor, chosen)
   }
@@ -161,7 +159,7 @@ fn Choice.joined_with(self, other: Choice) -> Choice {
 
 // Referees cancel so as to leave a team as few players short as they can, and then so that the
 // fewest teammates have to join the box.
-fn terms_to_cancel(terms: [Term], ejected: [Player], side: Side) -> List<Size> {
+fn terms_to_cancel(terms: [Term], sent_off: [Player], side: Side) -> List<Size> {
   on_the_board = terms.filter(term => term.side == side and term.costs_a_skater())
   players = Set.of(on_the_board.map(term => (side, term.player))).keys()
   majors = min(standing(terms, :home, :major), standing(terms, :visitor, :major))
@@ -175,7 +173,7 @@ fn terms_to_cancel(terms: [Term], ejected: [Player], side: Side) -> List<Size> {
 
     // Keeping only the best choice for each count of penalties makes even a brawl quick.
     var best = Map<(Int, Int, Bool), Choice>()
-    for own in choices_for(player, place, terms, ejected.has(player)) {
+    for own in choices_for(player, place, terms, sent_off.has(player)) {
       for choice in choices {
         major_count = choice.majors.size + own.majors.size
         minor_count = choice.minors.size + own.minors.size
@@ -198,9 +196,9 @@ fn terms_to_cancel(terms: [Term], ejected: [Player], side: Side) -> List<Size> {
 }
 
 // Each way of cancelling one player's penalties, from none of them to all.
-fn choices_for(player: Player, place: Size, terms: [Term], is_ejected: Bool) -> List<Choice> {
+fn choices_for(player: Player, place: Size, terms: [Term], is_sent_off: Bool) -> List<Choice> {
   (majors, minors) = (positions(terms, player, :major), positions(terms, player, :minor))
-  is_staying_off = is_ejected or not positions(terms, player, :misconduct).is_empty()
+  is_staying_off = is_sent_off or not positions(terms, player, :misconduct).is_empty()
   var choices = List<Choice>()
   for major_count in 0..=majors.size {
     for minor_count in 0..=minors.size {

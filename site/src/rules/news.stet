@@ -4,7 +4,7 @@ import json { Json }
 import ./box { Relief }
 import ./clock { Instant }
 import ./game { Game }
-import ./matching { Player }
+import ./penalty { Player }
 import ./replay { Replay }
 
 // What's said of each comes from the game as it stands, so it can't be out of date.

@@ -12,6 +12,8 @@ pub fn Side.other(self) -> Side {
 // The number on a sweater.
 pub type Number = Int where 0 <= it <= 99, "Use a sweater number from 0 to 99."
 
+pub type Player = (Side, Number)
+
 pub table Sanction | label: Str {
   minor            | "Minor"
   double_minor     | "Double minor"

@@ -4,8 +4,7 @@ import ./box { Goal, PenaltyBox, Relief, cuts_none_short, ended_by_goals, keeps_
 import ./conduct { Conduct, Ground }
 import ./door { Door, Seat }
 import ./league { League, Skaters, most_skaters }
-import ./matching
-import ./penalty { Call, Side, Term, term_count }
+import ./penalty { Call, Player, Side, Term, term_count }
 import ./sitters
 import ./turns
 
@@ -61,7 +60,7 @@ fn Stoppage.terms(self, league: League) -> List<Term> {
   terms
 }
 
-fn Stoppage.game_misconducts(self) -> List<matching.Player> {
+fn Stoppage.game_misconducts(self) -> List<Player> {
   claim every player in result {
     any (_, call) in @calls {
       call.sanction == :game_misconduct and player == (call.side, call.player)
@@ -93,7 +92,8 @@ pub type Replay {
   claim @box.is_ready()
   claim @door.agrees_with(@box.terms)
   claim @conduct.league == @box.league
-  claim every player: matching.Player { @box.ejected.has(player) == @conduct.ejections.has(player) }
+  // The box bars just those who are ejected.
+  claim every player: Player { @box.barred.has(player) == @conduct.ejections.has(player) }
   // An ejected player never sits.
   claim every seat in @door.seats { not @has_ejected(seat) }
   claim @strengths.last() is some(shown)
@@ -104,7 +104,7 @@ pub type Replay {
   }
   // Nobody just vanishes from the box.
   claim every method {
-    (old @door.exits).is_prefix_of(@door.exits) and @door.keeps_track_of(old @door, @box.ejected)
+    (old @door.exits).is_prefix_of(@door.exits) and @door.keeps_track_of(old @door, @box.barred)
   }
 
 pub fn Replay.new(league: League) -> Replay {
@@ -117,9 +117,7 @@ pub fn Replay.strength(self) -> Strength {
 }
 
 // Whether whoever sat in this seat has been ejected since.
-pub fn Replay.has_ejected(self, seat: Seat) -> Bool {
-  seat.sitter is :player(number) and @conduct.ejections.has((seat.side, number))
-}
+pub fn Replay.has_ejected(self, seat: Seat) -> Bool { seat.is_barred(@box.barred) }
 
 // A penalty waits only as a third, behind its player's own, or behind another that whoever is in
 // the box for it is also in the box for.
@@ -190,7 +188,7 @@ pub fn Replay.stop_at(edit self, stoppage: Stoppage) {
     }
   }
 
-  claim every player: matching.Player {
+  claim every player: Player {
     every ground: Ground {
       @conduct.count(player, ground)
         == (old @conduct).count(player, ground) + conduct.total(stoppage.calls, player, ground)
@@ -208,15 +206,15 @@ pub fn Replay.stop_at(edit self, stoppage: Stoppage) {
   score_goals(edit @box, edit @reliefs, edit to_serve.calls, stoppage.goals)
   spec scored = @box.terms
   @door.open_at_whistle(@box.terms, @box.now)
-  sent_off = @conduct.book(stoppage.calls, (stoppage.at, stoppage.rank))
+  newly_ejected = @conduct.book(stoppage.calls, (stoppage.at, stoppage.rank))
 
   prove every player in to_serve.game_misconducts() { @conduct.ejections.has(player) }
-  take_calls(edit @box, to_serve, sent_off)
+  take_calls(edit @box, to_serve, newly_ejected)
   proof box.same_are_ended(scored, @box.terms)
   spec opened = @door
-  @door.take_seats(@box.terms, @box.ejected, @box.now)
-  proof door.still_agrees(opened, @door, scored, @box.terms, @box.ejected, @box.now)
-  proof door.still_accounts_for(old @door, played, @door, @box.ejected)
+  @door.take_seats(@box.terms, @box.barred, @box.now)
+  proof door.still_agrees(opened, @door, scored, @box.terms, @box.barred, @box.now)
+  proof door.still_accounts_for(old @door, played, @door, @box.barred)
   prove every exit in @door.exits[played.exits.size..] { played.seats.has(exit.seat) }
   note_strength(edit @strengths, @box)
 }
@@ -242,7 +240,7 @@ pub spec fn ends_one_a_goal(before: [Term], after: PenaltyBox, goals: [(Int, Goa
 }
 
 spec fn keeps_sitters(before: PenaltyBox, after: PenaltyBox) -> Bool {
-  after.ejected == before.ejected and sitters.are_unchanged(before.terms, after.terms)
+  after.barred == before.barred and sitters.are_unchanged(before.terms, after.terms)
 }
 
 // Whatever is washed out is taken from `calls`.
@@ -387,7 +385,7 @@ spec fn honors_first_goal(
     or ended_by_goals(after.terms, side, now) > ended_by_goals(before.terms, side, now)
 }
 
-fn take_calls(edit penalties: PenaltyBox, stoppage: Stoppage, sent_off: [matching.Player]) {
+fn take_calls(edit penalties: PenaltyBox, stoppage: Stoppage, newly_ejected: [Player]) {
   spec was = old penalties
   claim penalties.now == was.now and penalties.league == was.league and penalties.is_ready()
   claim keeps_terms(was.terms, penalties.terms) and cuts_none_short(was.terms, penalties.terms)
@@ -395,17 +393,17 @@ fn take_calls(edit penalties: PenaltyBox, stoppage: Stoppage, sent_off: [matchin
   claim adds_calls(was.terms, penalties, stoppage)
   claim every index, term in penalties.terms { index < was.terms.size or not term.is_washed_out() }
   claim every index, term in was.terms { penalties.terms[index].is_over() == term.is_over() }
-  claim sitters.leave_fairly(was.terms, penalties.terms, penalties.ejected, was.now)
-  claim every player: matching.Player {
-    penalties.ejected.has(player)
-      == (was.ejected.has(player)
-        or sent_off.has(player)
+  claim sitters.leave_fairly(was.terms, penalties.terms, penalties.barred, was.now)
+  claim every player: Player {
+    penalties.barred.has(player)
+      == (was.barred.has(player)
+        or newly_ejected.has(player)
         or stoppage.game_misconducts().has(player))
   }
 
   // A game misconduct bears on matching even if its player had been ejected before.
-  ejected = stoppage.game_misconducts() + sent_off
-  penalties.stop_play(stoppage.terms(penalties.league), stoppage.skaters, ejected: ejected)
+  sent_off = stoppage.game_misconducts() + newly_ejected
+  penalties.stop_play(stoppage.terms(penalties.league), stoppage.skaters, sent_off: sent_off)
 }
 
 // How every penalty would end if there were no more whistles.

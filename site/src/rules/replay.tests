@@ -220,8 +220,8 @@ test "a named teammate doesn't sit out an ejected player's misconduct" {
   expect replay.door.seats.is_empty()
 }
 
-type Player = Int where 1 <= it <= 3
-type Calls = List<(Side, Player, Sanction, Player?)> where it.size <= 6
+type Sweater = Int where 1 <= it <= 3
+type Calls = List<(Side, Sweater, Sanction, Sweater?)> where it.size <= 6
 type Whistles = List<Calls> where it.size <= 6
 
 // What becomes of each term and each player, when the visitors' numbers are raised by `offset`.

@@ -1,28 +1,27 @@
 // Who sits for each term. The turns and the door both go by what's settled here.
-import ./matching { Player }
-import ./penalty { Departure, Side, Term }
+import ./penalty { Departure, Player, Side, Term }
 import ./turns { clocks_in_use, run_one_at_a_time }
 
 part proofs/sitters
 
 // Only an ejection excuses anyone, and it does excuse all that costs no skater. Nobody who's
 // ejected sits, and whoever sits for time that costs a skater has none to sit that doesn't.
-pub spec fn are_right(terms: [Term], ejected: [Player]) -> Bool {
+pub spec fn are_right(terms: [Term], barred: [Player]) -> Bool {
   opaque
 
-  are_excused_fairly(terms, ejected) and can_all_come_back(terms) and every term in terms {
+  are_excused_fairly(terms, barred) and can_all_come_back(terms) and every term in terms {
     if is_being_sat(term) {
-      not ejected.has((term.side, term.sitter))
-        and (term.costs_a_skater() or not ejected.has((term.side, term.player)))
+      not barred.has((term.side, term.sitter))
+        and (term.costs_a_skater() or not barred.has((term.side, term.player)))
     }
   }
 }
 
-pub spec fn are_excused_fairly(terms: [Term], ejected: [Player]) -> Bool {
+pub spec fn are_excused_fairly(terms: [Term], barred: [Player]) -> Bool {
   every term in terms {
     not term.is_excused()
-      or ejected.has((term.side, term.player))
-      or ejected.has((term.side, term.sitter))
+      or barred.has((term.side, term.player))
+      or barred.has((term.side, term.sitter))
   }
 }
 
@@ -45,14 +44,14 @@ pub spec fn are_unchanged(before: [Term], after: [Term]) -> Bool {
 
 // Whether a sub has taken over only from those who are ejected, or are still in the box for
 // another.
-pub spec fn leave_fairly(before: [Term], after: [Term], ejected: [Player], now: Int) -> Bool {
+pub spec fn leave_fairly(before: [Term], after: [Term], barred: [Player], now: Int) -> Bool {
   opaque
 
   before.size <= after.size and every index, term in before {
     if after[index].departure != term.departure {
       after[index].departure?.at == now
         and (not term.costs_a_skater()
-          or ejected.has((term.side, term.sitter))
+          or barred.has((term.side, term.sitter))
           or any other in after { is_being_sat(other) and other.has_sitter_of(term) })
     }
   }
@@ -87,23 +86,23 @@ pub fn with_sitter(take term: Term, called: [Term], earlier: [Term], now: Int) -
 
 // Takes each sitter off the terms that they can't go on with. One new sub takes over all of those
 // that cost a skater.
-pub fn stand_down(edit terms: List<Term>, ejected: [Player], now: Int) {
-  proved require are_excused_fairly(terms, ejected)
-  claim are_right(terms, ejected) and leave_fairly(old terms, terms, ejected, now)
-  claim if are_right(old terms, ejected) { terms == old terms }
+pub fn stand_down(edit terms: List<Term>, barred: [Player], now: Int) {
+  proved require are_excused_fairly(terms, barred)
+  claim are_right(terms, barred) and leave_fairly(old terms, terms, barred, now)
+  claim if are_right(old terms, barred) { terms == old terms }
   claim if run_one_at_a_time(old terms) { run_one_at_a_time(terms) }
   claim every side: Side { clocks_in_use(terms, side) == clocks_in_use(old terms, side) }
   claim terms.size == old terms.size
   claim every index, term in old terms {
     terms[index]
-      == if has_to_leave(term, old terms, ejected) {
+      == if has_to_leave(term, old terms, barred) {
         Term { ..term, departure: Departure { at: now, sub: next_sub(term, old terms) } }
       } else {
         term
       }
   }
 
-  subs = terms.map(term => if has_to_leave(term, terms, ejected) {
+  subs = terms.map(term => if has_to_leave(term, terms, barred) {
     some(next_sub(term, terms))
   } else {
     none
@@ -120,19 +119,19 @@ fn next_sub(term: Term, terms: [Term]) -> Int {
 }
 
 // A sub takes over time that costs a skater, from a sitter who couldn't come back on after it.
-fn has_to_leave(term: Term, terms: [Term], ejected: [Player]) -> Bool {
+fn has_to_leave(term: Term, terms: [Term], barred: [Player]) -> Bool {
   if term.is_over() or not term.has_its_sitter() { return false }
-  if not term.costs_a_skater() { return is_excused_by(ejected, term) }
-  ejected.has((term.side, term.sitter))
+  if not term.costs_a_skater() { return is_excused_by(barred, term) }
+  barred.has((term.side, term.sitter))
     or terms.any(
       it => it.has_sitter_of(term)
         and not it.costs_a_skater()
         and not it.is_over()
-        and not is_excused_by(ejected, it)
+        and not is_excused_by(barred, it)
     )
 }
 
 // Nobody sits for an ejected player, or in place of one, unless the team is short for it.
-fn is_excused_by(ejected: [Player], term: Term) -> Bool {
-  ejected.has((term.side, term.player)) or ejected.has((term.side, term.sitter))
+fn is_excused_by(barred: [Player], term: Term) -> Bool {
+  barred.has((term.side, term.player)) or barred.has((term.side, term.sitter))
 }

@@ -2,10 +2,10 @@
 part of door
 
 // Nobody is lost over two steps, if nobody is lost in either.
-pub proof fn still_accounts_for(first: Door, second: Door, third: Door, ejected: [Player]) {
+pub proof fn still_accounts_for(first: Door, second: Door, third: Door, barred: [Player]) {
   require first.exits.is_prefix_of(second.exits), second.exits.is_prefix_of(third.exits)
-  require second.keeps_track_of(first, ejected), third.keeps_track_of(second, ejected)
-  claim third.keeps_track_of(first, ejected)
+  require second.keeps_track_of(first, barred), third.keeps_track_of(second, barred)
+  claim third.keeps_track_of(first, barred)
 }
 
 // Whoever a stoppage's calls leave with no seat had only time that they've excused.
@@ -14,13 +14,13 @@ pub proof fn still_agrees(
   door: Door,
   before: [Term],
   terms: [Term],
-  ejected: [Player],
+  barred: [Player],
   now: Int,
 ) {
   require was.agrees_with(before)
-  require box.keeps_terms(before, terms), sitters.leave_fairly(before, terms, ejected, now)
+  require box.keeps_terms(before, terms), sitters.leave_fairly(before, terms, barred, now)
   require every index, term in before { terms[index].is_over() == term.is_over() }
   require ended_by(before, now)
-  require door.has_seated(was, terms, ejected, now)
+  require door.has_seated(was, terms, barred, now)
   claim door.agrees_with(terms)
 }

@@ -2,8 +2,8 @@
 part of sitters
 
 // Time that's served, or cut short, is never a reason for a sitter to leave.
-pub proof fn stay_right(before: [Term], after: [Term], ejected: [Player]) {
-  require are_right(before, ejected), are_unchanged(before, after)
+pub proof fn stay_right(before: [Term], after: [Term], barred: [Player]) {
+  require are_right(before, barred), are_unchanged(before, after)
   require every index, term in after {
     if index < before.size {
       term.continues(before[index])
@@ -12,7 +12,7 @@ pub proof fn stay_right(before: [Term], after: [Term], ejected: [Player]) {
     }
   }
 
-  claim are_right(after, ejected)
+  claim are_right(after, barred)
 }
 
 // What holds of standing sitters down holds of the whole stoppage, with its calls and its turns.
@@ -21,14 +21,14 @@ pub proof fn still_left_fairly(
   admitted: [Term],
   seated: [Term],
   after: [Term],
-  ejected: [Player],
+  barred: [Player],
   now: Int,
 ) {
-  require before.is_prefix_of(admitted), leave_fairly(admitted, seated, ejected, now)
+  require before.is_prefix_of(admitted), leave_fairly(admitted, seated, barred, now)
   require after.size == seated.size, are_unchanged(seated, after)
   require every index, term in seated {
     after[index].has_sitter_of(term) and after[index].is_over() == term.is_over()
   }
 
-  claim leave_fairly(before, after, ejected, now)
+  claim leave_fairly(before, after, barred, now)
 }
