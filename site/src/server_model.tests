@@ -85,12 +85,13 @@ test "a sub comes in only for someone who's ejected, or who's in the box" (
   var with_subs = Set<Size>()
   for replay in watched(game_of(fouls, matching)) {
     for seat in replay.door.seats {
-      :teammate_of(number) = seat.sitter else continue
+      :sub(sub) = seat.sitter else continue
+      number = sub.replaces
       taken_over = seat.terms.filter(index => with_subs.has(index))
       for index in seat.terms { with_subs.add(index) }
       if taken_over.is_empty() {
         expect replay.conduct.ejections.has((seat.side, number))
-          or replay.door.seats.any(it => it.side == seat.side and it.sitter == :player(number))
+          or replay.door.seats.any(it => it.side == seat.side and it.sitter == :sweater(number))
       } else {
         // Nobody else's penalty is later made to wait behind what the sub has.
         players = taken_over.map(index => replay.box.terms[index].player)
@@ -111,7 +112,7 @@ test "a Note says that a teammate sat just if he was in the box for some of that
     for number in 1..=3 {
       has_sat = seen.any(
         replay => replay.door.seats.any(
-          seat => seat.sitter == :player(number) and seat.terms.any(index => {
+          seat => seat.sitter == :sweater(number) and seat.terms.any(index => {
             term = replay.box.terms[index]
             term.call_id == row.id and (term.is_running() or term.is_paused())
           })

@@ -250,11 +250,10 @@ fn note(game: Game, present: Replay, id: Int, call: Call, terms: [Term]) -> Text
     remarks.push(if matched == terms.size { "matching" } else { "half matching" })
   }
 
-  stand_in: read Term? = terms.first_where(
-    term => term.is_sat_by_sitter()
-      and (term.sitter != term.player or call.sanction == :bench_minor)
-  )
-  if stand_in is some(term) { remarks.push("#{term.sitter} sat") }
+  stand_ins = terms
+    .filter_map(term => term.sat_by())
+    .filter(number => number != call.player or call.sanction == :bench_minor)
+  if stand_ins.first() is some(number) { remarks.push("#{number} sat") }
   if late_exit(present, terms) is some(at) {
     remarks.push("let out at {game.schedule().ending_at(at).text()}")
   }

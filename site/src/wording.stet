@@ -5,20 +5,20 @@ import ./rules/conduct { Conduct, Ejection, Ground }
 import ./rules/door { Seat }
 import ./rules/game { Game }
 import ./rules/league { League }
-import ./rules/penalty { Call, Player }
+import ./rules/penalty { Call, Player, Sitter }
 import ./rules/replay { Replay }
 import ./rules/trial { Warning }
 
-pub fn sitter(seat: Seat) -> Text {
-  match seat.sitter {
-    :player(number) => "#{number}"
-    :teammate_of(number) if seat.sub is some(sub) and sub > 1 => "sub {sub} for #{number}"
-    :teammate_of(number) => "sub for #{number}"
+pub fn sitter(who: Sitter) -> Text {
+  match who {
+    :sweater(number) => "#{number}"
+    :sub(sub) if sub.ordinal > 1 => "sub {sub.ordinal} for #{sub.replaces}"
+    :sub(sub) => "sub for #{sub.replaces}"
   }
 }
 
 pub fn names(game: Game, seats: [Seat]) -> Text {
-  seats.map(seat => "{game.teams.name(seat.side)} {sitter(seat)}").join(", ")
+  seats.map(seat => "{game.teams.name(seat.side)} {sitter(seat.sitter)}").join(", ")
 }
 
 pub fn overdue(game: Game, at_once: [Seat], at_a_whistle: [Seat]) -> Text? {

@@ -18,7 +18,8 @@ fn who(release: Release?) -> (Int, List<Int>)? {
   (
     found.at,
     found.seats.map(seat => match seat.sitter {
-      :player(number) | :teammate_of(number) => Int(number)
+      :sweater(number) => Int(number)
+      :sub(sub) => Int(sub.replaces)
     }),
   )
 }

@@ -158,7 +158,7 @@ pub fn PenaltyBox.stop_play(
   claim @terms.size == was.terms.size + called.size
   claim every index, term in was.terms {
     after = @terms[index]
-    is_same_or_switched(Term { ..term, departure: after.departure }, after, @now)
+    is_same_or_switched(Term { ..term, seating: after.seating }, after, @now)
   }
 
   claim @barred == was.barred + sent_off
@@ -230,6 +230,7 @@ fn match_and_order(
 ) -> List<Term> {
   proved require every term in called { term.is_newly_called() }
   claim result.size == called.size and has_same_charges(result, called)
+  claim every term in result { term.has_first_sitter() }
   claim matching.is_settled(result, called, league.matching, is_five_on_five)
   claim every side: Side {
     minors_and_majors(result, side)
@@ -242,13 +243,14 @@ fn match_and_order(
 }
 
 fn admit(edit terms: List<Term>, called: [Term], now: Int) {
+  proved require every term in called { term.has_first_sitter() }
+  proved require every term in terms { not term.costs_a_skater() or term.sitter() is not none }
   claim terms.size == old terms.size + called.size
   claim every index, term in old terms { terms[index] == term }
   claim every index in old terms.size..terms.size {
     terms[index] == Term {
       ..called[index - old terms.size],
-      sitter: terms[index].sitter,
-      departure: terms[index].departure,
+      seating: terms[index].seating,
       called_at: now,
       stage: :waiting,
       pauses: [],
@@ -256,12 +258,14 @@ fn admit(edit terms: List<Term>, called: [Term], now: Int) {
   }
 
   claim every term in terms[old terms.size..] {
-    term.has_its_sitter() or (term.has_a_sub() and term.departure?.at == now)
+    term.has_first_sitter()
+      or (term.costs_a_skater() and term.seating is :sub(_, since) and since == now)
   }
 
   for term in called {
     terms.push(Term {
-      ..sitters.with_sitter(term, called, terms, now),
+      ..term,
+      seating: sitters.first_seating(term, called, terms, now),
       called_at: now,
       stage: :waiting,
       pauses: [],
@@ -371,6 +375,7 @@ pub fn PenaltyBox.wash_out(edit self, call_id: Int, call: Call) {
 
   @terms.push(Term {
     ..call.terms(call_id, @league)[0],
+    seating: :nobody,
     effect: :washed_out,
     called_at: @now,
     stage: :ended_by_goal(@now, @now),

@@ -1,17 +1,13 @@
 // Who sits in the box, and when each of them may leave. That isn't always when their time is up,
 // since a player may step into the play only if the team is owed a skater.
 import ./box
-import ./penalty { Number, Player, Side, Term }
+import ./penalty { Player, Side, Sitter, Term }
 import ./sitters
 
 part proofs/door
 
-// A teammate serves the time that costs a skater, for a player who can't come back after it.
-pub type Sitter = player(Number) | teammate_of(Number)
-
 // `terms` has positions in the box's list. Either all of them cost a skater, or none does.
-// `sub` tells apart two who sit for the same teammate.
-pub data Seat { side: Side, sitter: Sitter, sub: Int?, costs_a_skater: Bool, terms: List<Size> }
+pub data Seat { side: Side, sitter: Sitter, costs_a_skater: Bool, terms: List<Size> }
 
 pub data Exit { seat: Seat, at: Int, is_during_play: Bool }
 
@@ -81,18 +77,18 @@ spec fn was_excused(exit: Exit, terms: [Term]) -> Bool {
   not exit.is_during_play and every index in exit.seat.terms {
     index < terms.size
       and ((terms[index].end() is some(end) and end <= exit.at)
-        or (terms[index].is_excused() and terms[index].departure?.at == exit.at))
+        or (terms[index].is_excused() and terms[index].left_at() == exit.at))
   }
 }
 
 pub fn Door.new() -> Door { Door {} }
 
 pub fn Seat.has_sitter_of(self, other: Seat) -> Bool {
-  @side == other.side and @sitter == other.sitter and @sub == other.sub
+  @side == other.side and @sitter == other.sitter
 }
 
 pub fn Seat.is_barred(self, barred: [Player]) -> Bool {
-  @sitter is :player(number) and barred.has((@side, number))
+  @sitter is :sweater(number) and barred.has((@side, number))
 }
 
 // When the last of this seat's terms ended, or none if there's still time to serve.
@@ -245,6 +241,8 @@ spec fn are_right_for(seats: [Seat], terms: [Term]) -> Bool {
 
 fn seats_for(terms: [Term]) -> List<Seat> {
   proved require every term in terms { term.is_over() or not term.is_washed_out() }
+  proved require every term in terms { not term.needs_a_seat() or term.sitter() is not none }
+  proved require every term in terms { term.seating is not :sub(_, _) or term.costs_a_skater() }
   proved require sitters.can_all_come_back(terms)
   claim are_right_for(result, terms)
 
@@ -255,14 +253,9 @@ fn seats_for(terms: [Term]) -> List<Seat> {
       seat.terms.size > 0 and suits(seat, terms) and is_serving(seat, terms)
     }
 
-    if not term.needs_a_seat() { continue }
-    seat = Seat {
-      side: term.side,
-      sitter: if term.has_a_sub() { :teammate_of(term.sitter) } else { :player(term.sitter) },
-      sub: term.sub(),
-      costs_a_skater: term.costs_a_skater(),
-      terms: [index],
-    }
+    if term.is_over() { continue }
+    sitter = term.sitter() else continue
+    seat = Seat { side: term.side, sitter, costs_a_skater: term.costs_a_skater(), terms: [index] }
 
     if seats.find_where(it => it.has_sitter_of(seat)) is some(taken) {
       prove terms[seats[taken].terms[0]].costs_a_skater() == term.costs_a_skater()
@@ -282,14 +275,7 @@ pub spec fn is_serving(seat: Seat, terms: [Term]) -> Bool {
 }
 
 spec fn is_named_by(seat: Seat, terms: [Term]) -> Bool {
-  every index in seat.terms { index < terms.size and is_sitter_for(seat, terms[index]) }
-}
-
-spec fn is_sitter_for(seat: Seat, term: Term) -> Bool {
-  seat.sub == term.sub() and match seat.sitter {
-    :player(number) => number == term.sitter and term.has_its_sitter()
-    :teammate_of(number) => number == term.sitter and term.has_a_sub()
-  }
+  every index in seat.terms { index < terms.size and terms[index].sitter() == seat.sitter }
 }
 
 spec fn are_distinct(seats: [Seat]) -> Bool {

@@ -141,13 +141,13 @@ test "an ejected player never sits or goes back on, and the team still serves" (
     (ejected_at, _) = counted_by_hand(fouls, player, limits) else continue
     expect game.forecast().door.exits.all(
       exit => exit.at <= game.schedule().elapsed(reading(ejected_at))
-        or (exit.seat.side, exit.seat.sitter) != (player.0, :player(player.1))
+        or (exit.seat.side, exit.seat.sitter) != (player.0, :sweater(player.1))
     )
 
     for at in ejected_at..=7 {
       present = game.replay(reading(at))
       seats = present.door.seats.filter(seat => seat.side == player.0)
-      expect seats.all(seat => seat.sitter != :player(player.1))
+      expect seats.all(seat => seat.sitter != :sweater(player.1))
       for index, term in present.box.terms {
         is_owed = term.side == player.0 and term.costs_a_skater() and not term.is_over()
         expect not is_owed or seats.any(seat => seat.terms.has(index))

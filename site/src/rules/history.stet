@@ -1,7 +1,7 @@
 // What the box looked like at each second of play, read back from its terms' starts, pauses and
 // ends. This is only for claims. It lets them judge a penalty that's over, or that's only forecast.
 import ./league { League }
-import ./penalty { Side, Stage, Term }
+import ./penalty { Seating, Side, Stage, Term }
 import ./turns {
   clocks_in_use, must_pause, is_behind_another, is_timed_fairly, none_is_due, none_is_left_paused,
   none_runs_through_a_pause, respects_turns, run_one_at_a_time,
@@ -35,8 +35,14 @@ spec fn rewound(term: Term, second: Int) -> Term {
     ..term,
     stage: stage_during(term, second),
     pauses: [],
-    departure: if term.departure is some(it) and it.at <= second { it } else { none },
+    seating: seating_during(term, second),
   }
+}
+
+spec fn seating_during(term: Term, second: Int) -> Seating {
+  if term.left_at() is some(at) and at <= second { return term.seating }
+  number = term.first_sitter() else return :nobody
+  if number == term.player { :player } else { :teammate(number) }
 }
 
 spec fn stage_during(term: Term, second: Int) -> Stage {
@@ -58,8 +64,7 @@ pub spec fn changes_only_at(before: [Term], after: [Term], at: Int) -> Bool {
       term.continues(before[index])
         and (term.start() == before[index].start() or term.start() == at)
         and (term.end() == before[index].end() or term.end() == at)
-        and (term.departure == before[index].departure
-          or (before[index].has_its_sitter() and term.departure?.at == at))
+        and (term.seating == before[index].seating or term.left_at() == at)
         and every second in 0..at {
           was_paused(term, second) == was_paused(before[index], second)
         }
@@ -98,9 +103,11 @@ pub proof fn play_stays_fair(terms: [Term], league: League, from: Int, to: Int) 
   }
 }
 
-// Whether two terms differ in nothing but the times of their pauses.
+// Whether two terms differ in nothing but the times of their pauses, and how one sitter is named.
 spec fn are_alike(a: Term, b: Term) -> Bool {
-  b == Term { ..a, stage: b.stage, pauses: b.pauses }
+  b == Term { ..a, stage: b.stage, pauses: b.pauses, seating: b.seating }
+    and a.sitter() == b.sitter()
+    and a.is_excused() == b.is_excused()
     and (a.stage == b.stage or (a.is_paused() and b.is_paused()))
 }
 

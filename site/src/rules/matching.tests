@@ -117,7 +117,6 @@ test "no other way of cancelling would leave a team better off" (homes: Scrum, v
     expect least == burden(settled, own)
 
     // The subs that were counted are the ones who sit.
-    expect least?.1
-      == replay.door.seats.count(seat => seat.side == side and seat.sitter is :teammate_of(_))
+    expect least?.1 == replay.door.seats.count(seat => seat.side == side and seat.sitter is :sub(_))
   }
 }

@@ -75,23 +75,34 @@ pub type Stage =
 
 pub data Pause { from: Int, to: Int }
 
-// When a term's sitter stopped sitting for it. A sub takes over one that costs a skater, and any
-// other is excused. `sub` numbers the subs who are in the box for one sitter, from 1.
-pub data Departure { at: Int, sub: Int }
+// Someone who comes in for the player with this sweater. The page isn't told who, so `ordinal`
+// tells apart those who are in the box for one player, from 1.
+pub data Sub { replaces: Number, ordinal: Int }
+
+// One person in a team's box.
+pub type Sitter = sweater(Number) | sub(Sub)
+
+// Who sits for a term. Its first sitter is its player or a teammate. If they have to leave it, a
+// sub takes over one that costs a skater, and any other is excused.
+pub type Seating =
+  | player
+  | teammate(Number)
+  | sub(Sub, since: Int)
+  | excused(first_sitter: Number, since: Int)
+  | nobody  // It was washed out, so it never had a sitter.
 
 // One stretch of penalty time. A double minor is two of them, so that a goal ends only one.
 pub data Term {
   call_id: Int,
   side: Side,
   player: Number,
-  sitter: Number,
+  seating: Seating,
   kind: Kind,
   length: Length,
   effect: Effect,
   called_at: Int = 0,  // The box sets this.
   stage: Stage = :waiting,
-  pauses: List<Pause> = [],      // Only those that are over.
-  departure: Departure? = none,  // The box sets this.
+  pauses: List<Pause> = [],  // Only those that are over.
 }
 
 pub fn Call.terms(self, call_id: Int, league: League) -> List<Term> {
@@ -104,7 +115,11 @@ pub fn Call.terms(self, call_id: Int, league: League) -> List<Term> {
     call_id,
     side: @side,
     player: @player,
-    sitter: @served_by else @player,
+    seating: if @served_by is some(number) and number != @player {
+      :teammate(number)
+    } else {
+      :player
+    },
     kind,
     length: kind.length(league),
     effect: if kind == :misconduct { :personal } else { :short_handed },
@@ -132,7 +147,7 @@ pub spec fn Term.is_for(self, call: Call, league: League) -> Bool {
 // Until it's matched, every penalty but a misconduct leaves its team short.
 pub spec fn Term.is_newly_called(self) -> Bool {
   @stage == :waiting
-    and @has_its_sitter()
+    and @has_first_sitter()
     and @effect == if @kind == :misconduct { :personal } else { :short_handed }
 }
 
@@ -148,39 +163,67 @@ pub spec fn Term.has_charge_of(self, other: Term) -> Bool {
 // Once a term is in the box only its progress changes, and no start, pause or end is rewritten.
 // A sitter who has left it never comes back to it.
 pub spec fn Term.continues(self, earlier: Term) -> Bool {
-  self == Term { ..earlier, stage: @stage, pauses: @pauses, departure: @departure }
+  self == Term { ..earlier, stage: @stage, pauses: @pauses, seating: @seating }
     and earlier.pauses.is_prefix_of(@pauses)
-    and (earlier.has_its_sitter() or @departure == earlier.departure)
+    and (@seating == earlier.seating or @is_left_by_sitter_of(earlier))
     and (earlier.stage == :waiting or @start() == earlier.start())
     and (not earlier.is_over() or self == earlier)
+}
+
+// Whether `earlier` still had its first sitter, who has left this.
+pub spec fn Term.is_left_by_sitter_of(self, earlier: Term) -> Bool {
+  earlier.has_first_sitter()
+    and @left_at() is not none
+    and @first_sitter() == earlier.first_sitter()
 }
 
 pub fn Term.has_player_of(self, other: Term) -> Bool {
   @side == other.side and @player == other.player
 }
 
-pub fn Term.has_sitter_of(self, other: Term) -> Bool {
-  @side == other.side and @sitter == other.sitter
-}
-
 pub fn Term.costs_a_skater(self) -> Bool { @effect is :short_handed | :four_on_four }
 
 pub fn Term.is_washed_out(self) -> Bool { @effect == :washed_out }
 
-pub fn Term.has_its_sitter(self) -> Bool { @departure is none }
+// Who has this term, or had it when it ended.
+pub fn Term.sitter(self) -> Sitter? {
+  match @seating {
+    :player => :sweater(@player)
+    :teammate(number) => :sweater(number)
+    :sub(sub, _) => :sub(sub)
+    :excused(_, _) | :nobody => none
+  }
+}
 
-pub fn Term.has_a_sub(self) -> Bool { @costs_a_skater() and not @has_its_sitter() }
+pub fn Term.has_sitter_of(self, other: Term) -> Bool {
+  @side == other.side and @sitter() is some(sitter) and other.sitter() == sitter
+}
 
-pub fn Term.is_excused(self) -> Bool { not @costs_a_skater() and not @has_its_sitter() }
+pub fn Term.has_first_sitter(self) -> Bool { @seating is :player | :teammate(_) }
+
+pub fn Term.is_excused(self) -> Bool { @seating is :excused(_, _) }
 
 pub fn Term.needs_a_seat(self) -> Bool { not @is_over() and not @is_excused() }
 
-pub fn Term.sub(self) -> Int? { @departure?.sub }
+// Who was picked to sit for this term, even if they've left it since.
+pub fn Term.first_sitter(self) -> Number? {
+  match @seating {
+    :player => @player
+    :teammate(number) | :excused(number, _) => number
+    :sub(sub, _) => sub.replaces
+    :nobody => none
+  }
+}
 
-// Whether the sitter is or was in the box for this, and didn't leave before any of it was served.
-pub fn Term.is_sat_by_sitter(self) -> Bool {
-  departure = @departure else return not @is_washed_out()
-  @start() is some(start) and start < departure.at
+// When the first sitter left this term, if they have.
+pub fn Term.left_at(self) -> Int? {
+  if @seating is :sub(_, since) | :excused(_, since) { since } else { none }
+}
+
+// The first sitter, unless they left before any of this term was served.
+pub fn Term.sat_by(self) -> Number? {
+  left_at = @left_at() else return @first_sitter()
+  if @start() is some(start) and start < left_at { @first_sitter() } else { none }
 }
 
 pub fn Term.is_running(self) -> Bool { @stage is :running(_) }

@@ -1,4 +1,4 @@
-import ./penalty { Sanction }
+import ./penalty { Sanction, Sub }
 import ./samples { delayed, home, visitor }
 
 fn Replay.whistle(edit self, at: Int, calls: [Call] = []) {
@@ -15,8 +15,8 @@ fn after_calls(calls: [Call]) -> Replay {
 
 fn Replay.exits(self) -> List<Text> {
   @door.exits.map(exit => match exit.seat.sitter {
-    :player(number) => "{number} at {exit.at}"
-    :teammate_of(number) => "for {number} at {exit.at}"
+    :sweater(number) => "{number} at {exit.at}"
+    :sub(sub) => "for {sub.replaces} at {exit.at}"
   })
 }
 
@@ -55,13 +55,14 @@ test "a player with a matching penalty doesn't take a teammate's place on the ic
 test "a teammate serves for a player who also has a misconduct, or was ejected" {
   expect after_calls([home(4), home(4, :misconduct)]).forecast().exits() == ["for 4 at 120"]
   ejected = after_calls([home(4, :major), home(4, :game_misconduct)])
-  expect ejected.door.seats.map(seat => seat.sitter) == [:teammate_of(4)]
+  expect ejected.door.seats.map(seat => seat.sitter) == [:sub(Sub { replaces: 4, ordinal: 1 })]
 }
 
 test "a match penalty is a major that a teammate serves, unless it's cancelled" {
   expect after_calls([home(4, :match_penalty)]).forecast().exits() == ["for 4 at 300"]
   matched = after_calls([home(4, :match_penalty), visitor(9, :major)])
-  expect matched.door.seats.map(seat => (seat.sitter, seat.costs_a_skater)) == [(:player(9), false)]
+  expect matched.door.seats.map(seat => (seat.sitter, seat.costs_a_skater))
+    == [(:sweater(9), false)]
 }
 
 test "nobody sits for two fighters who are both ejected" {
@@ -185,7 +186,7 @@ test "of several delayed calls a goal takes the first, and never a double minor'
 test "a washed-out minor doesn't pause or delay its player's misconduct, or need a sub" {
   var replay = after_calls([home(4, :misconduct)])
   replay.concede([delayed(home(4)), home(4, :misconduct)])
-  expect replay.door.seats.map(seat => seat.sitter) == [:player(4)]
+  expect replay.door.seats.map(seat => seat.sitter) == [:sweater(4)]
   expect replay.forecast().box.terms.map(it => it.end()) == [600, 30, 1200]
 }
 
@@ -205,13 +206,13 @@ test "a goalie's minor and misconduct are each served by whoever was named for i
     (Call { ..home(30), served_by: 15 }, Call { ..home(30, :misconduct), served_by: 16 })
   replay = after_calls(each([minor, misconduct], [misconduct, minor]))
   expect replay.door.seats.size == 2
-  expect replay.door.seats.all(it => it.sitter == :player(if it.costs_a_skater { 15 } else { 16 }))
+  expect replay.door.seats.all(it => it.sitter == :sweater(if it.costs_a_skater { 15 } else { 16 }))
 }
 
 test "a penalty that's over has no say in who sits for the next" {
   var replay = after_calls([Call { ..home(30), served_by: 15 }, home(4, :misconduct)])
   replay.whistle(700, [Call { ..home(30), served_by: 16 }, home(4)])
-  expect replay.door.seats.map(seat => seat.sitter) == [:player(16), :player(4)]
+  expect replay.door.seats.map(seat => seat.sitter) == [:sweater(16), :sweater(4)]
 }
 
 test "a named teammate doesn't sit out an ejected player's misconduct" {
@@ -237,8 +238,8 @@ fn outcome(whistles: Whistles, offset: Int) -> List<Text> {
   future = replay.forecast()
   terms = future.box.terms.map(it => "{it.call_id} {it.effect.name} from {it.start() else -1}")
   terms + future.door.exits.map(exit => match exit.seat.sitter {
-    :player(number) => "{number % 10} at {exit.at}"
-    :teammate_of(number) => "for {number % 10} at {exit.at}"
+    :sweater(number) => "{number % 10} at {exit.at}"
+    :sub(sub) => "for {sub.replaces % 10} at {exit.at}"
   })
 }
 

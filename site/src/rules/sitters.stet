@@ -1,5 +1,5 @@
 // Who sits for each term. The turns and the door both go by what's settled here.
-import ./penalty { Departure, Player, Side, Term }
+import ./penalty { Number, Player, Seating, Side, Sub, Term }
 import ./turns { clocks_in_use, run_one_at_a_time }
 
 part proofs/sitters
@@ -9,19 +9,29 @@ part proofs/sitters
 pub spec fn are_right(terms: [Term], barred: [Player]) -> Bool {
   opaque
 
-  are_excused_fairly(terms, barred) and can_all_come_back(terms) and every term in terms {
+  are_seated_fairly(terms, barred) and can_all_come_back(terms) and every term in terms {
     if is_being_sat(term) {
-      not barred.has((term.side, term.sitter))
+      not has_barred_sitter(term, barred)
         and (term.costs_a_skater() or not barred.has((term.side, term.player)))
     }
   }
 }
 
-pub spec fn are_excused_fairly(terms: [Term], barred: [Player]) -> Bool {
+spec fn has_barred_sitter(term: Term, barred: [Player]) -> Bool {
+  term.first_sitter() is some(number) and barred.has((term.side, number))
+}
+
+// A sub has only a term that costs a skater, and only an ejection excuses one that doesn't. Any
+// other term has a sitter, unless it was washed out.
+pub spec fn are_seated_fairly(terms: [Term], barred: [Player]) -> Bool {
   every term in terms {
-    not term.is_excused()
-      or barred.has((term.side, term.player))
-      or barred.has((term.side, term.sitter))
+    match term.seating {
+      :player | :teammate(_) => not term.is_washed_out()
+      :sub(_, _) => term.costs_a_skater()
+      :excused(_, _) => term.effect is :cancelled | :personal
+        and (barred.has((term.side, term.player)) or has_barred_sitter(term, barred))
+      :nobody => term.is_washed_out() and term.is_over()
+    }
   }
 }
 
@@ -35,11 +45,10 @@ pub spec fn can_all_come_back(terms: [Term]) -> Bool {
   }
 }
 
-pub spec fn is_being_sat(term: Term) -> Bool { term.has_its_sitter() and not term.is_over() }
+pub spec fn is_being_sat(term: Term) -> Bool { term.has_first_sitter() and not term.is_over() }
 
 pub spec fn are_unchanged(before: [Term], after: [Term]) -> Bool {
-  before.size <= after.size
-    and every index, term in before { after[index].departure == term.departure }
+  before.size <= after.size and every index, term in before { after[index].seating == term.seating }
 }
 
 // Whether a sub has taken over only from those who are ejected, or are still in the box for
@@ -48,90 +57,95 @@ pub spec fn leave_fairly(before: [Term], after: [Term], barred: [Player], now: I
   opaque
 
   before.size <= after.size and every index, term in before {
-    if after[index].departure != term.departure {
-      after[index].departure?.at == now
+    if after[index].seating != term.seating {
+      after[index].left_at() == now
         and (not term.costs_a_skater()
-          or barred.has((term.side, term.sitter))
+          or has_barred_sitter(term, barred)
           or any other in after { is_being_sat(other) and other.has_sitter_of(term) })
     }
   }
 }
 
-// Gives a newly called term its sitter. `called` has all of its stoppage's terms.
-pub fn with_sitter(take term: Term, called: [Term], earlier: [Term], now: Int) -> Term {
-  claim result == Term { ..term, sitter: result.sitter, departure: result.departure }
-  claim result.has_its_sitter() or (result.has_a_sub() and result.departure?.at == now)
+// Who's to sit for a newly called term. `called` has all of its stoppage's terms.
+pub fn first_seating(term: Term, called: [Term], earlier: [Term], now: Int) -> Seating {
+  proved require term.has_first_sitter()
+  proved require every it in earlier { not it.costs_a_skater() or it.sitter() is not none }
+  claim result is :player | :teammate(_)
+    or (term.costs_a_skater() and result is :sub(_, since) and since == now)
 
-  term.departure = none
   if not term.costs_a_skater() {
     // When half of a double minor is cancelled, whoever was named to serve it takes only the other.
-    if called.any(it => it.call_id == term.call_id and it.costs_a_skater()) {
-      term.sitter = term.player
-    }
-
-    return term
+    is_half = called.any(it => it.call_id == term.call_id and it.costs_a_skater())
+    return if is_half { :player } else { term.seating }
   }
 
   // One person sits through all of a player's back-to-back terms. Otherwise the team could be owed
   // a skater while everyone in its box still had time to serve.
   before: read Term? =
     earlier.first_where(it => it.has_player_of(term) and it.costs_a_skater() and not it.is_over())
-  if before is some(first) {
-    term.sitter = first.sitter
-    term.departure = first.sub().map(sub => Departure { at: now, sub })
-  }
-
-  term
+  first = before else return term.seating
+  if first.seating is :sub(sub, _) { :sub(sub, now) } else { first.seating }
 }
 
 // Takes each sitter off the terms that they can't go on with. One new sub takes over all of those
 // that cost a skater.
 pub fn stand_down(edit terms: List<Term>, barred: [Player], now: Int) {
-  proved require are_excused_fairly(terms, barred)
+  proved require are_seated_fairly(terms, barred)
   claim are_right(terms, barred) and leave_fairly(old terms, terms, barred, now)
   claim if are_right(old terms, barred) { terms == old terms }
   claim if run_one_at_a_time(old terms) { run_one_at_a_time(terms) }
   claim every side: Side { clocks_in_use(terms, side) == clocks_in_use(old terms, side) }
   claim terms.size == old terms.size
+  claim every index, term in old terms { terms[index].continues(term) }
   claim every index, term in old terms {
     terms[index]
-      == if has_to_leave(term, old terms, barred) {
-        Term { ..term, departure: Departure { at: now, sub: next_sub(term, old terms) } }
-      } else {
-        term
-      }
+      == Term { ..term, seating: new_seating(term, old terms, barred, now) else term.seating }
   }
 
-  subs = terms.map(term => if has_to_leave(term, terms, barred) {
-    some(next_sub(term, terms))
-  } else {
-    none
-  })
-
-  for index, found in subs {
-    if found is some(sub) { terms[index].departure = Departure { at: now, sub } }
+  changes = terms.map(term => new_seating(term, terms, barred, now))
+  for index, change in changes {
+    if change is some(seating) { terms[index].seating = seating }
   }
 }
 
-fn next_sub(term: Term, terms: [Term]) -> Int {
-  in_use = terms.filter(it => it.has_sitter_of(term) and it.has_a_sub() and not it.is_over())
-  1 + (in_use.filter_map(it => it.sub()).max() else 0)
+// What becomes of a term whose first sitter has to leave it, or none if it stays as it is.
+fn new_seating(term: Term, terms: [Term], barred: [Player], now: Int) -> Seating? {
+  if term.is_over() or not term.has_first_sitter() { return none }
+  number = try term.first_sitter()
+  if not term.costs_a_skater() {
+    return if is_excused_by(barred, term) { :excused(number, now) } else { none }
+  }
+
+  if not barred.has((term.side, number)) and not has_to_stay_in(term, terms, barred) { return none }
+  :sub(next_sub(term.side, number, terms), now)
 }
 
-// A sub takes over time that costs a skater, from a sitter who couldn't come back on after it.
-fn has_to_leave(term: Term, terms: [Term], barred: [Player]) -> Bool {
-  if term.is_over() or not term.has_its_sitter() { return false }
-  if not term.costs_a_skater() { return is_excused_by(barred, term) }
-  barred.has((term.side, term.sitter))
-    or terms.any(
-      it => it.has_sitter_of(term)
-        and not it.costs_a_skater()
-        and not it.is_over()
-        and not is_excused_by(barred, it)
-    )
+// Whether this term's sitter couldn't come back on after it, having time to sit that costs no
+// skater.
+fn has_to_stay_in(term: Term, terms: [Term], barred: [Player]) -> Bool {
+  terms.any(
+    it => not it.costs_a_skater()
+      and not it.is_over()
+      and it.has_sitter_of(term)
+      and not is_excused_by(barred, it)
+  )
 }
 
 // Nobody sits for an ejected player, or in place of one, unless the team is short for it.
 fn is_excused_by(barred: [Player], term: Term) -> Bool {
-  barred.has((term.side, term.player)) or barred.has((term.side, term.sitter))
+  barred.has((term.side, term.player))
+    or (term.first_sitter() is some(number) and barred.has((term.side, number)))
+}
+
+fn next_sub(side: Side, replaces: Number, terms: [Term]) -> Sub {
+  in_use = terms.filter_map(
+    it => if it.seating is :sub(sub, _)
+        and (it.side, sub.replaces) == (side, replaces)
+        and not it.is_over() {
+      some(sub.ordinal)
+    } else {
+      none
+    }
+  )
+  Sub { replaces, ordinal: 1 + (in_use.max() else 0) }
 }

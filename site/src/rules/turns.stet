@@ -10,7 +10,7 @@ const clocks_per_team = 2
 pub spec fn is_timed_fairly(term: Term, now: Int) -> Bool {
   span = term.length + time_paused(term)
   term.called_at <= (term.start() else now)
-    and (term.departure?.at else now) <= now
+    and (term.left_at() else now) <= now
     and (not term.costs_a_skater() or (term.pauses.is_empty() and not term.is_paused()))
     and (not term.is_washed_out() or term.stage == :ended_by_goal(term.called_at, term.called_at))
     and match term.stage {
@@ -51,7 +51,7 @@ spec fn is_ahead(terms: [Term], first: Int, second: Int) -> Bool {
 }
 
 spec fn is_sat_together(a: Term, b: Term) -> Bool {
-  a.sitter == b.sitter and a.sub() == b.sub() and a.needs_a_seat() and b.needs_a_seat()
+  a.sitter() == b.sitter() and a.needs_a_seat() and b.needs_a_seat()
 }
 
 // Nobody has two penalties running that cost a skater, or two that don't.
@@ -209,7 +209,10 @@ fn start_those_due(edit terms: List<Term>, league: League, now: Int) {
     }
   }
 
+  // Counting these afresh for each term that waits would be slow in a brawl.
+  var in_use = [clocks_in_use(terms, :home), clocks_in_use(terms, :visitor)]
   for index in 0..terms.size {
+    invariant every side: Side { in_use[Int(side)] == clocks_in_use(terms, side) }
     invariant every at, term in old terms { is_same_or_started(term, terms[at], now) }
     invariant every at in 0..index {
       terms[at].stage != :waiting
@@ -217,10 +220,12 @@ fn start_those_due(edit terms: List<Term>, league: League, now: Int) {
         or has_no_clock(terms[at], terms, league)
     }
 
-    if terms[index].stage != :waiting or follows_another(terms, index) { continue }
-    is_full = league.third_waits and clocks_in_use(terms, terms[index].side) >= clocks_per_team
-    if is_full and terms[index].costs_a_skater() { continue }
+    if terms[index].stage != :waiting { continue }
+    (side, needs_a_clock) = (terms[index].side, terms[index].costs_a_skater())
+    is_third = league.third_waits and needs_a_clock and in_use[Int(side)] >= clocks_per_team
+    if is_third or follows_another(terms, index) { continue }
     terms[index].stage = :running(now)
+    if needs_a_clock { in_use[Int(side)] += 1 }
   }
 }
 
@@ -231,15 +236,14 @@ pub fn follows_another(terms: [Term], index: Size) -> Bool {
   claim result == is_behind_another(terms, index)
 
   term = terms[index]
+  sitter = term.sitter()
   for other_index, other in terms {
-    shares_a_seat = other.sitter == term.sitter
-      and other.sub() == term.sub()
-      and other.needs_a_seat()
-      and term.needs_a_seat()
-    is_in_one_line = other.side == term.side and (other.player == term.player or shares_a_seat)
+    if other.side != term.side or other.is_over() { continue }
+    shares_a_seat = other.sitter() == sitter and other.needs_a_seat() and term.needs_a_seat()
+    if other.player != term.player and not shares_a_seat { continue }
     is_alike = other.costs_a_skater() == term.costs_a_skater()
     goes_first = if is_alike { other_index < index } else { other.costs_a_skater() }
-    if is_in_one_line and goes_first and not other.is_over() { return true }
+    if goes_first { return true }
   }
 
   false

@@ -60,12 +60,12 @@ fn served(replay: Replay) -> List<Text> {
   terms = replay.box.terms
     .filter(it => it.effect != :washed_out)
     .map(
-      it => "{it.side.name} {it.player} {it.sitter} {it.effect.name} "
+      it => "{it.side.name} {it.player} {it.first_sitter() else -1} {it.effect.name} "
         + "{it.start() else -1} to {it.end() else -1}"
     )
   terms + replay.door.exits.map(exit => match exit.seat.sitter {
-    :player(number) => "{exit.seat.side.name} {number} at {exit.at}"
-    :teammate_of(number) => "{exit.seat.side.name} for {number} at {exit.at}"
+    :sweater(number) => "{exit.seat.side.name} {number} at {exit.at}"
+    :sub(sub) => "{exit.seat.side.name} for {sub.replaces} at {exit.at}"
   })
 }
 

@@ -47,7 +47,7 @@ view Occupants(side: Side) {
       <p class="vacant">"Nobody. Tap Penalty when the referee makes a call."</p>
     } else {
       <ul>
-        for occupant in @occupants key (occupant.seat.sitter, occupant.seat.sub) {
+        for occupant in @occupants key occupant.seat.sitter {
           <OccupantCard occupant={occupant}/>
         }
       </ul>
@@ -89,8 +89,8 @@ view OccupantCard(occupant: Occupant) {
     class.off-the-board={not occupant.seat.costs_a_skater}
   >
     <div class="headline">
-      <strong class="who" class.sub={occupant.seat.sitter is :teammate_of(_)}>
-        {wording.sitter(occupant.seat)}
+      <strong class="who" class.sub={occupant.seat.sitter is :sub(_)}>
+        {wording.sitter(occupant.seat.sitter)}
       </strong>
       <span class="time-left"><Digits text={clock.format(occupant.left)}/></span>
     </div>

@@ -20,7 +20,7 @@ pub proof fn still_agrees(
   require was.agrees_with(before)
   require box.keeps_terms(before, terms), sitters.leave_fairly(before, terms, barred, now)
   require every index, term in before { terms[index].is_over() == term.is_over() }
-  require ended_by(before, now)
+  require ended_by(before, now), sitters.are_right(terms, barred)
   require door.has_seated(was, terms, barred, now)
   claim door.agrees_with(terms)
 }

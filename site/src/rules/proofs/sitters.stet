@@ -8,7 +8,7 @@ pub proof fn stay_right(before: [Term], after: [Term], barred: [Player]) {
     if index < before.size {
       term.continues(before[index])
     } else {
-      term.is_over() and term.has_its_sitter()
+      term.is_over() and term.is_washed_out() and term.seating == :nobody
     }
   }
 
@@ -27,7 +27,7 @@ pub proof fn still_left_fairly(
   require before.is_prefix_of(admitted), leave_fairly(admitted, seated, barred, now)
   require after.size == seated.size, are_unchanged(seated, after)
   require every index, term in seated {
-    after[index].has_sitter_of(term) and after[index].is_over() == term.is_over()
+    after[index].has_player_of(term) and after[index].is_over() == term.is_over()
   }
 
   claim leave_fairly(before, after, barred, now)
