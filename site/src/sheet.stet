@@ -2,11 +2,14 @@
 import csv
 import fields
 import ./rules/clock
+import ./rules/conduct { Ground }
 import ./rules/game { Entry, Game }
-import ./rules/penalty { Call, Player, Side, Term }
+import ./rules/penalty { Call, Number, Player, Side, Term }
 import ./rules/periods { Reading }
 import ./rules/replay { Replay }
 import ./wording
+
+part sheet_note
 
 pub data PenaltyRow {
   id: Int,
@@ -150,6 +153,17 @@ spec fn shows_end(shown: Str, game: Game, terms: [Term], expected: [Term]) -> Bo
   }
 }
 
+// The four ways that a penalty can go, which its times and its Note both follow. A wash-out has the
+// time of its goal.
+type Course = timed | washed_out(Reading) | half_washed_out(Reading) | game_misconduct
+
+fn course_of(game: Game, present: Replay, id: Int, call: Call, terms: [Term]) -> Course {
+  if call.sanction == :game_misconduct { return :game_misconduct }
+  if not terms.any(term => term.is_washed_out()) { return :timed }
+  scored = washed_out_at(game, present, id)
+  if call.sanction == :double_minor { :half_washed_out(scored) } else { :washed_out(scored) }
+}
+
 fn penalty_row(
   game: Game,
   entry: Entry,
@@ -160,16 +174,14 @@ fn penalty_row(
   proved require entry.event == :penalty(call)
   claim result.id == entry.id and describes(result, entry, game, present, future.box.terms)
 
-  is_ejection = call.sanction == :game_misconduct
   terms = present.box.terms.filter(term => term.call_id == entry.id)
   expected = future.box.terms.filter(term => term.call_id == entry.id)
-  (from, to) = if is_ejection {
-    (entry.time.text(), "End of game")
-  } else if terms.any(term => term.is_washed_out()) {
-    scored = washed_out_at(game, present, entry.id).text()
-    (scored, if call.sanction == :double_minor { end(game, terms, expected) } else { scored })
-  } else {
-    (start(game, terms, expected), end(game, terms, expected))
+  course = course_of(game, present, entry.id, call, terms)
+  (from, to) = match course {
+    :timed => (start(game, terms, expected), end(game, terms, expected))
+    :washed_out(scored) => (scored.text(), scored.text())
+    :half_washed_out(scored) => (scored.text(), end(game, terms, expected))
+    :game_misconduct => (entry.time.text(), "End of game")
   }
 
   PenaltyRow {
@@ -178,11 +190,15 @@ fn penalty_row(
     team: game.teams.name(call.side),
     player: if call.sanction == :bench_minor { "Bench" } else { "#{call.player}" },
     penalty: wording.charge(call),
-    length: if is_ejection { "Game" } else { clock.format(call.sanction.length(game.league)) },
+    length: if course == :game_misconduct {
+      "Game"
+    } else {
+      clock.format(call.sanction.length(game.league))
+    },
     called: entry.time.text(),
     start: from,
     end: to,
-    note: if is_ejection { "Ejected" } else { note(game, present, entry.id, call, terms) },
+    note: note(game, present, entry.id, call, course, terms),
   }
 }
 
@@ -232,60 +248,6 @@ fn end(game: Game, terms: [Term], expected: [Term]) -> Text {
   if game.is_over { return "End of game" }
   due = last_end(expected) else return ""
   "due {game.schedule().ending_at(due).text()}"
-}
-
-fn note(game: Game, present: Replay, id: Int, call: Call, terms: [Term]) -> Text {
-  is_excused = terms.any(term => term.is_excused())
-  var remarks: List<Text> = if is_excused { ["Excused"] } else { [] }
-  if terms is [first, second] and first.is_washed_out() {
-    if second.is_paused() and not is_excused and not game.is_over { remarks.push("Paused") }
-    remarks.push("First half washed out by a goal")
-    if second.stage is :ended_by_goal(_, _) { remarks.push("second half ended by a goal") }
-  } else if not is_excused {
-    remarks.push(outcome(game, terms))
-  }
-
-  matched = terms.count(term => term.effect is :cancelled | :four_on_four)
-  if matched > 0 {
-    remarks.push(if matched == terms.size { "matching" } else { "half matching" })
-  }
-
-  stand_ins = terms
-    .filter_map(term => term.sat_by())
-    .filter(number => number != call.player or call.sanction == :bench_minor)
-  if stand_ins.first() is some(number) { remarks.push("#{number} sat") }
-  if late_exit(present, terms) is some(at) {
-    remarks.push("let out at {game.schedule().ending_at(at).text()}")
-  }
-
-  if present.conduct.ejections.get((call.side, call.player)) is some(it) and it.call_id == id {
-    remarks.push("Ejected: {wording.reason(it.ground, game.league)}")
-  }
-
-  remarks.join(", ")
-}
-
-fn outcome(game: Game, terms: [Term]) -> Text {
-  if terms.any(term => term.is_washed_out()) { return "Washed out by a goal" }
-  cut_short = terms.count(term => term.stage is :ended_by_goal(_, _))
-  if cut_short > 0 {
-    return if cut_short == terms.size { "Ended by a goal" } else { "Shortened by a goal" }
-  }
-
-  if last_end(terms) is not none { return "Served" }
-  if game.is_over { return "Unfinished" }
-  if terms.any(term => term.is_paused()) { return "Paused" }
-  if terms.any(term => term.is_running()) { "Running" } else { "Waiting" }
-}
-
-// When the player left the box, if they had to stay after these terms were over.
-fn late_exit(present: Replay, terms: [Term]) -> Int? {
-  time_up = try last_end(terms)
-  exit = try present.door.exits.first_where(
-    it => it.seat.finished_at(present.box.terms) == time_up
-      and it.seat.terms.any(index => terms.has(present.box.terms[index]))
-  )
-  if exit.at > time_up { exit.at } else { none }
 }
 
 pub fn goal_rows(game: Game, present: Replay) -> List<GoalRow> {

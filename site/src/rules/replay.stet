@@ -320,17 +320,25 @@ fn score_goal(edit penalties: PenaltyBox, edit calls: List<(Int, Call)>, goal: G
     return relief
   }
 
-  index = calls.find_where(((_, it)) => is_delayed_minor(it, goal.side.other())) else return relief
-  (id, call) = calls.remove(index)
+  scored_on = goal.side.other()
+  index = calls.find_where(((_, it)) => has_a_delayed_minor(it, scored_on)) else return relief
+  (id, call) = copy calls[index]
   penalties.wash_out(id, call)
+
+  // The box has that minor now, so only a double minor has anything left to serve. Its second half
+  // keeps the call's place as an ordinary minor. It's no longer delayed, so that another goal at
+  // this stoppage can't wash it out too.
   if call.sanction == :double_minor {
-    calls.insert(index, (id, Call { ..call, sanction: :minor, is_delayed: false }))
+    calls[index] = (id, Call { ..call, sanction: :minor, is_delayed: false })
+  } else {
+    _ = calls.remove(index)
   }
 
   :washed_out(id)
 }
 
-fn is_delayed_minor(call: Call, side: Side) -> Bool {
+// Whether this is a delayed call on this team with a minor in it. A double minor has two.
+fn has_a_delayed_minor(call: Call, side: Side) -> Bool {
   call.is_delayed and call.side == side and call.sanction is :minor | :bench_minor | :double_minor
 }
 
