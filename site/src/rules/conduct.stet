@@ -1,6 +1,7 @@
 // What each player has been called for, and who's been ejected for it.
 import ./league { League, Limit }
 import ./penalty { Call, Number, Player, Side }
+import ./periods { Place }
 
 // What a player can be ejected for. Within one stoppage, the first of these is the reason.
 pub table Ground    | one: Str           | many: Str {
@@ -79,8 +80,8 @@ pub spec fn is_enough(count: Int, ground: Ground, league: League) -> Bool {
   }
 }
 
-// `place` is the time and rank of the stoppage, and `call_id` is the call that reached the limit.
-pub data Ejection { ground: Ground, call_id: Int, place: (Int, Int) }
+// `call_id` is the call that reached the limit, and `place` is its stoppage's.
+pub data Ejection { ground: Ground, call_id: Int, place: Place }
 
 // This is where ejections are decided. It needs no box, so a form can try a call out quickly.
 pub type Conduct {
@@ -101,7 +102,7 @@ pub fn Conduct.count(self, player: Player, ground: Ground) -> Int {
 }
 
 // Counts the calls of one stoppage, and returns those who are first ejected at it.
-pub fn Conduct.book(edit self, calls: [(Int, Call)], place: (Int, Int)) -> List<Player> {
+pub fn Conduct.book(edit self, calls: [(Int, Call)], place: Place) -> List<Player> {
   spec was = old self
   claim @league == was.league
   claim every player: Player {
@@ -157,12 +158,7 @@ spec fn Conduct.is_first_ground(self, player: Player, ground: Ground) -> Bool {
   }
 }
 
-fn Conduct.book_on(
-  edit self,
-  ground: Ground,
-  calls: [(Int, Call)],
-  place: (Int, Int),
-) -> List<Player> {
+fn Conduct.book_on(edit self, ground: Ground, calls: [(Int, Call)], place: Place) -> List<Player> {
   spec was = old self
   claim @league == was.league
   claim every player: Player {

@@ -5,7 +5,9 @@ import ./samples { home, visitor }
 fn booked(stoppages: [List<Call>], league: League = League {}) -> Conduct {
   var conduct = Conduct(league)
   for at, calls in stoppages {
-    _ = conduct.book(List.filled_by(calls.size, index => (at * 10 + index, calls[index])), (at, 0))
+    _ = conduct.book(List.filled_by(calls.size, index => (at * 10 + index, calls[index])), Place {
+      at,
+    })
   }
 
   conduct

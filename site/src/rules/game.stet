@@ -5,7 +5,7 @@ import ./clock { GameClock, Instant, Seconds }
 import ./conduct { Conduct, Ground, added_by, is_enough }
 import ./league { League, Length, most_skaters }
 import ./penalty { Call, Player, Side, Term, term_count }
-import ./periods { Period, Reading, Schedule, regulation_periods }
+import ./periods { Period, Place, Reading, Schedule, regulation_periods }
 import ./replay { Replay, Stoppage, can_wash_out, goals_against }
 
 part proofs/game
@@ -16,7 +16,9 @@ pub type Event = whistle | goal(Goal) | penalty(Call)
 pub data Entry { key id: Int, time: Reading, event: Event, rank: Int = 0 }
 
 // Entries with the same place share a stoppage, and stoppages are in the order of their places.
-pub fn Entry.place(self, schedule: Schedule) -> (Int, Int) { (schedule.elapsed(@time), @rank) }
+pub fn Entry.place(self, schedule: Schedule) -> Place {
+  Place { at: schedule.elapsed(@time), rank: @rank }
+}
 
 spec fn Entry.is_before(self, other: Entry, schedule: Schedule) -> Bool {
   (mine, theirs) = (schedule.played(@time), schedule.played(other.time))
@@ -226,13 +228,9 @@ pub fn Game.correct_clock(edit self, left: Seconds, moves_stoppage: Bool, now: I
 
   (from, to) = (@reading(now), Reading { period: @period(), left })
   is_stopped = not @is_running(now)
-  carried_from: (Reading, Int)? = if is_stopped and moves_stoppage and to.is_after(from) {
-    (from, @last_rank_at(from))
-  } else {
-    none
-  }
-
-  @entries = moved_to(to, carried_from, @entries, @schedule())
+  is_carrying = is_stopped and moves_stoppage and to.is_after(from)
+  correction = Correction { to, carried: if is_carrying { @present_stoppage(from) } else { none } }
+  @entries = correction.applied_to(@entries, @schedule())
   @clock.set(left, now)
   if is_stopped { @whistle(now) }
 }
@@ -264,56 +262,59 @@ spec fn keeps_stoppages(before: [Entry], after: [Entry], schedule: Schedule) -> 
   }
 }
 
+// A correction moves entries to the clock's new time, `to`. `carried` is the stoppage that goes
+// along with the clock, if the timekeeper said that the clock was behind.
+data Correction { to: Reading, carried: PresentStoppage? }
+
+// The stoppage at which a stopped clock stands. This has a Reading where a Place has seconds of
+// play, since a correction stays within its period, and a buzzer shares a second with the next top.
+data PresentStoppage { time: Reading, rank: Int }
+
+fn Correction.moves(self, entry: Entry) -> Bool {
+  would_be_in_the_future = entry.time.is_after(@to)
+  would_be_in_the_future or (@carried is some(stoppage) and entry.is_at_or_after(stoppage))
+}
+
+fn Entry.is_at_or_after(self, stoppage: PresentStoppage) -> Bool {
+  @time.is_after(stoppage.time) or (@time == stoppage.time and @rank >= stoppage.rank)
+}
+
+// Of the stoppages at this time, it's the last that has a goal or a penalty, or else the last.
+fn Game.present_stoppage(self, time: Reading) -> PresentStoppage {
+  claim result.time == time
+  claim every entry in @entries {
+    if entry.time == time {
+      (entry.rank >= result.rank) == @is_since_last_stoppage(entry, time)
+    }
+  }
+
+  here = @entries.filter(entry => entry.time == time)
+  rank = here.filter(entry => entry.event != :whistle).map(entry => entry.rank).max()
+    else here.map(entry => entry.rank).max()
+    else 0
+  PresentStoppage { time, rank }
+}
+
 // Those that move are ranked after all that don't, and among themselves as they stood.
-fn moved_to(
-  to: Reading,
-  carried_from: (Reading, Int)?,
-  entries: [Entry],
-  schedule: Schedule,
-) -> List<Entry> {
-  proved require to.left <= schedule.length(to.period)
+fn Correction.applied_to(self, entries: [Entry], schedule: Schedule) -> List<Entry> {
+  proved require @to.left <= schedule.length(@to.period)
   claim result.size == entries.size and keeps_stoppages(entries, result, schedule)
   claim every index, entry in entries {
     result[index]
-      == if has_to_move(entry, to, carried_from) {
-        Entry { ..entry, time: to, rank: result[index].rank }
-      } else {
-        entry
-      }
+      == if @moves(entry) { Entry { ..entry, time: @to, rank: result[index].rank } } else { entry }
   }
 
   places = entries.map(entry => entry.place(schedule))
   last_rank = entries.map(entry => entry.rank).max() else 0
   prove every entry in entries {
-    entry.time.is_after(to) or schedule.played(entry.time) <= schedule.played(to)
+    entry.time.is_after(@to) or schedule.played(entry.time) <= schedule.played(@to)
   }
 
   entries.map(entry => {
-    if not has_to_move(entry, to, carried_from) { return entry }
+    if not @moves(entry) { return entry }
     own = entry.place(schedule)
-    Entry { ..entry, time: to, rank: last_rank + 1 + places.count(it => it < own) }
+    Entry { ..entry, time: @to, rank: last_rank + 1 + places.count(it => it < own) }
   })
-}
-
-// `carried_from` has the time and the rank of the first stoppage that's to be carried along.
-fn has_to_move(entry: Entry, to: Reading, carried_from: (Reading, Int)?) -> Bool {
-  if entry.time.is_after(to) { return true }
-  (from, rank) = carried_from else return false
-  entry.time.is_after(from) or (entry.time == from and entry.rank >= rank)
-}
-
-// The rank of the last stoppage at this time that has a goal or a penalty, or else of the last.
-fn Game.last_rank_at(self, time: Reading) -> Int {
-  claim every entry in @entries {
-    if entry.time == time {
-      (entry.rank >= result) == @is_since_last_stoppage(entry, time)
-    }
-  }
-
-  here = @entries.filter(entry => entry.time == time)
-  here.filter(entry => entry.event != :whistle).map(entry => entry.rank).max()
-    else here.map(entry => entry.rank).max()
-    else 0
 }
 
 pub fn Game.begin_next_period(edit self, now: Instant) {
@@ -478,7 +479,7 @@ pub fn Game.replay(self, reading: Reading) -> Replay {
   var replay = Replay(@league)
   for done, stoppage in stoppages {
     invariant if @period() <= 3 { replay.box.full_strength == 5 }
-    invariant every later in stoppages[done..] { replay.box.now <= max(0, later.at) }
+    invariant every later in stoppages[done..] { replay.box.now <= max(0, later.place.at) }
     invariant every term in replay.box.terms { has_entry_for(term, @entries, @schedule()) }
     invariant every term in replay.box.terms {
       not term.is_washed_out() or may_be_washed_out(term.call_id, @entries, @schedule())
@@ -501,7 +502,7 @@ pub fn Game.replay(self, reading: Reading) -> Replay {
       }
     }
 
-    if stoppage.at <= elapsed { replay.stop_at(stoppage) }
+    if stoppage.place.at <= elapsed { replay.stop_at(stoppage) }
   }
 
   spec stopped = replay.box.terms
@@ -552,9 +553,7 @@ pub fn Game.conduct(self) -> Conduct {
       }
     }
 
-    if stoppage.at <= buzzer {
-      _ = conduct.book(stoppage.calls, (stoppage.at, stoppage.rank))
-    }
+    if stoppage.place.at <= buzzer { _ = conduct.book(stoppage.calls, stoppage.place) }
   }
 
   conduct
@@ -563,12 +562,10 @@ pub fn Game.conduct(self) -> Conduct {
 // Entries with the same place share a stoppage, and the end of each period is one too.
 fn Game.stoppages(self) -> List<Stoppage> {
   claim every later in 0..result.size {
-    every earlier in 0..later {
-      (result[earlier].at, result[earlier].rank) <= (result[later].at, result[later].rank)
-    }
+    every earlier in 0..later { result[earlier].place <= result[later].place }
   }
 
-  claim every stoppage in result { stoppage.skaters == @skaters_from(stoppage.at) }
+  claim every stoppage in result { stoppage.skaters == @skaters_from(stoppage.place.at) }
   claim every stoppage in result { is_logged(stoppage, @entries, @schedule()) }
   claim every id: Int {
     every until: Int {
@@ -592,21 +589,19 @@ fn Game.stoppages(self) -> List<Stoppage> {
   }
 
   schedule = @schedule()
-  var found = Map<(Int, Int), Stoppage>()
+  var found = Map<Place, Stoppage>()
   for period in 1..=@period() {
     invariant every key, it in found {
-      it == Stoppage { at: key.0, rank: key.1, skaters: it.skaters }
-        and it.skaters == @skaters_from(key.0)
+      it == Stoppage { place: key, skaters: it.skaters } and it.skaters == @skaters_from(key.at)
     }
 
-    found[(schedule.end(period), 0)] = @bare_stoppage(schedule.end(period), 0)
+    buzzer = Place { at: schedule.end(period) }
+    found[buzzer] = @bare_stoppage(buzzer)
   }
 
   for done, entry in @entries {
-    invariant every key, it in found { it.skaters == @skaters_from(key.0) }
-    invariant every key, it in found {
-      (it.at, it.rank) == key and is_logged(it, @entries, schedule)
-    }
+    invariant every key, it in found { it.skaters == @skaters_from(key.at) }
+    invariant every key, it in found { it.place == key and is_logged(it, @entries, schedule) }
 
     invariant every id: Int {
       every until: Int {
@@ -631,8 +626,8 @@ fn Game.stoppages(self) -> List<Stoppage> {
       }
     }
 
-    (at, rank) = entry.place(schedule)
-    edit stoppage = found.get_or_insert((at, rank), @bare_stoppage(at, rank))
+    place = entry.place(schedule)
+    edit stoppage = found.get_or_insert(place, @bare_stoppage(place))
     spec before = stoppage
     match entry.event {
       :whistle => {}
@@ -643,21 +638,22 @@ fn Game.stoppages(self) -> List<Stoppage> {
     // This step spares the prover a long search.
     prove every id: Int {
       stoppage.terms_for(id)
-        == before.terms_for(id) + if entry.id == id { terms_due(entry, schedule, at) } else { 0 }
+        == before.terms_for(id)
+          + if entry.id == id { terms_due(entry, schedule, place.at) } else { 0 }
     }
   }
 
-  found.values().sorted_by(stoppage => (stoppage.at, stoppage.rank))
+  found.values().sorted_by(stoppage => stoppage.place)
 }
 
 spec fn Game.skaters_from(self, time: Int) -> Int {
   if @period() <= 3 or time < @schedule().seconds_through(3) { 5 } else { @league.overtime_skaters }
 }
 
-fn Game.bare_stoppage(self, at: Int, rank: Int) -> Stoppage {
-  claim result == Stoppage { at, rank, skaters: result.skaters }
-    and result.skaters == @skaters_from(at)
+fn Game.bare_stoppage(self, place: Place) -> Stoppage {
+  claim result == Stoppage { place, skaters: result.skaters }
+    and result.skaters == @skaters_from(place.at)
 
-  is_overtime = @period() > regulation_periods and at >= @schedule().end(regulation_periods)
-  Stoppage { at, rank, skaters: if is_overtime { @league.overtime_skaters } else { most_skaters } }
+  is_overtime = @period() > regulation_periods and place.at >= @schedule().end(regulation_periods)
+  Stoppage { place, skaters: if is_overtime { @league.overtime_skaters } else { most_skaters } }
 }

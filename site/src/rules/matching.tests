@@ -1,5 +1,6 @@
 import ./league { League }
 import ./penalty { Call, Sanction }
+import ./periods { Place }
 import ./replay { Replay, Stoppage }
 import ./samples { home, visitor }
 
@@ -109,7 +110,7 @@ test "no other way of cancelling would leave a team better off" (homes: Scrum, v
   calls = homes.map(((player, sanction)) => home(player, sanction))
     + visitors.map(((player, sanction)) => visitor(player, sanction))
   var replay = Replay(League {})
-  replay.stop_at(Stoppage { at: 0, calls: calls.map(call => (0, call)) })
+  replay.stop_at(Stoppage { place: Place { at: 0 }, calls: calls.map(call => (0, call)) })
   for side in Side.all {
     own = calls.filter(call => call.side == side)
     settled = replay.box.terms.filter(term => term.side == side)

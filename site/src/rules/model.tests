@@ -3,7 +3,7 @@ import ./box { Goal }
 import ./game { Event, Game }
 import ./league { League, Skaters }
 import ./penalty { Call, Sanction, Side }
-import ./periods { Reading }
+import ./periods { Place, Reading }
 import ./replay { Replay, Stoppage }
 import ./samples
 
@@ -143,9 +143,9 @@ fn call_for(side: Side, player: Player, foul: Foul) -> Call {
 }
 
 fn follow(edit replay: Replay, step: Step, id: Int) {
-  var stoppage = Stoppage { at: replay.box.now }
+  var stoppage = Stoppage { place: Place { at: replay.box.now } }
   match step {
-    :play(seconds) => return replay.play_until(stoppage.at + seconds)
+    :play(seconds) => return replay.play_until(stoppage.place.at + seconds)
     :whistle => {}
     :goal(side) => stoppage.goals.push((id, Goal { side }))
     :foul(side, player, foul) => stoppage.calls.push((id, call_for(side, player, foul)))

@@ -15,6 +15,11 @@ pub fn Reading.is_after(self, other: Reading) -> Bool {
 
 pub fn Reading.text(self) -> Text { "{period_name(@period)} {clock.format(@left)}" }
 
+// Where a stoppage falls in the game. `at` is in seconds of play, and `rank` orders the stoppages
+// that a correction has brought to one time.
+pub data Place { at: Int, rank: Int = 0 }
+pub Place is Ordered
+
 pub table period_name(period: Int) -> Text {
   1    => "1st"
   2    => "2nd"

@@ -5,14 +5,13 @@ import ./conduct { Conduct, Ground }
 import ./door { Door, Seat }
 import ./league { League, Skaters, most_skaters }
 import ./penalty { Call, Player, Side, Term, term_count }
+import ./periods { Place }
 import ./sitters
 import ./turns
 
-// All that happened at one stop in play. Each goal and call comes with its entry's id, and `rank`
-// orders the stoppages that have one time.
+// All that happened at one stop in play. Each goal and call comes with its entry's id.
 pub data Stoppage {
-  at: Int,
-  rank: Int = 0,
+  place: Place,
   skaters: Skaters = most_skaters,
   goals: List<(Int, Goal)> = [],
   calls: List<(Int, Call)> = [],
@@ -178,7 +177,7 @@ spec fn Replay.sends_on_none_ejected(self, was: Replay) -> Bool {
 // A goal comes before the calls at its stoppage, in whichever order they were tapped.
 pub fn Replay.stop_at(edit self, stoppage: Stoppage) {
   spec was = old @box
-  claim @box.now == max(was.now, stoppage.at)
+  claim @box.now == max(was.now, stoppage.place.at)
   claim if stoppage.skaters == 5 { @box.full_strength == 5 }
   claim adds_calls(was.terms, @box, stoppage)
   claim ends_one_a_goal(was.terms, @box, stoppage.goals)
@@ -200,13 +199,13 @@ pub fn Replay.stop_at(edit self, stoppage: Stoppage) {
   // Nobody whose time is up stays past a whistle.
   claim every seat in @door.seats { door.is_serving(seat, @box.terms) }
 
-  @play_until(stoppage.at)
+  @play_until(stoppage.place.at)
   spec played = @door
   var to_serve = stoppage
   score_goals(edit @box, edit @reliefs, edit to_serve.calls, stoppage.goals)
   spec scored = @box.terms
   @door.open_at_whistle(@box.terms, @box.now)
-  newly_ejected = @conduct.book(stoppage.calls, (stoppage.at, stoppage.rank))
+  newly_ejected = @conduct.book(stoppage.calls, stoppage.place)
 
   prove every player in to_serve.game_misconducts() { @conduct.ejections.has(player) }
   take_calls(edit @box, to_serve, newly_ejected)

@@ -2,7 +2,7 @@ import ./penalty { Sanction, Sub }
 import ./samples { delayed, home, visitor }
 
 fn Replay.whistle(edit self, at: Int, calls: [Call] = []) {
-  var stoppage = Stoppage { at }
+  var stoppage = Stoppage { place: Place { at } }
   for index, call in calls { stoppage.calls.push((at * 10 + index, call)) }
   @stop_at(stoppage)
 }
@@ -103,7 +103,12 @@ test "a teammate stays to finish a minor after the named player's misconduct is 
 
 test "a goal doesn't end a penalty that's called at the same stoppage" {
   var replay = Replay(League {})
-  replay.stop_at(Stoppage { at: 5, calls: [(1, home(4))], goals: [(2, Goal { side: :visitor })] })
+  replay.stop_at(Stoppage {
+    place: Place { at: 5 },
+    calls: [(1, home(4))],
+    goals: [(2, Goal { side: :visitor })],
+  })
+
   expect replay.forecast().exits() == ["4 at 125"]
 }
 
@@ -111,7 +116,7 @@ test "one minor each cancels at a goal that leaves half of a double minor to ser
   var replay = Replay(League { matching: :four_on_four })
   replay.whistle(0, [home(4, :double_minor)])
   replay.stop_at(Stoppage {
-    at: 30,
+    place: Place { at: 30 },
     goals: [(1, Goal { side: :visitor })],
     calls: [(2, home(7)), (3, visitor(20))],
   })
@@ -121,7 +126,7 @@ test "one minor each cancels at a goal that leaves half of a double minor to ser
 
 // The visitors score at 30 seconds. The calls' ids count from 1, and the goals' from 100.
 fn Replay.concede(edit self, calls: [Call], goals: Int = 1) {
-  var stoppage = Stoppage { at: 30 }
+  var stoppage = Stoppage { place: Place { at: 30 } }
   for index in 0..goals { stoppage.goals.push((100 + index, Goal { side: :visitor })) }
   for index, call in calls { stoppage.calls.push((index + 1, call)) }
   @stop_at(stoppage)

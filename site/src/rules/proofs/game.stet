@@ -2,7 +2,7 @@
 part of game
 
 spec fn terms_called(stoppages: [Stoppage], id: Int, until: Int) -> Int {
-  stoppages.sum(it => if it.at <= until { it.terms_for(id) } else { 0 })
+  stoppages.sum(it => if it.place.at <= until { it.terms_for(id) } else { 0 })
 }
 
 spec fn terms_logged(entries: [Entry], schedule: Schedule, id: Int, until: Int) -> Int {
@@ -10,11 +10,19 @@ spec fn terms_logged(entries: [Entry], schedule: Schedule, id: Int, until: Int) 
 }
 
 spec fn goals_scored(stoppages: [Stoppage], against: Side, time: Int) -> Int {
-  stoppages.sum(it => if max(0, it.at) == time { goals_against(it.goals, against) } else { 0 })
+  stoppages.sum(it => if max(0, it.place.at) == time {
+    goals_against(it.goals, against)
+  } else {
+    0
+  })
 }
 
 spec fn count_called(stoppages: [Stoppage], player: Player, ground: Ground, until: Int) -> Int {
-  stoppages.sum(it => if it.at <= until { conduct.total(it.calls, player, ground) } else { 0 })
+  stoppages.sum(it => if it.place.at <= until {
+    conduct.total(it.calls, player, ground)
+  } else {
+    0
+  })
 }
 
 spec fn is_logged(stoppage: Stoppage, entries: [Entry], schedule: Schedule) -> Bool {
@@ -22,15 +30,15 @@ spec fn is_logged(stoppage: Stoppage, entries: [Entry], schedule: Schedule) -> B
     any entry in entries {
       entry.id == id
         and entry.event == :penalty(call)
-        and schedule.played(entry.time) == stoppage.at
-        and entry.rank == stoppage.rank
+        and schedule.played(entry.time) == stoppage.place.at
+        and entry.rank == stoppage.place.rank
     }
   })
     and every (_, goal) in stoppage.goals {
       any entry in entries {
         entry.event == :goal(goal)
-          and schedule.played(entry.time) == stoppage.at
-          and entry.rank == stoppage.rank
+          and schedule.played(entry.time) == stoppage.place.at
+          and entry.rank == stoppage.place.rank
       }
     }
 }
