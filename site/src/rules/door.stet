@@ -275,7 +275,15 @@ pub spec fn is_serving(seat: Seat, terms: [Term]) -> Bool {
 }
 
 spec fn is_named_by(seat: Seat, terms: [Term]) -> Bool {
-  every index in seat.terms { index < terms.size and terms[index].sitter() == seat.sitter }
+  every index in seat.terms { index < terms.size and is_sitter_for(seat, terms[index]) }
+}
+
+spec fn is_sitter_for(seat: Seat, term: Term) -> Bool {
+  match seat.sitter {
+    :sweater(number) =>
+      term.seating == :teammate(number) or (term.seating == :player and term.player == number)
+    :sub(sub) => term.seating is :sub(it, _) and it == sub
+  }
 }
 
 spec fn are_distinct(seats: [Seat]) -> Bool {

@@ -204,6 +204,7 @@ pub fn Replay.stop_at(edit self, stoppage: Stoppage) {
   var to_serve = stoppage
   score_goals(edit @box, edit @reliefs, edit to_serve.calls, stoppage.goals)
   spec scored = @box.terms
+  prove @door.agrees_with(scored)
   @door.open_at_whistle(@box.terms, @box.now)
   newly_ejected = @conduct.book(stoppage.calls, stoppage.place)
 
